@@ -1,0 +1,66 @@
+// Who is calling, and which rows they may reach. A statement takes each table from one of these
+// functions, so a handler can't forget whose rows it's reading.
+
+import json { Json }
+import keys
+import sql { Row }
+import server/auth
+import server/http
+import server/row_ids
+import server/tables
+import server/verbs
+
+// ## Callers
+
+// In order of rank, since the library knows a role by its number.
+pub type Role = driver | clerk | admin
+pub Role is Json
+pub Role is Row
+
+// A clerk or an admin.
+pub type Clerk = http.Staff<Text>
+
+// Only an admin hands out tokens, since whoever has a driver's token can sign for that driver.
+pub type Admin = verbs.HasRole<Text, 2>
+
+expect Int(Role.admin) == 2
+
+// The first migration adds this account.
+const admin_id: Str = "1"
+
+data TokenOwner is Row { id: Int, role: Role }
+
+// The first admin's token is a setting. Every other is stored, as its hash.
+pub fn sign_in(request: http.SignInRequest, admin_token: keys.Key) -> auth.SignIn<Text> {
+  proof = auth.verify_key("ADMIN_TOKEN", request.bearer(), admin_token) catch e {
+    return auth.key_unavailable(e)
+  }
+
+  if proof is not none {
+    return auth.by_proof_lookup(proof, _ => :found(copy admin_id, Int(Role.admin)))
+  }
+
+  auth.by_hash(request.bearer(), hash => {
+    owner = Accounts.whole().find_by_token<TokenOwner>("token_hash", hash) else return :unknown
+    :found("{owner.id}", Int(owner.role))
+  })
+}
+
+// ## Tables
+
+pub type Table<T> = sql.Writable<T, sql.Everyone>
+
+pub type Accounts {}
+
+Accounts is tables.Shared {
+  name = "account"
+  fixed = ["role"]
+}
+
+pub Accounts is row_ids.Table {
+  Key = Int
+  fn column() -> row_ids.Column { Accounts.whole().ids_in("id") }
+}
+
+pub fn accounts(_: Clerk) -> sql.Rows<Accounts> { Accounts.rows().read_only() }
+pub fn accounts_to_manage(_: Admin) -> Table<Accounts> { Accounts.rows() }

@@ -1,0 +1,30 @@
+import keys
+import server/scenarios { anonymous }
+import ./scenes { add_person, admin, with_server }
+
+with scenarios, Keys, keys.KeyChecks = scenes.test_keys()
+
+test "only an admin adds accounts and hands out tokens" {
+  with_server(() => {
+    (ann, cy) = (add_person("ann", "driver"), add_person("cy", "clerk"))
+    for person in [ann, cy] {
+      expect person.client.post("/accounts", `{"name":"x","role":"admin"}`).status() == 403
+      expect person.client.post("/accounts/{ann.id}/token", "").status() == 403
+      expect person.client.delete("/accounts/{ann.id}/token").status() == 403
+    }
+
+    expect cy.client.get("/accounts").int_at("items.size") == 3
+    expect ann.client.get("/accounts").status() == 403
+    expect anonymous().get("/accounts").status() == 401
+  })
+}
+
+test "a token ends when it's replaced or revoked" {
+  with_server(() => {
+    (cy, di) = (add_person("cy", "clerk"), add_person("di", "clerk"))
+    expect admin().post("/accounts/{cy.id}/token", "").status() == 201
+    expect admin().delete("/accounts/{di.id}/token").status() == 204
+    expect cy.client.get("/accounts").status() == 401
+    expect di.client.get("/accounts").status() == 401
+  })
+}
