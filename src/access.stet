@@ -64,3 +64,27 @@ pub Accounts is row_ids.Table {
 
 pub fn accounts(_: Clerk) -> sql.Rows<Accounts> { Accounts.rows().read_only() }
 pub fn accounts_to_manage(_: Admin) -> Table<Accounts> { Accounts.rows() }
+
+pub type Cars {}
+Cars is tables.Shared { name = "car" }
+
+pub Cars is row_ids.Table {
+  Key = Int
+  fn column() -> row_ids.Column { Cars.whole().ids_in("id") }
+}
+
+pub fn cars(_: Clerk) -> Table<Cars> { Cars.rows() }
+
+pub type Fittings {}
+
+Fittings is tables.Shared {
+  name = "fitting"
+  fixed = ["car_id", "identifier", "fitted_at"]
+}
+
+pub Fittings is row_ids.Table {
+  Key = Int
+  fn column() -> row_ids.Column { Fittings.whole().ids_in("id") }
+}
+
+pub fn fittings(_: Clerk) -> Table<Fittings> { Fittings.rows() }

@@ -10,10 +10,12 @@ import server/db { Db }
 import server/http
 import ./access { Role }
 import ./accounts
+import ./cars
 import ./database
 
 fn add_routes(edit router: http.Router<Text>) {
   accounts.add_routes(edit router)
+  cars.add_routes(edit router)
   router.health("/healthz", () => true)
 }
 
@@ -44,7 +46,7 @@ pub fn main() {
         port,
         http_config,
         request => access.sign_in(request, admin_token),
-        http.json_errors,
+        (request, e) => http.json_errors(request, database.explain(e)),
         add_routes,
       )
     }

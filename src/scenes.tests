@@ -32,3 +32,17 @@ pub fn add_person(name: Str, role: Str) -> Person {
   token = admin().post("/accounts/{id}/token", "").text_at("token")
   Person { id, client: with_token(name, token) }
 }
+
+// Returns a time in February 2027, from one such as "10T08:00".
+pub fn feb(day_and_time: Str) -> Text { "2027-02-{day_and_time}:00Z" }
+
+pub fn at(time: Str) -> Text { json.object().put("at", time).finish() }
+
+pub fn Person.add_car(self, name: Str) -> Int {
+  @client.post("/cars", json.object().put("name", name).finish()).int_at("id")
+}
+
+pub fn Person.fit(self, car: Int, identifier: Str, since: Str = "2027-01-01T00:00:00Z") -> Reply {
+  body = json.object().put("car_id", car).put("identifier", identifier).put("fitted_at", since)
+  @client.post("/fittings", body.finish())
+}
