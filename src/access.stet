@@ -6,7 +6,7 @@ import keys
 import sql { Row }
 import server/auth
 import server/http
-import server/row_ids
+import server/row_ids { Id }
 import server/tables
 import server/verbs
 
@@ -17,6 +17,9 @@ pub type Role = driver | clerk | admin
 pub Role is Json
 pub Role is Row
 
+// Anyone who's signed in.
+pub type User = http.MaybeStaff<Text>
+
 // A clerk or an admin.
 pub type Clerk = http.Staff<Text>
 
@@ -24,6 +27,10 @@ pub type Clerk = http.Staff<Text>
 pub type Admin = verbs.HasRole<Text, 2>
 
 expect Int(Role.admin) == 2
+
+pub fn account_of(caller: http.SignedIn<Text>) -> Id<Accounts> {
+  Id<Accounts>(caller.id.to_int() else panic("sign_in only gives out the ids of accounts"))
+}
 
 // The first migration adds this account.
 const admin_id: Str = "1"
@@ -88,3 +95,27 @@ pub Fittings is row_ids.Table {
 }
 
 pub fn fittings(_: Clerk) -> Table<Fittings> { Fittings.rows() }
+
+pub type Rentals {}
+
+Rentals is tables.Shared {
+  name = "rental"
+  fixed = ["car_id", "driver_id", "picked_up_at"]
+}
+
+pub Rentals is row_ids.Table {
+  Key = Int
+  fn column() -> row_ids.Column { Rentals.whole().ids_in("id") }
+}
+
+pub fn rentals(_: Clerk) -> Table<Rentals> { Rentals.rows() }
+
+// Staff have no rentals, so they can't sign any.
+pub fn rentals_to_sign(user: User) -> Table<Rentals> {
+  Rentals.rows().where("driver_id = {account_of(user.caller)}")
+}
+
+pub fn rentals_seen_by(user: User) -> sql.Rows<Rentals> {
+  if user.staff is some(clerk) { return rentals(clerk).read_only() }
+  rentals_to_sign(user).read_only()
+}

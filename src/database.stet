@@ -1,6 +1,7 @@
 // The tables, and the rules that the database keeps whichever route writes to them.
 import error
 import server/db
+import server/db_rules
 import server/idempotency_sql
 
 pub type Migrations {}
@@ -39,6 +40,36 @@ pub Migrations is db.Schema {
         create index fitting_by_car on fitting (car_id)
         """,
     ),
+    db.step(
+      "create_rental",
+      """
+        create table rental (
+          id bigserial primary key,
+          car_id bigint not null references car,
+          driver_id bigint not null references account,
+          picked_up_at timestamptz not null,
+          pickup_signed_at timestamptz,
+          returned_at timestamptz check (returned_at > picked_up_at),
+          return_signed_at timestamptz,
+          canceled_at timestamptz,
+          check (return_signed_at is null
+            or (returned_at is not null and pickup_signed_at is not null)),
+          unique (driver_id, id),
+          constraint one_driver_at_a_time
+            exclude using gist (car_id with =, tstzrange(picked_up_at, returned_at) with &&)
+            where (canceled_at is null));
+        create index rental_by_car on rental (car_id, id)
+        """,
+    ),
+    db_rules.on_update(
+      "signed_sheet_is_final",
+      "rental",
+      """
+        new.car_id = old.car_id and new.driver_id = old.driver_id
+        and new.picked_up_at = old.picked_up_at
+        and (old.return_signed_at is null or new.returned_at = old.returned_at)
+        """,
+    ),
   ]
 }
 
@@ -48,6 +79,7 @@ pub fn explain(e: error.Error) -> error.Error {
   match constraint {
     "car_name" => error.conflict("Another car has that name.", "name_taken")
     "one_car_at_a_time" => error.conflict("That plate or tag was already on a car then.", "overlap")
+    "one_driver_at_a_time" => error.conflict("Another rental has the car then.", "overlap")
     else => e
   }
 }

@@ -12,10 +12,12 @@ import ./access { Role }
 import ./accounts
 import ./cars
 import ./database
+import ./rentals
 
 fn add_routes(edit router: http.Router<Text>) {
   accounts.add_routes(edit router)
   cars.add_routes(edit router)
+  rentals.add_routes(edit router)
   router.health("/healthz", () => true)
 }
 

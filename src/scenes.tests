@@ -46,3 +46,28 @@ pub fn Person.fit(self, car: Int, identifier: Str, since: Str = "2027-01-01T00:0
   body = json.object().put("car_id", car).put("identifier", identifier).put("fitted_at", since)
   @client.post("/fittings", body.finish())
 }
+
+pub fn Person.write_rental(
+  self,
+  car: Int,
+  driver: Person,
+  since: Str,
+  until: Str? = none,
+) -> Reply {
+  var body = json.object().put("car_id", car).put("driver_id", driver.id).put("picked_up_at", since)
+  if until is some(time) { body = body.put("returned_at", time) }
+  @client.post("/rentals", body.finish())
+}
+
+// `sheet` is "pickup" or "return".
+pub fn Person.sign(self, rental: Int, sheet: Str, time: Str) -> Reply {
+  @client.post("/rentals/{rental}/{sheet}/signature", at(time))
+}
+
+// Adds a rental whose sheets are both signed, and returns its id.
+pub fn Person.rent_out(self, car: Int, driver: Person, since: Str, until: Str) -> Int {
+  id = @write_rental(car, driver, since, until).int_at("id")
+  expect driver.sign(id, "pickup", since).status() == 200
+  expect driver.sign(id, "return", until).status() == 200
+  id
+}

@@ -1,0 +1,150 @@
+// A rental has two handover sheets, for the pick-up and the return. A clerk writes each, and the
+// driver signs it. A signed sheet can't be changed, so a wrong rental is canceled and entered
+// again.
+import error
+import json { Json }
+import sql { Row }
+import server/db { Page, Tx }
+import server/http { Created }
+import server/owned
+import server/row
+import server/row_ids { Id }
+import server/verbs { Verbs }
+import ./access { Accounts, Cars, Clerk, Rentals, User }
+import ./accounts { Account }
+import ./cars { Car }
+
+pub fn add_routes(edit router: http.Router<Text>) {
+  router.change("POST /rentals", add_rental)
+  router.read("GET /rentals", list_rentals)
+  router.query("GET /rentals/:id", show_rental)
+  router.change("PUT /rentals/:id/return", record_return)
+  router.change("POST /rentals/:id/pickup/signature", sign_pickup)
+  router.change("POST /rentals/:id/return/signature", sign_return)
+  router.change("POST /rentals/:id/cancel", cancel)
+}
+
+// The driver had the car from `picked_up_at` until just before `returned_at`.
+pub data Rental is Json, Row {
+  id: Id<Rentals>,
+  car_id: Id<Cars>,
+  driver_id: Id<Accounts>,
+  picked_up_at: Moment,
+  pickup_signed_at: Moment?,
+  returned_at: Moment?,
+  return_signed_at: Moment?,
+  canceled_at: Moment?,
+}
+
+// How far a clerk's watch may be ahead of the server's clock.
+const clock_slack = 5m
+
+// A sheet records a handover that has happened, so nobody signs for time that's still to come.
+fn check_has_happened(handover: Moment) {
+  error.check(handover <= Clock.now() + clock_slack, "That time is in the future.", "bad_time")
+}
+
+fn check_return(picked_up_at: Moment, returned_at: Moment) {
+  error.check(picked_up_at < returned_at, "The return has to follow the pick-up.", "bad_time")
+  check_has_happened(returned_at)
+}
+
+data NewRental is Json {
+  car_id: Id<Cars>,
+  driver_id: Id<Accounts>,
+  picked_up_at: Moment,
+  returned_at: Moment? = none,
+}
+
+fn add_rental(clerk: Clerk, edit tx: Tx, new: NewRental) -> Created<Rental> {
+  car = error.found(tx.find<Car>(access.cars(clerk), new.car_id))
+  driver = error.found(tx.find<Account>(access.accounts(clerk), new.driver_id))
+  error.check(driver.role == :driver, "That account isn't a driver's.", "not_a_driver")
+  check_has_happened(new.picked_up_at)
+  if new.returned_at is some(returned_at) { check_return(new.picked_up_at, returned_at) }
+
+  rental = row.required(tx.execute_one<Rental>("""
+    insert into {access.rentals(clerk)} (car_id, driver_id, picked_up_at, returned_at)
+    values ({car.id}, {driver.id}, {new.picked_up_at}, {new.returned_at}) returning *
+    """))
+
+  Created(rental)
+}
+
+data Filter is http.Query { car_id: Int? = none, driver_id: Int? = none, unsigned: Bool = false }
+
+fn list_rentals(user: User, filter: Filter, paging: owned.Wanted<200>) -> Page<Rental> {
+  var rows = access.rentals_seen_by(user)
+  if filter.car_id is some(id) { rows = rows.where("car_id = {id}") }
+  if filter.driver_id is some(id) { rows = rows.where("driver_id = {id}") }
+  if filter.unsigned {
+    rows = rows.where("""
+      canceled_at is null
+      and (pickup_signed_at is null or (returned_at is not null and return_signed_at is null))
+      """)
+  }
+
+  db.page<Rental>(rows, "id desc", paging.page())
+}
+
+fn show_rental(user: User, edit tx: Tx, id: Id<Rentals>) -> Rental {
+  error.found(tx.find<Rental>(access.rentals_seen_by(user), id))
+}
+
+// Every change to a rental goes through here.
+fn change_rental(
+  edit tx: Tx,
+  rows: access.Table<Rentals>,
+  id: Id<Rentals>,
+  change: fn(edit Rental) fails error.Error,
+) -> Rental {
+  before = error.found(tx.find<Rental>(rows, id))
+  if before.canceled_at is not none { fail error.conflict("It has been canceled.", "canceled") }
+
+  var after = before
+  change(edit after)
+  tx.save(rows, before, after)
+  after
+}
+
+// The time on a sheet. A driver sends it too, to say which time they're signing for.
+data Sheet is Json { at: Moment }
+
+fn record_return(clerk: Clerk, edit tx: Tx, id: Id<Rentals>, sheet: Sheet) -> Rental {
+  change_rental(edit tx, access.rentals(clerk), id, rental => {
+    if rental.return_signed_at is not none and rental.returned_at != sheet.at {
+      fail error.conflict("The driver has signed the return sheet.", "already_signed")
+    }
+
+    check_return(rental.picked_up_at, sheet.at)
+    rental.returned_at = sheet.at
+  })
+}
+
+fn check_sheet_says(written: Moment?, sheet: Sheet) {
+  if written != sheet.at {
+    fail error.conflict("The sheet doesn't have that time.", "wrong_time")
+  }
+}
+
+fn sign_pickup(user: User, edit tx: Tx, id: Id<Rentals>, sheet: Sheet) -> Rental {
+  change_rental(edit tx, access.rentals_to_sign(user), id, rental => {
+    check_sheet_says(rental.picked_up_at, sheet)
+    rental.pickup_signed_at = rental.pickup_signed_at else Clock.now()
+  })
+}
+
+fn sign_return(user: User, edit tx: Tx, id: Id<Rentals>, sheet: Sheet) -> Rental {
+  change_rental(edit tx, access.rentals_to_sign(user), id, rental => {
+    if rental.pickup_signed_at is none {
+      fail error.conflict("Sign the pick-up sheet first.", "unsigned_pickup")
+    }
+
+    check_sheet_says(rental.returned_at, sheet)
+    rental.return_signed_at = rental.return_signed_at else Clock.now()
+  })
+}
+
+fn cancel(clerk: Clerk, edit tx: Tx, id: Id<Rentals>) -> Rental {
+  change_rental(edit tx, access.rentals(clerk), id, rental => rental.canceled_at = Clock.now())
+}
