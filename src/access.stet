@@ -119,3 +119,20 @@ pub fn rentals_seen_by(user: User) -> sql.Rows<Rentals> {
   if user.staff is some(clerk) { return rentals(clerk).read_only() }
   rentals_to_sign(user).read_only()
 }
+
+pub type Lines {}
+
+Lines is tables.Shared {
+  name = "line"
+  fixed = [
+    "issuer", "statement", "reference", "kind", "identifier", "place", "starts_at", "ends_at",
+    "amount",
+  ]
+}
+
+pub Lines is row_ids.Table {
+  Key = Int
+  fn column() -> row_ids.Column { Lines.whole().ids_in("id") }
+}
+
+pub fn lines(_: Clerk) -> Table<Lines> { Lines.rows() }

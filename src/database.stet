@@ -70,6 +70,25 @@ pub Migrations is db.Schema {
         and (old.return_signed_at is null or new.returned_at = old.returned_at)
         """,
     ),
+    db.step(
+      "create_line",
+      """
+        create table line (
+          id bigserial primary key,
+          issuer text not null,
+          statement text not null,
+          reference text not null,
+          kind text not null,
+          identifier text not null,
+          place text not null,
+          starts_at timestamptz not null,
+          ends_at timestamptz not null check (ends_at >= starts_at),
+          amount numeric(9, 2) not null,
+          constraint loaded_once unique (issuer, reference));
+        create index line_by_identifier on line (identifier, starts_at);
+        create index line_by_statement on line (statement, id)
+        """,
+    ),
   ]
 }
 

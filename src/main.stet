@@ -12,12 +12,16 @@ import ./access { Role }
 import ./accounts
 import ./cars
 import ./database
+import ./lines
 import ./rentals
+import ./statements
 
 fn add_routes(edit router: http.Router<Text>) {
   accounts.add_routes(edit router)
   cars.add_routes(edit router)
   rentals.add_routes(edit router)
+  lines.add_routes(edit router)
+  statements.add_routes(edit router)
   router.health("/healthz", () => true)
 }
 

@@ -1,11 +1,12 @@
 // Helpers for the tests that run the real server beside an empty database, on a simulated network
 // and clock. A scene begins on Monday 2027-03-01, just after 09:00 UTC.
-import json
+import json { Json }
 import keys { FakeKeys }
 import server/db { Schema }
 import server/scenarios { Reply, TestClient, as_user }
 import server/test_db
 import ./database
+import ./lines { Money }
 import ./main
 
 const admin_token: Str = "the admin's token for tests"
@@ -70,4 +71,22 @@ pub fn Person.rent_out(self, car: Int, driver: Person, since: Str, until: Str) -
   expect driver.sign(id, "pickup", since).status() == 200
   expect driver.sign(id, "return", until).status() == 200
   id
+}
+
+pub data SentLine is Json {
+  reference: Text,
+  starts_at: Text,
+  ends_at: Text? = none,
+  kind: Text = "toll",
+  identifier: Text = "plate:AB123",
+  place: Text = "North Bridge",
+  amount: Money = 4.50,
+}
+
+// A toll of 4.50 on the plate AB123, at a time such as "10T08:00".
+pub fn toll(reference: Str, time: Str) -> SentLine { SentLine { reference, starts_at: feb(time) } }
+
+pub fn Person.load(self, sent: [SentLine], issuer: Str = "Bridges") -> Reply {
+  body = json.object().put("issuer", issuer).put("statement", "February").put("lines", sent)
+  @client.post("/statements", body.finish())
 }

@@ -1,0 +1,98 @@
+// Clerks load statements. A statement is loaded whole or not at all, and loading it again is safe.
+import error
+import json { Json }
+import sql { Row }
+import server/db { Tx }
+import server/http { Created }
+import server/verbs { Verbs }
+import ./access { Clerk }
+import ./identifier { Identifier }
+import ./lines { Amount, Details, Kind }
+import ./spelling
+
+pub fn add_routes(edit router: http.Router<Text>) {
+  router.with(http.Options { max_body: 8 << 20, cpu: 5s, time_limit: 2m }, group => {
+    group.change("POST /statements", load)
+  })
+}
+
+// A longer statement is sent in parts, under the same name.
+const max_lines = 2000
+
+type Label = Text where 1 <= it.char_count() <= 100
+type Issuer = Label where not spelling.key(it).is_empty(), "needs a letter or a digit"
+
+data NewLine is Json {
+  reference: Label,
+  kind: Kind,
+  identifier: Identifier,
+  place: Label,
+  starts_at: Moment,
+  ends_at: Moment? = none,
+  amount: Amount,
+}
+
+type NewLines = List<NewLine> where 1 <= it.size <= max_lines
+data Statement is Json { issuer: Issuer, statement: Label, lines: NewLines }
+
+fn at_line(index: Int, take e: error.Error) -> error.Error { error.with_field(e, "lines[{index}]") }
+
+// Returns what each line says, or fails at the first that makes no sense.
+fn Statement.checked_lines(self) -> List<Details> {
+  issuer = spelling.key(@issuer)
+  var references = Set<Text>(), checked = List<Details>()
+  for index, line in @lines {
+    NewLine { reference, kind, identifier, place, starts_at, amount, .. } = line
+    ends_at = line.ends_at else starts_at
+    if ends_at < starts_at {
+      fail at_line(index, error.bad_request("It ends before it starts.", "bad_time"))
+    }
+
+    if not references.add(reference) {
+      fail at_line(
+        index,
+        error.bad_request("An earlier line has its reference.", "reference_taken"),
+      )
+    }
+
+    checked.push(Details { issuer, reference, kind, identifier, place, starts_at, ends_at, amount })
+  }
+
+  checked
+}
+
+data NewRow is Row { statement: Text, details: Details }
+
+// Leaves out the lines that have been loaded before, on this statement or another.
+fn unseen_lines(clerk: Clerk, edit tx: Tx, statement: Statement) -> List<NewRow> {
+  sent = statement.checked_lines()
+  stored = tx.all<Details>("""
+    select * from {access.lines(clerk)}
+    where issuer = {spelling.key(statement.issuer)}
+      and reference = any({sent.map(line => line.reference)})
+    """)
+  by_reference = Map.of(stored, line => (line.reference, line))
+
+  var unseen = List<NewRow>()
+  for index, details in sent {
+    match by_reference.get(details.reference) {
+      none => unseen.push(NewRow { statement: statement.statement, details })
+      some(earlier) => if earlier != details {
+        fail at_line(
+          index,
+          error.conflict("A different line has that reference.", "reference_taken"),
+        )
+      }
+    }
+  }
+
+  unseen
+}
+
+data Loaded is Json { loaded: Int, already_loaded: Int }
+
+fn load(clerk: Clerk, edit tx: Tx, statement: Statement) -> Created<Loaded> {
+  unseen = unseen_lines(clerk, edit tx, statement)
+  loaded = tx.insert_all(access.lines(clerk), unseen)
+  Created(Loaded { loaded, already_loaded: statement.lines.size - loaded })
+}
