@@ -136,3 +136,24 @@ pub Lines is row_ids.Table {
 }
 
 pub fn lines(_: Clerk) -> Table<Lines> { Lines.rows() }
+
+// A driver sees the lines that are theirs now.
+pub fn lines_seen_by(user: User) -> sql.Rows<Lines> {
+  if user.staff is some(clerk) { return lines(clerk).read_only() }
+  Lines.rows().where("driver_id = {account_of(user.caller)}").read_only()
+}
+
+pub type Entries {}
+
+Entries is tables.Shared {
+  name = "entry"
+  fixed = ["line_id", "driver_id", "amount", "week"]
+}
+
+// ## Everyone's rows
+// Matching needs these whoever set it off, even a driver. package.stet says who may call them.
+
+pub fn every_fitting() -> sql.Rows<Fittings> { Fittings.rows().read_only() }
+pub fn every_rental() -> sql.Rows<Rentals> { Rentals.rows().read_only() }
+pub fn every_line() -> Table<Lines> { Lines.rows() }
+pub fn every_entry() -> Table<Entries> { Entries.rows() }

@@ -89,6 +89,44 @@ pub Migrations is db.Schema {
         create index line_by_statement on line (statement, id)
         """,
     ),
+    db.step(
+      "add_standing_and_entry",
+      """
+        alter table line
+          add status text not null check (status in ('pending', 'passed_on', 'disputed', 'absorbed')),
+          add hold text,
+          add rental_id bigint,
+          add driver_id bigint,
+          add foreign key (driver_id, rental_id) references rental (driver_id, id) match full,
+          add check ((hold is not null) = (status = 'pending')),
+          add check ((driver_id is not null) = (status in ('passed_on', 'disputed')));
+        create index line_by_status on line (status, id);
+        create index line_by_rental on line (rental_id);
+        create index line_by_driver on line (driver_id, id);
+        create table entry (
+          id bigserial primary key,
+          line_id bigint not null references line,
+          driver_id bigint not null references account,
+          amount numeric(9, 2) not null,
+          week date not null check (extract(isodow from week) = 1));
+        create index entry_by_line on entry (line_id);
+        create index entry_by_bill on entry (driver_id, week, id)
+        """,
+    ),
+    // The bills hold all of a line that's passed on, for its driver, and nothing else.
+    db_rules.always(
+      "billed_in_full",
+      "line",
+      """
+        case when status = 'passed_on' then amount else 0 end
+          = (select coalesce(sum(entry.amount), 0) from entry
+             where entry.line_id = line.id and entry.driver_id = line.driver_id)
+        and not exists (
+          select 1 from entry
+          where entry.line_id = line.id and entry.driver_id is distinct from line.driver_id
+          group by entry.driver_id having sum(entry.amount) <> 0)
+        """,
+    ),
   ]
 }
 

@@ -7,8 +7,10 @@ import server/http
 import server/owned
 import server/row_ids { Id }
 import server/verbs { Verbs }
-import ./access { Clerk, Lines }
+import ./access { Lines, User }
 import ./identifier { Identifier }
+import ./ledger { Standing, Status }
+import ./matching { Event, Hold }
 import ./spelling
 
 pub fn add_routes(edit router: http.Router<Text>) {
@@ -39,19 +41,30 @@ pub data Details {
 pub Details is Json
 pub Details is Row
 
-pub data Line is Json, Row { id: Id<Lines>, statement: Text, details: Details }
+pub data Line is Json, Row { id: Id<Lines>, statement: Text, details: Details, standing: Standing }
 
 pub Line is row_ids.Searchable { skip details }
 
+pub fn Line.event(self) -> Event {
+  Details { identifier, starts_at, ends_at, .. } = @details
+  Event { identifier, starts_at, ends_at }
+}
+
 data Filter is http.Query {
+  status: Status? = none,
+  hold: Hold? = none,
+  driver_id: Int? = none,
   issuer: Text? = none,
   statement: Text? = none,
   reference: Text? = none,
   identifier: Identifier? = none,
 }
 
-fn list_lines(clerk: Clerk, filter: Filter, paging: owned.Wanted<200>) -> Page<Line> {
-  var rows = access.lines(clerk)
+fn list_lines(user: User, filter: Filter, paging: owned.Wanted<200>) -> Page<Line> {
+  var rows = access.lines_seen_by(user)
+  if filter.status is some(status) { rows = rows.where("status = {status}") }
+  if filter.hold is some(hold) { rows = rows.where("hold = {hold}") }
+  if filter.driver_id is some(id) { rows = rows.where("driver_id = {id}") }
   if filter.issuer is some(issuer) { rows = rows.where("issuer = {spelling.key(issuer)}") }
   if filter.statement is some(statement) { rows = rows.where("statement = {statement}") }
   if filter.reference is some(reference) { rows = rows.where("reference = {reference}") }
@@ -59,6 +72,6 @@ fn list_lines(clerk: Clerk, filter: Filter, paging: owned.Wanted<200>) -> Page<L
   db.page<Line>(rows, "id", paging.page())
 }
 
-fn show_line(clerk: Clerk, edit tx: Tx, id: Id<Lines>) -> Line {
-  error.found(tx.find<Line>(access.lines(clerk), id))
+fn show_line(user: User, edit tx: Tx, id: Id<Lines>) -> Line {
+  error.found(tx.find<Line>(access.lines_seen_by(user), id))
 }

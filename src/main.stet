@@ -13,6 +13,7 @@ import ./accounts
 import ./cars
 import ./database
 import ./lines
+import ./policy
 import ./rentals
 import ./statements
 
@@ -35,6 +36,7 @@ pub fn main() {
     fail config.invalid("ADMIN_TOKEN", "it's under 16 bytes, so it could be guessed")
   }
 
+  fleet_policy = policy.from_settings()
   http_config = http.Config { max_body: 65_536, staff_role: Int(Role.clerk) }
 
   // Check the settings first, since a migration can't be undone.
@@ -46,7 +48,7 @@ pub fn main() {
   opened.migrate<database.Migrations>()
 
   cores.each(config.core_count(port), _ => {
-    with Db = opened {
+    with Db = opened, settings.Given = settings.give(fleet_policy) {
       http.serve(
         host,
         port,

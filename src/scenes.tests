@@ -6,7 +6,7 @@ import server/db { Schema }
 import server/scenarios { Reply, TestClient, as_user }
 import server/test_db
 import ./database
-import ./lines { Money }
+import ./lines { Line, Money }
 import ./main
 
 const admin_token: Str = "the admin's token for tests"
@@ -16,7 +16,11 @@ pub fn test_keys() -> FakeKeys {
   FakeKeys.with_keys([("DATABASE_URL", "".bytes), ("ADMIN_TOKEN", admin_token.bytes)])
 }
 
-pub fn with_server(scene: fn()) { test_db.run(main.main, database.Migrations.steps, scene) }
+pub fn with_settings(settings: [Str], scene: fn()) {
+  test_db.run(main.main, database.Migrations.steps, settings: settings, scene)
+}
+
+pub fn with_server(scene: fn()) { with_settings([], scene) }
 
 fn with_token(name: Str, token: Str) -> TestClient {
   as_user(name).with_header("authorization", "Bearer {token}")
@@ -89,4 +93,29 @@ pub fn toll(reference: Str, time: Str) -> SentLine { SentLine { reference, start
 pub fn Person.load(self, sent: [SentLine], issuer: Str = "Bridges") -> Reply {
   body = json.object().put("issuer", issuer).put("statement", "February").put("lines", sent)
   @client.post("/statements", body.finish())
+}
+
+// One car, with the plate AB123 and the tag T1. On 10 February Ann had it from 06:00 to 18:00, and
+// then Bo had it until 06:00 the next day. Both signed. Cy is a clerk.
+pub data Fleet { cy: Person, ann: Person, bo: Person, car: Int, anns: Int, bos: Int }
+
+pub fn small_fleet() -> Fleet {
+  cy = add_person("cy", "clerk")
+  (ann, bo, car) = (add_person("ann", "driver"), add_person("bo", "driver"), cy.add_car("red"))
+  expect cy.fit(car, "plate:AB123").status() == 201 and cy.fit(car, "tag:T1").status() == 201
+  anns = cy.rent_out(car, ann, feb("10T06:00"), feb("10T18:00"))
+  bos = cy.rent_out(car, bo, feb("10T18:00"), feb("11T06:00"))
+  Fleet { cy, ann, bo, car, anns, bos }
+}
+
+pub fn Fleet.line(self, reference: Str) -> Line {
+  json.decode<Line>(@cy.client.get("/lines?reference={reference}").json_at("items.0"))
+}
+
+// Says where a line stands, as in "passed_on to ann" or "pending near_handover".
+pub fn Fleet.standing(self, reference: Str) -> Text {
+  standing = @line(reference).standing
+  if standing.hold is some(hold) { return "pending {hold.name}" }
+  driver = standing.driver_id else return standing.status.name
+  "{standing.status.name} to {if driver.value == @ann.id { "ann" } else { "bo" }}"
 }

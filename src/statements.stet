@@ -7,7 +7,9 @@ import server/http { Created }
 import server/verbs { Verbs }
 import ./access { Clerk }
 import ./identifier { Identifier }
-import ./lines { Amount, Details, Kind }
+import ./ledger { Standing, Status }
+import ./lines { Amount, Details, Kind, Line }
+import ./settlement
 import ./spelling
 
 pub fn add_routes(edit router: http.Router<Text>) {
@@ -61,7 +63,12 @@ fn Statement.checked_lines(self) -> List<Details> {
   checked
 }
 
-data NewRow is Row { statement: Text, details: Details }
+// A line is pending, with no car known, until it's matched later in the same transaction.
+data NewRow is Row {
+  statement: Text,
+  details: Details,
+  standing: Standing = ledger.pending(:unknown_identifier),
+}
 
 // Leaves out the lines that have been loaded before, on this statement or another.
 fn unseen_lines(clerk: Clerk, edit tx: Tx, statement: Statement) -> List<NewRow> {
@@ -89,10 +96,25 @@ fn unseen_lines(clerk: Clerk, edit tx: Tx, statement: Statement) -> List<NewRow>
   unseen
 }
 
-data Loaded is Json { loaded: Int, already_loaded: Int }
+// `passed_on` and `pending` count the lines that this request loaded.
+data Loaded is Json { loaded: Int, already_loaded: Int, passed_on: Int, pending: Int }
 
 fn load(clerk: Clerk, edit tx: Tx, statement: Statement) -> Created<Loaded> {
   unseen = unseen_lines(clerk, edit tx, statement)
   loaded = tx.insert_all(access.lines(clerk), unseen)
-  Created(Loaded { loaded, already_loaded: statement.lines.size - loaded })
+  added = access.lines(clerk)
+    .where("issuer = {spelling.key(statement.issuer)}")
+    .where("reference = any({unseen.map(line => line.details.reference)})")
+
+  for line in tx.all<Line>("select * from {added} order by id") {
+    settlement.match_charge(edit tx, line)
+  }
+
+  statuses = tx.all<Status>("select status from {added}")
+  Created(Loaded {
+    loaded,
+    already_loaded: statement.lines.size - loaded,
+    passed_on: statuses.count(status => status == :passed_on),
+    pending: statuses.count(status => status == :pending),
+  })
 }
