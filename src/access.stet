@@ -72,6 +72,11 @@ pub Accounts is row_ids.Table {
 pub fn accounts(_: Clerk) -> sql.Rows<Accounts> { Accounts.rows().read_only() }
 pub fn accounts_to_manage(_: Admin) -> Table<Accounts> { Accounts.rows() }
 
+pub fn drivers_seen_by(user: User) -> sql.Rows<Accounts> {
+  drivers = Accounts.rows().where("role = 'driver'").read_only()
+  if user.staff is not none { drivers } else { drivers.where("id = {account_of(user.caller)}") }
+}
+
 pub type Cars {}
 Cars is tables.Shared { name = "car" }
 
@@ -149,6 +154,29 @@ Entries is tables.Shared {
   name = "entry"
   fixed = ["line_id", "driver_id", "amount", "week"]
 }
+
+pub fn entries_seen_by(user: User) -> sql.Rows<Entries> {
+  entries = Entries.rows().read_only()
+  if user.staff is not none { return entries }
+  entries.where("driver_id = {account_of(user.caller)}")
+}
+
+// A line may have gone to someone else since, so show only its details.
+pub fn lines_billed_to(user: User) -> sql.Rows<Lines> {
+  Lines.rows()
+    .where("exists (select 1 from {entries_seen_by(user)} billed where billed.line_id = line.id)")
+    .read_only()
+}
+
+pub type IssuedWeeks {}
+
+IssuedWeeks is tables.Shared {
+  name = "issued_week"
+  fixed = ["week"]
+}
+
+pub fn issued_weeks() -> sql.Rows<IssuedWeeks> { IssuedWeeks.rows().read_only() }
+pub fn weeks_to_issue(_: Clerk) -> Table<IssuedWeeks> { IssuedWeeks.rows() }
 
 // ## Everyone's rows
 // Matching needs these whoever set it off, even a driver. package.stet says who may call them.

@@ -127,6 +127,20 @@ pub Migrations is db.Schema {
           group by entry.driver_id having sum(entry.amount) <> 0)
         """,
     ),
+    db.step(
+      "create_issued_week",
+      """
+        create table issued_week (week date primary key);
+        create index entry_by_week on entry (week, driver_id)
+        """,
+    ),
+    db_rules.on_insert(
+      "issued_bill_is_final",
+      "entry",
+      "not exists (select 1 from issued_week where issued_week.week >= new.week)",
+    ),
+    db_rules.on_update("entry_is_final", "entry", "false"),
+    db_rules.on_delete("entry_is_kept", "entry", "false"),
   ]
 }
 

@@ -10,6 +10,7 @@ import server/db { Db }
 import server/http
 import ./access { Role }
 import ./accounts
+import ./bills
 import ./cars
 import ./database
 import ./lines
@@ -23,6 +24,7 @@ fn add_routes(edit router: http.Router<Text>) {
   rentals.add_routes(edit router)
   lines.add_routes(edit router)
   statements.add_routes(edit router)
+  bills.add_routes(edit router)
   router.health("/healthz", () => true)
 }
 

@@ -2,6 +2,7 @@
 // and clock. A scene begins on Monday 2027-03-01, just after 09:00 UTC.
 import json { Json }
 import keys { FakeKeys }
+import sql
 import server/db { Schema }
 import server/scenarios { Reply, TestClient, as_user }
 import server/test_db
@@ -118,4 +119,24 @@ pub fn Fleet.standing(self, reference: Str) -> Text {
   if standing.hold is some(hold) { return "pending {hold.name}" }
   driver = standing.driver_id else return standing.status.name
   "{standing.status.name} to {if driver.value == @ann.id { "ann" } else { "bo" }}"
+}
+
+// The total of all of a driver's bills, as they see it.
+pub fn Person.owes(self) -> Money {
+  bills = @client.get("/bills")
+  var total: Money = 0
+  for i in 0..bills.int_at("items.size") {
+    total += json.decode<Money>(bills.json_at("items.{i}.total"))
+  }
+
+  total
+}
+
+// Makes a write that no route should, and returns the name of the database's rule that refused it.
+pub fn rule_broken_by(statement: sql.Statement) -> Text? {
+  with db.Pool = db.new_pool(), db.Db = test_db.of_scene() {
+    db.transaction(tx => tx.execute(statement)) catch e { return "{e.log_tag()}" }
+  }
+
+  none
 }
