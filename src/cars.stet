@@ -10,6 +10,7 @@ import server/row_ids { Id }
 import server/verbs { Verbs }
 import ./access { Cars, Clerk, Fittings }
 import ./identifier { Identifier }
+import ./settlement
 
 pub fn add_routes(edit router: http.Router<Text>) {
   router.change("POST /cars", add_car)
@@ -61,6 +62,7 @@ fn add_fitting(clerk: Clerk, edit tx: Tx, new: NewFitting) -> Created<Fitting> {
     values ({car.id}, {new.identifier}, {new.fitted_at}, {new.removed_at}) returning *
     """))
 
+  settlement.fitting_changed(edit tx, fitting, fitting.fitted_at)
   Created(fitting)
 }
 
@@ -84,6 +86,7 @@ fn record_removal(clerk: Clerk, edit tx: Tx, id: Id<Fittings>, removal: Removal)
   check_order(before.fitted_at, removal.at)
   after = Fitting { ..before, removed_at: removal.at }
   tx.save(access.fittings(clerk), before, after)
+  settlement.fitting_changed(edit tx, after, min(removal.at, before.removed_at else removal.at))
   after
 }
 
@@ -91,4 +94,5 @@ fn record_removal(clerk: Clerk, edit tx: Tx, id: Id<Fittings>, removal: Removal)
 fn delete_fitting(clerk: Clerk, edit tx: Tx, id: Id<Fittings>) {
   fitting = error.found(tx.find<Fitting>(access.fittings(clerk), id))
   tx.delete(access.fittings(clerk), fitting)
+  settlement.fitting_changed(edit tx, fitting, fitting.fitted_at)
 }

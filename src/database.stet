@@ -141,6 +141,21 @@ pub Migrations is db.Schema {
     ),
     db_rules.on_update("entry_is_final", "entry", "false"),
     db_rules.on_delete("entry_is_kept", "entry", "false"),
+    // A driver is charged only for what happened within their own signed rental of that car.
+    db_rules.always(
+      "within_signed_rental",
+      "line",
+      """
+        status <> 'passed_on' or exists (
+          select 1 from rental join fitting on fitting.car_id = rental.car_id
+          where rental.id = line.rental_id and fitting.identifier = line.identifier
+            and rental.pickup_signed_at is not null and rental.canceled_at is null
+            and rental.picked_up_at <= line.starts_at and line.starts_at < rental.returned_at
+            and line.ends_at <= rental.returned_at
+            and tstzrange(fitting.fitted_at, fitting.removed_at) @> line.starts_at
+            and (fitting.removed_at is null or line.ends_at <= fitting.removed_at))
+        """,
+    ),
   ]
 }
 

@@ -13,6 +13,7 @@ import server/verbs { Verbs }
 import ./access { Accounts, Cars, Clerk, Rentals, User }
 import ./accounts { Account }
 import ./cars { Car }
+import ./settlement
 
 pub fn add_routes(edit router: http.Router<Text>) {
   router.change("POST /rentals", add_rental)
@@ -68,6 +69,7 @@ fn add_rental(clerk: Clerk, edit tx: Tx, new: NewRental) -> Created<Rental> {
     values ({car.id}, {driver.id}, {new.picked_up_at}, {new.returned_at}) returning *
     """))
 
+  settlement.rental_changed(edit tx, rental)
   Created(rental)
 }
 
@@ -104,6 +106,7 @@ fn change_rental(
   var after = before
   change(edit after)
   tx.save(rows, before, after)
+  settlement.rental_changed(edit tx, after)
   after
 }
 

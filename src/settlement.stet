@@ -1,6 +1,9 @@
 // Finds the facts about a line, asks the rules where it belongs, and moves it there.
+import error
+import sql
 import server/db { Tx }
-import ./access
+import server/row_ids { Id }
+import ./access { Cars, Lines, Rentals }
 import ./bills
 import ./cars { Fitting }
 import ./ledger { Standing }
@@ -55,4 +58,47 @@ pub fn match_charge(edit tx: Tx, charge: Line) {
   }
 
   move(edit tx, charge, standing)
+}
+
+// Says whether a rental's driver may be charged for a line at all.
+fn is_answerable(edit tx: Tx, rental_id: Id<Rentals>, charge: Line) -> Bool {
+  rental = error.found(tx.find<Rental>(access.every_rental(), rental_id))
+  fitting = fitting_at(edit tx, charge.event()) else return false
+  matching.may_charge(rental, fitting, charge.event())
+}
+
+// ## When the facts change
+// A pending line is matched again. One that was passed on stays, unless its driver may no longer be
+// charged for it. What's absorbed or disputed is left for a clerk.
+
+fn review(edit tx: Tx, charges: sql.Rows<Lines>) {
+  for charge in tx.all<Line>("select * from {charges} where status = 'passed_on' order by id") {
+    rental_id = charge.standing.rental_id else panic("a line that's passed on has a rental")
+    if not is_answerable(edit tx, rental_id, charge) { match_charge(edit tx, charge) }
+  }
+
+  for charge in tx.all<Line>("select * from {charges} where status = 'pending' order by id") {
+    match_charge(edit tx, charge)
+  }
+}
+
+fn charges() -> sql.Rows<Lines> { access.every_line().read_only() }
+
+fn pending_for_car(car_id: Id<Cars>, since: Moment) -> sql.Rows<Lines> {
+  charges().where("""
+    status = 'pending' and ends_at >= {since - policy.current().handover_margin}
+    and identifier in (
+      select fitted.identifier from {access.every_fitting()} fitted where fitted.car_id = {car_id})
+    """)
+}
+
+pub fn rental_changed(edit tx: Tx, rental: Rental) {
+  review(edit tx, charges().where("rental_id = {rental.id}"))
+  review(edit tx, pending_for_car(rental.car_id, rental.picked_up_at))
+}
+
+// `since` is the first moment at which the change makes a difference.
+pub fn fitting_changed(edit tx: Tx, fitting: Fitting, since: Moment) {
+  earliest = since - policy.current().handover_margin
+  review(edit tx, charges().where("identifier = {fitting.identifier} and ends_at >= {earliest}"))
 }

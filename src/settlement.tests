@@ -1,6 +1,7 @@
 import keys
+import tasks
 import server/scenarios
-import ./scenes { SentLine, feb, small_fleet, toll, with_server, with_settings }
+import ./scenes { SentLine, at, feb, rule_broken_by, small_fleet, toll, with_server, with_settings }
 
 with scenarios, Keys, keys.KeyChecks = scenes.test_keys()
 
@@ -41,7 +42,7 @@ test "a tag's line goes to the car that had the tag then" {
     (cy, blue) = (fleet.cy, fleet.cy.add_car("blue"))
     _ = cy.rent_out(blue, fleet.bo, feb("10T06:00"), feb("10T18:00"))
     first = cy.fit(fleet.car, "tag:T2").int_at("id")
-    _ = cy.client.put("/fittings/{first}/removal", scenes.at(feb("10T12:00")))
+    _ = cy.client.put("/fittings/{first}/removal", at(feb("10T12:00")))
     _ = cy.fit(blue, "tag:T2", feb("10T12:00"))
 
     times = ["10T11:00", "10T12:05", "10T13:00"]
@@ -57,5 +58,85 @@ test "the margin is a setting, and a time may have any offset" {
     fleet = small_fleet()
     _ = fleet.cy.load([SentLine { reference: "1", starts_at: "2027-02-10T13:06:00-05:00" }])
     expect fleet.standing("1") == "passed_on to bo"
+  })
+}
+
+test "a line that waits for paperwork is passed on when the last sheet is signed" {
+  with_server(() => {
+    fleet = small_fleet()
+    (cy, ann, since, until) = (fleet.cy, fleet.ann, feb("12T06:00"), feb("12T18:00"))
+    _ = cy.load([SentLine { ..toll("1", "12T12:00"), identifier: "tag:new" }])
+    _ = cy.fit(fleet.car, "tag:new")
+    expect fleet.standing("1") == "pending no_rental"
+    id = cy.write_rental(fleet.car, ann, since).int_at("id")
+    expect fleet.standing("1") == "pending unsigned_pickup"
+    _ = ann.sign(id, "pickup", since)
+    expect fleet.standing("1") == "pending not_returned"
+    _ = cy.client.put("/rentals/{id}/return", at(until))
+    expect fleet.standing("1") == "pending unsigned_return" and ann.owes() == 0
+    _ = ann.sign(id, "return", until)
+    expect fleet.standing("1") == "passed_on to ann" and ann.owes() == 4.50
+  })
+}
+
+test "canceling a rental credits its driver, and its lines go to the one that replaces it" {
+  with_server(() => {
+    fleet = small_fleet()
+    _ = fleet.cy.load([toll("1", "10T12:00")])
+    expect fleet.cy.client.post("/rentals/{fleet.anns}/cancel", "").status() == 200
+    expect fleet.standing("1") == "pending no_rental"
+    _ = fleet.cy.rent_out(fleet.car, fleet.bo, feb("10T06:00"), feb("10T18:00"))
+    expect fleet.ann.owes() == 0 and fleet.bo.owes() == 4.50
+
+    bill = fleet.ann.client.get("/drivers/{fleet.ann.id}/bills/2027-03-01")
+    expect bill.json_at("entries.0.billed") == "4.50"
+      and bill.json_at("entries.1.billed") == "-4.50"
+  })
+}
+
+test "a driver is credited when it turns out that the tag wasn't on their car" {
+  with_server(() => {
+    fleet = small_fleet()
+    id = fleet.cy.fit(fleet.car, "tag:T2").int_at("id")
+    times = ["10T08:00", "10T12:00"]
+    _ = fleet.cy.load(times.map(time => SentLine { ..toll(time, time), identifier: "tag:T2" }))
+
+    _ = fleet.cy.client.put("/fittings/{id}/removal", at(feb("10T12:00")))
+    expect fleet.standing("10T12:00") == "pending unknown_identifier" and fleet.ann.owes() == 4.50
+    _ = fleet.cy.client.put("/fittings/{id}/removal", at(feb("10T16:00")))
+    expect fleet.ann.owes() == 9
+    expect fleet.cy.client.delete("/fittings/{id}").status() == 204
+    expect fleet.ann.owes() == 0
+  })
+}
+
+test "a statement that's loaded while a sheet is signed or a rental canceled ends up right" {
+  with_server(() => {
+    fleet = small_fleet()
+    (cy, ann, since, until) = (fleet.cy, fleet.ann, feb("12T06:00"), feb("12T18:00"))
+    id = cy.write_rental(fleet.car, ann, since, until).int_at("id")
+    _ = ann.sign(id, "pickup", since)
+    statuses = simulate(only: [], () => tasks.map_index(3, i => match i {
+      0 => cy.load([toll("ann's", "12T12:00"), toll("bo's", "10T23:00")]).status()
+      1 => ann.sign(id, "return", until).status()
+      else => cy.client.post("/rentals/{fleet.bos}/cancel", "").status()
+    }))
+
+    expect statuses == [201, 200, 200]
+    expect ann.owes() == 4.50 and fleet.bo.owes() == 0
+  })
+}
+
+test "the database refuses to leave a line charged outside a signed rental" {
+  with_server(() => {
+    _ = small_fleet().cy.load([toll("1", "10T12:00")])
+    rule = "within_signed_rental"
+    expect rule_broken_by("update rental set canceled_at = now()") == rule
+    expect rule_broken_by("update rental set pickup_signed_at = null, return_signed_at = null")
+      == rule
+    expect rule_broken_by("update fitting set removed_at = '2027-02-10 12:00Z'") == rule
+    expect rule_broken_by("update line set ends_at = '2027-02-10 18:01Z'") == rule
+    expect rule_broken_by("update rental set returned_at = returned_at - interval '1 minute'")
+      == "signed_sheet_is_final"
   })
 }
