@@ -156,6 +156,14 @@ pub Migrations is db.Schema {
             and (fitting.removed_at is null or line.ends_at <= fitting.removed_at))
         """,
     ),
+    db.step(
+      "add_duplicate_of",
+      """
+        alter table line
+          add duplicate_of bigint references line,
+          add check ((duplicate_of is not null) = (hold is not distinct from 'duplicate'))
+        """,
+    ),
   ]
 }
 

@@ -2,7 +2,7 @@
 import json { Json }
 import sql { Row }
 import server/row_ids { Id }
-import ./access { Accounts, Rentals }
+import ./access { Accounts, Lines, Rentals }
 import ./lines { Amount }
 import ./matching { Hold }
 import ./rentals { Rental }
@@ -17,6 +17,7 @@ pub data Standing {
   hold: Hold? = none,
   rental_id: Id<Rentals>? = none,
   driver_id: Id<Accounts>? = none,
+  duplicate_of: Id<Lines>? = none,
 }
   where (hold is not none) == (status == :pending)
     and (driver_id is not none) == (status is :passed_on | :disputed)

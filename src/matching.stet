@@ -18,6 +18,7 @@ pub type Hold =
   | unsigned_pickup
   | not_returned  // The return sheet may just not have been entered yet.
   | unsigned_return
+  | duplicate
 
 pub Hold is Json
 pub Hold is Row
@@ -119,7 +120,12 @@ spec fn is_clear_of_handovers(event: Event, rental: Rental, margin: Duration) ->
   is_clear_of(event, rental.picked_up_at, margin) and is_clear_of(event, rental.returned_at, margin)
 }
 
-spec fn is_beyond_doubt(event: Event, fitting: Fitting, rental: Rental, margin: Duration) -> Bool {
+pub spec fn is_beyond_doubt(
+  event: Event,
+  fitting: Fitting,
+  rental: Rental,
+  margin: Duration,
+) -> Bool {
   is_within_signed_rental(event, fitting, rental)
     and rental.return_signed_at is not none
     and is_clear_of_handovers(event, rental, margin)

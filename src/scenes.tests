@@ -110,7 +110,9 @@ pub fn small_fleet() -> Fleet {
 }
 
 pub fn Fleet.line(self, reference: Str) -> Line {
-  json.decode<Line>(@cy.client.get("/lines?reference={reference}").json_at("items.0"))
+  json.decode<Line>(
+    @cy.client.get("/lines?reference={reference.percent_encode()}").json_at("items.0")
+  )
 }
 
 // Says where a line stands, as in "passed_on to ann" or "pending near_handover".
@@ -139,4 +141,9 @@ pub fn rule_broken_by(statement: sql.Statement) -> Text? {
   }
 
   none
+}
+
+// A toll of 3.00 on the tag T1.
+pub fn tag_toll(reference: Str, time: Str) -> SentLine {
+  SentLine { ..toll(reference, time), identifier: "tag:T1", amount: 3 }
 }

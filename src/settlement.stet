@@ -6,6 +6,7 @@ import server/row_ids { Id }
 import ./access { Cars, Lines, Rentals }
 import ./bills
 import ./cars { Fitting }
+import ./decide { Facts }
 import ./ledger { Standing }
 import ./lines { Line }
 import ./matching { Event }
@@ -42,21 +43,30 @@ fn rentals_near(edit tx: Tx, fitting: Fitting, event: Event) -> List<Rental> {
     """)
 }
 
+// Returns the car's other charges that began within the duplicate window of this one.
+fn neighbors_of(edit tx: Tx, fitting: Fitting, charge: Line) -> List<Line> {
+  (at, window) = (charge.details.starts_at, policy.current().duplicate_window)
+  tx.all<Line>("""
+    select line.* from {access.every_fitting()} join {charges()} on line.identifier = fitting.identifier
+    where fitting.car_id = {fitting.car_id} and line.id <> {charge.id}
+      and line.starts_at between {at - window} and {at + window}
+      and tstzrange(fitting.fitted_at, fitting.removed_at) @> line.starts_at
+    order by line.id
+    """)
+}
+
+fn facts_about(edit tx: Tx, charge: Line) -> Facts {
+  fitting = fitting_at(edit tx, charge.event()) else return Facts {}
+  Facts {
+    fitting,
+    rentals: rentals_near(edit tx, fitting, charge.event()),
+    neighbors: neighbors_of(edit tx, fitting, charge),
+  }
+}
+
 // Passes a line on if it's beyond doubt, and otherwise holds it for a clerk.
 pub fn match_charge(edit tx: Tx, charge: Line) {
-  event = charge.event()
-  fitting = fitting_at(edit tx, event)
-  nearby: List<Rental> = if fitting is some(fitted) {
-    rentals_near(edit tx, fitted, event)
-  } else {
-    []
-  }
-
-  standing = match matching.judge(event, fitting, nearby, policy.current().handover_margin) {
-    :charge(rental) => ledger.passed_on(rental)
-    :hold(reason) => ledger.pending(reason)
-  }
-
+  standing = decide.automatically(charge, facts_about(edit tx, charge), policy.current())
   move(edit tx, charge, standing)
 }
 
@@ -101,4 +111,5 @@ pub fn rental_changed(edit tx: Tx, rental: Rental) {
 pub fn fitting_changed(edit tx: Tx, fitting: Fitting, since: Moment) {
   earliest = since - policy.current().handover_margin
   review(edit tx, charges().where("identifier = {fitting.identifier} and ends_at >= {earliest}"))
+  review(edit tx, pending_for_car(fitting.car_id, since))  // They may have seemed to repeat those.
 }

@@ -1,0 +1,80 @@
+import keys
+import tasks
+import server/scenarios
+import ./scenes { SentLine, feb, small_fleet, tag_toll, toll, with_server }
+
+with scenarios, Keys, keys.KeyChecks = scenes.test_keys()
+
+test "of one crossing on one statement, the driver pays the tag's line, whichever comes first" {
+  with_server(() => {
+    fleet = small_fleet()
+    pair = [
+      toll("plate", "10T12:05"),
+      SentLine { ..tag_toll("tag", "10T12:00"), place: "NORTH-BRIDGE" },
+    ]
+    _ = fleet.cy.load(each(pair, pair.reversed()))
+    expect fleet.standing("plate") == "pending duplicate" and fleet.ann.owes() == 3
+    expect fleet.line("plate").standing.duplicate_of == fleet.line("tag").id
+  })
+}
+
+test "a later line is held even if another issuer names the place its own way" {
+  with_server(() => {
+    fleet = small_fleet()
+    _ = fleet.cy.load([toll("plate", "10T12:00")])
+    _ = fleet.cy.load([SentLine { ..tag_toll("tag", "10T12:01"), place: "NB-2" }], "Tags")
+    _ = fleet.cy.load([toll("again", "10T12:00")], "Bridges Inc")
+    expect fleet.standing("tag") == "pending duplicate"
+    expect fleet.standing("again") == "pending duplicate"
+    expect fleet.ann.owes() == 4.50
+  })
+}
+
+test "lines that differ in time, place, kind or car are all passed on" {
+  with_server(() => {
+    fleet = small_fleet()
+    blue = fleet.cy.add_car("blue")
+    _ = fleet.cy.fit(blue, "tag:T2")
+    _ = fleet.cy.rent_out(blue, fleet.bo, feb("10T06:00"), feb("10T18:00"))
+    loaded = fleet.cy.load([
+      toll("first", "10T12:00"),
+      toll("back again", "10T11:58"),
+      tag_toll("later", "10T12:06"),
+      SentLine { ..tag_toll("elsewhere", "10T12:00"), place: "South Tunnel" },
+      SentLine { ..tag_toll("parked", "10T12:00"), kind: "parking" },
+      SentLine { ..tag_toll("another car", "10T12:00"), identifier: "tag:T2" },
+    ])
+    expect loaded.int_at("passed_on") == 6
+  })
+}
+
+test "a duplicate is spotted when its tag is only recorded later, and freed if that was wrong" {
+  with_server(() => {
+    fleet = small_fleet()
+    _ = fleet.cy.load([
+      toll("plate", "10T12:00"),
+      SentLine { ..tag_toll("tag", "10T12:00"), identifier: "tag:T2" },
+    ])
+    id = fleet.cy.fit(fleet.car, "tag:T2").int_at("id")
+    expect fleet.standing("tag") == "pending duplicate"
+
+    _ = fleet.cy.load([
+      toll("second plate", "10T14:00"),
+      SentLine { ..tag_toll("second tag", "10T14:00"), identifier: "tag:T2" },
+    ])
+    _ = fleet.cy.client.delete("/fittings/{id}")
+    expect fleet.standing("second plate") == "passed_on to ann" and fleet.ann.owes() == 9
+  })
+}
+
+test "when the plate's and the tag's statements are loaded at once, the driver pays one" {
+  with_server(() => {
+    fleet = small_fleet()
+    sent = [toll("plate", "10T12:00"), tag_toll("tag", "10T12:00")]
+    passed_on = simulate(only: [], () => {
+      tasks.map_index(2, i => fleet.cy.load([sent[i]], "issuer {i}").int_at("passed_on"))
+    })
+
+    expect passed_on.sorted() == [0, 1]
+  })
+}
