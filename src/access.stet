@@ -28,9 +28,12 @@ pub type Admin = verbs.HasRole<Text, 2>
 
 expect Int(Role.admin) == 2
 
-pub fn account_of(caller: http.SignedIn<Text>) -> Id<Accounts> {
-  Id<Accounts>(caller.id.to_int() else panic("sign_in only gives out the ids of accounts"))
+fn account_id(signed_in_as: Str) -> Id<Accounts> {
+  Id<Accounts>(signed_in_as.to_int() else panic("sign_in only gives out the ids of accounts"))
 }
+
+fn account_of(user: User) -> Id<Accounts> { account_id(user.caller.id) }
+pub fn account_of_clerk(clerk: Clerk) -> Id<Accounts> { account_id(clerk.id) }
 
 // The first migration adds this account.
 const admin_id: Str = "1"
@@ -74,7 +77,7 @@ pub fn accounts_to_manage(_: Admin) -> Table<Accounts> { Accounts.rows() }
 
 pub fn drivers_seen_by(user: User) -> sql.Rows<Accounts> {
   drivers = Accounts.rows().where("role = 'driver'").read_only()
-  if user.staff is not none { drivers } else { drivers.where("id = {account_of(user.caller)}") }
+  if user.staff is not none { drivers } else { drivers.where("id = {account_of(user)}") }
 }
 
 pub type Cars {}
@@ -117,7 +120,7 @@ pub fn rentals(_: Clerk) -> Table<Rentals> { Rentals.rows() }
 
 // Staff have no rentals, so they can't sign any.
 pub fn rentals_to_sign(user: User) -> Table<Rentals> {
-  Rentals.rows().where("driver_id = {account_of(user.caller)}")
+  Rentals.rows().where("driver_id = {account_of(user)}")
 }
 
 pub fn rentals_seen_by(user: User) -> sql.Rows<Rentals> {
@@ -145,7 +148,7 @@ pub fn lines(_: Clerk) -> Table<Lines> { Lines.rows() }
 // A driver sees the lines that are theirs now.
 pub fn lines_seen_by(user: User) -> sql.Rows<Lines> {
   if user.staff is some(clerk) { return lines(clerk).read_only() }
-  Lines.rows().where("driver_id = {account_of(user.caller)}").read_only()
+  Lines.rows().where("driver_id = {account_of(user)}").read_only()
 }
 
 pub type Entries {}
@@ -158,7 +161,7 @@ Entries is tables.Shared {
 pub fn entries_seen_by(user: User) -> sql.Rows<Entries> {
   entries = Entries.rows().read_only()
   if user.staff is not none { return entries }
-  entries.where("driver_id = {account_of(user.caller)}")
+  entries.where("driver_id = {account_of(user)}")
 }
 
 // A line may have gone to someone else since, so show only its details.
@@ -177,6 +180,11 @@ IssuedWeeks is tables.Shared {
 
 pub fn issued_weeks() -> sql.Rows<IssuedWeeks> { IssuedWeeks.rows().read_only() }
 pub fn weeks_to_issue(_: Clerk) -> Table<IssuedWeeks> { IssuedWeeks.rows() }
+
+pub type Decisions {}
+Decisions is tables.Shared { name = "decision" }
+
+pub fn decisions(_: Clerk) -> Table<Decisions> { Decisions.rows() }
 
 // ## Everyone's rows
 // Matching needs these whoever set it off, even a driver. package.stet says who may call them.

@@ -164,6 +164,20 @@ pub Migrations is db.Schema {
           add check ((duplicate_of is not null) = (hold is not distinct from 'duplicate'))
         """,
     ),
+    db.step(
+      "create_decision",
+      """
+        create table decision (
+          id bigserial primary key,
+          line_id bigint not null references line,
+          clerk_id bigint not null references account,
+          decided_at timestamptz not null default now(),
+          action text not null,
+          rental_id bigint references rental,
+          note text not null);
+        create index decision_by_line on decision (line_id, id)
+        """,
+    ),
   ]
 }
 

@@ -1,4 +1,7 @@
 // Puts the rules together, to say where a charge should stand. Nothing here uses the database.
+import json { Json }
+import server/row_ids { Id }
+import ./access { Rentals }
 import ./cars { Fitting }
 import ./duplicates
 import ./ledger { Standing }
@@ -8,7 +11,7 @@ import ./policy { Policy }
 import ./rentals { Rental }
 
 // What's known about the time of a charge.
-pub data Facts {
+pub data Facts is Json {
   fitting: Fitting? = none,    // Which car had the plate or the tag.
   rentals: List<Rental> = [],  // That car's rentals, within the handover margin.
   neighbors: List<Line> = [],  // That car's other charges, within the duplicate window.
@@ -34,6 +37,43 @@ pub fn automatically(charge: Line, facts: Facts, fleet: Policy) -> Standing {
     :charge(rental) => ledger.passed_on(rental)
     :hold(reason) => ledger.pending(reason)
   }
+}
+
+pub type Refusal = outside_rental | duplicate
+
+// Where a charge stands if a clerk passes it on. They may overrule a doubt, but not the sheets.
+pub fn by_clerk(
+  charge: Line,
+  facts: Facts,
+  fleet: Policy,
+  rental_id: Id<Rentals>,
+  is_separate_crossing: Bool,
+) -> Standing {
+  spec is_within = facts.fitting is some(fitting) and any rental in facts.rentals {
+    rental.id == rental_id and matching.is_within_signed_rental(charge.event(), fitting, rental)
+  }
+
+  claim succeeds
+    == (is_within and (is_separate_crossing or not is_on_a_driver_already(charge, facts, fleet)))
+  claim if succeeds {
+    result.status == :passed_on and facts.fitting is some(fitting) and any rental in facts.rentals {
+      rental.id == rental_id
+        and is_under(result, rental)
+        and matching.is_within_signed_rental(charge.event(), fitting, rental)
+    }
+  }
+
+  fitted = facts.fitting else fail Refusal.outside_rental
+  chosen = facts.rentals.first_where(
+    each => each.id == rental_id and matching.may_charge(each, fitted, charge.event())
+  ) else fail Refusal.outside_rental
+  is_repeat = facts.neighbors.any(other => {
+    other.standing.driver_id is not none
+      and duplicates.is_same_crossing(other.details, charge.details, fleet.duplicate_window)
+  })
+
+  if is_repeat and not is_separate_crossing { fail Refusal.duplicate }
+  ledger.passed_on(chosen)
 }
 
 spec fn is_under(standing: Standing, rental: Rental) -> Bool {

@@ -28,6 +28,8 @@ pub Standing is Row
 
 pub fn pending(hold: Hold) -> Standing { Standing { status: :pending, hold } }
 
+pub fn absorbed() -> Standing { Standing { status: :absorbed } }
+
 pub fn passed_on(rental: Rental) -> Standing {
   Standing { status: :passed_on, rental_id: rental.id, driver_id: rental.driver_id }
 }

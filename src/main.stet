@@ -13,6 +13,7 @@ import ./accounts
 import ./bills
 import ./cars
 import ./database
+import ./decisions
 import ./lines
 import ./policy
 import ./rentals
@@ -25,6 +26,7 @@ fn add_routes(edit router: http.Router<Text>) {
   lines.add_routes(edit router)
   statements.add_routes(edit router)
   bills.add_routes(edit router)
+  decisions.add_routes(edit router)
   router.health("/healthz", () => true)
 }
 

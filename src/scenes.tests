@@ -147,3 +147,12 @@ pub fn rule_broken_by(statement: sql.Statement) -> Text? {
 pub fn tag_toll(reference: Str, time: Str) -> SentLine {
   SentLine { ..toll(reference, time), identifier: "tag:T1", amount: 3 }
 }
+
+pub fn Fleet.pass_on(self, reference: Str, rental: Int, is_separate: Bool = false) -> Reply {
+  body = json.object().put("rental_id", rental).put("separate_crossing", is_separate)
+  @cy.client.post("/lines/{@line(reference).id}/pass-on", body.put("note", "I checked").finish())
+}
+
+pub fn Fleet.absorb(self, reference: Str) -> Reply {
+  @cy.client.post("/lines/{@line(reference).id}/absorb", `{"note":"Not worth chasing"}`)
+}

@@ -55,7 +55,7 @@ fn neighbors_of(edit tx: Tx, fitting: Fitting, charge: Line) -> List<Line> {
     """)
 }
 
-fn facts_about(edit tx: Tx, charge: Line) -> Facts {
+pub fn facts_about(edit tx: Tx, charge: Line) -> Facts {
   fitting = fitting_at(edit tx, charge.event()) else return Facts {}
   Facts {
     fitting,
@@ -69,6 +69,29 @@ pub fn match_charge(edit tx: Tx, charge: Line) {
   standing = decide.automatically(charge, facts_about(edit tx, charge), policy.current())
   move(edit tx, charge, standing)
 }
+
+pub fn pass_on(edit tx: Tx, charge: Line, rental_id: Id<Rentals>, is_separate_crossing: Bool) {
+  facts = facts_about(edit tx, charge)
+  standing = decide.by_clerk(
+    charge,
+    facts,
+    policy.current(),
+    rental_id,
+    is_separate_crossing,
+  ) catch refusal {
+    fail match refusal {
+      :outside_rental => error.conflict(
+        "The line isn't wholly within that rental, or the rental isn't signed and returned.",
+        "outside_rental",
+      )
+      :duplicate => error.conflict("A driver has been charged for that crossing.", "duplicate")
+    }
+  }
+
+  move(edit tx, charge, standing)
+}
+
+pub fn absorb(edit tx: Tx, line: Line) { move(edit tx, line, ledger.absorbed()) }
 
 // Says whether a rental's driver may be charged for a line at all.
 fn is_answerable(edit tx: Tx, rental_id: Id<Rentals>, charge: Line) -> Bool {

@@ -1,0 +1,73 @@
+// A clerk looks at the evidence about a line, and passes it on or absorbs it.
+import error
+import json { Json }
+import sql { Row }
+import server/db { Tx }
+import server/http
+import server/row_ids { Id }
+import server/verbs { Verbs }
+import ./access { Clerk, Lines, Rentals }
+import ./decide { Facts }
+import ./lines { Line }
+import ./settlement
+
+pub fn add_routes(edit router: http.Router<Text>) {
+  router.query("GET /lines/:id/evidence", show_evidence)
+  router.change("POST /lines/:id/pass-on", pass_on)
+  router.change("POST /lines/:id/absorb", absorb)
+}
+
+pub type Note = Text where 1 <= it.char_count() <= 1000
+
+type Action = pass_on | pass_on_as_separate | absorb
+Action is Json
+Action is Row
+
+data Decision is Json, Row {
+  clerk_id: Int,
+  decided_at: Moment,
+  action: Action,
+  rental_id: Int?,
+  note: Text,
+}
+
+data Evidence is Json { line: Line, facts: Facts, decisions: List<Decision> }
+
+fn find_line(clerk: Clerk, edit tx: Tx, id: Id<Lines>) -> Line {
+  error.found(tx.find<Line>(access.lines(clerk), id))
+}
+
+fn show_evidence(clerk: Clerk, edit tx: Tx, id: Id<Lines>) -> Evidence {
+  line = find_line(clerk, edit tx, id)
+  decisions =
+    tx.all<Decision>("select * from {access.decisions(clerk)} where line_id = {id} order by id")
+  Evidence { line, facts: settlement.facts_about(edit tx, line), decisions }
+}
+
+// Records who decided, and returns the line as it now stands.
+fn record(clerk: Clerk, edit tx: Tx, id: Id<Lines>, action: Action, note: Note) -> Line {
+  line = find_line(clerk, edit tx, id)
+  tx.execute("""
+    insert into {access.decisions(clerk)} (line_id, clerk_id, action, rental_id, note)
+    values ({id}, {access.account_of_clerk(clerk)}, {action}, {line.standing.rental_id}, {note})
+    """)
+  line
+}
+
+// `separate_crossing` says that the line only looks like one that a driver has been charged for.
+data PassOn is Json { rental_id: Id<Rentals>, note: Note, separate_crossing: Bool = false }
+
+fn pass_on(clerk: Clerk, edit tx: Tx, id: Id<Lines>, sent: PassOn) -> Line {
+  line = find_line(clerk, edit tx, id)
+  settlement.pass_on(edit tx, line, sent.rental_id, sent.separate_crossing)
+  action: Action = if sent.separate_crossing { :pass_on_as_separate } else { :pass_on }
+  record(clerk, edit tx, id, action, sent.note)
+}
+
+data Absorb is Json { note: Note }
+
+fn absorb(clerk: Clerk, edit tx: Tx, id: Id<Lines>, sent: Absorb) -> Line {
+  line = find_line(clerk, edit tx, id)
+  settlement.absorb(edit tx, line)
+  record(clerk, edit tx, id, :absorb, sent.note)
+}
