@@ -134,7 +134,7 @@ Lines is tables.Shared {
   name = "line"
   fixed = [
     "issuer", "statement", "reference", "kind", "identifier", "place", "starts_at", "ends_at",
-    "amount",
+    "amount", "refund_of",
   ]
 }
 

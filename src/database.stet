@@ -146,7 +146,7 @@ pub Migrations is db.Schema {
       "within_signed_rental",
       "line",
       """
-        status <> 'passed_on' or exists (
+        status <> 'passed_on' or amount < 0 or exists (
           select 1 from rental join fitting on fitting.car_id = rental.car_id
           where rental.id = line.rental_id and fitting.identifier = line.identifier
             and rental.pickup_signed_at is not null and rental.canceled_at is null
@@ -176,6 +176,29 @@ pub Migrations is db.Schema {
           rental_id bigint references rental,
           note text not null);
         create index decision_by_line on decision (line_id, id)
+        """,
+    ),
+    db.step(
+      "add_refunds",
+      """
+        alter table line
+          add refund_of text check (refund_of is null or amount < 0),
+          add charge_id bigint references line check (charge_id is null or amount < 0),
+          add check (amount >= 0 or charge_id is not null or driver_id is null);
+        create index line_by_charge on line (charge_id) where charge_id is not null;
+        create index line_by_original on line (duplicate_of) where duplicate_of is not null;
+        create index unlinked_refund on line (issuer, refund_of) where amount < 0 and charge_id is null
+        """,
+    ),
+    // A refund goes to whoever bore the original charge.
+    db_rules.always(
+      "refund_follows_charge",
+      "line",
+      """
+        charge_id is null or exists (
+          select 1 from line charge
+          where charge.id = line.charge_id and charge.amount >= 0 and charge.status = line.status
+            and charge.rental_id is not distinct from line.rental_id)
         """,
     ),
   ]

@@ -1,4 +1,4 @@
-// A clerk looks at the evidence about a line, and passes it on or absorbs it.
+// A clerk looks at the evidence about a line, and passes it on, absorbs it or links it to a charge.
 import error
 import json { Json }
 import sql { Row }
@@ -15,11 +15,12 @@ pub fn add_routes(edit router: http.Router<Text>) {
   router.query("GET /lines/:id/evidence", show_evidence)
   router.change("POST /lines/:id/pass-on", pass_on)
   router.change("POST /lines/:id/absorb", absorb)
+  router.change("POST /lines/:id/link", link)
 }
 
 pub type Note = Text where 1 <= it.char_count() <= 1000
 
-type Action = pass_on | pass_on_as_separate | absorb
+type Action = pass_on | pass_on_as_separate | absorb | link
 Action is Json
 Action is Row
 
@@ -70,4 +71,13 @@ fn absorb(clerk: Clerk, edit tx: Tx, id: Id<Lines>, sent: Absorb) -> Line {
   line = find_line(clerk, edit tx, id)
   settlement.absorb(edit tx, line)
   record(clerk, edit tx, id, :absorb, sent.note)
+}
+
+data Link is Json { charge_id: Id<Lines>, note: Note }
+
+fn link(clerk: Clerk, edit tx: Tx, id: Id<Lines>, sent: Link) -> Line {
+  refund = find_line(clerk, edit tx, id)
+  charge = find_line(clerk, edit tx, sent.charge_id)
+  settlement.link(edit tx, refund, charge)
+  record(clerk, edit tx, id, :link, sent.note)
 }

@@ -35,15 +35,24 @@ pub data Details {
   place: Text,
   starts_at: Moment,
   ends_at: Moment,
-  amount: Amount,
+  amount: Amount,    // A refund's is negative.
+  refund_of: Text?,  // The reference of the charge that a refund is for, if the issuer gave it.
 }
 
 pub Details is Json
 pub Details is Row
 
-pub data Line is Json, Row { id: Id<Lines>, statement: Text, details: Details, standing: Standing }
+pub data Line is Json, Row {
+  id: Id<Lines>,
+  statement: Text,
+  details: Details,
+  standing: Standing,
+  charge_id: Id<Lines>?,  // The charge that a refund has been linked to.
+}
 
 pub Line is row_ids.Searchable { skip details }
+
+pub fn Line.is_refund(self) -> Bool { @details.amount < 0 }
 
 pub fn Line.event(self) -> Event {
   Details { identifier, starts_at, ends_at, .. } = @details

@@ -19,6 +19,9 @@ pub type Hold =
   | not_returned  // The return sheet may just not have been entered yet.
   | unsigned_return
   | duplicate
+  | unknown_charge  // The rest are for a refund that isn't linked to a charge.
+  | other_identifier
+  | exceeds_charge
 
 pub Hold is Json
 pub Hold is Row

@@ -86,6 +86,7 @@ pub data SentLine is Json {
   identifier: Text = "plate:AB123",
   place: Text = "North Bridge",
   amount: Money = 4.50,
+  refund_of: Text? = none,
 }
 
 // A toll of 4.50 on the plate AB123, at a time such as "10T08:00".
@@ -155,4 +156,14 @@ pub fn Fleet.pass_on(self, reference: Str, rental: Int, is_separate: Bool = fals
 
 pub fn Fleet.absorb(self, reference: Str) -> Reply {
   @cy.client.post("/lines/{@line(reference).id}/absorb", `{"note":"Not worth chasing"}`)
+}
+
+// It's dated while Bo had the car, which has nothing to do with who gets it.
+pub fn refund(reference: Str, of: Str, amount: Money = 4.50) -> SentLine {
+  SentLine { ..toll(reference, "10T23:00"), amount: -amount, refund_of: of }
+}
+
+pub fn Fleet.link(self, reference: Str, charge: Str) -> Reply {
+  body = json.object().put("charge_id", @line(charge).id.value).put("note", "The issuer says so")
+  @cy.client.post("/lines/{@line(reference).id}/link", body.finish())
 }

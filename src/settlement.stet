@@ -11,14 +11,36 @@ import ./ledger { Standing }
 import ./lines { Line }
 import ./matching { Event }
 import ./policy
+import ./refunds { Refundable }
 import ./rentals { Rental }
 
-// Every change in a line's standing goes through here, so that the bills follow it.
-fn move(edit tx: Tx, line: Line, standing: Standing) {
-  tx.save(access.every_line(), line, Line { ..line, standing })
-  for posting in ledger.postings(line.details.amount, line.standing, standing) {
-    bills.post(edit tx, line.id, posting)
+// Every change to a line goes through here, so that the bills follow it.
+fn save(edit tx: Tx, before: Line, after: Line) {
+  tx.save(access.every_line(), before, after)
+  for posting in ledger.postings(before.details.amount, before.standing, after.standing) {
+    bills.post(edit tx, before.id, posting)
   }
+}
+
+// Moves a charge, and its refunds with it.
+fn move(edit tx: Tx, charge: Line, standing: Standing) {
+  if standing == charge.standing { return }
+  moved = Line { ..charge, standing }
+  its_refunds =
+    tx.all<Line>("select * from {access.every_line()} where charge_id = {charge.id} order by id")
+  save(edit tx, charge, moved)
+  for refund in its_refunds { save(edit tx, refund, refunds.linked(refund, moved)) }
+}
+
+fn charges() -> sql.Rows<Lines> { access.every_line().where("amount >= 0").read_only() }
+
+fn refundable_charges() -> sql.Rows<Refundable> {
+  """
+    select line.*, line.amount + (
+      select coalesce(sum(refund.amount), 0) from {access.every_line()} refund
+      where refund.charge_id = line.id) as amount_left
+    from {charges()}
+    """
 }
 
 fn fitting_at(edit tx: Tx, event: Event) -> Fitting? {
@@ -43,12 +65,14 @@ fn rentals_near(edit tx: Tx, fitting: Fitting, event: Event) -> List<Rental> {
     """)
 }
 
-// Returns the car's other charges that began within the duplicate window of this one.
+// Returns the car's other charges that began within the duplicate window of this one. One that
+// has been refunded in full is left out, since nobody is paying for it.
 fn neighbors_of(edit tx: Tx, fitting: Fitting, charge: Line) -> List<Line> {
   (at, window) = (charge.details.starts_at, policy.current().duplicate_window)
   tx.all<Line>("""
-    select line.* from {access.every_fitting()} join {charges()} on line.identifier = fitting.identifier
-    where fitting.car_id = {fitting.car_id} and line.id <> {charge.id}
+    select line.* from {access.every_fitting()}
+    join {refundable_charges()} line on line.identifier = fitting.identifier
+    where fitting.car_id = {fitting.car_id} and line.id <> {charge.id} and line.amount_left > 0
       and line.starts_at between {at - window} and {at + window}
       and tstzrange(fitting.fitted_at, fitting.removed_at) @> line.starts_at
     order by line.id
@@ -65,12 +89,13 @@ pub fn facts_about(edit tx: Tx, charge: Line) -> Facts {
 }
 
 // Passes a line on if it's beyond doubt, and otherwise holds it for a clerk.
-pub fn match_charge(edit tx: Tx, charge: Line) {
+fn match_charge(edit tx: Tx, charge: Line) {
   standing = decide.automatically(charge, facts_about(edit tx, charge), policy.current())
   move(edit tx, charge, standing)
 }
 
 pub fn pass_on(edit tx: Tx, charge: Line, rental_id: Id<Rentals>, is_separate_crossing: Bool) {
+  if charge.is_refund() { fail follows_its_charge() }
   facts = facts_about(edit tx, charge)
   standing = decide.by_clerk(
     charge,
@@ -91,7 +116,49 @@ pub fn pass_on(edit tx: Tx, charge: Line, rental_id: Id<Rentals>, is_separate_cr
   move(edit tx, charge, standing)
 }
 
-pub fn absorb(edit tx: Tx, line: Line) { move(edit tx, line, ledger.absorbed()) }
+// The office may keep a refund only if it's for no charge that anyone here still bears.
+pub fn absorb(edit tx: Tx, line: Line) {
+  is_owed = named_charge(edit tx, line) is some(named) and named.amount_left > 0
+  if line.charge_id is not none or is_owed { fail follows_its_charge() }
+  move(edit tx, line, ledger.absorbed())
+}
+
+// ## Refunds
+
+fn follows_its_charge() -> error.Error {
+  error.conflict("A refund goes to whoever bore its charge.", "follows_charge")
+}
+
+fn named_charge(edit tx: Tx, refund: Line) -> Refundable? {
+  tx.one<Refundable>("""
+    select * from {refundable_charges()} named
+    where issuer = {refund.details.issuer} and reference = {try refund.details.refund_of}
+    """)
+}
+
+fn save_refund(edit tx: Tx, before: Line, after: Line) {
+  save(edit tx, before, after)
+
+  // If that was the last of the charge, a line that seemed to repeat it is the one to pass on.
+  if after.charge_id is some(id) { review(edit tx, charges().where("duplicate_of = {id}")) }
+}
+
+// A clerk says which charge a refund is for. It's final.
+pub fn link(edit tx: Tx, refund: Line, charge: Line) {
+  if not refund.is_refund() or refund.charge_id is not none {
+    fail error.conflict("Only a refund that has no charge yet can be linked.", "not_linkable")
+  }
+
+  if charge.is_refund() or charge.details.issuer != refund.details.issuer {
+    fail error.conflict("That isn't one of this issuer's charges.", "wrong_charge")
+  }
+
+  save_refund(edit tx, refund, refunds.linked(refund, charge))
+}
+
+// ## When the facts change
+// A pending line is matched again. One that was passed on stays, unless its driver may no longer be
+// charged for it. What's absorbed or disputed is left for a clerk.
 
 // Says whether a rental's driver may be charged for a line at all.
 fn is_answerable(edit tx: Tx, rental_id: Id<Rentals>, charge: Line) -> Bool {
@@ -100,22 +167,16 @@ fn is_answerable(edit tx: Tx, rental_id: Id<Rentals>, charge: Line) -> Bool {
   matching.may_charge(rental, fitting, charge.event())
 }
 
-// ## When the facts change
-// A pending line is matched again. One that was passed on stays, unless its driver may no longer be
-// charged for it. What's absorbed or disputed is left for a clerk.
-
-fn review(edit tx: Tx, charges: sql.Rows<Lines>) {
-  for charge in tx.all<Line>("select * from {charges} where status = 'passed_on' order by id") {
+fn review(edit tx: Tx, affected: sql.Rows<Lines>) {
+  for charge in tx.all<Line>("select * from {affected} where status = 'passed_on' order by id") {
     rental_id = charge.standing.rental_id else panic("a line that's passed on has a rental")
     if not is_answerable(edit tx, rental_id, charge) { match_charge(edit tx, charge) }
   }
 
-  for charge in tx.all<Line>("select * from {charges} where status = 'pending' order by id") {
+  for charge in tx.all<Line>("select * from {affected} where status = 'pending' order by id") {
     match_charge(edit tx, charge)
   }
 }
-
-fn charges() -> sql.Rows<Lines> { access.every_line().read_only() }
 
 fn pending_for_car(car_id: Id<Cars>, since: Moment) -> sql.Rows<Lines> {
   charges().where("""
@@ -135,4 +196,21 @@ pub fn fitting_changed(edit tx: Tx, fitting: Fitting, since: Moment) {
   earliest = since - policy.current().handover_margin
   review(edit tx, charges().where("identifier = {fitting.identifier} and ends_at >= {earliest}"))
   review(edit tx, pending_for_car(fitting.car_id, since))  // They may have seemed to repeat those.
+}
+
+// Matches an issuer's new lines. Refunds come first, with any that were waiting for these charges,
+// so that a charge which has already been refunded holds up no other.
+pub fn lines_loaded(edit tx: Tx, issuer: Str, references: [Text]) {
+  unlinked = tx.all<Line>("""
+    select * from {access.every_line()}
+    where issuer = {issuer} and amount < 0 and charge_id is null
+      and (reference = any({references}) or refund_of = any({references}))
+    order by id
+    """)
+  for refund in unlinked {
+    named = named_charge(edit tx, refund)
+    save_refund(edit tx, refund, refunds.automatically(refund, named))
+  }
+
+  review(edit tx, charges().where("issuer = {issuer} and reference = any({references})"))
 }

@@ -8,7 +8,7 @@ import server/verbs { Verbs }
 import ./access { Clerk }
 import ./identifier { Identifier }
 import ./ledger { Standing, Status }
-import ./lines { Amount, Details, Kind, Line }
+import ./lines { Amount, Details, Kind }
 import ./settlement
 import ./spelling
 
@@ -32,6 +32,7 @@ data NewLine is Json {
   starts_at: Moment,
   ends_at: Moment? = none,
   amount: Amount,
+  refund_of: Label? = none,
 }
 
 type NewLines = List<NewLine> where 1 <= it.size <= max_lines
@@ -44,10 +45,14 @@ fn Statement.checked_lines(self) -> List<Details> {
   issuer = spelling.key(@issuer)
   var references = Set<Text>(), checked = List<Details>()
   for index, line in @lines {
-    NewLine { reference, kind, identifier, place, starts_at, amount, .. } = line
+    NewLine { reference, kind, identifier, place, starts_at, amount, refund_of, .. } = line
     ends_at = line.ends_at else starts_at
     if ends_at < starts_at {
       fail at_line(index, error.bad_request("It ends before it starts.", "bad_time"))
+    }
+
+    if refund_of is not none and amount >= 0 {
+      fail at_line(index, error.bad_request("A refund's amount has to be negative.", "bad_refund"))
     }
 
     if not references.add(reference) {
@@ -57,7 +62,17 @@ fn Statement.checked_lines(self) -> List<Details> {
       )
     }
 
-    checked.push(Details { issuer, reference, kind, identifier, place, starts_at, ends_at, amount })
+    checked.push(Details {
+      issuer,
+      reference,
+      kind,
+      identifier,
+      place,
+      starts_at,
+      ends_at,
+      amount,
+      refund_of,
+    })
   }
 
   checked
@@ -102,15 +117,13 @@ data Loaded is Json { loaded: Int, already_loaded: Int, passed_on: Int, pending:
 fn load(clerk: Clerk, edit tx: Tx, statement: Statement) -> Created<Loaded> {
   unseen = unseen_lines(clerk, edit tx, statement)
   loaded = tx.insert_all(access.lines(clerk), unseen)
-  added = access.lines(clerk)
-    .where("issuer = {spelling.key(statement.issuer)}")
-    .where("reference = any({unseen.map(line => line.details.reference)})")
+  (issuer, references) =
+    (spelling.key(statement.issuer), unseen.map(line => line.details.reference))
+  settlement.lines_loaded(edit tx, issuer, references)
 
-  for line in tx.all<Line>("select * from {added} order by id") {
-    settlement.match_charge(edit tx, line)
-  }
-
-  statuses = tx.all<Status>("select status from {added}")
+  statuses = tx.all<Status>("""
+    select status from {access.lines(clerk)} where issuer = {issuer} and reference = any({references})
+    """)
   Created(Loaded {
     loaded,
     already_loaded: statement.lines.size - loaded,
