@@ -145,10 +145,13 @@ pub Lines is row_ids.Table {
 
 pub fn lines(_: Clerk) -> Table<Lines> { Lines.rows() }
 
-// A driver sees the lines that are theirs now.
-pub fn lines_seen_by(user: User) -> sql.Rows<Lines> {
-  if user.staff is some(clerk) { return lines(clerk).read_only() }
+// The lines that are the driver's now.
+pub fn own_lines(user: User) -> sql.Rows<Lines> {
   Lines.rows().where("driver_id = {account_of(user)}").read_only()
+}
+
+pub fn lines_seen_by(user: User) -> sql.Rows<Lines> {
+  if user.staff is some(clerk) { lines(clerk).read_only() } else { own_lines(user) }
 }
 
 pub type Entries {}
@@ -185,6 +188,29 @@ pub type Decisions {}
 Decisions is tables.Shared { name = "decision" }
 
 pub fn decisions(_: Clerk) -> Table<Decisions> { Decisions.rows() }
+
+pub type Disputes {}
+
+Disputes is tables.Shared {
+  name = "dispute"
+  fixed = ["line_id", "rental_id", "driver_id", "reason"]
+}
+
+pub Disputes is row_ids.Table {
+  Key = Int
+  fn column() -> row_ids.Column { Disputes.whole().ids_in("id") }
+}
+
+pub fn disputes(_: Clerk) -> Table<Disputes> { Disputes.rows() }
+
+pub fn own_disputes(user: User) -> Table<Disputes> {
+  Disputes.rows().restrict_to("driver_id = {account_of(user)}")
+}
+
+pub fn disputes_seen_by(user: User) -> sql.Rows<Disputes> {
+  if user.staff is some(clerk) { return disputes(clerk).read_only() }
+  own_disputes(user).read_only()
+}
 
 // ## Everyone's rows
 // Matching needs these whoever set it off, even a driver. package.stet says who may call them.

@@ -201,6 +201,35 @@ pub Migrations is db.Schema {
             and charge.rental_id is not distinct from line.rental_id)
         """,
     ),
+    db.step(
+      "create_dispute",
+      """
+        create table dispute (
+          id bigserial primary key,
+          line_id bigint not null references line,
+          rental_id bigint not null,
+          driver_id bigint not null,
+          reason text not null,
+          opened_at timestamptz not null default now(),
+          status text not null default 'open' check (status in ('open', 'upheld', 'rejected')),
+          ruled_by bigint references account,
+          ruled_at timestamptz,
+          answer text,
+          foreign key (driver_id, rental_id) references rental (driver_id, id));
+        create unique index dispute_once on dispute (line_id, rental_id) where status <> 'upheld';
+        create index dispute_by_line on dispute (line_id);
+        create index dispute_by_driver on dispute (driver_id, id);
+        create index dispute_by_status on dispute (status, id)
+        """,
+    ),
+    db_rules.always(
+      "disputed_while_open",
+      "line",
+      """
+        (status = 'disputed' and amount >= 0)
+          = exists (select 1 from dispute where dispute.line_id = line.id and dispute.status = 'open')
+        """,
+    ),
   ]
 }
 
@@ -211,6 +240,7 @@ pub fn explain(e: error.Error) -> error.Error {
     "car_name" => error.conflict("Another car has that name.", "name_taken")
     "one_car_at_a_time" => error.conflict("That plate or tag was already on a car then.", "overlap")
     "one_driver_at_a_time" => error.conflict("Another rental has the car then.", "overlap")
+    "dispute_once" => error.conflict("You've already disputed that line.", "already_disputed")
     else => e
   }
 }

@@ -38,6 +38,15 @@ fn find_line(clerk: Clerk, edit tx: Tx, id: Id<Lines>) -> Line {
   error.found(tx.find<Line>(access.lines(clerk), id))
 }
 
+fn find_undisputed(clerk: Clerk, edit tx: Tx, id: Id<Lines>) -> Line {
+  line = find_line(clerk, edit tx, id)
+  if line.standing.status == :disputed {
+    fail error.conflict("Rule on its dispute first.", "disputed")
+  }
+
+  line
+}
+
 fn show_evidence(clerk: Clerk, edit tx: Tx, id: Id<Lines>) -> Evidence {
   line = find_line(clerk, edit tx, id)
   decisions =
@@ -59,7 +68,7 @@ fn record(clerk: Clerk, edit tx: Tx, id: Id<Lines>, action: Action, note: Note) 
 data PassOn is Json { rental_id: Id<Rentals>, note: Note, separate_crossing: Bool = false }
 
 fn pass_on(clerk: Clerk, edit tx: Tx, id: Id<Lines>, sent: PassOn) -> Line {
-  line = find_line(clerk, edit tx, id)
+  line = find_undisputed(clerk, edit tx, id)
   settlement.pass_on(edit tx, line, sent.rental_id, sent.separate_crossing)
   action: Action = if sent.separate_crossing { :pass_on_as_separate } else { :pass_on }
   record(clerk, edit tx, id, action, sent.note)
@@ -68,7 +77,7 @@ fn pass_on(clerk: Clerk, edit tx: Tx, id: Id<Lines>, sent: PassOn) -> Line {
 data Absorb is Json { note: Note }
 
 fn absorb(clerk: Clerk, edit tx: Tx, id: Id<Lines>, sent: Absorb) -> Line {
-  line = find_line(clerk, edit tx, id)
+  line = find_undisputed(clerk, edit tx, id)
   settlement.absorb(edit tx, line)
   record(clerk, edit tx, id, :absorb, sent.note)
 }

@@ -14,6 +14,7 @@ import ./bills
 import ./cars
 import ./database
 import ./decisions
+import ./disputes
 import ./lines
 import ./policy
 import ./rentals
@@ -27,6 +28,7 @@ fn add_routes(edit router: http.Router<Text>) {
   statements.add_routes(edit router)
   bills.add_routes(edit router)
   decisions.add_routes(edit router)
+  disputes.add_routes(edit router)
   router.health("/healthz", () => true)
 }
 

@@ -167,3 +167,12 @@ pub fn Fleet.link(self, reference: Str, charge: Str) -> Reply {
   body = json.object().put("charge_id", @line(charge).id.value).put("note", "The issuer says so")
   @cy.client.post("/lines/{@line(reference).id}/link", body.finish())
 }
+
+pub fn Fleet.dispute(self, driver: Person, reference: Str) -> Reply {
+  driver.client.post("/lines/{@line(reference).id}/dispute", `{"reason":"I wasn't there"}`)
+}
+
+// `ruling` is "uphold" or "reject".
+pub fn Person.rule_on(self, dispute: Int, ruling: Str) -> Reply {
+  @client.post("/disputes/{dispute}/{ruling}", `{"answer":"We saw the photo"}`)
+}

@@ -123,6 +123,10 @@ pub fn absorb(edit tx: Tx, line: Line) {
   move(edit tx, line, ledger.absorbed())
 }
 
+pub fn dispute(edit tx: Tx, charge: Line) {
+  move(edit tx, charge, Standing { ..charge.standing, status: :disputed })
+}
+
 // ## Refunds
 
 fn follows_its_charge() -> error.Error {

@@ -1,0 +1,101 @@
+// A driver disputes a line, which takes it off their bill until a clerk rules on it.
+import error
+import json { Json }
+import sql { Row }
+import server/db { Page, Tx }
+import server/http { Created }
+import server/owned
+import server/row
+import server/row_ids { Id }
+import server/verbs { Verbs }
+import ./access { Accounts, Clerk, Disputes, Lines, Rentals, User }
+import ./decisions { Note }
+import ./lines { Line }
+import ./settlement
+
+pub fn add_routes(edit router: http.Router<Text>) {
+  router.change("POST /lines/:id/dispute", open)
+  router.read("GET /disputes", list_disputes)
+  router.change("POST /disputes/:id/uphold", uphold)
+  router.change("POST /disputes/:id/reject", reject)
+}
+
+type Status = open | upheld | rejected
+Status is Json
+Status is Row
+
+data Dispute is Json, Row {
+  id: Id<Disputes>,
+  line_id: Id<Lines>,
+  rental_id: Id<Rentals>,
+  driver_id: Id<Accounts>,
+  reason: Text,
+  opened_at: Moment,
+  status: Status,
+  ruled_by: Id<Accounts>?,
+  ruled_at: Moment?,
+  answer: Text?,
+}
+
+data NewDispute is Json { reason: Note }
+
+fn open(user: User, edit tx: Tx, id: Id<Lines>, new: NewDispute) -> Created<Dispute> {
+  line = error.found(tx.find<Line>(access.own_lines(user), id))
+  if line.is_refund() {
+    fail error.conflict("Dispute the charge, and not its refund.", "follows_charge")
+  }
+
+  // The unique index dispute_once refuses a second dispute.
+  dispute = row.required(tx.execute_one<Dispute>("""
+    insert into {access.own_disputes(user)} (line_id, rental_id, driver_id, reason)
+    values ({id}, {line.standing.rental_id}, {line.standing.driver_id}, {new.reason}) returning *
+    """))
+
+  settlement.dispute(edit tx, line)
+  Created(dispute)
+}
+
+data Filter is http.Query { status: Status? = none, line_id: Int? = none }
+
+fn list_disputes(user: User, filter: Filter, paging: owned.Wanted<200>) -> Page<Dispute> {
+  var rows = access.disputes_seen_by(user)
+  if filter.status is some(status) { rows = rows.where("status = {status}") }
+  if filter.line_id is some(id) { rows = rows.where("line_id = {id}") }
+  db.page<Dispute>(rows, "id", paging.page())
+}
+
+// Closes a dispute, and returns it with its line, which the caller has to move.
+fn close(
+  clerk: Clerk,
+  edit tx: Tx,
+  id: Id<Disputes>,
+  status: Status,
+  answer: Note,
+) -> (Dispute, Line) {
+  before = error.found(tx.find<Dispute>(access.disputes(clerk), id))
+  if before.status != :open {
+    fail error.conflict("It has been ruled on.", "already_ruled")
+  }
+
+  ruled_by = access.account_of_clerk(clerk)
+  after = Dispute { ..before, status, ruled_by, ruled_at: Clock.now(), answer }
+  tx.save(access.disputes(clerk), before, after)
+  (after, row.required(tx.find<Line>(access.lines(clerk), before.line_id)))
+}
+
+data Upholding is Json { answer: Note }
+
+fn uphold(clerk: Clerk, edit tx: Tx, id: Id<Disputes>, ruling: Upholding) -> Dispute {
+  (dispute, line) = close(clerk, edit tx, id, :upheld, ruling.answer)
+  settlement.absorb(edit tx, line)
+  dispute
+}
+
+data Rejection is Json { answer: Note, separate_crossing: Bool = false }
+
+// The facts may have changed while the dispute was open, so the line is checked as any other is.
+fn reject(clerk: Clerk, edit tx: Tx, id: Id<Disputes>, ruling: Rejection) -> Dispute {
+  (dispute, line) = close(clerk, edit tx, id, :rejected, ruling.answer)
+  settlement.pass_on(edit tx, line, dispute.rental_id, ruling.separate_crossing)
+  dispute
+}
