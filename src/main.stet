@@ -18,6 +18,7 @@ import ./disputes
 import ./lines
 import ./policy
 import ./rentals
+import ./report
 import ./statements
 
 fn add_routes(edit router: http.Router<Text>) {
@@ -29,6 +30,7 @@ fn add_routes(edit router: http.Router<Text>) {
   bills.add_routes(edit router)
   decisions.add_routes(edit router)
   disputes.add_routes(edit router)
+  report.add_routes(edit router)
   router.health("/healthz", () => true)
 }
 
