@@ -1,0 +1,244 @@
+// Tests of the whole service: random histories, lost replies and crashes, and who may call what.
+import json
+import keys
+import server/access_test { Customer }
+import server/request_search
+import server/scenarios { kill, start }
+import server/test_db
+import ./lines { Line, Money }
+import ./scenes { Fleet, SentLine, add_person, admin, feb, small_fleet, toll, with_server }
+
+with scenarios, Keys, keys.KeyChecks = scenes.test_keys()
+
+// ## Random histories
+
+// Ann has the car for the first two, and Bo for the third. Nobody has it for the last.
+table Crossing | time: Str  | is_doubtful: Bool {
+  noon         | "10T12:00" | false
+  evening      | "10T17:55" | true
+  night        | "10T23:00" | false
+  depot        | "12T12:00" | true
+}
+
+type By = plate | tag
+data Charge { crossing: Crossing, by: By }
+type Half = first | second
+
+type Action =
+  | load(Charge)
+  | refund(Charge, Half)
+  | pass_on(Charge, Bool)
+  | absorb(Charge)
+  | dispute(Charge)
+  | rule(Bool)
+  | swap_day_driver
+  | crash
+
+type Actions = List<Action> where it.size <= 12
+
+fn Charge.reference(self) -> Text { "{@crossing.name}-{@by.name}" }
+
+fn Charge.sent(self) -> SentLine {
+  identifier = if @by == :plate { "plate:AB123" } else { "tag:T1" }
+  SentLine { ..toll(@reference(), @crossing.time), identifier, amount: 4 }
+}
+
+// What the test knows, without asking the server.
+data History {
+  day_driver: Int,
+  day_rental: Int,
+  paid: Map<Text, Money> = Map(),
+  seen_by_a_clerk: Set<Text> = Set(),
+}
+
+fn History.load(edit self, fleet: Fleet, line: SentLine) {
+  expect fleet.cy.load([line]).int_at("loaded") == if @paid.has(line.reference) { 0 } else { 1 }
+  @paid[line.reference] = line.amount
+}
+
+fn History.perform(edit self, fleet: Fleet, action: Action) {
+  match action {
+    :load(charge) => @load(fleet, charge.sent())
+    :refund(charge, half) => {
+      reference = "{charge.reference()}-{half.name}"
+      @load(fleet, SentLine {
+        ..charge.sent(),
+        reference,
+        amount: -2,
+        refund_of: charge.reference(),
+      })
+    }
+    :pass_on(charge, is_to_day_driver) => {
+      @load(fleet, charge.sent())
+      reply =
+        fleet.pass_on(charge.reference(), if is_to_day_driver { @day_rental } else { fleet.bos })
+      expect reply.status() is 200 | 409
+      if reply.status() == 200 { _ = @seen_by_a_clerk.add(charge.reference()) }
+    }
+    :absorb(charge) => {
+      @load(fleet, charge.sent())
+      is_disputed = fleet.line(charge.reference()).standing.status == :disputed
+      expect fleet.absorb(charge.reference()).status() == if is_disputed { 409 } else { 200 }
+    }
+    :dispute(charge) => {
+      @load(fleet, charge.sent())
+      for driver in [fleet.ann, fleet.bo] {
+        is_theirs = fleet.line(charge.reference()).standing.driver_id?.value == driver.id
+        status = fleet.dispute(driver, charge.reference()).status()
+        expect if is_theirs { status is 201 | 409 } else { status == 404 }
+      }
+    }
+    :rule(is_upheld) => {
+      open = fleet.cy.client.get("/disputes?status=open")
+      if open.int_at("items.size") == 0 { return }
+      reply =
+        fleet.cy.rule_on(open.int_at("items.0.id"), if is_upheld { "uphold" } else { "reject" })
+      expect reply.status() == 200 or (reply.status() == 409 and not is_upheld)
+    }
+    :swap_day_driver => {
+      expect fleet.cy.client.post("/rentals/{@day_rental}/cancel", "").status() == 200
+      driver = if @day_driver == fleet.ann.id { fleet.bo } else { fleet.ann }
+      @day_rental = fleet.cy.rent_out(fleet.car, driver, feb("10T06:00"), feb("10T18:00"))
+      @day_driver = driver.id
+    }
+    :crash => {
+      kill()
+      start([])
+    }
+  }
+}
+
+fn History.check_rules(self, fleet: Fleet) {
+  all = json.decode<List<Line>>(fleet.cy.client.get("/lines").json_at("items"))
+  expect all.size == @paid.size
+  expect fleet.cy.client.get("/unrecovered").json_at("totals.paid") == "{@paid.values().sum()}"
+
+  passed_on = all.filter(line => line.standing.status == :passed_on)
+  for driver in [fleet.ann, fleet.bo] {
+    theirs = passed_on.filter(line => line.standing.driver_id?.value == driver.id)
+    expect driver.owes() == theirs.sum(line => line.details.amount)
+  }
+
+  for refund in all {
+    charge =
+      all.first_where(line => line.details.reference == refund.details.refund_of) else continue
+    expect refund.standing == charge.standing
+  }
+
+  for crossing in Crossing.all {
+    had_the_car: Int? = match crossing {
+      :noon | :evening => @day_driver
+      :night => fleet.bo.id
+      :depot => none
+    }
+
+    billed = passed_on.filter(line => line.details.reference.starts_with(crossing.name))
+    expect billed.count(line => is_still_owed(line, billed)) <= 1
+    for line in billed {
+      expect line.standing.driver_id?.value == had_the_car
+      charge = line.details.refund_of else line.details.reference
+      expect not crossing.is_doubtful or @seen_by_a_clerk.has(charge)
+    }
+  }
+}
+
+// Each refund here is for half of its charge.
+fn is_still_owed(charge: Line, billed: [Line]) -> Bool {
+  charge.details.amount > 0
+    and billed.count(line => line.details.refund_of == charge.details.reference) < 2
+}
+
+test "the rules hold after every step of any history" (actions: Actions) {
+  set_time_limit(10m)
+  with_server(() => {
+    fleet = small_fleet()
+    var history = History { day_driver: fleet.ann.id, day_rental: fleet.anns }
+    for action in actions {
+      history.perform(fleet, action)
+      history.check_rules(fleet)
+    }
+  })
+}
+
+// ## Faults
+
+test "a statement that's sent again after a lost reply or a crash is billed once" {
+  set_time_limit(5m)
+  with_server(() => {
+    fleet = small_fleet()
+    sent = [toll("c", "10T12:00"), scenes.refund("r", "c", 1)]
+    _ = simulate(() => fleet.cy.load(sent))
+    expect fleet.cy.load(sent).status() == 201
+    expect fleet.ann.owes() == 3.50
+    expect test_db.rows("select id from entry").size == 2
+  })
+}
+
+// ## Who may call what
+
+// A driver with a car of their own, a line on their bill, a dispute and a sheet left to sign.
+fn set_up_driver(name: Str) -> Customer {
+  (clerk, driver) = (add_person("clerk of {name}", "clerk"), add_person(name, "driver"))
+  (car, identifier) = (clerk.add_car("{name}'s car"), "plate:{name}")
+  _ = clerk.fit(car, identifier)
+  _ = clerk.rent_out(car, driver, feb("10T06:00"), feb("10T18:00"))
+  _ = clerk.write_rental(car, driver, feb("12T06:00"), feb("12T18:00"))
+  _ = clerk.load(["10T08:00", "10T09:00", "10T10:00", "10T17:59"].map(time => {
+    SentLine { ..toll("{name} {time}", time), identifier, place: "{name}'s bridge" }
+  }))
+
+  line = driver.client.get("/lines").int_at("items.0.id")
+  _ = driver.client.post(
+    "/lines/{line}/dispute",
+    json.object().put("reason", "{name} was out").finish(),
+  )
+  _ = clerk.load(["r1", "r2"].map(reference => scenes.refund("{name} {reference}", "mistyped", 1)))
+  refund = clerk.client.get("/lines?hold=unknown_charge&reference={name}%20r1").int_at("items.0.id")
+  link = json.object().put("charge_id", line).put("note", "A slip").finish()
+  _ = clerk.client.post("/lines/{refund}/link", link)
+  _ = clerk.client.post("/weeks/2027-02-22/issue", "")
+  _ = driver.client.get("/drivers/{driver.id}/bills/2027-03-01")
+  Customer {
+    people: [driver.client],
+    staff: [admin(), clerk.client],
+    staff_only: [
+      "/accounts/*",
+      "/cars/*",
+      "/fittings/*",
+      "POST /rentals",
+      "PUT /rentals/:id/return",
+      "/rentals/:id/cancel",
+      "/statements",
+      "/lines/:id/evidence",
+      "/lines/:id/pass-on",
+      "/lines/:id/absorb",
+      "/lines/:id/link",
+      "/disputes/:id/*",
+      "/weeks/*",
+      "/unrecovered",
+    ],
+    never_changes: [
+      (
+        [admin(), clerk.client],
+        "select id, pickup_signed_at, return_signed_at from rental where pickup_signed_at is not null",
+      ),
+      ([clerk.client], "select id, name, role, token_hash::text from account"),
+    ],
+  }
+}
+
+// This finds each route by itself, and fails if a driver can see or change another's data.
+test "each route keeps drivers apart" {
+  set_time_limit(10m)
+  access_test.run(with_server, set_up_driver, read_rows: test_db.rows)
+}
+
+fn set_up_everyone(name: Str) -> Customer {
+  customer = set_up_driver(name)
+  Customer { people: customer.staff + customer.people }
+}
+
+test "no request breaks one of the database's rules, or gets a 500" (seed: request_search.Seed) {
+  set_time_limit(10m)
+  request_search.run(with_server, seed, set_up_everyone, requests: 300)
+}
