@@ -5,7 +5,9 @@ import json { Json }
 import keys
 import sql { Row }
 import server/auth
+import server/db { Tx }
 import server/http
+import server/row
 import server/row_ids { Id }
 import server/tables
 import server/verbs
@@ -56,6 +58,40 @@ pub fn sign_in(request: http.SignInRequest, admin_token: keys.Key) -> auth.SignI
   })
 }
 
+// ## Taking turns
+// Writes that bear on who pays take turns, across all copies of the server. Their handlers take one
+// of these callers, which holds a lock from before the handler's first read until it commits. With
+// serializable transactions instead, a long statement kept losing to the day's handovers.
+
+type Turns {}
+Turns is tables.Shared { name = "turn" }
+
+pub fn wait_for_turn(edit tx: Tx) {
+  _ = row.required(tx.one<Int>("select id from {Turns.rows()} for update"))
+}
+
+pub check ClerkInTurn { pub clerk: Clerk }
+
+pub ClerkInTurn is verbs.Caller<Text> {
+  checks = ["turn"]
+  never_refuses = true  // Otherwise it would also run ahead of a large body, where it can't lock.
+  fn admit(take by: Clerk, _given: (), edit tx: Tx) -> ClerkInTurn {
+    wait_for_turn(edit tx)
+    ClerkInTurn { clerk: by }
+  }
+}
+
+pub check UserInTurn { pub user: User }
+
+pub UserInTurn is verbs.Caller<Text> {
+  checks = ["turn"]
+  never_refuses = true
+  fn admit(take by: User, _given: (), edit tx: Tx) -> UserInTurn {
+    wait_for_turn(edit tx)
+    UserInTurn { user: by }
+  }
+}
+
 // ## Tables
 
 pub type Table<T> = sql.Writable<T, sql.Everyone>
@@ -102,7 +138,8 @@ pub Fittings is row_ids.Table {
   fn column() -> row_ids.Column { Fittings.whole().ids_in("id") }
 }
 
-pub fn fittings(_: Clerk) -> Table<Fittings> { Fittings.rows() }
+pub fn fittings(_: ClerkInTurn) -> Table<Fittings> { Fittings.rows() }
+pub fn fittings_to_read(_: Clerk) -> sql.Rows<Fittings> { Fittings.rows().read_only() }
 
 pub type Rentals {}
 
@@ -116,16 +153,16 @@ pub Rentals is row_ids.Table {
   fn column() -> row_ids.Column { Rentals.whole().ids_in("id") }
 }
 
-pub fn rentals(_: Clerk) -> Table<Rentals> { Rentals.rows() }
+pub fn rentals(_: ClerkInTurn) -> Table<Rentals> { Rentals.rows() }
 
 // Staff have no rentals, so they can't sign any.
-pub fn rentals_to_sign(user: User) -> Table<Rentals> {
-  Rentals.rows().where("driver_id = {account_of(user)}")
+pub fn rentals_to_sign(turn: UserInTurn) -> Table<Rentals> {
+  Rentals.rows().where("driver_id = {account_of(turn.user)}")
 }
 
 pub fn rentals_seen_by(user: User) -> sql.Rows<Rentals> {
-  if user.staff is some(clerk) { return rentals(clerk).read_only() }
-  rentals_to_sign(user).read_only()
+  all = Rentals.rows().read_only()
+  if user.staff is not none { all } else { all.where("driver_id = {account_of(user)}") }
 }
 
 pub type Lines {}
@@ -143,7 +180,8 @@ pub Lines is row_ids.Table {
   fn column() -> row_ids.Column { Lines.whole().ids_in("id") }
 }
 
-pub fn lines(_: Clerk) -> Table<Lines> { Lines.rows() }
+pub fn lines(_: ClerkInTurn) -> Table<Lines> { Lines.rows() }
+pub fn lines_to_read(_: Clerk) -> sql.Rows<Lines> { Lines.rows().read_only() }
 
 // The lines that are the driver's now.
 pub fn own_lines(user: User) -> sql.Rows<Lines> {
@@ -151,7 +189,7 @@ pub fn own_lines(user: User) -> sql.Rows<Lines> {
 }
 
 pub fn lines_seen_by(user: User) -> sql.Rows<Lines> {
-  if user.staff is some(clerk) { lines(clerk).read_only() } else { own_lines(user) }
+  if user.staff is some(clerk) { lines_to_read(clerk) } else { own_lines(user) }
 }
 
 pub type Entries {}
@@ -182,12 +220,13 @@ IssuedWeeks is tables.Shared {
 }
 
 pub fn issued_weeks() -> sql.Rows<IssuedWeeks> { IssuedWeeks.rows().read_only() }
-pub fn weeks_to_issue(_: Clerk) -> Table<IssuedWeeks> { IssuedWeeks.rows() }
+pub fn weeks_to_issue(_: ClerkInTurn) -> Table<IssuedWeeks> { IssuedWeeks.rows() }
 
 pub type Decisions {}
 Decisions is tables.Shared { name = "decision" }
 
-pub fn decisions(_: Clerk) -> Table<Decisions> { Decisions.rows() }
+pub fn decisions(_: ClerkInTurn) -> Table<Decisions> { Decisions.rows() }
+pub fn decisions_to_read(_: Clerk) -> sql.Rows<Decisions> { Decisions.rows().read_only() }
 
 pub type Disputes {}
 
@@ -201,15 +240,15 @@ pub Disputes is row_ids.Table {
   fn column() -> row_ids.Column { Disputes.whole().ids_in("id") }
 }
 
-pub fn disputes(_: Clerk) -> Table<Disputes> { Disputes.rows() }
+pub fn disputes(_: ClerkInTurn) -> Table<Disputes> { Disputes.rows() }
 
-pub fn own_disputes(user: User) -> Table<Disputes> {
-  Disputes.rows().restrict_to("driver_id = {account_of(user)}")
+pub fn own_disputes(turn: UserInTurn) -> Table<Disputes> {
+  Disputes.rows().restrict_to("driver_id = {account_of(turn.user)}")
 }
 
 pub fn disputes_seen_by(user: User) -> sql.Rows<Disputes> {
-  if user.staff is some(clerk) { return disputes(clerk).read_only() }
-  own_disputes(user).read_only()
+  all = Disputes.rows().read_only()
+  if user.staff is not none { all } else { all.where("driver_id = {account_of(user)}") }
 }
 
 // ## Everyone's rows
@@ -217,5 +256,6 @@ pub fn disputes_seen_by(user: User) -> sql.Rows<Disputes> {
 
 pub fn every_fitting() -> sql.Rows<Fittings> { Fittings.rows().read_only() }
 pub fn every_rental() -> sql.Rows<Rentals> { Rentals.rows().read_only() }
-pub fn every_line() -> Table<Lines> { Lines.rows() }
+pub fn every_line() -> sql.Rows<Lines> { Lines.rows().read_only() }
+pub fn every_line_to_move() -> Table<Lines> { Lines.rows() }
 pub fn every_entry() -> Table<Entries> { Entries.rows() }

@@ -10,7 +10,7 @@ import server/owned
 import server/row
 import server/row_ids { Id }
 import server/verbs { Verbs }
-import ./access { Accounts, Clerk, Lines, User }
+import ./access { Accounts, ClerkInTurn, Lines, User }
 import ./ledger { Posting }
 import ./lines { Details, Money }
 import ./policy
@@ -37,14 +37,14 @@ pub fn post(edit tx: Tx, line_id: Id<Lines>, posting: Posting) {
 }
 
 // Makes everyone's bills final, for a week that has ended and for all those before it.
-fn issue(clerk: Clerk, edit tx: Tx, week: Date) {
+fn issue(turn: ClerkInTurn, edit tx: Tx, week: Date) {
   if week != week.monday() { fail error.not_found() }
   if week >= this_week() {
     fail error.conflict("That week hasn't ended.", "week_not_over")
   }
 
   tx.execute("""
-    insert into {access.weeks_to_issue(clerk)} (week) values ({week}) on conflict (week) do nothing
+    insert into {access.weeks_to_issue(turn)} (week) values ({week}) on conflict (week) do nothing
     """)
 }
 

@@ -8,7 +8,7 @@ import server/owned
 import server/row
 import server/row_ids { Id }
 import server/verbs { Verbs }
-import ./access { Cars, Clerk, Fittings }
+import ./access { Cars, Clerk, ClerkInTurn, Fittings }
 import ./identifier { Identifier }
 import ./settlement
 
@@ -54,11 +54,11 @@ data NewFitting is Json {
   removed_at: Moment? = none,
 }
 
-fn add_fitting(clerk: Clerk, edit tx: Tx, new: NewFitting) -> Created<Fitting> {
-  car = error.found(tx.find<Car>(access.cars(clerk), new.car_id))
+fn add_fitting(turn: ClerkInTurn, edit tx: Tx, new: NewFitting) -> Created<Fitting> {
+  car = error.found(tx.find<Car>(access.cars(turn.clerk), new.car_id))
   if new.removed_at is some(removed_at) { check_order(new.fitted_at, removed_at) }
   fitting = row.required(tx.execute_one<Fitting>("""
-    insert into {access.fittings(clerk)} (car_id, identifier, fitted_at, removed_at)
+    insert into {access.fittings(turn)} (car_id, identifier, fitted_at, removed_at)
     values ({car.id}, {new.identifier}, {new.fitted_at}, {new.removed_at}) returning *
     """))
 
@@ -73,7 +73,7 @@ fn check_order(fitted_at: Moment, removed_at: Moment) {
 data Filter is http.Query { car_id: Int? = none, identifier: Identifier? = none }
 
 fn list_fittings(clerk: Clerk, filter: Filter, paging: owned.Wanted<200>) -> Page<Fitting> {
-  var rows = access.fittings(clerk)
+  var rows = access.fittings_to_read(clerk)
   if filter.car_id is some(id) { rows = rows.where("car_id = {id}") }
   if filter.identifier is some(wanted) { rows = rows.where("identifier = {wanted}") }
   db.page<Fitting>(rows, "id", paging.page())
@@ -81,18 +81,18 @@ fn list_fittings(clerk: Clerk, filter: Filter, paging: owned.Wanted<200>) -> Pag
 
 data Removal is Json { at: Moment }
 
-fn record_removal(clerk: Clerk, edit tx: Tx, id: Id<Fittings>, removal: Removal) -> Fitting {
-  before = error.found(tx.find<Fitting>(access.fittings(clerk), id))
+fn record_removal(turn: ClerkInTurn, edit tx: Tx, id: Id<Fittings>, removal: Removal) -> Fitting {
+  before = error.found(tx.find<Fitting>(access.fittings(turn), id))
   check_order(before.fitted_at, removal.at)
   after = Fitting { ..before, removed_at: removal.at }
-  tx.save(access.fittings(clerk), before, after)
+  tx.save(access.fittings(turn), before, after)
   settlement.fitting_changed(edit tx, after, min(removal.at, before.removed_at else removal.at))
   after
 }
 
 // For a fitting that was recorded by mistake.
-fn delete_fitting(clerk: Clerk, edit tx: Tx, id: Id<Fittings>) {
-  fitting = error.found(tx.find<Fitting>(access.fittings(clerk), id))
-  tx.delete(access.fittings(clerk), fitting)
+fn delete_fitting(turn: ClerkInTurn, edit tx: Tx, id: Id<Fittings>) {
+  fitting = error.found(tx.find<Fitting>(access.fittings(turn), id))
+  tx.delete(access.fittings(turn), fitting)
   settlement.fitting_changed(edit tx, fitting, fitting.fitted_at)
 }

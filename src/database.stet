@@ -230,6 +230,13 @@ pub Migrations is db.Schema {
           = exists (select 1 from dispute where dispute.line_id = line.id and dispute.status = 'open')
         """,
     ),
+    db.step(
+      "create_turn",
+      """
+        create table turn (id bigint primary key);
+        insert into turn values (1)
+        """,
+    ),
   ]
 }
 

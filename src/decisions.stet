@@ -6,7 +6,7 @@ import server/db { Tx }
 import server/http
 import server/row_ids { Id }
 import server/verbs { Verbs }
-import ./access { Clerk, Lines, Rentals }
+import ./access { Clerk, ClerkInTurn, Lines, Rentals }
 import ./decide { Facts }
 import ./lines { Line }
 import ./settlement
@@ -34,12 +34,12 @@ data Decision is Json, Row {
 
 data Evidence is Json { line: Line, facts: Facts, decisions: List<Decision> }
 
-fn find_line(clerk: Clerk, edit tx: Tx, id: Id<Lines>) -> Line {
-  error.found(tx.find<Line>(access.lines(clerk), id))
+fn find_line(turn: ClerkInTurn, edit tx: Tx, id: Id<Lines>) -> Line {
+  error.found(tx.find<Line>(access.lines(turn), id))
 }
 
-fn find_undisputed(clerk: Clerk, edit tx: Tx, id: Id<Lines>) -> Line {
-  line = find_line(clerk, edit tx, id)
+fn find_undisputed(turn: ClerkInTurn, edit tx: Tx, id: Id<Lines>) -> Line {
+  line = find_line(turn, edit tx, id)
   if line.standing.status == :disputed {
     fail error.conflict("Rule on its dispute first.", "disputed")
   }
@@ -48,18 +48,19 @@ fn find_undisputed(clerk: Clerk, edit tx: Tx, id: Id<Lines>) -> Line {
 }
 
 fn show_evidence(clerk: Clerk, edit tx: Tx, id: Id<Lines>) -> Evidence {
-  line = find_line(clerk, edit tx, id)
-  decisions =
-    tx.all<Decision>("select * from {access.decisions(clerk)} where line_id = {id} order by id")
+  line = error.found(tx.find<Line>(access.lines_to_read(clerk), id))
+  decisions = tx.all<Decision>(
+    "select * from {access.decisions_to_read(clerk)} where line_id = {id} order by id"
+  )
   Evidence { line, facts: settlement.facts_about(edit tx, line), decisions }
 }
 
 // Records who decided, and returns the line as it now stands.
-fn record(clerk: Clerk, edit tx: Tx, id: Id<Lines>, action: Action, note: Note) -> Line {
-  line = find_line(clerk, edit tx, id)
+fn record(turn: ClerkInTurn, edit tx: Tx, id: Id<Lines>, action: Action, note: Note) -> Line {
+  line = find_line(turn, edit tx, id)
   tx.execute("""
-    insert into {access.decisions(clerk)} (line_id, clerk_id, action, rental_id, note)
-    values ({id}, {access.account_of_clerk(clerk)}, {action}, {line.standing.rental_id}, {note})
+    insert into {access.decisions(turn)} (line_id, clerk_id, action, rental_id, note)
+    values ({id}, {access.account_of_clerk(turn.clerk)}, {action}, {line.standing.rental_id}, {note})
     """)
   line
 }
@@ -67,26 +68,26 @@ fn record(clerk: Clerk, edit tx: Tx, id: Id<Lines>, action: Action, note: Note) 
 // `separate_crossing` says that the line only looks like one that a driver has been charged for.
 data PassOn is Json { rental_id: Id<Rentals>, note: Note, separate_crossing: Bool = false }
 
-fn pass_on(clerk: Clerk, edit tx: Tx, id: Id<Lines>, sent: PassOn) -> Line {
-  line = find_undisputed(clerk, edit tx, id)
+fn pass_on(turn: ClerkInTurn, edit tx: Tx, id: Id<Lines>, sent: PassOn) -> Line {
+  line = find_undisputed(turn, edit tx, id)
   settlement.pass_on(edit tx, line, sent.rental_id, sent.separate_crossing)
   action: Action = if sent.separate_crossing { :pass_on_as_separate } else { :pass_on }
-  record(clerk, edit tx, id, action, sent.note)
+  record(turn, edit tx, id, action, sent.note)
 }
 
 data Absorb is Json { note: Note }
 
-fn absorb(clerk: Clerk, edit tx: Tx, id: Id<Lines>, sent: Absorb) -> Line {
-  line = find_undisputed(clerk, edit tx, id)
+fn absorb(turn: ClerkInTurn, edit tx: Tx, id: Id<Lines>, sent: Absorb) -> Line {
+  line = find_undisputed(turn, edit tx, id)
   settlement.absorb(edit tx, line)
-  record(clerk, edit tx, id, :absorb, sent.note)
+  record(turn, edit tx, id, :absorb, sent.note)
 }
 
 data Link is Json { charge_id: Id<Lines>, note: Note }
 
-fn link(clerk: Clerk, edit tx: Tx, id: Id<Lines>, sent: Link) -> Line {
-  refund = find_line(clerk, edit tx, id)
-  charge = find_line(clerk, edit tx, sent.charge_id)
+fn link(turn: ClerkInTurn, edit tx: Tx, id: Id<Lines>, sent: Link) -> Line {
+  refund = find_line(turn, edit tx, id)
+  charge = find_line(turn, edit tx, sent.charge_id)
   settlement.link(edit tx, refund, charge)
-  record(clerk, edit tx, id, :link, sent.note)
+  record(turn, edit tx, id, :link, sent.note)
 }

@@ -8,7 +8,7 @@ import server/owned
 import server/row
 import server/row_ids { Id }
 import server/verbs { Verbs }
-import ./access { Accounts, Clerk, Disputes, Lines, Rentals, User }
+import ./access { Accounts, ClerkInTurn, Disputes, Lines, Rentals, User, UserInTurn }
 import ./decisions { Note }
 import ./lines { Line }
 import ./settlement
@@ -39,15 +39,15 @@ data Dispute is Json, Row {
 
 data NewDispute is Json { reason: Note }
 
-fn open(user: User, edit tx: Tx, id: Id<Lines>, new: NewDispute) -> Created<Dispute> {
-  line = error.found(tx.find<Line>(access.own_lines(user), id))
+fn open(turn: UserInTurn, edit tx: Tx, id: Id<Lines>, new: NewDispute) -> Created<Dispute> {
+  line = error.found(tx.find<Line>(access.own_lines(turn.user), id))
   if line.is_refund() {
     fail error.conflict("Dispute the charge, and not its refund.", "follows_charge")
   }
 
   // The unique index dispute_once refuses a second dispute.
   dispute = row.required(tx.execute_one<Dispute>("""
-    insert into {access.own_disputes(user)} (line_id, rental_id, driver_id, reason)
+    insert into {access.own_disputes(turn)} (line_id, rental_id, driver_id, reason)
     values ({id}, {line.standing.rental_id}, {line.standing.driver_id}, {new.reason}) returning *
     """))
 
@@ -66,27 +66,27 @@ fn list_disputes(user: User, filter: Filter, paging: owned.Wanted<200>) -> Page<
 
 // Closes a dispute, and returns it with its line, which the caller has to move.
 fn close(
-  clerk: Clerk,
+  turn: ClerkInTurn,
   edit tx: Tx,
   id: Id<Disputes>,
   status: Status,
   answer: Note,
 ) -> (Dispute, Line) {
-  before = error.found(tx.find<Dispute>(access.disputes(clerk), id))
+  before = error.found(tx.find<Dispute>(access.disputes(turn), id))
   if before.status != :open {
     fail error.conflict("It has been ruled on.", "already_ruled")
   }
 
-  ruled_by = access.account_of_clerk(clerk)
+  ruled_by = access.account_of_clerk(turn.clerk)
   after = Dispute { ..before, status, ruled_by, ruled_at: Clock.now(), answer }
-  tx.save(access.disputes(clerk), before, after)
-  (after, row.required(tx.find<Line>(access.lines(clerk), before.line_id)))
+  tx.save(access.disputes(turn), before, after)
+  (after, row.required(tx.find<Line>(access.lines(turn), before.line_id)))
 }
 
 data Upholding is Json { answer: Note }
 
-fn uphold(clerk: Clerk, edit tx: Tx, id: Id<Disputes>, ruling: Upholding) -> Dispute {
-  (dispute, line) = close(clerk, edit tx, id, :upheld, ruling.answer)
+fn uphold(turn: ClerkInTurn, edit tx: Tx, id: Id<Disputes>, ruling: Upholding) -> Dispute {
+  (dispute, line) = close(turn, edit tx, id, :upheld, ruling.answer)
   settlement.absorb(edit tx, line)
   dispute
 }
@@ -94,8 +94,8 @@ fn uphold(clerk: Clerk, edit tx: Tx, id: Id<Disputes>, ruling: Upholding) -> Dis
 data Rejection is Json { answer: Note, separate_crossing: Bool = false }
 
 // The facts may have changed while the dispute was open, so the line is checked as any other is.
-fn reject(clerk: Clerk, edit tx: Tx, id: Id<Disputes>, ruling: Rejection) -> Dispute {
-  (dispute, line) = close(clerk, edit tx, id, :rejected, ruling.answer)
+fn reject(turn: ClerkInTurn, edit tx: Tx, id: Id<Disputes>, ruling: Rejection) -> Dispute {
+  (dispute, line) = close(turn, edit tx, id, :rejected, ruling.answer)
   settlement.pass_on(edit tx, line, dispute.rental_id, ruling.separate_crossing)
   dispute
 }

@@ -21,6 +21,10 @@ import ./rentals
 import ./report
 import ./statements
 
+// Matching reaches the lines and the bills without a caller, so check that it has the turn too.
+claim before access.every_line_to_move() inside db.change { access.wait_for_turn returned _ }
+claim before access.every_entry() inside db.change { access.wait_for_turn returned _ }
+
 fn add_routes(edit router: http.Router<Text>) {
   accounts.add_routes(edit router)
   cars.add_routes(edit router)
@@ -50,9 +54,8 @@ pub fn main() {
   // Check the settings first, since a migration can't be undone.
   http_config.validate(host)
 
-  // Transactions behave as if they ran one at a time, across all copies of the server. So what a
-  // handler has checked is still true when it commits.
-  var opened = db.open_from_settings(db.all_serializable())
+  // What a handler has checked stays true until it commits, because writes take turns.
+  var opened = db.open_from_settings(db.all_read_committed())
   opened.migrate<database.Migrations>()
 
   cores.each(config.core_count(port), _ => {

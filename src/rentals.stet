@@ -10,7 +10,7 @@ import server/owned
 import server/row
 import server/row_ids { Id }
 import server/verbs { Verbs }
-import ./access { Accounts, Cars, Clerk, Rentals, User }
+import ./access { Accounts, Cars, ClerkInTurn, Rentals, User, UserInTurn }
 import ./accounts { Account }
 import ./cars { Car }
 import ./settlement
@@ -57,15 +57,15 @@ data NewRental is Json {
   returned_at: Moment? = none,
 }
 
-fn add_rental(clerk: Clerk, edit tx: Tx, new: NewRental) -> Created<Rental> {
-  car = error.found(tx.find<Car>(access.cars(clerk), new.car_id))
-  driver = error.found(tx.find<Account>(access.accounts(clerk), new.driver_id))
+fn add_rental(turn: ClerkInTurn, edit tx: Tx, new: NewRental) -> Created<Rental> {
+  car = error.found(tx.find<Car>(access.cars(turn.clerk), new.car_id))
+  driver = error.found(tx.find<Account>(access.accounts(turn.clerk), new.driver_id))
   error.check(driver.role == :driver, "That account isn't a driver's.", "not_a_driver")
   check_has_happened(new.picked_up_at)
   if new.returned_at is some(returned_at) { check_return(new.picked_up_at, returned_at) }
 
   rental = row.required(tx.execute_one<Rental>("""
-    insert into {access.rentals(clerk)} (car_id, driver_id, picked_up_at, returned_at)
+    insert into {access.rentals(turn)} (car_id, driver_id, picked_up_at, returned_at)
     values ({car.id}, {driver.id}, {new.picked_up_at}, {new.returned_at}) returning *
     """))
 
@@ -113,8 +113,8 @@ fn change_rental(
 // The time on a sheet. A driver sends it too, to say which time they're signing for.
 data Sheet is Json { at: Moment }
 
-fn record_return(clerk: Clerk, edit tx: Tx, id: Id<Rentals>, sheet: Sheet) -> Rental {
-  change_rental(edit tx, access.rentals(clerk), id, rental => {
+fn record_return(turn: ClerkInTurn, edit tx: Tx, id: Id<Rentals>, sheet: Sheet) -> Rental {
+  change_rental(edit tx, access.rentals(turn), id, rental => {
     if rental.return_signed_at is not none and rental.returned_at != sheet.at {
       fail error.conflict("The driver has signed the return sheet.", "already_signed")
     }
@@ -130,15 +130,15 @@ fn check_sheet_says(written: Moment?, sheet: Sheet) {
   }
 }
 
-fn sign_pickup(user: User, edit tx: Tx, id: Id<Rentals>, sheet: Sheet) -> Rental {
-  change_rental(edit tx, access.rentals_to_sign(user), id, rental => {
+fn sign_pickup(turn: UserInTurn, edit tx: Tx, id: Id<Rentals>, sheet: Sheet) -> Rental {
+  change_rental(edit tx, access.rentals_to_sign(turn), id, rental => {
     check_sheet_says(rental.picked_up_at, sheet)
     rental.pickup_signed_at = rental.pickup_signed_at else Clock.now()
   })
 }
 
-fn sign_return(user: User, edit tx: Tx, id: Id<Rentals>, sheet: Sheet) -> Rental {
-  change_rental(edit tx, access.rentals_to_sign(user), id, rental => {
+fn sign_return(turn: UserInTurn, edit tx: Tx, id: Id<Rentals>, sheet: Sheet) -> Rental {
+  change_rental(edit tx, access.rentals_to_sign(turn), id, rental => {
     if rental.pickup_signed_at is none {
       fail error.conflict("Sign the pick-up sheet first.", "unsigned_pickup")
     }
@@ -148,6 +148,6 @@ fn sign_return(user: User, edit tx: Tx, id: Id<Rentals>, sheet: Sheet) -> Rental
   })
 }
 
-fn cancel(clerk: Clerk, edit tx: Tx, id: Id<Rentals>) -> Rental {
-  change_rental(edit tx, access.rentals(clerk), id, rental => rental.canceled_at = Clock.now())
+fn cancel(turn: ClerkInTurn, edit tx: Tx, id: Id<Rentals>) -> Rental {
+  change_rental(edit tx, access.rentals(turn), id, rental => rental.canceled_at = Clock.now())
 }

@@ -58,7 +58,7 @@ data Filter is http.Query { issuer: Text? = none, statement: Text? = none }
 data Report is Json { totals: Totals, groups: List<Group> }
 
 fn show_report(clerk: Clerk, edit tx: Tx, filter: Filter) -> Report {
-  var rows = access.lines(clerk)
+  var rows = access.lines_to_read(clerk)
   if filter.issuer is some(issuer) { rows = rows.where("issuer = {spelling.key(issuer)}") }
   if filter.statement is some(statement) { rows = rows.where("statement = {statement}") }
   groups = tx.all<Group>("""

@@ -16,7 +16,7 @@ import ./rentals { Rental }
 
 // Every change to a line goes through here, so that the bills follow it.
 fn save(edit tx: Tx, before: Line, after: Line) {
-  tx.save(access.every_line(), before, after)
+  tx.save(access.every_line_to_move(), before, after)
   for posting in ledger.postings(before.details.amount, before.standing, after.standing) {
     bills.post(edit tx, before.id, posting)
   }
@@ -32,7 +32,7 @@ fn move(edit tx: Tx, charge: Line, standing: Standing) {
   for refund in its_refunds { save(edit tx, refund, refunds.linked(refund, moved)) }
 }
 
-fn charges() -> sql.Rows<Lines> { access.every_line().where("amount >= 0").read_only() }
+fn charges() -> sql.Rows<Lines> { access.every_line().where("amount >= 0") }
 
 fn refundable_charges() -> sql.Rows<Refundable> {
   """

@@ -5,7 +5,7 @@ import sql { Row }
 import server/db { Tx }
 import server/http { Created }
 import server/verbs { Verbs }
-import ./access { Clerk }
+import ./access { ClerkInTurn }
 import ./identifier { Identifier }
 import ./ledger { Standing, Status }
 import ./lines { Amount, Details, Kind }
@@ -86,10 +86,10 @@ data NewRow is Row {
 }
 
 // Leaves out the lines that have been loaded before, on this statement or another.
-fn unseen_lines(clerk: Clerk, edit tx: Tx, statement: Statement) -> List<NewRow> {
+fn unseen_lines(turn: ClerkInTurn, edit tx: Tx, statement: Statement) -> List<NewRow> {
   sent = statement.checked_lines()
   stored = tx.all<Details>("""
-    select * from {access.lines(clerk)}
+    select * from {access.lines(turn)}
     where issuer = {spelling.key(statement.issuer)}
       and reference = any({sent.map(line => line.reference)})
     """)
@@ -114,15 +114,15 @@ fn unseen_lines(clerk: Clerk, edit tx: Tx, statement: Statement) -> List<NewRow>
 // `passed_on` and `pending` count the lines that this request loaded.
 data Loaded is Json { loaded: Int, already_loaded: Int, passed_on: Int, pending: Int }
 
-fn load(clerk: Clerk, edit tx: Tx, statement: Statement) -> Created<Loaded> {
-  unseen = unseen_lines(clerk, edit tx, statement)
-  loaded = tx.insert_all(access.lines(clerk), unseen)
+fn load(turn: ClerkInTurn, edit tx: Tx, statement: Statement) -> Created<Loaded> {
+  unseen = unseen_lines(turn, edit tx, statement)
+  loaded = tx.insert_all(access.lines(turn), unseen)
   (issuer, references) =
     (spelling.key(statement.issuer), unseen.map(line => line.details.reference))
   settlement.lines_loaded(edit tx, issuer, references)
 
   statuses = tx.all<Status>("""
-    select status from {access.lines(clerk)} where issuer = {issuer} and reference = any({references})
+    select status from {access.lines(turn)} where issuer = {issuer} and reference = any({references})
     """)
   Created(Loaded {
     loaded,
