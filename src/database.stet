@@ -109,7 +109,7 @@ pub Migrations is db.Schema {
           driver_id bigint not null references account,
           amount numeric(9, 2) not null,
           week date not null check (extract(isodow from week) = 1));
-        create index entry_by_line on entry (line_id);
+        create index entry_by_line on entry (line_id, driver_id);
         create index entry_by_bill on entry (driver_id, week, id)
         """,
     ),
