@@ -26,6 +26,11 @@ fn this_week() -> Date {
   policy.current().time_zone.to_local(Clock.now()).date.monday()
 }
 
+// Postgres has no year 0.
+fn check_names_a_week(date: Date) {
+  if date.weekday() != 1 or date.year == 0 { fail error.not_found() }
+}
+
 // The entry goes on this week's bill. If that has been issued, as by a copy of the server whose
 // clock is ahead, it goes on the first that hasn't.
 pub fn post(edit tx: Tx, line_id: Id<Lines>, posting: Posting) {
@@ -38,7 +43,7 @@ pub fn post(edit tx: Tx, line_id: Id<Lines>, posting: Posting) {
 
 // Makes everyone's bills final, for a week that has ended and for all those before it.
 fn issue(turn: ClerkInTurn, edit tx: Tx, week: Date) {
-  if week != week.monday() { fail error.not_found() }
+  check_names_a_week(week)
   if week >= this_week() {
     fail error.conflict("That week hasn't ended.", "week_not_over")
   }
@@ -75,7 +80,7 @@ data Bill is Json {
 }
 
 fn show_bill(user: User, edit tx: Tx, driver_id: Id<Accounts>, week: Date) -> Bill {
-  if week != week.monday() { fail error.not_found() }
+  check_names_a_week(week)
   _ = error.found(
     tx.one<Int>("select id from {access.drivers_seen_by(user)} where id = {driver_id}")
   )

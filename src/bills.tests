@@ -77,3 +77,22 @@ test "the database refuses to change a bill, or to bill anything but a whole lin
       == "billed_in_full"
   })
 }
+
+test "bills come a page at a time, and only a Monday names one" {
+  with_server(() => {
+    fleet = small_fleet()
+    (cy, ann) = (fleet.cy.client, fleet.ann.id)
+    _ = fleet.cy.load([toll("1", "10T08:00"), toll("2", "10T23:00")])
+    first = cy.get("/bills?limit=1")
+    expect first.int_at("items.0.driver_id") == fleet.bo.id
+    expect cy.get("/bills?after={first.text_at("next")}").int_at("items.0.driver_id") == ann
+
+    for week in ["0000-01-01", "0000-01-03", "9999-12-31"] {
+      expect cy.get("/drivers/{ann}/bills/{week}").status() == 404
+      expect cy.post("/weeks/{week}/issue", "").status() == 404
+    }
+
+    expect cy.get("/drivers/{ann}/bills/9999-12-27").json_at("total") == "0.00"
+    expect cy.get("/drivers/{ann}/bills/0001-01-01").json_at("total") == "0.00"
+  })
+}

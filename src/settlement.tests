@@ -140,3 +140,24 @@ test "the database refuses to leave a line charged outside a signed rental" {
       == "signed_sheet_is_final"
   })
 }
+
+test "odd times and amounts are matched like any others" {
+  with_server(() => {
+    fleet = small_fleet()
+    (first, last) = ("0000-01-01T00:00:00Z", "9999-12-31T23:59:59Z")
+    _ = fleet.cy.load([
+      SentLine { reference: "ancient", starts_at: first, identifier: "tag:old" },
+      SentLine { reference: "future", starts_at: last },
+      SentLine { ..toll("endless", "10T12:00"), kind: "parking", ends_at: last },
+      SentLine { ..toll("free", "10T12:00"), amount: 0 },
+      SentLine { ..toll("dear", "10T13:00"), amount: 1_000_000 },
+      SentLine { ..toll("dearer", "10T14:00"), amount: 1_000_000 },
+    ])
+    expect fleet.cy.fit(fleet.car, "tag:old", first).status() == 201
+    expect fleet.standing("ancient") == "pending near_fitting_change"
+    expect fleet.standing("future") == "pending no_rental"
+    expect fleet.standing("endless") == "pending near_handover"
+    expect fleet.standing("free") == "passed_on to ann" and fleet.ann.owes() == 2_000_000
+    expect fleet.cy.load([toll("a\u{0}b", "10T12:00")]).status() == 400
+  })
+}
