@@ -55,6 +55,10 @@ pub Line is row_ids.Searchable { skip details }
 pub fn Line.is_refund(self) -> Bool { @details.amount < 0 }
 
 pub fn Line.event(self) -> Event {
+  // The claims about who's charged call this too, so it has its own.
+  claim result.identifier == @details.identifier
+  claim result.starts_at == @details.starts_at and result.ends_at == @details.ends_at
+
   Details { identifier, starts_at, ends_at, .. } = @details
   Event { identifier, starts_at, ends_at }
 }
