@@ -28,6 +28,8 @@ pub fn automatically(charge: Line, facts: Facts, fleet: Policy) -> Standing {
   }
 
   claim if is_on_a_driver_already(charge, facts, fleet) { result.status == :pending }
+  claim (result.hold == :duplicate)
+    == (duplicates.original_of(charge, facts.neighbors, fleet.duplicate_window) is not none)
 
   if duplicates.original_of(charge, facts.neighbors, fleet.duplicate_window) is some(original) {
     return Standing { status: :pending, hold: :duplicate, duplicate_of: original.id }
