@@ -17,3 +17,21 @@ The spec is a brief, so these were decided without the owner.
 5. An issuer's refund goes to whoever bore the original charge, even if that changes later.
 6. A bill that has been issued never changes.
 7. A driver sees, signs and disputes only what's their own, and nobody signs for them.
+
+## Other rules that a user would notice
+- The very moment of a handover belongs to the driver who takes the car.
+- A line in a rental that hasn't been returned can't be passed on, even by a clerk.
+- A sheet's time can't be more than five minutes in the future.
+- A return time can be mended until it's signed. For any other mistake, a clerk cancels the rental and enters it again, and the driver signs again.
+- When a rental or a fitting changes, a line that's no longer within it is credited and matched again. Absorbed and disputed lines are left for a clerk.
+- Plates, tags, issuers and places are compared by their letters and digits alone, whatever the case. References are compared exactly.
+- A line is known by its issuer and reference, so a refund needs a reference of its own. The same line sent again is skipped, and a different one under that reference refuses the whole statement.
+- A loaded line can't be edited. To undo a mistyped one, load a refund of it, and then the right line under a new reference.
+- Of two lines for one crossing, the one that's already settled keeps its place. If both are new, the tag's is passed on.
+- Lines from different issuers may be one crossing whatever places they name. Under one identifier, only a line with the same time and amount is a duplicate.
+- A charge that has been refunded in full is no longer anyone's duplicate, so the line that it held up is then passed on.
+- A refund's own date plays no part in who gets it. A clerk's link from a refund to a charge is final, and may be for more than the charge.
+- The office may absorb a refund only if it has no charge, or the one that it names has been refunded in full. If its charge is loaded later, it's matched to that after all.
+- A driver can dispute a charge once for each rental, with no deadline. An upheld dispute absorbs the line. If a clerk then passes it on again, it can be disputed again.
+- A driver isn't shown a pending line, or clerks' notes.
+- The fleet has one currency, and a line is for at most 1,000,000.00.

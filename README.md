@@ -1,3 +1,98 @@
 # Whose Toll Was It
 
-A fleet's HTTP service, on Postgres, that matches late toll, parking and charging statements to drivers' rentals, and passes each line to the right weekly bill.
+A fleet's HTTP service, on Postgres, that matches late toll, parking and charging statements to drivers' rentals, and passes each line to the right weekly bill. It holds doubtful times and double billings for a clerk, lets drivers dispute their lines, and shows the office what it has paid and not recovered. NOTES.md has the rules, and the questions that the spec left open.
+
+## Running it
+Build it with `stet build`. It needs Postgres 14 or later with the standard `btree_gist` extension, and creates its own tables. Any number of copies can share a database.
+
+    export ADMIN_TOKEN=$(openssl rand -hex 16)
+    kit/bin/with-database tmp/main &    # on a development database, unless DATABASE_URL is set
+
+| Setting | Default | Meaning |
+|-|-|-|
+| `DATABASE_URL` | | The Postgres to use |
+| `ADMIN_TOKEN` | | The first admin's token, of 16 bytes or more |
+| `HOST`, `PORT`, `HOSTS` | 127.0.0.1, 8080 | Where it listens, and the names that it answers to |
+| `HANDOVER_MARGIN` | `15m` | An event this close to a handover goes to a clerk |
+| `DUPLICATE_WINDOW` | `5m` | A plate's line and a tag's this close together may be one crossing |
+| `FLEET_TIME_ZONE` | UTC | Where weeks run from Monday to Sunday, such as `America/New_York` |
+
+Once it's listening, this charges Ann 3.00 for a crossing that was billed twice, and holds the other 4.50:
+
+    call() { curl -s -H "Authorization: Bearer $1" "127.0.0.1:8080$2" ${3:+--json "$3"}; echo; }
+    call $ADMIN_TOKEN /accounts '{"name": "Ann", "role": "driver"}'
+    ANN=$(call $ADMIN_TOKEN /accounts/2/token '{}' | jq -r .token)
+    call $ADMIN_TOKEN /cars '{"name": "Car 7"}'
+    call $ADMIN_TOKEN /fittings '{"car_id": 1, "identifier": "plate:AB-123", "fitted_at": "2026-01-01T00:00:00Z"}'
+    call $ADMIN_TOKEN /fittings '{"car_id": 1, "identifier": "tag:0042", "fitted_at": "2026-01-01T00:00:00Z"}'
+    call $ADMIN_TOKEN /rentals '{"car_id": 1, "driver_id": 2,
+      "picked_up_at": "2026-12-01T06:00:00Z", "returned_at": "2026-12-01T18:00:00Z"}'
+    call $ANN /rentals/1/pickup/signature '{"at": "2026-12-01T06:00:00Z"}'
+    call $ANN /rentals/1/return/signature '{"at": "2026-12-01T18:00:00Z"}'
+    call $ADMIN_TOKEN /statements '{"issuer": "Bridges", "statement": "2026-12", "lines": [
+      {"reference": "A1", "kind": "toll", "identifier": "tag:0042", "place": "North Bridge",
+       "starts_at": "2026-12-01T09:30:00Z", "amount": 3.00},
+      {"reference": "A2", "kind": "toll", "identifier": "plate:AB123", "place": "North Bridge",
+       "starts_at": "2026-12-01T09:30:04Z", "amount": 4.50}]}'
+    call $ANN /bills
+    call $ADMIN_TOKEN /unrecovered
+
+## The API
+Callers send a bearer token. An admin may do all that a clerk may. Where a route is for anyone, a driver gets only their own rows. Times are RFC 3339 with an offset, and a week is named by its Monday's date. A list gives `items` and `next`, and takes `limit` and `after`. A write may have an `Idempotency-Key` header. An error is `{"error", "code", "field"}`. A `?` marks a field that may be left out.
+
+| Route | Who | Body or query |
+|-|-|-|
+| `POST /accounts` | Admin | `name`, `role` (`driver`, `clerk` or `admin`) |
+| `POST`, `DELETE /accounts/:id/token` | Admin | Replaces or revokes the account's token |
+| `GET /accounts`, `GET /cars` | Clerk | |
+| `POST /cars` | Clerk | `name` |
+| `POST /fittings` | Clerk | Puts a plate or a tag on a car: `car_id`, `identifier`, `fitted_at`, `removed_at?` |
+| `GET /fittings` | Clerk | `car_id?`, `identifier?` |
+| `PUT /fittings/:id/removal` | Clerk | `at` |
+| `DELETE /fittings/:id` | Clerk | For one that was recorded by mistake |
+| `POST /rentals` | Clerk | `car_id`, `driver_id`, `picked_up_at`, `returned_at?` |
+| `PUT /rentals/:id/return` | Clerk | `at` |
+| `POST /rentals/:id/cancel` | Clerk | |
+| `POST /rentals/:id/pickup/signature`, `…/return/signature` | Its driver | `at`, which has to be the time on the sheet |
+| `GET /rentals`, `GET /rentals/:id` | Anyone | `car_id?`, `driver_id?`, `unsigned?` |
+| `POST /statements` | Clerk | `issuer`, `statement`, and up to 2,000 `lines`. Send a longer one in parts |
+| `GET /lines`, `GET /lines/:id` | Anyone | `status?`, `hold?`, `driver_id?`, `issuer?`, `statement?`, `reference?`, `identifier?` |
+| `GET /lines/:id/evidence` | Clerk | Gives the car, its rentals and other lines near that time, and clerks' decisions |
+| `POST /lines/:id/pass-on` | Clerk | `rental_id`, `note`, `separate_crossing?` |
+| `POST /lines/:id/absorb` | Clerk | `note` |
+| `POST /lines/:id/link` | Clerk | Ties a refund to its charge: `charge_id`, `note` |
+| `POST /lines/:id/dispute` | Its driver | `reason` |
+| `GET /disputes` | Anyone | `status?` (`open`, `upheld` or `rejected`), `line_id?` |
+| `POST /disputes/:id/uphold`, `…/reject` | Clerk | `answer`, and to reject, `separate_crossing?` |
+| `GET /bills` | Anyone | `driver_id?`, `week?` |
+| `GET /drivers/:id/bills/:week` | Anyone | Gives the bill's entries |
+| `POST /weeks/:week/issue` | Clerk | Makes the bills final, for a week that has ended and those before it |
+| `GET /unrecovered` | Clerk | `issuer?`, `statement?` |
+| `GET /healthz` | No token | |
+
+A statement's line has `reference`, `kind` (`toll`, `parking` or `charging`), `identifier`, `place`, `starts_at`, `ends_at?` and `amount`. A refund has a negative amount, and its charge's reference in `refund_of?`.
+
+A line's `status` is `pending`, `passed_on`, `disputed` or `absorbed`. If it's pending, `hold` says why:
+
+| Hold | Why |
+|-|-|
+| `unknown_identifier` | No car had the plate or the tag then |
+| `near_handover`, `near_fitting_change` | The car changed drivers, or the plate or the tag changed cars, within the margin |
+| `no_rental`, `unsigned_pickup`, `not_returned`, `unsigned_return` | The paperwork is missing. The line is matched again when it comes |
+| `duplicate` | It looks like the same crossing as the line in `duplicate_of` |
+| `unknown_charge`, `other_identifier`, `exceeds_charge` | It's a refund whose charge isn't loaded, is under another plate or tag, or has less than that left to refund |
+
+## What's proved, and what isn't
+**Proved,** of the functions that decide, for whatever rentals and lines they're given. Finding those in the database, and saving the answer, is only tested.
+- A charge is passed on, even by a clerk, only if all of it is within that driver's signed rental of the car that had the plate or the tag. Two rentals that don't overlap can't both qualify.
+- Without a clerk, it's passed on only if both sheets are signed and it's more than the margin from the pick-up and the return. So an issuer's clock that's wrong by up to the margin can't charge the wrong driver.
+- A plate's line and a tag's of the same kind, at the same place and within the window, count as one crossing. If a driver has been charged for one, the other isn't passed on unless a clerk says that it's a separate crossing. (A charge that's been refunded in full is left out of the comparison.) Of two that are both pending, exactly one is held as the duplicate.
+- When a line moves, what's posted to each driver is exactly the change in what they owe, which is all of the line or none of it.
+- A refund that's linked gets its charge's status and driver. It's linked without a clerk just when the charge that it names has the same plate or tag, and that much left to refund.
+- The report's totals add up: what's paid is what's passed on, pending, disputed and absorbed.
+
+**Also proved:** no route changes a line's standing or posts to a bill without first taking the lock by which writes take turns.
+
+**Checked by the database at every commit:** a charge that's passed on is within a signed rental; the bills hold all of it, for that driver alone; a linked refund stands where its charge does; an issued bill and a signed sheet's time don't change; a car has one driver at a time and a tag one car; and an issuer's reference is loaded once.
+
+**Only tested:** who may see and do what, which week a line is billed in, matching again when paperwork changes, disputes, and races, crashes and lost replies. Random histories are checked against the rules after each step. test/largest_statement.py sends the largest statements through two copies of the built server. One takes about 2 s, during which other writes wait.

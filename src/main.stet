@@ -1,5 +1,19 @@
 // Whose Toll Was It: matches a fleet's toll, parking and charging statements to drivers' rentals.
 // Any number of copies can share the database.
+//
+// The rules are pure functions, in matching.stet, duplicates.stet, refunds.stet, ledger.stet and
+// decide.stet. settlement.stet finds the facts for them, and saves what they say.
+//
+// What must never happen, and what stops it:
+// - A driver is charged outside their own signed rental. See the claims in decide.stet, and the
+//   database's rule within_signed_rental.
+// - A doubtful time is charged without a clerk. See the claims in matching.stet.
+// - A crossing is charged twice. See the claims in decide.stet, and the unique key loaded_once.
+// - A line is billed in part, or to two drivers. See ledger.postings, and billed_in_full.
+// - A refund goes to someone who didn't bear the charge. See refund_follows_charge.
+// - An issued bill changes. See issued_bill_is_final, entry_is_final and entry_is_kept.
+// - A driver reaches another's rows. A statement can only name a table through access.stet, and
+//   main.tests tries each route.
 
 import cores
 import keys
