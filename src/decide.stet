@@ -28,8 +28,16 @@ pub fn automatically(charge: Line, facts: Facts, fleet: Policy) -> Standing {
   }
 
   claim if is_on_a_driver_already(charge, facts, fleet) { result.status == :pending }
-  claim (result.hold == :duplicate)
-    == (duplicates.original_of(charge, facts.neighbors, fleet.duplicate_window) is not none)
+
+  // It's held as a duplicate just when it repeats another line, and it names such a line.
+  claim (result.hold == :duplicate) == is_a_repeat(charge, facts, fleet)
+  claim if result.hold == :duplicate {
+    any other in facts.neighbors {
+      result.duplicate_of == other.id and duplicates.repeats(charge, other, fleet.duplicate_window)
+    }
+  } else {
+    result.duplicate_of is none
+  }
 
   if duplicates.original_of(charge, facts.neighbors, fleet.duplicate_window) is some(original) {
     return Standing { status: :pending, hold: :duplicate, duplicate_of: original.id }
@@ -86,6 +94,10 @@ spec fn is_under(standing: Standing, rental: Rental) -> Bool {
 spec fn is_on_a_driver_already(charge: Line, facts: Facts, fleet: Policy) -> Bool {
   any other in facts.neighbors {
     other.standing.status is :passed_on | :disputed
-      and duplicates.is_same_crossing(other.details, charge.details, fleet.duplicate_window)
+      and duplicates.is_one_crossing(other.details, charge.details, fleet.duplicate_window)
   }
+}
+
+spec fn is_a_repeat(charge: Line, facts: Facts, fleet: Policy) -> Bool {
+  any other in facts.neighbors { duplicates.repeats(charge, other, fleet.duplicate_window) }
 }

@@ -10,6 +10,8 @@ fn may_be_same_place(a: Details, b: Details) -> Bool {
 // The plate's price is often higher than the tag's, so those needn't agree. Under one identifier,
 // only an exact repeat counts, as when a statement is loaded again under another issuer's name.
 pub fn is_same_crossing(a: Details, b: Details, window: Duration) -> Bool {
+  claim result == is_one_crossing(a, b, window)
+
   if a.kind != b.kind or not may_be_same_place(a, b) { return false }
   if a.identifier == b.identifier { return a.starts_at == b.starts_at and a.amount == b.amount }
   a.starts_at - b.starts_at <= window and b.starts_at - a.starts_at <= window
@@ -28,19 +30,35 @@ fn comes_before(other: Line, line: Line) -> Bool {
 
 // Returns the line that this one seems to repeat.
 pub fn original_of(line: Line, neighbors: [Line], window: Duration) -> Line? {
-  claim if result is some(original) {
-    neighbors.has(original) and is_same_crossing(original.details, line.details, window)
-  }
-
-  claim if any other in neighbors {
-    other.standing.status != :pending and is_same_crossing(other.details, line.details, window)
-  } {
-    result is not none
-  }
+  claim if result is some(original) { neighbors.has(original) and repeats(line, original, window) }
+  claim (result is not none) == any other in neighbors { repeats(line, other, window) }
 
   neighbors.first_where(other => {
     is_same_crossing(other.details, line.details, window) and comes_before(other, line)
   })
+}
+
+// ## What the claims mean
+// These are written from NOTES.md. All that they share with the code above is `spelling.key`.
+
+pub spec fn is_one_crossing(a: Details, b: Details, window: Duration) -> Bool {
+  is_elsewhere = a.issuer == b.issuer and spelling.key(a.place) != spelling.key(b.place)
+  is_exact_repeat = a.starts_at == b.starts_at and a.amount == b.amount
+  is_close = max(a.starts_at, b.starts_at) - min(a.starts_at, b.starts_at) <= window
+  a.kind == b.kind
+    and not is_elsewhere
+    and if a.identifier == b.identifier { is_exact_repeat } else { is_close }
+}
+
+// Both lines are for one crossing, and it's `other` that keeps its place.
+pub spec fn repeats(line: Line, other: Line, window: Duration) -> Bool {
+  keeps_its_place = match (other.details.identifier.kind, line.details.identifier.kind) {
+    (:tag, :plate) => true
+    (:plate, :tag) => other.standing.status != :pending
+    else => other.standing.status != :pending or other.id.value < line.id.value
+  }
+
+  keeps_its_place and is_one_crossing(other.details, line.details, window)
 }
 
 // A plate's toll and a tag's at one place, within the window, are one crossing whatever they cost.
@@ -51,10 +69,44 @@ pub proof fn both_identifiers_are_spotted(a: Details, b: Details, window: Durati
   claim is_same_crossing(a, b, window) and is_same_crossing(b, a, window)
 }
 
+// So are two issuers' lines, whatever each calls the place.
+pub proof fn two_issuers_are_spotted(a: Details, b: Details, window: Duration) {
+  require a.issuer != b.issuer and a.identifier != b.identifier and a.kind == b.kind
+  require a.starts_at - b.starts_at <= window and b.starts_at - a.starts_at <= window
+  claim is_same_crossing(a, b, window)
+}
+
+// So is a line that's loaded again under another reference or another issuer's name.
+pub proof fn a_repeat_is_spotted(line: Details, issuer: Text, reference: Text, window: Duration) {
+  claim is_same_crossing(line, Details { ..line, issuer, reference }, window)
+}
+
+// A crossing is never held for one that's plainly another, such as the drive back.
+pub proof fn separate_crossings_are_not_held(line: Line, other: Line, window: Duration) {
+  spec (a, b) = (line.details, other.details)
+
+  require window >= 0s
+
+  claim if a.kind != b.kind
+      or a.starts_at - b.starts_at > window
+      or b.starts_at - a.starts_at > window
+      or (a.issuer == b.issuer and spelling.key(a.place) != spelling.key(b.place))
+      or (a.identifier == b.identifier and (a.starts_at != b.starts_at or a.amount != b.amount)) {
+    original_of(line, [other], window) is none
+  }
+}
+
 // Two new lines for one crossing aren't both let through, and don't hold each other up.
 pub proof fn one_of_a_pair_is_held(a: Line, b: Line, window: Duration) {
   require a.id != b.id and a.standing.status == :pending and b.standing.status == :pending
   claim if is_same_crossing(a.details, b.details, window) {
     (original_of(a, [b], window) is none) != (original_of(b, [a], window) is none)
   }
+}
+
+// However many new lines there are for a crossing, they can't hold each other up in a ring.
+pub proof fn holds_form_no_ring(a: Line, b: Line, c: Line) {
+  require [a, b, c].all(line => line.standing.status == :pending)
+  claim not comes_before(a, a)
+  claim if comes_before(a, b) and comes_before(b, c) { comes_before(a, c) }
 }
