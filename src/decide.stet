@@ -19,13 +19,25 @@ pub data Facts is Json {
 
 // Where a charge stands if no clerk has a say.
 pub fn automatically(charge: Line, facts: Facts, fleet: Policy) -> Standing {
+  spec event = charge.event()
+  spec margin = fleet.handover_margin
+  spec is_clear = every rental in facts.rentals {
+    matching.is_clear_of_handovers(event, rental, margin)
+  }
+
   claim result.status is :pending | :passed_on
   claim if result.status == :passed_on {
     facts.fitting is some(fitting) and any rental in facts.rentals {
-      is_under(result, rental)
-        and matching.is_beyond_doubt(charge.event(), fitting, rental, fleet.handover_margin)
+      is_under(result, rental) and matching.is_beyond_doubt(event, fitting, rental, margin)
     }
   }
+
+  // It's passed on just when it's beyond doubt, so no such line is left for a clerk.
+  claim (result.status == :passed_on)
+    == (is_clear
+      and not is_a_repeat(charge, facts, fleet)
+      and facts.fitting is some(fitting)
+      and any rental in facts.rentals { matching.is_beyond_doubt(event, fitting, rental, margin) })
 
   claim if is_on_a_driver_already(charge, facts, fleet) { result.status == :pending }
 
@@ -37,6 +49,14 @@ pub fn automatically(charge: Line, facts: Facts, fleet: Policy) -> Standing {
     }
   } else {
     result.duplicate_of is none
+  }
+
+  // Any other hold gives a true reason too.
+  claim if result.hold is some(reason)
+      and reason != :duplicate
+      and matching.are_about(event, facts.fitting, facts.rentals)
+      and margin >= 0s {
+    matching.is_true_reason(reason, event, facts.fitting, facts.rentals, margin)
   }
 
   if duplicates.original_of(charge, facts.neighbors, fleet.duplicate_window) is some(original) {

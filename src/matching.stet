@@ -74,6 +74,10 @@ pub fn judge(event: Event, fitting: Fitting?, rentals: [Rental], margin: Duratio
     result is :charge(_)
   }
 
+  claim if result is :hold(reason) and are_about(event, fitting, rentals) and margin >= 0s {
+    is_true_reason(reason, event, fitting, rentals, margin)
+  }
+
   fitted = fitting else return :hold(:unknown_identifier)
   if event.is_near(fitted.fitted_at, margin) or event.is_near(fitted.removed_at, margin) {
     return :hold(:near_fitting_change)
@@ -119,7 +123,7 @@ spec fn is_clear_of(event: Event, change: Moment?, margin: Duration) -> Bool {
   event.starts_at - moment > margin or moment - event.ends_at > margin
 }
 
-spec fn is_clear_of_handovers(event: Event, rental: Rental, margin: Duration) -> Bool {
+pub spec fn is_clear_of_handovers(event: Event, rental: Rental, margin: Duration) -> Bool {
   is_clear_of(event, rental.picked_up_at, margin) and is_clear_of(event, rental.returned_at, margin)
 }
 
@@ -134,6 +138,51 @@ pub spec fn is_beyond_doubt(
     and is_clear_of_handovers(event, rental, margin)
     and is_clear_of(event, fitting.fitted_at, margin)
     and is_clear_of(event, fitting.removed_at, margin)
+}
+
+// The fitting is the one in force when the event began, and the rentals are its car's.
+pub spec fn are_about(event: Event, fitting: Fitting?, rentals: [Rental]) -> Bool {
+  fitted = fitting else return true
+  fitted.identifier == event.identifier
+    and fitted.fitted_at <= event.starts_at
+    and (if fitted.removed_at is some(removed_at) { event.starts_at < removed_at })
+    and every rental in rentals {
+      rental.car_id == fitted.car_id and rental.canceled_at is none
+    }
+}
+
+// The driver had the car for at least a moment of the event.
+spec fn overlaps(rental: Rental, event: Event) -> Bool {
+  rental.picked_up_at <= event.ends_at
+    and if rental.returned_at is some(returned_at) { event.starts_at < returned_at }
+}
+
+// What each hold tells a clerk, as README.md's table has it.
+pub spec fn is_true_reason(
+  reason: Hold,
+  event: Event,
+  fitting: Fitting?,
+  rentals: [Rental],
+  margin: Duration,
+) -> Bool {
+  fitted = fitting else return reason == :unknown_identifier
+  match reason {
+    :near_fitting_change => not is_clear_of(event, fitted.fitted_at, margin)
+      or not is_clear_of(event, fitted.removed_at, margin)
+    :near_handover => any rental in rentals { not is_clear_of_handovers(event, rental, margin) }
+    :no_rental => every rental in rentals { not overlaps(rental, event) }
+    :unsigned_pickup => any rental in rentals {
+      overlaps(rental, event) and rental.pickup_signed_at is none
+    }
+    :not_returned => any rental in rentals {
+      overlaps(rental, event) and rental.returned_at is none
+    }
+    :unsigned_return => any rental in rentals {
+      is_within_signed_rental(event, fitted, rental) and rental.return_signed_at is none
+    }
+    :unknown_identifier | :duplicate | :unknown_charge | :other_identifier | :exceeds_charge =>
+      false
+  }
 }
 
 // Two drivers can never both be answerable for one event, even at the very moment of a handover.

@@ -37,6 +37,18 @@ pub fn automatically(refund: Line, named: Refundable?) -> Line {
       and -result.details.amount <= found.amount_left
   }
 
+  // One that isn't linked waits with the true reason.
+  claim if result.charge_id is none {
+    match result.standing.hold {
+      some(:unknown_charge) => named is none
+      some(:other_identifier) =>
+        named is some(found) and found.charge.details.identifier != refund.details.identifier
+      some(:exceeds_charge) =>
+        named is some(found) and found.amount_left + refund.details.amount < 0
+      else => false
+    }
+  }
+
   original = named else return held(refund, :unknown_charge)
   Refundable { charge, amount_left } = original
   if charge.details.identifier != refund.details.identifier {
