@@ -3,6 +3,7 @@
 import json { Json }
 import keys { FakeKeys }
 import sql
+import time { parse }
 import server/db { Schema }
 import server/scenarios { Reply, TestClient, as_user }
 import server/test_db
@@ -41,6 +42,11 @@ pub fn add_person(name: Str, role: Str) -> Person {
 
 // Returns a time in February 2027, from one such as "10T08:00".
 pub fn feb(day_and_time: Str) -> Text { "2027-02-{day_and_time}:00Z" }
+
+pub fn feb_moment(day_and_time: Str) -> Moment { parse(feb(day_and_time)) else panic("not a time") }
+
+// The least by which two times can differ.
+pub const tick = 1us
 
 pub fn at(time: Str) -> Text { json.object().put("at", time).finish() }
 
