@@ -1,7 +1,7 @@
 import keys
 import tasks
 import server/scenarios
-import ./scenes { SentLine, feb, small_fleet, tag_toll, toll, with_server }
+import ./scenes { SentLine, at, feb, small_fleet, tag_toll, toll, with_server, with_settings }
 
 with scenarios, Keys, keys.KeyChecks = scenes.test_keys()
 
@@ -76,5 +76,42 @@ test "when the plate's and the tag's statements are loaded at once, the driver p
     })
 
     expect passed_on.sorted() == [0, 1]
+  })
+}
+
+test "a duplicate is freed when its original leaves the car, even if the window is the wider" {
+  with_settings(["HANDOVER_MARGIN=1m"], () => {
+    fleet = small_fleet()
+    id = fleet.cy.fit(fleet.car, "tag:T2").int_at("id")
+    tag = SentLine { ..tag_toll("tag", "10T12:04"), identifier: "tag:T2" }
+    _ = fleet.cy.load([toll("plate", "10T12:00"), tag])
+    _ = fleet.cy.client.put("/fittings/{id}/removal", at(feb("10T12:03")))
+    expect fleet.standing("plate") == "passed_on to ann"
+  })
+}
+
+test "two lines don't hold each other up when the one that was charged is credited" {
+  with_server(() => {
+    fleet = small_fleet()
+    id = fleet.cy.fit(fleet.car, "plate:CD456").int_at("id")
+    parked = SentLine { ..toll("plate", "10T08:00"), kind: "parking", ends_at: feb("10T16:00") }
+    _ = fleet.cy.load([SentLine { ..parked, identifier: "plate:CD456" }])
+    _ = fleet.cy.load([
+      SentLine { ..parked, reference: "tag", identifier: "tag:T1", ends_at: feb("10T10:00") },
+    ])
+    _ = fleet.cy.client.put("/fittings/{id}/removal", at(feb("10T12:00")))
+    expect fleet.standing("plate") == "pending duplicate"
+    expect fleet.standing("tag") == "passed_on to ann"
+  })
+}
+
+test "two lines on each side of a handover don't hold each other up when a rental is canceled" {
+  with_settings(["HANDOVER_MARGIN=1m"], () => {
+    fleet = small_fleet()
+    _ = fleet.cy.load([toll("plate", "10T18:02")])
+    _ = fleet.cy.load([tag_toll("tag", "10T17:58")])
+    _ = fleet.cy.client.post("/rentals/{fleet.bos}/cancel", "")
+    expect fleet.standing("plate") == "pending duplicate"
+    expect fleet.standing("tag") == "passed_on to ann"
   })
 }

@@ -182,6 +182,12 @@ fn review(edit tx: Tx, affected: sql.Rows<Lines>) {
   }
 }
 
+// A line that was held as a repeat of one of these may be free now, however far it is from the
+// change.
+fn review_repeats_of(edit tx: Tx, originals: sql.Rows<Lines>) {
+  review(edit tx, charges().where("duplicate_of in (select original.id from {originals} original)"))
+}
+
 fn pending_for_car(car_id: Id<Cars>, since: Moment) -> sql.Rows<Lines> {
   charges().where("""
     status = 'pending' and ends_at >= {since - policy.current().handover_margin}
@@ -192,14 +198,18 @@ fn pending_for_car(car_id: Id<Cars>, since: Moment) -> sql.Rows<Lines> {
 
 pub fn rental_changed(edit tx: Tx, rental: Rental) {
   review(edit tx, charges().where("rental_id = {rental.id}"))
-  review(edit tx, pending_for_car(rental.car_id, rental.picked_up_at))
+  waiting = pending_for_car(rental.car_id, rental.picked_up_at)
+  review(edit tx, waiting)
+  review_repeats_of(edit tx, waiting)
 }
 
 // `since` is the first moment at which the change makes a difference.
 pub fn fitting_changed(edit tx: Tx, fitting: Fitting, since: Moment) {
   earliest = since - policy.current().handover_margin
-  review(edit tx, charges().where("identifier = {fitting.identifier} and ends_at >= {earliest}"))
-  review(edit tx, pending_for_car(fitting.car_id, since))  // They may have seemed to repeat those.
+  its_lines = charges().where("identifier = {fitting.identifier} and ends_at >= {earliest}")
+  review(edit tx, its_lines)
+  review(edit tx, pending_for_car(fitting.car_id, since))  // They may seem to repeat those now.
+  review_repeats_of(edit tx, its_lines)
 }
 
 // Matches an issuer's new lines. Refunds come first, with any that were waiting for these charges,
