@@ -8,6 +8,7 @@ limits src/main.stet
   // One file says which rows a statement can reach.
   only src/access may use server/tables
   only src/settlement may use src/access.every_fitting, src/access.every_rental, src/access.every_line
+  only src/settlement may use src/access.every_decision, src/access.every_dispute
   only src/settlement may use src/access.every_line_to_move
   only src/bills may use src/access.every_entry
   only src/settlement may use src/bills.post

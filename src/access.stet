@@ -257,5 +257,7 @@ pub fn disputes_seen_by(user: User) -> sql.Rows<Disputes> {
 pub fn every_fitting() -> sql.Rows<Fittings> { Fittings.rows().read_only() }
 pub fn every_rental() -> sql.Rows<Rentals> { Rentals.rows().read_only() }
 pub fn every_line() -> sql.Rows<Lines> { Lines.rows().read_only() }
+pub fn every_decision() -> sql.Rows<Decisions> { Decisions.rows().read_only() }
+pub fn every_dispute() -> sql.Rows<Disputes> { Disputes.rows().read_only() }
 pub fn every_line_to_move() -> Table<Lines> { Lines.rows() }
 pub fn every_entry() -> Table<Entries> { Entries.rows() }

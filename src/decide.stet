@@ -106,6 +106,28 @@ pub fn by_clerk(
   ledger.passed_on(chosen)
 }
 
+// Says whether a charge that was passed on under a rental stays there, now that the facts have
+// changed. `is_approved` says that a clerk has passed it on under that rental.
+pub fn stays(
+  charge: Line,
+  fitting: Fitting?,
+  rental: Rental,
+  is_approved: Bool,
+  fleet: Policy,
+) -> Bool {
+  claim result
+    == (fitting is some(fitted)
+      and if is_approved {
+        matching.is_within_signed_rental(charge.event(), fitted, rental)
+      } else {
+        matching.is_beyond_doubt(charge.event(), fitted, rental, fleet.handover_margin)
+      })
+
+  fitted = fitting else return false
+  if is_approved { return matching.may_charge(rental, fitted, charge.event()) }
+  matching.judge(charge.event(), fitted, [rental], fleet.handover_margin) is :charge(_)
+}
+
 spec fn is_under(standing: Standing, rental: Rental) -> Bool {
   standing.rental_id == rental.id and standing.driver_id == rental.driver_id
 }

@@ -161,20 +161,36 @@ pub fn link(edit tx: Tx, refund: Line, charge: Line) {
 }
 
 // ## When the facts change
-// A pending line is matched again. One that was passed on stays, unless its driver may no longer be
-// charged for it. What's absorbed or disputed is left for a clerk.
+// A pending line is matched again. So is one that was passed on, if `decide.stays` no longer holds.
+// What's absorbed or disputed is left for a clerk.
 
-// Says whether a rental's driver may be charged for a line at all.
-fn is_answerable(edit tx: Tx, rental_id: Id<Rentals>, charge: Line) -> Bool {
+// A clerk approves a line under a rental by passing it on, or by rejecting its dispute.
+data PassedOn is sql.Row { charge: Line, is_approved: Bool }
+
+fn passed_on_among(edit tx: Tx, affected: sql.Rows<Lines>) -> List<PassedOn> {
+  tx.all<PassedOn>("""
+    select line.*,
+      exists (
+        select 1 from {access.every_decision()}
+        where decision.line_id = line.id and decision.rental_id = line.rental_id)
+      or exists (
+        select 1 from {access.every_dispute()}
+        where dispute.line_id = line.id and dispute.rental_id = line.rental_id
+          and dispute.status = 'rejected') as is_approved
+    from {affected} where line.status = 'passed_on' order by line.id
+    """)
+}
+
+fn stays(edit tx: Tx, passed_on: PassedOn) -> Bool {
+  PassedOn { charge, is_approved } = passed_on
+  rental_id = charge.standing.rental_id else panic("a line that's passed on has a rental")
   rental = error.found(tx.find<Rental>(access.every_rental(), rental_id))
-  fitting = fitting_at(edit tx, charge.event()) else return false
-  matching.may_charge(rental, fitting, charge.event())
+  decide.stays(charge, fitting_at(edit tx, charge.event()), rental, is_approved, policy.current())
 }
 
 fn review(edit tx: Tx, affected: sql.Rows<Lines>) {
-  for charge in tx.all<Line>("select * from {affected} where status = 'passed_on' order by id") {
-    rental_id = charge.standing.rental_id else panic("a line that's passed on has a rental")
-    if not is_answerable(edit tx, rental_id, charge) { match_charge(edit tx, charge) }
+  for passed_on in passed_on_among(edit tx, affected) {
+    if not stays(edit tx, passed_on) { match_charge(edit tx, passed_on.charge) }
   }
 
   for charge in tx.all<Line>("select * from {affected} where status = 'pending' order by id") {

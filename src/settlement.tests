@@ -161,3 +161,22 @@ test "odd times and amounts are matched like any others" {
     expect fleet.cy.load([toll("a\u{0}b", "10T12:00")]).status() == 400
   })
 }
+
+test "a charge goes to a clerk when a tag's removal is recorded close to it afterward" {
+  with_server(() => {
+    fleet = small_fleet()
+    removal = "/fittings/{fleet.cy.fit(fleet.car, "tag:T2").int_at("id")}/removal"
+    times = ["10T11:44", "10T11:45", "10T11:50", "10T11:55"]
+    _ = fleet.cy.load(times.map(time => SentLine { ..toll(time, time), identifier: "tag:T2" }))
+    _ = fleet.pass_on("10T11:50", fleet.anns)
+    _ = fleet.cy.rule_on(fleet.dispute(fleet.ann, "10T11:55").int_at("id"), "reject")
+
+    _ = fleet.cy.client.put(removal, at(feb("10T12:00")))
+    expect fleet.standing("10T11:45") == "pending near_fitting_change"
+
+    // The first is clear of it, and a clerk has already ruled on the last two.
+    expect fleet.ann.owes() == 13.50
+    _ = fleet.cy.client.put(removal, at(feb("10T16:00")))
+    expect fleet.ann.owes() == 18
+  })
+}
