@@ -29,6 +29,7 @@ The spec is a brief, so these were decided without the owner.
 - A loaded line can't be edited. To undo a mistyped one, load a refund of it, and then the right line under a new reference.
 - Of two lines for one crossing, the one that's already settled keeps its place. If both are new, the tag's is passed on.
 - Lines from different issuers may be one crossing whatever places they name. Under one identifier, only a line with the same time and amount is a duplicate.
+- A clerk who rejects a dispute and says that it's a separate crossing is listed among the line's decisions.
 - A charge that has been refunded in full is no longer anyone's duplicate, so the line that it held up is then passed on.
 - A refund's own date plays no part in who gets it. A clerk's link from a refund to a charge is final, and may be for more than the charge.
 - The office may absorb a refund only if it has no charge, or the one that it names has been refunded in full. If its charge is loaded later, it's matched to that after all.

@@ -11,6 +11,7 @@ import server/row
 import server/row_ids { Id }
 import server/tables
 import server/verbs
+import ./policy
 
 // ## Callers
 
@@ -68,6 +69,17 @@ Turns is tables.Shared { name = "turn" }
 
 pub fn wait_for_turn(edit tx: Tx) {
   _ = row.required(tx.one<Int>("select id from {Turns.rows()} for update"))
+}
+
+// Tells the database's rules which settings this turn goes by, since copies of the server may
+// differ.
+pub fn record_settings(edit tx: Tx) {
+  fleet = policy.current()
+  (margin, window) = (fleet.handover_margin, fleet.duplicate_window)
+  tx.execute("""
+    update {Turns.rows()} set handover_margin = {margin}, duplicate_window = {window}
+    where handover_margin <> {margin} or duplicate_window <> {window}
+    """)
 }
 
 pub check ClerkInTurn { pub clerk: Clerk }

@@ -237,11 +237,73 @@ pub Migrations is db.Schema {
         insert into turn values (1)
         """,
     ),
+    db.step(
+      "add_settings_to_turn",
+      """
+        alter table turn
+          add handover_margin interval not null default '0',
+          add duplicate_window interval not null default '0'
+        """,
+    ),
+    // Nobody is charged twice for one crossing, unless a clerk has said that it's a separate one.
+    // - It's checked as a line is passed on, so that a wider window doesn't upset older lines.
+    // - It must never take two places for one when `spelling.key` doesn't, so it only folds ASCII.
+    // - It's a plain trigger that takes the turn, since db_rules' own locks doubled the time that a
+    //   long statement takes. Its queries are kept simple, so that each has just one index to use.
+    db.step(
+      "charged_once",
+      """
+        create function is_refunded(charge bigint, billed numeric) returns boolean language plpgsql as $$
+        begin
+          return billed + (select coalesce(sum(amount), 0) from line where charge_id = charge) <= 0;
+        end $$;
+        create function plain_place(place text) returns text language sql as $$
+          select case when place !~ '^[ -~]*$' then place
+            else upper(regexp_replace(place, '[^0-9A-Za-z]', '', 'g') collate "C") end $$;
+        create function charged_once() returns trigger language plpgsql as $$
+        declare
+          within interval;
+          car bigint := (select car_id from rental where id = new.rental_id);
+          known_as text;
+          other record;
+        begin
+          if (old.status, old.rental_id) = (new.status, new.rental_id) then return null; end if;
+          select duplicate_window into strict within from turn for update;
+          for known_as in select distinct identifier from fitting where car_id = car loop
+            for other in
+              select * from line where identifier = known_as
+                and starts_at between new.starts_at - within and new.starts_at + within
+            loop
+              continue when other.id = new.id or other.status <> 'passed_on' or other.kind <> new.kind;
+              continue when other.issuer = new.issuer
+                and plain_place(other.place) <> plain_place(new.place);
+              continue when other.identifier = new.identifier
+                and (other.starts_at <> new.starts_at or other.amount <> new.amount);
+              continue when is_refunded(other.id, other.amount) or is_refunded(new.id, new.amount);
+              continue when car <> (select car_id from rental where id = other.rental_id);
+              continue when exists (
+                select 1 from decision where line_id = new.id and rental_id = new.rental_id
+                  and action = 'pass_on_as_separate');
+              raise check_violation using constraint = 'charged_once';
+            end loop;
+          end loop;
+          return null;
+        end $$;
+        create constraint trigger charged_once after insert or update on line
+          deferrable initially deferred for each row
+          when (new.status = 'passed_on' and new.amount > 0) execute function charged_once()
+        """,
+    ),
   ]
 }
 
 // Puts a conflict that one of the constraints above found into words for the caller.
 pub fn explain(e: error.Error) -> error.Error {
+  // No request should get as far as one of our own triggers, so that's a bug and not a bad request.
+  if e.cause is :constraint(trigger) and trigger == "charged_once" {
+    return error.new(500, "A crossing was about to be charged twice.")
+  }
+
   :duplicate(constraint) = e.cause else return e
   match constraint {
     "car_name" => error.conflict("Another car has that name.", "name_taken")

@@ -20,9 +20,9 @@ pub fn add_routes(edit router: http.Router<Text>) {
 
 pub type Note = Text where 1 <= it.char_count() <= 1000
 
-type Action = pass_on | pass_on_as_separate | absorb | link
-Action is Json
-Action is Row
+pub type Action = pass_on | pass_on_as_separate | absorb | link
+pub Action is Json
+pub Action is Row
 
 data Decision is Json, Row {
   clerk_id: Int,
@@ -56,7 +56,7 @@ fn show_evidence(clerk: Clerk, edit tx: Tx, id: Id<Lines>) -> Evidence {
 }
 
 // Records who decided, and returns the line as it now stands.
-fn record(turn: ClerkInTurn, edit tx: Tx, id: Id<Lines>, action: Action, note: Note) -> Line {
+pub fn record(turn: ClerkInTurn, edit tx: Tx, id: Id<Lines>, action: Action, note: Note) -> Line {
   line = find_line(turn, edit tx, id)
   tx.execute("""
     insert into {access.decisions(turn)} (line_id, clerk_id, action, rental_id, note)

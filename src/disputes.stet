@@ -97,5 +97,9 @@ data Rejection is Json { answer: Note, separate_crossing: Bool = false }
 fn reject(turn: ClerkInTurn, edit tx: Tx, id: Id<Disputes>, ruling: Rejection) -> Dispute {
   (dispute, line) = close(turn, edit tx, id, :rejected, ruling.answer)
   settlement.pass_on(edit tx, line, dispute.rental_id, ruling.separate_crossing)
+  if ruling.separate_crossing {
+    _ = decisions.record(turn, edit tx, line.id, :pass_on_as_separate, ruling.answer)
+  }
+
   dispute
 }

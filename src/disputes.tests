@@ -71,3 +71,17 @@ test "when a dispute is upheld and rejected at once, one ruling stands" {
     expect fleet.ann.owes() == if statuses[0] == 200 { 0 } else { 4.50 }
   })
 }
+
+test "rejecting a dispute charges a crossing again only if the clerk says that it's separate" {
+  with_server(() => {
+    fleet = small_fleet()
+    _ = fleet.cy.load([toll("plate", "10T12:00"), tag_toll("tag", "10T12:00")])
+    _ = fleet.pass_on("plate", fleet.anns, true)
+    id = fleet.dispute(fleet.ann, "tag").int_at("id")
+    expect fleet.cy.rule_on(id, "reject").text_at("code") == "duplicate"
+    expect fleet.cy.rule_on(id, "reject", true).status() == 200 and fleet.ann.owes() == 7.50
+
+    evidence = fleet.cy.client.get("/lines/{fleet.line("tag").id}/evidence")
+    expect evidence.text_at("decisions.0.action") == "pass_on_as_separate"
+  })
+}

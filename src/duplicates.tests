@@ -1,7 +1,10 @@
 import keys
 import tasks
-import server/scenarios
-import ./scenes { SentLine, at, feb, small_fleet, tag_toll, toll, with_server, with_settings }
+import server/scenarios { kill, start }
+import ./scenes {
+  refund, rule_broken_by_charging, SentLine, at, feb, small_fleet, tag_toll, toll, with_server,
+  with_settings,
+}
 
 with scenarios, Keys, keys.KeyChecks = scenes.test_keys()
 
@@ -113,5 +116,44 @@ test "two lines on each side of a handover don't hold each other up when a renta
     _ = fleet.cy.client.post("/rentals/{fleet.bos}/cancel", "")
     expect fleet.standing("plate") == "pending duplicate"
     expect fleet.standing("tag") == "passed_on to ann"
+  })
+}
+
+test "the database refuses to charge for a crossing a second time" {
+  with_settings(["DUPLICATE_WINDOW=20m"], () => {
+    fleet = small_fleet()
+    _ = fleet.cy.load([toll("first", "10T17:40"), refund("part", "first", 4.49)])
+    (second, issuer, rental) = each(
+      (SentLine { ..tag_toll("second", "10T17:20"), place: "north-bridge" }, "Bridges", fleet.anns),
+      (SentLine { ..tag_toll("second", "10T17:40"), place: "NB-2" }, "Tags", fleet.anns),
+      (toll("second", "10T17:40"), "Bridges Inc", fleet.anns),
+      (tag_toll("second", "10T18:00"), "Bridges", fleet.bos),
+    )
+    _ = fleet.cy.load([second], issuer)
+    expect rule_broken_by_charging("second", rental) == "charged_once"
+  })
+}
+
+test "the database doesn't take different places for one, in any script" {
+  with_server(() => {
+    fleet = small_fleet()
+    (one, other) = each(("東橋", "西橋"), ("Pont é", "Pont è"), ("e\u{301}", "e-\u{301}"))
+    loaded = fleet.cy.load([
+      SentLine { ..toll("plate", "10T12:00"), place: one },
+      SentLine { ..tag_toll("tag", "10T12:00"), place: other },
+    ])
+    expect loaded.int_at("passed_on") == 2
+  })
+}
+
+test "a wider window doesn't upset lines that were passed on under a narrower one" {
+  with_server(() => {
+    fleet = small_fleet()
+    _ = fleet.cy.load([toll("plate", "10T12:00"), tag_toll("tag", "10T12:10")])
+    kill()
+    start(["DUPLICATE_WINDOW=20m"])
+    expect fleet.cy.load([refund("r", "plate", 1), toll("late", "10T12:20")]).status() == 201
+    expect fleet.ann.sign(fleet.anns, "return", feb("10T18:00")).status() == 200
+    expect fleet.standing("late") == "pending duplicate" and fleet.ann.owes() == 6.50
   })
 }

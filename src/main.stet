@@ -8,7 +8,8 @@
 // - A driver is charged outside their own signed rental. See the claims in decide.stet, and the
 //   database's rule within_signed_rental.
 // - A doubtful time is charged without a clerk. See the claims in matching.stet.
-// - A crossing is charged twice. See the claims in decide.stet, and the unique key loaded_once.
+// - A crossing is charged twice. See the claims in decide.stet and duplicates.stet, the rule
+//   charged_once, and the unique key loaded_once.
 // - A line is billed in part, or to two drivers. See ledger.postings, and billed_in_full.
 // - A refund goes to someone who didn't bear the charge. See refund_follows_charge.
 // - An issued bill changes. See issued_bill_is_final, entry_is_final and entry_is_kept.
@@ -27,6 +28,7 @@ import ./accounts
 import ./bills
 import ./cars
 import ./database
+import ./decide
 import ./decisions
 import ./disputes
 import ./lines
@@ -38,6 +40,10 @@ import ./statements
 // Matching reaches the lines and the bills without a caller, so check that it has the turn too.
 claim before access.every_line_to_move() inside db.change { access.wait_for_turn returned _ }
 claim before access.every_entry() inside db.change { access.wait_for_turn returned _ }
+
+// The database checks each decision by the settings that it was made under.
+claim before decide.automatically(_, _, _) inside db.change { access.record_settings called }
+claim before decide.by_clerk(_, _, _, _, _) inside db.change { access.record_settings called }
 
 fn add_routes(edit router: http.Router<Text>) {
   accounts.add_routes(edit router)

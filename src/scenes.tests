@@ -144,10 +144,27 @@ pub fn Person.owes(self) -> Money {
 // Makes a write that no route should, and returns the name of the database's rule that refused it.
 pub fn rule_broken_by(statement: sql.Statement) -> Text? {
   with db.Pool = db.new_pool(), db.Db = test_db.of_scene() {
-    db.transaction(tx => tx.execute(statement)) catch e { return "{e.log_tag()}" }
+    db.transaction(tx => tx.execute(statement)) catch e {
+      // The request search takes any other for a fair refusal.
+      expect database.explain(e).status == 500
+      return if e.cause is :constraint(name) { "{name}" } else { "{e.log_tag()}" }
+    }
   }
 
   none
+}
+
+// The same, for passing a line on and billing it behind the server's back.
+pub fn rule_broken_by_charging(reference: Str, rental: Int) -> Text? {
+  rule_broken_by("""
+    with charged as (
+      update line
+      set status = 'passed_on', hold = null, duplicate_of = null, rental_id = {rental},
+        driver_id = (select driver_id from rental where id = {rental})
+      where reference = {reference} returning id, driver_id, amount)
+    insert into entry (line_id, driver_id, amount, week)
+    select id, driver_id, amount, '2027-03-01' from charged
+    """)
 }
 
 // A toll of 3.00 on the tag T1.
@@ -179,6 +196,8 @@ pub fn Fleet.dispute(self, driver: Person, reference: Str) -> Reply {
 }
 
 // `ruling` is "uphold" or "reject".
-pub fn Person.rule_on(self, dispute: Int, ruling: Str) -> Reply {
-  @client.post("/disputes/{dispute}/{ruling}", `{"answer":"We saw the photo"}`)
+pub fn Person.rule_on(self, dispute: Int, ruling: Str, is_separate: Bool = false) -> Reply {
+  var body = json.object().put("answer", "We saw the photo")
+  if is_separate { body = body.put("separate_crossing", true) }
+  @client.post("/disputes/{dispute}/{ruling}", body.finish())
 }

@@ -96,6 +96,7 @@ fn match_charge(edit tx: Tx, charge: Line) {
 
 pub fn pass_on(edit tx: Tx, charge: Line, rental_id: Id<Rentals>, is_separate_crossing: Bool) {
   if charge.is_refund() { fail follows_its_charge() }
+  access.record_settings(edit tx)
   facts = facts_about(edit tx, charge)
   standing = decide.by_clerk(
     charge,
@@ -157,6 +158,7 @@ pub fn link(edit tx: Tx, refund: Line, charge: Line) {
     fail error.conflict("That isn't one of this issuer's charges.", "wrong_charge")
   }
 
+  access.record_settings(edit tx)
   save_refund(edit tx, refund, refunds.linked(refund, charge))
 }
 
@@ -213,6 +215,7 @@ fn pending_for_car(car_id: Id<Cars>, since: Moment) -> sql.Rows<Lines> {
 }
 
 pub fn rental_changed(edit tx: Tx, rental: Rental) {
+  access.record_settings(edit tx)
   review(edit tx, charges().where("rental_id = {rental.id}"))
   waiting = pending_for_car(rental.car_id, rental.picked_up_at)
   review(edit tx, waiting)
@@ -221,6 +224,7 @@ pub fn rental_changed(edit tx: Tx, rental: Rental) {
 
 // `since` is the first moment at which the change makes a difference.
 pub fn fitting_changed(edit tx: Tx, fitting: Fitting, since: Moment) {
+  access.record_settings(edit tx)
   earliest = since - policy.current().handover_margin
   its_lines = charges().where("identifier = {fitting.identifier} and ends_at >= {earliest}")
   review(edit tx, its_lines)
@@ -231,6 +235,7 @@ pub fn fitting_changed(edit tx: Tx, fitting: Fitting, since: Moment) {
 // Matches an issuer's new lines. Refunds come first, with any that were waiting for these charges,
 // so that a charge which has already been refunded holds up no other.
 pub fn lines_loaded(edit tx: Tx, issuer: Str, references: [Text]) {
+  access.record_settings(edit tx)
   unlinked = tx.all<Line>("""
     select * from {access.every_line()}
     where issuer = {issuer} and amount < 0 and charge_id is null
