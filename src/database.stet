@@ -294,14 +294,60 @@ pub Migrations is db.Schema {
           when (new.status = 'passed_on' and new.amount > 0) execute function charged_once()
         """,
     ),
+    // Unless a clerk has approved it, a charge is passed on only if both sheets are signed and it's
+    // clear of the margin. It's checked as a line is passed on, and when a fitting's end is moved.
+    db.step(
+      "doubt_goes_to_a_clerk",
+      """
+        create function check_doubt(charge record, margin interval) returns void
+        language plpgsql as $$
+        begin
+          if exists (
+              select 1 from rental where id = charge.rental_id and return_signed_at is not null
+                and charge.starts_at - picked_up_at > margin and returned_at - charge.ends_at > margin)
+            and exists (
+              select 1 from fitting where identifier = charge.identifier
+                and charge.starts_at - fitted_at > margin
+                and (removed_at is null or removed_at - charge.ends_at > margin))
+          then return; end if;
+          if not exists (
+              select 1 from decision where line_id = charge.id and rental_id = charge.rental_id)
+            and not exists (
+              select 1 from dispute
+              where line_id = charge.id and rental_id = charge.rental_id and status = 'rejected')
+          then raise check_violation using constraint = 'doubt_goes_to_a_clerk'; end if;
+        end $$;
+        create function doubt_goes_to_a_clerk() returns trigger language plpgsql as $$
+        declare
+          margin interval;
+          charge record;
+        begin
+          select handover_margin into strict margin from turn for update;
+          if tg_table_name = 'fitting' then
+            for charge in
+              select * from line where identifier = new.identifier and status = 'passed_on'
+                and amount >= 0 and starts_at < new.removed_at and ends_at >= new.removed_at - margin
+            loop perform check_doubt(charge, margin); end loop;
+          elsif (old.status, old.rental_id) is distinct from (new.status, new.rental_id) then
+            perform check_doubt(new, margin);
+          end if;
+          return null;
+        end $$;
+        create constraint trigger doubt_goes_to_a_clerk after insert or update on line
+          deferrable initially deferred for each row
+          when (new.status = 'passed_on' and new.amount >= 0) execute function doubt_goes_to_a_clerk();
+        create constraint trigger doubt_goes_to_a_clerk after update of removed_at on fitting
+          deferrable initially deferred for each row execute function doubt_goes_to_a_clerk()
+        """,
+    ),
   ]
 }
 
 // Puts a conflict that one of the constraints above found into words for the caller.
 pub fn explain(e: error.Error) -> error.Error {
   // No request should get as far as one of our own triggers, so that's a bug and not a bad request.
-  if e.cause is :constraint(trigger) and trigger == "charged_once" {
-    return error.new(500, "A crossing was about to be charged twice.")
+  if e.cause is :constraint(trigger) and trigger is "charged_once" | "doubt_goes_to_a_clerk" {
+    return error.new(500, "A line was about to be passed on against the rules.")
   }
 
   :duplicate(constraint) = e.cause else return e

@@ -7,7 +7,8 @@
 // What must never happen, and what stops it:
 // - A driver is charged outside their own signed rental. See the claims in decide.stet, and the
 //   database's rule within_signed_rental.
-// - A doubtful time is charged without a clerk. See the claims in matching.stet.
+// - A doubtful time is charged without a clerk. See the claims in matching.stet and
+//   decide.stet, and the rule doubt_goes_to_a_clerk.
 // - A crossing is charged twice. See the claims in decide.stet and duplicates.stet, the rule
 //   charged_once, and the unique key loaded_once.
 // - A line is billed in part, or to two drivers. See ledger.postings, and billed_in_full.

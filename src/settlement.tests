@@ -1,7 +1,10 @@
 import keys
 import tasks
 import server/scenarios
-import ./scenes { SentLine, at, feb, rule_broken_by, small_fleet, toll, with_server, with_settings }
+import ./scenes {
+  rule_broken_by_charging, SentLine, at, feb, rule_broken_by, small_fleet, toll, with_server,
+  with_settings,
+}
 
 with scenarios, Keys, keys.KeyChecks = scenes.test_keys()
 
@@ -178,5 +181,33 @@ test "a charge goes to a clerk when a tag's removal is recorded close to it afte
     expect fleet.ann.owes() == 13.50
     _ = fleet.cy.client.put(removal, at(feb("10T16:00")))
     expect fleet.ann.owes() == 18
+  })
+}
+
+test "the database refuses to charge a doubtful time that no clerk has approved" {
+  with_settings(["HANDOVER_MARGIN=20m"], () => {
+    fleet = small_fleet()
+    (cy, since) = (fleet.cy, feb("12T06:00"))
+    unsigned = cy.write_rental(fleet.car, fleet.ann, since, feb("12T18:00")).int_at("id")
+    _ = fleet.ann.sign(unsigned, "pickup", since)
+    _ = cy.fit(fleet.car, "tag:T2", feb("10T09:00"))
+    _ = cy.load([
+      toll("after pickup", "10T06:20"),
+      SentLine { ..toll("before return", "10T15:00"), ends_at: feb("10T17:40") },
+      SentLine { ..toll("after fitting", "10T09:20"), identifier: "tag:T2" },
+      toll("unsigned", "12T12:00"),
+      SentLine { ..toll("clear", "10T12:00"), identifier: "tag:T2" },
+    ])
+
+    rule = "doubt_goes_to_a_clerk"
+    for doubtful in ["after pickup", "before return", "after fitting"] {
+      expect rule_broken_by_charging(doubtful, fleet.anns) == rule
+    }
+
+    expect rule_broken_by_charging("unsigned", unsigned) == rule
+    expect rule_broken_by("update fitting set removed_at = '2027-02-10 12:20Z' where id = 3")
+      == rule
+    expect rule_broken_by("update fitting set removed_at = '2027-02-10 12:21Z' where id = 3")
+      is none
   })
 }
