@@ -66,6 +66,9 @@ test "the database refuses to change a bill, or to bill anything but a whole lin
     (ann, bo) = (fleet.ann.id, fleet.bo.id)
     expect rule_broken_by("insert into entry values (8, 1, {ann}, 0, '2027-03-01')") is none
     expect rule_broken_by("update entry set week = '2027-03-08'") == "entry_is_final"
+    expect rule_broken_by("update issued_week set week = '2027-02-15'") == "issued_week_is_final"
+    expect rule_broken_by("delete from issued_week") == "issued_week_is_kept"
+    expect rule_broken_by("update line set place = 'South Tunnel'") == "line_is_final"
     expect rule_broken_by("delete from entry where amount = 0") == "entry_is_kept"
     expect rule_broken_by("insert into entry values (9, 1, {ann}, 0, '2027-02-15')")
       == "issued_bill_is_final"

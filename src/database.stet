@@ -340,6 +340,34 @@ pub Migrations is db.Schema {
           deferrable initially deferred for each row execute function doubt_goes_to_a_clerk()
         """,
     ),
+    // An issued bill would also change if its week were reopened, or one of its lines reworded.
+    db_rules.on_update("issued_week_is_final", "issued_week", "false"),
+    db_rules.on_delete("issued_week_is_kept", "issued_week", "false"),
+    db_rules.on_update(
+      "line_is_final",
+      "line",
+      """
+        new.issuer = old.issuer and new.reference = old.reference and new.kind = old.kind
+        and new.identifier = old.identifier and new.place = old.place
+        and new.starts_at = old.starts_at and new.ends_at = old.ends_at and new.amount = old.amount
+        and new.refund_of is not distinct from old.refund_of
+        """,
+    ),
+    // Otherwise a refund could be taken from its driver by unlinking it.
+    db_rules.on_update(
+      "link_is_final",
+      "line",
+      "old.charge_id is null or new.charge_id = old.charge_id",
+    ),
+    // Otherwise a signed sheet could be changed by taking its signature off first.
+    db_rules.on_update(
+      "signature_is_final",
+      "rental",
+      """
+        (old.pickup_signed_at is null or new.pickup_signed_at = old.pickup_signed_at)
+        and (old.return_signed_at is null or new.return_signed_at = old.return_signed_at)
+        """,
+    ),
   ]
 }
 

@@ -12,8 +12,10 @@
 // - A crossing is charged twice. See the claims in decide.stet and duplicates.stet, the rule
 //   charged_once, and the unique key loaded_once.
 // - A line is billed in part, or to two drivers. See ledger.postings, and billed_in_full.
-// - A refund goes to someone who didn't bear the charge. See refund_follows_charge.
-// - An issued bill changes. See issued_bill_is_final, entry_is_final and entry_is_kept.
+// - A refund goes to someone who didn't bear the charge. See refund_follows_charge and
+//   link_is_final.
+// - An issued bill changes. See issued_bill_is_final, entry_is_final, entry_is_kept,
+//   issued_week_is_final, issued_week_is_kept and line_is_final.
 // - A driver reaches another's rows. A statement can only name a table through access.stet, and
 //   main.tests tries each route.
 

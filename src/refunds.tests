@@ -19,6 +19,7 @@ test "a refund goes to whoever bears its charge, and moves when that does" {
     expect rule_broken_by("update line set charge_id = 2 where id = 3") == "refund_follows_charge"
 
     _ = fleet.absorb("c")
+    expect rule_broken_by("update line set charge_id = null where id = 3") == "link_is_final"
     _ = fleet.cy.load([refund("r3", "c", 1.50)])
     for reference in ["r1", "r2", "r3"] { expect fleet.standing(reference) == "absorbed" }
     expect fleet.ann.owes() == 0

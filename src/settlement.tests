@@ -141,6 +141,7 @@ test "the database refuses to leave a line charged outside a signed rental" {
     expect rule_broken_by("update line set ends_at = '2027-02-10 18:01Z'") == rule
     expect rule_broken_by("update rental set returned_at = returned_at - interval '1 minute'")
       == "signed_sheet_is_final"
+    expect rule_broken_by("update rental set return_signed_at = null") == "signature_is_final"
   })
 }
 
