@@ -1,0 +1,100 @@
+// A test's own copy of the fleet's paperwork, and what NOTES.md says follows from it. It's slow and
+// plain, and calls none of the server's rules or queries.
+import ./lines { Line }
+import ./matching { Hold }
+
+pub data Span { since: Moment, until: Moment? }
+
+pub fn Span.has(self, moment: Moment) -> Bool {
+  @since <= moment and if @until is some(end) { moment < end } else { true }
+}
+
+pub fn Span.overlaps(self, other: Span) -> Bool { @has(other.since) or other.has(@since) }
+
+fn Span.covers(self, line: Line) -> Bool {
+  @has(line.details.starts_at) and line.details.ends_at <= (@until else line.details.ends_at)
+}
+
+fn Span.has_edge_near(self, line: Line, margin: Duration) -> Bool {
+  [@since, @until else @since].any(edge => {
+    line.details.starts_at - margin <= edge <= line.details.ends_at + margin
+  })
+}
+
+pub data Fit { id: Int, car: Int, identifier: Text, span: Span }
+
+// The pick-up sheet is signed first, so `signatures` is 0, 1 or 2.
+pub data Hire { id: Int, car: Int, driver: Int, span: Span, signatures: Int = 0 }
+
+pub data Papers {
+  margin: Duration,
+  window: Duration,
+  fits: List<Fit> = [],
+  hires: List<Hire> = [],  // A canceled one is removed.
+}
+
+pub fn Papers.fit_of(self, line: Line) -> Fit? {
+  @fits.first_where(fit => {
+    fit.identifier == "{line.details.identifier}" and fit.span.has(line.details.starts_at)
+  })
+}
+
+pub fn Papers.hires_near(self, line: Line) -> List<Hire> {
+  fit = @fit_of(line) else return []
+  @hires.filter(hire => {
+    hire.car == fit.car
+      and (hire.span.has(line.details.starts_at) or hire.span.has_edge_near(line, @margin))
+  })
+}
+
+// Returns the rental whose driver a clerk may charge.
+pub fn Papers.answerable(self, line: Line) -> Hire? {
+  fit = try @fit_of(line)
+  if not fit.span.covers(line) { return none }
+  @hires.first_where(hire => {
+    hire.car == fit.car
+      and hire.signatures > 0
+      and hire.span.until is not none
+      and hire.span.covers(line)
+  })
+}
+
+// Returns the doubt about who had the car, or none if the line is beyond doubt.
+pub fn Papers.doubt(self, line: Line) -> Hold? {
+  fit = @fit_of(line) else return :unknown_identifier
+  if fit.span.has_edge_near(line, @margin) { return :near_fitting_change }
+  near = @hires_near(line)
+  if near.any(hire => hire.span.has_edge_near(line, @margin)) { return :near_handover }
+  hire = near.first() else return :no_rental
+  if hire.signatures == 0 { return :unsigned_pickup }
+  if hire.span.until is none { return :not_returned }
+  if hire.signatures == 1 { :unsigned_return } else { none }
+}
+
+pub fn is_refunded(charge: Line, all: [Line]) -> Bool {
+  refunded = all.filter(line => line.charge_id == charge.id).sum(line => -line.details.amount)
+  refunded >= charge.details.amount
+}
+
+// Returns the same car's other charges within the window, if they still stand.
+pub fn Papers.neighbors(self, line: Line, all: [Line]) -> List<Line> {
+  car = @fit_of(line)?.car else return []
+  at = line.details.starts_at
+  all.filter(other => {
+    other.id != line.id
+      and not is_refunded(other, all)
+      and @fit_of(other)?.car == car
+      and at - @window <= other.details.starts_at <= at + @window
+  })
+}
+
+// Returns those of them that are for the same crossing. These tests' places differ in their first
+// letter, however else they're spelled.
+pub fn Papers.twins(self, line: Line, all: [Line]) -> List<Line> {
+  @neighbors(line, all).filter(other => {
+    (a, b) = (line.details, other.details)
+    a.kind == b.kind
+      and (a.issuer != b.issuer or a.place[0].lower_ascii() == b.place[0].lower_ascii())
+      and (a.identifier != b.identifier or (a.starts_at == b.starts_at and a.amount == b.amount))
+  })
+}
