@@ -1,13 +1,16 @@
 // Random histories of two cars, two drivers and two issuers, in which the paperwork keeps changing
-// after lines have been billed. Events fall on the edges of the margin and the window. Each reply
-// is predicted, and after each step every line is checked against the test's own papers.
-import json
+// after lines have been billed, refunded, disputed and ruled on. Events fall on the edges of the
+// margin and the window. Each reply is predicted, and after each step every line is checked against
+// the test's own papers.
+import json { Json }
 import keys
 import sim { one_of }
-import server/scenarios
+import time { Date }
+import server/scenarios { Reply, day, kill, start, wait }
 import ./decide { Facts }
+import ./ledger { Status }
 import ./lines { Line, Money }
-import ./papers { Fit, Hire, Papers, Span, is_refunded }
+import ./papers { Fit, Hire, Papers, Span, amount_left, is_refunded }
 import ./scenes { Person, SentLine, add_person, at, feb_moment, tick, with_settings }
 
 with scenarios, Keys, keys.KeyChecks = scenes.test_keys()
@@ -22,13 +25,29 @@ type Step =
   | move_identifier
   | mend_removal
   | replace_fitting
+  | refund
+  | refund_before_its_charge
+  | link
+  | pass_on
+  | absorb
+  | dispute
+  | rule
+  | issue_week
 
-type Steps = List<Step> where 20 <= it.size <= 30
+type Steps = List<Step> where 30 <= it.size <= 45
 
 const identifiers: List<Text> = ["plate:A", "tag:1", "plate:B", "tag:2"]
 const issuers: List<Text> = ["BRIDGES", "TAGS"]
 
 data Sent { issuer: Text, line: SentLine }
+
+// A line's id and a rental's.
+type Under = (Int, Int)
+
+data OpenDispute { id: Int, under: Under }
+
+data Entry is Json { line_id: Int, billed: Money }
+data IssuedBill { driver: Person, week: Date, body: Text }
 
 data History {
   clerk: Person,
@@ -36,7 +55,14 @@ data History {
   cars: List<Int>,
   papers: Papers,
   sent: List<Sent> = [],
-  lines: List<Line> = [],  // As they stood after the last step.
+  lines: List<Line> = [],      // As they stood after the last step.
+  moved_by_hand: Int? = none,  // The line that a clerk or a driver has moved since.
+  approved: Set<Under> = Set(),
+  separate: Set<Under> = Set(),
+  disputed: Set<Under> = Set(),  // Those that were upheld are removed.
+  open: List<OpenDispute> = [],
+  issued: List<IssuedBill> = [],
+  week: Date = Date { year: 2027, month: 3, day: 1 },
 }
 
 fn is_heads() -> Bool { Sim.below(2) == 0 }
@@ -173,6 +199,171 @@ fn History.load_twin(edit self) {
   @load(one_of(issuers), [SentLine { ..twin, identifier: fit.identifier }])
 }
 
+// It's for part of a charge or all of it, and now and then it has a slip.
+fn some_refund(reference: Int, charge: SentLine) -> SentLine {
+  SentLine {
+    ..charge,
+    reference: "{reference}",
+    identifier: if Sim.below(5) == 0 { one_of(identifiers) } else { charge.identifier },
+    starts_at: "{handover(1) + 3h}",
+    ends_at: none,
+    amount: -one_of([2, charge.amount]),
+    refund_of: if Sim.below(5) == 0 { none } else { charge.reference },
+  }
+}
+
+fn History.refund_before_its_charge(edit self) {
+  (issuer, charge) = (one_of(issuers), some_charge(@sent.size, @some_time(), false))
+  refund = some_refund(@sent.size + 1, charge)
+  if is_heads() {
+    @load(issuer, [refund])
+    @check()
+    if is_heads() { @absorb(@lines[@lines.size - 1]) }
+  }
+
+  @load(issuer, [refund, charge])
+}
+
+fn named_charge(refund: Line, all: [Line]) -> Line? {
+  all.first_where(line => {
+    line.details.issuer == refund.details.issuer
+      and line.details.reference == refund.details.refund_of
+  })
+}
+
+// ## Clerks and drivers
+
+fn outcome(reply: Reply) -> Text {
+  match reply.status() {
+    200 | 201 => "done"
+    409 => reply.text_at("code")
+    else => "{reply.status()}"
+  }
+}
+
+// Checks the rules again, now that a person has put a line where it should be.
+fn History.check_moved(edit self, id: Int, status: Status, rental: Int? = none) {
+  @moved_by_hand = id
+  @check()
+  expect @line(id).standing.status == status and @line(id).standing.rental_id?.value == rental
+}
+
+fn History.line(self, id: Int) -> Line {
+  @lines.first_where(line => line.id.value == id) else panic("there's no such line")
+}
+
+// What a clerk should be told on trying to charge a line to a rental.
+fn History.outcome_of_charging(self, under: Under, is_separate: Bool) -> Text {
+  line = @line(under.0)
+  if line.is_refund() { return "follows_charge" }
+  if @papers.answerable(line)?.id != under.1 { return "outside_rental" }
+  is_repeat = @papers.twins(line, @lines).any(twin => twin.standing.driver_id is not none)
+  if is_repeat and not is_separate { "duplicate" } else { "done" }
+}
+
+fn History.check_approved(edit self, under: Under, is_separate: Bool) {
+  _ = @approved.add(under)
+  if is_separate { _ = @separate.add(under) }
+  @check_moved(under.0, :passed_on, under.1)
+}
+
+fn History.pass_on(edit self, line: Line) {
+  hire = @papers.answerable(line) else pick(@papers.hires) else return
+  under = (line.id.value, hire.id)
+  is_separate = Sim.below(3) == 0
+  body = json.object().put("rental_id", hire.id).put("separate_crossing", is_separate)
+  told = outcome(@clerk.client.post("/lines/{line.id}/pass-on", body.put("note", "Seen").finish()))
+  is_disputed = line.standing.status == :disputed
+  expect told == if is_disputed { "disputed" } else { @outcome_of_charging(under, is_separate) }
+  if told == "done" { @check_approved(under, is_separate) }
+}
+
+fn History.absorb(edit self, line: Line) {
+  is_owed = named_charge(line, @lines) is some(charge) and not is_refunded(charge, @lines)
+  told = outcome(@clerk.client.post("/lines/{line.id}/absorb", `{"note":"Let it go"}`))
+  expect told
+    == if line.standing.status == :disputed {
+      "disputed"
+    } else if line.charge_id is not none or is_owed {
+      "follows_charge"
+    } else {
+      "done"
+    }
+
+  if told == "done" { @check_moved(line.id.value, :absorbed) }
+}
+
+fn History.link(edit self) {
+  refund = pick(@lines.filter(line => line.is_refund() and line.charge_id is none)) else return
+  charge = pick(@charges()) else return
+  body = json.object().put("charge_id", charge.id.value).put("note", "The issuer says so")
+  told = outcome(@clerk.client.post("/lines/{refund.id}/link", body.finish()))
+  expect told
+    == if charge.details.issuer == refund.details.issuer { "done" } else { "wrong_charge" }
+  if told != "done" { return }
+  @moved_by_hand = refund.id.value
+  @check()
+  expect @line(refund.id.value).charge_id == charge.id
+}
+
+fn History.dispute(edit self) {
+  line = pick(@lines.filter(each => each.standing.driver_id is not none)) else return
+  under = (line.id.value, line.standing.rental_id?.value else panic("a driver's line has a rental"))
+  for driver in copy @drivers {
+    reply = driver.client.post("/lines/{line.id}/dispute", `{"reason":"Not me"}`)
+    expect outcome(reply)
+      == if line.standing.driver_id?.value != driver.id {
+        "404"
+      } else if line.is_refund() {
+        "follows_charge"
+      } else if @disputed.has(under) {
+        "already_disputed"
+      } else {
+        "done"
+      }
+
+    if reply.status() != 201 { continue }
+    _ = @disputed.add(under)
+    @open.push(OpenDispute { id: reply.int_at("id"), under })
+    @check_moved(under.0, :disputed, under.1)
+  }
+}
+
+fn History.rule(edit self) {
+  OpenDispute { id, under } = pick(@open) else return
+  if Sim.below(3) == 0 {
+    expect outcome(@clerk.rule_on(id, "uphold")) == "done"
+    _ = @disputed.swap_remove(under)
+    @check_moved(under.0, :absorbed)
+  } else {
+    is_separate = Sim.below(3) == 0
+    told = outcome(@clerk.rule_on(id, "reject", is_separate))
+    expect told == @outcome_of_charging(under, is_separate)
+    if told != "done" { return }
+    @check_approved(under, is_separate)
+  }
+
+  @open.retain(each => each.id != id)
+}
+
+// ## Weeks
+
+fn Person.bill(self, week: Date) -> Reply { @client.get("/drivers/{@id}/bills/{week}") }
+
+// The server is off while the week goes by, so this is a crash too.
+fn History.issue_week(edit self) {
+  kill()
+  wait(day * 7)
+  start([])
+  week = @week
+  expect @clerk.client.post("/weeks/{week}/issue", "").status() == 204
+  for driver in @drivers {
+    @issued.push(IssuedBill { driver, week, body: driver.bill(week).body })
+  }
+
+  @week = week.plus_days(7) else panic("a history is only weeks long")
+}
+
 fn History.perform(edit self, step: Step) {
   match step {
     :load_charges => @load_charges(2)
@@ -204,6 +395,16 @@ fn History.perform(edit self, step: Step) {
       @check()
       @fit(one_of(@cars), fit.identifier, fit.span.since)
     }
+    :refund => if pick(@sent.filter(each => each.line.amount > 0)) is some(charge) {
+      @load(charge.issuer, [some_refund(@sent.size, charge.line)])
+    }
+    :refund_before_its_charge => @refund_before_its_charge()
+    :link => @link()
+    :pass_on => if pick(@lines) is some(line) { @pass_on(line) }
+    :absorb => if pick(@lines) is some(line) { @absorb(line) }
+    :dispute => @dispute()
+    :rule => @rule()
+    :issue_week => @issue_week()
   }
 }
 
@@ -216,16 +417,36 @@ fn lines_seen_by(person: Person) -> List<Line> {
 fn History.check(edit self) {
   all = lines_seen_by(@clerk)
   expect all.size == @sent.size
-  for line in all { @check_charge(line, all) }
+  for i, line in all {
+    before = @lines.get(i)
+    if line.is_refund() {
+      @check_refund(before, line, all)
+    } else {
+      @check_charge(line, all)
+      if line.id.value != @moved_by_hand { @check_matching(before, line, all) }
+    }
+  }
 
-  for driver in @drivers {
-    theirs = all.filter(line => line.standing.driver_id?.value == driver.id)
-    expect lines_seen_by(driver) == theirs
-    expect driver.owes() == theirs.sum(line => line.details.amount)
+  for driver in @drivers { @check_bills(driver, all) }
+  totals = @clerk.client.get("/unrecovered")
+  for status in Status.all {
+    amount = all.filter(line => line.standing.status == status).sum(line => line.details.amount)
+    expect totals.json_at("totals.{status.name}") == "{amount}"
   }
 
   @lines = all
+  @moved_by_hand = none
   if pick(@charges()) is some(charge) { @check_facts(charge) }
+}
+
+fn under_of(line: Line) -> Under { (line.id.value, line.standing.rental_id?.value else 0) }
+
+// Its driver signed for that time, and either it's beyond doubt or a clerk has approved it.
+fn History.is_rightly_charged(self, line: Line) -> Bool {
+  hire = @papers.answerable(line) else return false
+  line.standing.rental_id?.value == hire.id
+    and line.standing.driver_id?.value == hire.driver
+    and (@papers.doubt(line) is none or @approved.has(under_of(line)))
 }
 
 fn History.check_charge(self, line: Line, all: [Line]) {
@@ -235,14 +456,71 @@ fn History.check_charge(self, line: Line, all: [Line]) {
       twin.id == line.standing.duplicate_of and twin.standing.duplicate_of != line.id
     })
     some(reason) => expect reason == @papers.doubt(line)
-    none => {
-      hire = @papers.answerable(line)
-      expect hire?.id == line.standing.rental_id?.value
-      expect hire?.driver == line.standing.driver_id?.value
-      expect @papers.doubt(line) is none
-      expect twins.all(twin => twin.standing.status != :passed_on)
+    none => if line.standing.status == :passed_on {
+      expect @is_rightly_charged(line)
+      expect is_refunded(line, all) or @separate.has(under_of(line)) or twins.all(twin => {
+        twin.standing.status != :passed_on or @separate.has(under_of(twin))
+      })
     }
   }
+}
+
+// What may happen to a charge that no person has moved.
+fn History.check_matching(self, before: Line?, line: Line, all: [Line]) {
+  if before is some(was) {
+    is_settled = was.standing.status is :absorbed | :disputed or @is_rightly_charged(was)
+    if is_settled { expect line.standing == was.standing }
+    if line.standing == was.standing { return }
+  }
+
+  expect line.standing.status is :pending | :passed_on
+  if line.standing.status == :passed_on {
+    expect @papers.doubt(line) is none
+    expect is_refunded(line, all)
+      or @papers.twins(line, all).all(twin => twin.standing.status == :pending)
+  }
+}
+
+fn History.check_refund(self, before: Line?, refund: Line, all: [Line]) {
+  (named, is_by_hand) = (named_charge(refund, all), refund.id.value == @moved_by_hand)
+  if before?.charge_id is some(id) { expect refund.charge_id == id }
+  if all.first_where(line => line.id == refund.charge_id) is some(charge) {
+    expect refund.standing == charge.standing
+    if before?.charge_id is none and not is_by_hand {
+      expect named == charge and charge.details.identifier == refund.details.identifier
+      expect amount_left(charge, all) >= 0
+    }
+  } else if refund.standing.status == :absorbed {
+    expect is_by_hand or before?.standing.status == :absorbed
+    if named is some(charge) { expect is_refunded(charge, all) }
+  } else if named is some(charge) and charge.details.identifier == refund.details.identifier {
+    expect refund.standing.hold == :exceeds_charge
+    expect amount_left(charge, all) < -refund.details.amount
+  } else {
+    expect refund.standing.hold == if named is none { :unknown_charge } else { :other_identifier }
+  }
+}
+
+// Their bills come to all of each line that's passed on to them, and nothing of any other. Those
+// that were issued haven't changed, so whatever moved since is on this week's.
+fn History.check_bills(self, driver: Person, all: [Line]) {
+  theirs = all.filter(line => line.standing.driver_id?.value == driver.id)
+  expect lines_seen_by(driver) == theirs
+
+  var entries = json.decode<List<Entry>>(driver.bill(@week).json_at("entries"))
+  for issued in @issued.filter(each => each.driver.id == driver.id) {
+    bill = driver.bill(issued.week)
+    expect bill.body == issued.body
+    entries.append(json.decode<List<Entry>>(bill.json_at("entries")))
+  }
+
+  for line in all {
+    is_owed = theirs.has(line) and line.standing.status == :passed_on
+    billed = entries.filter(entry => entry.line_id == line.id.value).sum(entry => entry.billed)
+    expect billed == if is_owed { line.details.amount } else { 0 }
+  }
+
+  expect driver.owes() == entries.sum(entry => entry.billed)
 }
 
 // What the server finds in the database is what a search of all the papers finds.
@@ -280,7 +558,7 @@ fn begin(papers: Papers) -> History {
   history
 }
 
-test "the rules hold however the paperwork changes" (steps: Steps, is_window_wider: Bool) {
+test "the rules hold however lines and paperwork change" (steps: Steps, is_window_wider: Bool) {
   set_time_limit(10m)
   (margin, window) = if is_window_wider { (2m, 20m) } else { (15m, 5m) }
   with_settings(["HANDOVER_MARGIN={margin}", "DUPLICATE_WINDOW={window}"], () => {

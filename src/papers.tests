@@ -1,6 +1,6 @@
 // A test's own copy of the fleet's paperwork, and what NOTES.md says follows from it. It's slow and
 // plain, and calls none of the server's rules or queries.
-import ./lines { Line }
+import ./lines { Line, Money }
 import ./matching { Hold }
 
 pub data Span { since: Moment, until: Moment? }
@@ -71,10 +71,13 @@ pub fn Papers.doubt(self, line: Line) -> Hold? {
   if hire.signatures == 1 { :unsigned_return } else { none }
 }
 
-pub fn is_refunded(charge: Line, all: [Line]) -> Bool {
-  refunded = all.filter(line => line.charge_id == charge.id).sum(line => -line.details.amount)
-  refunded >= charge.details.amount
+pub fn amount_left(charge: Line, all: [Line]) -> Money {
+  charge.details.amount
+    + all.filter(line => line.charge_id == charge.id).sum(line => line.details.amount)
 }
+
+// This is true of a refund too, as its amount is negative.
+pub fn is_refunded(charge: Line, all: [Line]) -> Bool { amount_left(charge, all) <= 0 }
 
 // Returns the same car's other charges within the window, if they still stand.
 pub fn Papers.neighbors(self, line: Line, all: [Line]) -> List<Line> {
