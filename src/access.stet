@@ -35,7 +35,7 @@ fn account_id(signed_in_as: Str) -> Id<Accounts> {
   Id<Accounts>(signed_in_as.to_int() else panic("sign_in only gives out the ids of accounts"))
 }
 
-fn account_of(user: User) -> Id<Accounts> { account_id(user.caller.id) }
+pub fn account_of(user: User) -> Id<Accounts> { account_id(user.caller.id) }
 pub fn account_of_clerk(clerk: Clerk) -> Id<Accounts> { account_id(clerk.id) }
 
 // The first migration adds this account.

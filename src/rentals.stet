@@ -93,18 +93,44 @@ fn show_rental(user: User, edit tx: Tx, id: Id<Rentals>) -> Rental {
   error.found(tx.find<Rental>(access.rentals_seen_by(user), id))
 }
 
+// These claims are proved for each `change` that a handler passes, so they cover any new one too.
+fn changed(
+  before: Rental,
+  by: Id<Accounts>,
+  change: fn(edit Rental, Id<Accounts>) fails error.Error,
+) -> Rental {
+  // Nobody signs for a driver.
+  claim if succeeds and by != before.driver_id {
+    result.pickup_signed_at == before.pickup_signed_at
+      and result.return_signed_at == before.return_signed_at
+  }
+
+  // What they've signed for stays as it was.
+  claim if succeeds {
+    result.id == before.id
+      and result.car_id == before.car_id
+      and result.driver_id == before.driver_id
+      and result.picked_up_at == before.picked_up_at
+      and (result.return_signed_at is none or result.returned_at == before.returned_at)
+  }
+
+  var after = before
+  change(edit after, by)
+  after
+}
+
 // Every change to a rental goes through here.
 fn change_rental(
   edit tx: Tx,
   rows: access.Table<Rentals>,
   id: Id<Rentals>,
-  change: fn(edit Rental) fails error.Error,
+  by: Id<Accounts>,
+  change: fn(edit Rental, Id<Accounts>) fails error.Error,
 ) -> Rental {
   before = error.found(tx.find<Rental>(rows, id))
   if before.canceled_at is not none { fail error.conflict("It has been canceled.", "canceled") }
 
-  var after = before
-  change(edit after)
+  after = changed(before, by, change)
   tx.save(rows, before, after)
   settlement.rental_changed(edit tx, after)
   after
@@ -114,7 +140,8 @@ fn change_rental(
 data Sheet is Json { at: Moment }
 
 fn record_return(turn: ClerkInTurn, edit tx: Tx, id: Id<Rentals>, sheet: Sheet) -> Rental {
-  change_rental(edit tx, access.rentals(turn), id, rental => {
+  clerk = access.account_of_clerk(turn.clerk)
+  change_rental(edit tx, access.rentals(turn), id, clerk, (rental, _) => {
     if rental.return_signed_at is not none and rental.returned_at != sheet.at {
       fail error.conflict("The driver has signed the return sheet.", "already_signed")
     }
@@ -124,6 +151,11 @@ fn record_return(turn: ClerkInTurn, edit tx: Tx, id: Id<Rentals>, sheet: Sheet) 
   })
 }
 
+// `rentals_to_sign` only finds their own, but a proof can't see what a statement does.
+fn check_is_driver(rental: Rental, signer: Id<Accounts>) {
+  if signer != rental.driver_id { fail error.not_found() }
+}
+
 fn check_sheet_says(written: Moment?, sheet: Sheet) {
   if written != sheet.at {
     fail error.conflict("The sheet doesn't have that time.", "wrong_time")
@@ -131,14 +163,18 @@ fn check_sheet_says(written: Moment?, sheet: Sheet) {
 }
 
 fn sign_pickup(turn: UserInTurn, edit tx: Tx, id: Id<Rentals>, sheet: Sheet) -> Rental {
-  change_rental(edit tx, access.rentals_to_sign(turn), id, rental => {
+  caller = access.account_of(turn.user)
+  change_rental(edit tx, access.rentals_to_sign(turn), id, caller, (rental, signer) => {
+    check_is_driver(rental, signer)
     check_sheet_says(rental.picked_up_at, sheet)
     rental.pickup_signed_at = rental.pickup_signed_at else Clock.now()
   })
 }
 
 fn sign_return(turn: UserInTurn, edit tx: Tx, id: Id<Rentals>, sheet: Sheet) -> Rental {
-  change_rental(edit tx, access.rentals_to_sign(turn), id, rental => {
+  caller = access.account_of(turn.user)
+  change_rental(edit tx, access.rentals_to_sign(turn), id, caller, (rental, signer) => {
+    check_is_driver(rental, signer)
     if rental.pickup_signed_at is none {
       fail error.conflict("Sign the pick-up sheet first.", "unsigned_pickup")
     }
@@ -149,5 +185,8 @@ fn sign_return(turn: UserInTurn, edit tx: Tx, id: Id<Rentals>, sheet: Sheet) -> 
 }
 
 fn cancel(turn: ClerkInTurn, edit tx: Tx, id: Id<Rentals>) -> Rental {
-  change_rental(edit tx, access.rentals(turn), id, rental => rental.canceled_at = Clock.now())
+  clerk = access.account_of_clerk(turn.clerk)
+  change_rental(edit tx, access.rentals(turn), id, clerk, (rental, _) => {
+    rental.canceled_at = Clock.now()
+  })
 }
