@@ -11,6 +11,7 @@ limits src/main.stet
   only src/settlement may use src/access.every_decision, src/access.every_dispute
   only src/settlement may use src/access.every_line_to_move
   only src/rentals may use src/access.rentals, src/access.rentals_to_sign
+  only src/decisions may use src/settlement.facts_about
   only src/bills may use src/access.every_entry
   only src/settlement may use src/bills.post
   nobody may use db.unchecked

@@ -1,6 +1,7 @@
 // Who is calling, and which rows they may reach. A statement takes each table from one of these
 // functions, so a handler can't forget whose rows it's reading.
 
+import error
 import json { Json }
 import keys
 import sql { Row }
@@ -37,6 +38,20 @@ fn account_id(signed_in_as: Str) -> Id<Accounts> {
 
 pub fn account_of(user: User) -> Id<Accounts> { account_id(user.caller.id) }
 pub fn account_of_clerk(clerk: Clerk) -> Id<Accounts> { account_id(clerk.id) }
+
+// A statement's rows are already narrowed to the caller's, but a proof can't see that. So a handler
+// also passes each row's driver here, and a slip in its SQL is then a 500 and not a leak.
+pub fn check_may_see(user: User, driver_id: Id<Accounts>?) {
+  claim succeeds == may_see(user, driver_id)
+
+  if user.staff is none and driver_id != account_of(user) {
+    fail error.new(500, "A statement found a row that isn't the caller's.")
+  }
+}
+
+pub spec fn may_see(user: User, driver_id: Id<Accounts>?) -> Bool {
+  user.staff is not none or (driver_id is some(driver) and user.caller.id.to_int() == driver.value)
+}
 
 // The first migration adds this account.
 const admin_id: Str = "1"

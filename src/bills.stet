@@ -53,10 +53,14 @@ fn issue(turn: ClerkInTurn, edit tx: Tx, week: Date) {
     """)
 }
 
-data Summary is Json, Row { driver_id: Int, week: Date, total: Money, is_issued: Bool }
+data Summary is Json, Row { driver_id: Id<Accounts>, week: Date, total: Money, is_issued: Bool }
 data Filter is http.Query { driver_id: Int? = none, week: Date? = none }
 
 fn list_bills(user: User, filter: Filter, paging: owned.Wanted<200>) -> Page<Summary> {
+  claim if succeeds {
+    every bill in result.items { access.may_see(user, bill.driver_id) }
+  }
+
   var entries = access.entries_seen_by(user)
   if filter.driver_id is some(id) { entries = entries.where("driver_id = {id}") }
   if filter.week is some(week) { entries = entries.where("week = {week}") }
@@ -65,11 +69,14 @@ fn list_bills(user: User, filter: Filter, paging: owned.Wanted<200>) -> Page<Sum
       exists (select 1 from {access.issued_weeks()} issued where issued.week >= entry.week) as is_issued
     from {entries} group by driver_id, week
     """
-  db.page<Summary>(summaries, "week desc, driver_id desc", paging.page())
+  page = db.page<Summary>(summaries, "week desc, driver_id desc", paging.page())
+  for bill in page.items { access.check_may_see(user, bill.driver_id) }
+  page
 }
 
 // `billed` is the line's amount, or the opposite if the line was taken off the driver.
-data Entry is Json, Row { line_id: Int, billed: Money, details: Details }
+data Entry is Row { line_id: Int, billed: Money, details: Details, billed_to: Id<Accounts>? = none }
+Entry is Json { skip billed_to }
 
 data Bill is Json {
   driver_id: Int,
@@ -80,16 +87,21 @@ data Bill is Json {
 }
 
 fn show_bill(user: User, edit tx: Tx, driver_id: Id<Accounts>, week: Date) -> Bill {
+  claim if succeeds {
+    every entry in result.entries { access.may_see(user, entry.billed_to) }
+  }
+
   check_names_a_week(week)
   _ = error.found(
     tx.one<Int>("select id from {access.drivers_seen_by(user)} where id = {driver_id}")
   )
   entries = tx.all<Entry>("""
-    select entry.line_id, entry.amount as billed, line.*
+    select entry.line_id, entry.amount as billed, entry.driver_id as billed_to, line.*
     from {access.entries_seen_by(user)} join {access.lines_billed_to(user)} on line.id = entry.line_id
     where entry.driver_id = {driver_id} and entry.week = {week}
     order by entry.id
     """)
+  for entry in entries { access.check_may_see(user, entry.billed_to) }
   is_issued = row.required(
     tx.one<Bool>("select exists (select 1 from {access.issued_weeks()} where week >= {week})")
   )

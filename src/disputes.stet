@@ -40,7 +40,12 @@ data Dispute is Json, Row {
 data NewDispute is Json { reason: Note }
 
 fn open(turn: UserInTurn, edit tx: Tx, id: Id<Lines>, new: NewDispute) -> Created<Dispute> {
+  claim before settlement.dispute(_, charge) {
+    access.may_see(turn.user, charge.standing.driver_id)
+  }
+
   line = error.found(tx.find<Line>(access.own_lines(turn.user), id))
+  access.check_may_see(turn.user, line.standing.driver_id)
   if line.is_refund() {
     fail error.conflict("Dispute the charge, and not its refund.", "follows_charge")
   }
@@ -58,10 +63,16 @@ fn open(turn: UserInTurn, edit tx: Tx, id: Id<Lines>, new: NewDispute) -> Create
 data Filter is http.Query { status: Status? = none, line_id: Int? = none }
 
 fn list_disputes(user: User, filter: Filter, paging: owned.Wanted<200>) -> Page<Dispute> {
+  claim if succeeds {
+    every dispute in result.items { access.may_see(user, dispute.driver_id) }
+  }
+
   var rows = access.disputes_seen_by(user)
   if filter.status is some(status) { rows = rows.where("status = {status}") }
   if filter.line_id is some(id) { rows = rows.where("line_id = {id}") }
-  db.page<Dispute>(rows, "id", paging.page())
+  page = db.page<Dispute>(rows, "id", paging.page())
+  for dispute in page.items { access.check_may_see(user, dispute.driver_id) }
+  page
 }
 
 // Closes a dispute, and returns it with its line, which the caller has to move.

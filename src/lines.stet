@@ -74,6 +74,10 @@ data Filter is http.Query {
 }
 
 fn list_lines(user: User, filter: Filter, paging: owned.Wanted<200>) -> Page<Line> {
+  claim if succeeds {
+    every line in result.items { access.may_see(user, line.standing.driver_id) }
+  }
+
   var rows = access.lines_seen_by(user)
   if filter.status is some(status) { rows = rows.where("status = {status}") }
   if filter.hold is some(hold) { rows = rows.where("hold = {hold}") }
@@ -82,9 +86,15 @@ fn list_lines(user: User, filter: Filter, paging: owned.Wanted<200>) -> Page<Lin
   if filter.statement is some(statement) { rows = rows.where("statement = {statement}") }
   if filter.reference is some(reference) { rows = rows.where("reference = {reference}") }
   if filter.identifier is some(wanted) { rows = rows.where("identifier = {wanted}") }
-  db.page<Line>(rows, "id", paging.page())
+  page = db.page<Line>(rows, "id", paging.page())
+  for line in page.items { access.check_may_see(user, line.standing.driver_id) }
+  page
 }
 
 fn show_line(user: User, edit tx: Tx, id: Id<Lines>) -> Line {
-  error.found(tx.find<Line>(access.lines_seen_by(user), id))
+  claim if succeeds { access.may_see(user, result.standing.driver_id) }
+
+  line = error.found(tx.find<Line>(access.lines_seen_by(user), id))
+  access.check_may_see(user, line.standing.driver_id)
+  line
 }

@@ -76,6 +76,10 @@ fn add_rental(turn: ClerkInTurn, edit tx: Tx, new: NewRental) -> Created<Rental>
 data Filter is http.Query { car_id: Int? = none, driver_id: Int? = none, unsigned: Bool = false }
 
 fn list_rentals(user: User, filter: Filter, paging: owned.Wanted<200>) -> Page<Rental> {
+  claim if succeeds {
+    every rental in result.items { access.may_see(user, rental.driver_id) }
+  }
+
   var rows = access.rentals_seen_by(user)
   if filter.car_id is some(id) { rows = rows.where("car_id = {id}") }
   if filter.driver_id is some(id) { rows = rows.where("driver_id = {id}") }
@@ -86,11 +90,17 @@ fn list_rentals(user: User, filter: Filter, paging: owned.Wanted<200>) -> Page<R
       """)
   }
 
-  db.page<Rental>(rows, "id desc", paging.page())
+  page = db.page<Rental>(rows, "id desc", paging.page())
+  for rental in page.items { access.check_may_see(user, rental.driver_id) }
+  page
 }
 
 fn show_rental(user: User, edit tx: Tx, id: Id<Rentals>) -> Rental {
-  error.found(tx.find<Rental>(access.rentals_seen_by(user), id))
+  claim if succeeds { access.may_see(user, result.driver_id) }
+
+  rental = error.found(tx.find<Rental>(access.rentals_seen_by(user), id))
+  access.check_may_see(user, rental.driver_id)
+  rental
 }
 
 // These claims are proved for each `change` that a handler passes, so they cover any new one too.
