@@ -6,7 +6,7 @@ import server/request_search
 import server/scenarios { kill, start }
 import server/test_db
 import ./lines { Line, Money }
-import ./scenes { Fleet, SentLine, add_person, admin, feb, small_fleet, toll, with_server }
+import ./scenes { Fleet, Person, SentLine, add_person, admin, feb, small_fleet, toll, with_server }
 
 with scenarios, Keys, keys.KeyChecks = scenes.test_keys()
 
@@ -192,9 +192,14 @@ fn set_up_driver(name: Str) -> Customer {
     "/lines/{line}/dispute",
     json.object().put("reason", "{name} was out").finish(),
   )
+  other = driver.client.get("/lines").int_at("items.1.id")
+  rejected = driver.client.post("/lines/{other}/dispute", `{"reason":"A slip"}`).int_at("id")
+  rejection = json.object().put("answer", "It was {name}").put("separate_crossing", false)
+  _ = clerk.client.post("/disputes/{rejected}/reject", rejection.finish())
   _ = clerk.load(["r1", "r2"].map(reference => scenes.refund("{name} {reference}", "mistyped", 1)))
   refund = clerk.client.get("/lines?hold=unknown_charge&reference={name}%20r1").int_at("items.0.id")
-  link = json.object().put("charge_id", line).put("note", "A slip").finish()
+  link =
+    json.object().put("charge_id", line).put("note", "A slip that only clerks know of").finish()
   _ = clerk.client.post("/lines/{refund}/link", link)
   _ = clerk.client.post("/weeks/2027-02-22/issue", "")
   _ = driver.client.get("/drivers/{driver.id}/bills/2027-03-01")
@@ -223,7 +228,13 @@ fn set_up_driver(name: Str) -> Customer {
         "select id, pickup_signed_at, return_signed_at from rental where pickup_signed_at is not null",
       ),
       ([clerk.client], "select id, name, role, token_hash::text from account"),
+      ([driver.client], "select * from fitting"),
+      ([driver.client], "select * from decision"),
+      ([driver.client], "select id, returned_at, canceled_at from rental"),
+      ([driver.client], "select id, charge_id from line"),
     ],
+    never_sees: [([driver.client], "select note from decision where action = 'link'")],
+    refused: [(clerk.client, "POST DELETE /accounts/*")],
   }
 }
 
@@ -231,6 +242,55 @@ fn set_up_driver(name: Str) -> Customer {
 test "each route keeps drivers apart" {
   set_time_limit(10m)
   access_test.run(with_server, set_up_driver, read_rows: test_db.rows)
+}
+
+fn sheets_and_accounts() -> List<List<Text?>> {
+  test_db.rows("select * from rental order by id")
+    + test_db.rows("select id, name, role, token_hash::text from account order by id")
+}
+
+// The access test can't try its queries around a link or a rejection, which each work only once.
+test "only staff link a refund, and that shows no note and changes no sheet or account" {
+  with_server(() => {
+    fleet = small_fleet()
+    (drivers, note) = ([fleet.ann, fleet.bo], "The issuer says so")
+    _ = fleet.cy.load([toll("c", "10T12:00"), scenes.refund("r", "mistyped", 1)])
+    before = sheets_and_accounts()
+    (refund, charge) = (fleet.line("r").id, fleet.line("c").id)
+    body = json.object().put("charge_id", charge.value).put("note", note).finish()
+    for driver in drivers {
+      expect driver.client.post("/lines/{refund}/link", body).status() == 403
+    }
+
+    expect fleet.standing("r") == "pending unknown_charge"
+
+    linker = each(fleet.cy.client, admin())
+    expect linker.post("/lines/{refund}/link", body).status() == 200
+    expect before == sheets_and_accounts()
+    expect fleet.ann.owes() == 3.50 and fleet.bo.owes() == 0
+    for driver in drivers {
+      bill = "/drivers/{driver.id}/bills/2027-03-01"
+      for path in ["/lines", "/lines/{refund}", "/lines/{refund}/evidence", bill] {
+        expect not driver.client.get(path).contains(note)
+      }
+    }
+  })
+}
+
+test "only staff reject a dispute, and that tells no other driver and changes no sheet or account" {
+  with_server(() => {
+    fleet = small_fleet()
+    _ = fleet.cy.load([toll("c", "10T12:00")])
+    (id, before) = (fleet.dispute(fleet.ann, "c").int_at("id"), sheets_and_accounts())
+    for driver in [fleet.ann, fleet.bo] { expect driver.rule_on(id, "reject").status() == 403 }
+    expect fleet.standing("c") == "disputed to ann"
+
+    judge = each(fleet.cy, Person { id: 1, client: admin() })
+    expect judge.rule_on(id, "reject", each(false, true)).status() == 200
+    expect before == sheets_and_accounts()
+    expect fleet.ann.owes() == 4.50 and fleet.bo.owes() == 0
+    expect fleet.bo.client.get("/disputes").int_at("items.size") == 0
+  })
 }
 
 fn set_up_everyone(name: Str) -> Customer {
