@@ -197,7 +197,7 @@ pub proof fn only_one_driver_is_answerable(
 }
 
 // If the issuer's clock is wrong by up to the margin, a driver who was charged without a clerk
-// still had the car.
+// still had the car, and the car still had the plate or the tag.
 pub proof fn a_wrong_clock_charges_no_other_driver(
   event: Event,
   fitting: Fitting,
@@ -208,5 +208,9 @@ pub proof fn a_wrong_clock_charges_no_other_driver(
   require event.starts_at - actual <= margin and actual - event.ends_at <= margin
   claim if judge(event, fitting, rentals, margin) is :charge(rental) {
     rental.returned_at is some(returned_at) and rental.picked_up_at < actual < returned_at
+  }
+
+  claim if judge(event, fitting, rentals, margin) is :charge(_) {
+    fitting.fitted_at < actual and if fitting.removed_at is some(removed_at) { actual < removed_at }
   }
 }
