@@ -396,7 +396,8 @@ fn History.perform(edit self, step: Step) {
       @fit(one_of(@cars), fit.identifier, fit.span.since)
     }
     :refund => if pick(@sent.filter(each => each.line.amount > 0)) is some(charge) {
-      @load(charge.issuer, [some_refund(@sent.size, charge.line)])
+      issuer = if Sim.below(5) == 0 { one_of(issuers) } else { charge.issuer }
+      @load(issuer, [some_refund(@sent.size, charge.line)])
     }
     :refund_before_its_charge => @refund_before_its_charge()
     :link => @link()
