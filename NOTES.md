@@ -8,6 +8,7 @@ The spec is a brief, so these were decided without the owner.
 3. **What makes a rental signed?** The driver's signature on the pick-up sheet. If they haven't signed the return sheet, its lines go to a clerk, who may still pass them on. Otherwise a driver could dodge every toll by not signing.
 4. **Does passed on mean recovered?** Yes. The service doesn't take drivers' payments, so what's unrecovered is what's pending, disputed or absorbed. A line counts as paid once it's loaded.
 5. **Does a driver pay while they dispute a line?** No. It's credited at once, and billed again if the dispute is rejected.
+6. **May a driver learn how busy the fleet is?** Ids are serial numbers, so the gaps between their own show how many other lines, rentals and disputes there are. They show nothing of whose those are or what they say, so this was left as it is.
 
 ## Rules that must always hold
 1. A driver is charged only for what happened within their own signed rental of that car.

@@ -85,14 +85,32 @@ A line's `status` is `pending`, `passed_on`, `disputed` or `absorbed`. If it's p
 ## What's proved, and what isn't
 **Proved,** of the functions that decide, for whatever rentals and lines they're given. Finding those in the database, and saving the answer, is only tested.
 - A charge is passed on, even by a clerk, only if all of it is within that driver's signed rental of the car that had the plate or the tag. Two rentals that don't overlap can't both qualify.
-- Without a clerk, it's passed on only if both sheets are signed and it's more than the margin from the pick-up and the return. So an issuer's clock that's wrong by up to the margin can't charge the wrong driver.
-- A plate's line and a tag's of the same kind, at the same place and within the window, count as one crossing. If a driver has been charged for one, the other isn't passed on unless a clerk says that it's a separate crossing. (A charge that's been refunded in full is left out of the comparison.) Of two that are both pending, exactly one is held as the duplicate.
+- Without a clerk, it's passed on just when it repeats no other line, both sheets are signed, and it's more than the margin from every handover and from the fitting or removal of its plate or tag. So an issuer's clock that's wrong by up to the margin can't charge the wrong driver.
+- When its paperwork changes, a charge stays with its driver just when it's still within their signed rental, and either a clerk has approved it or it's still beyond doubt.
+- Two lines of one kind are one crossing just when they're under different identifiers and within the window, or under one with the same time and amount, unless one issuer gives them different places. Comparing how places are spelled is only tested.
+- If a driver has been charged for a crossing, another line for it isn't passed on unless a clerk says that it's a separate one. Of two that are both pending, exactly one is held as the duplicate, and a line is never held as the duplicate of a separate crossing.
+- A pending line's `hold` is true of it, as the table above has it, provided that the fitting and the rentals that were found are its car's at that time. The same goes for a refund that isn't linked.
 - When a line moves, what's posted to each driver is exactly the change in what they owe, which is all of the line or none of it.
 - A refund that's linked gets its charge's status and driver. It's linked without a clerk just when the charge that it names has the same plate or tag, and that much left to refund.
 - The report's totals add up: what's paid is what's passed on, pending, disputed and absorbed.
 
-**Also proved:** no route changes a line's standing or posts to a bill without first taking the lock by which writes take turns.
+**Proved of the routes.** These trust that sign-in found the right account.
+- No route changes a line's standing or posts to a bill without first taking the lock by which writes take turns. That the lock works is only tested.
+- Of the routes that change a rental, none signs a sheet for anyone but the caller, takes another's signature off, or changes the car, the driver, the pick-up time or a signed return time. An admin can still issue themselves a driver's token.
 
-**Checked by the database at every commit:** a charge that's passed on is within a signed rental; the bills hold all of it, for that driver alone; a linked refund stands where its charge does; an issued bill and a signed sheet's time don't change; a car has one driver at a time and a tag one car; and an issuer's reference is loaded once.
+**Checked by the server on every call:** each line, rental, dispute, bill and bill entry that a driver reads is their own, and so is a line that they dispute. It's proved that those handlers can't succeed otherwise, but only because they test each row that the database returns.
 
-**Only tested:** who may see and do what, which week a line is billed in, matching again when paperwork changes, disputes, and races, crashes and lost replies. Random histories are checked against the rules after each step. test/largest_statement.py sends the largest statements through two copies of the built server. One takes about 2 s, during which other writes wait.
+**Checked by the database at every commit:**
+- A charge that's passed on is within a signed rental, and the bills hold all of it, for that driver alone.
+- A line isn't passed on while another for the same crossing is, unless one has been refunded in full or a clerk has called it separate. This check only sees through the spelling of places that are in plain ASCII.
+- Unless a clerk has approved it, a charge isn't passed on with an unsigned return or within the margin, and isn't left so when a removal is recorded. This check and the last go by the settings of the copy that writes.
+- A linked refund stands where its charge does, and stays linked.
+- An issued bill, a loaded line's details, a signature and a signed sheet's time don't change.
+- A car has one driver at a time and a tag one car, and an issuer's reference is loaded once.
+
+**Only tested:**
+- That matching finds all of the facts, up to the last microsecond of the margin and the window, and matches the right lines again when paperwork changes.
+- Which week a line is billed in, disputes, which role may call which route, and races, crashes and lost replies.
+- That no reply to a driver depends on another's lines, rentals or disputes, on pending lines or on clerks' notes. Ids are serial numbers, so a driver can still tell roughly how many lines, rentals and disputes the fleet has.
+
+Random histories, with two cars and two issuers, move plates and tags, mend and sign sheets late, link refunds, rule on disputes and issue weeks. After each step, every line and bill is checked against the test's own copy of the paperwork. test/largest_statement.py sends the largest statements through two copies of the built server. One of 2,000 charges takes about 3 s, and one of 2,000 refunds that each free a duplicate about 8 s, during which other writes wait.

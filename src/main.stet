@@ -16,8 +16,9 @@
 //   link_is_final.
 // - An issued bill changes. See issued_bill_is_final, entry_is_final, entry_is_kept,
 //   issued_week_is_final, issued_week_is_kept and line_is_final.
-// - A driver reaches another's rows. A statement can only name a table through access.stet, and
-//   main.tests tries each route.
+// - A driver reaches another's rows. A statement can only name a table through access.stet, each
+//   read calls check_may_see, and main.tests and privacy.tests try each route.
+// - Someone signs for a driver. See the claims of rentals.changed, and signature_is_final.
 
 import cores
 import keys
