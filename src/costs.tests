@@ -1,8 +1,9 @@
 // Writes take turns, so whatever one of them does, all the others wait for. These tests count a
 // write's requests to the database, since a scene can't time it.
+import json
 import keys
 import server/scenarios { Reply, checkpoint }
-import ./scenes { SentLine, feb, feb_moment, small_fleet, with_server }
+import ./scenes { Fleet, SentLine, at, feb, feb_moment, small_fleet, toll, with_server }
 
 with scenarios, Keys, keys.KeyChecks = scenes.test_keys()
 
@@ -21,5 +22,82 @@ test "signing an old sheet again costs no more when the car has lines waiting" {
     }))
 
     expect cost_of(() => fleet.ann.sign(fleet.anns, "pickup", feb("10T06:00"))) == quiet
+  })
+}
+
+// ## Every kind of write
+
+// A car with a plate, a tag that it had for a day, and a rental on that day.
+data Car { id: Int, name: Text, tag: Int, rental: Int }
+
+// Each of these is about 12 February alone.
+type Write =
+  | add_rental
+  | mend_return
+  | sign_return
+  | cancel
+  | add_fitting
+  | mend_removal
+  | delete_fitting
+  | load
+  | sign_again
+  | same_return
+  | same_removal
+
+fn Write.changes_nothing(self) -> Bool { self is :sign_again | :same_return | :same_removal }
+
+fn fit_for_the_day(fleet: Fleet, car: Int, identifier: Str) -> Reply {
+  body = json.object().put("car_id", car).put("identifier", identifier)
+  span = body.put("fitted_at", feb("12T00:00")).put("removed_at", feb("13T00:00"))
+  fleet.cy.client.post("/fittings", span.finish())
+}
+
+fn add_car(fleet: Fleet, name: Str) -> Car {
+  (cy, id) = (fleet.cy, fleet.cy.add_car(name))
+  _ = cy.fit(id, "plate:{name}")
+  _ = cy.rent_out(id, fleet.bo, feb("20T00:00"), feb("21T00:00"))
+  rental = cy.write_rental(id, fleet.ann, feb("12T06:00"), feb("12T18:00")).int_at("id")
+  _ = fleet.ann.sign(rental, "pickup", feb("12T06:00"))
+  tag = fit_for_the_day(fleet, id, "tag:{name}").int_at("id")
+  _ = cy.fit(id, "tag:{name}", feb("19T00:00"))
+  Car { id, name, tag, rental }
+}
+
+// Loads a line under each of the car's identifiers at each time, so some are duplicates.
+fn Car.load(self, fleet: Fleet, times: [Str]) -> Reply {
+  fleet.cy.load(
+    times.flat_map(time => ["plate:{@name}", "tag:{@name}", "tag:new{@name}"].map(by => {
+      SentLine { ..toll("{by} {time}", time), identifier: by }
+    }))
+  )
+}
+
+fn Car.perform(self, fleet: Fleet, write: Write) -> Reply {
+  (cy, ann) = (fleet.cy, fleet.ann)
+  match write {
+    :add_rental => cy.write_rental(@id, ann, feb("12T19:00"), feb("12T23:00"))
+    :mend_return => cy.client.put("/rentals/{@rental}/return", at(feb("12T19:00")))
+    :sign_return => ann.sign(@rental, "return", feb("12T18:00"))
+    :cancel => cy.client.post("/rentals/{@rental}/cancel", "")
+    :add_fitting => fit_for_the_day(fleet, @id, "tag:new{@name}")
+    :mend_removal => cy.client.put("/fittings/{@tag}/removal", at(feb("12T20:00")))
+    :delete_fitting => cy.client.delete("/fittings/{@tag}")
+    :load => @load(fleet, ["12T09:00"])
+    :sign_again => ann.sign(@rental, "pickup", feb("12T06:00"))
+    :same_return => cy.client.put("/rentals/{@rental}/return", at(feb("12T18:00")))
+    :same_removal => cy.client.put("/fittings/{@tag}/removal", at(feb("13T00:00")))
+  }
+}
+
+test "a write costs no more for the lines that it can't affect" {
+  write = each(Write.all)
+  with_server(() => {
+    fleet = small_fleet()
+    (first, quiet, busy) = (add_car(fleet, "1"), add_car(fleet, "2"), add_car(fleet, "3"))
+    _ = busy.load(fleet, ["05T12:00", "15T12:00", "20T12:00", "25T12:00"])
+    if write.changes_nothing() { _ = busy.load(fleet, ["12T12:00", "12T23:55"]) }
+
+    _ = first.perform(fleet, write)  // A statement costs more the first time that it's sent.
+    expect cost_of(() => busy.perform(fleet, write)) == cost_of(() => quiet.perform(fleet, write))
   })
 }
