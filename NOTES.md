@@ -25,6 +25,7 @@ The spec is a brief, so these were decided without the owner.
 - A sheet's time can't be more than five minutes in the future.
 - A return time can be mended until it's signed. For any other mistake, a clerk cancels the rental and enters it again, and the driver signs again.
 - When a rental or a fitting changes, a line that's no longer within it is credited and matched again. So is one that's now within the margin of a handover or a fitting's change, unless a clerk has passed it on under that rental or rejected its dispute. Absorbed and disputed lines are left for a clerk.
+- A new margin or window applies to a line when its paperwork next changes. Sending a signature or a time again changes nothing.
 - Plates, tags, issuers and places are compared by their letters and digits alone, whatever the case. References are compared exactly.
 - A line is known by its issuer and reference, so a refund needs a reference of its own. The same line sent again is skipped, and a different one under that reference refuses the whole statement.
 - A loaded line can't be edited. To undo a mistyped one, load a refund of it, and then the right line under a new reference.

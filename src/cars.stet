@@ -10,7 +10,7 @@ import server/row_ids { Id }
 import server/verbs { Verbs }
 import ./access { Cars, Clerk, ClerkInTurn, Fittings }
 import ./identifier { Identifier }
-import ./settlement
+import ./settlement { Period }
 
 pub fn add_routes(edit router: http.Router<Text>) {
   router.change("POST /cars", add_car)
@@ -47,6 +47,8 @@ pub data Fitting is Json, Row {
   removed_at: Moment?,
 }
 
+fn Fitting.period(self) -> Period { Period { since: @fitted_at, until: @removed_at } }
+
 data NewFitting is Json {
   car_id: Id<Cars>,
   identifier: Identifier,
@@ -62,7 +64,7 @@ fn add_fitting(turn: ClerkInTurn, edit tx: Tx, new: NewFitting) -> Created<Fitti
     values ({car.id}, {new.identifier}, {new.fitted_at}, {new.removed_at}) returning *
     """))
 
-  settlement.fitting_changed(edit tx, fitting, fitting.fitted_at)
+  settlement.fitting_changed(edit tx, fitting, fitting.period())
   Created(fitting)
 }
 
@@ -85,8 +87,14 @@ fn record_removal(turn: ClerkInTurn, edit tx: Tx, id: Id<Fittings>, removal: Rem
   before = error.found(tx.find<Fitting>(access.fittings(turn), id))
   check_order(before.fitted_at, removal.at)
   after = Fitting { ..before, removed_at: removal.at }
+  if after == before { return after }
+
   tx.save(access.fittings(turn), before, after)
-  settlement.fitting_changed(edit tx, after, min(removal.at, before.removed_at else removal.at))
+  settlement.fitting_changed(edit tx, after, Period {
+    since: min(removal.at, before.removed_at else removal.at),
+    until: settlement.later_end(before.removed_at, removal.at),
+  })
+
   after
 }
 
@@ -94,5 +102,5 @@ fn record_removal(turn: ClerkInTurn, edit tx: Tx, id: Id<Fittings>, removal: Rem
 fn delete_fitting(turn: ClerkInTurn, edit tx: Tx, id: Id<Fittings>) {
   fitting = error.found(tx.find<Fitting>(access.fittings(turn), id))
   tx.delete(access.fittings(turn), fitting)
-  settlement.fitting_changed(edit tx, fitting, fitting.fitted_at)
+  settlement.fitting_changed(edit tx, fitting, fitting.period())
 }

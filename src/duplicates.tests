@@ -154,6 +154,7 @@ test "a wider window doesn't upset lines that were passed on under a narrower on
     start(["DUPLICATE_WINDOW=20m"])
     expect fleet.cy.load([refund("r", "plate", 1), toll("late", "10T12:20")]).status() == 201
     expect fleet.ann.sign(fleet.anns, "return", feb("10T18:00")).status() == 200
+    expect fleet.cy.fit(fleet.car, "tag:T2").status() == 201
     expect fleet.standing("late") == "pending duplicate" and fleet.ann.owes() == 6.50
   })
 }

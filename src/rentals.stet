@@ -13,7 +13,7 @@ import server/verbs { Verbs }
 import ./access { Accounts, Cars, ClerkInTurn, Rentals, User, UserInTurn }
 import ./accounts { Account }
 import ./cars { Car }
-import ./settlement
+import ./settlement { Period }
 
 pub fn add_routes(edit router: http.Router<Text>) {
   router.change("POST /rentals", add_rental)
@@ -69,7 +69,8 @@ fn add_rental(turn: ClerkInTurn, edit tx: Tx, new: NewRental) -> Created<Rental>
     values ({car.id}, {driver.id}, {new.picked_up_at}, {new.returned_at}) returning *
     """))
 
-  settlement.rental_changed(edit tx, rental)
+  period = Period { since: rental.picked_up_at, until: rental.returned_at }
+  settlement.rental_changed(edit tx, rental, period)
   Created(rental)
 }
 
@@ -141,8 +142,11 @@ fn change_rental(
   if before.canceled_at is not none { fail error.conflict("It has been canceled.", "canceled") }
 
   after = changed(before, by, change)
+  if after == before { return after }
+
   tx.save(rows, before, after)
-  settlement.rental_changed(edit tx, after)
+  until = settlement.later_end(before.returned_at, after.returned_at)
+  settlement.rental_changed(edit tx, after, Period { since: after.picked_up_at, until })
   after
 }
 

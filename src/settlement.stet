@@ -206,29 +206,40 @@ fn review_repeats_of(edit tx: Tx, originals: sql.Rows<Lines>) {
   review(edit tx, charges().where("duplicate_of in (select original.id from {originals} original)"))
 }
 
-fn pending_for_car(car_id: Id<Cars>, since: Moment) -> sql.Rows<Lines> {
-  charges().where("""
-    status = 'pending' and ends_at >= {since - policy.current().handover_margin}
-    and identifier in (
+// The time over which a change makes a difference. `until` is none if that has no end.
+pub data Period { since: Moment, until: Moment? }
+
+// Returns the later of two ends, where none is an end that hasn't come.
+pub fn later_end(a: Moment?, b: Moment?) -> Moment? { max(try a, try b) }
+
+// Every other write waits while these are matched, so it's only those that the change can affect.
+fn charges_near(period: Period) -> sql.Rows<Lines> {
+  margin = policy.current().handover_margin
+  from_then_on = charges().where("ends_at >= {period.since - margin}")
+  until = period.until else return from_then_on
+  from_then_on.where("starts_at <= {until + margin}")
+}
+
+fn pending_for_car(car_id: Id<Cars>, period: Period) -> sql.Rows<Lines> {
+  charges_near(period).where("""
+    status = 'pending' and identifier in (
       select fitted.identifier from {access.every_fitting()} fitted where fitted.car_id = {car_id})
     """)
 }
 
-pub fn rental_changed(edit tx: Tx, rental: Rental) {
+pub fn rental_changed(edit tx: Tx, rental: Rental, period: Period) {
   access.record_settings(edit tx)
   review(edit tx, charges().where("rental_id = {rental.id}"))
-  waiting = pending_for_car(rental.car_id, rental.picked_up_at)
+  waiting = pending_for_car(rental.car_id, period)
   review(edit tx, waiting)
   review_repeats_of(edit tx, waiting)
 }
 
-// `since` is the first moment at which the change makes a difference.
-pub fn fitting_changed(edit tx: Tx, fitting: Fitting, since: Moment) {
+pub fn fitting_changed(edit tx: Tx, fitting: Fitting, period: Period) {
   access.record_settings(edit tx)
-  earliest = since - policy.current().handover_margin
-  its_lines = charges().where("identifier = {fitting.identifier} and ends_at >= {earliest}")
+  its_lines = charges_near(period).where("identifier = {fitting.identifier}")
   review(edit tx, its_lines)
-  review(edit tx, pending_for_car(fitting.car_id, since))  // They may seem to repeat those now.
+  review(edit tx, pending_for_car(fitting.car_id, period))  // They may seem to repeat those now.
   review_repeats_of(edit tx, its_lines)
 }
 
