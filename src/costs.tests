@@ -2,8 +2,8 @@
 // write's requests to the database, since a scene can't time it.
 import json
 import keys
-import server/scenarios { Reply, checkpoint }
-import ./scenes { Fleet, SentLine, at, feb, feb_moment, small_fleet, toll, with_server }
+import server/scenarios { Reply, checkpoint, set_peer }
+import ./scenes { Fleet, Person, SentLine, at, feb, feb_moment, small_fleet, toll, with_server }
 
 with scenarios, Keys, keys.KeyChecks = scenes.test_keys()
 
@@ -99,5 +99,23 @@ test "a write costs no more for the lines that it can't affect" {
 
     _ = first.perform(fleet, write)  // A statement costs more the first time that it's sent.
     expect cost_of(() => busy.perform(fleet, write)) == cost_of(() => quiet.perform(fleet, write))
+  })
+}
+
+// ## Long histories
+// A slow database stands in for years of lines, since a scene's work takes no time.
+
+test "a tag can be fitted late, however many of its lines are waiting" {
+  with_server(() => {
+    fleet = small_fleet()
+    _ = fleet.cy.load(List.filled_by(40, i => {
+      starts_at = "{feb_moment("10T07:00") + 10m * i}"
+      SentLine { reference: "{i}", starts_at, identifier: "tag:T2" }
+    }))
+
+    patient = Person { ..fleet.cy, client: fleet.cy.client.with_timeout(1h) }
+    set_peer("sql", :slow(500ms))
+    expect patient.fit(fleet.car, "tag:T2").status() == 201
+    expect fleet.ann.owes() == 180
   })
 }
