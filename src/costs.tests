@@ -2,8 +2,9 @@
 // write's requests to the database, since a scene can't time it.
 import json
 import keys
-import server/scenarios { Reply, checkpoint, set_peer }
-import ./scenes { Fleet, Person, SentLine, at, feb, feb_moment, small_fleet, toll, with_server }
+import tasks
+import server/scenarios { Reply, checkpoint, set_peer, wait }
+import ./scenes { Fleet, SentLine, at, feb, feb_moment, small_fleet, toll, with_server }
 
 with scenarios, Keys, keys.KeyChecks = scenes.test_keys()
 
@@ -64,7 +65,7 @@ fn add_car(fleet: Fleet, name: Str) -> Car {
 }
 
 // Loads a line under each of the car's identifiers at each time, so some are duplicates.
-fn Car.load(self, fleet: Fleet, times: [Str]) -> Reply {
+fn Car.load(self, fleet: Fleet, times: [Text]) -> Reply {
   fleet.cy.load(
     times.flat_map(time => ["plate:{@name}", "tag:{@name}", "tag:new{@name}"].map(by => {
       SentLine { ..toll("{by} {time}", time), identifier: by }
@@ -105,17 +106,41 @@ test "a write costs no more for the lines that it can't affect" {
 // ## Long histories
 // A slow database stands in for years of lines, since a scene's work takes no time.
 
+fn patient(take fleet: Fleet) -> Fleet {
+  var waiting = fleet
+  waiting.cy.client.timeout = 1h
+  waiting.ann.client.timeout = 1h
+  waiting
+}
+
 test "a tag can be fitted late, however many of its lines are waiting" {
   with_server(() => {
-    fleet = small_fleet()
+    fleet = patient(small_fleet())
     _ = fleet.cy.load(List.filled_by(40, i => {
       starts_at = "{feb_moment("10T07:00") + 10m * i}"
       SentLine { reference: "{i}", starts_at, identifier: "tag:T2" }
     }))
 
-    patient = Person { ..fleet.cy, client: fleet.cy.client.with_timeout(1h) }
     set_peer("sql", :slow(500ms))
-    expect patient.fit(fleet.car, "tag:T2").status() == 201
+    expect fleet.cy.fit(fleet.car, "tag:T2").status() == 201
     expect fleet.ann.owes() == 180
+  })
+}
+
+test "no write is cut short by the lines that it has to match, nor is a handover that waits" {
+  write = each(Write.all.filter(each => not each.changes_nothing()))
+  with_server(() => {
+    fleet = patient(small_fleet())
+    car = add_car(fleet, "1")
+    _ = car.load(fleet, List.filled_by(15, i => "12T{(9 + i).zero_pad(2)}:30"))
+    set_peer("sql", :slow(2s))
+    statuses = tasks.map_index(2, i => {
+      if i == 0 { return car.perform(fleet, write).status() }
+      wait(15s)
+      fleet.cy.write_rental(fleet.car, fleet.ann, feb("25T06:00")).status()
+    })
+
+    expect statuses[0] is 200 | 201 | 204
+    expect statuses[1] == 201
   })
 }
