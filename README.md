@@ -113,4 +113,4 @@ A line's `status` is `pending`, `passed_on`, `disputed` or `absorbed`. If it's p
 - Which week a line is billed in, disputes, which role may call which route, and races, crashes and lost replies.
 - That no reply to a driver depends on another's lines, rentals or disputes, on pending lines or on clerks' notes. Ids are serial numbers, so a driver can still tell roughly how many lines, rentals and disputes the fleet has.
 
-Random histories, with two cars and two issuers, move plates and tags, mend and sign sheets late, link refunds, rule on disputes and issue weeks. After each step, every line and bill is checked against the test's own copy of the paperwork. test/largest_statement.py sends the largest statements through two copies of the built server. One of 2,000 charges takes about 3 s, and one of 2,000 refunds that each free a duplicate about 8 s, during which other writes wait.
+Random histories, with two cars and two issuers, move plates and tags, mend and sign sheets late, link refunds, rule on disputes and issue weeks. After each step, every line and bill is checked against the test's own copy of the paperwork. test/largest_statement.py sends the largest statements through two copies of the built server. One of 2,000 charges takes about 3 s, and one of 2,000 refunds that each free a duplicate about 8 s, during which other writes wait. A change to a fitting or a rental takes 1 to 3 ms for each line that it moves, and has 10 minutes. Those changes wait as long for each other, but a statement gets a 503 after 2 minutes and any other write after 30 s, and can be sent again.

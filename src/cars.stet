@@ -15,10 +15,12 @@ import ./settlement { Period }
 pub fn add_routes(edit router: http.Router<Text>) {
   router.change("POST /cars", add_car)
   router.read("GET /cars", list_cars)
-  router.change("POST /fittings", add_fitting)
   router.read("GET /fittings", list_fittings)
-  router.change("PUT /fittings/:id/removal", record_removal)
-  router.change("DELETE /fittings/:id", delete_fitting)
+  router.with(settlement.paperwork_limits, group => {
+    group.change("POST /fittings", add_fitting)
+    group.change("PUT /fittings/:id/removal", record_removal)
+    group.change("DELETE /fittings/:id", delete_fitting)
+  })
 }
 
 type Name = Text where 1 <= it.char_count() <= 100

@@ -16,13 +16,15 @@ import ./cars { Car }
 import ./settlement { Period }
 
 pub fn add_routes(edit router: http.Router<Text>) {
-  router.change("POST /rentals", add_rental)
   router.read("GET /rentals", list_rentals)
   router.query("GET /rentals/:id", show_rental)
-  router.change("PUT /rentals/:id/return", record_return)
-  router.change("POST /rentals/:id/pickup/signature", sign_pickup)
-  router.change("POST /rentals/:id/return/signature", sign_return)
-  router.change("POST /rentals/:id/cancel", cancel)
+  router.with(settlement.paperwork_limits, group => {
+    group.change("POST /rentals", add_rental)
+    group.change("PUT /rentals/:id/return", record_return)
+    group.change("POST /rentals/:id/pickup/signature", sign_pickup)
+    group.change("POST /rentals/:id/return/signature", sign_return)
+    group.change("POST /rentals/:id/cancel", cancel)
+  })
 }
 
 // The driver had the car from `picked_up_at` until just before `returned_at`.

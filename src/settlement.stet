@@ -2,6 +2,7 @@
 import error
 import sql
 import server/db { Tx }
+import server/http
 import server/row_ids { Id }
 import ./access { Cars, Lines, Rentals }
 import ./bills
@@ -205,6 +206,10 @@ fn review(edit tx: Tx, affected: sql.Rows<Lines>) {
 fn review_repeats_of(edit tx: Tx, originals: sql.Rows<Lines>) {
   review(edit tx, charges().where("duplicate_of in (select original.id from {originals} original)"))
 }
+
+// For the routes that change paperwork. One change may move years of lines, at 1 to 3 ms each,
+// and the day's handovers have to outwait it.
+pub const paperwork_limits = http.Options { time_limit: 10m }
 
 // The time over which a change makes a difference. `until` is none if that has no end.
 pub data Period { since: Moment, until: Moment? }
