@@ -28,3 +28,10 @@ test "a token ends when it's replaced or revoked" {
     expect di.client.get("/accounts").status() == 401
   })
 }
+
+test "revoking the first admin's token doesn't seem to work, since it's a setting" {
+  with_server(() => {
+    expect admin().delete("/accounts/1/token").status() == 409
+    expect admin().get("/accounts").status() == 200
+  })
+}
