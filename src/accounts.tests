@@ -1,6 +1,6 @@
 import keys
 import server/scenarios { anonymous }
-import ./scenes { add_person, admin, with_server }
+import ./scenes { Person, add_person, admin, with_server }
 
 with scenarios, Keys, keys.KeyChecks = scenes.test_keys()
 
@@ -33,5 +33,23 @@ test "revoking the first admin's token doesn't seem to work, since it's a settin
   with_server(() => {
     expect admin().delete("/accounts/1/token").status() == 409
     expect admin().get("/accounts").status() == 200
+  })
+}
+
+// `role` is none for the first admin.
+test "any account's token works just until a route says that it has ended" {
+  role: Str? = each(none, "driver", "clerk", "admin")
+  method = each("POST", "DELETE")
+  with_server(() => {
+    boss = add_person("boss", "admin")
+    person = if role is some(name) {
+      add_person("di", name)
+    } else {
+      Person { id: 1, client: admin() }
+    }
+
+    has_ended = boss.client.call(method, "/accounts/{person.id}/token", "").status() is 201 | 204
+    expect person.client.get("/rentals").status() == if has_ended { 401 } else { 200 }
+    expect has_ended or role is none
   })
 }
