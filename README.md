@@ -43,7 +43,7 @@ Callers send a bearer token. An admin may do all that a clerk may. Where a route
 | Route | Who | Body or query |
 |-|-|-|
 | `POST /accounts` | Admin | `name`, `role` (`driver`, `clerk` or `admin`) |
-| `POST`, `DELETE /accounts/:id/token` | Admin | Replaces or revokes the account's token |
+| `POST`, `DELETE /accounts/:id/token` | Admin | Replaces or revokes the account's token. Account 1's is `ADMIN_TOKEN`, so change that instead |
 | `GET /accounts`, `GET /cars` | Clerk | |
 | `POST /cars` | Clerk | `name` |
 | `POST /fittings` | Clerk | Puts a plate or a tag on a car: `car_id`, `identifier`, `fitted_at`, `removed_at?` |

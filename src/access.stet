@@ -56,6 +56,8 @@ pub spec fn may_see(user: User, driver_id: Id<Accounts>?) -> Bool {
 // The first migration adds this account.
 const admin_id: Str = "1"
 
+pub fn is_first_admin(id: Id<Accounts>) -> Bool { id == account_id(admin_id) }
+
 data TokenOwner is Row { id: Int, role: Role }
 
 // The first admin's token is a setting. Every other is stored, as its hash.

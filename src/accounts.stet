@@ -1,4 +1,5 @@
 // An admin adds drivers and clerks, and hands out their tokens.
+import error
 import json { Json }
 import sql { Row }
 import server/auth
@@ -35,8 +36,15 @@ fn list_accounts(clerk: Clerk, paging: owned.Wanted<200>) -> Page<Account> {
   db.page<Account>(access.accounts(clerk), "id", paging.page())
 }
 
+fn check_token_is_stored(id: Id<Accounts>) {
+  if access.is_first_admin(id) {
+    fail error.conflict("That token is a setting, so change ADMIN_TOKEN.", "token_is_a_setting")
+  }
+}
+
 // The account's last token stops working.
 fn replace_token(admin: Admin, edit tx: Tx, id: Id<Accounts>) -> http.Response {
+  check_token_is_stored(id)
   token = auth.new_token()
   tx.must_change(
     "update {access.accounts_to_manage(admin)} set token_hash = {token.hash} where id = {id}"
@@ -45,5 +53,6 @@ fn replace_token(admin: Admin, edit tx: Tx, id: Id<Accounts>) -> http.Response {
 }
 
 fn revoke_token(admin: Admin, edit tx: Tx, id: Id<Accounts>) {
+  check_token_is_stored(id)
   tx.must_change("update {access.accounts_to_manage(admin)} set token_hash = null where id = {id}")
 }

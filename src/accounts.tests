@@ -1,5 +1,9 @@
 import keys
+import server/db { Schema }
 import server/scenarios { anonymous }
+import server/test_db
+import ./database
+import ./main
 import ./scenes { Person, add_person, admin, with_server }
 
 with scenarios, Keys, keys.KeyChecks = scenes.test_keys()
@@ -51,5 +55,15 @@ test "any account's token works just until a route says that it has ended" {
     has_ended = boss.client.call(method, "/accounts/{person.id}/token", "").status() is 201 | 204
     expect person.client.get("/rentals").status() == if has_ended { 401 } else { 200 }
     expect has_ended or role is none
+  })
+}
+
+test "an upgrade ends a token that was stored for the first admin, and no other" {
+  tokens: Sql = """
+    insert into account (name, role) values ('boss', 'admin');
+    update account set token_hash = sha256(name::bytea)
+    """
+  test_db.run(main.main, database.Migrations.steps[..29], inserts: [tokens], () => {
+    expect test_db.rows("select name from account where token_hash is not null") == [["boss"]]
   })
 }

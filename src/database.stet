@@ -368,6 +368,15 @@ pub Migrations is db.Schema {
         and (old.return_signed_at is null or new.return_signed_at = old.return_signed_at)
         """,
     ),
+    // A stored one would outlast a change of ADMIN_TOKEN.
+    db.step(
+      "first_admin_has_no_stored_token",
+      """
+        update account set token_hash = null where id = 1;
+        alter table account
+          add constraint first_admin_has_no_stored_token check (id <> 1 or token_hash is null)
+        """,
+    ),
   ]
 }
 

@@ -19,6 +19,7 @@
 // - A driver reaches another's rows. A statement can only name a table through access.stet, each
 //   read calls check_may_see, and main.tests and privacy.tests try each route.
 // - Someone signs for a driver. See the claims of rentals.changed, and signature_is_final.
+// - A token outlasts its revocation. See accounts.tests, and first_admin_has_no_stored_token.
 
 import cores
 import keys
