@@ -44,3 +44,11 @@ test "when two clerks load a statement at once, its lines are loaded once" {
     expect tasks.map_index(2, i => clerks[i].load(sent).int_at("loaded")).sorted() == [0, 2]
   })
 }
+
+test "a line that would be shown with a five-digit year is refused" {
+  with_server(() => {
+    endless = SentLine { ..toll("1", "10T08:00"), ends_at: "9999-12-31T23:59:59-05:00" }
+    reply = add_person("cy", "clerk").load([endless])
+    expect reply.status() == 400 and reply.text_at("field") == "lines[0].ends_at"
+  })
+}
