@@ -38,7 +38,7 @@ Once it's listening, this charges Ann 3.00 for a crossing that was billed twice,
     call $ADMIN_TOKEN /unrecovered
 
 ## The API
-Callers send a bearer token. An admin may do all that a clerk may. Where a route is for anyone, a driver gets only their own rows. Times are RFC 3339 with an offset, and a week is named by its Monday's date. A list gives `items` and `next`, and takes `limit` and `after`. A write may have an `Idempotency-Key` header. An error is `{"error", "code", "field"}`. A `?` marks a field that may be left out.
+Callers send a bearer token. An admin may do all that a clerk may. Where a route is for anyone, a driver gets only their own rows. Times are RFC 3339 with an offset, and have to be in the years 0 to 9999 in UTC. A week is named by its Monday's date. A list gives `items` and `next`, and takes `limit` and `after`. A write may have an `Idempotency-Key` header. An error is `{"error", "code", "field"}`. A `?` marks a field that may be left out.
 
 | Route | Who | Body or query |
 |-|-|-|

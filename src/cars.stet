@@ -11,6 +11,7 @@ import server/verbs { Verbs }
 import ./access { Cars, Clerk, ClerkInTurn, Fittings }
 import ./identifier { Identifier }
 import ./settlement { Period }
+import ./times { Time }
 
 pub fn add_routes(edit router: http.Router<Text>) {
   router.change("POST /cars", add_car)
@@ -54,8 +55,8 @@ fn Fitting.period(self) -> Period { Period { since: @fitted_at, until: @removed_
 data NewFitting is Json {
   car_id: Id<Cars>,
   identifier: Identifier,
-  fitted_at: Moment,
-  removed_at: Moment? = none,
+  fitted_at: Time,
+  removed_at: Time? = none,
 }
 
 fn add_fitting(turn: ClerkInTurn, edit tx: Tx, new: NewFitting) -> Created<Fitting> {
@@ -83,7 +84,7 @@ fn list_fittings(clerk: Clerk, filter: Filter, paging: owned.Wanted<200>) -> Pag
   db.page<Fitting>(rows, "id", paging.page())
 }
 
-data Removal is Json { at: Moment }
+data Removal is Json { at: Time }
 
 fn record_removal(turn: ClerkInTurn, edit tx: Tx, id: Id<Fittings>, removal: Removal) -> Fitting {
   before = error.found(tx.find<Fitting>(access.fittings(turn), id))

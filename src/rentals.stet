@@ -14,6 +14,7 @@ import ./access { Accounts, Cars, ClerkInTurn, Rentals, User, UserInTurn }
 import ./accounts { Account }
 import ./cars { Car }
 import ./settlement { Period }
+import ./times { Time }
 
 pub fn add_routes(edit router: http.Router<Text>) {
   router.read("GET /rentals", list_rentals)
@@ -55,8 +56,8 @@ fn check_return(picked_up_at: Moment, returned_at: Moment) {
 data NewRental is Json {
   car_id: Id<Cars>,
   driver_id: Id<Accounts>,
-  picked_up_at: Moment,
-  returned_at: Moment? = none,
+  picked_up_at: Time,
+  returned_at: Time? = none,
 }
 
 fn add_rental(turn: ClerkInTurn, edit tx: Tx, new: NewRental) -> Created<Rental> {
@@ -153,7 +154,7 @@ fn change_rental(
 }
 
 // The time on a sheet. A driver sends it too, to say which time they're signing for.
-data Sheet is Json { at: Moment }
+data Sheet is Json { at: Time }
 
 fn record_return(turn: ClerkInTurn, edit tx: Tx, id: Id<Rentals>, sheet: Sheet) -> Rental {
   clerk = access.account_of_clerk(turn.clerk)

@@ -11,6 +11,7 @@ import ./ledger { Standing, Status }
 import ./lines { Amount, Details, Kind }
 import ./settlement
 import ./spelling
+import ./times { Time }
 
 pub fn add_routes(edit router: http.Router<Text>) {
   router.with(http.Options { max_body: 8 << 20, cpu: 5s, time_limit: 2m }, group => {
@@ -29,8 +30,8 @@ data NewLine is Json {
   kind: Kind,
   identifier: Identifier,
   place: Label,
-  starts_at: Moment,
-  ends_at: Moment? = none,
+  starts_at: Time,
+  ends_at: Time? = none,
   amount: Amount,
   refund_of: Label? = none,
 }
