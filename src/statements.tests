@@ -1,7 +1,7 @@
 import keys
 import tasks
 import server/scenarios
-import ./scenes { SentLine, add_person, feb, toll, with_server }
+import ./scenes { SentLine, add_person, feb, small_fleet, toll, with_server }
 
 with scenarios, Keys, keys.KeyChecks = scenes.test_keys()
 
@@ -50,5 +50,16 @@ test "a line that would be shown with a five-digit year is refused" {
     endless = SentLine { ..toll("1", "10T08:00"), ends_at: "9999-12-31T23:59:59-05:00" }
     reply = add_person("cy", "clerk").load([endless])
     expect reply.status() == 400 and reply.text_at("field") == "lines[0].ends_at"
+  })
+}
+
+test "a plate whose letters join up once its spaces are dropped is matched like any other" {
+  with_server(() => {
+    fleet = small_fleet()
+    identifier = "plate:ㄱ ㅏ 1"
+    _ = fleet.cy.fit(fleet.car, identifier)
+    sent = [SentLine { ..toll("1", "10T12:00"), identifier }]
+    expect fleet.cy.load(sent).int_at("passed_on") == 1
+    expect fleet.cy.load(sent).int_at("already_loaded") == 1
   })
 }
