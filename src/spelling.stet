@@ -14,3 +14,14 @@ pub fn key(text: Str) -> Text {
 expect key(" ab-12.3 ") == "AB123"
 expect key("mü 7") == "MÜ7"
 expect key("--") == ""
+
+// An identifier is stored as its key, and goes through `key` again each time that it's read.
+test "a key is its own key, whichever characters meet" {
+  // These join, split, change length or drop out when they're normalized or put in upper case.
+  odd = "a1 -ßẞıİŉǰΐﬁ½㎏ｶﾞकिेㄱㅏ가\u{1100}\u{1161}\u{11A8}\u{301}\u{345}\u{200D}".char_list()
+  for a in odd {
+    for b in odd {
+      for c in odd { expect key(key("{a}{b}{c}")) == key("{a}{b}{c}") }
+    }
+  }
+}
