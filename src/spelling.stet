@@ -8,7 +8,7 @@ pub fn key(text: Str) -> Text {
     if unicode.is_letter(c) or unicode.is_digit(c) { kept.push_char(c) }
   }
 
-  kept
+  unicode.nfc(kept)  // Letters that were apart may now join, as Korean ones do.
 }
 
 expect key(" ab-12.3 ") == "AB123"
