@@ -86,7 +86,7 @@ A line's `status` is `pending`, `passed_on`, `disputed` or `absorbed`. If it's p
 **Proved,** of the functions that decide, for whatever rentals and lines they're given. Finding those in the database, and saving the answer, is only tested.
 - A charge is passed on, even by a clerk, only if all of it is within that driver's signed rental of the car that had the plate or the tag. Two rentals that don't overlap can't both qualify.
 - Without a clerk, it's passed on just when it repeats no other line, both sheets are signed, and it's more than the margin from every handover and from the fitting or removal of its plate or tag. So an issuer's clock that's wrong by up to the margin can't charge the wrong driver.
-- When its paperwork changes, a charge stays with its driver just when it's still within their signed rental, and either a clerk has approved it or it's still beyond doubt.
+- When its paperwork changes, a charge that's passed on stays so just when it's still within its driver's signed rental, and either a clerk has approved it or it's still beyond doubt.
 - Two lines of one kind are one crossing just when they're under different identifiers and within the window, or under one with the same time and amount, unless one issuer gives them different places. Comparing how places are spelled is only tested.
 - If a driver has been charged for a crossing, another line for it isn't passed on unless a clerk says that it's a separate one. Of two that are both pending, exactly one is held as the duplicate, and a line is never held as the duplicate of a separate crossing.
 - A pending line's `hold` is true of it, as the table above has it, provided that the fitting and the rentals that were found are its car's at that time. The same goes for a refund that isn't linked.
@@ -96,7 +96,7 @@ A line's `status` is `pending`, `passed_on`, `disputed` or `absorbed`. If it's p
 
 **Proved of the routes.** These trust that sign-in found the right account.
 - No route changes a line's standing or posts to a bill without first taking the lock by which writes take turns. That the lock works is only tested.
-- Of the routes that change a rental, none signs a sheet for anyone but the caller, takes another's signature off, or changes the car, the driver, the pick-up time or a signed return time. An admin can still issue themselves a driver's token.
+- No route's change to a rental adds or removes a signature unless it's made as that rental's driver, or alters the car, the driver, the pick-up time or a signed return time. That a route makes its change as the caller and saves just that, and that a new rental is unsigned, are only tested. An admin can still issue themselves a driver's token.
 
 **Checked by the server on every call:** each line, rental, dispute, bill and bill entry that a driver reads is their own, and so is a line that they dispute. It's proved that those handlers can't succeed otherwise, but only because they test each row that the database returns.
 
@@ -109,8 +109,10 @@ A line's `status` is `pending`, `passed_on`, `disputed` or `absorbed`. If it's p
 - A car has one driver at a time and a tag one car, and an issuer's reference is loaded once.
 
 **Only tested:**
-- That matching finds all of the facts, up to the last microsecond of the margin and the window, and matches the right lines again when paperwork changes.
+- That matching finds all of the facts, up to the last microsecond of the margin and the window, and that a change to the paperwork matches the right lines again, and does no work for those at other times.
 - Which week a line is billed in, disputes, which role may call which route, and races, crashes and lost replies.
 - That no reply to a driver depends on another's lines, rentals or disputes, on pending lines or on clerks' notes. Ids are serial numbers, so a driver can still tell roughly how many lines, rentals and disputes the fleet has.
 
-Random histories, with two cars and two issuers, move plates and tags, mend and sign sheets late, link refunds, rule on disputes and issue weeks. After each step, every line and bill is checked against the test's own copy of the paperwork. test/largest_statement.py sends the largest statements through two copies of the built server. One of 2,000 charges takes about 3 s, and one of 2,000 refunds that each free a duplicate about 8 s, during which other writes wait. A change to a fitting or a rental takes 1 to 3 ms for each line that it moves, and has 10 minutes. Those changes wait as long for each other, but a statement gets a 503 after 2 minutes and any other write after 30 s, and can be sent again.
+Random histories, with two cars and two issuers, move plates and tags, mend and sign sheets late, link refunds, rule on disputes and issue weeks. After each step, every line and bill is checked against the test's own copy of the paperwork.
+
+test/largest_statement.py sends the largest statements through two copies of the built server. One of 2,000 charges takes about 3 s, and one of 2,000 refunds that each free a duplicate about 8 s, during which other writes wait. A change to a fitting or a rental takes 1 to 3 ms for each line that it moves, and has 10 minutes. Meanwhile other such changes wait, as many as there are database connections for. A statement gets a 503 after 2 minutes and any other write after 30 s, and can be sent again.
