@@ -102,3 +102,20 @@ test "a tag's line counts against a car's plate only while the tag is on that ca
       == if is_on_the_car { "pending duplicate" } else { "passed_on to ann" }
   })
 }
+
+test "late paperwork reaches the lines that were waiting, up to the very edge of its margin" {
+  (margin, length) = (15m, each(0s, 1h))
+  with_settings([], () => {
+    fleet = small_fleet()
+    (since, until) = (feb("12T06:00"), feb("12T18:00"))
+    _ = fleet.cy.load([
+      before("before", feb_moment("12T06:00") - margin, length),
+      after("after", feb_moment("12T18:00") + margin, length),
+    ])
+
+    id = fleet.cy.write_rental(fleet.car, fleet.ann, since, until).int_at("id")
+    for near in ["before", "after"] { expect fleet.standing(near) == "pending near_handover" }
+    _ = fleet.cy.client.put("/rentals/{id}/return", at(feb("12T12:00")))
+    expect fleet.standing("after") == "pending no_rental"
+  })
+}
