@@ -1,35 +1,30 @@
 # Notes
 
 ## Open questions
-The spec is a brief, so these were decided without the owner.
-
-1. **Which weekly bill is the right one?** Statements come weeks late, when the bill for the week of the drive has gone out. So a line goes on its driver's bill for the week in which it's passed on, and that bill shows when the event happened.
-2. **May a clerk give a line to a driver whose rental doesn't quite cover it,** as when the issuer's clock is off? No. If a sheet is wrong, the clerk mends it and the driver signs again. So a parking or charging session that runs across a handover can only be absorbed, since a line is never split.
-3. **What makes a rental signed?** The driver's signature on the pick-up sheet. If they haven't signed the return sheet, its lines go to a clerk, who may still pass them on. Otherwise a driver could dodge every toll by not signing.
-4. **Does passed on mean recovered?** Yes. The service doesn't take drivers' payments, so what's unrecovered is what's pending, disputed or absorbed. A line counts as paid once it's loaded.
-5. **Does a driver pay while they dispute a line?** No. It's credited at once, and billed again if the dispute is rejected.
-6. **May a driver learn how busy the fleet is?** Ids are serial numbers, so the gaps between their own show how many other lines, rentals and disputes there are. They show nothing of whose those are or what they say, so this was left as it is.
-7. **Should more lines be held as one crossing?** Today a driver pays both lines, with no clerk, in each of these cases. Holding them would also send some separate crossings to a clerk.
+1. **Should more lines be held as one crossing?** Today a driver pays both lines, with no clerk, in each of these cases. Holding them would also send some separate crossings to a clerk.
    - One issuer bills the tag at "North Bridge" and the plate at "North Bridge (video)", in the same second.
    - Two issuers bill the same plate a few seconds apart.
    - A parking session is billed under the plate and the tag, with starts that are further apart than the window.
-8. **Should a duplicate that the office has absorbed hold up its original?** It does, as any settled line does. If a clerk absorbs the plate's duplicate while the tag's line waits for a signature, the tag's is held as the duplicate once it's signed, and a clerk has to pass it on. The alternative is to remember why a line was absorbed.
-9. **Does an upheld dispute cover the crossing, or just the line?** Just the line. If the issuer then refunds that line in full, its duplicate is charged to the same driver with no clerk, and they have to dispute that too. The alternative is to hold it.
-10. **How far is a clerk trusted with a refund?** They may absorb one that names no charge, even if a driver bore that charge. They may link a held one to another driver's charge than the one that it names. The alternative is to refuse those, or to ask for a second clerk.
-11. **How is a mistyped refund undone?** It isn't. One that's more than its charge can't be absorbed until that charge is refunded in full, and meanwhile it lowers the unrecovered total, even below zero. The alternative is to let a clerk void a line.
-12. **Does a clerk's approval outlast a change to the times?** Yes, while the line is within the rental, even if a mended return puts it seconds from a handover. With question 3, a clerk can write any return time on a sheet that the driver hasn't signed, and charge them up to it. The alternative is to ask a clerk again, and to hold such lines for an admin.
-13. **Do a plate's spaces and dashes matter?** No, so a fleet can't have both B-AB 123 and BA-B 123, which are different plates in Germany.
+2. **Does an upheld dispute cover the crossing, or just the line?** Just the line. If the issuer then refunds that line in full, its duplicate is charged to the same driver with no clerk, and they have to dispute that too. The alternative is to hold it.
+3. **How far is a clerk trusted with a refund?** They may absorb one that names no charge, even if a driver bore that charge. They may link a held one to another driver's charge than the one that it names. The alternative is to refuse those, or to ask for a second clerk.
+4. **Does a clerk's approval outlast a change to the times?** Yes, while the line is within the rental, even if a mended return puts it seconds from a handover. The alternative is to ask a clerk again.
 
 ## Rules that must always hold
 1. A driver is charged only for what happened within their own signed rental of that car.
 2. A doubtful time goes to a clerk. Nothing close to a handover is charged without one.
-3. Nobody is charged twice for one crossing, whether it's billed under both the plate and the tag or its statement is loaded twice. Question 7 has the pairs that aren't taken for one.
+3. Nobody is charged twice for one crossing, whether it's billed under both the plate and the tag or its statement is loaded twice. Question 1 has the pairs that aren't taken for one.
 4. Each line is passed on, absorbed, disputed or pending, in full. The bills hold all of a line that's passed on, for one driver, and nothing of any other line.
 5. An issuer's refund goes to whoever bore the original charge, even if that changes later.
 6. A bill that has been issued never changes.
 7. A driver sees, signs and disputes only what's their own, and nobody signs for them.
+8. Withdrawing a line changes no bill.
 
 ## Other rules that a user would notice
+- A line goes on its driver's bill for the week in which it's passed on, and that bill shows when the event happened.
+- Not even a clerk may give a line to a driver whose rental doesn't cover all of it. So a session that runs across a handover can only be absorbed.
+- A rental is signed once its pick-up sheet is. If the return sheet isn't, its lines go to a clerk, who may pass them on up to whatever time that sheet has.
+- A line counts as paid once it's loaded, and as recovered once it's passed on.
+- A disputed line is credited at once, and billed again if the dispute is rejected.
 - The very moment of a handover belongs to the driver who takes the car.
 - A line in a rental that hasn't been returned can't be passed on, even by a clerk.
 - A sheet's time can't be more than five minutes in the future.
@@ -39,7 +34,8 @@ The spec is a brief, so these were decided without the owner.
 - Plates, tags, issuers and places are compared by their letters and digits alone, whatever the case. References are compared exactly.
 - A line is known by its issuer and reference, so a refund needs a reference of its own. The same line sent again is skipped, and a different one under that reference refuses the whole statement.
 - A loaded line can't be edited. To undo a mistyped charge, load a refund of it, and then the right line under a new reference.
-- Of two lines for one crossing, the one that's already settled keeps its place. If both are new, the tag's is passed on.
+- An admin may withdraw a refund that isn't linked to a charge, whether it's pending or absorbed, and no other line. It's then no longer a statement line, and its reference can be loaded again.
+- Of two lines for one crossing, the one that's already settled keeps its place. That includes a duplicate that was absorbed while its original was pending. If both are new, the tag's is passed on.
 - Lines from different issuers may be one crossing whatever places they name. Under one identifier, only a line with the same time and amount is a duplicate.
 - A clerk who rejects a dispute and says that it's a separate crossing is listed among the line's decisions.
 - A charge that has been refunded in full holds up no other line, so its duplicate is then passed on. If it's the duplicate itself, it stays pending with its refund until a clerk absorbs it.

@@ -70,7 +70,7 @@ Callers send a bearer token. An admin may do all that a clerk may. Where a route
 | `GET /unrecovered` | Clerk | `issuer?`, `statement?` |
 | `GET /healthz` | No token | |
 
-A statement's line has `reference`, `kind` (`toll`, `parking` or `charging`), `identifier`, `place`, `starts_at`, `ends_at?` and `amount`. A refund has a negative amount, and its charge's reference in `refund_of?`.
+A statement's line has `reference`, `kind` (`toll`, `parking` or `charging`), `identifier`, `place`, `starts_at`, `ends_at?` and `amount`. A refund has a negative amount, and its charge's reference in `refund_of?`. Plates that differ only in spaces or dashes count as one, so a fleet can't have both B-AB 123 and BA-B 123.
 
 A line's `status` is `pending`, `passed_on`, `disputed` or `absorbed`. If it's pending, `hold` says why:
 
