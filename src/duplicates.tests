@@ -1,9 +1,10 @@
 import keys
 import tasks
 import server/scenarios { kill, start }
+import ./lines { Money }
 import ./scenes {
-  refund, rule_broken_by_charging, SentLine, at, feb, small_fleet, tag_toll, toll, with_server,
-  with_settings,
+  refund, rule_broken_by_charging, SentLine, at, feb, feb_moment, small_fleet, tag_toll, toll,
+  with_server, with_settings,
 }
 
 with scenarios, Keys, keys.KeyChecks = scenes.test_keys()
@@ -156,5 +157,55 @@ test "a wider window doesn't upset lines that were passed on under a narrower on
     expect fleet.ann.sign(fleet.anns, "return", feb("10T18:00")).status() == 200
     expect fleet.cy.fit(fleet.car, "tag:T2").status() == 201
     expect fleet.standing("late") == "pending duplicate" and fleet.ann.owes() == 6.50
+  })
+}
+
+test "one issuer's two names for a place are one crossing for a minute" {
+  (after, is_held) = each((0s, true), (60s, true), (61s, false))
+  with_server(() => {
+    fleet = small_fleet()
+    starts_at = "{feb_moment("10T12:00") + after}"
+    _ = fleet.cy.load([
+      tag_toll("tag", "10T12:00"),
+      SentLine { reference: "plate", starts_at, place: "North Bridge (video)" },
+    ])
+    expect fleet.standing("plate") == if is_held { "pending duplicate" } else { "passed_on to ann" }
+    expect fleet.ann.owes() == if is_held { 3 } else { 7.50 }
+  })
+}
+
+test "two issuers' lines for one plate are one crossing for a minute" {
+  (issuer, after, is_held) = each(("Tags", 4s, true), ("Tags", 61s, false), ("Bridges", 4s, false))
+  with_server(() => {
+    fleet = small_fleet()
+    _ = fleet.cy.load([toll("first", "10T12:00")])
+    starts_at = "{feb_moment("10T12:00") + after}"
+    _ = fleet.cy.load([SentLine { reference: "next", starts_at }], issuer)
+    expect fleet.standing("next") == if is_held { "pending duplicate" } else { "passed_on to ann" }
+    expect fleet.ann.owes() == if is_held { 4.50 } else { 9 }
+  })
+}
+
+fn parked(reference: Str, identifier: Str, since: Str, until: Str, amount: Money) -> SentLine {
+  SentLine {
+    ..toll(reference, since),
+    kind: "parking",
+    identifier,
+    place: "Airport",
+    ends_at: feb(until),
+    amount,
+  }
+}
+
+test "a plate's session and a tag's are one if they overlap" {
+  (since, is_held) = each(("10T10:06", true), ("10T12:00", false))
+  with_server(() => {
+    fleet = small_fleet()
+    _ = fleet.cy.load([
+      parked("tag", "tag:T1", "10T10:00", "10T12:00", 8),
+      parked("plate", "plate:AB123", since, "10T13:00", 9),
+    ])
+    expect fleet.standing("plate") == if is_held { "pending duplicate" } else { "passed_on to ann" }
+    expect fleet.ann.owes() == if is_held { 8 } else { 17 }
   })
 }
