@@ -42,12 +42,19 @@ pub fn original_of(line: Line, neighbors: [Line], window: Duration) -> Line? {
 // These are written from NOTES.md. All that they share with the code above is `spelling.key`.
 
 pub spec fn is_one_crossing(a: Details, b: Details, window: Duration) -> Bool {
+  apart = max(a.starts_at, b.starts_at) - min(a.starts_at, b.starts_at)
   is_elsewhere = a.issuer == b.issuer and spelling.key(a.place) != spelling.key(b.place)
   is_exact_repeat = a.starts_at == b.starts_at and a.amount == b.amount
-  is_close = max(a.starts_at, b.starts_at) - min(a.starts_at, b.starts_at) <= window
+  is_close = if a.identifier == b.identifier { is_exact_repeat } else { apart <= window }
+  has_two_sources = a.identifier != b.identifier or a.issuer != b.issuer
   a.kind == b.kind
-    and not is_elsewhere
-    and if a.identifier == b.identifier { is_exact_repeat } else { is_close }
+    and ((is_close and not is_elsewhere)
+      or (has_two_sources and apart <= 60s and apart <= window)
+      or (a.identifier != b.identifier and overlap(a, b) and not is_elsewhere))
+}
+
+spec fn overlap(a: Details, b: Details) -> Bool {
+  a.starts_at < b.ends_at and b.starts_at < a.ends_at
 }
 
 // Both lines are for one crossing, and it's `other` that keeps its place.
@@ -81,17 +88,34 @@ pub proof fn a_repeat_is_spotted(line: Details, issuer: Text, reference: Text, w
   claim is_same_crossing(line, Details { ..line, issuer, reference }, window)
 }
 
+// A car is in one place at a time. So however a second line for the same instant is worded and
+// priced, it gets through only if the same issuer bills the same plate or tag.
+pub proof fn one_instant_is_one_crossing(a: Details, b: Details, window: Duration) {
+  require window >= 0s and a.kind == b.kind and a.starts_at == b.starts_at
+  claim is_same_crossing(a, b, window) or (a.issuer == b.issuer and a.identifier == b.identifier)
+}
+
+// Nobody pays under both the plate and the tag for the same moment in one car park.
+pub proof fn one_stay_is_one_crossing(a: Details, b: Details, moment: Moment, window: Duration) {
+  require a.identifier != b.identifier and a.kind == b.kind and a.place == b.place
+  require a.starts_at <= moment < a.ends_at and b.starts_at <= moment < b.ends_at
+  claim is_same_crossing(a, b, window)
+}
+
 // A crossing is never held for one that's plainly another, such as the drive back.
 pub proof fn separate_crossings_are_not_held(line: Line, other: Line, window: Duration) {
   spec (a, b) = (line.details, other.details)
+  spec apart = max(a.starts_at - b.starts_at, b.starts_at - a.starts_at)
 
   require window >= 0s
 
   claim if a.kind != b.kind
-      or a.starts_at - b.starts_at > window
-      or b.starts_at - a.starts_at > window
-      or (a.issuer == b.issuer and spelling.key(a.place) != spelling.key(b.place))
-      or (a.identifier == b.identifier and (a.starts_at != b.starts_at or a.amount != b.amount)) {
+      or (apart > window and not overlap(a, b))
+      or (apart > 60s and a.issuer == b.issuer and spelling.key(a.place) != spelling.key(b.place))
+      or (apart > 60s and a.identifier == b.identifier)
+      or (a.identifier == b.identifier
+        and a.issuer == b.issuer
+        and (a.starts_at != b.starts_at or a.amount != b.amount)) {
     original_of(line, [other], window) is none
   }
 }

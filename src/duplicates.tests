@@ -1,9 +1,11 @@
+import json
 import keys
 import tasks
 import server/scenarios { kill, start }
-import ./lines { Money }
+import ./lines { Line, Money }
+import ./papers { Papers }
 import ./scenes {
-  refund, rule_broken_by_charging, SentLine, at, feb, feb_moment, small_fleet, tag_toll, toll,
+  refund, rule_broken_by_charging, SentLine, at, feb, feb_moment, small_fleet, tag_toll, tick, toll,
   with_server, with_settings,
 }
 
@@ -207,5 +209,57 @@ test "a plate's session and a tag's are one if they overlap" {
     ])
     expect fleet.standing("plate") == if is_held { "pending duplicate" } else { "passed_on to ann" }
     expect fleet.ann.owes() == if is_held { 8 } else { 17 }
+  })
+}
+
+// Pairs of lines, four hours from the next pair, whose starts are at each edge that a rule has.
+fn pairs_at_the_edges(second: SentLine, window: Duration) -> List<(SentLine, SentLine)> {
+  var pairs = List<(SentLine, SentLine)>()
+  for edge in [0s, 1m, window, 1h - tick] {
+    for offset in [edge, edge + tick, -edge, -edge - tick] {
+      for (one, other) in [(0s, 0s), (1h, 1h), (1h, 0s), (0s, 1h)] {
+        (n, at) = (pairs.size, feb_moment("12T04:00") + 4h * pairs.size)
+        pairs.push(
+          (
+            SentLine { reference: "first {n}", starts_at: "{at}", ends_at: "{at + one}" },
+            SentLine {
+              ..second,
+              reference: "second {n}",
+              starts_at: "{at + offset}",
+              ends_at: "{at + offset + other}",
+            },
+          )
+        )
+      }
+    }
+  }
+
+  pairs
+}
+
+test "a second line is held, and the database won't charge it, just when it's the same crossing" {
+  set_time_limit(5m)
+  (window, issuer) = (each(30s, 5m), each("Bridges", "Tags"))
+  second = SentLine {
+    ..tag_toll("second", "10T12:00"),
+    identifier: each("plate:AB123", "tag:T1"),
+    place: each("north-bridge", "South Tunnel"),
+  }
+
+  with_settings(["DUPLICATE_WINDOW={window}"], () => {
+    (fleet, pairs) = (small_fleet(), pairs_at_the_edges(second, window))
+    rental = fleet.cy.rent_out(fleet.car, fleet.ann, feb("12T00:00"), feb("28T00:00"))
+    _ = fleet.cy.load(pairs.map(pair => pair.0))
+    _ = fleet.cy.load(pairs.map(pair => pair.1), issuer)
+    all = json.decode<List<Line>>(fleet.cy.client.get("/lines?limit=200").json_at("items"))
+    for n in 0..pairs.size {
+      (first, later) = (all[n], all[pairs.size + n])
+      if Papers { margin: 15m, window }.is_one_crossing(first.details, later.details) {
+        expect later.standing.duplicate_of == first.id
+        expect rule_broken_by_charging(later.details.reference, rental) == "charged_once"
+      } else {
+        expect later.standing.status == :passed_on
+      }
+    }
   })
 }

@@ -194,7 +194,7 @@ fn History.load_twin(edit self) {
   earlier = pick(@charges()) else return
   car = @papers.fit_of(earlier)?.car
   fit = pick(@papers.fits.filter(each => each.car == car)) else return
-  starts_at = at_the_edge(earlier.details.starts_at, @papers.window)
+  starts_at = at_the_edge(earlier.details.starts_at, one_of([@papers.window, 1m, 1h]))
   twin = some_charge(@sent.size, starts_at, earlier.details.kind == :parking)
   @load(one_of(issuers), [SentLine { ..twin, identifier: fit.identifier }])
 }

@@ -1,6 +1,6 @@
 // A test's own copy of the fleet's paperwork, and what NOTES.md says follows from it. It's slow and
 // plain, and calls none of the server's rules or queries.
-import ./lines { Line, Money }
+import ./lines { Details, Line, Money }
 import ./matching { Hold }
 
 pub data Span { since: Moment, until: Moment? }
@@ -79,25 +79,38 @@ pub fn amount_left(charge: Line, all: [Line]) -> Money {
 // This is true of a refund too, as its amount is negative.
 pub fn is_refunded(charge: Line, all: [Line]) -> Bool { amount_left(charge, all) <= 0 }
 
-// Returns the same car's other charges within the window, if they still stand.
+fn start_within(a: Details, b: Details, distance: Duration) -> Bool {
+  a.starts_at - distance <= b.starts_at <= a.starts_at + distance
+}
+
+fn run_together(a: Details, b: Details) -> Bool {
+  a.identifier != b.identifier and a.starts_at < b.ends_at and b.starts_at < a.ends_at
+}
+
+// Returns the same car's other charges that are close enough to compare, if they still stand.
 pub fn Papers.neighbors(self, line: Line, all: [Line]) -> List<Line> {
   car = @fit_of(line)?.car else return []
-  at = line.details.starts_at
   all.filter(other => {
+    (a, b) = (line.details, other.details)
     other.id != line.id
       and not is_refunded(other, all)
       and @fit_of(other)?.car == car
-      and at - @window <= other.details.starts_at <= at + @window
+      and (start_within(a, b, @window) or run_together(a, b))
   })
 }
 
-// Returns those of them that are for the same crossing. These tests' places differ in their first
-// letter, however else they're spelled.
+// These tests' places differ in their first letter, however else they're spelled.
+pub fn Papers.is_one_crossing(self, a: Details, b: Details) -> Bool {
+  if a.kind != b.kind { return false }
+  if (a.identifier, a.issuer) != (b.identifier, b.issuer) and start_within(a, b, min(1m, @window)) {
+    return true
+  }
+
+  if a.issuer == b.issuer and a.place[0].lower_ascii() != b.place[0].lower_ascii() { return false }
+  if a.identifier == b.identifier { return a.starts_at == b.starts_at and a.amount == b.amount }
+  start_within(a, b, @window) or run_together(a, b)
+}
+
 pub fn Papers.twins(self, line: Line, all: [Line]) -> List<Line> {
-  @neighbors(line, all).filter(other => {
-    (a, b) = (line.details, other.details)
-    a.kind == b.kind
-      and (a.issuer != b.issuer or a.place[0].lower_ascii() == b.place[0].lower_ascii())
-      and (a.identifier != b.identifier or (a.starts_at == b.starts_at and a.amount == b.amount))
-  })
+  @neighbors(line, all).filter(other => @is_one_crossing(line.details, other.details))
 }
