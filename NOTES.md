@@ -1,18 +1,14 @@
 # Notes
 
 ## Open questions
-1. **Should more lines be held as one crossing?** Today a driver pays both lines, with no clerk, in each of these cases. Holding them would also send some separate crossings to a clerk.
-   - One issuer bills the tag at "North Bridge" and the plate at "North Bridge (video)", in the same second.
-   - Two issuers bill the same plate a few seconds apart.
-   - A parking session is billed under the plate and the tag, with starts that are further apart than the window.
-2. **Does an upheld dispute cover the crossing, or just the line?** Just the line. If the issuer then refunds that line in full, its duplicate is charged to the same driver with no clerk, and they have to dispute that too. The alternative is to hold it.
-3. **How far is a clerk trusted with a refund?** They may absorb one that names no charge, even if a driver bore that charge. They may link a held one to another driver's charge than the one that it names. The alternative is to refuse those, or to ask for a second clerk.
-4. **Does a clerk's approval outlast a change to the times?** Yes, while the line is within the rental, even if a mended return puts it seconds from a handover. The alternative is to ask a clerk again.
+1. **Does an upheld dispute cover the crossing, or just the line?** Just the line. If the issuer then refunds that line in full, its duplicate is charged to the same driver with no clerk, and they have to dispute that too. The alternative is to hold it.
+2. **How far is a clerk trusted with a refund?** They may absorb one that names no charge, even if a driver bore that charge. They may link a held one to another driver's charge than the one that it names. The alternative is to refuse those, or to ask for a second clerk.
+3. **Does a clerk's approval outlast a change to the times?** Yes, while the line is within the rental, even if a mended return puts it seconds from a handover. The alternative is to ask a clerk again.
 
 ## Rules that must always hold
 1. A driver is charged only for what happened within their own signed rental of that car.
 2. A doubtful time goes to a clerk. Nothing close to a handover is charged without one.
-3. Nobody is charged twice for one crossing, whether it's billed under both the plate and the tag or its statement is loaded twice. Question 1 has the pairs that aren't taken for one.
+3. Nobody is charged twice for one crossing, whether it's billed under both the plate and the tag or its statement is loaded twice. README.md has the pairs that aren't taken for one.
 4. Each line is passed on, absorbed, disputed or pending, in full. The bills hold all of a line that's passed on, for one driver, and nothing of any other line.
 5. An issuer's refund goes to whoever bore the original charge, even if that changes later.
 6. A bill that has been issued never changes.
@@ -36,7 +32,7 @@
 - A loaded line can't be edited. To undo a mistyped charge, load a refund of it, and then the right line under a new reference.
 - An admin may withdraw a refund that isn't linked to a charge, whether it's pending or absorbed, and no other line. It's then no longer a statement line, and its reference can be loaded again.
 - Of two lines for one crossing, the one that's already settled keeps its place. That includes a duplicate that was absorbed while its original was pending. If both are new, the tag's is passed on.
-- Lines from different issuers may be one crossing whatever places they name. Under one identifier, only a line with the same time and amount is a duplicate.
+- Two lines that were both on bills before they counted as one crossing stay there, and can be disputed and refunded. To reject such a dispute is to charge the line again, so the clerk has to say that it's a separate crossing.
 - A clerk who rejects a dispute and says that it's a separate crossing is listed among the line's decisions.
 - A charge that has been refunded in full holds up no other line, so its duplicate is then passed on. If it's the duplicate itself, it stays pending with its refund until a clerk absorbs it.
 - A refund's own date plays no part in who gets it. A clerk's link from a refund to a charge is final, and may be for more than the charge.

@@ -82,12 +82,25 @@ A line's `status` is `pending`, `passed_on`, `disputed` or `absorbed`. If it's p
 | `duplicate` | It looks like the same crossing as the line in `duplicate_of` |
 | `unknown_charge`, `other_identifier`, `exceeds_charge` | It's a refund whose charge isn't loaded, is under another plate or tag, or has less than that left to refund |
 
+## Double billings
+Two charges of one kind, for one car, are one crossing if any of these is true:
+- They differ in identifier or in issuer, and start at most 60 seconds apart (or the window, if that's shorter), whatever their places and amounts.
+- They differ in identifier, and either they start within the window or each starts before the other ends, unless one issuer gives them different places.
+- They have the same identifier, start and amount, unless one issuer gives them different places.
+
+So these still get through, and the driver pays both lines unless they dispute one:
+- One issuer bills one plate or tag twice, with a different start, amount or place.
+- Two issuers bill one plate or tag with starts over 60 seconds apart, even for sessions that overlap.
+- One issuer bills the plate and the tag under two names for a place, with starts over 60 seconds apart.
+- The plate's line and the tag's start further apart than the window, and don't overlap.
+- The lines are of different kinds, or the fittings don't put both on one car when they start.
+
 ## What's proved, and what isn't
 **Proved,** of the functions that decide, for whatever rentals and lines they're given. Finding those in the database, and saving the answer, is only tested.
 - A charge is passed on, even by a clerk, only if all of it is within that driver's signed rental of the car that had the plate or the tag. Two rentals that don't overlap can't both qualify.
 - Without a clerk, it's passed on just when it repeats no other line, both sheets are signed, and it's more than the margin from every handover and from the fitting or removal of its plate or tag. So an issuer's clock that's wrong by up to the margin can't charge the wrong driver.
 - When its paperwork changes, a charge that's passed on stays so just when it's still within its driver's signed rental, and either a clerk has approved it or it's still beyond doubt.
-- Two lines of one kind are one crossing just when they're under different identifiers and within the window, or under one with the same time and amount, unless one issuer gives them different places. Comparing how places are spelled is only tested.
+- Two lines are one crossing just when Double billings, above, says that they are. Comparing how places are spelled is only tested.
 - If a driver has been charged for a crossing, another line for it isn't passed on unless a clerk says that it's a separate one. Of two that are both pending, exactly one is held as the duplicate, and a line is never held as the duplicate of a separate crossing.
 - A pending line's `hold` is true of it, as the table above has it, provided that the fitting and the rentals that were found are its car's at that time. The same goes for a refund that isn't linked.
 - When a line moves, what's posted to each driver is exactly the change in what they owe, which is all of the line or none of it.

@@ -377,6 +377,59 @@ pub Migrations is db.Schema {
           add constraint first_admin_has_no_stored_token check (id <> 1 or token_hash is null)
         """,
     ),
+    db.step(
+      "index_sessions",
+      """
+        create index concurrently if not exists session_by_identifier
+          on line using gist (identifier, tstzrange(starts_at, ends_at)) where ends_at > starts_at
+        """,
+    ),
+    // charged_once also knows lines from two sources within a minute, and sessions that overlap.
+    db.step(
+      "widen_charged_once",
+      """
+        create or replace function charged_once() returns trigger language plpgsql as $$
+        declare
+          within interval;
+          car bigint := (select car_id from rental where id = new.rental_id);
+          known_as text;
+          other record;
+          apart interval;
+        begin
+          if (old.status, old.rental_id) = (new.status, new.rental_id) then return null; end if;
+          select duplicate_window into strict within from turn for update;
+          for known_as in select distinct identifier from fitting where car_id = car loop
+            for other in
+              select * from line where identifier = known_as and starts_at
+                between new.starts_at - within and greatest(new.starts_at + within, new.ends_at)
+              union all
+              select * from line where identifier = known_as and known_as <> new.identifier
+                and ends_at > starts_at and tstzrange(starts_at, ends_at) @> new.starts_at
+            loop
+              continue when other.id = new.id or other.status <> 'passed_on' or other.kind <> new.kind;
+              apart := greatest(other.starts_at - new.starts_at, new.starts_at - other.starts_at);
+              if (other.issuer, other.identifier) = (new.issuer, new.identifier)
+                or apart > least(within, interval '60 seconds')
+              then
+                continue when other.issuer = new.issuer
+                  and plain_place(other.place) <> plain_place(new.place);
+                continue when other.identifier = new.identifier
+                  and (other.starts_at <> new.starts_at or other.amount <> new.amount);
+                continue when apart > within
+                  and (other.starts_at >= new.ends_at or new.starts_at >= other.ends_at);
+              end if;
+              continue when is_refunded(other.id, other.amount) or is_refunded(new.id, new.amount);
+              continue when car <> (select car_id from rental where id = other.rental_id);
+              continue when exists (
+                select 1 from decision where line_id = new.id and rental_id = new.rental_id
+                  and action = 'pass_on_as_separate');
+              raise check_violation using constraint = 'charged_once';
+            end loop;
+          end loop;
+          return null;
+        end $$
+        """,
+    ),
   ]
 }
 

@@ -14,7 +14,7 @@ import ./rentals { Rental }
 pub data Facts is Json {
   fitting: Fitting? = none,    // Which car had the plate or the tag.
   rentals: List<Rental> = [],  // That car's rentals, within the handover margin.
-  neighbors: List<Line> = [],  // That car's other charges that stand, within the duplicate window.
+  neighbors: List<Line> = [],  // That car's other charges that stand, and are close in time.
 }
 
 // Where a charge stands if no clerk has a say.

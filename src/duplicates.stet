@@ -7,14 +7,24 @@ fn may_be_same_place(a: Details, b: Details) -> Bool {
   a.issuer != b.issuer or spelling.key(a.place) == spelling.key(b.place)
 }
 
-// The plate's price is often higher than the tag's, so those needn't agree. Under one identifier,
-// only an exact repeat counts, as when a statement is loaded again under another issuer's name.
+// Starts that are this close are one crossing, whatever the places are called.
+const same_moment = 60s
+
+fn start_within(a: Details, b: Details, distance: Duration) -> Bool {
+  a.starts_at - b.starts_at <= distance and b.starts_at - a.starts_at <= distance
+}
+
+// The plate's price is often higher than the tag's, so those needn't agree. One issuer's lines
+// under one identifier are separate crossings unless they're exact repeats.
 pub fn is_same_crossing(a: Details, b: Details, window: Duration) -> Bool {
   claim result == is_one_crossing(a, b, window)
 
-  if a.kind != b.kind or not may_be_same_place(a, b) { return false }
+  if a.kind != b.kind { return false }
+  is_one_source = a.identifier == b.identifier and a.issuer == b.issuer
+  if not is_one_source and start_within(a, b, min(same_moment, window)) { return true }
+  if not may_be_same_place(a, b) { return false }
   if a.identifier == b.identifier { return a.starts_at == b.starts_at and a.amount == b.amount }
-  a.starts_at - b.starts_at <= window and b.starts_at - a.starts_at <= window
+  start_within(a, b, window) or (a.starts_at < b.ends_at and b.starts_at < a.ends_at)
 }
 
 // A line that has been settled keeps its place. Of two that are pending, the tag's comes first, as

@@ -46,7 +46,7 @@ test "lines that differ in time, place, kind or car are all passed on" {
       toll("first", "10T12:00"),
       toll("back again", "10T11:58"),
       tag_toll("later", "10T12:06"),
-      SentLine { ..tag_toll("elsewhere", "10T12:00"), place: "South Tunnel" },
+      SentLine { ..tag_toll("elsewhere", "10T12:02"), place: "South Tunnel" },
       SentLine { ..tag_toll("parked", "10T12:00"), kind: "parking" },
       SentLine { ..tag_toll("another car", "10T12:00"), identifier: "tag:T2" },
     ])
@@ -143,7 +143,7 @@ test "the database doesn't take different places for one, in any script" {
     (one, other) = each(("東橋", "西橋"), ("Pont é", "Pont è"), ("e\u{301}", "e-\u{301}"))
     loaded = fleet.cy.load([
       SentLine { ..toll("plate", "10T12:00"), place: one },
-      SentLine { ..tag_toll("tag", "10T12:00"), place: other },
+      SentLine { ..tag_toll("tag", "10T12:02"), place: other },
     ])
     expect loaded.int_at("passed_on") == 2
   })
@@ -209,6 +209,24 @@ test "a plate's session and a tag's are one if they overlap" {
     ])
     expect fleet.standing("plate") == if is_held { "pending duplicate" } else { "passed_on to ann" }
     expect fleet.ann.owes() == if is_held { 8 } else { 17 }
+  })
+}
+
+// A window of nothing lets the pair through, as the program did before it knew such pairs.
+test "a pair that's already on a bill stays there, and can be disputed and refunded" {
+  with_settings(["DUPLICATE_WINDOW=0s"], () => {
+    fleet = small_fleet()
+    (cy, ann) = (fleet.cy, fleet.ann)
+    _ = cy.load([toll("first", "10T12:00")])
+    _ = cy.load([toll("next", "10T12:01")], "Tags")
+    kill()
+    start(["DUPLICATE_WINDOW=5m"])
+    expect cy.client.put("/fittings/1/removal", at(feb("10T13:00"))).status() == 200
+    expect cy.load([refund("r", "first", 1)]).status() == 201 and ann.owes() == 8
+
+    id = fleet.dispute(ann, "next").int_at("id")
+    expect cy.rule_on(id, "reject").text_at("code") == "duplicate"
+    expect cy.rule_on(id, "uphold").status() == 200 and ann.owes() == 3.50
   })
 }
 

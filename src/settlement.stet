@@ -66,15 +66,29 @@ fn rentals_near(edit tx: Tx, fitting: Fitting, event: Event) -> List<Rental> {
     """)
 }
 
-// Returns the car's other charges that began within the duplicate window of this one. One that
-// has been refunded in full is left out, since nobody is paying for it.
+// Returns the car's other charges that began within the duplicate window of this one, or that
+// overlap it under another identifier. One that has been refunded in full is left out, since nobody
+// is paying for it.
 fn neighbors_of(edit tx: Tx, fitting: Fitting, charge: Line) -> List<Line> {
-  (at, window) = (charge.details.starts_at, policy.current().duplicate_window)
+  Event { identifier, starts_at, ends_at } = charge.event()
+  window = policy.current().duplicate_window
+  (since, until) = (starts_at - window, starts_at + window)
+
+  // Each half of the union has an index: those that began near or during it, and earlier sessions.
   tx.all<Line>("""
     select line.* from {access.every_fitting()}
-    join {refundable_charges()} line on line.identifier = fitting.identifier
+    cross join lateral (
+      select * from {refundable_charges()} near
+      where near.identifier = fitting.identifier
+        and near.starts_at between {since} and {max(until, ends_at)}
+      union
+      select * from {refundable_charges()} running
+      where running.identifier = fitting.identifier and running.ends_at > running.starts_at
+        and tstzrange(running.starts_at, running.ends_at) @> {since}::timestamptz) line
     where fitting.car_id = {fitting.car_id} and line.id <> {charge.id} and line.amount_left > 0
-      and line.starts_at between {at - window} and {at + window}
+      and (line.starts_at between {since} and {until}
+        or (line.identifier <> {identifier}
+          and line.starts_at < {ends_at} and {starts_at} < line.ends_at))
       and tstzrange(fitting.fitted_at, fitting.removed_at) @> line.starts_at
     order by line.id
     """)
