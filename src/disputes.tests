@@ -1,7 +1,9 @@
 import keys
 import tasks
 import server/scenarios
-import ./scenes { feb, refund, rule_broken_by, small_fleet, tag_toll, toll, with_server }
+import ./scenes {
+  SentLine, feb, feb_moment, refund, rule_broken_by, small_fleet, tag_toll, toll, with_server,
+}
 
 with scenarios, Keys, keys.KeyChecks = scenes.test_keys()
 
@@ -83,5 +85,24 @@ test "rejecting a dispute charges a crossing again only if the clerk says that i
 
     evidence = fleet.cy.client.get("/lines/{fleet.line("tag").id}/evidence")
     expect evidence.text_at("decisions.0.action") == "pass_on_as_separate"
+  })
+}
+
+// ## A disputed line that's refunded in full
+
+fn plate_toll() -> SentLine {
+  SentLine { reference: "plate", starts_at: "{feb_moment("10T12:00") + 4s}" }
+}
+
+fn tag_refund() -> SentLine { SentLine { ..refund("r", "tag", 3), identifier: "tag:T1" } }
+
+test "a driver who wins a dispute isn't charged its duplicate when the issuer refunds it" {
+  with_server(() => {
+    fleet = small_fleet()
+    _ = fleet.cy.load([tag_toll("tag", "10T12:00"), plate_toll()])
+    _ = fleet.cy.rule_on(fleet.dispute(fleet.ann, "tag").int_at("id"), "uphold")
+    _ = fleet.cy.load([tag_refund()])
+    expect fleet.standing("plate") == "pending duplicate" and fleet.ann.owes() == 0
+    expect fleet.pass_on("plate", fleet.anns).status() == 200 and fleet.ann.owes() == 4.50
   })
 }
