@@ -106,3 +106,66 @@ test "a driver who wins a dispute isn't charged its duplicate when the issuer re
     expect fleet.pass_on("plate", fleet.anns).status() == 200 and fleet.ann.owes() == 4.50
   })
 }
+
+type Event = load_duplicate | refund | uphold | reject
+
+test "a disputed crossing is charged only once a clerk says so, whatever happens first" {
+  ruling = each(Event.uphold, :reject)
+  (first, second) = (each(0..3), each(0..2))
+  var left = List<Event>()
+  left.extend([:load_duplicate, :refund, ruling])
+  events = [left.remove(first), left.remove(second), left.remove(0)]
+  with_server(() => {
+    fleet = small_fleet()
+    (cy, ann) = (fleet.cy, fleet.ann)
+    _ = cy.load([tag_toll("tag", "10T12:00")])
+    id = fleet.dispute(ann, "tag").int_at("id")
+    for i, event in events {
+      reply = match event {
+        :load_duplicate => cy.load([plate_toll()])
+        :refund => cy.load([tag_refund()])
+        :uphold | :reject => cy.rule_on(id, event.name)
+      }
+
+      expect reply.status() is 200 | 201
+      done = events[..i + 1]
+      if not done.has(:reject) { expect ann.owes() == 0 }
+      if done.has(:load_duplicate) {
+        is_free = done.has(:reject) and done.has(:refund)
+        expect fleet.standing("plate")
+          == if is_free { "passed_on to ann" } else { "pending duplicate" }
+      }
+    }
+
+    expect fleet.pass_on("plate", fleet.anns).status() == 200 and ann.owes() == 4.50
+  })
+}
+
+test "a clerk may pass on the duplicate of an open dispute once that line has been refunded" {
+  with_server(() => {
+    fleet = small_fleet()
+    _ = fleet.cy.load([tag_toll("tag", "10T12:00"), plate_toll()])
+    _ = fleet.dispute(fleet.ann, "tag")
+    expect fleet.pass_on("plate", fleet.anns).text_at("code") == "duplicate"
+    _ = fleet.cy.load([tag_refund()])
+    expect fleet.standing("plate") == "pending duplicate"
+    expect fleet.pass_on("plate", fleet.anns).status() == 200 and fleet.ann.owes() == 4.50
+  })
+}
+
+test "a refunded line that a clerk absorbs or passes on holds up no other" {
+  with_server(() => {
+    fleet = small_fleet()
+    _ = fleet.cy.load([tag_toll("tag", "10T12:00"), plate_toll()])
+    if each(true, false) {
+      _ = fleet.absorb("tag")
+      _ = fleet.cy.load([tag_refund()])
+    } else {
+      _ = fleet.cy.rule_on(fleet.dispute(fleet.ann, "tag").int_at("id"), "uphold")
+      _ = fleet.cy.load([tag_refund()])
+      _ = fleet.pass_on("tag", fleet.anns)
+    }
+
+    expect fleet.standing("plate") == "passed_on to ann" and fleet.ann.owes() == 4.50
+  })
+}

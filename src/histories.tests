@@ -9,7 +9,7 @@ import time { Date }
 import server/scenarios { Reply, day, kill, start, wait }
 import ./decide { Facts }
 import ./ledger { Status }
-import ./lines { Line, Money }
+import ./lines { Details, Line, Money }
 import ./papers { Fit, Hire, Papers, Span, amount_left, is_refunded }
 import ./scenes { Person, SentLine, add_person, at, feb_moment, tick, with_settings }
 
@@ -31,6 +31,7 @@ type Step =
   | pass_on
   | absorb
   | dispute
+  | dispute_and_refund
   | rule
   | issue_week
 
@@ -190,8 +191,7 @@ fn History.load_charges(edit self, count: Int) {
 fn History.charges(self) -> List<Line> { @lines.filter(line => line.details.amount > 0) }
 
 // A line that may well be for the same crossing as an earlier one.
-fn History.load_twin(edit self) {
-  earlier = pick(@charges()) else return
+fn History.load_twin(edit self, earlier: Line) {
   car = @papers.fit_of(earlier)?.car
   fit = pick(@papers.fits.filter(each => each.car == car)) else return
   starts_at = at_the_edge(earlier.details.starts_at, one_of([@papers.window, 1m, 1h]))
@@ -257,7 +257,10 @@ fn History.outcome_of_charging(self, under: Under, is_separate: Bool) -> Text {
   line = @line(under.0)
   if line.is_refund() { return "follows_charge" }
   if @papers.answerable(line)?.id != under.1 { return "outside_rental" }
-  is_repeat = @papers.twins(line, @lines).any(twin => twin.standing.driver_id is not none)
+  is_repeat = @papers.twins(line, @lines).any(twin => {
+    twin.standing.driver_id is not none and not is_refunded(twin, @lines)
+  })
+
   if is_repeat and not is_separate { "duplicate" } else { "done" }
 }
 
@@ -306,8 +309,9 @@ fn History.link(edit self) {
   expect @line(refund.id.value).charge_id == charge.id
 }
 
-fn History.dispute(edit self) {
-  line = pick(@lines.filter(each => each.standing.driver_id is not none)) else return
+fn is_on_a_driver(line: Line) -> Bool { line.standing.driver_id is not none }
+
+fn History.dispute(edit self, line: Line) {
   under = (line.id.value, line.standing.rental_id?.value else panic("a driver's line has a rental"))
   for driver in copy @drivers {
     reply = driver.client.post("/lines/{line.id}/dispute", `{"reason":"Not me"}`)
@@ -324,9 +328,28 @@ fn History.dispute(edit self) {
 
     if reply.status() != 201 { continue }
     _ = @disputed.add(under)
+    _ = @papers.upheld.swap_remove(under.0)
     @open.push(OpenDispute { id: reply.int_at("id"), under })
     @check_moved(under.0, :disputed, under.1)
   }
+}
+
+// A line with a likely duplicate is disputed, and its issuer refunds all of it.
+fn History.dispute_and_refund(edit self) {
+  line = pick(@charges().filter(is_on_a_driver)) else return
+  @load_twin(line)
+  @check()
+  @dispute(@line(line.id.value))
+  Details { issuer, reference, identifier, starts_at, amount, .. } = line.details
+  @load(issuer, [
+    SentLine {
+      reference: "{@sent.size}",
+      identifier: "{identifier}",
+      starts_at: "{starts_at}",
+      amount: -amount,
+      refund_of: reference,
+    },
+  ])
 }
 
 fn History.rule(edit self) {
@@ -334,6 +357,7 @@ fn History.rule(edit self) {
   if Sim.below(3) == 0 {
     expect outcome(@clerk.rule_on(id, "uphold")) == "done"
     _ = @disputed.swap_remove(under)
+    _ = @papers.upheld.add(under.0)
     @check_moved(under.0, :absorbed)
   } else {
     is_separate = Sim.below(3) == 0
@@ -367,7 +391,7 @@ fn History.issue_week(edit self) {
 fn History.perform(edit self, step: Step) {
   match step {
     :load_charges => @load_charges(2)
-    :load_twin => @load_twin()
+    :load_twin => if pick(@charges()) is some(earlier) { @load_twin(earlier) }
     :load_again => if pick(@sent) is some(sent) { @load(sent.issuer, [sent.line]) }
     :sign => if pick(@papers.hires.filter(hire => hire.signatures < 2)) is some(hire) {
       @sign(hire.id)
@@ -403,7 +427,8 @@ fn History.perform(edit self, step: Step) {
     :link => @link()
     :pass_on => if pick(@lines) is some(line) { @pass_on(line) }
     :absorb => if pick(@lines) is some(line) { @absorb(line) }
-    :dispute => @dispute()
+    :dispute => if pick(@lines.filter(is_on_a_driver)) is some(line) { @dispute(line) }
+    :dispute_and_refund => @dispute_and_refund()
     :rule => @rule()
     :issue_week => @issue_week()
   }

@@ -30,7 +30,8 @@ pub data Papers {
   margin: Duration,
   window: Duration,
   fits: List<Fit> = [],
-  hires: List<Hire> = [],  // A canceled one is removed.
+  hires: List<Hire> = [],    // A canceled one is removed.
+  upheld: Set<Int> = Set(),  // The lines whose last dispute was upheld.
 }
 
 pub fn Papers.fit_of(self, line: Line) -> Fit? {
@@ -79,6 +80,12 @@ pub fn amount_left(charge: Line, all: [Line]) -> Money {
 // This is true of a refund too, as its amount is negative.
 pub fn is_refunded(charge: Line, all: [Line]) -> Bool { amount_left(charge, all) <= 0 }
 
+// Its driver is disputing it, or was let off.
+fn Papers.is_contested(self, line: Line) -> Bool {
+  line.standing.status == :disputed
+    or (line.standing.status == :absorbed and @upheld.has(line.id.value))
+}
+
 fn start_within(a: Details, b: Details, distance: Duration) -> Bool {
   a.starts_at - distance <= b.starts_at <= a.starts_at + distance
 }
@@ -93,7 +100,8 @@ pub fn Papers.neighbors(self, line: Line, all: [Line]) -> List<Line> {
   all.filter(other => {
     (a, b) = (line.details, other.details)
     other.id != line.id
-      and not is_refunded(other, all)
+      and not other.is_refund()
+      and (not is_refunded(other, all) or @is_contested(other))
       and @fit_of(other)?.car == car
       and (start_within(a, b, @window) or run_together(a, b))
   })
