@@ -1,14 +1,13 @@
 # Notes
 
 ## Open questions
-1. **Does an upheld dispute cover the crossing, or just the line?** Just the line. If the issuer then refunds that line in full, its duplicate is charged to the same driver with no clerk, and they have to dispute that too. The alternative is to hold it.
-2. **How far is a clerk trusted with a refund?** They may absorb one that names no charge, even if a driver bore that charge. They may link a held one to another driver's charge than the one that it names. The alternative is to refuse those, or to ask for a second clerk.
-3. **Does a clerk's approval outlast a change to the times?** Yes, while the line is within the rental, even if a mended return puts it seconds from a handover. The alternative is to ask a clerk again.
+1. **How far is a clerk trusted with a refund?** They may absorb one that names no charge, even if a driver bore that charge. They may link a held one to another driver's charge than the one that it names. The alternative is to refuse those, or to ask for a second clerk.
+2. **Does a clerk's approval outlast a change to the times?** Yes, while the line is within the rental, even if a mended return puts it seconds from a handover. The alternative is to ask a clerk again.
 
 ## Rules that must always hold
 1. A driver is charged only for what happened within their own signed rental of that car.
 2. A doubtful time goes to a clerk. Nothing close to a handover is charged without one.
-3. Nobody is charged twice for one crossing, whether it's billed under both the plate and the tag or its statement is loaded twice. README.md has the pairs that aren't taken for one.
+3. Unless a clerk says so, nobody is newly charged for a crossing that they're paying for, disputing or were let off, whether it's billed under both the plate and the tag or its statement is loaded twice. README.md has the pairs that aren't taken for one.
 4. Each line is passed on, absorbed, disputed or pending, in full. The bills hold all of a line that's passed on, for one driver, and nothing of any other line.
 5. An issuer's refund goes to whoever bore the original charge, even if that changes later.
 6. A bill that has been issued never changes.
@@ -35,6 +34,7 @@
 - Two lines that were both on bills before they counted as one crossing stay there, and can be disputed and refunded. To reject such a dispute is to charge the line again, so the clerk has to say that it's a separate crossing.
 - A clerk who rejects a dispute and says that it's a separate crossing is listed among the line's decisions.
 - A charge that has been refunded in full holds up no other line, so its duplicate is then passed on. If it's the duplicate itself, it stays pending with its refund until a clerk absorbs it.
+- But a line that's disputed, or that's absorbed and whose last dispute was upheld, holds up its duplicates even when it has been refunded in full. A clerk may pass those on without calling them separate. That extra hold ends when a clerk rejects the dispute or passes the line on again.
 - A refund's own date plays no part in who gets it. A clerk's link from a refund to a charge is final, and may be for more than the charge.
 - The office may absorb a refund only if it has no charge, or the one that it names has been refunded in full. If its charge is loaded later, it's matched to that after all.
 - A driver can dispute a charge once for each rental, with no deadline. An upheld dispute absorbs the line. If a clerk then passes it on again, it can be disputed again.

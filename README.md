@@ -88,7 +88,9 @@ Two charges of one kind, for one car, are one crossing if any of these is true:
 - They differ in identifier, and either they start within the window or each starts before the other ends, unless one issuer gives them different places.
 - They have the same identifier, start and amount, unless one issuer gives them different places.
 
-So these still get through, and the driver pays both lines unless they dispute one:
+One of the two is held as a `duplicate`. It's freed if the other is refunded in full, unless that's disputed or was absorbed by an upheld dispute.
+
+These still get through, and the driver pays both lines unless they dispute one:
 - One issuer bills one plate or tag twice, with a different start, amount or place.
 - Two issuers bill one plate or tag with starts over 60 seconds apart, even for sessions that overlap.
 - One issuer bills the plate and the tag under two names for a place, with starts over 60 seconds apart.
@@ -101,7 +103,8 @@ So these still get through, and the driver pays both lines unless they dispute o
 - Without a clerk, it's passed on just when it repeats no other line, both sheets are signed, and it's more than the margin from every handover and from the fitting or removal of its plate or tag. So an issuer's clock that's wrong by up to the margin can't charge the wrong driver.
 - When its paperwork changes, a charge that's passed on stays so just when it's still within its driver's signed rental, and either a clerk has approved it or it's still beyond doubt.
 - Two lines are one crossing just when Double billings, above, says that they are. Comparing how places are spelled is only tested.
-- If a driver has been charged for a crossing, another line for it isn't passed on unless a clerk says that it's a separate one. Of two that are both pending, exactly one is held as the duplicate, and a line is never held as the duplicate of a separate crossing.
+- If a crossing has a line that's passed on, disputed or absorbed, another isn't passed on without a clerk. If the first is passed on or disputed, and not refunded in full, the clerk has to say that it's a separate crossing. Which refunded lines still count is only tested.
+- Of two lines for one crossing that are both pending, exactly one is held as the duplicate, and a line is never held as the duplicate of a separate crossing.
 - A pending line's `hold` is true of it, as the table above has it, provided that the fitting and the rentals that were found are its car's at that time. The same goes for a refund that isn't linked.
 - When a line moves, what's posted to each driver is exactly the change in what they owe, which is all of the line or none of it.
 - A refund that's linked gets its charge's status and driver. It's linked without a clerk just when the charge that it names has the same plate or tag, and that much left to refund.

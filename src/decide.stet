@@ -1,7 +1,7 @@
 // Puts the rules together, to say where a charge should stand. Nothing here uses the database.
 import json { Json }
 import server/row_ids { Id }
-import ./access { Rentals }
+import ./access { Lines, Rentals }
 import ./cars { Fitting }
 import ./duplicates
 import ./ledger { Standing }
@@ -11,11 +11,15 @@ import ./policy { Policy }
 import ./rentals { Rental }
 
 // What's known about the time of a charge.
-pub data Facts is Json {
+pub data Facts {
   fitting: Fitting? = none,    // Which car had the plate or the tag.
   rentals: List<Rental> = [],  // That car's rentals, within the handover margin.
   neighbors: List<Line> = [],  // That car's other charges that stand, and are close in time.
+  // Those neighbors that have been refunded in full, and stand only because they were disputed.
+  refunded: List<Id<Lines>> = [],
 }
+
+pub Facts is Json { skip refunded }
 
 // Where a charge stands if no clerk has a say.
 pub fn automatically(charge: Line, facts: Facts, fleet: Policy) -> Standing {
@@ -39,7 +43,13 @@ pub fn automatically(charge: Line, facts: Facts, fleet: Policy) -> Standing {
       and facts.fitting is some(fitting)
       and any rental in facts.rentals { matching.is_beyond_doubt(event, fitting, rental, margin) })
 
-  claim if is_on_a_driver_already(charge, facts, fleet) { result.status == :pending }
+  // Nobody is charged for a crossing that they're paying for, disputing or were let off.
+  claim every other in facts.neighbors {
+    if other.standing.status is :passed_on | :disputed | :absorbed
+        and duplicates.is_one_crossing(other.details, charge.details, fleet.duplicate_window) {
+      result.status == :pending
+    }
+  }
 
   // It's held as a duplicate just when it repeats another line, and it names such a line.
   claim (result.hold == :duplicate) == is_a_repeat(charge, facts, fleet)
@@ -99,6 +109,7 @@ pub fn by_clerk(
   ) else fail Refusal.outside_rental
   is_repeat = facts.neighbors.any(other => {
     other.standing.driver_id is not none
+      and not facts.refunded.has(other.id)
       and duplicates.is_same_crossing(other.details, charge.details, fleet.duplicate_window)
   })
 
@@ -132,10 +143,12 @@ spec fn is_under(standing: Standing, rental: Rental) -> Bool {
   standing.rental_id == rental.id and standing.driver_id == rental.driver_id
 }
 
-// A driver has been charged for the same crossing on another line, even if they're disputing it.
+// A driver has been charged for the same crossing on another line, even if they're disputing it,
+// and some of that hasn't been refunded.
 spec fn is_on_a_driver_already(charge: Line, facts: Facts, fleet: Policy) -> Bool {
   any other in facts.neighbors {
     other.standing.status is :passed_on | :disputed
+      and not facts.refunded.has(other.id)
       and duplicates.is_one_crossing(other.details, charge.details, fleet.duplicate_window)
   }
 }

@@ -11,6 +11,8 @@
 //   decide.stet, and the rule doubt_goes_to_a_clerk.
 // - A crossing is charged twice. See the claims in decide.stet and duplicates.stet, the rule
 //   charged_once, and the unique key loaded_once.
+// - A driver is charged for a crossing that they're disputing or were let off. See the claims of
+//   decide.automatically, and disputes.tests.
 // - A line is billed in part, or to two drivers. See ledger.postings, and billed_in_full.
 // - A refund goes to someone who didn't bear the charge. See refund_follows_charge and
 //   link_is_final.

@@ -68,14 +68,14 @@ fn rentals_near(edit tx: Tx, fitting: Fitting, event: Event) -> List<Rental> {
 
 // Returns the car's other charges that began within the duplicate window of this one, or that
 // overlap it under another identifier. One that has been refunded in full is left out, since nobody
-// is paying for it.
-fn neighbors_of(edit tx: Tx, fitting: Fitting, charge: Line) -> List<Line> {
+// is paying for it, unless its driver is disputing it or was let off.
+fn neighbors_of(edit tx: Tx, fitting: Fitting, charge: Line) -> List<Refundable> {
   Event { identifier, starts_at, ends_at } = charge.event()
   window = policy.current().duplicate_window
   (since, until) = (starts_at - window, starts_at + window)
 
   // Each half of the union has an index: those that began near or during it, and earlier sessions.
-  tx.all<Line>("""
+  tx.all<Refundable>("""
     select line.* from {access.every_fitting()}
     cross join lateral (
       select * from {refundable_charges()} near
@@ -85,7 +85,11 @@ fn neighbors_of(edit tx: Tx, fitting: Fitting, charge: Line) -> List<Line> {
       select * from {refundable_charges()} running
       where running.identifier = fitting.identifier and running.ends_at > running.starts_at
         and tstzrange(running.starts_at, running.ends_at) @> {since}::timestamptz) line
-    where fitting.car_id = {fitting.car_id} and line.id <> {charge.id} and line.amount_left > 0
+    where fitting.car_id = {fitting.car_id} and line.id <> {charge.id}
+      and (line.amount_left > 0 or line.status = 'disputed'
+        or (line.status = 'absorbed' and 'upheld' = (
+          select dispute.status from {access.every_dispute()} where dispute.line_id = line.id
+          order by dispute.id desc limit 1)))
       and (line.starts_at between {since} and {until}
         or (line.identifier <> {identifier}
           and line.starts_at < {ends_at} and {starts_at} < line.ends_at))
@@ -96,10 +100,12 @@ fn neighbors_of(edit tx: Tx, fitting: Fitting, charge: Line) -> List<Line> {
 
 pub fn facts_about(edit tx: Tx, charge: Line) -> Facts {
   fitting = fitting_at(edit tx, charge.event()) else return Facts {}
+  neighbors = neighbors_of(edit tx, fitting, charge)
   Facts {
     fitting,
     rentals: rentals_near(edit tx, fitting, charge.event()),
-    neighbors: neighbors_of(edit tx, fitting, charge),
+    neighbors: neighbors.map(other => other.charge),
+    refunded: neighbors.filter(other => other.amount_left <= 0).map(other => other.charge.id),
   }
 }
 
@@ -130,6 +136,11 @@ pub fn pass_on(edit tx: Tx, charge: Line, rental_id: Id<Rentals>, is_separate_cr
   }
 
   move(edit tx, charge, standing)
+
+  // If it has been refunded in full, it was only its dispute that held up its duplicates.
+  if charge.standing.status is :disputed | :absorbed {
+    review(edit tx, charges().where("duplicate_of = {charge.id}"))
+  }
 }
 
 // The office may keep a refund only if it's for no charge that anyone here still bears.
