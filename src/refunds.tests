@@ -93,3 +93,32 @@ test "a refund that's loaded while its charge is absorbed goes to the office" {
     expect statuses == [200, 201] and fleet.standing("r") == "absorbed" and fleet.ann.owes() == 0
   })
 }
+
+test "a refund that names one driver's toll can't be linked to another's" {
+  with_server(() => {
+    fleet = small_fleet()
+    _ = fleet.cy.load([tag_toll("ann's", "10T12:00"), tag_toll("bo's", "10T20:00")])
+    _ = fleet.cy.load([refund("r", "ann's", 3)])
+    expect fleet.standing("r") == "pending other_identifier"
+    reply = fleet.link("r", "bo's")
+    expect reply.status() == 409 and reply.text_at("code") == "follows_charge"
+    expect fleet.ann.owes() == 3 and fleet.bo.owes() == 3
+    expect fleet.link("r", "ann's").status() == 200
+    expect fleet.ann.owes() == 0 and fleet.bo.owes() == 3
+  })
+}
+
+test "the office can't keep an unnamed refund with the tag and the time of a driver's toll" {
+  with_server(() => {
+    fleet = small_fleet()
+    _ = fleet.cy.load([
+      tag_toll("c", "10T12:00"),
+      SentLine { ..tag_toll("later", "10T13:00"), amount: -3 },
+      SentLine { ..tag_toll("r", "10T12:00"), amount: -3 },
+    ])
+    expect fleet.absorb("later").status() == 200
+    reply = fleet.absorb("r")
+    expect reply.status() == 409 and reply.text_at("code") == "follows_charge"
+    expect fleet.link("r", "c").status() == 200 and fleet.ann.owes() == 0
+  })
+}
