@@ -205,7 +205,7 @@ fn some_refund(reference: Int, charge: SentLine) -> SentLine {
     ..charge,
     reference: "{reference}",
     identifier: if Sim.below(5) == 0 { one_of(identifiers) } else { charge.identifier },
-    starts_at: "{handover(1) + 3h}",
+    starts_at: if is_heads() { charge.starts_at } else { "{handover(1) + 3h}" },
     ends_at: none,
     amount: -one_of([2, charge.amount]),
     refund_of: if Sim.below(5) == 0 { none } else { charge.reference },
@@ -281,13 +281,23 @@ fn History.pass_on(edit self, line: Line) {
   if told == "done" { @check_approved(under, is_separate) }
 }
 
+// Says whether a line is a refund that the office mustn't keep.
+fn History.is_owed(self, line: Line) -> Bool {
+  if named_charge(line, @lines) is some(charge) { return not is_refunded(charge, @lines) }
+  line.is_refund() and @lines.any(charge => {
+    (a, b) = (line.details, charge.details)
+    (a.issuer, a.identifier, a.starts_at) == (b.issuer, b.identifier, b.starts_at)
+      and is_on_a_driver(charge)
+      and not is_refunded(charge, @lines)
+  })
+}
+
 fn History.absorb(edit self, line: Line) {
-  is_owed = named_charge(line, @lines) is some(charge) and not is_refunded(charge, @lines)
   told = outcome(@clerk.client.post("/lines/{line.id}/absorb", `{"note":"Let it go"}`))
   expect told
     == if line.standing.status == :disputed {
       "disputed"
-    } else if line.charge_id is not none or is_owed {
+    } else if line.charge_id is not none or @is_owed(line) {
       "follows_charge"
     } else {
       "done"
@@ -302,7 +312,14 @@ fn History.link(edit self) {
   body = json.object().put("charge_id", charge.id.value).put("note", "The issuer says so")
   told = outcome(@clerk.client.post("/lines/{refund.id}/link", body.finish()))
   expect told
-    == if charge.details.issuer == refund.details.issuer { "done" } else { "wrong_charge" }
+    == if charge.details.issuer != refund.details.issuer {
+      "wrong_charge"
+    } else if named_charge(refund, @lines) is some(named) and named != charge and @is_owed(refund) {
+      "follows_charge"
+    } else {
+      "done"
+    }
+
   if told != "done" { return }
   @moved_by_hand = refund.id.value
   @check()

@@ -1,7 +1,10 @@
 import keys
 import tasks
 import server/scenarios
-import ./scenes { SentLine, refund, rule_broken_by, small_fleet, tag_toll, toll, with_server }
+import ./scenes {
+  Fleet, SentLine, feb_moment, refund, rule_broken_by, small_fleet, tag_toll, tick, toll,
+  with_server,
+}
 
 with scenarios, Keys, keys.KeyChecks = scenes.test_keys()
 
@@ -120,5 +123,78 @@ test "the office can't keep an unnamed refund with the tag and the time of a dri
     reply = fleet.absorb("r")
     expect reply.status() == 409 and reply.text_at("code") == "follows_charge"
     expect fleet.link("r", "c").status() == 200 and fleet.ann.owes() == 0
+  })
+}
+
+// ## What a clerk may do with a refund, wherever its charge stands
+
+table Charge    | is_on_a_driver: Bool | has_any_left: Bool {
+  passed_on     | true                 | true
+  disputed      | true                 | true
+  part_refunded | true                 | true
+  refunded      | true                 | false
+  pending       | false                | true
+  absorbed      | false                | true
+}
+
+// Loads the toll "c", on the plate at noon.
+fn Charge.load(self, fleet: Fleet) {
+  _ = fleet.cy.load([toll("c", "10T12:00")])
+  reply = match self {
+    :passed_on => return
+    :disputed => fleet.dispute(fleet.ann, "c")
+    :part_refunded => fleet.cy.load([refund("earlier", "c", 4.49)])
+    :refunded => fleet.cy.load([refund("earlier", "c", 4.50)])
+    :pending => fleet.cy.client.post("/rentals/{fleet.anns}/cancel", "")
+    :absorbed => fleet.absorb("c")
+  }
+
+  expect reply.status() is 200 | 201
+}
+
+test "a refund goes to another charge only if the one that it names has nothing left" {
+  charge = each(Charge.all)
+  with_server(() => {
+    fleet = small_fleet()
+    charge.load(fleet)
+    _ = fleet.cy.load([
+      toll("bo's", "10T23:00"),
+      refund("too much", "c", 5),
+      SentLine { ..refund("by tag", "c", 1), identifier: "tag:T1" },
+      refund("mistyped", "see", 1),
+    ])
+
+    for held in ["too much", "by tag"] {
+      expect fleet.link(held, "bo's").status() == if charge.has_any_left { 409 } else { 200 }
+    }
+
+    expect fleet.link("mistyped", "bo's").status() == 200
+    expect fleet.bo.owes() == if charge.has_any_left { 3.50 } else { -2.50 }
+  })
+}
+
+test "the office keeps a refund with no charge unless a driver bears one just like it" {
+  (charge, refund_of) = (each(Charge.all), each(none, some("mistyped")))
+  with_server(() => {
+    fleet = small_fleet()
+    charge.load(fleet)
+    alike = SentLine { ..toll("alike", "10T12:00"), amount: -1, refund_of }
+    _ = fleet.cy.load([SentLine { ..alike, reference: "another issuer" }], "Tags")
+    _ = fleet.cy.load([
+      alike,
+      SentLine { ..alike, reference: "reworded", kind: "parking", place: "Head office" },
+      SentLine { ..alike, reference: "by tag", identifier: "tag:T1" },
+      SentLine { ..alike, reference: "later", starts_at: "{feb_moment("10T12:00") + tick}" },
+      SentLine { ..alike, reference: "not a refund", amount: 1, refund_of: none },
+    ])
+
+    for other in ["not a refund", "another issuer", "by tag", "later"] {
+      expect fleet.absorb(other).status() == 200
+    }
+
+    is_owed = charge.is_on_a_driver and charge.has_any_left
+    for same in ["alike", "reworded"] {
+      expect fleet.absorb(same).status() == if is_owed { 409 } else { 200 }
+    }
   })
 }
