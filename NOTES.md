@@ -1,8 +1,7 @@
 # Notes
 
 ## Open questions
-1. **How far is a clerk trusted with a refund?** They may absorb one that names no charge, even if a driver bore that charge. They may link a held one to another driver's charge than the one that it names. The alternative is to refuse those, or to ask for a second clerk.
-2. **Does a clerk's approval outlast a change to the times?** Yes, while the line is within the rental, even if a mended return puts it seconds from a handover. The alternative is to ask a clerk again.
+1. **Does a clerk's approval outlast a change to the times?** Yes, while the line is within the rental, even if a mended return puts it seconds from a handover. The alternative is to ask a clerk again.
 
 ## Rules that must always hold
 1. A driver is charged only for what happened within their own signed rental of that car.
@@ -35,8 +34,8 @@
 - A clerk who rejects a dispute and says that it's a separate crossing is listed among the line's decisions.
 - A charge that has been refunded in full holds up no other line, so its duplicate is then passed on. If it's the duplicate itself, it stays pending with its refund until a clerk absorbs it.
 - But a line that's disputed, or that's absorbed and whose last dispute was upheld, holds up its duplicates even when it has been refunded in full. A clerk may pass those on without calling them separate. That extra hold ends when a clerk rejects the dispute or passes the line on again.
-- A refund's own date plays no part in who gets it. A clerk's link from a refund to a charge is final, and may be for more than the charge.
-- The office may absorb a refund only if it has no charge, or the one that it names has been refunded in full. If its charge is loaded later, it's matched to that after all.
+- A refund's own date plays no part in who gets it. A clerk's link from a refund to a charge is final, and may be for more than the charge. It can't be to another charge while the one that the refund names has anything left to refund.
+- The office may absorb a refund only if the charge that it names has been refunded in full, or it names no loaded charge and no driver bears one just like it (README.md, Refunds). If the charge that it names is loaded later, it's matched to that after all.
 - A driver can dispute a charge once for each rental, with no deadline. An upheld dispute absorbs the line. If a clerk then passes it on again, it can be disputed again.
 - A driver isn't shown a pending line, or clerks' notes.
 - The fleet has one currency, and a line is for at most 1,000,000.00.

@@ -97,6 +97,13 @@ These still get through, and the driver pays both lines unless they dispute one:
 - The plate's line and the tag's start further apart than the window, and don't overlap.
 - The lines are of different kinds, or the fittings don't put both on one car when they start.
 
+## Refunds
+A refund that's linked to a charge goes to whoever bears that. For one that isn't, a clerk gets 409 `follows_charge` on:
+- linking it to another charge or absorbing it, while the charge that it names is loaded and has anything left to refund;
+- absorbing it when it names no loaded charge, while a charge with its issuer, identifier and start time is passed on or disputed and has anything left to refund.
+
+Other refunds that name no loaded charge are left to the clerk's judgment. They may be absorbed, or linked to any of the issuer's charges.
+
 ## What's proved, and what isn't
 **Proved,** of the functions that decide, for whatever rentals and lines they're given. Finding those in the database, and saving the answer, is only tested.
 - A charge is passed on, even by a clerk, only if all of it is within that driver's signed rental of the car that had the plate or the tag. Two rentals that don't overlap can't both qualify.
@@ -126,6 +133,7 @@ These still get through, and the driver pays both lines unless they dispute one:
 
 **Only tested:**
 - That matching finds all of the facts, up to the last microsecond of the margin and the window, and that a change to the paperwork matches the right lines again, and does no work for those at other times.
+- Which refunds a clerk may link or absorb.
 - Which week a line is billed in, disputes, which role may call which route, and races, crashes and lost replies.
 - That no reply to a driver depends on another's lines, rentals or disputes, on pending lines or on clerks' notes. Ids are serial numbers, so a driver can still tell roughly how many lines, rentals and disputes the fleet has.
 

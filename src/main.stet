@@ -15,7 +15,7 @@
 //   decide.automatically, and disputes.tests.
 // - A line is billed in part, or to two drivers. See ledger.postings, and billed_in_full.
 // - A refund goes to someone who didn't bear the charge. See refund_follows_charge and
-//   link_is_final.
+//   link_is_final, and for what a clerk may do, settlement.link and settlement.absorb.
 // - An issued bill changes. See issued_bill_is_final, entry_is_final, entry_is_kept,
 //   issued_week_is_final, issued_week_is_kept and line_is_final.
 // - A driver reaches another's rows. A statement can only name a table through access.stet, each

@@ -9,7 +9,7 @@ import ./bills
 import ./cars { Fitting }
 import ./decide { Facts }
 import ./ledger { Standing }
-import ./lines { Line }
+import ./lines { Details, Line }
 import ./matching { Event }
 import ./policy
 import ./refunds { Refundable }
@@ -145,8 +145,7 @@ pub fn pass_on(edit tx: Tx, charge: Line, rental_id: Id<Rentals>, is_separate_cr
 
 // The office may keep a refund only if it's for no charge that anyone here still bears.
 pub fn absorb(edit tx: Tx, line: Line) {
-  is_owed = named_charge(edit tx, line) is some(named) and named.amount_left > 0
-  if line.charge_id is not none or is_owed { fail follows_its_charge() }
+  if line.is_refund() and is_owed(edit tx, line) { fail follows_its_charge() }
   move(edit tx, line, ledger.absorbed())
 }
 
@@ -167,6 +166,20 @@ fn named_charge(edit tx: Tx, refund: Line) -> Refundable? {
     """)
 }
 
+// One that names no loaded charge is taken to be for a driver's charge that looks just like it.
+fn is_owed(edit tx: Tx, refund: Line) -> Bool {
+  if refund.charge_id is not none { return true }
+  if named_charge(edit tx, refund) is some(named) { return named.amount_left > 0 }
+  Details { issuer, identifier, starts_at, .. } = refund.details
+  tx.one<Int>("""
+    select id from {refundable_charges()} alike
+    where issuer = {issuer} and identifier = {identifier} and starts_at = {starts_at}
+      and status in ('passed_on', 'disputed') and amount_left > 0
+    limit 1
+    """)
+    is not none
+}
+
 fn save_refund(edit tx: Tx, before: Line, after: Line) {
   save(edit tx, before, after)
 
@@ -182,6 +195,12 @@ pub fn link(edit tx: Tx, refund: Line, charge: Line) {
 
   if charge.is_refund() or charge.details.issuer != refund.details.issuer {
     fail error.conflict("That isn't one of this issuer's charges.", "wrong_charge")
+  }
+
+  if named_charge(edit tx, refund) is some(named)
+      and named.charge.id != charge.id
+      and named.amount_left > 0 {
+    fail follows_its_charge()
   }
 
   access.record_settings(edit tx)
