@@ -61,6 +61,8 @@ Callers send a bearer token. An admin may do all that a clerk may. Where a route
 | `POST /lines/:id/pass-on` | Clerk | `rental_id`, `note`, `separate_crossing?` |
 | `POST /lines/:id/absorb` | Clerk | `note` |
 | `POST /lines/:id/link` | Clerk | Ties a refund to its charge: `charge_id`, `note` |
+| `POST /lines/:id/withdraw` | Admin | Takes out a refund that isn't linked to a charge: `note` |
+| `GET /withdrawals` | Clerk | Gives each one's `line_id`, `statement`, `details`, `withdrawn_by`, `withdrawn_at` and `note` |
 | `POST /lines/:id/dispute` | Its driver | `reason` |
 | `GET /disputes` | Anyone | `status?` (`open`, `upheld` or `rejected`), `line_id?` |
 | `POST /disputes/:id/uphold`, `…/reject` | Clerk | `answer`, and to reject, `separate_crossing?` |
@@ -104,6 +106,8 @@ A refund that's linked to a charge goes to whoever bears that. For one that isn'
 
 Other refunds that name no loaded charge are left to the clerk's judgment. They may be absorbed, or linked to any of the issuer's charges.
 
+An admin may withdraw a refund that isn't linked, whether it's pending or absorbed. Any other line gets 409 `not_withdrawable`. A withdrawn line is in no list of lines or total, its id gets 404, and its reference can be loaded again.
+
 ## What's proved, and what isn't
 **Proved,** of the functions that decide, for whatever rentals and lines they're given. Finding those in the database, and saving the answer, is only tested.
 - A charge is passed on, even by a clerk, only if all of it is within that driver's signed rental of the car that had the plate or the tag. Two rentals that don't overlap can't both qualify.
@@ -128,6 +132,7 @@ Other refunds that name no loaded charge are left to the clerk's judgment. They 
 - A line isn't passed on while another for the same crossing is, unless one has been refunded in full or a clerk has called it separate. This check only sees through the spelling of places that are in plain ASCII.
 - Unless a clerk has approved it, a charge isn't passed on with an unsigned return or within the margin, and isn't left so when a removal is recorded. This check and the last go by the settings of the copy that writes.
 - A linked refund stands where its charge does, and stays linked.
+- Only a refund that has no charge, and has never been on a bill, can be withdrawn.
 - An issued bill, a loaded line's details, a signature and a signed sheet's time don't change.
 - A car has one driver at a time and a tag one car, and an issuer's reference is loaded once.
 
@@ -137,6 +142,6 @@ Other refunds that name no loaded charge are left to the clerk's judgment. They 
 - Which week a line is billed in, disputes, which role may call which route, and races, crashes and lost replies.
 - That no reply to a driver depends on another's lines, rentals or disputes, on pending lines or on clerks' notes. Ids are serial numbers, so a driver can still tell roughly how many lines, rentals and disputes the fleet has.
 
-Random histories, with two cars and two issuers, move plates and tags, mend and sign sheets late, link refunds, rule on disputes and issue weeks. After each step, every line and bill is checked against the test's own copy of the paperwork.
+Random histories, with two cars and two issuers, move plates and tags, mend and sign sheets late, link and withdraw refunds, rule on disputes and issue weeks. After each step, every line and bill is checked against the test's own copy of the paperwork.
 
 test/largest_statement.py sends the largest statements through two copies of the built server. One of 2,000 charges takes about 3 s, and one of 2,000 refunds that each free a duplicate about 8 s, during which other writes wait. A change to a fitting or a rental takes 1 to 3 ms for each line that it moves, and has 10 minutes. Meanwhile other such changes wait, as many as there are database connections for. A statement gets a 503 after 2 minutes and any other write after 30 s, and can be sent again.

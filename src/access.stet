@@ -110,6 +110,18 @@ pub ClerkInTurn is verbs.Caller<Text> {
   }
 }
 
+pub check AdminInTurn { pub clerk: Clerk }
+
+pub AdminInTurn is verbs.Caller<Text> {
+  checks = ["turn"]
+  role = Int(Role.admin)
+  never_refuses = true
+  fn admit(take by: Clerk, _given: (), edit tx: Tx) -> AdminInTurn {
+    wait_for_turn(edit tx)
+    AdminInTurn { clerk: by }
+  }
+}
+
 pub check UserInTurn { pub user: User }
 
 pub UserInTurn is verbs.Caller<Text> {
@@ -210,6 +222,7 @@ pub Lines is row_ids.Table {
 }
 
 pub fn lines(_: ClerkInTurn) -> Table<Lines> { Lines.rows() }
+pub fn lines_to_withdraw(_: AdminInTurn) -> Table<Lines> { Lines.rows() }
 pub fn lines_to_read(_: Clerk) -> sql.Rows<Lines> { Lines.rows().read_only() }
 
 // The lines that are the driver's now.
@@ -255,7 +268,19 @@ pub type Decisions {}
 Decisions is tables.Shared { name = "decision" }
 
 pub fn decisions(_: ClerkInTurn) -> Table<Decisions> { Decisions.rows() }
+pub fn decisions_to_move(_: AdminInTurn) -> Table<Decisions> { Decisions.rows() }
 pub fn decisions_to_read(_: Clerk) -> sql.Rows<Decisions> { Decisions.rows().read_only() }
+
+pub type Withdrawals {}
+Withdrawals is tables.Shared { name = "withdrawal" }
+
+pub Withdrawals is row_ids.Table {
+  Key = Int
+  fn column() -> row_ids.Column { Withdrawals.whole().ids_in("id") }
+}
+
+pub fn withdrawals(_: AdminInTurn) -> Table<Withdrawals> { Withdrawals.rows() }
+pub fn withdrawals_to_read(_: Clerk) -> sql.Rows<Withdrawals> { Withdrawals.rows().read_only() }
 
 pub type Disputes {}
 

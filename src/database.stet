@@ -430,6 +430,39 @@ pub Migrations is db.Schema {
         end $$
         """,
     ),
+    db.step(
+      "create_withdrawal",
+      """
+        create table withdrawal (
+          id bigserial primary key,
+          line_id bigint not null unique,
+          statement text not null,
+          issuer text not null,
+          reference text not null,
+          kind text not null,
+          identifier text not null,
+          place text not null,
+          starts_at timestamptz not null,
+          ends_at timestamptz not null,
+          amount numeric(9, 2) not null,
+          refund_of text,
+          withdrawn_by bigint not null references account,
+          withdrawn_at timestamptz not null default now(),
+          note text not null)
+        """,
+    ),
+    db.step(
+      "add_withdrawal_to_decision",
+      """
+        alter table decision
+          alter line_id drop not null,
+          add withdrawal_id bigint references withdrawal,
+          add check ((line_id is null) = (withdrawal_id is not null))
+        """,
+    ),
+    // Only a refund that has no charge may be withdrawn. Entries' foreign key also keeps any line
+    // that has been on a bill.
+    db_rules.on_delete("line_is_kept", "line", "old.amount < 0 and old.charge_id is null"),
   ]
 }
 

@@ -11,7 +11,9 @@ import ./decide { Facts }
 import ./ledger { Status }
 import ./lines { Details, Line, Money }
 import ./papers { Fit, Hire, Papers, Span, amount_left, is_refunded }
-import ./scenes { Person, SentLine, add_person, at, feb_moment, tick, with_settings }
+import ./scenes {
+  Person, SentLine, add_person, admin, at, feb_moment, tick, with_settings, withdraw_as,
+}
 
 with scenarios, Keys, keys.KeyChecks = scenes.test_keys()
 
@@ -28,6 +30,7 @@ type Step =
   | refund
   | refund_before_its_charge
   | link
+  | withdraw
   | pass_on
   | absorb
   | dispute
@@ -326,6 +329,26 @@ fn History.link(edit self) {
   expect @line(refund.id.value).charge_id == charge.id
 }
 
+// The same line is then loaded again, since references here are counted from those that were sent.
+fn History.withdraw(edit self) {
+  line = pick(@lines.filter(each => each.is_refund() or Sim.below(8) == 0)) else return
+  is_withdrawable = line.is_refund() and line.charge_id is none
+  expect outcome(withdraw_as(admin(), line.id))
+    == if is_withdrawable { "done" } else { "not_withdrawable" }
+  if not is_withdrawable { return }
+
+  at = @sent.find_where(each => {
+    each.issuer == line.details.issuer and each.line.reference == line.details.reference
+  }) else panic("every line was sent")
+
+  sent = @sent.remove(at)
+  others = @lines.filter(each => each.id != line.id)
+  @lines = others
+  @check()
+  expect @lines == others
+  @load(sent.issuer, [sent.line])
+}
+
 fn is_on_a_driver(line: Line) -> Bool { line.standing.driver_id is not none }
 
 fn History.dispute(edit self, line: Line) {
@@ -442,6 +465,7 @@ fn History.perform(edit self, step: Step) {
     }
     :refund_before_its_charge => @refund_before_its_charge()
     :link => @link()
+    :withdraw => @withdraw()
     :pass_on => if pick(@lines) is some(line) { @pass_on(line) }
     :absorb => if pick(@lines) is some(line) { @absorb(line) }
     :dispute => if pick(@lines.filter(is_on_a_driver)) is some(line) { @dispute(line) }

@@ -18,6 +18,7 @@
 //   link_is_final, and for what a clerk may do, settlement.link and settlement.absorb.
 // - An issued bill changes. See issued_bill_is_final, entry_is_final, entry_is_kept,
 //   issued_week_is_final, issued_week_is_kept and line_is_final.
+// - Withdrawing a line changes a bill. See line_is_kept, and the entries' foreign key.
 // - A driver reaches another's rows. A statement can only name a table through access.stet, each
 //   read calls check_may_see, and main.tests and privacy.tests try each route.
 // - Someone signs for a driver. See the claims of rentals.changed, and signature_is_final.
@@ -43,6 +44,7 @@ import ./policy
 import ./rentals
 import ./report
 import ./statements
+import ./withdrawals
 
 // Matching reaches the lines and the bills without a caller, so check that it has the turn too.
 claim before access.every_line_to_move() inside db.change { access.wait_for_turn returned _ }
@@ -61,6 +63,7 @@ fn add_routes(edit router: http.Router<Text>) {
   bills.add_routes(edit router)
   decisions.add_routes(edit router)
   disputes.add_routes(edit router)
+  withdrawals.add_routes(edit router)
   report.add_routes(edit router)
   router.health("/healthz", () => true)
 }

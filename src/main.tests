@@ -196,13 +196,17 @@ fn set_up_driver(name: Str) -> Customer {
   rejected = driver.client.post("/lines/{other}/dispute", `{"reason":"A slip"}`).int_at("id")
   rejection = json.object().put("answer", "It was {name}").put("separate_crossing", false)
   _ = clerk.client.post("/disputes/{rejected}/reject", rejection.finish())
-  _ = clerk.load(["r1", "r2"].map(reference => scenes.refund("{name} {reference}", "mistyped", 1)))
+  _ = clerk.load(
+    ["r1", "r2", "r3", "r4"].map(reference => scenes.refund("{name} {reference}", "mistyped", 1))
+  )
   refund = clerk.client.get("/lines?hold=unknown_charge&reference={name}%20r1").int_at("items.0.id")
   link =
     json.object().put("charge_id", line).put("note", "A slip that only clerks know of").finish()
   _ = clerk.client.post("/lines/{refund}/link", link)
   _ = clerk.client.post("/weeks/2027-02-22/issue", "")
   _ = driver.client.get("/drivers/{driver.id}/bills/2027-03-01")
+  mistyped = clerk.client.get("/lines?reference={name}%20r3").int_at("items.0.id")
+  _ = admin().post("/lines/{mistyped}/withdraw", `{"note":"A slip that an admin undid"}`)
   Customer {
     people: [driver.client],
     staff: [admin(), clerk.client],
@@ -218,6 +222,8 @@ fn set_up_driver(name: Str) -> Customer {
       "/lines/:id/pass-on",
       "/lines/:id/absorb",
       "/lines/:id/link",
+      "/lines/:id/withdraw",
+      "/withdrawals",
       "/disputes/:id/*",
       "/weeks/*",
       "/unrecovered",
@@ -228,13 +234,20 @@ fn set_up_driver(name: Str) -> Customer {
         "select id, pickup_signed_at, return_signed_at from rental where pickup_signed_at is not null",
       ),
       ([clerk.client], "select id, name, role, token_hash::text from account"),
+      ([clerk.client, driver.client], "select * from withdrawal"),
       ([driver.client], "select * from fitting"),
       ([driver.client], "select * from decision"),
       ([driver.client], "select id, returned_at, canceled_at from rental"),
       ([driver.client], "select id, charge_id from line"),
     ],
-    never_sees: [([driver.client], "select note from decision where action = 'link'")],
-    refused: [(clerk.client, "POST DELETE /accounts/*")],
+    never_sees: [
+      ([driver.client], "select note from decision where action = 'link'"),
+      ([driver.client], "select note from withdrawal"),
+    ],
+    refused: [
+      (clerk.client, "POST DELETE /accounts/*"),
+      (clerk.client, "POST /lines/:id/withdraw"),
+    ],
   }
 }
 

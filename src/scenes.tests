@@ -5,8 +5,10 @@ import keys { FakeKeys }
 import sql
 import time { parse }
 import server/db { Schema }
+import server/row_ids { Id }
 import server/scenarios { Reply, TestClient, as_user }
 import server/test_db
+import ./access { Lines }
 import ./database
 import ./lines { Line, Money }
 import ./main
@@ -189,6 +191,10 @@ pub fn refund(reference: Str, of: Str, amount: Money = 4.50) -> SentLine {
 pub fn Fleet.link(self, reference: Str, charge: Str) -> Reply {
   body = json.object().put("charge_id", @line(charge).id.value).put("note", "The issuer says so")
   @cy.client.post("/lines/{@line(reference).id}/link", body.finish())
+}
+
+pub fn withdraw_as(by: TestClient, line: Id<Lines>) -> Reply {
+  by.post("/lines/{line}/withdraw", `{"note":"It was mistyped"}`)
 }
 
 pub fn Fleet.dispute(self, driver: Person, reference: Str) -> Reply {
