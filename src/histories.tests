@@ -32,6 +32,7 @@ type Step =
   | link
   | withdraw
   | pass_on
+  | approve_and_mend
   | absorb
   | dispute
   | dispute_and_refund
@@ -62,6 +63,7 @@ data History {
   lines: List<Line> = [],      // As they stood after the last step.
   moved_by_hand: Int? = none,  // The line that a clerk or a driver has moved since.
   approved: Set<Under> = Set(),
+  needs_clerk: Set<Int> = Set(),  // The lines whose approval has ended.
   separate: Set<Under> = Set(),
   disputed: Set<Under> = Set(),  // Those that were upheld are removed.
   open: List<OpenDispute> = [],
@@ -106,6 +108,17 @@ fn History.fit(edit self, car: Int, identifier: Str, since: Moment) {
   }
 }
 
+// A line's own rental or fitting has been given a new end.
+fn History.end_approvals(edit self, its_lines: [Line], end: Moment) {
+  for line in its_lines {
+    is_near =
+      line.details.starts_at - @papers.margin <= end <= line.details.ends_at + @papers.margin
+    if is_near and line.standing.status == :passed_on and @approved.has(under_of(line)) {
+      _ = @needs_clerk.add(line.id.value)
+    }
+  }
+}
+
 fn History.remove(edit self, fit: Fit, until: Moment) {
   span = Span { ..fit.span, until }
   is_taken = @papers.fits.any(other => {
@@ -114,6 +127,10 @@ fn History.remove(edit self, fit: Fit, until: Moment) {
 
   status = @clerk.client.put("/fittings/{fit.id}/removal", at("{until}")).status()
   expect status == if until <= span.since { 400 } else if is_taken { 409 } else { 200 }
+  if status == 200 and span != fit.span {
+    @end_approvals(@lines.filter(line => @papers.fit_of(line) == fit), until)
+  }
+
   for edit each in @papers.fits {
     if status == 200 and each.id == fit.id { each.span = span }
   }
@@ -161,6 +178,10 @@ fn History.mend_return(edit self, hire: Hire, until: Moment) {
 
   status = @clerk.client.put("/rentals/{hire.id}/return", at("{until}")).status()
   expect status == if until <= span.since { 400 } else if is_taken { 409 } else { 200 }
+  if status == 200 and span != hire.span {
+    @end_approvals(@lines.filter(line => under_of(line).1 == hire.id), until)
+  }
+
   for edit each in @papers.hires {
     if status == 200 and each.id == hire.id { each.span = span }
   }
@@ -269,6 +290,7 @@ fn History.outcome_of_charging(self, under: Under, is_separate: Bool) -> Text {
 
 fn History.check_approved(edit self, under: Under, is_separate: Bool) {
   _ = @approved.add(under)
+  _ = @needs_clerk.swap_remove(under.0)
   if is_separate { _ = @separate.add(under) }
   @check_moved(under.0, :passed_on, under.1)
 }
@@ -282,6 +304,19 @@ fn History.pass_on(edit self, line: Line) {
   is_disputed = line.standing.status == :disputed
   expect told == if is_disputed { "disputed" } else { @outcome_of_charging(under, is_separate) }
   if told == "done" { @check_approved(under, is_separate) }
+}
+
+// A clerk passes a line on, and its rental's return or its fitting's removal is then moved close
+// by.
+fn History.approve_and_mend(edit self) {
+  line = pick(@charges().filter(each => @papers.answerable(each) is not none)) else return
+  @pass_on(line)
+  end = at_the_edge(line.details.ends_at, @papers.margin)
+  if @papers.answerable(line) is some(hire) and hire.signatures < 2 {
+    @mend_return(hire, end)
+  } else if @papers.fit_of(line) is some(fit) {
+    @remove(fit, end)
+  }
 }
 
 // Says whether a line is a refund that the office mustn't keep.
@@ -467,6 +502,7 @@ fn History.perform(edit self, step: Step) {
     :link => @link()
     :withdraw => @withdraw()
     :pass_on => if pick(@lines) is some(line) { @pass_on(line) }
+    :approve_and_mend => @approve_and_mend()
     :absorb => if pick(@lines) is some(line) { @absorb(line) }
     :dispute => if pick(@lines.filter(is_on_a_driver)) is some(line) { @dispute(line) }
     :dispute_and_refund => @dispute_and_refund()
@@ -514,6 +550,7 @@ fn History.is_rightly_charged(self, line: Line) -> Bool {
   line.standing.rental_id?.value == hire.id
     and line.standing.driver_id?.value == hire.driver
     and (@papers.doubt(line) is none or @approved.has(under_of(line)))
+    and not @needs_clerk.has(line.id.value)
 }
 
 fn History.check_charge(self, line: Line, all: [Line]) {
@@ -522,7 +559,11 @@ fn History.check_charge(self, line: Line, all: [Line]) {
     some(:duplicate) => expect twins.any(twin => {
       twin.id == line.standing.duplicate_of and twin.standing.duplicate_of != line.id
     })
-    some(reason) => expect reason == @papers.doubt(line)
+    some(reason) => if @papers.doubt(line) is none and @needs_clerk.has(line.id.value) {
+      expect reason.name == "approval_ended"
+    } else {
+      expect reason == @papers.doubt(line)
+    }
     none => if line.standing.status == :passed_on {
       expect @is_rightly_charged(line)
       expect is_refunded(line, all) or @separate.has(under_of(line)) or twins.all(twin => {
