@@ -1,7 +1,8 @@
 # Notes
 
 ## Open questions
-1. **Does a clerk's approval outlast a change to the times?** Yes, while the line is within the rental, even if a mended return puts it seconds from a handover. The alternative is to ask a clerk again.
+1. **Does a line whose approval has ended still wait for a clerk if its paperwork is then mended clear of it?** Yes, since the ticket says that it's held until a clerk passes it on again. No other hold is true of it then, so it has a new one, `approval_ended`. A line that never had an approval is passed on by itself, as before. The alternative is to pass both on.
+2. **Is a driver "let off" when a clerk absorbs their line with no dispute?** Only until that line is refunded in full. Its duplicate is then passed on, since the ticket gives the extra hold to disputes alone. The alternative is for every absorbed line to hold up its duplicates.
 
 ## Rules that must always hold
 1. A driver is charged only for what happened within their own signed rental of that car.
@@ -24,6 +25,7 @@
 - A sheet's time can't be more than five minutes in the future.
 - A return time can be mended until it's signed. For any other mistake, a clerk cancels the rental and enters it again, and the driver signs again.
 - When a rental or a fitting changes, a line that's no longer within it is credited and matched again. So is one that's now within the margin of a handover or a fitting's change, unless a clerk has passed it on under that rental or rejected its dispute. Absorbed and disputed lines are left for a clerk.
+- Either of those approvals ends when the line's own return or removal is set to a new time within the margin of it. The line is credited, and held until a clerk passes it on again.
 - A new margin or window applies to a line when its paperwork next changes. Sending a signature or a time again changes nothing.
 - Plates, tags, issuers and places are compared by their letters and digits alone, whatever the case. References are compared exactly.
 - A line is known by its issuer and reference, so a refund needs a reference of its own. The same line sent again is skipped, and a different one under that reference refuses the whole statement.

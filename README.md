@@ -82,6 +82,7 @@ A line's `status` is `pending`, `passed_on`, `disputed` or `absorbed`. If it's p
 | `near_handover`, `near_fitting_change` | The car changed drivers, or the plate or the tag changed cars, within the margin |
 | `no_rental`, `unsigned_pickup`, `not_returned`, `unsigned_return` | The paperwork is missing. The line is matched again when it comes |
 | `duplicate` | It looks like the same crossing as the line in `duplicate_of` |
+| `approval_ended` | A clerk had approved it, and its return or removal was then moved to within the margin. Nothing else holds it now, but a clerk has to pass it on again |
 | `unknown_charge`, `other_identifier`, `exceeds_charge` | It's a refund whose charge isn't loaded, is under another plate or tag, or has less than that left to refund |
 
 ## Double billings
@@ -111,8 +112,8 @@ An admin may withdraw a refund that isn't linked, whether it's pending or absorb
 ## What's proved, and what isn't
 **Proved,** of the functions that decide, for whatever rentals and lines they're given. Finding those in the database, and saving the answer, is only tested.
 - A charge is passed on, even by a clerk, only if all of it is within that driver's signed rental of the car that had the plate or the tag. Two rentals that don't overlap can't both qualify.
-- Without a clerk, it's passed on just when it repeats no other line, both sheets are signed, and it's more than the margin from every handover and from the fitting or removal of its plate or tag. So an issuer's clock that's wrong by up to the margin can't charge the wrong driver.
-- When its paperwork changes, a charge that's passed on stays so just when it's still within its driver's signed rental, and either a clerk has approved it or it's still beyond doubt.
+- Without a clerk, it's passed on just when it repeats no other line, isn't waiting for a new approval, both sheets are signed, and it's more than the margin from every handover and from the fitting or removal of its plate or tag. So an issuer's clock that's wrong by up to the margin can't charge the wrong driver.
+- When its paperwork changes, a charge that's passed on stays so just when it's still within its driver's signed rental, and either a clerk has approved it or it's still beyond doubt. Ending an approval, which comes first, is only tested and checked by the database.
 - Two lines are one crossing just when Double billings, above, says that they are. Comparing how places are spelled is only tested.
 - If a crossing has a line that's passed on, disputed or absorbed, another isn't passed on without a clerk. If the first is passed on or disputed, and not refunded in full, the clerk has to say that it's a separate crossing. Which refunded lines still count is only tested.
 - Of two lines for one crossing that are both pending, exactly one is held as the duplicate, and a line is never held as the duplicate of a separate crossing.
@@ -130,7 +131,7 @@ An admin may withdraw a refund that isn't linked, whether it's pending or absorb
 **Checked by the database at every commit:**
 - A charge that's passed on is within a signed rental, and the bills hold all of it, for that driver alone.
 - A line isn't passed on while another for the same crossing is, unless one has been refunded in full or a clerk has called it separate. This check only sees through the spelling of places that are in plain ASCII.
-- Unless a clerk has approved it, a charge isn't passed on with an unsigned return or within the margin, and isn't left so when a removal is recorded. This check and the last go by the settings of the copy that writes.
+- Unless a clerk has approved it, a charge isn't passed on with an unsigned return or within the margin, and isn't left so when a removal is recorded. Approved or not, it doesn't stay passed on when its return or removal is moved to within the margin. This check and the last go by the settings of the copy that writes.
 - A linked refund stands where its charge does, and stays linked.
 - Only a refund that has no charge, and has never been on a bill, can be withdrawn.
 - An issued bill, a loaded line's details, a signature and a signed sheet's time don't change.

@@ -93,6 +93,7 @@ fn record_removal(turn: ClerkInTurn, edit tx: Tx, id: Id<Fittings>, removal: Rem
   if after == before { return after }
 
   tx.save(access.fittings(turn), before, after)
+  settlement.removal_moved(edit tx, before, removal.at)
   settlement.fitting_changed(edit tx, after, Period {
     since: min(removal.at, before.removed_at else removal.at),
     until: settlement.later_end(before.removed_at, removal.at),

@@ -463,6 +463,43 @@ pub Migrations is db.Schema {
     // Only a refund that has no charge may be withdrawn. Entries' foreign key also keeps any line
     // that has been on a bill.
     db_rules.on_delete("line_is_kept", "line", "old.amount < 0 and old.charge_id is null"),
+    db.step(
+      "add_needs_clerk",
+      """
+        alter table line
+          add needs_clerk boolean not null default false,
+          add check (status = 'pending' or not needs_clerk)
+        """,
+    ),
+    // No charge stays passed on when the end of its rental or its fitting is moved to within the
+    // margin, whoever had approved it.
+    db.step(
+      "approval_ends",
+      """
+        create function approval_ends() returns trigger language plpgsql as $$
+        declare
+          margin interval;
+        begin
+          select handover_margin into strict margin from turn for update;
+          if tg_table_name = 'fitting' then
+            perform 1 from line where identifier = new.identifier and status = 'passed_on'
+              and amount >= 0 and starts_at >= new.fitted_at and starts_at < new.removed_at
+              and ends_at >= new.removed_at - margin;
+          else
+            perform 1 from line where rental_id = new.id and status = 'passed_on'
+              and amount >= 0 and ends_at >= new.returned_at - margin;
+          end if;
+          if found then raise check_violation using constraint = 'doubt_goes_to_a_clerk'; end if;
+          return null;
+        end $$;
+        create constraint trigger approval_ends after update of removed_at on fitting
+          deferrable initially deferred for each row
+          when (old.removed_at is distinct from new.removed_at) execute function approval_ends();
+        create constraint trigger approval_ends after update of returned_at on rental
+          deferrable initially deferred for each row
+          when (old.returned_at is distinct from new.returned_at) execute function approval_ends()
+        """,
+    ),
   ]
 }
 

@@ -29,6 +29,11 @@ pub fn automatically(charge: Line, facts: Facts, fleet: Policy) -> Standing {
     matching.is_clear_of_handovers(event, rental, margin)
   }
 
+  spec is_beyond_doubt = is_clear
+    and not is_a_repeat(charge, facts, fleet)
+    and facts.fitting is some(fitting)
+    and any rental in facts.rentals { matching.is_beyond_doubt(event, fitting, rental, margin) }
+
   claim result.status is :pending | :passed_on
   claim if result.status == :passed_on {
     facts.fitting is some(fitting) and any rental in facts.rentals {
@@ -36,12 +41,11 @@ pub fn automatically(charge: Line, facts: Facts, fleet: Policy) -> Standing {
     }
   }
 
-  // It's passed on just when it's beyond doubt, so no such line is left for a clerk.
-  claim (result.status == :passed_on)
-    == (is_clear
-      and not is_a_repeat(charge, facts, fleet)
-      and facts.fitting is some(fitting)
-      and any rental in facts.rentals { matching.is_beyond_doubt(event, fitting, rental, margin) })
+  // It's passed on just when it's beyond doubt, so no such line is left for a clerk, unless its
+  // approval has ended. Then it waits for one however often it's matched.
+  claim (result.status == :passed_on) == (is_beyond_doubt and not charge.standing.needs_clerk)
+  claim (result.hold == :approval_ended) == (is_beyond_doubt and charge.standing.needs_clerk)
+  claim result.needs_clerk == charge.standing.needs_clerk
 
   // Nobody is charged for a crossing that they're paying for, disputing or were let off.
   claim every other in facts.neighbors {
@@ -63,19 +67,20 @@ pub fn automatically(charge: Line, facts: Facts, fleet: Policy) -> Standing {
 
   // Any other hold gives a true reason too.
   claim if result.hold is some(reason)
-      and reason != :duplicate
+      and reason is not :duplicate | :approval_ended
       and matching.are_about(event, facts.fitting, facts.rentals)
       and margin >= 0s {
     matching.is_true_reason(reason, event, facts.fitting, facts.rentals, margin)
   }
 
+  needs_clerk = charge.standing.needs_clerk
   if duplicates.original_of(charge, facts.neighbors, fleet.duplicate_window) is some(original) {
-    return Standing { status: :pending, hold: :duplicate, duplicate_of: original.id }
+    return Standing { status: :pending, hold: :duplicate, duplicate_of: original.id, needs_clerk }
   }
 
   match matching.judge(charge.event(), facts.fitting, facts.rentals, fleet.handover_margin) {
-    :charge(rental) => ledger.passed_on(rental)
-    :hold(reason) => ledger.pending(reason)
+    :charge(rental) => if needs_clerk { ledger.approval_ended() } else { ledger.passed_on(rental) }
+    :hold(reason) => Standing { ..ledger.pending(reason), needs_clerk }
   }
 }
 

@@ -37,8 +37,8 @@ test "an unsigned return doesn't let a driver off, but an earlier time on it doe
     _ = fleet.ann.sign(id, "pickup", feb("12T06:00"))
     expect fleet.pass_on("1", id).status() == 200
 
-    // The clerk's decision stands for as long as the line is within the rental.
-    _ = fleet.cy.client.put("/rentals/{id}/return", at(feb("12T12:01")))
+    // The clerk's decision stands for as long as the line is well within the rental.
+    _ = fleet.cy.client.put("/rentals/{id}/return", at(feb("12T12:16")))
     expect fleet.ann.owes() == 4.50
     _ = fleet.cy.client.put("/rentals/{id}/return", at(feb("12T12:00")))
     expect fleet.standing("1") == "pending near_handover" and fleet.ann.owes() == 0

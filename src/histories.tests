@@ -560,7 +560,7 @@ fn History.check_charge(self, line: Line, all: [Line]) {
       twin.id == line.standing.duplicate_of and twin.standing.duplicate_of != line.id
     })
     some(reason) => if @papers.doubt(line) is none and @needs_clerk.has(line.id.value) {
-      expect reason.name == "approval_ended"
+      expect reason == :approval_ended
     } else {
       expect reason == @papers.doubt(line)
     }

@@ -18,15 +18,22 @@ pub data Standing {
   rental_id: Id<Rentals>? = none,
   driver_id: Id<Accounts>? = none,
   duplicate_of: Id<Lines>? = none,
+  needs_clerk: Bool = false,  // Its approval has ended, so only a clerk may pass it on again.
 }
   where (hold is not none) == (status == :pending)
     and (driver_id is not none) == (status is :passed_on | :disputed)
     and (rental_id is not none) == (driver_id is not none)
+    and (status == :pending or not needs_clerk)
 
-pub Standing is Json
+pub Standing is Json { skip needs_clerk }
 pub Standing is Row
+pub Standing is row_ids.Searchable
 
 pub fn pending(hold: Hold) -> Standing { Standing { status: :pending, hold } }
+
+pub fn approval_ended() -> Standing {
+  Standing { status: :pending, hold: :approval_ended, needs_clerk: true }
+}
 
 pub fn absorbed() -> Standing { Standing { status: :absorbed } }
 

@@ -8,7 +8,7 @@
 // - A driver is charged outside their own signed rental. See the claims in decide.stet, and the
 //   database's rule within_signed_rental.
 // - A doubtful time is charged without a clerk. See the claims in matching.stet and
-//   decide.stet, and the rule doubt_goes_to_a_clerk.
+//   decide.stet, and the rules doubt_goes_to_a_clerk and approval_ends.
 // - A crossing is charged twice. See the claims in decide.stet and duplicates.stet, the rule
 //   charged_once, and the unique key loaded_once.
 // - A driver is charged for a crossing that they're disputing or were let off. See the claims of

@@ -19,6 +19,7 @@ pub type Hold =
   | not_returned  // The return sheet may just not have been entered yet.
   | unsigned_return
   | duplicate
+  | approval_ended  // It's otherwise beyond doubt.
   | unknown_charge  // The rest are for a refund that isn't linked to a charge.
   | other_identifier
   | exceeds_charge
@@ -180,8 +181,8 @@ pub spec fn is_true_reason(
     :unsigned_return => any rental in rentals {
       is_within_signed_rental(event, fitted, rental) and rental.return_signed_at is none
     }
-    :unknown_identifier | :duplicate | :unknown_charge | :other_identifier | :exceeds_charge =>
-      false
+    :unknown_identifier | :duplicate | :approval_ended => false
+    :unknown_charge | :other_identifier | :exceeds_charge => false
   }
 }
 

@@ -148,6 +148,10 @@ fn change_rental(
   if after == before { return after }
 
   tx.save(rows, before, after)
+  if after.returned_at != before.returned_at and after.returned_at is some(end) {
+    settlement.return_moved(edit tx, before, end)
+  }
+
   until = settlement.later_end(before.returned_at, after.returned_at)
   settlement.rental_changed(edit tx, after, Period { since: after.picked_up_at, until })
   after

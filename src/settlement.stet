@@ -276,6 +276,31 @@ fn pending_for_car(car_id: Id<Cars>, period: Period) -> sql.Rows<Lines> {
     """)
 }
 
+// A clerk approved these lines under the end that their rental or fitting had before. Those that
+// the new one is close to are credited, and get their own holds when the change is reviewed.
+fn end_approvals(edit tx: Tx, its_lines: sql.Where<Lines>, end: Moment) {
+  near = charges_near(Period { since: end, until: end })
+  for passed_on in passed_on_among(edit tx, near.where(its_lines)) {
+    if passed_on.is_approved { move(edit tx, passed_on.charge, ledger.approval_ended()) }
+  }
+}
+
+pub fn return_moved(edit tx: Tx, rental: Rental, end: Moment) {
+  end_approvals(edit tx, "rental_id = {rental.id}", end)
+}
+
+// `fitting` is as it was before.
+pub fn removal_moved(edit tx: Tx, fitting: Fitting, end: Moment) {
+  end_approvals(
+    edit tx,
+    """
+      identifier = {fitting.identifier}
+      and tstzrange({fitting.fitted_at}, {fitting.removed_at}) @> starts_at
+      """,
+    end,
+  )
+}
+
 pub fn rental_changed(edit tx: Tx, rental: Rental, period: Period) {
   access.record_settings(edit tx)
   review(edit tx, charges().where("rental_id = {rental.id}"))

@@ -176,11 +176,13 @@ test "a charge goes to a clerk when a tag's removal is recorded close to it afte
     _ = fleet.cy.rule_on(fleet.dispute(fleet.ann, "10T11:55").int_at("id"), "reject")
 
     _ = fleet.cy.client.put(removal, at(feb("10T12:00")))
-    expect fleet.standing("10T11:45") == "pending near_fitting_change"
+    for near in times[1..] { expect fleet.standing(near) == "pending near_fitting_change" }
+    expect fleet.ann.owes() == 4.50
 
-    // The first is clear of it, and a clerk has already ruled on the last two.
-    expect fleet.ann.owes() == 13.50
+    // The last two had a clerk's approval, so they wait for another.
     _ = fleet.cy.client.put(removal, at(feb("10T16:00")))
+    expect fleet.ann.owes() == 9
+    for approved in times[2..] { expect fleet.pass_on(approved, fleet.anns).status() == 200 }
     expect fleet.ann.owes() == 18
   })
 }
