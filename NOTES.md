@@ -3,6 +3,7 @@
 ## Open questions
 1. **Does a line whose approval has ended still wait for a clerk if its paperwork is then mended clear of it?** Yes, since the ticket says that it's held until a clerk passes it on again. No other hold is true of it then, so it has a new one, `approval_ended`. A line that never had an approval is passed on by itself, as before. The alternative is to pass both on.
 2. **Is a driver "let off" when a clerk absorbs their line with no dispute?** Only until that line is refunded in full. Its duplicate is then passed on, since the ticket gives the extra hold to disputes alone. The alternative is for every absorbed line to hold up its duplicates.
+3. **Does a disputed or upheld line still hold up its duplicate if its plate or tag turns out not to have been on the car?** No. They're then not one car's lines, so the duplicate is passed on, and stays so if the fitting is entered again. The alternative is to go by the rental that was disputed.
 
 ## Rules that must always hold
 1. A driver is charged only for what happened within their own signed rental of that car.
@@ -36,7 +37,7 @@
 - A clerk who rejects a dispute and says that it's a separate crossing is listed among the line's decisions.
 - A charge that has been refunded in full holds up no other line, so its duplicate is then passed on. If it's the duplicate itself, it stays pending with its refund until a clerk absorbs it.
 - But a line that's disputed, or that's absorbed and whose last dispute was upheld, holds up its duplicates even when it has been refunded in full. A clerk may pass those on without calling them separate. That extra hold ends when a clerk rejects the dispute or passes the line on again.
-- A refund's own date plays no part in who gets it. A clerk's link from a refund to a charge is final, and may be for more than the charge. It can't be to another charge while the one that the refund names has anything left to refund.
+- A linked refund's own date plays no part in who gets it. A clerk's link from a refund to a charge is final, and may be for more than the charge. It can't be to another charge while the one that the refund names has anything left to refund.
 - The office may absorb a refund only if the charge that it names has been refunded in full, or it names no loaded charge and no driver bears one just like it (README.md, Refunds). If the charge that it names is loaded later, it's matched to that after all.
 - A driver can dispute a charge once for each rental, with no deadline. An upheld dispute absorbs the line. If a clerk then passes it on again, it can be disputed again.
 - A driver isn't shown a pending line, or clerks' notes.

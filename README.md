@@ -99,6 +99,7 @@ These still get through, and the driver pays both lines unless they dispute one:
 - One issuer bills the plate and the tag under two names for a place, with starts over 60 seconds apart.
 - The plate's line and the tag's start further apart than the window, and don't overlap.
 - The lines are of different kinds, or the fittings don't put both on one car when they start.
+- Both were already on bills before they counted as one crossing.
 
 ## Refunds
 A refund that's linked to a charge goes to whoever bears that. For one that isn't, a clerk gets 409 `follows_charge` on:
@@ -145,4 +146,4 @@ An admin may withdraw a refund that isn't linked, whether it's pending or absorb
 
 Random histories, with two cars and two issuers, move plates and tags, mend and sign sheets late, link and withdraw refunds, rule on disputes and issue weeks. After each step, every line and bill is checked against the test's own copy of the paperwork.
 
-test/largest_statement.py sends the largest statements through two copies of the built server. One of 2,000 charges takes about 3 s, and one of 2,000 refunds that each free a duplicate about 8 s, during which other writes wait. A change to a fitting or a rental takes 1 to 3 ms for each line that it moves, and has 10 minutes. Meanwhile other such changes wait, as many as there are database connections for. A statement gets a 503 after 2 minutes and any other write after 30 s, and can be sent again.
+test/largest_statement.py sends the largest statements through two copies of the built server. One of 2,000 charges takes about 3 s, and one of 2,000 refunds that each free a duplicate about 8 s, during which other writes wait. Lines that are all at one instant, or all overlap, are each compared with the rest, so 2,000 of those on one car take about 30 s. A change to a fitting or a rental takes 1 to 3 ms for each line that it moves, and has 10 minutes. Meanwhile other such changes wait, as many as there are database connections for. A statement gets a 503 after 2 minutes and any other write after 30 s, and can be sent again.
