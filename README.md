@@ -116,7 +116,7 @@ An admin may withdraw a refund that isn't linked, whether it's pending or absorb
 - Without a clerk, it's passed on just when it repeats no other line, isn't waiting for a new approval, both sheets are signed, and it's more than the margin from every handover and from the fitting or removal of its plate or tag. So an issuer's clock that's wrong by up to the margin can't charge the wrong driver.
 - When its paperwork changes, a charge that's passed on stays so just when it's still within its driver's signed rental, and either a clerk has approved it or it's still beyond doubt. Ending an approval, which comes first, is only tested and checked by the database.
 - Two lines are one crossing just when Double billings, above, says that they are. Comparing how places are spelled is only tested.
-- If a crossing has a line that's passed on, disputed or absorbed, another isn't passed on without a clerk. If the first is passed on or disputed, and not refunded in full, the clerk has to say that it's a separate crossing. Which refunded lines still count is only tested.
+- If a crossing has a line that's passed on, disputed or absorbed, another isn't passed on without a clerk. If the first is passed on or disputed, and not refunded in full, the clerk has to say that it's a separate crossing. A line that's refunded in full counts only if it's disputed or was let off, and finding those is only tested.
 - Of two lines for one crossing that are both pending, exactly one is held as the duplicate, and a line is never held as the duplicate of a separate crossing.
 - A pending line's `hold` is true of it, as the table above has it, provided that the fitting and the rentals that were found are its car's at that time. The same goes for a refund that isn't linked.
 - When a line moves, what's posted to each driver is exactly the change in what they owe, which is all of the line or none of it.
