@@ -1,23 +1,23 @@
 # Notes
 
 ## Open questions
-1. **Does a line whose approval has ended still wait for a clerk if its paperwork is then mended clear of it?** Yes, since the ticket says that it's held until a clerk passes it on again. No other hold is true of it then, so it has a new one, `approval_ended`. A line that never had an approval is passed on by itself, as before. The alternative is to pass both on.
-2. **Is a driver "let off" when a clerk absorbs their line with no dispute?** Only until that line is refunded in full. Its duplicate is then passed on, since the ticket gives the extra hold to disputes alone. The alternative is for every absorbed line to hold up its duplicates.
-3. **Does a disputed or upheld line still hold up its duplicate if its plate or tag turns out not to have been on the car?** No. They're then not one car's lines, so the duplicate is passed on, and stays so if the fitting is entered again. The alternative is to go by the rental that was disputed.
+1. **May a driver who has both shares of a line dispute it twice?** No. It's one line to them, so they dispute it once, under the earlier rental. The alternative is once for each of the two rentals.
+2. **If a disputed or let-off line's plate or tag turns out to have been on another car, does it hold up that car's lines too?** Yes, as it did before, since holding a line only sends it to a clerk. The alternative is to go by the disputed rental's car alone.
+3. **Is a plate or a tag on the car "throughout" a session if it's removed and fitted again at the same moment?** No. One fitting has to cover the session, as it does for passing a line on. The alternative is to join such fittings, for both.
 
 ## Rules that must always hold
-1. A driver is charged only for what happened within their own signed rental of that car.
-2. A doubtful time goes to a clerk. Nothing close to a handover is charged without one.
+1. A driver is charged only for what happened within their own signed rental of that car. Of a shared line, they pay only for their own time.
+2. A doubtful time goes to a clerk. Nothing close to a handover is charged without one, and nothing is shared without one.
 3. Unless a clerk says so, nobody is newly charged for a crossing that they're paying for, disputing or were let off, whether it's billed under both the plate and the tag or its statement is loaded twice. README.md has the pairs that aren't taken for one.
-4. Each line is passed on, absorbed, disputed or pending, in full. The bills hold all of a line that's passed on, for one driver, and nothing of any other line.
-5. An issuer's refund goes to whoever bore the original charge, even if that changes later.
+4. Each line is passed on, absorbed, disputed or pending, in full. The bills hold exactly all of a line that's passed on, for one driver or in two shares, and nothing of any other line.
+5. An issuer's refund goes to whoever bore the original charge, even if that changes later. A shared line's refund is divided between its drivers, and never raises either one's part.
 6. A bill that has been issued never changes.
-7. A driver sees, signs and disputes only what's their own, and nobody signs for them.
+7. A driver sees, signs and disputes only what's their own, and nobody signs for them. Of a shared line, they never see the other driver's share, rental, id or dispute.
 8. Withdrawing a line changes no bill.
 
 ## Other rules that a user would notice
 - A line goes on its driver's bill for the week in which it's passed on, and that bill shows when the event happened.
-- Not even a clerk may give a line to a driver whose rental doesn't cover all of it. So a session that runs across a handover can only be absorbed.
+- Not even a clerk may give a line to a driver whose rental doesn't cover all of it. A parking or charging session that runs across one handover may be shared between its two rentals, by time (README.md, Sharing).
 - A rental is signed once its pick-up sheet is. If the return sheet isn't, its lines go to a clerk, who may pass them on up to whatever time that sheet has.
 - A line counts as paid once it's loaded, and as recovered once it's passed on.
 - A disputed line is credited at once, and billed again if the dispute is rejected.
@@ -26,7 +26,8 @@
 - A sheet's time can't be more than five minutes in the future.
 - A return time can be mended until it's signed. For any other mistake, a clerk cancels the rental and enters it again, and the driver signs again.
 - When a rental or a fitting changes, a line that's no longer within it is credited and matched again. So is one that's now within the margin of a handover or a fitting's change, unless a clerk has passed it on under that rental or rejected its dispute. Absorbed and disputed lines are left for a clerk.
-- Either of those approvals ends when the line's own return or removal is set to a new time within the margin of it. The line is credited, and held until a clerk passes it on again.
+- Either of those approvals ends when the line's own return or removal is set to a new time within the margin of it. The line is credited, and held until a clerk passes it on again, even if its paperwork is then mended clear. A line that never had an approval is freed by itself.
+- Sharing is an approval under both rentals. If either ends, or the line could no longer be shared between those two, both drivers are credited, and it's held until a clerk decides.
 - A new margin or window applies to a line when its paperwork next changes. Sending a signature or a time again changes nothing.
 - Plates, tags, issuers and places are compared by their letters and digits alone, whatever the case. References are compared exactly.
 - A line is known by its issuer and reference, so a refund needs a reference of its own. The same line sent again is skipped, and a different one under that reference refuses the whole statement.
@@ -36,9 +37,13 @@
 - Two lines that were both on bills before they counted as one crossing stay there, and can be disputed and refunded. To reject such a dispute is to charge the line again, so the clerk has to say that it's a separate crossing.
 - A clerk who rejects a dispute and says that it's a separate crossing is listed among the line's decisions.
 - A charge that has been refunded in full holds up no other line, so its duplicate is then passed on. If it's the duplicate itself, it stays pending with its refund until a clerk absorbs it.
-- But a line that's disputed, or that's absorbed and whose last dispute was upheld, holds up its duplicates even when it has been refunded in full. A clerk may pass those on without calling them separate. That extra hold ends when a clerk rejects the dispute or passes the line on again.
+- But a line that's disputed, or that's absorbed and whose last dispute was upheld, holds up its duplicates even when it has been refunded in full. A clerk may pass those on without calling them separate. That extra hold ends when a clerk rejects the dispute or passes the line on again. A line that's absorbed with no dispute doesn't have it.
+- A disputed or let-off line holds up its duplicates on the disputed rental's car, whatever becomes of its fitting.
+- `GET /shareable` leaves out a line that repeats another now, even if it was given a different hold before that one was loaded or shared.
 - A linked refund's own date plays no part in who gets it. A clerk's link from a refund to a charge is final, and may be for more than the charge. It can't be to another charge while the one that the refund names has anything left to refund.
 - The office may absorb a refund only if the charge that it names has been refunded in full, or it names no loaded charge and no driver bears one just like it (README.md, Refunds). If the charge that it names is loaded later, it's matched to that after all.
-- A driver can dispute a charge once for each rental, with no deadline. An upheld dispute absorbs the line. If a clerk then passes it on again, it can be disputed again.
+- A driver can dispute a charge once for each rental, with no deadline. An upheld dispute absorbs the line. If a clerk then passes it on again, it can be disputed again, though not under a rental whose own dispute was rejected.
+- Either driver's dispute of a shared line is about all of it, and the other can't dispute it until that has been ruled on.
+- Each share is an entry of its own on a bill, even if it's 0.00 or one driver has both.
 - A driver isn't shown a pending line, or clerks' notes.
 - The fleet has one currency, and a line is for at most 1,000,000.00.
