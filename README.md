@@ -91,14 +91,14 @@ Two charges of one kind, for one car, are one crossing if any of these is true:
 - They differ in identifier, and either they start within the window or each starts before the other ends, unless one issuer gives them different places.
 - They have the same identifier, start and amount, unless one issuer gives them different places.
 
-One of the two is held as a `duplicate`. It's freed if the other is refunded in full, unless that's disputed or was absorbed by an upheld dispute.
+One of the two is held as a `duplicate`. It's freed if the other is refunded in full, unless that's disputed or was absorbed by an upheld dispute. Such a line also goes on holding up its duplicates on the disputed rental's car if its plate or tag is taken off that car.
 
 These still get through, and the driver pays both lines unless they dispute one:
 - One issuer bills one plate or tag twice, with a different start, amount or place.
 - Two issuers bill one plate or tag with starts over 60 seconds apart, even for sessions that overlap.
 - One issuer bills the plate and the tag under two names for a place, with starts over 60 seconds apart.
 - The plate's line and the tag's start further apart than the window, and don't overlap.
-- The lines are of different kinds, or the fittings don't put both on one car when they start.
+- The lines are of different kinds, or the fittings don't put both on one car when they start and neither was disputed there.
 - Both were already on bills before they counted as one crossing.
 
 ## Refunds

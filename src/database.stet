@@ -500,6 +500,14 @@ pub Migrations is db.Schema {
           when (old.returned_at is distinct from new.returned_at) execute function approval_ends()
         """,
     ),
+    db.step(
+      "index_contested",
+      """
+        create index concurrently if not exists contested_by_time
+          on line using gist (tstzrange(starts_at, ends_at, '[]'))
+          where status in ('disputed', 'absorbed')
+        """,
+    ),
   ]
 }
 

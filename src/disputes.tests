@@ -2,7 +2,7 @@ import keys
 import tasks
 import server/scenarios
 import ./scenes {
-  SentLine, feb, feb_moment, refund, rule_broken_by, small_fleet, tag_toll, toll, with_server,
+  SentLine, at, feb, feb_moment, refund, rule_broken_by, small_fleet, tag_toll, toll, with_server,
 }
 
 with scenarios, Keys, keys.KeyChecks = scenes.test_keys()
@@ -167,5 +167,68 @@ test "a refunded line that a clerk absorbs or passes on holds up no other" {
     }
 
     expect fleet.standing("plate") == "passed_on to ann" and fleet.ann.owes() == 4.50
+  })
+}
+
+// ## A disputed line whose tag leaves the car
+
+type Stage = disputed | upheld | upheld_and_refunded
+
+test "a disputed or let-off line holds up its duplicate, whatever becomes of its fitting" {
+  (stage, is_deleted) = (each(Stage.all), each(true, false))
+  with_server(() => {
+    fleet = small_fleet()
+    (cy, ann) = (fleet.cy, fleet.ann)
+    _ = cy.load([tag_toll("tag", "10T12:00"), plate_toll()])
+    id = fleet.dispute(ann, "tag").int_at("id")
+    if stage != :disputed { _ = cy.rule_on(id, "uphold") }
+    if stage == :upheld_and_refunded { _ = cy.load([tag_refund()]) }
+
+    if is_deleted {
+      expect cy.client.delete("/fittings/2").status() == 204
+    } else {
+      expect cy.client.put("/fittings/2/removal", at(feb("10T08:00"))).status() == 200
+    }
+
+    _ = cy.load([toll("late", "10T11:55")], "Tags")
+    for held in ["plate", "late"] { expect fleet.standing(held) == "pending duplicate" }
+    expect ann.owes() == 0
+    if stage == :disputed {
+      expect fleet.pass_on("plate", fleet.anns).text_at("code") == "duplicate"
+    }
+
+    since = if is_deleted { feb("01T00:00") } else { feb("10T08:00") }
+    expect cy.fit(fleet.car, "tag:T1", since).status() == 201
+    expect fleet.standing("plate") == "pending duplicate" and ann.owes() == 0
+  })
+}
+
+test "a let-off line holds up no other car's, and frees its own once it's passed on elsewhere" {
+  with_server(() => {
+    fleet = small_fleet()
+    (cy, blue) = (fleet.cy, fleet.cy.add_car("blue"))
+    _ = cy.fit(blue, "plate:B")
+    bos = cy.rent_out(blue, fleet.bo, feb("10T06:00"), feb("10T18:00"))
+    _ = cy.load([tag_toll("tag", "10T12:00"), plate_toll()])
+    _ = cy.rule_on(fleet.dispute(fleet.ann, "tag").int_at("id"), "uphold")
+    _ = cy.client.delete("/fittings/2")
+    _ = cy.load([SentLine { ..toll("blue", "10T12:00"), identifier: "plate:B" }])
+    expect fleet.standing("blue") == "passed_on to bo"
+
+    _ = cy.fit(blue, "tag:T1")
+    expect fleet.standing("plate") == "pending duplicate"
+    expect fleet.pass_on("tag", bos, true).status() == 200
+    expect fleet.standing("plate") == "passed_on to ann"
+  })
+}
+
+test "a line whose dispute was rejected, and that was then absorbed, goes by its fitting" {
+  with_server(() => {
+    fleet = small_fleet()
+    _ = fleet.cy.load([tag_toll("tag", "10T12:00"), plate_toll()])
+    _ = fleet.cy.rule_on(fleet.dispute(fleet.ann, "tag").int_at("id"), "reject")
+    _ = fleet.absorb("tag")
+    _ = fleet.cy.client.delete("/fittings/2")
+    expect fleet.standing("plate") == "passed_on to ann"
   })
 }

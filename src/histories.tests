@@ -404,6 +404,7 @@ fn History.dispute(edit self, line: Line) {
     if reply.status() != 201 { continue }
     _ = @disputed.add(under)
     _ = @papers.upheld.swap_remove(under.0)
+    @papers.disputed_on[under.0] = @papers.fit_of(line)?.car else panic("it was on a car")
     @open.push(OpenDispute { id: reply.int_at("id"), under })
     @check_moved(under.0, :disputed, under.1)
   }

@@ -30,8 +30,9 @@ pub data Papers {
   margin: Duration,
   window: Duration,
   fits: List<Fit> = [],
-  hires: List<Hire> = [],    // A canceled one is removed.
-  upheld: Set<Int> = Set(),  // The lines whose last dispute was upheld.
+  hires: List<Hire> = [],              // A canceled one is removed.
+  upheld: Set<Int> = Set(),            // The lines whose last dispute was upheld.
+  disputed_on: Map<Int, Int> = Map(),  // The car of each line's last dispute.
 }
 
 pub fn Papers.fit_of(self, line: Line) -> Fit? {
@@ -99,10 +100,11 @@ pub fn Papers.neighbors(self, line: Line, all: [Line]) -> List<Line> {
   car = @fit_of(line)?.car else return []
   all.filter(other => {
     (a, b) = (line.details, other.details)
+    is_contested_here = @is_contested(other) and @disputed_on.get(other.id.value) == car
     other.id != line.id
       and not other.is_refund()
       and (not is_refunded(other, all) or @is_contested(other))
-      and @fit_of(other)?.car == car
+      and (@fit_of(other)?.car == car or is_contested_here)
       and (start_within(a, b, @window) or run_together(a, b))
   })
 }

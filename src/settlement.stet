@@ -68,33 +68,46 @@ fn rentals_near(edit tx: Tx, fitting: Fitting, event: Event) -> List<Rental> {
 
 // Returns the car's other charges that began within the duplicate window of this one, or that
 // overlap it under another identifier. One that has been refunded in full is left out, since nobody
-// is paying for it, unless its driver is disputing it or was let off.
+// is paying for it, unless its driver is disputing it or was let off. Such a line is also the
+// disputed rental's car's, whatever has become of its fitting.
 fn neighbors_of(edit tx: Tx, fitting: Fitting, charge: Line) -> List<Refundable> {
   Event { identifier, starts_at, ends_at } = charge.event()
   window = policy.current().duplicate_window
   (since, until) = (starts_at - window, starts_at + window)
 
-  // Each half of the union has an index: those that began near or during it, and earlier sessions.
+  // Each part of the unions has an index: those that began near or during it, earlier sessions, and
+  // those that are disputed or absorbed.
   tx.all<Refundable>("""
-    select line.* from {access.every_fitting()}
-    cross join lateral (
-      select * from {refundable_charges()} near
-      where near.identifier = fitting.identifier
-        and near.starts_at between {since} and {max(until, ends_at)}
+    select * from (
+      select line.* from {access.every_fitting()}
+      cross join lateral (
+        select * from {refundable_charges()} near
+        where near.identifier = fitting.identifier
+          and near.starts_at between {since} and {max(until, ends_at)}
+        union
+        select * from {refundable_charges()} running
+        where running.identifier = fitting.identifier and running.ends_at > running.starts_at
+          and tstzrange(running.starts_at, running.ends_at) @> {since}::timestamptz) line
+      where fitting.car_id = {fitting.car_id}
+        and (line.amount_left > 0 or line.status = 'disputed'
+          or (line.status = 'absorbed' and 'upheld' = (
+            select dispute.status from {access.every_dispute()} where dispute.line_id = line.id
+            order by dispute.id desc limit 1)))
+        and tstzrange(fitting.fitted_at, fitting.removed_at) @> line.starts_at
       union
-      select * from {refundable_charges()} running
-      where running.identifier = fitting.identifier and running.ends_at > running.starts_at
-        and tstzrange(running.starts_at, running.ends_at) @> {since}::timestamptz) line
-    where fitting.car_id = {fitting.car_id} and line.id <> {charge.id}
-      and (line.amount_left > 0 or line.status = 'disputed'
-        or (line.status = 'absorbed' and 'upheld' = (
-          select dispute.status from {access.every_dispute()} where dispute.line_id = line.id
-          order by dispute.id desc limit 1)))
-      and (line.starts_at between {since} and {until}
-        or (line.identifier <> {identifier}
-          and line.starts_at < {ends_at} and {starts_at} < line.ends_at))
-      and tstzrange(fitting.fitted_at, fitting.removed_at) @> line.starts_at
-    order by line.id
+      select * from {refundable_charges()} contested
+      where contested.status in ('disputed', 'absorbed')
+        and tstzrange(contested.starts_at, contested.ends_at, '[]')
+          && tstzrange({since}, {max(until, ends_at)}, '[]')
+        and (
+          select dispute.status <> 'rejected' and rental.car_id = {fitting.car_id}
+          from {access.every_dispute()} join {access.every_rental()} on rental.id = dispute.rental_id
+          where dispute.line_id = contested.id order by dispute.id desc limit 1)) neighbor
+    where neighbor.id <> {charge.id}
+      and (neighbor.starts_at between {since} and {until}
+        or (neighbor.identifier <> {identifier}
+          and neighbor.starts_at < {ends_at} and {starts_at} < neighbor.ends_at))
+    order by neighbor.id
     """)
 }
 
