@@ -1,5 +1,4 @@
 // Puts the rules together, to say where a charge should stand. Nothing here uses the database.
-import json { Json }
 import server/row_ids { Id }
 import ./access { Lines, Rentals }
 import ./cars { Fitting }
@@ -18,8 +17,6 @@ pub data Facts {
   // Those neighbors that have been refunded in full, and stand only because they were disputed.
   refunded: List<Id<Lines>> = [],
 }
-
-pub Facts is Json { skip refunded }
 
 // Where a charge stands if no clerk has a say.
 pub fn automatically(charge: Line, facts: Facts, fleet: Policy) -> Standing {

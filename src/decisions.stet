@@ -7,9 +7,9 @@ import server/http
 import server/row_ids { Id }
 import server/verbs { Verbs }
 import ./access { Clerk, ClerkInTurn, Lines, Rentals }
-import ./decide { Facts }
 import ./lines { Line }
 import ./settlement
+import ./shown
 
 pub fn add_routes(edit router: http.Router<Text>) {
   router.query("GET /lines/:id/evidence", show_evidence)
@@ -32,7 +32,7 @@ data Decision is Json, Row {
   note: Text,
 }
 
-data Evidence is Json { line: Line, facts: Facts, decisions: List<Decision> }
+data Evidence is Json { line: shown.Line, facts: shown.Facts, decisions: List<Decision> }
 
 fn find_line(turn: ClerkInTurn, edit tx: Tx, id: Id<Lines>) -> Line {
   error.found(tx.find<Line>(access.lines(turn), id))
@@ -52,23 +52,30 @@ fn show_evidence(clerk: Clerk, edit tx: Tx, id: Id<Lines>) -> Evidence {
   decisions = tx.all<Decision>(
     "select * from {access.decisions_to_read(clerk)} where line_id = {id} order by id"
   )
-  Evidence { line, facts: settlement.facts_about(edit tx, line), decisions }
+  facts = shown.facts(settlement.facts_about(edit tx, line))
+  Evidence { line: shown.in_full(line), facts, decisions }
 }
 
 // Records who decided, and returns the line as it now stands.
-pub fn record(turn: ClerkInTurn, edit tx: Tx, id: Id<Lines>, action: Action, note: Note) -> Line {
+pub fn record(
+  turn: ClerkInTurn,
+  edit tx: Tx,
+  id: Id<Lines>,
+  action: Action,
+  note: Note,
+) -> shown.Line {
   line = find_line(turn, edit tx, id)
   tx.execute("""
     insert into {access.decisions(turn)} (line_id, clerk_id, action, rental_id, note)
     values ({id}, {access.account_of_clerk(turn.clerk)}, {action}, {line.standing.rental_id}, {note})
     """)
-  line
+  shown.in_full(line)
 }
 
 // `separate_crossing` says that the line only looks like one that a driver has been charged for.
 data PassOn is Json { rental_id: Id<Rentals>, note: Note, separate_crossing: Bool = false }
 
-fn pass_on(turn: ClerkInTurn, edit tx: Tx, id: Id<Lines>, sent: PassOn) -> Line {
+fn pass_on(turn: ClerkInTurn, edit tx: Tx, id: Id<Lines>, sent: PassOn) -> shown.Line {
   line = find_undisputed(turn, edit tx, id)
   settlement.pass_on(edit tx, line, sent.rental_id, sent.separate_crossing)
   action: Action = if sent.separate_crossing { :pass_on_as_separate } else { :pass_on }
@@ -77,7 +84,7 @@ fn pass_on(turn: ClerkInTurn, edit tx: Tx, id: Id<Lines>, sent: PassOn) -> Line 
 
 data Absorb is Json { note: Note }
 
-fn absorb(turn: ClerkInTurn, edit tx: Tx, id: Id<Lines>, sent: Absorb) -> Line {
+fn absorb(turn: ClerkInTurn, edit tx: Tx, id: Id<Lines>, sent: Absorb) -> shown.Line {
   line = find_undisputed(turn, edit tx, id)
   settlement.absorb(edit tx, line)
   record(turn, edit tx, id, :absorb, sent.note)
@@ -85,7 +92,7 @@ fn absorb(turn: ClerkInTurn, edit tx: Tx, id: Id<Lines>, sent: Absorb) -> Line {
 
 data Link is Json { charge_id: Id<Lines>, note: Note }
 
-fn link(turn: ClerkInTurn, edit tx: Tx, id: Id<Lines>, sent: Link) -> Line {
+fn link(turn: ClerkInTurn, edit tx: Tx, id: Id<Lines>, sent: Link) -> shown.Line {
   refund = find_line(turn, edit tx, id)
   charge = find_line(turn, edit tx, sent.charge_id)
   settlement.link(edit tx, refund, charge)

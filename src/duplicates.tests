@@ -2,7 +2,8 @@ import json
 import keys
 import tasks
 import server/scenarios { kill, start }
-import ./lines { Line, Money }
+import ./lines { Money }
+import ./shown { Line }
 import ./papers { Papers }
 import ./scenes {
   refund, rule_broken_by_charging, SentLine, at, feb, feb_moment, small_fleet, tag_toll, tick, toll,

@@ -7,13 +7,13 @@ import keys
 import sim { one_of }
 import time { Date }
 import server/scenarios { Reply, day, kill, start, wait }
-import ./decide { Facts }
 import ./ledger { Status }
-import ./lines { Details, Line, Money }
-import ./papers { Fit, Hire, Papers, Span, amount_left, is_refunded }
+import ./lines { Details, Money }
+import ./papers { Fit, Hire, Papers, Span, amount_left, is_refund, is_refunded }
 import ./scenes {
   Person, SentLine, add_person, admin, at, feb_moment, tick, with_settings, withdraw_as,
 }
+import ./shown { Facts, Line }
 
 with scenarios, Keys, keys.KeyChecks = scenes.test_keys()
 
@@ -279,7 +279,7 @@ fn History.line(self, id: Int) -> Line {
 // What a clerk should be told on trying to charge a line to a rental.
 fn History.outcome_of_charging(self, under: Under, is_separate: Bool) -> Text {
   line = @line(under.0)
-  if line.is_refund() { return "follows_charge" }
+  if is_refund(line) { return "follows_charge" }
   if @papers.answerable(line)?.id != under.1 { return "outside_rental" }
   is_repeat = @papers.twins(line, @lines).any(twin => {
     twin.standing.driver_id is not none and not is_refunded(twin, @lines)
@@ -322,7 +322,7 @@ fn History.approve_and_mend(edit self) {
 // Says whether a line is a refund that the office mustn't keep.
 fn History.is_owed(self, line: Line) -> Bool {
   if named_charge(line, @lines) is some(charge) { return not is_refunded(charge, @lines) }
-  line.is_refund() and @lines.any(charge => {
+  is_refund(line) and @lines.any(charge => {
     (a, b) = (line.details, charge.details)
     (a.issuer, a.identifier, a.starts_at) == (b.issuer, b.identifier, b.starts_at)
       and is_on_a_driver(charge)
@@ -345,7 +345,7 @@ fn History.absorb(edit self, line: Line) {
 }
 
 fn History.link(edit self) {
-  refund = pick(@lines.filter(line => line.is_refund() and line.charge_id is none)) else return
+  refund = pick(@lines.filter(line => is_refund(line) and line.charge_id is none)) else return
   charge = pick(@charges()) else return
   body = json.object().put("charge_id", charge.id.value).put("note", "The issuer says so")
   told = outcome(@clerk.client.post("/lines/{refund.id}/link", body.finish()))
@@ -366,8 +366,8 @@ fn History.link(edit self) {
 
 // The same line is then loaded again, since references here are counted from those that were sent.
 fn History.withdraw(edit self) {
-  line = pick(@lines.filter(each => each.is_refund() or Sim.below(8) == 0)) else return
-  is_withdrawable = line.is_refund() and line.charge_id is none
+  line = pick(@lines.filter(each => is_refund(each) or Sim.below(8) == 0)) else return
+  is_withdrawable = is_refund(line) and line.charge_id is none
   expect outcome(withdraw_as(admin(), line.id))
     == if is_withdrawable { "done" } else { "not_withdrawable" }
   if not is_withdrawable { return }
@@ -393,7 +393,7 @@ fn History.dispute(edit self, line: Line) {
     expect outcome(reply)
       == if line.standing.driver_id?.value != driver.id {
         "404"
-      } else if line.is_refund() {
+      } else if is_refund(line) {
         "follows_charge"
       } else if @disputed.has(under) {
         "already_disputed"
@@ -523,7 +523,7 @@ fn History.check(edit self) {
   expect all.size == @sent.size
   for i, line in all {
     before = @lines.get(i)
-    if line.is_refund() {
+    if is_refund(line) {
       @check_refund(before, line, all)
     } else {
       @check_charge(line, all)

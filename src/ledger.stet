@@ -25,9 +25,7 @@ pub data Standing {
     and (rental_id is not none) == (driver_id is not none)
     and (status == :pending or not needs_clerk)
 
-pub Standing is Json { skip needs_clerk }
 pub Standing is Row
-pub Standing is row_ids.Searchable
 
 pub fn pending(hold: Hold) -> Standing { Standing { status: :pending, hold } }
 

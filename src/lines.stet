@@ -11,6 +11,7 @@ import ./access { Lines, User }
 import ./identifier { Identifier }
 import ./ledger { Standing, Status }
 import ./matching { Event, Hold }
+import ./shown
 import ./spelling
 
 pub fn add_routes(edit router: http.Router<Text>) {
@@ -42,15 +43,13 @@ pub data Details {
 pub Details is Json
 pub Details is Row
 
-pub data Line is Json, Row {
+pub data Line is Row {
   id: Id<Lines>,
   statement: Text,
   details: Details,
   standing: Standing,
   charge_id: Id<Lines>?,  // The charge that a refund has been linked to.
 }
-
-pub Line is row_ids.Searchable { skip details }
 
 pub fn Line.is_refund(self) -> Bool { @details.amount < 0 }
 
@@ -73,9 +72,9 @@ data Filter is http.Query {
   identifier: Identifier? = none,
 }
 
-fn list_lines(user: User, filter: Filter, paging: owned.Wanted<200>) -> Page<Line> {
+fn list_lines(user: User, filter: Filter, paging: owned.Wanted<200>) -> Page<shown.Line> {
   claim if succeeds {
-    every line in result.items { access.may_see(user, line.standing.driver_id) }
+    every line in result.items { shown.may_see(user, line) }
   }
 
   var rows = access.lines_seen_by(user)
@@ -87,14 +86,13 @@ fn list_lines(user: User, filter: Filter, paging: owned.Wanted<200>) -> Page<Lin
   if filter.reference is some(reference) { rows = rows.where("reference = {reference}") }
   if filter.identifier is some(wanted) { rows = rows.where("identifier = {wanted}") }
   page = db.page<Line>(rows, "id", paging.page())
-  for line in page.items { access.check_may_see(user, line.standing.driver_id) }
-  page
+  var items = List<shown.Line>()
+  for line in page.items { items.push(shown.to(user, line)) }
+  Page { items, next: page.next }
 }
 
-fn show_line(user: User, edit tx: Tx, id: Id<Lines>) -> Line {
-  claim if succeeds { access.may_see(user, result.standing.driver_id) }
+fn show_line(user: User, edit tx: Tx, id: Id<Lines>) -> shown.Line {
+  claim if succeeds { shown.may_see(user, result) }
 
-  line = error.found(tx.find<Line>(access.lines_seen_by(user), id))
-  access.check_may_see(user, line.standing.driver_id)
-  line
+  shown.to(user, error.found(tx.find<Line>(access.lines_seen_by(user), id)))
 }

@@ -5,7 +5,8 @@ import server/access_test { Customer }
 import server/request_search
 import server/scenarios { kill, start }
 import server/test_db
-import ./lines { Line, Money }
+import ./lines { Money }
+import ./shown { Line }
 import ./scenes { Fleet, Person, SentLine, add_person, admin, feb, small_fleet, toll, with_server }
 
 with scenarios, Keys, keys.KeyChecks = scenes.test_keys()

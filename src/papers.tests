@@ -1,7 +1,8 @@
 // A test's own copy of the fleet's paperwork, and what NOTES.md says follows from it. It's slow and
 // plain, and calls none of the server's rules or queries.
-import ./lines { Details, Line, Money }
+import ./lines { Details, Money }
 import ./matching { Hold }
+import ./shown { Line }
 
 pub data Span { since: Moment, until: Moment? }
 
@@ -73,6 +74,8 @@ pub fn Papers.doubt(self, line: Line) -> Hold? {
   if hire.signatures == 1 { :unsigned_return } else { none }
 }
 
+pub fn is_refund(line: Line) -> Bool { line.details.amount < 0 }
+
 pub fn amount_left(charge: Line, all: [Line]) -> Money {
   charge.details.amount
     + all.filter(line => line.charge_id == charge.id).sum(line => line.details.amount)
@@ -102,7 +105,7 @@ pub fn Papers.neighbors(self, line: Line, all: [Line]) -> List<Line> {
     (a, b) = (line.details, other.details)
     is_contested_here = @is_contested(other) and @disputed_on.get(other.id.value) == car
     other.id != line.id
-      and not other.is_refund()
+      and not is_refund(other)
       and (not is_refunded(other, all) or @is_contested(other))
       and (@fit_of(other)?.car == car or is_contested_here)
       and (start_within(a, b, @window) or run_together(a, b))

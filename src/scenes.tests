@@ -10,7 +10,8 @@ import server/scenarios { Reply, TestClient, as_user }
 import server/test_db
 import ./access { Lines }
 import ./database
-import ./lines { Line, Money }
+import ./lines { Money }
+import ./shown { Line }
 import ./main
 
 const admin_token: Str = "the admin's token for tests"
