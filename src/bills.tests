@@ -73,11 +73,11 @@ test "the database refuses to change a bill, or to bill anything but a whole lin
     expect rule_broken_by("insert into entry values (9, 1, {ann}, 0, '2027-02-15')")
       == "issued_bill_is_final"
     expect rule_broken_by("insert into entry values (9, 1, {ann}, -1, '2027-03-01')")
-      == "billed_in_full"
+      == "billed_in_full_by_share"
     expect rule_broken_by("insert into entry values (9, 1, {bo}, 4.50, '2027-03-01')")
-      == "billed_in_full"
+      == "billed_in_full_by_share"
     expect rule_broken_by("update line set status = 'absorbed', rental_id = null, driver_id = null")
-      == "billed_in_full"
+      == "billed_in_full_by_share"
   })
 }
 

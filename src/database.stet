@@ -508,13 +508,113 @@ pub Migrations is db.Schema {
           where status in ('disputed', 'absorbed')
         """,
     ),
+    // A shared line's rental_id and driver_id are the earlier ones, whose share is the rest of it.
+    // Neither share is beyond the line's amount, so a refund never raises a driver's part.
+    db.step(
+      "add_later_share",
+      """
+        alter table line
+          add later_rental_id bigint,
+          add later_driver_id bigint,
+          add later_amount numeric(9, 2),
+          add handover_at timestamptz,
+          add foreign key (later_driver_id, later_rental_id) references rental (driver_id, id) match full,
+          add check (later_rental_id is null or rental_id is not null),
+          add check (num_nulls(later_rental_id, later_amount, handover_at) in (0, 3)),
+          add constraint share_within_amount
+            check (later_amount between least(amount, 0) and greatest(amount, 0));
+        create index line_by_later_rental on line (later_rental_id) where later_rental_id is not null;
+        create index line_by_later_driver on line (later_driver_id, id) where later_driver_id is not null
+        """,
+    ),
+    // The bills hold all of a line that's passed on, each driver has just their own shares of it,
+    // and they hold nothing else.
+    db_rules.always(
+      "billed_in_full_by_share",
+      "line",
+      """
+        case when status = 'passed_on' then amount else 0 end
+          = (select coalesce(sum(entry.amount), 0) from entry where entry.line_id = line.id)
+        and not exists (
+          select 1 from entry where entry.line_id = line.id
+          group by entry.driver_id
+          having sum(entry.amount) <> case when line.status <> 'passed_on' then 0 else
+            case when entry.driver_id = line.driver_id
+              then line.amount - coalesce(line.later_amount, 0) else 0 end
+            + case when entry.driver_id = line.later_driver_id then line.later_amount else 0 end end)
+        """,
+    ),
+    db_rules.drop("billed_in_full"),
+    // A driver is charged only for time within their own signed rental of that car.
+    db_rules.always(
+      "within_signed_rentals",
+      "line",
+      """
+        status <> 'passed_on' or amount < 0 or (
+          exists (
+            select 1 from rental join fitting on fitting.car_id = rental.car_id
+            where rental.id = line.rental_id and fitting.identifier = line.identifier
+              and rental.pickup_signed_at is not null and rental.canceled_at is null
+              and rental.picked_up_at <= line.starts_at and line.starts_at < rental.returned_at
+              and coalesce(line.handover_at, line.ends_at) <= rental.returned_at
+              and tstzrange(fitting.fitted_at, fitting.removed_at) @> line.starts_at
+              and (fitting.removed_at is null or line.ends_at <= fitting.removed_at))
+          and (later_rental_id is null or exists (
+            select 1 from rental earlier join rental later on later.car_id = earlier.car_id
+            where earlier.id = line.rental_id and later.id = line.later_rental_id
+              and later.pickup_signed_at is not null and later.canceled_at is null
+              and earlier.returned_at = line.handover_at and later.picked_up_at = line.handover_at
+              and line.handover_at < line.ends_at and line.ends_at <= later.returned_at)))
+        """,
+    ),
+    db_rules.drop("within_signed_rental"),
+    // A refund goes to whoever bore the original charge, and is shared if that is.
+    db_rules.always(
+      "refund_follows_shares",
+      "line",
+      """
+        charge_id is null or exists (
+          select 1 from line charge
+          where charge.id = line.charge_id and charge.amount >= 0 and charge.status = line.status
+            and charge.rental_id is not distinct from line.rental_id
+            and charge.later_rental_id is not distinct from line.later_rental_id)
+        """,
+    ),
+    db_rules.drop("refund_follows_charge"),
+    // The later driver bears their time's part of what's left of a charge, rounded toward zero.
+    // It's a plain trigger, so that it costs other lines nothing.
+    db.step(
+      "shared_by_time",
+      """
+        create function shared_by_time() returns trigger language plpgsql as $$
+        declare
+          charge record;
+        begin
+          perform 1 from turn for update;
+          select * into charge from line where id = coalesce(new.charge_id, new.id);
+          if (
+            select 100 * (charge.later_amount + coalesce(sum(later_amount), 0)) <> div(
+              100 * (charge.amount + coalesce(sum(amount), 0))
+                * extract(epoch from charge.ends_at - charge.handover_at),
+              extract(epoch from charge.ends_at - charge.starts_at))
+            from line where charge_id = charge.id)
+          then raise check_violation using constraint = 'shared_by_time'; end if;
+          return null;
+        end $$;
+        create constraint trigger shared_by_time after insert or update on line
+          deferrable initially deferred for each row
+          when (new.later_rental_id is not null) execute function shared_by_time()
+        """,
+    ),
   ]
 }
 
 // Puts a conflict that one of the constraints above found into words for the caller.
 pub fn explain(e: error.Error) -> error.Error {
   // No request should get as far as one of our own triggers, so that's a bug and not a bad request.
-  if e.cause is :constraint(trigger) and trigger is "charged_once" | "doubt_goes_to_a_clerk" {
+  if e.cause is :constraint(rule)
+      and rule is "charged_once" | "doubt_goes_to_a_clerk" | "shared_by_time"
+        | "share_within_amount" {
     return error.new(500, "A line was about to be passed on against the rules.")
   }
 

@@ -6,16 +6,19 @@
 //
 // What must never happen, and what stops it:
 // - A driver is charged outside their own signed rental. See the claims in decide.stet, and the
-//   database's rule within_signed_rental.
+//   database's rule within_signed_rentals.
 // - A doubtful time is charged without a clerk. See the claims in matching.stet and
 //   decide.stet, and the rules doubt_goes_to_a_clerk and approval_ends.
 // - A crossing is charged twice. See the claims in decide.stet and duplicates.stet, the rule
 //   charged_once, and the unique key loaded_once.
 // - A driver is charged for a crossing that they're disputing or were let off. See the claims of
 //   decide.automatically, and disputes.tests.
-// - A line is billed in part, or to two drivers. See ledger.postings, and billed_in_full.
-// - A refund goes to someone who didn't bear the charge. See refund_follows_charge and
+// - The bills hold a part of a line, or a driver more than their share. See ledger.postings, and
+//   billed_in_full_by_share.
+// - A refund goes to someone who didn't bear the charge. See refund_follows_shares and
 //   link_is_final, and for what a clerk may do, settlement.link and settlement.absorb.
+// - A refund leaves a driver with more than their share of what's left. See refunds.linked,
+//   shared_by_time and share_within_amount.
 // - An issued bill changes. See issued_bill_is_final, entry_is_final, entry_is_kept,
 //   issued_week_is_final, issued_week_is_kept and line_is_final.
 // - Withdrawing a line changes a bill. See line_is_kept, and the entries' foreign key.

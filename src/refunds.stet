@@ -1,19 +1,70 @@
 // An issuer's refund is a line with a negative amount. Once it's linked to its charge, it stands
 // wherever that does, so it goes to whoever bears the charge.
 import sql { Row }
-import ./ledger
+import ./ledger { Standing }
 import ./lines { Line, Money }
 import ./matching { Hold }
+import ./sharing
 
 // A charge, and how much of it hasn't been refunded.
 pub data Refundable { charge: Line, amount_left: Money }
 pub Refundable is Row
 
-pub fn linked(refund: Line, charge: Line) -> Line {
-  claim result.standing == charge.standing and result.charge_id == charge.id
+// If the charge is shared, the refund is divided so that each driver is left with their share of
+// what's left of it. `original.amount_left` doesn't count this refund yet.
+pub fn linked(refund: Line, original: Refundable) -> Line {
+  claim stands_with(result, original.charge) and result.charge_id == original.charge.id
   claim result.id == refund.id and result.details == refund.details
+  claim if not original.charge.standing.is_shared() { result.standing == original.charge.standing }
 
-  Line { ..refund, charge_id: charge.id, standing: charge.standing }
+  claim if original.charge.standing.handover_at is some(handover) {
+    result.standing.later_amount is some(part)
+      and sharing.is_later_share(
+        sharing.later_share(original.amount_left, original.charge.event(), handover).units
+          + part.units,
+        original.amount_left.units + refund.details.amount.units,
+        original.charge.event(),
+        handover,
+      )
+  }
+
+  // It never raises either driver's part, even if it's for more than is left.
+  claim if refund.is_refund() and result.standing.later_amount is some(part) {
+    refund.details.amount <= part <= 0
+  }
+
+  Refundable { charge, amount_left } = original
+  later_amount = charge.standing.handover_at.map(handover => {
+    sharing.later_share(amount_left + refund.details.amount, charge.event(), handover)
+      - sharing.later_share(amount_left, charge.event(), handover)
+  })
+
+  Line { ..refund, charge_id: charge.id, standing: Standing { ..charge.standing, later_amount } }
+}
+
+// Returns a linked refund once its charge has moved. A dispute and its rejection leave it divided
+// as it was, since refunds aren't always linked in the order that they're loaded.
+pub fn following(refund: Line, moved: Refundable) -> Line {
+  spec is_divided_alike = refund.standing.handover_at == moved.charge.standing.handover_at
+
+  claim stands_with(result, moved.charge)
+  claim result.id == refund.id and result.details == refund.details
+  claim if is_divided_alike {
+    result.standing.later_amount == refund.standing.later_amount
+  } else {
+    result == linked(refund, moved)
+  }
+
+  standing = moved.charge.standing
+  if refund.standing.handover_at != standing.handover_at { return linked(refund, moved) }
+  Line { ..refund, standing: Standing { ..standing, later_amount: refund.standing.later_amount } }
+}
+
+// It has the charge's status, hold, rentals and drivers.
+spec fn stands_with(refund: Line, charge: Line) -> Bool {
+  refund.standing.is_shared() == charge.standing.is_shared()
+    and Standing { ..refund.standing, later_amount: charge.standing.later_amount }
+      == charge.standing
 }
 
 fn held(refund: Line, hold: Hold) -> Line {
@@ -25,7 +76,7 @@ pub fn automatically(refund: Line, named: Refundable?) -> Line {
   claim if named is some(found)
       and found.charge.details.identifier == refund.details.identifier
       and found.amount_left + refund.details.amount >= 0 {
-    result == linked(refund, found.charge)
+    result == linked(refund, found)
   } else {
     result.charge_id is none and result.standing.status == :pending
   }
@@ -56,5 +107,5 @@ pub fn automatically(refund: Line, named: Refundable?) -> Line {
   }
 
   if -refund.details.amount > amount_left { return held(refund, :exceeds_charge) }
-  linked(refund, charge)
+  linked(refund, original)
 }

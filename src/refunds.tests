@@ -19,9 +19,12 @@ test "a refund goes to whoever bears its charge, and moves when that does" {
 
     expect fleet.absorb("r1").text_at("code") == "follows_charge"
     expect fleet.pass_on("r1", fleet.bos).text_at("code") == "follows_charge"
-    expect rule_broken_by("update line set charge_id = 2 where id = 3") == "refund_follows_charge"
+    _ = fleet.cy.load([refund("stray", "mistyped", 1)])
+    _ = fleet.absorb("stray")
+    expect rule_broken_by("update line set charge_id = 1 where id = 4") == "refund_follows_shares"
 
     _ = fleet.absorb("c")
+    expect rule_broken_by("update line set charge_id = 2 where id = 4") == "refund_follows_shares"
     expect rule_broken_by("update line set charge_id = null where id = 3") == "link_is_final"
     _ = fleet.cy.load([refund("r3", "c", 1.50)])
     for reference in ["r1", "r2", "r3"] { expect fleet.standing(reference) == "absorbed" }

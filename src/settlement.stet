@@ -3,6 +3,7 @@ import error
 import sql
 import server/db { Tx }
 import server/http
+import server/row
 import server/row_ids { Id }
 import ./access { Cars, Lines, Rentals }
 import ./bills
@@ -30,7 +31,11 @@ fn move(edit tx: Tx, charge: Line, standing: Standing) {
   its_refunds =
     tx.all<Line>("select * from {access.every_line()} where charge_id = {charge.id} order by id")
   save(edit tx, charge, moved)
-  for refund in its_refunds { save(edit tx, refund, refunds.linked(refund, moved)) }
+  var rest = Refundable { charge: moved, amount_left: charge.details.amount }
+  for refund in its_refunds {
+    save(edit tx, refund, refunds.following(refund, rest))
+    rest.amount_left += refund.details.amount
+  }
 }
 
 fn charges() -> sql.Rows<Lines> { access.every_line().where("amount >= 0") }
@@ -217,7 +222,10 @@ pub fn link(edit tx: Tx, refund: Line, charge: Line) {
   }
 
   access.record_settings(edit tx)
-  save_refund(edit tx, refund, refunds.linked(refund, charge))
+  original = row.required(
+    tx.one<Refundable>("select * from {refundable_charges()} chosen where id = {charge.id}")
+  )
+  save_refund(edit tx, refund, refunds.linked(refund, original))
 }
 
 // ## When the facts change

@@ -132,13 +132,29 @@ test "a statement that's loaded while a sheet is signed or a rental canceled end
 
 test "the database refuses to leave a line charged outside a signed rental" {
   with_server(() => {
-    _ = small_fleet().cy.load([toll("1", "10T12:00")])
-    rule = "within_signed_rental"
+    fleet = small_fleet()
+    _ = fleet.cy.load([toll("1", "10T12:00")])
+    rule = "within_signed_rentals"
     expect rule_broken_by("update rental set canceled_at = now()") == rule
-    expect rule_broken_by("update rental set pickup_signed_at = null, return_signed_at = null")
-      == rule
     expect rule_broken_by("update fitting set removed_at = '2027-02-10 12:00Z'") == rule
-    expect rule_broken_by("update line set ends_at = '2027-02-10 18:01Z'") == rule
+
+    // Not even with a clerk's approval.
+    unsigned = fleet.cy.write_rental(fleet.car, fleet.ann, feb("12T06:00"), feb("12T18:00"))
+    overrun = SentLine { ..toll("3", "10T13:00"), ends_at: feb("10T18:01") }
+    _ = fleet.cy.load([toll("2", "12T12:00"), overrun])
+    for (line, rental) in [(2, unsigned.int_at("id")), (3, fleet.anns)] {
+      expect rule_broken_by("""
+        insert into decision (line_id, clerk_id, action, rental_id, note)
+        values ({line}, 1, 'pass_on', {rental}, 'I checked')
+        """)
+        is none
+      expect rule_broken_by_charging("{line}", rental) == rule
+    }
+
+    expect rule_broken_by("update rental set pickup_signed_at = null, return_signed_at = null")
+      == "signature_is_final"
+    expect rule_broken_by("update line set ends_at = '2027-02-10 18:01Z' where id = 1")
+      == "line_is_final"
     expect rule_broken_by("update rental set returned_at = returned_at - interval '1 minute'")
       == "signed_sheet_is_final"
     expect rule_broken_by("update rental set return_signed_at = null") == "signature_is_final"
