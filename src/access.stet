@@ -44,9 +44,16 @@ pub fn account_of_clerk(clerk: Clerk) -> Id<Accounts> { account_id(clerk.id) }
 pub fn check_may_see(user: User, driver_id: Id<Accounts>?) {
   claim succeeds == may_see(user, driver_id)
 
-  if user.staff is none and driver_id != account_of(user) {
+  if not is_for(user, driver_id) {
     fail error.new(500, "A statement found a row that isn't the caller's.")
   }
+}
+
+// Says whether the caller may see what's this driver's.
+pub fn is_for(user: User, driver_id: Id<Accounts>?) -> Bool {
+  claim result == may_see(user, driver_id)
+
+  user.staff is not none or driver_id == account_of(user)
 }
 
 pub spec fn may_see(user: User, driver_id: Id<Accounts>?) -> Bool {
@@ -225,9 +232,16 @@ pub fn lines(_: ClerkInTurn) -> Table<Lines> { Lines.rows() }
 pub fn lines_to_withdraw(_: AdminInTurn) -> Table<Lines> { Lines.rows() }
 pub fn lines_to_read(_: Clerk) -> sql.Rows<Lines> { Lines.rows().read_only() }
 
-// The lines that are the driver's now.
-pub fn own_lines(user: User) -> sql.Rows<Lines> {
-  Lines.rows().where("driver_id = {account_of(user)}").read_only()
+fn lines_of(driver_id: Id<Accounts>) -> sql.Rows<Lines> {
+  Lines.rows().read_only().where_any(["driver_id = {driver_id}", "later_driver_id = {driver_id}"])
+}
+
+// The lines that are the driver's now, in full or in part.
+pub fn own_lines(user: User) -> sql.Rows<Lines> { lines_of(account_of(user)) }
+
+// A driver finds none of another's, even those that they share, since that would say who it is.
+pub fn lines_of_driver(user: User, driver_id: Id<Accounts>) -> sql.Rows<Lines> {
+  lines_of(driver_id).where("{is_for(user, driver_id)}")
 }
 
 pub fn lines_seen_by(user: User) -> sql.Rows<Lines> {

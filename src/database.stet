@@ -606,6 +606,73 @@ pub Migrations is db.Schema {
           when (new.later_rental_id is not null) execute function shared_by_time()
         """,
     ),
+    db.step(
+      "add_later_rental_to_decision",
+      "alter table decision add later_rental_id bigint references rental",
+    ),
+    // Nothing is shared unless a clerk has shared it between those two rentals.
+    db.step(
+      "shared_by_a_clerk",
+      """
+        create function shared_by_a_clerk() returns trigger language plpgsql as $$
+        begin
+          perform 1 from decision where line_id = new.id
+            and rental_id = new.rental_id and later_rental_id = new.later_rental_id;
+          if not found then raise check_violation using constraint = 'doubt_goes_to_a_clerk'; end if;
+          return null;
+        end $$;
+        create constraint trigger shared_by_a_clerk after insert or update on line
+          deferrable initially deferred for each row
+          when (new.later_rental_id is not null and new.amount >= 0) execute function shared_by_a_clerk()
+        """,
+    ),
+    // A clerk may also call a line separate when they share it. Only the last `continue` is new.
+    db.step(
+      "charged_once_if_shared",
+      """
+        create or replace function charged_once() returns trigger language plpgsql as $$
+        declare
+          within interval;
+          car bigint := (select car_id from rental where id = new.rental_id);
+          known_as text;
+          other record;
+          apart interval;
+        begin
+          if (old.status, old.rental_id) = (new.status, new.rental_id) then return null; end if;
+          select duplicate_window into strict within from turn for update;
+          for known_as in select distinct identifier from fitting where car_id = car loop
+            for other in
+              select * from line where identifier = known_as and starts_at
+                between new.starts_at - within and greatest(new.starts_at + within, new.ends_at)
+              union all
+              select * from line where identifier = known_as and known_as <> new.identifier
+                and ends_at > starts_at and tstzrange(starts_at, ends_at) @> new.starts_at
+            loop
+              continue when other.id = new.id or other.status <> 'passed_on' or other.kind <> new.kind;
+              apart := greatest(other.starts_at - new.starts_at, new.starts_at - other.starts_at);
+              if (other.issuer, other.identifier) = (new.issuer, new.identifier)
+                or apart > least(within, interval '60 seconds')
+              then
+                continue when other.issuer = new.issuer
+                  and plain_place(other.place) <> plain_place(new.place);
+                continue when other.identifier = new.identifier
+                  and (other.starts_at <> new.starts_at or other.amount <> new.amount);
+                continue when apart > within
+                  and (other.starts_at >= new.ends_at or new.starts_at >= other.ends_at);
+              end if;
+              continue when is_refunded(other.id, other.amount) or is_refunded(new.id, new.amount);
+              continue when car <> (select car_id from rental where id = other.rental_id);
+              continue when exists (
+                select 1 from decision where line_id = new.id and rental_id = new.rental_id
+                  and later_rental_id is not distinct from new.later_rental_id
+                  and action in ('pass_on_as_separate', 'share_as_separate'));
+              raise check_violation using constraint = 'charged_once';
+            end loop;
+          end loop;
+          return null;
+        end $$
+        """,
+    ),
   ]
 }
 

@@ -8,6 +8,7 @@ import ./lines { Line }
 import ./matching
 import ./policy { Policy }
 import ./rentals { Rental }
+import ./sharing
 
 // What's known about the time of a charge.
 pub data Facts {
@@ -32,6 +33,7 @@ pub fn automatically(charge: Line, facts: Facts, fleet: Policy) -> Standing {
     and any rental in facts.rentals { matching.is_beyond_doubt(event, fitting, rental, margin) }
 
   claim result.status is :pending | :passed_on
+  claim not result.is_shared()
   claim if result.status == :passed_on {
     facts.fitting is some(fitting) and any rental in facts.rentals {
       is_under(result, rental) and matching.is_beyond_doubt(event, fitting, rental, margin)
@@ -81,7 +83,7 @@ pub fn automatically(charge: Line, facts: Facts, fleet: Policy) -> Standing {
   }
 }
 
-pub type Refusal = outside_rental | duplicate
+pub type Refusal = outside_rental | not_shareable | duplicate
 
 // Where a charge stands if a clerk passes it on. They may overrule a doubt, but not the sheets.
 pub fn by_clerk(
@@ -109,14 +111,55 @@ pub fn by_clerk(
   chosen = facts.rentals.first_where(
     each => each.id == rental_id and matching.may_charge(each, fitted, charge.event())
   ) else fail Refusal.outside_rental
-  is_repeat = facts.neighbors.any(other => {
+  if is_charged_already(charge, facts, fleet) and not is_separate_crossing {
+    fail Refusal.duplicate
+  }
+
+  ledger.passed_on(chosen)
+}
+
+fn is_charged_already(charge: Line, facts: Facts, fleet: Policy) -> Bool {
+  claim result == is_on_a_driver_already(charge, facts, fleet)
+
+  facts.neighbors.any(other => {
     other.standing.driver_id is not none
       and not facts.refunded.has(other.id)
       and duplicates.is_same_crossing(other.details, charge.details, fleet.duplicate_window)
   })
+}
 
-  if is_repeat and not is_separate_crossing { fail Refusal.duplicate }
-  ledger.passed_on(chosen)
+// Where a line would stand if it were shared, or none if it can't be.
+fn if_shared(line: Line, facts: Facts) -> Standing? {
+  claim (result is not none) == can_be_shared(line, facts)
+  claim if result is some(standing) { is_shared_fairly(standing, line, facts) }
+
+  fitted = try facts.fitting
+  for earlier in facts.rentals {
+    if earlier.picked_up_at > line.details.starts_at { continue }
+    later = facts.rentals.first_where(each => sharing.may_share(line, fitted, earlier, each))
+      else continue
+    amount = sharing.later_share(line.details.amount, line.event(), later.picked_up_at)
+    return ledger.shared(earlier, later, amount)
+  }
+
+  none
+}
+
+// Where a line stands if a clerk shares it.
+pub fn shared_by_clerk(
+  line: Line,
+  facts: Facts,
+  fleet: Policy,
+  is_separate_crossing: Bool,
+) -> Standing {
+  spec is_no_repeat = is_separate_crossing or not is_on_a_driver_already(line, facts, fleet)
+
+  claim succeeds == (can_be_shared(line, facts) and is_no_repeat)
+  claim if succeeds { is_shared_fairly(result, line, facts) }
+
+  standing = if_shared(line, facts) else fail Refusal.not_shareable
+  if is_charged_already(line, facts, fleet) and not is_separate_crossing { fail Refusal.duplicate }
+  standing
 }
 
 // Says whether a charge that was passed on under a rental stays there, now that the facts have
@@ -142,7 +185,37 @@ pub fn stays(
 }
 
 spec fn is_under(standing: Standing, rental: Rental) -> Bool {
-  standing.rental_id == rental.id and standing.driver_id == rental.driver_id
+  standing.rental_id == rental.id
+    and standing.driver_id == rental.driver_id
+    and not standing.is_shared()
+}
+
+spec fn can_be_shared(line: Line, facts: Facts) -> Bool {
+  facts.fitting is some(fitting) and any earlier in facts.rentals {
+    any later in facts.rentals { sharing.is_shareable(line, fitting, earlier, later) }
+  }
+}
+
+// It's passed on to the drivers of two rentals that may share it, and divided by their time.
+spec fn is_shared_fairly(standing: Standing, line: Line, facts: Facts) -> Bool {
+  fitting = facts.fitting else return false
+  share = standing.later_amount else return false
+  standing.status == :passed_on and any earlier in facts.rentals {
+    any later in facts.rentals {
+      sharing.is_shareable(line, fitting, earlier, later)
+        and standing.rental_id == earlier.id
+        and standing.driver_id == earlier.driver_id
+        and standing.later_rental_id == later.id
+        and standing.later_driver_id == later.driver_id
+        and standing.handover_at == later.picked_up_at
+        and sharing.is_later_share(
+          share.units,
+          line.details.amount.units,
+          line.event(),
+          later.picked_up_at,
+        )
+    }
+  }
 }
 
 // A driver has been charged for the same crossing on another line, even if they're disputing it,

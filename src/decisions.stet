@@ -1,4 +1,5 @@
-// A clerk looks at the evidence about a line, and passes it on, absorbs it or links it to a charge.
+// A clerk looks at the evidence about a line, and passes it on, shares it, absorbs it or links it
+// to a charge.
 import error
 import json { Json }
 import sql { Row }
@@ -14,13 +15,14 @@ import ./shown
 pub fn add_routes(edit router: http.Router<Text>) {
   router.query("GET /lines/:id/evidence", show_evidence)
   router.change("POST /lines/:id/pass-on", pass_on)
+  router.change("POST /lines/:id/share", share)
   router.change("POST /lines/:id/absorb", absorb)
   router.change("POST /lines/:id/link", link)
 }
 
 pub type Note = Text where 1 <= it.char_count() <= 1000
 
-pub type Action = pass_on | pass_on_as_separate | absorb | link
+pub type Action = pass_on | pass_on_as_separate | share | share_as_separate | absorb | link
 pub Action is Json
 pub Action is Row
 
@@ -29,6 +31,7 @@ data Decision is Json, Row {
   decided_at: Moment,
   action: Action,
   rental_id: Int?,
+  later_rental_id: Int?,
   note: Text,
 }
 
@@ -66,8 +69,9 @@ pub fn record(
 ) -> shown.Line {
   line = find_line(turn, edit tx, id)
   tx.execute("""
-    insert into {access.decisions(turn)} (line_id, clerk_id, action, rental_id, note)
-    values ({id}, {access.account_of_clerk(turn.clerk)}, {action}, {line.standing.rental_id}, {note})
+    insert into {access.decisions(turn)} (line_id, clerk_id, action, rental_id, later_rental_id, note)
+    values ({id}, {access.account_of_clerk(turn.clerk)}, {action}, {line.standing.rental_id},
+      {line.standing.later_rental_id}, {note})
     """)
   shown.in_full(line)
 }
@@ -79,6 +83,15 @@ fn pass_on(turn: ClerkInTurn, edit tx: Tx, id: Id<Lines>, sent: PassOn) -> shown
   line = find_undisputed(turn, edit tx, id)
   settlement.pass_on(edit tx, line, sent.rental_id, sent.separate_crossing)
   action: Action = if sent.separate_crossing { :pass_on_as_separate } else { :pass_on }
+  record(turn, edit tx, id, action, sent.note)
+}
+
+data Share is Json { note: Note, separate_crossing: Bool = false }
+
+fn share(turn: ClerkInTurn, edit tx: Tx, id: Id<Lines>, sent: Share) -> shown.Line {
+  line = find_undisputed(turn, edit tx, id)
+  settlement.share(edit tx, line, sent.separate_crossing)
+  action: Action = if sent.separate_crossing { :share_as_separate } else { :share }
   record(turn, edit tx, id, action, sent.note)
 }
 

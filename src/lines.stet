@@ -77,10 +77,13 @@ fn list_lines(user: User, filter: Filter, paging: owned.Wanted<200>) -> Page<sho
     every line in result.items { shown.may_see(user, line) }
   }
 
-  var rows = access.lines_seen_by(user)
+  var rows = match filter.driver_id {
+    some(id) => access.lines_of_driver(user, Id(id))
+    none => access.lines_seen_by(user)
+  }
+
   if filter.status is some(status) { rows = rows.where("status = {status}") }
   if filter.hold is some(hold) { rows = rows.where("hold = {hold}") }
-  if filter.driver_id is some(id) { rows = rows.where("driver_id = {id}") }
   if filter.issuer is some(issuer) { rows = rows.where("issuer = {spelling.key(issuer)}") }
   if filter.statement is some(statement) { rows = rows.where("statement = {statement}") }
   if filter.reference is some(reference) { rows = rows.where("reference = {reference}") }

@@ -1,14 +1,15 @@
 // Whose Toll Was It: matches a fleet's toll, parking and charging statements to drivers' rentals.
 // Any number of copies can share the database.
 //
-// The rules are pure functions, in matching.stet, duplicates.stet, refunds.stet, ledger.stet and
-// decide.stet. settlement.stet finds the facts for them, and saves what they say.
+// The rules are pure functions, in matching.stet, duplicates.stet, sharing.stet, refunds.stet,
+// ledger.stet and decide.stet. settlement.stet finds the facts for them, and saves what they say.
 //
 // What must never happen, and what stops it:
 // - A driver is charged outside their own signed rental. See the claims in decide.stet, and the
 //   database's rule within_signed_rentals.
 // - A doubtful time is charged without a clerk. See the claims in matching.stet and
 //   decide.stet, and the rules doubt_goes_to_a_clerk and approval_ends.
+// - A line is shared without a clerk. See decide.automatically, and the rule shared_by_a_clerk.
 // - A crossing is charged twice. See the claims in decide.stet and duplicates.stet, the rule
 //   charged_once, and the unique key loaded_once.
 // - A driver is charged for a crossing that they're disputing or were let off. See the claims of
@@ -24,6 +25,7 @@
 // - Withdrawing a line changes a bill. See line_is_kept, and the entries' foreign key.
 // - A driver reaches another's rows. A statement can only name a table through access.stet, each
 //   read calls check_may_see, and main.tests and privacy.tests try each route.
+// - A driver sees the other's side of a shared line. See shown.to, and privacy.tests.
 // - Someone signs for a driver. See the claims of rentals.changed, and signature_is_final.
 // - A token outlasts its revocation. See accounts.tests, and first_admin_has_no_stored_token.
 
@@ -56,6 +58,7 @@ claim before access.every_entry() inside db.change { access.wait_for_turn return
 // The database checks each decision by the settings that it was made under.
 claim before decide.automatically(_, _, _) inside db.change { access.record_settings called }
 claim before decide.by_clerk(_, _, _, _, _) inside db.change { access.record_settings called }
+claim before decide.shared_by_clerk(_, _, _, _) inside db.change { access.record_settings called }
 
 fn add_routes(edit router: http.Router<Text>) {
   accounts.add_routes(edit router)

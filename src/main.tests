@@ -182,11 +182,22 @@ fn set_up_driver(name: Str) -> Customer {
   (clerk, driver) = (add_person("clerk of {name}", "clerk"), add_person(name, "driver"))
   (car, identifier) = (clerk.add_car("{name}'s car"), "plate:{name}")
   _ = clerk.fit(car, identifier)
-  _ = clerk.rent_out(car, driver, feb("10T06:00"), feb("10T18:00"))
+  day = clerk.rent_out(car, driver, feb("10T06:00"), feb("10T18:00"))
   _ = clerk.write_rental(car, driver, feb("12T06:00"), feb("12T18:00"))
   _ = clerk.load(["10T08:00", "10T09:00", "10T10:00", "10T17:59"].map(time => {
     SentLine { ..toll("{name} {time}", time), identifier, place: "{name}'s bridge" }
   }))
+
+  _ = clerk.rent_out(car, driver, feb("10T18:00"), feb("11T06:00"))
+  _ = clerk.load([scenes.session("{name} session"), toll("{name} early", "10T06:01")].map(each => {
+    SentLine { ..each, identifier }
+  }))
+
+  session = clerk.client.get("/lines?reference={name}%20session").int_at("items.0.id")
+  _ = clerk.client.post("/lines/{session}/share", `{"note":"It was plugged in"}`)
+  approval = json.object().put("rental_id", day).put("note", "It had just left").finish()
+  early = clerk.client.get("/lines?reference={name}%20early").int_at("items.0.id")
+  _ = clerk.client.post("/lines/{early}/pass-on", approval)
 
   line = driver.client.get("/lines").int_at("items.0.id")
   _ = driver.client.post(
@@ -221,6 +232,7 @@ fn set_up_driver(name: Str) -> Customer {
       "/statements",
       "/lines/:id/evidence",
       "/lines/:id/pass-on",
+      "/lines/:id/share",
       "/lines/:id/absorb",
       "/lines/:id/link",
       "/lines/:id/withdraw",

@@ -4,7 +4,9 @@ import json
 import keys
 import server/scenarios
 import server/two_worlds
-import ./scenes { Fleet, feb, refund, small_fleet, toll, with_server }
+import ./scenes {
+  Fleet, Person, add_person, feb, refund, session, session_refund, small_fleet, toll, with_server,
+}
 
 with scenarios, Keys, keys.KeyChecks = scenes.test_keys()
 
@@ -97,4 +99,26 @@ test "no driver can tell what's pending, or what a clerk has noted" {
 
     worlds.also_get(pages_about(fleet.ann.id))
   })
+}
+
+test "a driver can't tell who has the other share of their line, or under which rental" {
+  set_time_limit(5m)
+  two_worlds.run(with_server, worlds => {
+    fleet = small_fleet()
+    (cy, di) = (fleet.cy, add_person("di", "driver"))
+    _ = cy.client.post("/rentals/{fleet.bos}/cancel", "")
+    _ = cy.load([session("c"), session_refund("r", 1)])
+    _ = worlds.secretly_either(
+      owner: cy.client,
+      outsiders: [fleet.ann.client],
+      () => fleet.share_with(fleet.bo),
+      () => fleet.share_with(di),
+    )
+    worlds.also_get(pages_about(fleet.ann.id) + pages_about(fleet.bo.id) + pages_about(di.id))
+  })
+}
+
+fn Fleet.share_with(self, driver: Person) -> scenarios.Reply {
+  _ = @cy.rent_out(@car, driver, feb("10T18:00"), feb("11T06:00"))
+  @share("c")
 }

@@ -79,11 +79,18 @@ pub fn Person.sign(self, rental: Int, sheet: Str, time: Str) -> Reply {
   @client.post("/rentals/{rental}/{sheet}/signature", at(time))
 }
 
-// Adds a rental whose sheets are both signed, and returns its id.
-pub fn Person.rent_out(self, car: Int, driver: Person, since: Str, until: Str) -> Int {
+// Adds a rental whose sheets are both signed, or only its pick-up, and returns its id.
+pub fn Person.rent_out(
+  self,
+  car: Int,
+  driver: Person,
+  since: Str,
+  until: Str,
+  signs_return: Bool = true,
+) -> Int {
   id = @write_rental(car, driver, since, until).int_at("id")
   expect driver.sign(id, "pickup", since).status() == 200
-  expect driver.sign(id, "return", until).status() == 200
+  if signs_return { expect driver.sign(id, "return", until).status() == 200 }
   id
 }
 
@@ -110,12 +117,14 @@ pub fn Person.load(self, sent: [SentLine], issuer: Str = "Bridges") -> Reply {
 // then Bo had it until 06:00 the next day. Both signed. Cy is a clerk.
 pub data Fleet { cy: Person, ann: Person, bo: Person, car: Int, anns: Int, bos: Int }
 
-pub fn small_fleet() -> Fleet {
+pub fn small_fleet() -> Fleet { fleet_with(signs_returns: true) }
+
+pub fn fleet_with(signs_returns: Bool) -> Fleet {
   cy = add_person("cy", "clerk")
   (ann, bo, car) = (add_person("ann", "driver"), add_person("bo", "driver"), cy.add_car("red"))
   expect cy.fit(car, "plate:AB123").status() == 201 and cy.fit(car, "tag:T1").status() == 201
-  anns = cy.rent_out(car, ann, feb("10T06:00"), feb("10T18:00"))
-  bos = cy.rent_out(car, bo, feb("10T18:00"), feb("11T06:00"))
+  anns = cy.rent_out(car, ann, feb("10T06:00"), feb("10T18:00"), signs_returns)
+  bos = cy.rent_out(car, bo, feb("10T18:00"), feb("11T06:00"), signs_returns)
   Fleet { cy, ann, bo, car, anns, bos }
 }
 
@@ -179,6 +188,31 @@ pub fn Fleet.pass_on(self, reference: Str, rental: Int, is_separate: Bool = fals
   body = json.object().put("rental_id", rental).put("separate_crossing", is_separate)
   @cy.client.post("/lines/{@line(reference).id}/pass-on", body.put("note", "I checked").finish())
 }
+
+// Charging from 17:30 to 18:10, across Ann's handover to Bo, for 20.00 on the tag T1.
+pub fn session(reference: Str) -> SentLine {
+  SentLine {
+    ..tag_toll(reference, "10T17:30"),
+    ends_at: feb("10T18:10"),
+    kind: "charging",
+    place: "Depot",
+    amount: 20,
+  }
+}
+
+// A refund of the session "c".
+pub fn session_refund(reference: Str, amount: Money) -> SentLine {
+  SentLine { ..session(reference), amount: -amount, refund_of: "c" }
+}
+
+pub fn Fleet.share(self, reference: Str, is_separate: Bool = false) -> Reply {
+  var body = json.object().put("note", "It was plugged in")
+  if is_separate { body = body.put("separate_crossing", true) }
+  @cy.client.post("/lines/{@line(reference).id}/share", body.finish())
+}
+
+// What Ann and Bo owe.
+pub fn Fleet.owed(self) -> (Money, Money) { (@ann.owes(), @bo.owes()) }
 
 pub fn Fleet.absorb(self, reference: Str) -> Reply {
   @cy.client.post("/lines/{@line(reference).id}/absorb", `{"note":"Not worth chasing"}`)

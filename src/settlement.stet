@@ -15,6 +15,7 @@ import ./matching { Event }
 import ./policy
 import ./refunds { Refundable }
 import ./rentals { Rental }
+import ./sharing
 
 // Every change to a line goes through here, so that the bills follow it.
 fn save(edit tx: Tx, before: Line, after: Line) {
@@ -144,15 +145,42 @@ pub fn pass_on(edit tx: Tx, charge: Line, rental_id: Id<Rentals>, is_separate_cr
     rental_id,
     is_separate_crossing,
   ) catch refusal {
-    fail match refusal {
-      :outside_rental => error.conflict(
-        "The line isn't wholly within that rental, or the rental isn't signed and returned.",
-        "outside_rental",
-      )
-      :duplicate => error.conflict("A driver has been charged for that crossing.", "duplicate")
-    }
+    fail explain(refusal)
   }
 
+  approve(edit tx, charge, standing)
+}
+
+pub fn share(edit tx: Tx, line: Line, is_separate_crossing: Bool) {
+  access.record_settings(edit tx)
+  facts = facts_about(edit tx, line)
+  standing = decide.shared_by_clerk(
+    line,
+    facts,
+    policy.current(),
+    is_separate_crossing,
+  ) catch refusal {
+    fail explain(refusal)
+  }
+
+  approve(edit tx, line, standing)
+}
+
+fn explain(refusal: decide.Refusal) -> error.Error {
+  match refusal {
+    :outside_rental => error.conflict(
+      "The line isn't wholly within that rental, or the rental isn't signed and returned.",
+      "outside_rental",
+    )
+    :not_shareable => error.conflict(
+      "Only parking or charging across one handover, between signed and returned rentals, can be shared.",
+      "not_shareable",
+    )
+    :duplicate => error.conflict("A driver has been charged for that crossing.", "duplicate")
+  }
+}
+
+fn approve(edit tx: Tx, charge: Line, standing: Standing) {
   move(edit tx, charge, standing)
 
   // If it has been refunded in full, it was only its dispute that held up its duplicates.
@@ -229,7 +257,8 @@ pub fn link(edit tx: Tx, refund: Line, charge: Line) {
 }
 
 // ## When the facts change
-// A pending line is matched again. So is one that was passed on, if `decide.stays` no longer holds.
+// A pending line is matched again. So is one that was passed on, if `decide.stays` no longer holds,
+// or for a shared one, `sharing.may_share`.
 // What's absorbed or disputed is left for a clerk.
 
 // A clerk approves a line under a rental by passing it on, or by rejecting its dispute.
@@ -253,7 +282,11 @@ fn stays(edit tx: Tx, passed_on: PassedOn) -> Bool {
   PassedOn { charge, is_approved } = passed_on
   rental_id = charge.standing.rental_id else panic("a line that's passed on has a rental")
   rental = error.found(tx.find<Rental>(access.every_rental(), rental_id))
-  decide.stays(charge, fitting_at(edit tx, charge.event()), rental, is_approved, policy.current())
+  fitting = fitting_at(edit tx, charge.event())
+  later_id = charge.standing.later_rental_id
+    else return decide.stays(charge, fitting, rental, is_approved, policy.current())
+  later = error.found(tx.find<Rental>(access.every_rental(), later_id))
+  fitting is some(fitted) and sharing.may_share(charge, fitted, rental, later)
 }
 
 fn review(edit tx: Tx, affected: sql.Rows<Lines>) {
@@ -297,6 +330,10 @@ fn pending_for_car(car_id: Id<Cars>, period: Period) -> sql.Rows<Lines> {
     """)
 }
 
+fn under(rental: Rental) -> sql.Where<Lines> {
+  "rental_id = {rental.id} or later_rental_id = {rental.id}"
+}
+
 // A clerk approved these lines under the end that their rental or fitting had before. Those that
 // the new one is close to are credited, and get their own holds when the change is reviewed.
 fn end_approvals(edit tx: Tx, its_lines: sql.Where<Lines>, end: Moment) {
@@ -324,7 +361,7 @@ pub fn removal_moved(edit tx: Tx, fitting: Fitting, end: Moment) {
 
 pub fn rental_changed(edit tx: Tx, rental: Rental, period: Period) {
   access.record_settings(edit tx)
-  review(edit tx, charges().where("rental_id = {rental.id}"))
+  review(edit tx, charges().where(under(rental)))
   waiting = pending_for_car(rental.car_id, period)
   review(edit tx, waiting)
   review_repeats_of(edit tx, waiting)

@@ -1,0 +1,274 @@
+// A clerk shares a session that runs across a handover. sharing.tests has the arithmetic.
+import keys
+import server/scenarios
+import ./lines { Money }
+import ./scenes {
+  Fleet, Person, SentLine, at, feb, fleet_with, rule_broken_by, session, session_refund,
+  small_fleet, with_server,
+}
+
+with scenarios, Keys, keys.KeyChecks = scenes.test_keys()
+
+fn share(rental: Int, driver: Person, amount: Money) -> Text {
+  `{"rental_id":` + "{rental}" + `,"driver_id":` + "{driver.id}" + `,"amount":` + "{amount}}"
+}
+
+fn passed_on_in(shares: [Text]) -> Text {
+  `{"status":"passed_on","shares":[` + shares.join(",") + "]}"
+}
+
+fn Fleet.amounts(self, reference: Str) -> List<Money> {
+  (@line(reference).standing.shares else []).map(each => each.amount)
+}
+
+test "a clerk shares a session, and each driver is billed and shown their own time" {
+  with_server(() => {
+    fleet = small_fleet()
+    (cy, ann, bo) = (fleet.cy, fleet.ann, fleet.bo)
+    (anns, bos) = (share(fleet.anns, ann, 15), share(fleet.bos, bo, 5))
+    _ = cy.load([session("c")])
+    expect fleet.standing("c") == "pending near_handover"
+    expect bo.client.post("/lines/1/share", `{"note":"Half is mine"}`).status() == 403
+
+    expect fleet.share("c").json_at("standing") == passed_on_in([anns, bos])
+    expect fleet.owed() == (15, 5)
+    report = cy.client.get("/unrecovered")
+    expect report.int_at("groups.0.lines") == 1 and report.json_at("totals.passed_on") == "20.00"
+    decision = cy.client.get("/lines/1/evidence")
+    expect decision.text_at("decisions.0.action") == "share"
+    expect decision.int_at("decisions.0.later_rental_id") == fleet.bos
+
+    for (driver, own, other) in [(ann, anns, bo), (bo, bos, ann)] {
+      expect driver.client.get("/lines/1").json_at("standing") == passed_on_in([own])
+      for caller in [driver, cy] {
+        expect caller.client.get("/lines?driver_id={driver.id}").int_at("items.size") == 1
+      }
+
+      expect driver.client.get("/lines").json_at("items.0.standing") == passed_on_in([own])
+      expect driver.client.get("/lines?driver_id={other.id}").int_at("items.size") == 0
+    }
+
+    bill = bo.client.get("/drivers/{bo.id}/bills/2027-03-01")
+    expect bill.int_at("entries.size") == 1 and bill.json_at("entries.0.billed") == "5.00"
+    expect fleet.share("c").status() == 200
+    expect bo.client.get("/drivers/{bo.id}/bills/2027-03-01").body == bill.body
+    expect fleet.pass_on("c", fleet.anns).text_at("code") == "outside_rental"
+
+    expect fleet.absorb("c").json_at("standing") == `{"status":"absorbed"}`
+    expect fleet.owed() == (0, 0)
+    expect fleet.share("c").status() == 200 and fleet.owed() == (15, 5)
+  })
+}
+
+// ## What can be shared
+
+type Flaw =
+  | toll
+  | ends_at_handover
+  | starts_at_handover
+  | two_handovers
+  | starts_before_pickup
+  | refund
+  | gap
+  | unsigned_pickup
+  | not_returned
+  | tag_removed
+
+// Loads a line "c" that's like the session, but for one thing.
+fn Fleet.load_with(self, flaw: Flaw) {
+  line = match flaw {
+    :toll => SentLine { ..session("c"), kind: "toll" }
+    :ends_at_handover => SentLine { ..session("c"), ends_at: feb("10T18:00") }
+    :starts_at_handover => SentLine {
+      ..session("c"),
+      starts_at: feb("10T18:00"),
+      ends_at: feb("10T18:30"),
+    }
+    :two_handovers => SentLine { ..session("c"), kind: "parking", ends_at: feb("11T06:10") }
+    :starts_before_pickup => SentLine { ..session("c"), starts_at: feb("10T05:59") }
+    :refund => SentLine { ..session("c"), amount: -1, refund_of: "charge" }
+    else => session("c")
+  }
+
+  if flaw is :gap | :unsigned_pickup | :not_returned {
+    _ = @cy.client.post("/rentals/{@bos}/cancel", "")
+  }
+
+  match flaw {
+    :two_handovers => _ = @cy.rent_out(@car, @ann, feb("11T06:00"), feb("11T18:00"))
+    :refund => _ = @cy.load([session("charge")])
+    :gap => _ = @cy.rent_out(@car, @bo, feb("10T18:01"), feb("11T06:00"))
+    :unsigned_pickup => _ = @cy.write_rental(@car, @bo, feb("10T18:00"), feb("11T06:00"))
+    :not_returned => {
+      id = @cy.write_rental(@car, @bo, feb("10T18:00")).int_at("id")
+      _ = @bo.sign(id, "pickup", feb("10T18:00"))
+    }
+    :tag_removed => _ = @cy.client.put("/fittings/2/removal", at(feb("10T18:05")))
+    else => {}
+  }
+
+  expect @cy.load([line]).status() == 201
+}
+
+test "only a session that's wholly within two signed rentals that meet can be shared" {
+  flaw = each(Flaw.all)
+  with_server(() => {
+    fleet = small_fleet()
+    fleet.load_with(flaw)
+    expect fleet.share("c", true).text_at("code") == "not_shareable"
+    expect fleet.owed() == (0, 0)
+  })
+}
+
+test "a session may fill both rentals and its fitting, with neither return signed" {
+  with_server(() => {
+    fleet = fleet_with(signs_returns: false)
+    _ = fleet.cy.client.put("/fittings/2/removal", at(feb("11T06:00")))
+    whole = SentLine { ..session("c"), starts_at: feb("10T06:00"), ends_at: feb("11T06:00") }
+    _ = fleet.cy.load([whole])
+    expect fleet.share("c").status() == 200 and fleet.owed() == (10, 10)
+  })
+}
+
+test "one driver may have both shares" {
+  with_server(() => {
+    fleet = small_fleet()
+    (cy, ann) = (fleet.cy, fleet.ann)
+    _ = cy.client.post("/rentals/{fleet.bos}/cancel", "")
+    night = cy.rent_out(fleet.car, ann, feb("10T18:00"), feb("11T06:00"))
+    _ = cy.load([session("c")])
+    expect fleet.share("c").status() == 200 and fleet.owed() == (20, 0)
+    seen = ann.client.get("/lines")
+    expect seen.int_at("items.size") == 1
+    expect seen.json_at("items.0.standing")
+      == passed_on_in([share(fleet.anns, ann, 15), share(night, ann, 5)])
+  })
+}
+
+// ## Refunds
+
+fn parking() -> SentLine {
+  SentLine { ..session("c"), kind: "parking", starts_at: feb("10T17:40"), amount: 10 }
+}
+
+test "each driver bears their share of what's left, whether it's refunded before or after" {
+  is_refunded_first = each(false, true)
+  with_server(() => {
+    fleet = small_fleet()
+    _ = fleet.cy.load([parking()])
+    if not is_refunded_first {
+      expect fleet.share("c").status() == 200 and fleet.owed() == (6.67, 3.33)
+    }
+
+    _ = fleet.cy.load([session_refund("r1", 5)])
+    if is_refunded_first { _ = fleet.share("c") }
+    expect fleet.owed() == (3.34, 1.66)
+    expect fleet.bo.client.get("/lines/2").json_at("standing")
+      == passed_on_in([share(fleet.bos, fleet.bo, -1.67)])
+
+    _ = fleet.cy.load([session_refund("r2", 4.99)])
+    expect fleet.owed() == (0.01, 0)
+    _ = fleet.cy.load([session_refund("r3", 0.01)])
+    expect fleet.owed() == (0, 0)
+    expect fleet.amounts("r3") == [-0.01, 0]
+  })
+}
+
+test "a clerk's link is divided in the same way, even if it's for more than is left" {
+  with_server(() => {
+    fleet = small_fleet()
+    _ = fleet.cy.load([session_refund("large", 10), parking()])
+    _ = fleet.cy.load([SentLine { ..session_refund("stray", 5), refund_of: none }])
+    _ = fleet.share("c")
+    expect fleet.link("stray", "c").status() == 200 and fleet.owed() == (-3.34, -1.66)
+    _ = fleet.absorb("c")
+    expect fleet.owed() == (0, 0)
+    expect fleet.share("c").status() == 200 and fleet.owed() == (-3.34, -1.66)
+  })
+}
+
+// ## Duplicates
+
+fn plates_session() -> SentLine {
+  SentLine { ..session("plate"), identifier: "plate:AB123", starts_at: feb("10T17:31"), amount: 21 }
+}
+
+test "a shared line holds up its duplicate, unless a clerk says that it's separate" {
+  with_server(() => {
+    fleet = small_fleet()
+    _ = fleet.cy.load([session("c")])
+    _ = fleet.share("c")
+    _ = fleet.cy.load([plates_session()])
+    expect fleet.standing("plate") == "pending duplicate"
+    expect fleet.share("plate").text_at("code") == "duplicate"
+    expect fleet.share("plate", true).status() == 200 and fleet.owed() == (30.62, 10.38)
+    expect fleet.cy.client.get("/lines/2/evidence").text_at("decisions.0.action")
+      == "share_as_separate"
+  })
+}
+
+// ## The database's own rules
+
+// Moves a cent of a line from Ann to Bo, on the bills and in its standing, behind the server's
+// back.
+fn Fleet.rule_broken_by_shifting(self, line: Int) -> Text? {
+  rule_broken_by("""
+    with shifted as (update line set later_amount = later_amount + 0.01 where id = {line})
+    insert into entry (line_id, driver_id, amount, week)
+    values ({line}, {@ann.id}, -0.01, '2027-03-01'), ({line}, {@bo.id}, 0.01, '2027-03-01')
+    """)
+}
+
+test "the database refuses shares that aren't by time, on the bills and within signed rentals" {
+  with_server(() => {
+    fleet = fleet_with(signs_returns: false)
+    _ = fleet.cy.load([session("c"), session_refund("r1", 0.01), session_refund("r2", 0.01)])
+    _ = fleet.share("c")
+    expect fleet.amounts("r1") == [0, -0.01] and fleet.amounts("r2") == [-0.01, 0]
+    for line in [1, 2] {
+      expect fleet.rule_broken_by_shifting(line) == "shared_by_time"
+    }
+
+    expect fleet.rule_broken_by_shifting(3) == "share_within_amount"
+    expect rule_broken_by("""
+      insert into entry (line_id, driver_id, amount, week)
+      values (1, {fleet.ann.id}, 5, '2027-03-01'), (1, {fleet.bo.id}, -5, '2027-03-01')
+      """)
+      == "billed_in_full_by_share"
+    expect rule_broken_by("""
+      update line
+      set later_rental_id = null, later_driver_id = null, later_amount = null, handover_at = null
+      where id = 3
+      """)
+      == "refund_follows_shares"
+
+    for rental in [fleet.anns, fleet.bos] {
+      expect rule_broken_by("update rental set canceled_at = now() where id = {rental}")
+        == "within_signed_rentals"
+    }
+  })
+}
+
+test "the database refuses a share that no clerk made, or that repeats a crossing" {
+  is_repeat = each(false, true)
+  with_server(() => {
+    fleet = small_fleet()
+    _ = fleet.cy.load([session("c"), plates_session()])
+    if is_repeat { _ = fleet.share("plate") }
+    (ann, bo) = (fleet.ann.id, fleet.bo.id)
+    expect rule_broken_by("""
+      with shared as (
+        update line
+        set status = 'passed_on', hold = null, rental_id = {fleet.anns}, driver_id = {ann},
+          later_rental_id = {fleet.bos}, later_driver_id = {bo}, later_amount = 5,
+          handover_at = '2027-02-10 18:00Z'
+        where id = 1),
+      decided as (
+        insert into decision (line_id, clerk_id, action, rental_id, later_rental_id, note)
+        values (1, 1, 'share', {fleet.anns}, case when {is_repeat} then {fleet.bos}::bigint end, 'Seen'))
+      insert into entry (line_id, driver_id, amount, week)
+      values (1, {ann}, 15, '2027-03-01'), (1, {bo}, 5, '2027-03-01')
+      """)
+      == if is_repeat { "charged_once" } else { "doubt_goes_to_a_clerk" }
+  })
+}
