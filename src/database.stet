@@ -673,6 +673,28 @@ pub Migrations is db.Schema {
         end $$
         """,
     ),
+    // approval_ends also knows a shared line's later rental.
+    db.step(
+      "shared_approval_ends",
+      """
+        create or replace function approval_ends() returns trigger language plpgsql as $$
+        declare
+          margin interval;
+        begin
+          select handover_margin into strict margin from turn for update;
+          if tg_table_name = 'fitting' then
+            perform 1 from line where identifier = new.identifier and status = 'passed_on'
+              and amount >= 0 and starts_at >= new.fitted_at and starts_at < new.removed_at
+              and ends_at >= new.removed_at - margin;
+          else
+            perform 1 from line where (rental_id = new.id or later_rental_id = new.id)
+              and status = 'passed_on' and amount >= 0 and ends_at >= new.returned_at - margin;
+          end if;
+          if found then raise check_violation using constraint = 'doubt_goes_to_a_clerk'; end if;
+          return null;
+        end $$
+        """,
+    ),
   ]
 }
 

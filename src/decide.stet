@@ -27,6 +27,10 @@ pub fn automatically(charge: Line, facts: Facts, fleet: Policy) -> Standing {
     matching.is_clear_of_handovers(event, rental, margin)
   }
 
+  // A shared line is only matched again once it can't stay shared, which ends its approval.
+  spec has_lost_approval =
+    charge.standing.needs_clerk or charge.standing.later_rental_id is not none
+
   spec is_beyond_doubt = is_clear
     and not is_a_repeat(charge, facts, fleet)
     and facts.fitting is some(fitting)
@@ -42,9 +46,9 @@ pub fn automatically(charge: Line, facts: Facts, fleet: Policy) -> Standing {
 
   // It's passed on just when it's beyond doubt, so no such line is left for a clerk, unless its
   // approval has ended. Then it waits for one however often it's matched.
-  claim (result.status == :passed_on) == (is_beyond_doubt and not charge.standing.needs_clerk)
-  claim (result.hold == :approval_ended) == (is_beyond_doubt and charge.standing.needs_clerk)
-  claim result.needs_clerk == charge.standing.needs_clerk
+  claim (result.status == :passed_on) == (is_beyond_doubt and not has_lost_approval)
+  claim (result.hold == :approval_ended) == (is_beyond_doubt and has_lost_approval)
+  claim result.needs_clerk == has_lost_approval
 
   // Nobody is charged for a crossing that they're paying for, disputing or were let off.
   claim every other in facts.neighbors {
@@ -72,7 +76,7 @@ pub fn automatically(charge: Line, facts: Facts, fleet: Policy) -> Standing {
     matching.is_true_reason(reason, event, facts.fitting, facts.rentals, margin)
   }
 
-  needs_clerk = charge.standing.needs_clerk
+  needs_clerk = charge.standing.needs_clerk or charge.standing.is_shared()
   if duplicates.original_of(charge, facts.neighbors, fleet.duplicate_window) is some(original) {
     return Standing { status: :pending, hold: :duplicate, duplicate_of: original.id, needs_clerk }
   }

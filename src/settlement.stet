@@ -261,7 +261,7 @@ pub fn link(edit tx: Tx, refund: Line, charge: Line) {
 // or for a shared one, `sharing.may_share`.
 // What's absorbed or disputed is left for a clerk.
 
-// A clerk approves a line under a rental by passing it on, or by rejecting its dispute.
+// A clerk approves a line under a rental by passing it on, sharing it or rejecting its dispute.
 data PassedOn is sql.Row { charge: Line, is_approved: Bool }
 
 fn passed_on_among(edit tx: Tx, affected: sql.Rows<Lines>) -> List<PassedOn> {
@@ -344,7 +344,7 @@ fn end_approvals(edit tx: Tx, its_lines: sql.Where<Lines>, end: Moment) {
 }
 
 pub fn return_moved(edit tx: Tx, rental: Rental, end: Moment) {
-  end_approvals(edit tx, "rental_id = {rental.id}", end)
+  end_approvals(edit tx, under(rental), end)
 }
 
 // `fitting` is as it was before.

@@ -207,6 +207,110 @@ test "a shared line holds up its duplicate, unless a clerk says that it's separa
   })
 }
 
+// ## Paperwork
+
+fn Fleet.mend_return(self, rental: Int, time: Str) {
+  expect @cy.client.put("/rentals/{rental}/return", at(time)).status() == 200
+}
+
+test "both drivers are credited when a rental is canceled, until a clerk shares it again" {
+  with_server(() => {
+    fleet = small_fleet()
+    _ = fleet.cy.load([session("c")])
+    _ = fleet.share("c")
+    (rental, driver, since, until) = each(
+      (fleet.anns, fleet.ann, "10T06:00", "10T18:00"),
+      (fleet.bos, fleet.bo, "10T18:00", "11T06:00"),
+    )
+    expect fleet.cy.client.post("/rentals/{rental}/cancel", "").status() == 200
+    expect fleet.standing("c") == "pending near_handover" and fleet.owed() == (0, 0)
+    _ = fleet.cy.rent_out(fleet.car, driver, feb(since), feb(until))
+    expect fleet.standing("c") == "pending near_handover" and fleet.owed() == (0, 0)
+    expect fleet.share("c").status() == 200 and fleet.owed() == (15, 5)
+  })
+}
+
+test "a share ends when the later return is moved close, and then the line waits for a clerk" {
+  with_server(() => {
+    fleet = fleet_with(signs_returns: false)
+    _ = fleet.cy.load([session("c")])
+    _ = fleet.share("c")
+    fleet.mend_return(fleet.bos, "2027-02-10T18:25:01Z")
+    expect fleet.owed() == (15, 5)
+    expect rule_broken_by("update rental set returned_at = '2027-02-10 18:25Z' where id = 2")
+      == "doubt_goes_to_a_clerk"
+    fleet.mend_return(fleet.bos, feb("10T18:25"))
+    expect fleet.owed() == (0, 0)
+    expect fleet.share("c").status() == 200 and fleet.owed() == (15, 5)
+
+    _ = fleet.cy.client.post("/rentals/{fleet.bos}/cancel", "")
+    fleet.mend_return(fleet.anns, feb("10T20:00"))
+    _ = fleet.ann.sign(fleet.anns, "return", feb("10T20:00"))
+    expect fleet.standing("c") == "pending approval_ended"
+    expect fleet.pass_on("c", fleet.anns).status() == 200 and fleet.owed() == (20, 0)
+  })
+}
+
+type Change =
+  | earlier_return_close
+  | earlier_return_far
+  | later_return_within
+  | removal_close
+  | removal_within
+  | removal_far_before
+  | fitting_deleted
+
+// Makes a change that ends the session's sharing, and then mends the paperwork.
+fn Fleet.make_and_undo(self, change: Change) {
+  (path, wrong, right) = match change {
+    :earlier_return_close => ("/rentals/{@anns}/return", "10T17:59", "10T18:00")
+    :earlier_return_far => ("/rentals/{@anns}/return", "10T12:00", "10T18:00")
+    :later_return_within => ("/rentals/{@bos}/return", "10T18:05", "11T06:00")
+    :removal_close => ("/fittings/2/removal", "10T18:25", "20T00:00")
+    :removal_within => ("/fittings/2/removal", "10T18:05", "20T00:00")
+    :removal_far_before => ("/fittings/2/removal", "10T12:00", "20T00:00")
+    :fitting_deleted => {
+      expect @cy.client.delete("/fittings/2").status() == 204 and @owed() == (0, 0)
+      expect @cy.fit(@car, "tag:T1").status() == 201
+      return
+    }
+  }
+
+  expect @cy.client.put(path, at(feb(wrong))).status() == 200 and @owed() == (0, 0)
+  expect @cy.client.put(path, at(feb(right))).status() == 200
+}
+
+test "however a share ends, the line isn't charged to anyone until a clerk decides" {
+  change = each(Change.all)
+  with_server(() => {
+    fleet = fleet_with(signs_returns: false)
+    _ = fleet.cy.load([session("c"), session_refund("r", 4)])
+    _ = fleet.share("c")
+    fleet.make_and_undo(change)
+    expect fleet.standing("c") == "pending near_handover" and fleet.owed() == (0, 0)
+
+    _ = fleet.cy.client.post("/rentals/{fleet.bos}/cancel", "")
+    fleet.mend_return(fleet.anns, feb("10T20:00"))
+    _ = fleet.ann.sign(fleet.anns, "return", feb("10T20:00"))
+    expect fleet.standing("r") == "pending approval_ended" and fleet.owed() == (0, 0)
+  })
+}
+
+test "a share outlasts signatures, and ends that are clear of it" {
+  with_server(() => {
+    fleet = fleet_with(signs_returns: false)
+    _ = fleet.cy.load([session("c")])
+    _ = fleet.share("c")
+    fleet.mend_return(fleet.anns, feb("10T18:00"))
+    _ = fleet.ann.sign(fleet.anns, "return", feb("10T18:00"))
+    _ = fleet.bo.sign(fleet.bos, "return", feb("11T06:00"))
+    _ = fleet.cy.client.put("/fittings/2/removal", at("2027-02-10T18:25:00.000001Z"))
+    _ = fleet.cy.client.delete("/fittings/1")
+    bill = fleet.bo.client.get("/drivers/{fleet.bo.id}/bills/2027-03-01")
+    expect fleet.owed() == (15, 5) and bill.int_at("entries.size") == 1
+  })
+}
+
 // ## The database's own rules
 
 // Moves a cent of a line from Ann to Bo, on the bills and in its standing, behind the server's
