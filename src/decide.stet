@@ -132,7 +132,8 @@ fn is_charged_already(charge: Line, facts: Facts, fleet: Policy) -> Bool {
   })
 }
 
-// Where a line would stand if it were shared, or none if it can't be.
+// Where a line would stand if it were shared, or none if it can't be. One that's disputed can only
+// go back to the rentals that it came from.
 fn if_shared(line: Line, facts: Facts) -> Standing? {
   claim (result is not none) == can_be_shared(line, facts)
   claim if result is some(standing) { is_shared_fairly(standing, line, facts) }
@@ -140,8 +141,13 @@ fn if_shared(line: Line, facts: Facts) -> Standing? {
   fitted = try facts.fitting
   for earlier in facts.rentals {
     if earlier.picked_up_at > line.details.starts_at { continue }
-    later = facts.rentals.first_where(each => sharing.may_share(line, fitted, earlier, each))
-      else continue
+    later = facts.rentals.first_where(each => {
+      is_same_pair =
+        line.standing.rental_id == earlier.id and line.standing.later_rental_id == each.id
+      (line.standing.status != :disputed or is_same_pair)
+        and sharing.may_share(line, fitted, earlier, each)
+    }) else continue
+
     amount = sharing.later_share(line.details.amount, line.event(), later.picked_up_at)
     return ledger.shared(earlier, later, amount)
   }
@@ -149,7 +155,7 @@ fn if_shared(line: Line, facts: Facts) -> Standing? {
   none
 }
 
-// Where a line stands if a clerk shares it.
+// Where a line stands if a clerk shares it, or rejects a dispute of it while it was shared.
 pub fn shared_by_clerk(
   line: Line,
   facts: Facts,
@@ -161,7 +167,14 @@ pub fn shared_by_clerk(
   claim succeeds == (can_be_shared(line, facts) and is_no_repeat)
   claim if succeeds { is_shared_fairly(result, line, facts) }
 
-  standing = if_shared(line, facts) else fail Refusal.not_shareable
+  standing = if_shared(line, facts) else {
+    fail if line.standing.status == :disputed {
+      Refusal.outside_rental
+    } else {
+      Refusal.not_shareable
+    }
+  }
+
   if is_charged_already(line, facts, fleet) and not is_separate_crossing { fail Refusal.duplicate }
   standing
 }
@@ -194,9 +207,16 @@ spec fn is_under(standing: Standing, rental: Rental) -> Bool {
     and not standing.is_shared()
 }
 
+spec fn may_go_to(line: Line, fitting: Fitting, earlier: Rental, later: Rental) -> Bool {
+  sharing.is_shareable(line, fitting, earlier, later)
+    and if line.standing.status == :disputed {
+      line.standing.rental_id == earlier.id and line.standing.later_rental_id == later.id
+    }
+}
+
 spec fn can_be_shared(line: Line, facts: Facts) -> Bool {
   facts.fitting is some(fitting) and any earlier in facts.rentals {
-    any later in facts.rentals { sharing.is_shareable(line, fitting, earlier, later) }
+    any later in facts.rentals { may_go_to(line, fitting, earlier, later) }
   }
 }
 
@@ -206,7 +226,7 @@ spec fn is_shared_fairly(standing: Standing, line: Line, facts: Facts) -> Bool {
   share = standing.later_amount else return false
   standing.status == :passed_on and any earlier in facts.rentals {
     any later in facts.rentals {
-      sharing.is_shareable(line, fitting, earlier, later)
+      may_go_to(line, fitting, earlier, later)
         and standing.rental_id == earlier.id
         and standing.driver_id == earlier.driver_id
         and standing.later_rental_id == later.id

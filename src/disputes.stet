@@ -1,4 +1,5 @@
-// A driver disputes a line, which takes it off their bill until a clerk rules on it.
+// A driver disputes a line, which takes it off their bill until a clerk rules on it. If it's
+// shared, it's taken off both drivers' bills.
 import error
 import json { Json }
 import sql { Row }
@@ -9,7 +10,7 @@ import server/row
 import server/row_ids { Id }
 import server/verbs { Verbs }
 import ./access { Accounts, ClerkInTurn, Disputes, Lines, Rentals, User, UserInTurn }
-import ./decisions { Note }
+import ./decisions { Action, Note }
 import ./lines { Line }
 import ./settlement
 
@@ -42,22 +43,40 @@ data NewDispute is Json { reason: Note }
 fn open(turn: UserInTurn, edit tx: Tx, id: Id<Lines>, new: NewDispute) -> Created<Dispute> {
   claim before settlement.dispute(_, charge) {
     access.may_see(turn.user, charge.standing.driver_id)
+      or access.may_see(turn.user, charge.standing.later_driver_id)
   }
 
   line = error.found(tx.find<Line>(access.own_lines(turn.user), id))
-  access.check_may_see(turn.user, line.standing.driver_id)
+
+  // A driver who has both shares of a line disputes it under the earlier rental.
+  (rental_id, driver_id) = if line.standing.driver_id == access.account_of(turn.user) {
+    (line.standing.rental_id, line.standing.driver_id)
+  } else {
+    (line.standing.later_rental_id, line.standing.later_driver_id)
+  }
+
+  access.check_may_see(turn.user, driver_id)
   if line.is_refund() {
     fail error.conflict("Dispute the charge, and not its refund.", "follows_charge")
+  }
+
+  if line.standing.status == :disputed and not is_disputing(turn, edit tx, id) {
+    fail error.conflict("It's waiting for a clerk's ruling.", "disputed")
   }
 
   // The unique index dispute_once refuses a second dispute.
   dispute = row.required(tx.execute_one<Dispute>("""
     insert into {access.own_disputes(turn)} (line_id, rental_id, driver_id, reason)
-    values ({id}, {line.standing.rental_id}, {line.standing.driver_id}, {new.reason}) returning *
+    values ({id}, {rental_id}, {driver_id}, {new.reason}) returning *
     """))
 
   settlement.dispute(edit tx, line)
   Created(dispute)
+}
+
+fn is_disputing(turn: UserInTurn, edit tx: Tx, id: Id<Lines>) -> Bool {
+  tx.one<Int>("select id from {access.own_disputes(turn)} where line_id = {id} and status = 'open'")
+    is not none
 }
 
 data Filter is http.Query { status: Status? = none, line_id: Int? = none }
@@ -107,9 +126,20 @@ data Rejection is Json { answer: Note, separate_crossing: Bool = false }
 // The facts may have changed while the dispute was open, so the line is checked as any other is.
 fn reject(turn: ClerkInTurn, edit tx: Tx, id: Id<Disputes>, ruling: Rejection) -> Dispute {
   (dispute, line) = close(turn, edit tx, id, :rejected, ruling.answer)
-  settlement.pass_on(edit tx, line, dispute.rental_id, ruling.separate_crossing)
+  if line.standing.is_shared() {
+    settlement.share(edit tx, line, ruling.separate_crossing)
+  } else {
+    settlement.pass_on(edit tx, line, dispute.rental_id, ruling.separate_crossing)
+  }
+
   if ruling.separate_crossing {
-    _ = decisions.record(turn, edit tx, line.id, :pass_on_as_separate, ruling.answer)
+    action: Action = if line.standing.is_shared() {
+      :share_as_separate
+    } else {
+      :pass_on_as_separate
+    }
+
+    _ = decisions.record(turn, edit tx, line.id, action, ruling.answer)
   }
 
   dispute

@@ -94,6 +94,7 @@ test "no driver can tell what's pending, or what a clerk has noted" {
     // The test finds no arguments for these by itself. The secret refund is line 6.
     for driver in [fleet.ann.client, fleet.bo.client] {
       _ = driver.post("/lines/6/link", `{"charge_id":2,"note":"It's mine"}`)
+      _ = driver.post("/lines/5/share", `{"note":"Half is mine"}`)
       _ = driver.post("/weeks/2027-02-22/issue", "")
     }
 
@@ -114,6 +115,7 @@ test "a driver can't tell who has the other share of their line, or under which 
       () => fleet.share_with(fleet.bo),
       () => fleet.share_with(di),
     )
+    fleet.ann.try_clerks_routes()
     worlds.also_get(pages_about(fleet.ann.id) + pages_about(fleet.bo.id) + pages_about(di.id))
   })
 }
@@ -121,4 +123,29 @@ test "a driver can't tell who has the other share of their line, or under which 
 fn Fleet.share_with(self, driver: Person) -> scenarios.Reply {
   _ = @cy.rent_out(@car, driver, feb("10T18:00"), feb("11T06:00"))
   @share("c")
+}
+
+// The test finds no arguments for these by itself.
+fn Person.try_clerks_routes(self) {
+  _ = @client.post("/weeks/2027-02-22/issue", "")
+  _ = @client.post("/lines/1/pass-on", `{"rental_id":1,"note":"It's mine"}`)
+  _ = @client.post("/lines/2/link", `{"charge_id":1,"note":"It's mine"}`)
+  _ = @rule_on(1, "reject")
+}
+
+test "a driver can't tell what the other has said in disputing their shared line" {
+  set_time_limit(5m)
+  two_worlds.run(with_server, worlds => {
+    fleet = small_fleet()
+    _ = fleet.cy.load([session("c"), session_refund("r", 1)])
+    _ = fleet.share("c")
+    _ = worlds.secretly_either(
+      owner: fleet.bo.client,
+      outsiders: [fleet.ann.client],
+      () => fleet.bo.client.post("/lines/1/dispute", `{"reason":"She left it plugged in"}`),
+      () => fleet.bo.client.post("/lines/1/dispute", `{"reason":"I was at lunch"}`),
+    )
+    fleet.ann.try_clerks_routes()
+    worlds.also_get(pages_about(fleet.bo.id) + ["/disputes?line_id=1"])
+  })
 }

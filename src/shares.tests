@@ -1,9 +1,10 @@
 // A clerk shares a session that runs across a handover. sharing.tests has the arithmetic.
 import keys
+import tasks
 import server/scenarios
 import ./lines { Money }
 import ./scenes {
-  Fleet, Person, SentLine, at, feb, fleet_with, rule_broken_by, session, session_refund,
+  Fleet, Person, SentLine, add_person, at, feb, fleet_with, rule_broken_by, session, session_refund,
   small_fleet, with_server,
 }
 
@@ -308,6 +309,110 @@ test "a share outlasts signatures, and ends that are clear of it" {
     _ = fleet.cy.client.delete("/fittings/1")
     bill = fleet.bo.client.get("/drivers/{fleet.bo.id}/bills/2027-03-01")
     expect fleet.owed() == (15, 5) and bill.int_at("entries.size") == 1
+  })
+}
+
+// ## Disputes
+
+fn Fleet.share_session(self) {
+  _ = @cy.load([session("c")])
+  expect @share("c").status() == 200
+}
+
+test "either driver's dispute takes the whole line off both bills" {
+  with_server(() => {
+    fleet = small_fleet()
+    (cy, ann, bo) = (fleet.cy, fleet.ann, fleet.bo)
+    fleet.share_session()
+    expect fleet.dispute(add_person("di", "driver"), "c").status() == 404
+    bos = fleet.dispute(bo, "c")
+    expect bos.int_at("rental_id") == fleet.bos and fleet.owed() == (0, 0)
+    seen = ann.client.get("/lines/1")
+    expect seen.text_at("standing.status") == "disputed"
+    expect seen.json_at("standing.shares") == "[{share(fleet.anns, ann, 15)}]"
+    expect ann.client.get("/disputes").int_at("items.size") == 0
+    expect fleet.dispute(ann, "c").text_at("code") == "disputed"
+    expect fleet.dispute(bo, "c").text_at("code") == "already_disputed"
+    expect fleet.share("c").text_at("code") == "disputed"
+
+    expect cy.rule_on(bos.int_at("id"), "reject").status() == 200 and fleet.owed() == (15, 5)
+    expect fleet.dispute(bo, "c").text_at("code") == "already_disputed"
+    anns = fleet.dispute(ann, "c").int_at("id")
+    expect fleet.dispute(bo, "c").text_at("code") == "disputed"
+    expect cy.rule_on(anns, "uphold").status() == 200 and fleet.owed() == (0, 0)
+    expect cy.client.get("/unrecovered").json_at("totals.absorbed") == "20.00"
+  })
+}
+
+test "a dispute of a shared line can't be rejected once either rental has been replaced" {
+  with_server(() => {
+    fleet = small_fleet()
+    fleet.share_session()
+    id = fleet.dispute(each(fleet.ann, fleet.bo), "c").int_at("id")
+    (rental, driver, since, until) = each(
+      (fleet.anns, fleet.ann, "10T06:00", "10T18:00"),
+      (fleet.bos, fleet.bo, "10T18:00", "11T06:00"),
+    )
+    expect fleet.cy.client.post("/rentals/{rental}/cancel", "").status() == 200
+    expect fleet.line("c").standing.status == :disputed
+    expect fleet.cy.rule_on(id, "reject").text_at("code") == "outside_rental"
+    _ = fleet.cy.rent_out(fleet.car, driver, feb(since), feb(until))
+    expect fleet.cy.rule_on(id, "reject").text_at("code") == "outside_rental"
+    expect fleet.line("c").standing.status == :disputed and fleet.owed() == (0, 0)
+  })
+}
+
+test "a driver who has both shares disputes the line once" {
+  with_server(() => {
+    fleet = small_fleet()
+    (cy, ann) = (fleet.cy, fleet.ann)
+    _ = cy.client.post("/rentals/{fleet.bos}/cancel", "")
+    _ = cy.rent_out(fleet.car, ann, feb("10T18:00"), feb("11T06:00"))
+    fleet.share_session()
+    id = fleet.dispute(ann, "c").int_at("id")
+    expect ann.owes() == 0 and fleet.dispute(ann, "c").text_at("code") == "already_disputed"
+    _ = cy.rule_on(id, "reject")
+    expect ann.owes() == 20 and fleet.dispute(ann, "c").text_at("code") == "already_disputed"
+  })
+}
+
+test "rejecting a dispute shares a crossing again only if the clerk says that it's separate" {
+  with_server(() => {
+    fleet = small_fleet()
+    fleet.share_session()
+    _ = fleet.cy.load([plates_session()])
+    _ = fleet.share("plate", true)
+    id = fleet.dispute(fleet.bo, "c").int_at("id")
+    expect fleet.cy.rule_on(id, "reject").text_at("code") == "duplicate"
+    expect fleet.cy.rule_on(id, "reject", true).status() == 200 and fleet.owed() == (30.62, 10.38)
+  })
+}
+
+test "a dispute and its rejection leave refunds divided as they were, whatever their order" {
+  with_server(() => {
+    fleet = small_fleet()
+    stray = SentLine { ..session_refund("stray", 0.01), refund_of: none }
+    _ = fleet.cy.load([session("c"), stray, session_refund("r", 0.01)])
+    _ = fleet.share("c")
+    _ = fleet.link("stray", "c")
+    before = fleet.cy.client.get("/lines").body
+    _ = fleet.cy.rule_on(fleet.dispute(fleet.bo, "c").int_at("id"), "reject")
+    expect fleet.cy.client.get("/lines").body == before and fleet.owed() == (14.99, 4.99)
+  })
+}
+
+test "when both drivers dispute at once, as a refund is loaded, one dispute is opened" {
+  with_server(() => {
+    fleet = small_fleet()
+    fleet.share_session()
+    statuses = simulate(only: [], () => tasks.map_index(3, i => match i {
+      0 => fleet.dispute(fleet.ann, "c").status()
+      1 => fleet.dispute(fleet.bo, "c").status()
+      else => fleet.cy.load([session_refund("r", 4)]).status()
+    }))
+
+    expect statuses.sorted() == [201, 201, 409] and fleet.owed() == (0, 0)
+    expect fleet.cy.rule_on(1, "reject").status() == 200 and fleet.owed() == (12, 4)
   })
 }
 
