@@ -179,6 +179,21 @@ pub fn shared_by_clerk(
   standing
 }
 
+// Where a line would stand if it were shared, or none if it can't be or it repeats another.
+pub fn offer_to_share(line: Line, facts: Facts, fleet: Policy) -> Standing? {
+  claim (result is not none) == (can_be_shared(line, facts) and not is_a_repeat(line, facts, fleet))
+  claim if result is some(standing) { is_shared_fairly(standing, line, facts) }
+
+  // A clerk who takes up the offer isn't refused, and charges nobody twice.
+  claim if result is not none { not is_on_a_driver_already(line, facts, fleet) }
+
+  if duplicates.original_of(line, facts.neighbors, fleet.duplicate_window) is not none {
+    return none
+  }
+
+  if_shared(line, facts)
+}
+
 // Says whether a charge that was passed on under a rental stays there, now that the facts have
 // changed. `is_approved` says that a clerk has passed it on under that rental.
 pub fn stays(

@@ -48,6 +48,7 @@ import ./lines
 import ./policy
 import ./rentals
 import ./report
+import ./shareable
 import ./statements
 import ./withdrawals
 
@@ -68,6 +69,7 @@ fn add_routes(edit router: http.Router<Text>) {
   statements.add_routes(edit router)
   bills.add_routes(edit router)
   decisions.add_routes(edit router)
+  shareable.add_routes(edit router)
   disputes.add_routes(edit router)
   withdrawals.add_routes(edit router)
   report.add_routes(edit router)

@@ -236,6 +236,7 @@ fn set_up_driver(name: Str) -> Customer {
       "/lines/:id/absorb",
       "/lines/:id/link",
       "/lines/:id/withdraw",
+      "/shareable",
       "/withdrawals",
       "/disputes/:id/*",
       "/weeks/*",

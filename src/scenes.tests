@@ -10,6 +10,7 @@ import server/scenarios { Reply, TestClient, as_user }
 import server/test_db
 import ./access { Lines }
 import ./database
+import ./ledger { Share }
 import ./lines { Money }
 import ./shown { Line }
 import ./main
@@ -209,6 +210,12 @@ pub fn Fleet.share(self, reference: Str, is_separate: Bool = false) -> Reply {
   var body = json.object().put("note", "It was plugged in")
   if is_separate { body = body.put("separate_crossing", true) }
   @cy.client.post("/lines/{@line(reference).id}/share", body.finish())
+}
+
+pub data Offer is Json { line: Line, shares: List<Share> }
+
+pub fn Person.shareable(self, query: Str = "") -> List<Offer> {
+  json.decode<List<Offer>>(@client.get("/shareable?{query}").json_at("items"))
 }
 
 // What Ann and Bo owe.

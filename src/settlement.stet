@@ -166,6 +166,27 @@ pub fn share(edit tx: Tx, line: Line, is_separate_crossing: Bool) {
   approve(edit tx, line, standing)
 }
 
+pub fn offer_to_share(edit tx: Tx, line: Line) -> Standing? {
+  decide.offer_to_share(line, facts_about(edit tx, line), policy.current())
+}
+
+// Leaves out the lines whose paperwork rules out sharing, so that their facts needn't be found.
+pub fn across_a_handover(among: sql.Rows<Lines>) -> sql.Rows<Lines> {
+  among.where("""
+    amount >= 0 and kind <> 'toll' and exists (
+      select 1 from {access.every_fitting()} fitted
+      join {access.every_rental()} earlier on earlier.car_id = fitted.car_id
+      join {access.every_rental()} later on later.car_id = fitted.car_id
+      where fitted.identifier = line.identifier
+        and tstzrange(fitted.fitted_at, fitted.removed_at) @> tstzrange(line.starts_at, line.ends_at)
+        and earlier.canceled_at is null and earlier.pickup_signed_at is not null
+        and tstzrange(earlier.picked_up_at, earlier.returned_at) @> line.starts_at
+        and later.canceled_at is null and later.pickup_signed_at is not null
+        and tstzrange(later.picked_up_at, later.returned_at) @> earlier.returned_at
+        and earlier.returned_at < line.ends_at and line.ends_at <= later.returned_at)
+    """)
+}
+
 fn explain(refusal: decide.Refusal) -> error.Error {
   match refusal {
     :outside_rental => error.conflict(

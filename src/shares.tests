@@ -22,6 +22,11 @@ fn Fleet.amounts(self, reference: Str) -> List<Money> {
   (@line(reference).standing.shares else []).map(each => each.amount)
 }
 
+// The references of the lines that are listed as shareable.
+fn Fleet.listed(self, query: Str = "") -> List<Text> {
+  @cy.shareable(query).map(offer => offer.line.details.reference)
+}
+
 test "a clerk shares a session, and each driver is billed and shown their own time" {
   with_server(() => {
     fleet = small_fleet()
@@ -29,10 +34,14 @@ test "a clerk shares a session, and each driver is billed and shown their own ti
     (anns, bos) = (share(fleet.anns, ann, 15), share(fleet.bos, bo, 5))
     _ = cy.load([session("c")])
     expect fleet.standing("c") == "pending near_handover"
+    offer = cy.client.get("/shareable")
+    expect offer.json_at("items.0.line") == cy.client.get("/lines/1").body
+    expect offer.json_at("items.0.shares") == "[{anns},{bos}]"
+    expect bo.client.get("/shareable").status() == 403
     expect bo.client.post("/lines/1/share", `{"note":"Half is mine"}`).status() == 403
 
     expect fleet.share("c").json_at("standing") == passed_on_in([anns, bos])
-    expect fleet.owed() == (15, 5)
+    expect fleet.owed() == (15, 5) and fleet.listed().is_empty()
     report = cy.client.get("/unrecovered")
     expect report.int_at("groups.0.lines") == 1 and report.json_at("totals.passed_on") == "20.00"
     decision = cy.client.get("/lines/1/evidence")
@@ -56,7 +65,7 @@ test "a clerk shares a session, and each driver is billed and shown their own ti
     expect fleet.pass_on("c", fleet.anns).text_at("code") == "outside_rental"
 
     expect fleet.absorb("c").json_at("standing") == `{"status":"absorbed"}`
-    expect fleet.owed() == (0, 0)
+    expect fleet.owed() == (0, 0) and fleet.listed().is_empty()
     expect fleet.share("c").status() == 200 and fleet.owed() == (15, 5)
   })
 }
@@ -117,7 +126,7 @@ test "only a session that's wholly within two signed rentals that meet can be sh
     fleet = small_fleet()
     fleet.load_with(flaw)
     expect fleet.share("c", true).text_at("code") == "not_shareable"
-    expect fleet.owed() == (0, 0)
+    expect fleet.owed() == (0, 0) and not fleet.listed().has("c")
   })
 }
 
@@ -127,6 +136,7 @@ test "a session may fill both rentals and its fitting, with neither return signe
     _ = fleet.cy.client.put("/fittings/2/removal", at(feb("11T06:00")))
     whole = SentLine { ..session("c"), starts_at: feb("10T06:00"), ends_at: feb("11T06:00") }
     _ = fleet.cy.load([whole])
+    expect fleet.listed() == ["c"]
     expect fleet.share("c").status() == 200 and fleet.owed() == (10, 10)
   })
 }
@@ -200,11 +210,59 @@ test "a shared line holds up its duplicate, unless a clerk says that it's separa
     _ = fleet.cy.load([session("c")])
     _ = fleet.share("c")
     _ = fleet.cy.load([plates_session()])
-    expect fleet.standing("plate") == "pending duplicate"
+    expect fleet.standing("plate") == "pending duplicate" and fleet.listed().is_empty()
     expect fleet.share("plate").text_at("code") == "duplicate"
     expect fleet.share("plate", true).status() == 200 and fleet.owed() == (30.62, 10.38)
     expect fleet.cy.client.get("/lines/2/evidence").text_at("decisions.0.action")
       == "share_as_separate"
+  })
+}
+
+test "a shared line's duplicate is listed once that line has been refunded in full" {
+  with_server(() => {
+    fleet = small_fleet()
+    fleet.share_session()
+    _ = fleet.cy.load([plates_session()])
+    _ = fleet.cy.load([session_refund("r", 20)])
+    expect fleet.standing("plate") == "pending near_handover"
+    expect fleet.cy.shareable().map(offer => offer.shares.map(each => each.amount))
+      == [[15.62, 5.38]]
+  })
+}
+
+test "only one line of a crossing is listed, even if the other was held before it came" {
+  with_server(() => {
+    fleet = small_fleet()
+    _ = fleet.cy.load([plates_session()])
+    _ = fleet.cy.load([session("c")])
+    expect fleet.standing("plate") == "pending near_handover" and fleet.listed() == ["c"]
+    expect fleet.share(each("c", "plate")).status() == 200 and fleet.listed().is_empty()
+  })
+}
+
+// ## The list
+
+test "the list is filtered, and its pages are full however many lines it leaves out" {
+  with_server(() => {
+    fleet = small_fleet()
+    cy = fleet.cy
+    _ = cy.load(List.filled_by(201, i => {
+      SentLine { ..plates_session(), reference: "repeat {i}", amount: 21 + Money.units(i) }
+    }))
+
+    _ = cy.load(List.filled_by(3, i => SentLine { ..session("{i}"), amount: 20 + Money.units(i) }))
+    _ = cy.load([SentLine { ..plates_session(), kind: "parking" }], "Lots")
+    _ = cy.load([SentLine { ..parking(), reference: "3" }], "Car Parks")
+    _ = cy.load([SentLine { ..plates_session(), kind: "parking" }], "Garages")
+    expect fleet.listed() == ["0", "1", "2", "3"]
+    expect fleet.listed("issuer=car-parks&statement=February") == ["3"]
+    expect fleet.listed("statement=March").is_empty()
+
+    next = cy.client.get("/shareable?limit=2").text_at("next")
+    expect fleet.listed("limit=2") == ["0", "1"]
+    expect fleet.listed("limit=2&after={next}") == ["2", "3"]
+    expect not cy.client.get("/shareable?limit=2&after={next}").contains("next")
+    expect cy.client.get("/shareable?after=nonsense").status() == 400
   })
 }
 
@@ -227,6 +285,7 @@ test "both drivers are credited when a rental is canceled, until a clerk shares 
     expect fleet.standing("c") == "pending near_handover" and fleet.owed() == (0, 0)
     _ = fleet.cy.rent_out(fleet.car, driver, feb(since), feb(until))
     expect fleet.standing("c") == "pending near_handover" and fleet.owed() == (0, 0)
+    expect fleet.listed() == ["c"]
     expect fleet.share("c").status() == 200 and fleet.owed() == (15, 5)
   })
 }
