@@ -4,7 +4,7 @@ import json
 import keys
 import tasks
 import server/scenarios { Reply, checkpoint, set_peer, wait }
-import ./scenes { Fleet, SentLine, at, feb, feb_moment, small_fleet, toll, with_server }
+import ./scenes { Fleet, SentLine, at, feb, feb_moment, session, small_fleet, toll, with_server }
 
 with scenarios, Keys, keys.KeyChecks = scenes.test_keys()
 
@@ -23,6 +23,22 @@ test "signing an old sheet again costs no more when the car has lines waiting" {
     }))
 
     expect cost_of(() => fleet.ann.sign(fleet.anns, "pickup", feb("10T06:00"))) == quiet
+  })
+}
+
+test "the list of sessions to share costs no more for the lines that can't be shared" {
+  with_server(() => {
+    fleet = small_fleet()
+    _ = fleet.cy.load([session("c")])
+    _ = fleet.cy.shareable()  // A statement costs more the first time that it's sent.
+    quiet = cost_of(() => fleet.cy.client.get("/shareable"))
+    _ = fleet.cy.load([
+      toll("close", "10T17:59"),
+      SentLine { ..session("short"), starts_at: feb("10T17:00"), ends_at: feb("10T18:00") },
+      SentLine { ..session("last"), starts_at: feb("11T05:00"), ends_at: feb("11T07:00") },
+    ])
+
+    expect cost_of(() => fleet.cy.client.get("/shareable")) == quiet
   })
 }
 

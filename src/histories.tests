@@ -1,19 +1,20 @@
 // Random histories of two cars, two drivers and two issuers, in which the paperwork keeps changing
-// after lines have been billed, refunded, disputed and ruled on. Events fall on the edges of the
-// margin and the window. Each reply is predicted, and after each step every line is checked against
-// the test's own papers.
+// after lines have been billed, shared, refunded, disputed and ruled on. Events fall on the edges
+// of the margin and the window. Each reply is predicted, and after each step every line is checked
+// against the test's own papers.
 import json { Json }
 import keys
 import sim { one_of }
 import time { Date }
+import server/row_ids { Id }
 import server/scenarios { Reply, day, kill, start, wait }
-import ./ledger { Status }
+import ./ledger { Share, Status }
 import ./lines { Details, Money }
-import ./papers { Fit, Hire, Papers, Span, amount_left, is_refund, is_refunded }
+import ./papers { Fit, Hire, Papers, Span, amount_left, divide, is_refund, is_refunded }
 import ./scenes {
-  Person, SentLine, add_person, admin, at, feb_moment, tick, with_settings, withdraw_as,
+  Offer, Person, SentLine, add_person, admin, at, feb_moment, tick, with_settings, withdraw_as,
 }
-import ./shown { Facts, Line }
+import ./shown { Facts, Line, Standing }
 
 with scenarios, Keys, keys.KeyChecks = scenes.test_keys()
 
@@ -33,6 +34,9 @@ type Step =
   | withdraw
   | pass_on
   | approve_and_mend
+  | share
+  | load_and_share
+  | share_and_mend
   | absorb
   | dispute
   | dispute_and_refund
@@ -46,10 +50,10 @@ const issuers: List<Text> = ["BRIDGES", "TAGS"]
 
 data Sent { issuer: Text, line: SentLine }
 
-// A line's id and a rental's.
+// A line's id and a rental's. A shared line is approved under its earlier one.
 type Under = (Int, Int)
 
-data OpenDispute { id: Int, under: Under }
+data OpenDispute { id: Int, driver: Int, under: Under }
 
 data Entry is Json { line_id: Int, billed: Money }
 data IssuedBill { driver: Person, week: Date, body: Text }
@@ -179,7 +183,7 @@ fn History.mend_return(edit self, hire: Hire, until: Moment) {
   status = @clerk.client.put("/rentals/{hire.id}/return", at("{until}")).status()
   expect status == if until <= span.since { 400 } else if is_taken { 409 } else { 200 }
   if status == 200 and span != hire.span {
-    @end_approvals(@lines.filter(line => under_of(line).1 == hire.id), until)
+    @end_approvals(@lines.filter(line => rentals_of(line).has(hire.id)), until)
   }
 
   for edit each in @papers.hires {
@@ -266,10 +270,10 @@ fn outcome(reply: Reply) -> Text {
 }
 
 // Checks the rules again, now that a person has put a line where it should be.
-fn History.check_moved(edit self, id: Int, status: Status, rental: Int? = none) {
+fn History.check_moved(edit self, id: Int, status: Status, rentals: [Int] = []) {
   @moved_by_hand = id
   @check()
-  expect @line(id).standing.status == status and @line(id).standing.rental_id?.value == rental
+  expect @line(id).standing.status == status and rentals_of(@line(id)) == rentals
 }
 
 fn History.line(self, id: Int) -> Line {
@@ -281,18 +285,22 @@ fn History.outcome_of_charging(self, under: Under, is_separate: Bool) -> Text {
   line = @line(under.0)
   if is_refund(line) { return "follows_charge" }
   if @papers.answerable(line)?.id != under.1 { return "outside_rental" }
-  is_repeat = @papers.twins(line, @lines).any(twin => {
-    twin.standing.driver_id is not none and not is_refunded(twin, @lines)
-  })
+  @outcome_if_it_fits(line, is_separate)
+}
+
+fn History.outcome_if_it_fits(self, line: Line, is_separate: Bool) -> Text {
+  is_repeat = @papers.twins(line, @lines)
+    .any(twin => { is_on_a_driver(twin) and not is_refunded(twin, @lines) })
 
   if is_repeat and not is_separate { "duplicate" } else { "done" }
 }
 
-fn History.check_approved(edit self, under: Under, is_separate: Bool) {
+fn History.check_approved(edit self, id: Int, rentals: [Int], is_separate: Bool) {
+  under = (id, rentals[0])
   _ = @approved.add(under)
   _ = @needs_clerk.swap_remove(under.0)
   if is_separate { _ = @separate.add(under) }
-  @check_moved(under.0, :passed_on, under.1)
+  @check_moved(id, :passed_on, rentals)
 }
 
 fn History.pass_on(edit self, line: Line) {
@@ -303,7 +311,7 @@ fn History.pass_on(edit self, line: Line) {
   told = outcome(@clerk.client.post("/lines/{line.id}/pass-on", body.put("note", "Seen").finish()))
   is_disputed = line.standing.status == :disputed
   expect told == if is_disputed { "disputed" } else { @outcome_of_charging(under, is_separate) }
-  if told == "done" { @check_approved(under, is_separate) }
+  if told == "done" { @check_approved(under.0, [hire.id], is_separate) }
 }
 
 // A clerk passes a line on, and its rental's return or its fitting's removal is then moved close
@@ -314,6 +322,46 @@ fn History.approve_and_mend(edit self) {
   end = at_the_edge(line.details.ends_at, @papers.margin)
   if @papers.answerable(line) is some(hire) and hire.signatures < 2 {
     @mend_return(hire, end)
+  } else if @papers.fit_of(line) is some(fit) {
+    @remove(fit, end)
+  }
+}
+
+fn History.sharers(self, line: Line) -> List<Int> { @papers.sharers(line).map(hire => hire.id) }
+
+fn History.share(edit self, line: Line) {
+  (rentals, is_separate) = (@sharers(line), Sim.below(3) == 0)
+  body = json.object().put("separate_crossing", is_separate).put("note", "Seen")
+  told = outcome(@clerk.client.post("/lines/{line.id}/share", body.finish()))
+  expect told
+    == if line.standing.status == :disputed {
+      "disputed"
+    } else if rentals.is_empty() {
+      "not_shareable"
+    } else {
+      @outcome_if_it_fits(line, is_separate)
+    }
+
+  if told == "done" { @check_approved(line.id.value, rentals, is_separate) }
+}
+
+// The session runs across a handover, and may reach or pass the far end of either rental.
+fn History.load_and_share(edit self) {
+  starts_at = handover(1) - one_of([tick, 20m, 20m, 1h, 6h, 6h + tick])
+  ends_at = handover(1) + one_of([tick, 10m, 10m, 1h, 6h, 6h + tick])
+  session = SentLine { ..some_charge(@sent.size, starts_at, true), ends_at: "{ends_at}" }
+  @load(one_of(issuers), [session])
+  @check()
+  @share(@lines[@lines.size - 1])
+}
+
+// A clerk shares a line, and its later return or its fitting's removal is then moved close by.
+fn History.share_and_mend(edit self) {
+  line = pick(@charges().filter(each => not @sharers(each).is_empty())) else return
+  @share(line)
+  (later, end) = (@papers.sharers(line)[1], at_the_edge(line.details.ends_at, @papers.margin))
+  if later.signatures < 2 {
+    @mend_return(later, end)
   } else if @papers.fit_of(line) is some(fit) {
     @remove(fit, end)
   }
@@ -384,17 +432,44 @@ fn History.withdraw(edit self) {
   @load(sent.issuer, [sent.line])
 }
 
-fn is_on_a_driver(line: Line) -> Bool { line.standing.driver_id is not none }
+fn is_shared(line: Line) -> Bool { line.standing.shares is not none }
+
+// A line that's one driver's has a single share.
+fn shares_of(line: Line) -> List<Share> {
+  if line.standing.shares is some(shares) { return shares }
+  rental_id = line.standing.rental_id else return []
+  [
+    Share {
+      rental_id,
+      driver_id: line.standing.driver_id else return [],
+      amount: line.details.amount,
+    },
+  ]
+}
+
+fn Person.shares_of(self, line: Line) -> List<Share> {
+  shares_of(line).filter(share => share.driver_id.value == @id)
+}
+
+fn rentals_of(line: Line) -> List<Int> { shares_of(line).map(share => share.rental_id.value) }
+
+fn is_on_a_driver(line: Line) -> Bool { not shares_of(line).is_empty() }
 
 fn History.dispute(edit self, line: Line) {
-  under = (line.id.value, line.standing.rental_id?.value else panic("a driver's line has a rental"))
-  for driver in copy @drivers {
-    reply = driver.client.post("/lines/{line.id}/dispute", `{"reason":"Not me"}`)
+  id = line.id.value
+  for driver in if is_heads() { copy @drivers } else { @drivers.reversed() } {
+    reply = driver.client.post("/lines/{id}/dispute", `{"reason":"Not me"}`)
+    own = driver.shares_of(line).first() else {
+      expect outcome(reply) == "404"
+      continue
+    }
+
+    under = (id, own.rental_id.value)
     expect outcome(reply)
-      == if line.standing.driver_id?.value != driver.id {
-        "404"
-      } else if is_refund(line) {
+      == if is_refund(line) {
         "follows_charge"
+      } else if @open.any(other => other.under.0 == id and other.driver != driver.id) {
+        "disputed"
       } else if @disputed.has(under) {
         "already_disputed"
       } else {
@@ -403,10 +478,10 @@ fn History.dispute(edit self, line: Line) {
 
     if reply.status() != 201 { continue }
     _ = @disputed.add(under)
-    _ = @papers.upheld.swap_remove(under.0)
-    @papers.disputed_on[under.0] = @papers.fit_of(line)?.car else panic("it was on a car")
-    @open.push(OpenDispute { id: reply.int_at("id"), under })
-    @check_moved(under.0, :disputed, under.1)
+    _ = @papers.upheld.swap_remove(id)
+    @papers.disputed_on[id] = @papers.fit_of(line)?.car else panic("it was on a car")
+    @open.push(OpenDispute { id: reply.int_at("id"), driver: driver.id, under })
+    @check_moved(id, :disputed, rentals_of(line))
   }
 }
 
@@ -429,7 +504,7 @@ fn History.dispute_and_refund(edit self) {
 }
 
 fn History.rule(edit self) {
-  OpenDispute { id, under } = pick(@open) else return
+  OpenDispute { id, under, .. } = pick(@open) else return
   if Sim.below(3) == 0 {
     expect outcome(@clerk.rule_on(id, "uphold")) == "done"
     _ = @disputed.swap_remove(under)
@@ -438,9 +513,18 @@ fn History.rule(edit self) {
   } else {
     is_separate = Sim.below(3) == 0
     told = outcome(@clerk.rule_on(id, "reject", is_separate))
-    expect told == @outcome_of_charging(under, is_separate)
+    line = @line(under.0)
+    expect told
+      == if not is_shared(line) {
+        @outcome_of_charging(under, is_separate)
+      } else if @sharers(line) != rentals_of(line) {
+        "outside_rental"
+      } else {
+        @outcome_if_it_fits(line, is_separate)
+      }
+
     if told != "done" { return }
-    @check_approved(under, is_separate)
+    @check_approved(under.0, rentals_of(line), is_separate)
   }
 
   @open.retain(each => each.id != id)
@@ -504,6 +588,9 @@ fn History.perform(edit self, step: Step) {
     :withdraw => @withdraw()
     :pass_on => if pick(@lines) is some(line) { @pass_on(line) }
     :approve_and_mend => @approve_and_mend()
+    :share => if pick(@lines) is some(line) { @share(line) }
+    :load_and_share => @load_and_share()
+    :share_and_mend => @share_and_mend()
     :absorb => if pick(@lines) is some(line) { @absorb(line) }
     :dispute => if pick(@lines.filter(is_on_a_driver)) is some(line) { @dispute(line) }
     :dispute_and_refund => @dispute_and_refund()
@@ -519,6 +606,12 @@ fn lines_seen_by(person: Person) -> List<Line> {
 }
 
 fn History.check(edit self) {
+  for was in @lines.filter(line => is_shared(line) and line.standing.status == :passed_on) {
+    if not is_refund(was) and @sharers(was) != rentals_of(was) {
+      _ = @needs_clerk.add(was.id.value)
+    }
+  }
+
   all = lines_seen_by(@clerk)
   expect all.size == @sent.size
   for i, line in all {
@@ -540,18 +633,59 @@ fn History.check(edit self) {
 
   @lines = all
   @moved_by_hand = none
+  @check_shareable()
   if pick(@charges()) is some(charge) { @check_facts(charge) }
 }
 
-fn under_of(line: Line) -> Under { (line.id.value, line.standing.rental_id?.value else 0) }
+fn under_of(line: Line) -> Under { (line.id.value, rentals_of(line).first() else 0) }
 
 // Its driver signed for that time, and either it's beyond doubt or a clerk has approved it.
 fn History.is_rightly_charged(self, line: Line) -> Bool {
+  if is_shared(line) {
+    return shares_of(line) == @fair_shares(line)
+      and @approved.has(under_of(line))
+      and not @needs_clerk.has(line.id.value)
+  }
+
   hire = @papers.answerable(line) else return false
   line.standing.rental_id?.value == hire.id
     and line.standing.driver_id?.value == hire.driver
     and (@papers.doubt(line) is none or @approved.has(under_of(line)))
     and not @needs_clerk.has(line.id.value)
+}
+
+fn History.fair_shares(self, line: Line) -> List<Share> {
+  [earlier, later] = @papers.sharers(line) else return []
+  amounts = divide(line.details.amount, line, later.span.since)
+  [
+    Share { rental_id: Id(earlier.id), driver_id: Id(earlier.driver), amount: amounts[0] },
+    Share { rental_id: Id(later.id), driver_id: Id(later.driver), amount: amounts[1] },
+  ]
+}
+
+// Each driver bears their share of what's left of it.
+fn History.check_what_is_left(self, charge: Line, all: [Line]) {
+  with_refunds = all.filter(line => line.id == charge.id or line.charge_id == charge.id)
+  borne = List.filled_by(2, i => with_refunds.sum(line => shares_of(line)[i].amount))
+  expect borne == divide(amount_left(charge, all), charge, @papers.sharers(charge)[1].span.since)
+}
+
+fn History.check_shareable(self) {
+  expected = @lines.filter(line => {
+    line.standing.status == :pending
+      and not @sharers(line).is_empty()
+      and line.standing.hold != :duplicate
+      and not @papers.twins(line, @lines).any(twin => keeps_its_place(twin, line))
+  })
+
+  expect @clerk.shareable() == expected.map(line => Offer { line, shares: @fair_shares(line) })
+}
+
+// Against a pending line, one that's settled does. Then a tag's does, and then the first loaded.
+fn keeps_its_place(twin: Line, line: Line) -> Bool {
+  twin.standing.status != :pending
+    or (twin.details.identifier.kind != :tag, twin.id.value)
+      < (line.details.identifier.kind != :tag, line.id.value)
 }
 
 fn History.check_charge(self, line: Line, all: [Line]) {
@@ -567,6 +701,7 @@ fn History.check_charge(self, line: Line, all: [Line]) {
     }
     none => if line.standing.status == :passed_on {
       expect @is_rightly_charged(line)
+      if is_shared(line) { @check_what_is_left(line, all) }
       expect is_refunded(line, all) or @separate.has(under_of(line)) or twins.all(twin => {
         twin.standing.status != :passed_on or @separate.has(under_of(twin))
       })
@@ -590,11 +725,23 @@ fn History.check_matching(self, before: Line?, line: Line, all: [Line]) {
   }
 }
 
+fn without_amounts(standing: Standing) -> Standing {
+  Standing {
+    ..standing,
+    shares: standing.shares.map(all => all.map(each => Share { ..each, amount: 0 })),
+  }
+}
+
 fn History.check_refund(self, before: Line?, refund: Line, all: [Line]) {
   (named, is_by_hand) = (named_charge(refund, all), refund.id.value == @moved_by_hand)
   if before?.charge_id is some(id) { expect refund.charge_id == id }
   if all.first_where(line => line.id == refund.charge_id) is some(charge) {
-    expect refund.standing == charge.standing
+    expect without_amounts(refund.standing) == without_amounts(charge.standing)
+    if refund.standing.shares is some(shares) {
+      expect shares.all(share => share.amount <= 0)
+      expect shares.sum(share => share.amount) == refund.details.amount
+    }
+
     if before?.charge_id is none and not is_by_hand {
       expect named == charge and charge.details.identifier == refund.details.identifier
       expect amount_left(charge, all) >= 0
@@ -610,10 +757,14 @@ fn History.check_refund(self, before: Line?, refund: Line, all: [Line]) {
   }
 }
 
-// Their bills come to all of each line that's passed on to them, and nothing of any other. Those
+// Their bills come to their own part of each line that's passed on, and nothing of any other. Those
 // that were issued haven't changed, so whatever moved since is on this week's.
 fn History.check_bills(self, driver: Person, all: [Line]) {
-  theirs = all.filter(line => line.standing.driver_id?.value == driver.id)
+  var theirs = all.filter(line => not driver.shares_of(line).is_empty())
+  for edit line in theirs {
+    if is_shared(line) { line.standing.shares = driver.shares_of(line) }
+  }
+
   expect lines_seen_by(driver) == theirs
 
   var entries = json.decode<List<Entry>>(driver.bill(@week).json_at("entries"))
@@ -624,9 +775,9 @@ fn History.check_bills(self, driver: Person, all: [Line]) {
   }
 
   for line in all {
-    is_owed = theirs.has(line) and line.standing.status == :passed_on
+    part = driver.shares_of(line).sum(share => share.amount)
     billed = entries.filter(entry => entry.line_id == line.id.value).sum(entry => entry.billed)
-    expect billed == if is_owed { line.details.amount } else { 0 }
+    expect billed == if line.standing.status == :passed_on { part } else { 0 }
   }
 
   expect driver.owes() == entries.sum(entry => entry.billed)

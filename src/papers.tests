@@ -62,6 +62,34 @@ pub fn Papers.answerable(self, line: Line) -> Hire? {
   })
 }
 
+// Returns the two rentals that a clerk may share a line between, earlier first, or else none at
+// all.
+pub fn Papers.sharers(self, line: Line) -> List<Hire> {
+  Details { starts_at, ends_at, kind, .. } = line.details
+  fit = @fit_of(line) else return []
+  if is_refund(line) or kind == :toll or not fit.span.covers(line) { return [] }
+  during = @hires
+    .filter(
+      hire => hire.car == fit.car and hire.span.overlaps(Span { since: starts_at, until: ends_at })
+    )
+    .sorted_by(hire => hire.span.since)
+  [earlier, later] = during else return []
+  both = Span { since: earlier.span.since, until: later.span.until else return [] }
+  is_signed = earlier.signatures > 0 and later.signatures > 0
+  if is_signed and earlier.span.until == later.span.since and both.covers(line) {
+    during
+  } else {
+    []
+  }
+}
+
+// Returns the two shares of an amount of a line, earlier first.
+pub fn divide(amount: Money, line: Line, handover: Moment) -> List<Money> {
+  Details { starts_at, ends_at, .. } = line.details
+  later = Money.units(amount.units * (ends_at - handover).micros() / (ends_at - starts_at).micros())
+  [amount - later, later]
+}
+
 // Returns the doubt about who had the car, or none if the line is beyond doubt.
 pub fn Papers.doubt(self, line: Line) -> Hold? {
   fit = @fit_of(line) else return :unknown_identifier
