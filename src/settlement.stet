@@ -82,38 +82,42 @@ fn neighbors_of(edit tx: Tx, fitting: Fitting, charge: Line) -> List<Refundable>
   (since, until) = (starts_at - window, starts_at + window)
 
   // Each part of the unions has an index: those that began near or during it, earlier sessions, and
-  // those that are disputed or absorbed.
+  // those that are disputed or absorbed. Refunds are left until last, which makes it quicker to
+  // plan.
   tx.all<Refundable>("""
-    select * from (
-      select line.* from {access.every_fitting()}
-      cross join lateral (
-        select * from {refundable_charges()} near
-        where near.identifier = fitting.identifier
-          and near.starts_at between {since} and {max(until, ends_at)}
-        union
-        select * from {refundable_charges()} running
-        where running.identifier = fitting.identifier and running.ends_at > running.starts_at
-          and tstzrange(running.starts_at, running.ends_at) @> {since}::timestamptz) line
-      where fitting.car_id = {fitting.car_id}
-        and (line.amount_left > 0 or line.status = 'disputed'
-          or (line.status = 'absorbed' and 'upheld' = (
-            select dispute.status from {access.every_dispute()} where dispute.line_id = line.id
-            order by dispute.id desc limit 1)))
-        and tstzrange(fitting.fitted_at, fitting.removed_at) @> line.starts_at
-      union
-      select * from {refundable_charges()} contested
-      where contested.status in ('disputed', 'absorbed')
-        and tstzrange(contested.starts_at, contested.ends_at, '[]')
-          && tstzrange({since}, {max(until, ends_at)}, '[]')
-        and (
-          select dispute.status <> 'rejected' and rental.car_id = {fitting.car_id}
-          from {access.every_dispute()} join {access.every_rental()} on rental.id = dispute.rental_id
-          where dispute.line_id = contested.id order by dispute.id desc limit 1)) neighbor
-    where neighbor.id <> {charge.id}
-      and (neighbor.starts_at between {since} and {until}
-        or (neighbor.identifier <> {identifier}
-          and neighbor.starts_at < {ends_at} and {starts_at} < neighbor.ends_at))
-    order by neighbor.id
+    select * from {refundable_charges()} neighbor
+    where id = any(array(
+        select id from (
+          select fitted.* from {access.every_fitting()}
+          cross join lateral (
+            select id, identifier, starts_at, ends_at from {access.every_line()} near
+            where near.identifier = fitting.identifier
+              and near.starts_at between {since} and {max(until, ends_at)}
+            union all
+            select id, identifier, starts_at, ends_at from {access.every_line()} running
+            where running.identifier = fitting.identifier and running.ends_at > running.starts_at
+              and tstzrange(running.starts_at, running.ends_at) @> {since}::timestamptz) fitted
+          where fitting.car_id = {fitting.car_id}
+            and tstzrange(fitting.fitted_at, fitting.removed_at) @> fitted.starts_at
+          union all
+          select id, identifier, starts_at, ends_at from {access.every_line()} contested
+          where contested.status in ('disputed', 'absorbed')
+            and tstzrange(contested.starts_at, contested.ends_at, '[]')
+              && tstzrange({since}, {max(until, ends_at)}, '[]')
+            and (
+              select dispute.status <> 'rejected' and {fitting.car_id} = (
+                select rental.car_id from {access.every_rental()} where rental.id = dispute.rental_id)
+              from {access.every_dispute()} where dispute.line_id = contested.id
+              order by dispute.id desc limit 1)) candidate
+        where candidate.id <> {charge.id}
+          and (candidate.starts_at between {since} and {until}
+            or (candidate.identifier <> {identifier}
+              and candidate.starts_at < {ends_at} and {starts_at} < candidate.ends_at))))
+      and (amount_left > 0 or status = 'disputed'
+        or (status = 'absorbed' and 'upheld' = (
+          select dispute.status from {access.every_dispute()} where dispute.line_id = neighbor.id
+          order by dispute.id desc limit 1)))
+    order by id
     """)
 }
 
