@@ -1,6 +1,6 @@
 # Whose Toll Was It
 
-A fleet's HTTP service, on Postgres, that matches late toll, parking and charging statements to drivers' rentals, and passes each line to the right weekly bill. It holds doubtful times and double billings for a clerk, lets drivers dispute their lines, and shows the office what it has paid and not recovered. NOTES.md has the rules, and the questions that the spec left open.
+A fleet's HTTP service, on Postgres, that matches late toll, parking and charging statements to drivers' rentals, and passes each line to the right weekly bill. It holds doubtful times and double billings for a clerk, who may share a session between two drivers. It lets drivers dispute their lines, and shows the office what it has paid and not recovered. NOTES.md has the rules, and the questions that the spec left open.
 
 ## Running it
 Build it with `stet build`. It needs Postgres 14 or later with the standard `btree_gist` extension, and creates its own tables. Any number of copies can share a database.
@@ -59,11 +59,13 @@ Callers send a bearer token. An admin may do all that a clerk may. Where a route
 | `GET /lines`, `GET /lines/:id` | Anyone | `status?`, `hold?`, `driver_id?`, `issuer?`, `statement?`, `reference?`, `identifier?` |
 | `GET /lines/:id/evidence` | Clerk | Gives the car, its rentals and other lines near that time, and clerks' decisions |
 | `POST /lines/:id/pass-on` | Clerk | `rental_id`, `note`, `separate_crossing?` |
+| `POST /lines/:id/share` | Clerk | Passes a session on to both sides of a handover: `note`, `separate_crossing?` |
+| `GET /shareable` | Clerk | Gives each pending `line` that can be shared and isn't a duplicate, and the `shares` that it would get. `issuer?`, `statement?` |
 | `POST /lines/:id/absorb` | Clerk | `note` |
 | `POST /lines/:id/link` | Clerk | Ties a refund to its charge: `charge_id`, `note` |
 | `POST /lines/:id/withdraw` | Admin | Takes out a refund that isn't linked to a charge: `note` |
 | `GET /withdrawals` | Clerk | Gives each one's `line_id`, `statement`, `details`, `withdrawn_by`, `withdrawn_at` and `note` |
-| `POST /lines/:id/dispute` | Its driver | `reason` |
+| `POST /lines/:id/dispute` | Its driver, or either if it's shared | `reason` |
 | `GET /disputes` | Anyone | `status?` (`open`, `upheld` or `rejected`), `line_id?` |
 | `POST /disputes/:id/uphold`, `…/reject` | Clerk | `answer`, and to reject, `separate_crossing?` |
 | `GET /bills` | Anyone | `driver_id?`, `week?` |
@@ -82,8 +84,18 @@ A line's `status` is `pending`, `passed_on`, `disputed` or `absorbed`. If it's p
 | `near_handover`, `near_fitting_change` | The car changed drivers, or the plate or the tag changed cars, within the margin |
 | `no_rental`, `unsigned_pickup`, `not_returned`, `unsigned_return` | The paperwork is missing. The line is matched again when it comes |
 | `duplicate` | It looks like the same crossing as the line in `duplicate_of` |
-| `approval_ended` | A clerk had approved it, and its return or removal was then moved to within the margin. Nothing else holds it now, but a clerk has to pass it on again |
+| `approval_ended` | A clerk had approved it, and its return or removal was then moved to within the margin, or it could no longer be shared. Nothing else holds it now, but a clerk has to pass it on again |
 | `unknown_charge`, `other_identifier`, `exceeds_charge` | It's a refund whose charge isn't loaded, is under another plate or tag, or has less than that left to refund |
+
+## Sharing
+A clerk may share a charge for parking or charging that spends some time in each of two rentals of the car, and none outside them. The second has to begin exactly when the first ends. Both have to be returned and have signed pick-ups, and one fitting of the plate or tag has to cover the session. Anything else gets 409 `not_shareable`. So a session with a gap between its rentals, or with two handovers, can still only be absorbed. Otherwise it's like passing on, and the evidence lists it as `share` or `share_as_separate`, with a `rental_id` and a `later_rental_id`.
+
+**Shares go by time, and not by energy.** The later rental's is the amount times its fraction of the session's time, rounded toward zero to the cent, and the earlier rental has the rest. Refunds are divided so that each driver bears what that rule gives for what's left of the charge.
+
+The line is `passed_on`. In place of `rental_id` and `driver_id`, its `standing` has `shares`, earlier first, each with `rental_id`, `driver_id` and `amount`, and so do its refunds. A driver sees only their own, and finds nothing by filtering on the other's id.
+
+- **Disputes.** Either driver's dispute takes the whole line off both bills, and meanwhile the other's gets 409 `disputed`. Upholding it absorbs the line. Rejecting it bills both again, or gets 409 `outside_rental` if the line can no longer be shared between those same rentals.
+- **Paperwork.** Both drivers are credited if the line could no longer be shared between its rentals, or if the later return or the removal is moved to within the margin of it. It's then held until a clerk decides. A disputed line is left for its ruling.
 
 ## Double billings
 Two charges of one kind, for one car, are one crossing if any of these is true:
@@ -112,25 +124,28 @@ An admin may withdraw a refund that isn't linked, whether it's pending or absorb
 
 ## What's proved, and what isn't
 **Proved,** of the functions that decide, for whatever rentals and lines they're given. Finding those in the database, and saving the answer, is only tested.
-- A charge is passed on, even by a clerk, only if all of it is within that driver's signed rental of the car that had the plate or the tag. Two rentals that don't overlap can't both qualify.
-- Without a clerk, it's passed on just when it repeats no other line, isn't waiting for a new approval, both sheets are signed, and it's more than the margin from every handover and from the fitting or removal of its plate or tag. So an issuer's clock that's wrong by up to the margin can't charge the wrong driver.
-- When its paperwork changes, a charge that's passed on stays so just when it's still within its driver's signed rental, and either a clerk has approved it or it's still beyond doubt. Ending an approval, which comes first, is only tested and checked by the database.
+- A charge is passed on to one driver, even by a clerk, only if all of it is within their signed rental of the car that had the plate or the tag. Two rentals that don't overlap can't both qualify.
+- A line is shared only by a clerk, and just when Sharing, above, allows it and it isn't refused as a duplicate. Each moment of it is then within the signed rental that pays for it, and the shares go by time. A disputed one goes back only to the same two rentals.
+- A line is offered for sharing just when it can be shared and repeats no other, and with shares by that same rule. Picking the pending lines to try, and paging them, are only tested.
+- Without a clerk, it's passed on just when it repeats no other line, isn't waiting for a new approval or coming out of being shared, both sheets are signed, and it's more than the margin from every handover and from the fitting or removal of its plate or tag. So an issuer's clock that's wrong by up to the margin can't charge the wrong driver.
+- When its paperwork changes, a charge that's passed on to one driver stays so just when it's still within its driver's signed rental, and either a clerk has approved it or it's still beyond doubt. Ending an approval, which comes first, and whether a shared line stays so, are only tested and checked by the database.
 - Two lines are one crossing just when Double billings, above, says that they are. Comparing how places are spelled is only tested.
 - If a crossing has a line that's passed on, disputed or absorbed, another isn't passed on without a clerk. If the first is passed on or disputed, and not refunded in full, the clerk has to say that it's a separate crossing. A line that's refunded in full counts only if it's disputed or was let off, and finding those is only tested.
 - Of two lines for one crossing that are both pending, exactly one is held as the duplicate, and a line is never held as the duplicate of a separate crossing.
 - A pending line's `hold` is true of it, as the table above has it, provided that the fitting and the rentals that were found are its car's at that time. The same goes for a refund that isn't linked.
-- When a line moves, what's posted to each driver is exactly the change in what they owe, which is all of the line or none of it.
-- A refund that's linked gets its charge's status and driver. It's linked without a clerk just when the charge that it names has the same plate or tag, and that much left to refund.
+- When a line moves, what's posted to each driver is exactly the change in what they owe, which is all of the line, their shares of it or nothing. Together, the drivers owe exactly all of it or none.
+- A refund that's linked gets its charge's status and drivers. If that's shared, it takes the later driver from their share of what was left to their share of what's now left, and raises neither driver's part. Working out what was left is only tested and checked by the database. It's linked without a clerk just when the charge that it names has the same plate or tag, and that much left to refund.
 - The report's totals add up: what's paid is what's passed on, pending, disputed and absorbed.
 
 **Proved of the routes.** These trust that sign-in found the right account.
 - No route changes a line's standing or posts to a bill without first taking the lock by which writes take turns. That the lock works is only tested.
 - No route's change to a rental adds or removes a signature unless it's made as that rental's driver, or alters the car, the driver, the pick-up time or a signed return time. That a route makes its change as the caller and saves just that, and that a new rental is unsigned, are only tested. An admin can still issue themselves a driver's token.
 
-**Checked by the server on every call:** each line, rental, dispute, bill and bill entry that a driver reads is their own, and so is a line that they dispute. It's proved that those handlers can't succeed otherwise, but only because they test each row that the database returns.
+**Checked by the server on every call:** each line, rental, dispute, bill and bill entry that a driver reads is their own, and so is a line that they dispute. It's proved that those handlers can't succeed otherwise, but only because they test each row that the database returns. It's also proved that a shared line is shown to a driver with no share that names another driver.
 
 **Checked by the database at every commit:**
-- A charge that's passed on is within a signed rental, and the bills hold all of it, for that driver alone.
+- A charge that's passed on is within a signed rental, or if it's shared, two that meet. The bills hold all of it, and each driver has just their own part.
+- A line is shared only if a clerk has shared it between those two rentals. After its refunds, each driver bears their time's part of it, and no refund raises either one's.
 - A line isn't passed on while another for the same crossing is, unless one has been refunded in full or a clerk has called it separate. This check only sees through the spelling of places that are in plain ASCII.
 - Unless a clerk has approved it, a charge isn't passed on with an unsigned return or within the margin, and isn't left so when a removal is recorded. Approved or not, it doesn't stay passed on when its return or removal is moved to within the margin. This check and the last go by the settings of the copy that writes.
 - A linked refund stands where its charge does, and stays linked.
@@ -142,8 +157,10 @@ An admin may withdraw a refund that isn't linked, whether it's pending or absorb
 - That matching finds all of the facts, up to the last microsecond of the margin and the window, and that a change to the paperwork matches the right lines again, and does no work for those at other times.
 - Which refunds a clerk may link or absorb.
 - Which week a line is billed in, disputes, which role may call which route, and races, crashes and lost replies.
-- That no reply to a driver depends on another's lines, rentals or disputes, on pending lines or on clerks' notes. Ids are serial numbers, so a driver can still tell roughly how many lines, rentals and disputes the fleet has.
+- That no reply to a driver depends on another's lines, rentals or disputes, on pending lines or on clerks' notes. Of a shared line, they do see its whole amount and whether it's disputed. Ids are serial numbers, so a driver can still tell roughly how many lines, rentals and disputes the fleet has.
 
-Random histories, with two cars and two issuers, move plates and tags, mend and sign sheets late, link and withdraw refunds, rule on disputes and issue weeks. After each step, every line and bill is checked against the test's own copy of the paperwork.
+Random histories, with two cars and two issuers, move plates and tags, mend and sign sheets late, share sessions, link and withdraw refunds, rule on disputes and issue weeks. After each step, every line and bill is checked against the test's own copy of the paperwork.
 
 test/largest_statement.py sends the largest statements through two copies of the built server. One of 2,000 charges takes about 3 s, and one of 2,000 refunds that each free a duplicate about 8 s, during which other writes wait. Lines that are all at one instant, or all overlap, are each compared with the rest, so 2,000 of those on one car take about 30 s. A change to a fitting or a rental takes 1 to 3 ms for each line that it moves, and has 10 minutes. Meanwhile other such changes wait, as many as there are database connections for. A statement gets a 503 after 2 minutes and any other write after 30 s, and can be sent again.
+
+test/largest_sharing.py lists, shares and refunds 2,000 sessions. `GET /shareable` takes 1 to 2 ms for each line that it checks, which is those that it lists and any on the way that turn out to be duplicates. It holds up no write, and has 2 minutes.
