@@ -1,9 +1,9 @@
 # Notes
 
 ## Open questions
-1. **May a driver who has both shares of a line dispute it twice?** No. It's one line to them, so they dispute it once, under the earlier rental. The alternative is once for each of the two rentals.
-2. **If a disputed or let-off line's plate or tag turns out to have been on another car, does it hold up that car's lines too?** Yes, as it did before, since holding a line only sends it to a clerk. The alternative is to go by the disputed rental's car alone.
-3. **Is a plate or a tag on the car "throughout" a session if it's removed and fitted again at the same moment?** No. One fitting has to cover the session, as it does for passing a line on. The alternative is to join such fittings, for both.
+1. **Does a write-off go by a linked refund's own time and amount?** No, by its charge's, since rule 5 outranks the ticket. So a small refund stays pending with a charge that's too large or too late, and a charge that's written off takes all of its refunds along, however large or late. The alternative is to leave a charge pending unless all of its refunds are within the limits too.
+2. **Does a write-off take an unlinked refund that a clerk couldn't absorb by hand?** No, by rule 5 again. It stays pending, even if the charge that it names is written off, and the rest of the write-off goes ahead. The alternative is to refuse the whole call.
+3. **Does it take a refund that names no loaded charge, and looks just like a charge that stays pending?** Yes, since a clerk may absorb that by hand. If the charge is passed on later, its driver gets the refund only if a clerk links it. The alternative is to leave such a refund pending too.
 
 ## Rules that must always hold
 1. A driver is charged only for what happened within their own signed rental of that car. Of a shared line, they pay only for their own time.
@@ -14,10 +14,13 @@
 6. A bill that has been issued never changes.
 7. A driver sees, signs and disputes only what's their own, and nobody signs for them. Of a shared line, they never see the other driver's share, rental, id or dispute.
 8. Withdrawing a line changes no bill.
+9. A write-off changes no bill, and no line that wasn't pending.
+10. A write-off changes the report's absorbed total by exactly its reply's `amount`, and what was paid stays the same.
 
 ## Other rules that a user would notice
 - A line goes on its driver's bill for the week in which it's passed on, and that bill shows when the event happened.
 - Not even a clerk may give a line to a driver whose rental doesn't cover all of it. A parking or charging session that runs across one handover may be shared between its two rentals, by time (README.md, Sharing).
+- One fitting has to cover a line that's passed on or shared. A plate or a tag that's removed and fitted again at the same moment has two.
 - A rental is signed once its pick-up sheet is. If the return sheet isn't, its lines go to a clerk, who may pass them on up to whatever time that sheet has.
 - A line counts as paid once it's loaded, and as recovered once it's passed on.
 - A disputed line is credited at once, and billed again if the dispute is rejected.
@@ -38,12 +41,14 @@
 - A clerk who rejects a dispute and says that it's a separate crossing is listed among the line's decisions.
 - A charge that has been refunded in full holds up no other line, so its duplicate is then passed on. If it's the duplicate itself, it stays pending with its refund until a clerk absorbs it.
 - But a line that's disputed, or that's absorbed and whose last dispute was upheld, holds up its duplicates even when it has been refunded in full. A clerk may pass those on without calling them separate. That extra hold ends when a clerk rejects the dispute or passes the line on again. A line that's absorbed with no dispute doesn't have it.
-- A disputed or let-off line holds up its duplicates on the disputed rental's car, whatever becomes of its fitting.
+- A disputed or let-off line holds up its duplicates on the disputed rental's car, whatever becomes of its fitting. If its plate or tag turns out to have been on another car, it holds up that car's too.
 - `GET /shareable` leaves out a line that repeats another now, even if it was given a different hold before that one was loaded or shared.
 - A linked refund's own date plays no part in who gets it. A clerk's link from a refund to a charge is final, and may be for more than the charge. It can't be to another charge while the one that the refund names has anything left to refund.
 - The office may absorb a refund only if the charge that it names has been refunded in full, or it names no loaded charge and no driver bears one just like it (README.md, Refunds). If the charge that it names is loaded later, it's matched to that after all.
 - A driver can dispute a charge once for each rental, with no deadline. An upheld dispute absorbs the line. If a clerk then passes it on again, it can be disputed again, though not under a rental whose own dispute was rejected.
-- Either driver's dispute of a shared line is about all of it, and the other can't dispute it until that has been ruled on.
+- Either driver's dispute of a shared line is about all of it, and the other can't dispute it until that has been ruled on. A driver who has both shares disputes it once, under the earlier rental.
 - Each share is an entry of its own on a bill, even if it's 0.00 or one driver has both.
+- A write-off absorbs the pending lines that ended before its time and are within its amount, whatever their holds and signs. It leaves no setting behind.
+- A refund that's written off with its charge counts in the reply, and has the `absorb` in its own evidence too.
 - A driver isn't shown a pending line, or clerks' notes.
 - The fleet has one currency, and a line is for at most 1,000,000.00.
