@@ -76,6 +76,15 @@ pub fn record(
   shown.in_full(line)
 }
 
+// The same, for lines that were absorbed together.
+pub fn record_absorbed(turn: ClerkInTurn, edit tx: Tx, ids: [Id<Lines>], note: Note) {
+  clerk_id = access.account_of_clerk(turn.clerk)
+  tx.execute("""
+    insert into {access.decisions(turn)} (line_id, clerk_id, action, note)
+    values (unnest({ids.map(id => id.value)}::bigint[]), {clerk_id}, {Action.absorb}, {note})
+    """)
+}
+
 // `separate_crossing` says that the line only looks like one that a driver has been charged for.
 data PassOn is Json { rental_id: Id<Rentals>, note: Note, separate_crossing: Bool = false }
 

@@ -17,12 +17,14 @@
 // - The bills hold a part of a line, or a driver more than their share. See ledger.postings, and
 //   billed_in_full_by_share.
 // - A refund goes to someone who didn't bear the charge. See refund_follows_shares and
-//   link_is_final, and for what a clerk may do, settlement.link and settlement.absorb.
+//   link_is_final, and for what a clerk may do, settlement.link, absorb and write_off.
 // - A refund leaves a driver with more than their share of what's left. See refunds.linked,
 //   shared_by_time and share_within_amount.
 // - An issued bill changes. See issued_bill_is_final, entry_is_final, entry_is_kept,
 //   issued_week_is_final, issued_week_is_kept and line_is_final.
 // - Withdrawing a line changes a bill. See line_is_kept, and the entries' foreign key.
+// - A write-off changes a bill or a line that wasn't pending, or misreports its total. See the
+//   claim of write_offs.write_off, billed_in_full_by_share, and histories.tests.
 // - A driver reaches another's rows. A statement can only name a table through access.stet, each
 //   read calls check_may_see, and main.tests and privacy.tests try each route.
 // - A driver sees the other's side of a shared line. See shown.to, and privacy.tests.
@@ -51,6 +53,7 @@ import ./report
 import ./shareable
 import ./statements
 import ./withdrawals
+import ./write_offs
 
 // Matching reaches the lines and the bills without a caller, so check that it has the turn too.
 claim before access.every_line_to_move() inside db.change { access.wait_for_turn returned _ }
@@ -72,6 +75,7 @@ fn add_routes(edit router: http.Router<Text>) {
   shareable.add_routes(edit router)
   disputes.add_routes(edit router)
   withdrawals.add_routes(edit router)
+  write_offs.add_routes(edit router)
   report.add_routes(edit router)
   router.health("/healthz", () => true)
 }

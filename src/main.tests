@@ -219,6 +219,8 @@ fn set_up_driver(name: Str) -> Customer {
   _ = driver.client.get("/drivers/{driver.id}/bills/2027-03-01")
   mistyped = clerk.client.get("/lines?reference={name}%20r3").int_at("items.0.id")
   _ = admin().post("/lines/{mistyped}/withdraw", `{"note":"A slip that an admin undid"}`)
+  _ = clerk.load([SentLine { ..toll("{name} small", "01T12:00"), identifier }])
+  _ = clerk.write_off(feb("02T00:00"), issuer: "Bridges")
   Customer {
     people: [driver.client],
     staff: [admin(), clerk.client],
@@ -238,6 +240,7 @@ fn set_up_driver(name: Str) -> Customer {
       "/lines/:id/withdraw",
       "/shareable",
       "/withdrawals",
+      "/write-offs",
       "/disputes/:id/*",
       "/weeks/*",
       "/unrecovered",

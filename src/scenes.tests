@@ -225,6 +225,17 @@ pub fn Fleet.absorb(self, reference: Str) -> Reply {
   @cy.client.post("/lines/{@line(reference).id}/absorb", `{"note":"Not worth chasing"}`)
 }
 
+pub fn Person.write_off(
+  self,
+  before: Str = "2027-02-11T00:00:00Z",
+  up_to: Money = 5,
+  issuer: Str? = none,
+) -> Reply {
+  var body = json.object().put("before", before).put("up_to", up_to).put("note", "Closing February")
+  if issuer is some(name) { body = body.put("issuer", name) }
+  @client.post("/write-offs", body.finish())
+}
+
 // It's dated while Bo had the car, which has nothing to do with who gets it.
 pub fn refund(reference: Str, of: Str, amount: Money = 4.50) -> SentLine {
   SentLine { ..toll(reference, "10T23:00"), amount: -amount, refund_of: of }

@@ -10,14 +10,14 @@ import ./bills
 import ./cars { Fitting }
 import ./decide { Facts }
 import ./ledger { Standing }
-import ./lines { Details, Line }
+import ./lines { Amount, Details, Line }
 import ./matching { Event }
 import ./policy
 import ./refunds { Refundable }
 import ./rentals { Rental }
 import ./sharing
 
-// Every change to a line goes through here, so that the bills follow it.
+// Every change to a line but a write-off goes through here, so that the bills follow it.
 fn save(edit tx: Tx, before: Line, after: Line) {
   tx.save(access.every_line_to_move(), before, after)
   for posting in ledger.postings(before.details.amount, before.standing, after.standing) {
@@ -218,6 +218,25 @@ fn approve(edit tx: Tx, charge: Line, standing: Standing) {
 pub fn absorb(edit tx: Tx, line: Line) {
   if line.is_refund() and is_owed(edit tx, line) { fail follows_its_charge() }
   move(edit tx, line, ledger.absorbed())
+}
+
+pub data Absorbed is sql.Row { id: Id<Lines>, amount: Amount }
+
+// Absorbs the pending lines among these, apart from any that `absorb` would refuse, and their
+// refunds with them. None of those is on a bill, so one statement moves them all.
+pub fn write_off(edit tx: Tx, among: sql.Rows<Lines>) -> List<Absorbed> {
+  pending = among.where("status = 'pending' and charge_id is null")
+  var ids = tx.all<Int>("select id from {pending} where amount >= 0")
+  for refund in tx.all<Line>("select * from {pending} where amount < 0") {
+    if not is_owed(edit tx, refund) { ids.push(refund.id.value) }
+  }
+
+  tx.execute_all<Absorbed>("""
+    update {access.every_line_to_move()}
+    set status = 'absorbed', hold = null, duplicate_of = null, needs_clerk = false
+    where id = any({ids}) or charge_id = any({ids})
+    returning id, amount
+    """)
 }
 
 pub fn dispute(edit tx: Tx, charge: Line) {
