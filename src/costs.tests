@@ -42,6 +42,22 @@ test "the list of sessions to share costs no more for the lines that can't be sh
   })
 }
 
+test "a write-off costs no more for many charges and their refunds than for one" {
+  with_server(() => {
+    fleet = small_fleet()
+    costs = [1, 2, 30].map(count => {
+      _ = fleet.cy.load(List.filled_by(count, i => "{count} {i}").flat_map(reference => {
+        [toll(reference, "05T12:00"), scenes.refund("refund of {reference}", reference, 1)]
+      }))
+
+      cost_of(() => fleet.cy.write_off())
+    })
+
+    expect costs[2] == costs[1]  // A statement costs more the first time that it's sent.
+    expect fleet.cy.client.get("/lines?status=pending").int_at("items.size") == 0
+  })
+}
+
 // ## Every kind of write
 
 // A car with a plate, a tag that it had for a day, and a rental on that day.

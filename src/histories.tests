@@ -1,7 +1,7 @@
 // Random histories of two cars, two drivers and two issuers, in which the paperwork keeps changing
-// after lines have been billed, shared, refunded, disputed and ruled on. Events fall on the edges
-// of the margin and the window. Each reply is predicted, and after each step every line is checked
-// against the test's own papers.
+// after lines have been billed, shared, refunded, disputed, ruled on and written off. Events fall
+// on the edges of the margin and the window. Each reply is predicted, and after each step every
+// line is checked against the test's own papers.
 import json { Json }
 import keys
 import sim { one_of }
@@ -38,6 +38,7 @@ type Step =
   | load_and_share
   | share_and_mend
   | absorb
+  | write_off
   | dispute
   | dispute_and_refund
   | rule
@@ -64,8 +65,8 @@ data History {
   cars: List<Int>,
   papers: Papers,
   sent: List<Sent> = [],
-  lines: List<Line> = [],      // As they stood after the last step.
-  moved_by_hand: Int? = none,  // The line that a clerk or a driver has moved since.
+  lines: List<Line> = [],         // As they stood after the last step.
+  moved_by_hand: List<Int> = [],  // The lines that a clerk or a driver has moved since.
   approved: Set<Under> = Set(),
   needs_clerk: Set<Int> = Set(),  // The lines whose approval has ended.
   separate: Set<Under> = Set(),
@@ -271,7 +272,7 @@ fn outcome(reply: Reply) -> Text {
 
 // Checks the rules again, now that a person has put a line where it should be.
 fn History.check_moved(edit self, id: Int, status: Status, rentals: [Int] = []) {
-  @moved_by_hand = id
+  @moved_by_hand = [id]
   @check()
   expect @line(id).standing.status == status and rentals_of(@line(id)) == rentals
 }
@@ -392,6 +393,32 @@ fn History.absorb(edit self, line: Line) {
   if told == "done" { @check_moved(line.id.value, :absorbed) }
 }
 
+// Its time and its limit are often just those of one of the lines.
+fn History.write_off(edit self) {
+  before = at_the_edge(pick(@lines)?.details.ends_at else handover(1), one_of([0s, 24h]))
+  up_to: Money = one_of([2, 3.99, 4, 6])
+  issuer: Text? = if is_heads() { none } else { one_of(issuers) }
+  chosen = @lines.filter(line => {
+    line.standing.status == :pending
+      and line.details.ends_at < before
+      and -up_to <= line.details.amount <= up_to
+      and line.details.issuer == (issuer else line.details.issuer)
+      and line.charge_id is none
+      and not @is_owed(line)
+  })
+
+  taken = @lines.filter(line => chosen.any(each => each.id == (line.charge_id else line.id)))
+  (others, bills) = (@lines.filter(line => not taken.has(line)), @open_bills())
+  reply = @clerk.write_off("{before}", up_to, issuer)
+  expect reply.int_at("lines") == taken.size
+  expect reply.json_at("amount") == "{taken.sum(line => line.details.amount)}"
+
+  @moved_by_hand = taken.map(line => line.id.value)
+  @check()
+  expect taken.all(line => @line(line.id.value).standing.status == :absorbed)
+  expect others.all(line => @lines.has(line)) and @open_bills() == bills
+}
+
 fn History.link(edit self) {
   refund = pick(@lines.filter(line => is_refund(line) and line.charge_id is none)) else return
   charge = pick(@charges()) else return
@@ -407,7 +434,7 @@ fn History.link(edit self) {
     }
 
   if told != "done" { return }
-  @moved_by_hand = refund.id.value
+  @moved_by_hand = [refund.id.value]
   @check()
   expect @line(refund.id.value).charge_id == charge.id
 }
@@ -534,6 +561,8 @@ fn History.rule(edit self) {
 
 fn Person.bill(self, week: Date) -> Reply { @client.get("/drivers/{@id}/bills/{week}") }
 
+fn History.open_bills(self) -> List<Text> { @drivers.map(driver => driver.bill(@week).body) }
+
 // The server is off while the week goes by, so this is a crash too.
 fn History.issue_week(edit self) {
   kill()
@@ -592,6 +621,7 @@ fn History.perform(edit self, step: Step) {
     :load_and_share => @load_and_share()
     :share_and_mend => @share_and_mend()
     :absorb => if pick(@lines) is some(line) { @absorb(line) }
+    :write_off => @write_off()
     :dispute => if pick(@lines.filter(is_on_a_driver)) is some(line) { @dispute(line) }
     :dispute_and_refund => @dispute_and_refund()
     :rule => @rule()
@@ -620,7 +650,7 @@ fn History.check(edit self) {
       @check_refund(before, line, all)
     } else {
       @check_charge(line, all)
-      if line.id.value != @moved_by_hand { @check_matching(before, line, all) }
+      if not @moved_by_hand.has(line.id.value) { @check_matching(before, line, all) }
     }
   }
 
@@ -632,7 +662,7 @@ fn History.check(edit self) {
   }
 
   @lines = all
-  @moved_by_hand = none
+  @moved_by_hand = []
   @check_shareable()
   if pick(@charges()) is some(charge) { @check_facts(charge) }
 }
@@ -733,7 +763,7 @@ fn without_amounts(standing: Standing) -> Standing {
 }
 
 fn History.check_refund(self, before: Line?, refund: Line, all: [Line]) {
-  (named, is_by_hand) = (named_charge(refund, all), refund.id.value == @moved_by_hand)
+  (named, is_by_hand) = (named_charge(refund, all), @moved_by_hand.has(refund.id.value))
   if before?.charge_id is some(id) { expect refund.charge_id == id }
   if all.first_where(line => line.id == refund.charge_id) is some(charge) {
     expect without_amounts(refund.standing) == without_amounts(charge.standing)

@@ -2,6 +2,7 @@
 // that ended before midnight in Bo's rental.
 import json
 import keys
+import tasks
 import server/scenarios { Reply }
 import ./lines { Money }
 import ./scenes { Fleet, SentLine, feb, fleet_with, small_fleet, tag_toll, toll, with_server }
@@ -105,6 +106,19 @@ test "a line stays written off when its paperwork comes, until a clerk passes it
   })
 }
 
+test "a line whose approval has ended is written off, and isn't credited again" {
+  with_server(() => {
+    fleet = fleet_with(signs_returns: false)
+    _ = fleet.cy.load([tag_toll("c", "10T17:00")])
+    _ = fleet.pass_on("c", fleet.anns)
+    _ = fleet.cy.client.put("/rentals/{fleet.anns}/return", scenes.at(feb("10T17:05")))
+    bill = "/drivers/{fleet.ann.id}/bills/2027-03-01"
+    before = fleet.ann.client.get(bill)
+    expect before.int_at("entries.size") == 2
+    expect total(fleet.cy.write_off()) == (1, 3) and fleet.ann.client.get(bill).body == before.body
+  })
+}
+
 test "a write-off leaves disputed and shared lines alone" {
   with_server(() => {
     fleet = small_fleet()
@@ -204,5 +218,40 @@ test "a write-off passes over the refunds that a clerk couldn't absorb by hand" 
     // One that was written off still finds its charge.
     _ = fleet.cy.load([toll("to come", "10T23:00")])
     expect fleet.owed() == (3, 2.50)
+  })
+}
+
+// ## Races and faults
+
+test "a line is counted once, and by nobody if a signature or a clerk bills it first" {
+  with_server(() => {
+    fleet = fleet_with(signs_returns: false)
+    _ = fleet.cy.load([tag_toll("noon", "10T12:00"), costing(4, "close", "10T18:05")])
+    replies = simulate(only: [], () => tasks.map_index(4, i => match i {
+      0 => fleet.ann.sign(fleet.anns, "return", feb("10T18:00"))
+      1 => fleet.pass_on("close", fleet.bos)
+      else => fleet.cy.write_off()
+    }))
+
+    expect replies.all(reply => reply.status() == 200)
+    absorbs = ["noon", "close"].map(reference => fleet.evidence(reference).body.count(`"absorb"`))
+    expect absorbs.all(count => count <= 1)
+    expect replies[2..].sum(reply => total(reply).1).units == 300 * absorbs[0] + 400 * absorbs[1]
+    expect fleet.owed() == (if absorbs[0] == 1 { 0 } else { 3 }, 4)
+  })
+}
+
+test "a write-off that's sent again after a lost reply or a crash is recorded once" {
+  set_time_limit(5m)
+  with_server(() => {
+    fleet = small_fleet()
+    _ = fleet.cy.load([toll("c", "10T17:50"), scenes.refund("r", "c", 1)])
+    _ = simulate(() => fleet.cy.write_off())
+    left = fleet.reported("pending")
+    expect total(fleet.cy.write_off()) == if left == 0 { (0, 0) } else { (2, 3.50) }
+    expect fleet.reported("absorbed") == 3.50
+    for reference in ["c", "r"] {
+      expect fleet.evidence(reference).int_at("decisions.size") == 1
+    }
   })
 }
