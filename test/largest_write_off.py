@@ -1,0 +1,90 @@
+#!/usr/bin/env python3
+"""Writes off a year's worth of pending lines in one call, with the largest amounts and note."""
+import json
+import os
+import subprocess
+import time
+import urllib.request
+from contextlib import contextmanager
+from datetime import datetime, timedelta, timezone
+from decimal import Decimal
+
+MAX_LINES = 2000
+YEAR = 20_000
+ADMIN = "a token that is only for this test"
+START = datetime(2024, 1, 1, tzinfo=timezone.utc)
+NOTE = "Closing".ljust(1000, "\U0001F697")
+
+
+def call(path, body=None, token=ADMIN):
+    request = urllib.request.Request(
+        f"http://127.0.0.1:{os.environ['PORT']}{path}",
+        data=None if body is None else json.dumps(body).encode(),
+        headers={"Authorization": f"Bearer {token}", "Content-Type": "application/json"},
+    )
+    return json.load(urllib.request.urlopen(request, timeout=150), parse_float=Decimal)
+
+
+def wait_for_server():
+    for _ in range(300):
+        try:
+            return call("/accounts")
+        except OSError:
+            time.sleep(0.1)
+    raise AssertionError("the server didn't start")
+
+
+@contextmanager
+def timed(what):
+    began = time.monotonic()
+    yield
+    print(f"{what} in {time.monotonic() - began:.1f} s")
+
+
+# No car has had these tags, so every line is held.
+def line(reference, n, amount, **more):
+    return {
+        "reference": f"{reference} {n}",
+        "kind": "toll",
+        "identifier": f"tag:{n % 60}",
+        "place": "Bridge",
+        "starts_at": (START + timedelta(minutes=25 * n)).isoformat(),
+        "amount": amount,
+        **more,
+    }
+
+
+def load(lines):
+    for at in range(0, len(lines), MAX_LINES):
+        call("/statements", {"issuer": "Bridges", "statement": "2024", "lines": lines[at : at + MAX_LINES]})
+
+
+def write_off():
+    return call("/write-offs", {"before": "2025-01-01T00:00:00Z", "up_to": 1_000_000, "note": NOTE})
+
+
+def check():
+    refunds = YEAR // 10
+    charges = YEAR - 2 * refunds
+    load([line("charge", n, 1_000_000) for n in range(charges)])
+    load([line("refund", n, -1, refund_of=f"charge {n}") for n in range(refunds)])
+    load([line("stray", n, -2, refund_of=f"mistyped {n}") for n in range(refunds)])
+    amount = 1_000_000 * charges - 3 * refunds
+    with timed("wrote off"):
+        assert write_off() == {"lines": YEAR, "amount": amount}
+
+    for line_id in [1, charges + 1, YEAR]:
+        decisions = call(f"/lines/{line_id}/evidence")["decisions"]
+        assert [(each["action"], each["note"]) for each in decisions] == [("absorb", NOTE)]
+    totals = call("/unrecovered")["totals"]
+    assert totals["paid"] == totals["absorbed"] == amount, totals
+    assert write_off() == {"lines": 0, "amount": 0}
+
+
+server = subprocess.Popen([os.environ["PROGRAM"]], env={**os.environ, "ADMIN_TOKEN": ADMIN})
+try:
+    wait_for_server()
+    check()
+finally:
+    server.terminate()
+    server.wait()
