@@ -1,6 +1,6 @@
 # Whose Toll Was It
 
-A fleet's HTTP service, on Postgres, that matches late toll, parking and charging statements to drivers' rentals, and passes each line to the right weekly bill. It holds doubtful times and double billings for a clerk, who may share a session between two drivers. It lets drivers dispute their lines, and shows the office what it has paid and not recovered. NOTES.md has the rules, and the questions that the spec left open.
+A fleet's HTTP service, on Postgres, that matches late toll, parking and charging statements to drivers' rentals, and passes each line to the right weekly bill. It holds doubtful times and double billings for a clerk, who may share a session between two drivers, or write off the small lines in one go. It lets drivers dispute their lines, and shows the office what it has paid and not recovered. NOTES.md has the rules, and the questions that the spec left open.
 
 ## Running it
 Build it with `stet build`. It needs Postgres 14 or later with the standard `btree_gist` extension, and creates its own tables. Any number of copies can share a database.
@@ -62,6 +62,7 @@ Callers send a bearer token. An admin may do all that a clerk may. Where a route
 | `POST /lines/:id/share` | Clerk | Passes a session on to both sides of a handover: `note`, `separate_crossing?` |
 | `GET /shareable` | Clerk | Gives each pending `line` that can be shared and isn't a duplicate, and the `shares` that it would get. `issuer?`, `statement?` |
 | `POST /lines/:id/absorb` | Clerk | `note` |
+| `POST /write-offs` | Clerk | Absorbs the small pending lines: `before`, `up_to`, `note`, `issuer?`. Gives `lines` and `amount` |
 | `POST /lines/:id/link` | Clerk | Ties a refund to its charge: `charge_id`, `note` |
 | `POST /lines/:id/withdraw` | Admin | Takes out a refund that isn't linked to a charge: `note` |
 | `GET /withdrawals` | Clerk | Gives each one's `line_id`, `statement`, `details`, `withdrawn_by`, `withdrawn_at` and `note` |
@@ -122,6 +123,13 @@ Other refunds that name no loaded charge are left to the clerk's judgment. They 
 
 An admin may withdraw a refund that isn't linked, whether it's pending or absorbed. Any other line gets 409 `not_withdrawable`. A withdrawn line is in no list of lines or total, its id gets 404, and its reference can be loaded again.
 
+## Write-offs
+A write-off absorbs the pending lines that ended earlier than `before` and are for at most `up_to` (0.00 to 1,000,000.00), whatever their signs and holds. With `issuer`, it takes only that issuer's. The reply says how many `lines` became absorbed, and their `amount`, with their signs. Each has an `absorb` in its evidence, and a clerk can still pass a charge on or share it. Lines that are loaded afterwards are matched as usual.
+
+Refunds still go to whoever bears their charge:
+- A linked refund is written off just when its charge is, whatever its own time and amount, and counts in the reply.
+- One that isn't linked stays pending if absorbing it would get `follows_charge`.
+
 ## What's proved, and what isn't
 **Proved,** of the functions that decide, for whatever rentals and lines they're given. Finding those in the database, and saving the answer, is only tested.
 - A charge is passed on to one driver, even by a clerk, only if all of it is within their signed rental of the car that had the plate or the tag. Two rentals that don't overlap can't both qualify.
@@ -139,6 +147,7 @@ An admin may withdraw a refund that isn't linked, whether it's pending or absorb
 
 **Proved of the routes.** These trust that sign-in found the right account.
 - No route changes a line's standing or posts to a bill without first taking the lock by which writes take turns. That the lock works is only tested.
+- A write-off posts nothing to any bill.
 - No route's change to a rental adds or removes a signature unless it's made as that rental's driver, or alters the car, the driver, the pick-up time or a signed return time. That a route makes its change as the caller and saves just that, and that a new rental is unsigned, are only tested. An admin can still issue themselves a driver's token.
 
 **Checked by the server on every call:** each line, rental, dispute, bill and bill entry that a driver reads is their own, and so is a line that they dispute. It's proved that those handlers can't succeed otherwise, but only because they test each row that the database returns. It's also proved that a shared line is shown to a driver with no share that names another driver.
@@ -156,11 +165,14 @@ An admin may withdraw a refund that isn't linked, whether it's pending or absorb
 **Only tested:**
 - That matching finds all of the facts, up to the last microsecond of the margin and the window, and that a change to the paperwork matches the right lines again, and does no work for those at other times.
 - Which refunds a clerk may link or absorb.
+- Which lines a write-off takes, that it changes no others, and that its reply agrees with the report.
 - Which week a line is billed in, disputes, which role may call which route, and races, crashes and lost replies.
 - That no reply to a driver depends on another's lines, rentals or disputes, on pending lines or on clerks' notes. Of a shared line, they do see its whole amount and whether it's disputed. Ids are serial numbers, so a driver can still tell roughly how many lines, rentals and disputes the fleet has.
 
-Random histories, with two cars and two issuers, move plates and tags, mend and sign sheets late, share sessions, link and withdraw refunds, rule on disputes and issue weeks. After each step, every line and bill is checked against the test's own copy of the paperwork.
+Random histories, with two cars and two issuers, move plates and tags, mend and sign sheets late, share sessions, link and withdraw refunds, rule on disputes, write lines off and issue weeks. After each step, every line and bill is checked against the test's own copy of the paperwork.
 
-test/largest_statement.py sends the largest statements through two copies of the built server. One of 2,000 charges takes about 3 s, and one of 2,000 refunds that each free a duplicate about 8 s, during which other writes wait. Lines that are all at one instant, or all overlap, are each compared with the rest, so 2,000 of those on one car take about 30 s. A change to a fitting or a rental takes 1 to 3 ms for each line that it moves, and has 10 minutes. Meanwhile other such changes wait, as many as there are database connections for. A statement gets a 503 after 2 minutes and any other write after 30 s, and can be sent again.
+test/largest_statement.py sends the largest statements through two copies of the built server. One of 2,000 charges takes about 3 s, and one of 2,000 refunds that each free a duplicate about 8 s, during which other writes wait. Lines that are all at one instant, or all overlap, are each compared with the rest, so 2,000 of those on one car take about 30 s. A change to a fitting or a rental takes 1 to 3 ms for each line that it moves, and has 10 minutes. Meanwhile other such changes and write-offs wait, as many as there are database connections for. A statement gets a 503 after 2 minutes and any other write after 30 s, and can be sent again.
 
 test/largest_sharing.py lists, shares and refunds 2,000 sessions. `GET /shareable` takes 1 to 2 ms for each line that it checks, which is those that it lists and any on the way that turn out to be duplicates. It holds up no write, and has 2 minutes.
+
+test/largest_write_off.py writes off 20,000 lines in one call. That takes 6 to 12 s, mostly in the database's own checks, and other writes wait meanwhile. It has 10 minutes.
