@@ -131,32 +131,43 @@ Refunds still go to whoever bears their charge:
 - One that isn't linked stays pending if absorbing it would get `follows_charge`.
 
 ## What's proved, and what isn't
-**Proved,** of the functions that decide, for whatever rentals and lines they're given. Finding those in the database, and saving the answer, is only tested.
+**Proved,** of the functions that decide, for whatever rentals, lines and totals they're given. Finding those in the database, and saving the answer, is only tested. Here a rental is *signed* once its pick-up sheet is, so a clerk may charge up to a return time that the driver hasn't signed. A charge is *beyond doubt* if it's within a rental with both sheets signed, and more than the margin from every handover and from the fitting or removal of its plate or tag.
+
+Who pays:
 - A charge is passed on to one driver, even by a clerk, only if all of it is within their signed rental of the car that had the plate or the tag. Two rentals that don't overlap can't both qualify.
+- Without a clerk, a charge is passed on just when it's beyond doubt, repeats no other line, and hasn't lost a clerk's approval or sharing. So an issuer's clock that's wrong by up to the margin can't get the wrong driver charged, unless a clerk passes the line on.
+- When its paperwork changes, a charge stays with its one driver just when it's still within their signed rental, and is either approved by a clerk or still beyond doubt. When an approval begins and ends, and whether a shared line stays shared, aren't proved.
 - A line is shared only by a clerk, and just when Sharing, above, allows it and it isn't refused as a duplicate. Each moment of it is then within the signed rental that pays for it, and the shares go by time. A disputed one goes back only to the same two rentals.
-- A line is offered for sharing just when it can be shared and repeats no other, and with shares by that same rule. Picking the pending lines to try, and paging them, are only tested.
-- Without a clerk, it's passed on just when it repeats no other line, isn't waiting for a new approval or coming out of being shared, both sheets are signed, and it's more than the margin from every handover and from the fitting or removal of its plate or tag. So an issuer's clock that's wrong by up to the margin can't charge the wrong driver.
-- When its paperwork changes, a charge that's passed on to one driver stays so just when it's still within its driver's signed rental, and either a clerk has approved it or it's still beyond doubt. Ending an approval, which comes first, and whether a shared line stays so, are only tested and checked by the database.
+- Of the lines that `GET /shareable` tries, it offers just those that can be shared and repeat no other, with those same shares.
+- When a line is matched and held, its `hold` is true of it, as the table above has it, provided that the right fitting and rentals were found. So is that of a refund that isn't linked.
+
+Double billings:
 - Two lines are one crossing just when Double billings, above, says that they are. Comparing how places are spelled is only tested.
-- If a crossing has a line that's passed on, disputed or absorbed, another isn't passed on without a clerk. If the first is passed on or disputed, and not refunded in full, the clerk has to say that it's a separate crossing. A line that's refunded in full counts only if it's disputed or was let off, and finding those is only tested.
-- Of two lines for one crossing that are both pending, exactly one is held as the duplicate, and a line is never held as the duplicate of a separate crossing.
-- A pending line's `hold` is true of it, as the table above has it, provided that the fitting and the rentals that were found are its car's at that time. The same goes for a refund that isn't linked.
+- If a crossing has a line that's passed on, disputed or absorbed, another isn't passed on without a clerk. If a driver is paying for the first or disputing it, the clerk also has to say that it's a separate crossing.
+- If a crossing's two lines are both pending when they're matched, exactly one is held as the duplicate. A line is never held as the duplicate of a separate crossing.
+
+The rules on double billings have two gaps:
+- Which lines count is only tested. One that's refunded in full is left out, unless it's disputed or was let off, and then a clerk needn't call its duplicate separate. One for 0.00 is treated as if it were refunded, which is a bug (REVIEWS.md).
+- Loading a charge doesn't match the earlier charges again. So a plate's line that's already held for another reason isn't marked `duplicate` when the tag's comes.
+
+Money:
 - When a line moves, what's posted to each driver is exactly the change in what they owe, which is all of the line, their shares of it or nothing. Together, the drivers owe exactly all of it or none.
-- A refund that's linked gets its charge's status and drivers. If that's shared, it takes the later driver from their share of what was left to their share of what's now left, and raises neither driver's part. Working out what was left is only tested and checked by the database. It's linked without a clerk just when the charge that it names has the same plate or tag, and that much left to refund.
+- A refund is linked without a clerk just when the charge that it names has the same plate or tag, and that much left to refund.
+- A linked refund gets its charge's status and drivers. If the charge is shared, each driver is left with their share of what remains, and neither's part goes up. Adding up the earlier refunds isn't proved.
 - The report's totals add up: what's paid is what's passed on, pending, disputed and absorbed.
 
 **Proved of the routes.** These trust that sign-in found the right account.
 - No route changes a line's standing or posts to a bill without first taking the lock by which writes take turns. That the lock works is only tested.
 - A write-off posts nothing to any bill.
-- No route's change to a rental adds or removes a signature unless it's made as that rental's driver, or alters the car, the driver, the pick-up time or a signed return time. That a route makes its change as the caller and saves just that, and that a new rental is unsigned, are only tested. An admin can still issue themselves a driver's token.
+- Only a rental's driver can change its signatures, and nobody can change its car, its driver, its pick-up time or a signed return time. That each route acts as its caller and saves just that change, and that a new rental is unsigned, are only tested. An admin can still issue themselves a driver's token.
 
 **Checked by the server on every call:** each line, rental, dispute, bill and bill entry that a driver reads is their own, and so is a line that they dispute. It's proved that those handlers can't succeed otherwise, but only because they test each row that the database returns. It's also proved that a shared line is shown to a driver with no share that names another driver.
 
 **Checked by the database at every commit:**
 - A charge that's passed on is within a signed rental, or if it's shared, two that meet. The bills hold all of it, and each driver has just their own part.
 - A line is shared only if a clerk has shared it between those two rentals. After its refunds, each driver bears their time's part of it, and no refund raises either one's.
-- A line isn't passed on while another for the same crossing is, unless one has been refunded in full or a clerk has called it separate. This check only sees through the spelling of places that are in plain ASCII.
-- Unless a clerk has approved it, a charge isn't passed on with an unsigned return or within the margin, and isn't left so when a removal is recorded. Approved or not, it doesn't stay passed on when its return or removal is moved to within the margin. This check and the last go by the settings of the copy that writes.
+- A line isn't passed on while another for the same crossing is, unless one has been refunded in full or is for 0.00, or a clerk has called it separate. This check only sees through the spelling of places that are in plain ASCII.
+- Unless a clerk has approved it, a charge isn't passed on with an unsigned return or within the margin, and isn't left so when a removal is recorded. Approved or not, it doesn't stay passed on when its return or removal is moved to within the margin. This check and the one above go by the settings of the copy that writes.
 - A linked refund stands where its charge does, and stays linked.
 - Only a refund that has no charge, and has never been on a bill, can be withdrawn.
 - An issued bill, a loaded line's details, a signature and a signed sheet's time don't change.
@@ -164,7 +175,7 @@ Refunds still go to whoever bears their charge:
 
 **Only tested:**
 - That matching finds all of the facts, up to the last microsecond of the margin and the window, and that a change to the paperwork matches the right lines again, and does no work for those at other times.
-- Which refunds a clerk may link or absorb.
+- Which refunds a clerk may link or absorb, and which pending lines `GET /shareable` tries and how it pages them.
 - Which lines a write-off takes, that it changes no others, and that its reply agrees with the report.
 - Which week a line is billed in, disputes, which role may call which route, and races, crashes and lost replies.
 - That no reply to a driver depends on another's lines, rentals or disputes, on pending lines or on clerks' notes. Of a shared line, they do see its whole amount and whether it's disputed. Ids are serial numbers, so a driver can still tell roughly how many lines, rentals and disputes the fleet has.
