@@ -1,5 +1,31 @@
 # Reviews
 
+## 2027-01-09, a second look (9e3ded5)
+No new bug. The code is the same as in the review below, so its bug and its gaps still stand. This one looked where that didn't, and its examples use the same car, drivers and settings.
+
+### What was tried
+It was over HTTP, against the server as it's committed, apart from the first item.
+- Bills across the ends of three weeks, in a test with a simulated clock: midnight in New York, the change to summer time, and a shared line that's disputed, refunded, billed again and canceled, over those weeks. Each entry went to the right week, and no issued bill changed.
+- 746 random histories of 70 steps, with a model of my own that looked for holds that are no longer true, duplicates that should have been freed, crossings that are charged twice, a wrong `GET /shareable`, and drivers' lists that disagree with their bills. Another 374 went through three copies with different margins and windows, and were checked only for 500s.
+- Upgrading databases that two earlier builds had filled (9d5478b and 9d7c866), and four copies that start at once.
+- Database connections that are cut during a statement, and a copy that freezes during one. Both drivers disputing a shared line while it's refunded, and opposite rulings at once, through two copies.
+- Settings that are zero, huge or malformed, times in nanoseconds, a leap second, NULs, and another caller's idempotency key or page.
+- Other large shapes: a car with 2,190 fittings of pooled tags, one rental with 4,000 lines, a session that holds up 4,000 others, a backlog of 43,200 lines that's loaded before its fittings, and a write-off of 20,000 unlinked refunds. The slowest was deleting a fitting with 10,000 lines, which took 49 s on a busy machine.
+
+Not tried: a connection pooler, a failover, or a restore from a backup.
+
+### More gaps for the owner to decide
+Each of these was seen, and README.md and NOTES.md don't rule it out. The worst are first.
+1. **A session with no end is charged as if it took no time.** Parking from 17:00 for 40.00, with no `ends_at`, is passed on to Ann with no clerk. With its end of 21:00, most of it is in Bo's time, and it's held. So if an issuer gives only starts, whoever began a session pays for all of it.
+2. **A driver who was let off is charged when the issuer corrects its price.** Ann disputes a toll of 4.50 and wins. The issuer refunds it, and bills 3.00 for the same tag, place and time. That's passed on with no clerk. Likewise, if the office has absorbed 10.00 and the issuer refunds 4.00 and then bills that again, Ann pays the 4.00.
+3. **A clerk can link one driver's refund to another's charge, for good.** A refund with no `refund_of` has the tag, time and amount of Ann's toll. Absorbing it gets 409, but linking it to Bo's toll gets 200, so he's credited and she still pays. So too if it names her toll, and is linked to his before hers is loaded.
+4. **A write-off keeps drivers' refunds in two more ways** than in gap 1 below. In one, the refund has no `refund_of`, and is written off before its toll is loaded. In the other, it names the toll but is loaded under "Bridges Inc" and not "Bridges", so that a clerk can't link it either. Both times Ann still owes 3.00.
+5. **Mending a mistyped toll can leave the driver with the plate's price.** The tag's 3.00 is typed as 30.00, and the plate's 4.50 is held. As NOTES.md says to, a clerk loads a refund and then the right line. The refund frees the plate's line, the right one is held as its duplicate, and Ann owes 4.50.
+6. **A dispute can't be rejected once its rental has been entered again.** Ann disputes a toll, and her rental is canceled, entered again and signed, to mend its pick-up time. Rejecting gets 409 `outside_rental`, and passing it on gets 409 `disputed`. The clerk has to uphold it and then bill her, so her dispute says that she won.
+7. **An admin can sign for a driver,** as README.md says. With a new token for Ann, an admin signs a rental that she never had, and she's charged its tolls. The rental looks like any that she signed.
+8. **A change of shift during a long write stops some reads too.** While a statement took 25 s, 60 drivers signed sheets. Reading one bill, line or rental, or the report, then took 23 s, though `GET /bills` and `/healthz` answered at once. Twenty drivers are enough. README.md only says that writes wait.
+9. **A refund that was dealt with can come back.** One that was withdrawn is loaded again if its statement is sent again. One that was written off is pending again if the reference that it names is later loaded as another refund.
+
 ## 2027-01-09, after write-offs (5207771)
 One bug, which is small. The examples use the ticket's car: it has one plate and one tag, Ann rents it from 06:00 to 18:00 and Bo from 18:00 to 06:00, and the settings are the defaults. Lines are one issuer's tolls at one place, and "a write-off" is of everything up to 5.00.
 
