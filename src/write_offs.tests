@@ -197,6 +197,36 @@ test "a linked refund goes with its charge, whatever its own time and amount" {
   })
 }
 
+test "a write-off leaves a refund that hasn't found its charge, for a clerk to link" {
+  stray = each(costing(-3, "r", "10T15:00"), SentLine {
+    ..costing(-3, "r", "10T12:00"),
+    starts_at: "2027-02-10T12:00:01Z",
+    refund_of: "Noon",
+  })
+
+  with_server(() => {
+    fleet = small_fleet()
+    _ = fleet.cy.load([tag_toll("noon", "10T12:00"), costing(4, "close", "10T17:50"), stray])
+    expect total(fleet.cy.write_off()) == (1, 4)
+    expect fleet.standing("r") == "pending unknown_charge"
+    expect fleet.link("r", "noon").status() == 200 and fleet.ann.owes() == 0
+  })
+}
+
+test "a write-off takes a linked refund and leaves a stray one, which a clerk may absorb" {
+  with_server(() => {
+    fleet = small_fleet()
+    _ = fleet.cy.load([
+      costing(4, "c", "10T17:50"),
+      SentLine { ..costing(-1, "linked", "10T17:50"), refund_of: "c" },
+      SentLine { ..costing(-2, "stray", "10T13:00"), identifier: "tag:T9" },
+    ])
+    expect total(fleet.cy.write_off()) == (2, 3)
+    expect fleet.standing("stray") == "pending unknown_charge"
+    expect fleet.absorb("stray").status() == 200 and fleet.standing("stray") == "absorbed"
+  })
+}
+
 test "a write-off passes over the refunds that a clerk couldn't absorb by hand" {
   with_server(() => {
     fleet = small_fleet()
