@@ -398,15 +398,14 @@ fn History.write_off(edit self) {
   before = at_the_edge(pick(@lines)?.details.ends_at else handover(1), one_of([0s, 24h]))
   up_to: Money = one_of([2, 3.99, 4, 6])
   issuer: Text? = if is_heads() { none } else { one_of(issuers) }
-  chosen = @lines.filter(line => {
+  chosen = @charges().filter(line => {
     line.standing.status == :pending
       and line.details.ends_at < before
-      and -up_to <= line.details.amount <= up_to
+      and line.details.amount <= up_to
       and line.details.issuer == (issuer else line.details.issuer)
-      and line.charge_id is none
-      and not @is_owed(line)
   })
 
+  // A refund is only ever taken with its charge.
   taken = @lines.filter(line => chosen.any(each => each.id == (line.charge_id else line.id)))
   (others, bills) = (@lines.filter(line => not taken.has(line)), @open_bills())
   reply = @clerk.write_off("{before}", up_to, issuer)

@@ -201,3 +201,24 @@ test "the office keeps a refund with no charge unless a driver bears one just li
     }
   })
 }
+
+test "a write-off takes a refund only with its charge, however it's worded and whenever it comes" {
+  loaded_first: Charge? = if each(true, false) { each(Charge.all) } else { none }
+  var refunds = List<SentLine>()
+  for refund_of in [none, some("c"), some("mistyped")] {
+    for identifier in ["plate:AB123", "tag:T1"] {
+      for time in ["10T12:00", "10T15:00"] {
+        refunds.push(SentLine { ..toll("{refunds.size}", time), identifier, amount: -4, refund_of })
+      }
+    }
+  }
+
+  with_server(() => {
+    fleet = small_fleet()
+    if loaded_first is some(charge) { charge.load(fleet) }
+    for issuer in ["Bridges", "Bridges Inc"] { _ = fleet.cy.load(refunds, issuer) }
+    expect fleet.cy.write_off().status() == 200
+    absorbed = fleet.lines().filter(line => line.standing.status == :absorbed)
+    expect absorbed.all(line => line.details.amount >= 0 or line.charge_id is not none)
+  })
+}

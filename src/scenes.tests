@@ -135,6 +135,10 @@ pub fn Fleet.line(self, reference: Str) -> Line {
   )
 }
 
+pub fn Fleet.lines(self) -> List<Line> {
+  json.decode<List<Line>>(@cy.client.get("/lines?limit=200").json_at("items"))
+}
+
 // Says where a line stands, as in "passed_on to ann" or "pending near_handover".
 pub fn Fleet.standing(self, reference: Str) -> Text {
   standing = @line(reference).standing
