@@ -1,9 +1,7 @@
 # Notes
 
 ## Open questions
-1. **Does a write-off go by a linked refund's own time and amount?** No, by its charge's, since rule 5 outranks the ticket. So a small refund stays pending with a charge that's too large or too late, and a charge that's written off takes all of its refunds along, however large or late. The alternative is to leave a charge pending unless all of its refunds are within the limits too.
-2. **Does a write-off take an unlinked refund that a clerk couldn't absorb by hand?** No, by rule 5 again. It stays pending, even if the charge that it names is written off, and the rest of the write-off goes ahead. The alternative is to refuse the whole call.
-3. **Does it take a refund that names no loaded charge, and looks just like a charge that stays pending?** Yes, since a clerk may absorb that by hand. If the charge is passed on later, its driver gets the refund only if a clerk links it. The alternative is to leave such a refund pending too.
+None.
 
 ## Rules that must always hold
 1. A driver is charged only for what happened within their own signed rental of that car. Of a shared line, they pay only for their own time.
@@ -16,6 +14,7 @@
 8. Withdrawing a line changes no bill.
 9. A write-off changes no bill, and no line that wasn't pending.
 10. A write-off changes the report's absorbed total by exactly its reply's `amount`, and what was paid stays the same.
+11. A write-off never takes a refund without its charge.
 
 ## Other rules that a user would notice
 - A line goes on its driver's bill for the week in which it's passed on, and that bill shows when the event happened.
@@ -48,7 +47,7 @@
 - A driver can dispute a charge once for each rental, with no deadline. An upheld dispute absorbs the line. If a clerk then passes it on again, it can be disputed again, though not under a rental whose own dispute was rejected.
 - Either driver's dispute of a shared line is about all of it, and the other can't dispute it until that has been ruled on. A driver who has both shares disputes it once, under the earlier rental.
 - Each share is an entry of its own on a bill, even if it's 0.00 or one driver has both.
-- A write-off absorbs the pending lines that ended before its time and are within its amount, whatever their holds and signs. It leaves no setting behind.
+- A write-off absorbs the pending charges that ended before its time and are within its amount, whatever their holds. It leaves no setting behind.
 - A refund that's written off with its charge counts in the reply, and has the `absorb` in its own evidence too.
 - A driver isn't shown a pending line, or clerks' notes.
 - The fleet has one currency, and a line is for at most 1,000,000.00.

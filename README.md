@@ -62,7 +62,7 @@ Callers send a bearer token. An admin may do all that a clerk may. Where a route
 | `POST /lines/:id/share` | Clerk | Passes a session on to both sides of a handover: `note`, `separate_crossing?` |
 | `GET /shareable` | Clerk | Gives each pending `line` that can be shared and isn't a duplicate, and the `shares` that it would get. `issuer?`, `statement?` |
 | `POST /lines/:id/absorb` | Clerk | `note` |
-| `POST /write-offs` | Clerk | Absorbs the small pending lines: `before`, `up_to`, `note`, `issuer?`. Gives `lines` and `amount` |
+| `POST /write-offs` | Clerk | Absorbs the small pending charges, with their refunds: `before`, `up_to`, `note`, `issuer?`. Gives `lines` and `amount` |
 | `POST /lines/:id/link` | Clerk | Ties a refund to its charge: `charge_id`, `note` |
 | `POST /lines/:id/withdraw` | Admin | Takes out a refund that isn't linked to a charge: `note` |
 | `GET /withdrawals` | Clerk | Gives each one's `line_id`, `statement`, `details`, `withdrawn_by`, `withdrawn_at` and `note` |
@@ -124,11 +124,11 @@ Other refunds that name no loaded charge are left to the clerk's judgment. They 
 An admin may withdraw a refund that isn't linked, whether it's pending or absorbed. Any other line gets 409 `not_withdrawable`. A withdrawn line is in no list of lines or total, its id gets 404, and its reference can be loaded again.
 
 ## Write-offs
-A write-off absorbs the pending lines that ended earlier than `before` and are for at most `up_to` (0.00 to 1,000,000.00), whatever their signs and holds. With `issuer`, it takes only that issuer's. The reply says how many `lines` became absorbed, and their `amount`, with their signs. Each has an `absorb` in its evidence, and a clerk can still pass a charge on or share it. Lines that are loaded afterwards are matched as usual.
+A write-off absorbs the pending charges that ended earlier than `before` and are for at most `up_to` (0.00 to 1,000,000.00), whatever their holds. With `issuer`, it takes only that issuer's. The reply says how many `lines` became absorbed, and their `amount`, with their signs. Each has an `absorb` in its evidence, and a clerk can still pass a charge on or share it. Lines that are loaded afterwards are matched as usual.
 
 Refunds still go to whoever bears their charge:
 - A linked refund is written off just when its charge is, whatever its own time and amount, and counts in the reply.
-- One that isn't linked stays pending if absorbing it would get `follows_charge`.
+- One that isn't linked stays pending, and isn't in the reply. A clerk may link it or absorb it by hand (Refunds, above).
 
 ## What's proved, and what isn't
 **Proved,** of the functions that decide, for whatever rentals, lines and totals they're given. Finding those in the database, and saving the answer, is only tested. Here a rental is *signed* once its pick-up sheet is, so a clerk may charge up to a return time that the driver hasn't signed. A charge is *beyond doubt* if it's within a rental with both sheets signed, and more than the margin from every handover and from the fitting or removal of its plate or tag.

@@ -25,6 +25,7 @@
 // - Withdrawing a line changes a bill. See line_is_kept, and the entries' foreign key.
 // - A write-off changes a bill or a line that wasn't pending, or misreports its total. See the
 //   claim of write_offs.write_off, billed_in_full_by_share, and histories.tests.
+// - A write-off takes a refund without its charge. See settlement.write_off, and refunds.tests.
 // - A driver reaches another's rows. A statement can only name a table through access.stet, each
 //   read calls check_may_see, and main.tests and privacy.tests try each route.
 // - A driver sees the other's side of a shared line. See shown.to, and privacy.tests.

@@ -222,15 +222,10 @@ pub fn absorb(edit tx: Tx, line: Line) {
 
 pub data Absorbed is sql.Row { id: Id<Lines>, amount: Amount }
 
-// Absorbs the pending lines among these, apart from any that `absorb` would refuse, and their
-// refunds with them. None of those is on a bill, so one statement moves them all.
+// Absorbs the pending charges among these, and their refunds with them. None of those is on a bill,
+// so one statement moves them all. A refund that has no charge yet may be a driver's, so it's left.
 pub fn write_off(edit tx: Tx, among: sql.Rows<Lines>) -> List<Absorbed> {
-  pending = among.where("status = 'pending' and charge_id is null")
-  var ids = tx.all<Int>("select id from {pending} where amount >= 0")
-  for refund in tx.all<Line>("select * from {pending} where amount < 0") {
-    if not is_owed(edit tx, refund) { ids.push(refund.id.value) }
-  }
-
+  ids = tx.all<Int>("select id from {among} where status = 'pending' and amount >= 0")
   tx.execute_all<Absorbed>("""
     update {access.every_line_to_move()}
     set status = 'absorbed', hold = null, duplicate_of = null, needs_clerk = false

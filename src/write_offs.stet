@@ -1,4 +1,4 @@
-// A clerk closes a period by absorbing all of its small pending lines at once.
+// A clerk closes a period by absorbing all of its small pending charges at once.
 import json { Json }
 import server/db { Tx }
 import server/http
@@ -25,8 +25,8 @@ data Total is Json { lines: Int, amount: Money }
 fn write_off(turn: ClerkInTurn, edit tx: Tx, sent: WriteOff) -> Total {
   claim access.every_entry never called  // It has no way to reach a bill.
 
-  var small = access.lines_to_read(turn.clerk)
-    .where("ends_at < {sent.before} and abs(amount) <= {sent.up_to}")
+  var small =
+    access.lines_to_read(turn.clerk).where("ends_at < {sent.before} and amount <= {sent.up_to}")
   if sent.issuer is some(issuer) { small = small.where("issuer = {spelling.key(issuer)}") }
   absorbed = settlement.write_off(edit tx, small)
   decisions.record_absorbed(turn, edit tx, absorbed.map(line => line.id), sent.note)

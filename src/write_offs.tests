@@ -82,7 +82,7 @@ test "a duplicate is written off with its refund" {
   })
 }
 
-test "the limit ignores an amount's sign, and the total doesn't" {
+test "a write-off takes a charge for no known car, and leaves such refunds of any size" {
   with_server(() => {
     fleet = small_fleet()
     _ = fleet.cy.load([
@@ -90,8 +90,8 @@ test "the limit ignores an amount's sign, and the total doesn't" {
       SentLine { ..costing(-2, "small", "10T13:00"), identifier: "tag:T9" },
       SentLine { ..costing(-6, "large", "10T14:00"), identifier: "tag:T9" },
     ])
-    expect total(fleet.cy.write_off()) == (2, 1)
-    expect fleet.standing("large") == "pending unknown_charge"
+    expect total(fleet.cy.write_off()) == (1, 3)
+    for left in ["small", "large"] { expect fleet.standing(left) == "pending unknown_charge" }
   })
 }
 
@@ -238,14 +238,14 @@ test "a write-off passes over the refunds that a clerk couldn't absorb by hand" 
       SentLine { ..costing(-4, "too much", "10T17:50"), refund_of: "held" },
       scenes.refund("early", "to come", 2),
     ])
-    expect total(fleet.cy.write_off()) == (2, 1)
+    expect total(fleet.cy.write_off()) == (1, 3)
     expect total(fleet.cy.write_off()) == (0, 0)
     for owed in ["alike", "by plate", "too much"] {
       expect fleet.line(owed).standing.status == :pending
       expect fleet.absorb(owed).text_at("code") == "follows_charge"
     }
 
-    // One that was written off still finds its charge.
+    expect fleet.standing("early") == "pending unknown_charge"
     _ = fleet.cy.load([toll("to come", "10T23:00")])
     expect fleet.owed() == (3, 2.50)
   })

@@ -65,11 +65,11 @@ def write_off():
 
 def check():
     refunds = YEAR // 10
-    charges = YEAR - 2 * refunds
+    charges = YEAR - refunds
     load([line("charge", n, 1_000_000) for n in range(charges)])
     load([line("refund", n, -1, refund_of=f"charge {n}") for n in range(refunds)])
     load([line("stray", n, -2, refund_of=f"mistyped {n}") for n in range(refunds)])
-    amount = 1_000_000 * charges - 3 * refunds
+    amount = 1_000_000 * charges - refunds
     with timed("wrote off"):
         assert write_off() == {"lines": YEAR, "amount": amount}
 
@@ -77,7 +77,8 @@ def check():
         decisions = call(f"/lines/{line_id}/evidence")["decisions"]
         assert [(each["action"], each["note"]) for each in decisions] == [("absorb", NOTE)]
     totals = call("/unrecovered")["totals"]
-    assert totals["paid"] == totals["absorbed"] == amount, totals
+    strays = -2 * refunds
+    assert (totals["paid"], totals["absorbed"], totals["pending"]) == (amount + strays, amount, strays), totals
     assert write_off() == {"lines": 0, "amount": 0}
 
 
