@@ -1,0 +1,51 @@
+// Parking or charging that's loaded without its end may have run past a handover.
+import keys
+import server/scenarios
+import ./scenes { SentLine, feb, fleet_with, small_fleet, tag_toll, with_server }
+
+with scenarios, Keys, keys.KeyChecks = scenes.test_keys()
+
+fn parking(since: Str) -> SentLine {
+  SentLine { ..tag_toll("c", since), kind: "parking", amount: 40 }
+}
+
+test "parking with no end waits for a clerk, who may pass it on by its start" {
+  with_server(() => {
+    fleet = small_fleet()
+    _ = fleet.cy.load([parking("10T17:00")])
+    expect fleet.standing("c") == "pending unknown_end" and fleet.owed() == (0, 0)
+    expect fleet.cy.client.get("/lines?hold=unknown_end").int_at("items.size") == 1
+    expect fleet.cy.load([parking("10T17:00")]).int_at("loaded") == 0
+    refusal = fleet.pass_on("c", fleet.bos)
+    expect refusal.status() == 409 and refusal.text_at("code") == "outside_rental"
+    expect fleet.pass_on("c", fleet.anns).status() == 200 and fleet.owed() == (40, 0)
+  })
+}
+
+test "a session that gives its end, or a toll that doesn't, is passed on by itself" {
+  line = each(
+    SentLine { ..parking("10T17:00"), ends_at: feb("10T17:00") },
+    SentLine { ..parking("10T17:00"), ends_at: feb("10T17:30") },
+    SentLine { ..parking("10T17:00"), kind: "toll" },
+  )
+  with_server(() => {
+    fleet = small_fleet()
+    expect fleet.cy.load([line]).int_at("passed_on") == 1 and fleet.owed() == (40, 0)
+  })
+}
+
+test "any other hold comes before an unknown end, and a refund waits with its charge" {
+  with_server(() => {
+    fleet = fleet_with(signs_returns: false)
+    charging = SentLine { ..tag_toll("c", "10T12:00"), kind: "charging", amount: 20 }
+    _ = fleet.cy.load([charging, SentLine { ..parking("10T17:50"), reference: "close" }])
+    expect fleet.standing("c") == "pending unsigned_return"
+    _ = fleet.ann.sign(fleet.anns, "return", feb("10T18:00"))
+    expect fleet.standing("c") == "pending unknown_end"
+    expect fleet.standing("close") == "pending near_handover"
+
+    _ = fleet.cy.load([SentLine { ..charging, reference: "r", amount: -5, refund_of: "c" }])
+    expect fleet.standing("r") == "pending unknown_end" and fleet.ann.owes() == 0
+    expect fleet.pass_on("c", fleet.anns).status() == 200 and fleet.ann.owes() == 15
+  })
+}
