@@ -219,7 +219,7 @@ Lines is tables.Shared {
   name = "line"
   fixed = [
     "issuer", "statement", "reference", "kind", "identifier", "place", "starts_at", "ends_at",
-    "amount", "refund_of",
+    "amount", "refund_of", "is_end_unknown",
   ]
 }
 

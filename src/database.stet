@@ -695,6 +695,24 @@ pub Migrations is db.Schema {
         end $$
         """,
     ),
+    // Nobody is charged for a session whose end is unknown, unless a clerk has passed it on under
+    // that rental. Nothing says which of the older lines came with no end, so none counts as one.
+    db.step(
+      "unknown_end_goes_to_a_clerk",
+      """
+        alter table line add is_end_unknown boolean not null default false;
+        create function unknown_end_goes_to_a_clerk() returns trigger language plpgsql as $$
+        begin
+          perform 1 from decision where line_id = new.id and rental_id = new.rental_id;
+          if not found then raise check_violation using constraint = 'doubt_goes_to_a_clerk'; end if;
+          return null;
+        end $$;
+        create constraint trigger unknown_end_goes_to_a_clerk after insert or update on line
+          deferrable initially deferred for each row
+          when (new.status = 'passed_on' and new.is_end_unknown)
+          execute function unknown_end_goes_to_a_clerk()
+        """,
+    ),
   ]
 }
 

@@ -50,6 +50,9 @@ pub fn automatically(charge: Line, facts: Facts, fleet: Policy) -> Standing {
   claim (result.hold == :approval_ended) == (is_beyond_doubt and has_lost_approval)
   claim result.needs_clerk == has_lost_approval
 
+  // Nobody is charged for a session that may have run on into another driver's time.
+  claim if charge.is_end_unknown { result.status == :pending }
+
   // Nobody is charged for a crossing that they're paying for, disputing or were let off.
   claim every other in facts.neighbors {
     if other.standing.status is :passed_on | :disputed | :absorbed

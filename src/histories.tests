@@ -197,7 +197,10 @@ fn History.mend_return(edit self, hire: Hire, until: Moment) {
 fn History.load(edit self, issuer: Str, batch: [SentLine]) {
   new = batch.filter(line => not @sent.has(Sent { issuer, line }))
   expect @clerk.load(batch, issuer).int_at("loaded") == new.size
-  for line in new { @sent.push(Sent { issuer, line }) }
+  for line in new {
+    @sent.push(Sent { issuer, line })
+    if line.kind == "parking" and line.ends_at is none { _ = @papers.endless.add(line.reference) }
+  }
 }
 
 fn some_charge(reference: Int, starts_at: Moment, is_session: Bool) -> SentLine {
@@ -207,7 +210,7 @@ fn some_charge(reference: Int, starts_at: Moment, is_session: Bool) -> SentLine 
     identifier: one_of(identifiers),
     place: one_of(["North Bridge", "north-bridge", "South Tunnel"]),
     starts_at: "{starts_at}",
-    ends_at: if is_session { "{starts_at + one_of([1h, 3h])}" } else { none },
+    ends_at: if is_session and Sim.below(3) > 0 { "{starts_at + one_of([1h, 3h])}" } else { none },
     amount: if is_heads() { 4 } else { 6 },
   }
 }
@@ -723,7 +726,8 @@ fn History.check_charge(self, line: Line, all: [Line]) {
     some(:duplicate) => expect twins.any(twin => {
       twin.id == line.standing.duplicate_of and twin.standing.duplicate_of != line.id
     })
-    some(reason) => if @papers.doubt(line) is none and @needs_clerk.has(line.id.value) {
+    some(reason) => if @papers.doubt(line) is none | some(:unknown_end)
+        and @needs_clerk.has(line.id.value) {
       expect reason == :approval_ended
     } else {
       expect reason == @papers.doubt(line)

@@ -49,6 +49,8 @@ pub data Line is Row {
   details: Details,
   standing: Standing,
   charge_id: Id<Lines>?,  // The charge that a refund has been linked to.
+  // It's a charge for parking or charging that came with no end, so `ends_at` is only its start.
+  is_end_unknown: Bool,
 }
 
 pub fn Line.is_refund(self) -> Bool { @details.amount < 0 }

@@ -19,7 +19,8 @@ pub type Hold =
   | not_returned  // The return sheet may just not have been entered yet.
   | unsigned_return
   | duplicate
-  | approval_ended  // It's otherwise beyond doubt.
+  | approval_ended  // Its paperwork leaves no doubt.
+  | unknown_end     // It's a session that came with no end, and nothing else holds it.
   | unknown_charge  // The rest are for a refund that isn't linked to a charge.
   | other_identifier
   | exceeds_charge
@@ -181,7 +182,7 @@ pub spec fn is_true_reason(
     :unsigned_return => any rental in rentals {
       is_within_signed_rental(event, fitted, rental) and rental.return_signed_at is none
     }
-    :unknown_identifier | :duplicate | :approval_ended => false
+    :unknown_identifier | :duplicate | :approval_ended | :unknown_end => false
     :unknown_charge | :other_identifier | :exceeds_charge => false
   }
 }

@@ -34,6 +34,7 @@ pub data Papers {
   hires: List<Hire> = [],              // A canceled one is removed.
   upheld: Set<Int> = Set(),            // The lines whose last dispute was upheld.
   disputed_on: Map<Int, Int> = Map(),  // The car of each line's last dispute.
+  endless: Set<Text> = Set(),          // The references of the sessions that came with no end.
 }
 
 pub fn Papers.fit_of(self, line: Line) -> Fit? {
@@ -99,7 +100,8 @@ pub fn Papers.doubt(self, line: Line) -> Hold? {
   hire = near.first() else return :no_rental
   if hire.signatures == 0 { return :unsigned_pickup }
   if hire.span.until is none { return :not_returned }
-  if hire.signatures == 1 { :unsigned_return } else { none }
+  if hire.signatures == 1 { return :unsigned_return }
+  if @endless.has(line.details.reference) { :unknown_end } else { none }
 }
 
 pub fn is_refund(line: Line) -> Bool { line.details.amount < 0 }

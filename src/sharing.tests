@@ -55,7 +55,14 @@ fn shared_parking(amount: Amount) -> Line {
     handover_at: handover,
   }
 
-  Line { id: Id(1), statement: "February", details, standing, charge_id: none }
+  Line {
+    id: Id(1),
+    statement: "February",
+    details,
+    standing,
+    charge_id: none,
+    is_end_unknown: false,
+  }
 }
 
 fn amounts(line: Line) -> List<Money> {

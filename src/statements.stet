@@ -36,6 +36,9 @@ data NewLine is Json {
   refund_of: Label? = none,
 }
 
+// A toll takes no time, and a refund's own time plays no part in who gets it.
+fn NewLine.is_end_unknown(self) -> Bool { @ends_at is none and @kind != :toll and @amount >= 0 }
+
 type NewLines = List<NewLine> where 1 <= it.size <= max_lines
 data Statement is Json { issuer: Issuer, statement: Label, lines: NewLines }
 
@@ -83,6 +86,7 @@ fn Statement.checked_lines(self) -> List<Details> {
 data NewRow is Row {
   statement: Text,
   details: Details,
+  is_end_unknown: Bool,
   standing: Standing = ledger.pending(:unknown_identifier),
 }
 
@@ -99,7 +103,10 @@ fn unseen_lines(turn: ClerkInTurn, edit tx: Tx, statement: Statement) -> List<Ne
   var unseen = List<NewRow>()
   for index, details in sent {
     match by_reference.get(details.reference) {
-      none => unseen.push(NewRow { statement: statement.statement, details })
+      none => {
+        is_end_unknown = statement.lines[index].is_end_unknown()
+        unseen.push(NewRow { statement: statement.statement, details, is_end_unknown })
+      }
       some(earlier) => if earlier != details {
         fail at_line(
           index,

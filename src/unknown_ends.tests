@@ -1,7 +1,9 @@
 // Parking or charging that's loaded without its end may have run past a handover.
 import keys
 import server/scenarios
-import ./scenes { SentLine, feb, fleet_with, small_fleet, tag_toll, with_server }
+import ./scenes {
+  SentLine, feb, fleet_with, rule_broken_by_charging, small_fleet, tag_toll, with_server,
+}
 
 with scenarios, Keys, keys.KeyChecks = scenes.test_keys()
 
@@ -47,5 +49,13 @@ test "any other hold comes before an unknown end, and a refund waits with its ch
     _ = fleet.cy.load([SentLine { ..charging, reference: "r", amount: -5, refund_of: "c" }])
     expect fleet.standing("r") == "pending unknown_end" and fleet.ann.owes() == 0
     expect fleet.pass_on("c", fleet.anns).status() == 200 and fleet.ann.owes() == 15
+  })
+}
+
+test "the database refuses to charge a session with no end that no clerk has passed on" {
+  with_server(() => {
+    fleet = small_fleet()
+    expect fleet.cy.load([parking("10T12:00")]).status() == 201
+    expect rule_broken_by_charging("c", fleet.anns) == "doubt_goes_to_a_clerk"
   })
 }
