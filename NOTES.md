@@ -1,7 +1,7 @@
 # Notes
 
 ## Open questions
-None.
+1. **Which hold does a session with no end show once a clerk's approval of it has ended?** `approval_ended`, since `unknown_end` is for a line that nothing else holds. Either way it waits for a clerk.
 
 ## Rules that must always hold
 1. A driver is charged only for what happened within their own signed rental of that car. Of a shared line, they pay only for their own time.
@@ -15,6 +15,7 @@ None.
 9. A write-off changes no bill, and no line that wasn't pending.
 10. A write-off changes the report's absorbed total by exactly its reply's `amount`, and what was paid stays the same.
 11. A write-off never takes a refund without its charge.
+12. Without a clerk, nobody is newly charged for a session whose end is unknown.
 
 ## Other rules that a user would notice
 - A line goes on its driver's bill for the week in which it's passed on, and that bill shows when the event happened.
@@ -33,6 +34,7 @@ None.
 - A new margin or window applies to a line when its paperwork next changes. Sending a signature or a time again changes nothing.
 - Plates, tags, issuers and places are compared by their letters and digits alone, whatever the case. References are compared exactly.
 - A line is known by its issuer and reference, so a refund needs a reference of its own. The same line sent again is skipped, and a different one under that reference refuses the whole statement.
+- A line with no end and one that ends as it starts are the same line when it's sent again. Whether its end is unknown goes by the one that was loaded.
 - A loaded line can't be edited. To undo a mistyped charge, load a refund of it, and then the right line under a new reference.
 - An admin may withdraw a refund that isn't linked to a charge, whether it's pending or absorbed, and no other line. It's then no longer a statement line, and its reference can be loaded again.
 - Of two lines for one crossing, the one that's already settled keeps its place. That includes a duplicate that was absorbed while its original was pending. If both are new, the tag's is passed on.

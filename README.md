@@ -85,8 +85,11 @@ A line's `status` is `pending`, `passed_on`, `disputed` or `absorbed`. If it's p
 | `near_handover`, `near_fitting_change` | The car changed drivers, or the plate or the tag changed cars, within the margin |
 | `no_rental`, `unsigned_pickup`, `not_returned`, `unsigned_return` | The paperwork is missing. The line is matched again when it comes |
 | `duplicate` | It looks like the same crossing as the line in `duplicate_of` |
-| `approval_ended` | A clerk had approved it, and its return or removal was then moved to within the margin, or it could no longer be shared. Nothing else holds it now, but a clerk has to pass it on again |
+| `approval_ended` | A clerk had approved it, and its return or removal was then moved to within the margin, or it could no longer be shared. Its paperwork leaves no doubt now, but a clerk has to pass it on again |
+| `unknown_end` | It's a charge for parking or charging that came with no `ends_at`, and nothing else holds it |
 | `unknown_charge`, `other_identifier`, `exceeds_charge` | It's a refund whose charge isn't loaded, is under another plate or tag, or has less than that left to refund |
+
+**If an issuer gives only starts,** each of its charges for parking or charging waits for a clerk, since it may have run past a handover. In every other way it's judged by its start, which is also shown as its `ends_at`. So a clerk may pass it on in full to the rental that covers the start, absorb it or write it off, but can't share it. It's compared with other lines by its start alone, too. Where you know the end, send it the first time, as a loaded line can't be edited. An `ends_at` that's equal to the start counts as known. Tolls and refunds need none, and lines that were loaded before this rule count as ending when they start.
 
 ## Sharing
 A clerk may share a charge for parking or charging that spends some time in each of two rentals of the car, and none outside them. The second has to begin exactly when the first ends. Both have to be returned and have signed pick-ups, and one fitting of the plate or tag has to cover the session. Anything else gets 409 `not_shareable`. So a session with a gap between its rentals, or with two handovers, can still only be absorbed. Otherwise it's like passing on, and the evidence lists it as `share` or `share_as_separate`, with a `rental_id` and a `later_rental_id`.
@@ -135,7 +138,7 @@ Refunds still go to whoever bears their charge:
 
 Who pays:
 - A charge is passed on to one driver, even by a clerk, only if all of it is within their signed rental of the car that had the plate or the tag. Two rentals that don't overlap can't both qualify.
-- Without a clerk, a charge is passed on just when it's beyond doubt, repeats no other line, and hasn't lost a clerk's approval or sharing. So an issuer's clock that's wrong by up to the margin can't get the wrong driver charged, unless a clerk passes the line on.
+- Without a clerk, a charge is passed on just when it's beyond doubt, repeats no other line, hasn't lost a clerk's approval or sharing, and isn't recorded as having an unknown end. Recording that as it's loaded is only tested. So an issuer's clock that's wrong by up to the margin can't get the wrong driver charged, unless a clerk passes the line on.
 - When its paperwork changes, a charge stays with its one driver just when it's still within their signed rental, and is either approved by a clerk or still beyond doubt. When an approval begins and ends, and whether a shared line stays shared, aren't proved.
 - A line is shared only by a clerk, and just when Sharing, above, allows it and it isn't refused as a duplicate. Each moment of it is then within the signed rental that pays for it, and the shares go by time. A disputed one goes back only to the same two rentals.
 - Of the lines that `GET /shareable` tries, it offers just those that can be shared and repeat no other, with those same shares.
@@ -168,6 +171,7 @@ Money:
 - A line is shared only if a clerk has shared it between those two rentals. After its refunds, each driver bears their time's part of it, and no refund raises either one's.
 - A line isn't passed on while another for the same crossing is, unless one has been refunded in full or is for 0.00, or a clerk has called it separate. This check only sees through the spelling of places that are in plain ASCII.
 - Unless a clerk has approved it, a charge isn't passed on with an unsigned return or within the margin, and isn't left so when a removal is recorded. Approved or not, it doesn't stay passed on when its return or removal is moved to within the margin. This check and the one above go by the settings of the copy that writes.
+- A session whose end is unknown isn't passed on unless a clerk has passed it on under that rental.
 - A linked refund stands where its charge does, and stays linked.
 - Only a refund that has no charge, and has never been on a bill, can be withdrawn.
 - An issued bill, a loaded line's details, a signature and a signed sheet's time don't change.

@@ -45,9 +45,10 @@ pub fn automatically(charge: Line, facts: Facts, fleet: Policy) -> Standing {
   }
 
   // It's passed on just when it's beyond doubt, so no such line is left for a clerk, unless its
-  // approval has ended. Then it waits for one however often it's matched.
-  claim (result.status == :passed_on) == (is_beyond_doubt and not has_lost_approval)
+  // approval has ended or its end is unknown. Then it waits for one however often it's matched.
+  claim (result.status == :passed_on) == (is_beyond_doubt and not has_lost_approval and not charge.is_end_unknown)
   claim (result.hold == :approval_ended) == (is_beyond_doubt and has_lost_approval)
+  claim (result.hold == :unknown_end) == (is_beyond_doubt and not has_lost_approval and charge.is_end_unknown)
   claim result.needs_clerk == has_lost_approval
 
   // Nobody is charged for a session that may have run on into another driver's time.
@@ -73,7 +74,7 @@ pub fn automatically(charge: Line, facts: Facts, fleet: Policy) -> Standing {
 
   // Any other hold gives a true reason too.
   claim if result.hold is some(reason)
-      and reason is not :duplicate | :approval_ended
+      and reason is not :duplicate | :approval_ended | :unknown_end
       and matching.are_about(event, facts.fitting, facts.rentals)
       and margin >= 0s {
     matching.is_true_reason(reason, event, facts.fitting, facts.rentals, margin)
@@ -85,7 +86,9 @@ pub fn automatically(charge: Line, facts: Facts, fleet: Policy) -> Standing {
   }
 
   match matching.judge(charge.event(), facts.fitting, facts.rentals, fleet.handover_margin) {
-    :charge(rental) => if needs_clerk { ledger.approval_ended() } else { ledger.passed_on(rental) }
+    :charge(_) if needs_clerk => ledger.approval_ended()
+    :charge(_) if charge.is_end_unknown => ledger.pending(:unknown_end)
+    :charge(rental) => ledger.passed_on(rental)
     :hold(reason) => Standing { ..ledger.pending(reason), needs_clerk }
   }
 }

@@ -48,7 +48,7 @@ test "lines that differ in time, place, kind or car are all passed on" {
       toll("back again", "10T11:58"),
       tag_toll("later", "10T12:06"),
       SentLine { ..tag_toll("elsewhere", "10T12:02"), place: "South Tunnel" },
-      SentLine { ..tag_toll("parked", "10T12:00"), kind: "parking" },
+      SentLine { ..tag_toll("parked", "10T12:00"), kind: "parking", ends_at: feb("10T12:00") },
       SentLine { ..tag_toll("another car", "10T12:00"), identifier: "tag:T2" },
     ])
     expect loaded.int_at("passed_on") == 6

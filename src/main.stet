@@ -9,6 +9,8 @@
 //   database's rule within_signed_rentals.
 // - A doubtful time is charged without a clerk. See the claims in matching.stet and
 //   decide.stet, and the rules doubt_goes_to_a_clerk and approval_ends.
+// - A session whose end is unknown is charged without a clerk. See the claims of
+//   decide.automatically, and the rule unknown_end_goes_to_a_clerk.
 // - A line is shared without a clerk. See decide.automatically, and the rule shared_by_a_clerk.
 // - A crossing is charged twice. See the claims in decide.stet and duplicates.stet, the rule
 //   charged_once, and the unique key loaded_once.

@@ -2,7 +2,8 @@
 import keys
 import server/scenarios
 import ./scenes {
-  SentLine, feb, fleet_with, rule_broken_by_charging, small_fleet, tag_toll, with_server,
+  SentLine, at, feb, fleet_with, rule_broken_by, rule_broken_by_charging, small_fleet, tag_toll,
+  with_server,
 }
 
 with scenarios, Keys, keys.KeyChecks = scenes.test_keys()
@@ -57,5 +58,52 @@ test "the database refuses to charge a session with no end that no clerk has pas
     fleet = small_fleet()
     expect fleet.cy.load([parking("10T12:00")]).status() == 201
     expect rule_broken_by_charging("c", fleet.anns) == "doubt_goes_to_a_clerk"
+  })
+}
+
+test "a clerk's word for a session with no end lasts as long as any other approval" {
+  with_server(() => {
+    fleet = small_fleet()
+    cy = fleet.cy
+    _ = cy.load([parking("10T12:00")])
+    _ = fleet.pass_on("c", fleet.anns)
+    _ = cy.client.put("/fittings/2/removal", at(feb("10T16:00")))
+    expect cy.rule_on(fleet.dispute(fleet.ann, "c").int_at("id"), "reject").status() == 200
+    expect fleet.ann.owes() == 40
+
+    _ = cy.client.post("/rentals/{fleet.anns}/cancel", "")
+    again = cy.rent_out(fleet.car, fleet.ann, feb("10T06:00"), feb("10T18:00"))
+    expect fleet.standing("c") == "pending unknown_end" and fleet.ann.owes() == 0
+
+    _ = fleet.pass_on("c", again)
+    for end in ["10T12:05", "10T16:00"] { _ = cy.client.put("/fittings/2/removal", at(feb(end))) }
+    expect fleet.standing("c") == "pending approval_ended" and fleet.ann.owes() == 0
+  })
+}
+
+test "a session that an older build loaded is matched as before, and skipped if it's sent again" {
+  with_server(() => {
+    fleet = fleet_with(signs_returns: false)
+    expect rule_broken_by("""
+      insert into line (issuer, statement, reference, kind, identifier, place, starts_at, ends_at,
+        amount, status, hold)
+      values ('BRIDGES', 'February', 'c', 'parking', 'tag:T1', 'North Bridge', '2027-02-10 12:00Z',
+        '2027-02-10 12:00Z', 40, 'pending', 'unsigned_return')
+      """)
+      is none
+    expect fleet.cy.load([parking("10T12:00")]).int_at("already_loaded") == 1
+    _ = fleet.ann.sign(fleet.anns, "return", feb("10T18:00"))
+    expect fleet.ann.owes() == 40
+  })
+}
+
+test "sending a session again with its end doesn't change it" {
+  with_server(() => {
+    fleet = small_fleet()
+    line = parking("10T12:00")
+    _ = fleet.cy.load([line])
+    expect fleet.cy.load([SentLine { ..line, ends_at: feb("10T12:00") }]).int_at("loaded") == 0
+    expect fleet.cy.load([SentLine { ..line, ends_at: feb("10T13:00") }]).status() == 409
+    expect fleet.standing("c") == "pending unknown_end"
   })
 }
