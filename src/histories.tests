@@ -418,7 +418,10 @@ fn History.write_off(edit self) {
   @moved_by_hand = taken.map(line => line.id.value)
   @check()
   expect taken.all(line => @line(line.id.value).standing.status == :absorbed)
-  expect others.all(line => @lines.has(line)) and @open_bills() == bills
+  expect @open_bills() == bills
+  for was in others.filter(line => not @lines.has(line)) {
+    expect was.standing.status == :pending and @line(was.id.value).standing.hold == :duplicate
+  }
 }
 
 fn History.link(edit self) {
@@ -707,7 +710,6 @@ fn History.check_shareable(self) {
     line.standing.status == :pending
       and not @sharers(line).is_empty()
       and line.standing.hold != :duplicate
-      and not @papers.twins(line, @lines).any(twin => keeps_its_place(twin, line))
   })
 
   expect @clerk.shareable() == expected.map(line => Offer { line, shares: @fair_shares(line) })
@@ -722,8 +724,13 @@ fn keeps_its_place(twin: Line, line: Line) -> Bool {
 
 fn History.check_charge(self, line: Line, all: [Line]) {
   twins = @papers.twins(line, all)
+  originals = twins.filter(twin => keeps_its_place(twin, line))
+  if line.standing.status == :pending {
+    expect (line.standing.hold == :duplicate) == not originals.is_empty()
+  }
+
   match line.standing.hold {
-    some(:duplicate) => expect twins.any(twin => {
+    some(:duplicate) => expect originals.any(twin => {
       twin.id == line.standing.duplicate_of and twin.standing.duplicate_of != line.id
     })
     some(reason) => if @papers.doubt(line) is none | some(:unknown_end)
