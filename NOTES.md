@@ -16,6 +16,7 @@
 10. A write-off changes the report's absorbed total by exactly its reply's `amount`, and what was paid stays the same.
 11. A write-off never takes a refund without its charge.
 12. Without a clerk, nobody is newly charged for a session whose end is unknown.
+13. A pending line that gives way to another always says so. A hold that was given before this rule, or under another window, may stay until one of the two lines next changes.
 
 ## Other rules that a user would notice
 - A line goes on its driver's bill for the week in which it's passed on, and that bill shows when the event happened.
@@ -43,13 +44,13 @@
 - A charge that has been refunded in full holds up no other line, so its duplicate is then passed on. If it's the duplicate itself, it stays pending with its refund until a clerk absorbs it.
 - But a line that's disputed, or that's absorbed and whose last dispute was upheld, holds up its duplicates even when it has been refunded in full. A clerk may pass those on without calling them separate. That extra hold ends when a clerk rejects the dispute or passes the line on again. A line that's absorbed with no dispute doesn't have it.
 - A disputed or let-off line holds up its duplicates on the disputed rental's car, whatever becomes of its fitting. If its plate or tag turns out to have been on another car, it holds up that car's too.
-- `GET /shareable` leaves out a line that repeats another now, even if it was given a different hold before that one was loaded or shared.
+- `GET /shareable` leaves out a line that repeats another now, even if its hold is too old to say so.
 - A linked refund's own date plays no part in who gets it. A clerk's link from a refund to a charge is final, and may be for more than the charge. It can't be to another charge while the one that the refund names has anything left to refund.
 - The office may absorb a refund only if the charge that it names has been refunded in full, or it names no loaded charge and no driver bears one just like it (README.md, Refunds). If the charge that it names is loaded later, it's matched to that after all.
 - A driver can dispute a charge once for each rental, with no deadline. An upheld dispute absorbs the line. If a clerk then passes it on again, it can be disputed again, though not under a rental whose own dispute was rejected.
 - Either driver's dispute of a shared line is about all of it, and the other can't dispute it until that has been ruled on. A driver who has both shares disputes it once, under the earlier rental.
 - Each share is an entry of its own on a bill, even if it's 0.00 or one driver has both.
-- A write-off absorbs the pending charges that ended before its time and are within its amount, whatever their holds. It leaves no setting behind.
+- A write-off absorbs the pending charges that ended before its time and are within its amount, whatever their holds. It leaves no setting behind. A pending line that gives way to one of them becomes its duplicate.
 - A refund that's written off with its charge counts in the reply, and has the `absorb` in its own evidence too.
 - A driver isn't shown a pending line, or clerks' notes.
 - The fleet has one currency, and a line is for at most 1,000,000.00.

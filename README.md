@@ -107,7 +107,9 @@ Two charges of one kind, for one car, are one crossing if any of these is true:
 - They differ in identifier, and either they start within the window or each starts before the other ends, unless one issuer gives them different places.
 - They have the same identifier, start and amount, unless one issuer gives them different places.
 
-One of the two is held as a `duplicate`. It's freed if the other is refunded in full, unless that's disputed or was absorbed by an upheld dispute. Such a line also goes on holding up its duplicates on the disputed rental's car if its plate or tag is taken off that car.
+One of the two is held as a `duplicate`, whatever held it before, and whichever was loaded or decided first. So if a clerk passes on, shares or absorbs the duplicate while the other is pending, that one becomes the duplicate. A hold that an older build gave may stay until one of the two next moves, or its paperwork changes.
+
+A duplicate is freed if the other is refunded in full, unless that's disputed or was absorbed by an upheld dispute. Such a line also goes on holding up its duplicates on the disputed rental's car if its plate or tag is taken off that car.
 
 These still get through, and the driver pays both lines unless they dispute one:
 - One issuer bills one plate or tag twice, with a different start, amount or place.
@@ -151,7 +153,7 @@ Double billings:
 
 The rules on double billings have two gaps:
 - Which lines count is only tested. One that's refunded in full is left out, unless it's disputed or was let off, and then a clerk needn't call its duplicate separate. One for 0.00 is treated as if it were refunded, which is a bug (REVIEWS.md).
-- Loading a charge doesn't match the earlier charges again. So a plate's line that's already held for another reason isn't marked `duplicate` when the tag's comes.
+- Finding the held lines that become duplicates when another line is loaded or moves is only tested.
 
 Money:
 - When a line moves, what's posted to each driver is exactly the change in what they owe, which is all of the line, their shares of it or nothing. Together, the drivers owe exactly all of it or none.

@@ -58,6 +58,22 @@ test "a write-off costs no more for many charges and their refunds than for one"
   })
 }
 
+test "settling a line costs no more for the held lines that can't be its duplicates" {
+  with_server(() => {
+    fleet = small_fleet()
+    _ = fleet.cy.fit(fleet.cy.add_car("blue"), "tag:T2")
+    _ = fleet.cy.load([toll("c", "10T17:50")])
+    _ = fleet.absorb("c")  // A statement costs more the first time that it's sent.
+    quiet = cost_of(() => fleet.absorb("c"))
+    _ = fleet.cy.load([
+      toll("later", "10T17:56"),
+      SentLine { ..toll("another car", "10T17:50"), identifier: "tag:T2" },
+    ])
+
+    expect cost_of(() => fleet.absorb("c")) == quiet
+  })
+}
+
 // ## Every kind of write
 
 // A car with a plate, a tag that it had for a day, and a rental on that day.

@@ -46,9 +46,11 @@ pub fn automatically(charge: Line, facts: Facts, fleet: Policy) -> Standing {
 
   // It's passed on just when it's beyond doubt, so no such line is left for a clerk, unless its
   // approval has ended or its end is unknown. Then it waits for one however often it's matched.
-  claim (result.status == :passed_on) == (is_beyond_doubt and not has_lost_approval and not charge.is_end_unknown)
+  claim (result.status == :passed_on)
+    == (is_beyond_doubt and not has_lost_approval and not charge.is_end_unknown)
   claim (result.hold == :approval_ended) == (is_beyond_doubt and has_lost_approval)
-  claim (result.hold == :unknown_end) == (is_beyond_doubt and not has_lost_approval and charge.is_end_unknown)
+  claim (result.hold == :unknown_end)
+    == (is_beyond_doubt and not has_lost_approval and charge.is_end_unknown)
   claim result.needs_clerk == has_lost_approval
 
   // Nobody is charged for a session that may have run on into another driver's time.

@@ -6,7 +6,7 @@ import server/scenarios
 import ./lines { Money }
 import ./scenes {
   Fleet, SentLine, at, feb, feb_moment, fleet_with, session, small_fleet, tag_toll, tick,
-  with_server,
+  unmark_duplicates, with_server,
 }
 
 with scenarios, Keys, keys.KeyChecks = scenes.test_keys()
@@ -181,6 +181,21 @@ test "a line whose approval has ended still waits for a clerk after it has been 
     expect fleet.is_duplicate("plate", "tag")
     _ = fleet.cy.load([refund_of(tags, 3)])
     expect fleet.standing("plate") == "pending approval_ended" and fleet.ann.owes() == 0
+  })
+}
+
+test "a hold from an older build is mended when the other line next changes" {
+  with_server(() => {
+    fleet = small_fleet()
+    _ = fleet.cy.load([plate(), tag()])
+    unmark_duplicates()
+    reply = if each(true, false) {
+      fleet.pass_on("tag", fleet.anns)
+    } else {
+      fleet.cy.write_off(up_to: 3)
+    }
+
+    expect reply.status() == 200 and fleet.is_duplicate("plate", "tag")
   })
 }
 

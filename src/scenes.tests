@@ -184,6 +184,13 @@ pub fn rule_broken_by_charging(reference: Str, rental: Int) -> Text? {
     """)
 }
 
+// Gives the duplicates the hold that an older build left on a line whose original came later.
+pub fn unmark_duplicates() {
+  expect rule_broken_by(
+    "update line set hold = 'near_handover', duplicate_of = null where hold = 'duplicate'"
+  ) is none
+}
+
 // A toll of 3.00 on the tag T1.
 pub fn tag_toll(reference: Str, time: Str) -> SentLine {
   SentLine { ..toll(reference, time), identifier: "tag:T1", amount: 3 }

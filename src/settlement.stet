@@ -9,6 +9,7 @@ import ./access { Cars, Lines, Rentals }
 import ./bills
 import ./cars { Fitting }
 import ./decide { Facts }
+import ./duplicates
 import ./ledger { Standing }
 import ./lines { Amount, Details, Line }
 import ./matching { Event }
@@ -17,7 +18,8 @@ import ./refunds { Refundable }
 import ./rentals { Rental }
 import ./sharing
 
-// Every change to a line but a write-off goes through here, so that the bills follow it.
+// Every change to a line goes through here, so that the bills follow it, apart from those that
+// write_off and mark_duplicates make to pending ones.
 fn save(edit tx: Tx, before: Line, after: Line) {
   tx.save(access.every_line_to_move(), before, after)
   for posting in ledger.postings(before.details.amount, before.standing, after.standing) {
@@ -132,6 +134,56 @@ pub fn facts_about(edit tx: Tx, charge: Line) -> Facts {
   }
 }
 
+// Returns the charges with some other hold than `duplicate` that may have one of these as a
+// neighbor. It's `neighbors_of` from the other side, and may find too many.
+fn held_near(edit tx: Tx, changed: [Id<Lines>]) -> List<Line> {
+  (ids, window) = (changed.map(id => id.value), policy.current().duplicate_window)
+
+  // One that has just been matched already gives way to those that are still pending.
+  tx.all<Line>("""
+    select * from {charges()}
+    where status = 'pending' and hold <> 'duplicate' and id = any(array(
+      select distinct other.id from {charges()} original
+      cross join lateral (
+        select own.car_id from {access.every_fitting()} own
+        where own.identifier = original.identifier
+          and tstzrange(own.fitted_at, own.removed_at) @> original.starts_at
+        union
+        select (select rental.car_id from {access.every_rental()} where rental.id = dispute.rental_id)
+        from {access.every_dispute()} where dispute.line_id = original.id) its
+      cross join lateral (
+        select distinct fitting.identifier from {access.every_fitting()}
+        where fitting.car_id = its.car_id) known
+      cross join lateral (
+        select near.id from {access.every_line()} near
+        where near.identifier = known.identifier
+          and near.starts_at between original.starts_at - {window}::interval
+            and greatest(original.starts_at + {window}::interval, original.ends_at)
+        union all
+        select running.id from {access.every_line()} running
+        where running.identifier = known.identifier and running.ends_at > running.starts_at
+          and tstzrange(running.starts_at, running.ends_at) @> original.starts_at) other
+      where original.id = any({ids})
+        and (original.status <> 'pending' or other.id not in (select unnest({ids}::bigint[])))))
+    order by id
+    """)
+}
+
+// A write ends with this, for the charges that it has matched, settled or put on a car. A held line
+// that now gives way to one of them becomes its duplicate. Nothing is freed, so no bill changes.
+fn mark_duplicates(edit tx: Tx, changed: [Id<Lines>]) {
+  if changed.is_empty() { return }
+  for held in held_near(edit tx, changed) {
+    neighbors = facts_about(edit tx, held).neighbors
+    original =
+      duplicates.original_of(held, neighbors, policy.current().duplicate_window) else continue
+    tx.execute("""
+      update {access.every_line_to_move()} set hold = 'duplicate', duplicate_of = {original.id}
+      where id = {held.id} or charge_id = {held.id}
+      """)
+  }
+}
+
 // Passes a line on if it's beyond doubt, and otherwise holds it for a clerk.
 fn match_charge(edit tx: Tx, charge: Line) {
   standing = decide.automatically(charge, facts_about(edit tx, charge), policy.current())
@@ -207,17 +259,21 @@ fn explain(refusal: decide.Refusal) -> error.Error {
 
 fn approve(edit tx: Tx, charge: Line, standing: Standing) {
   move(edit tx, charge, standing)
+  var changed: List<Id<Lines>> = [charge.id]
 
   // If it has been refunded in full, it was only its dispute that held up its duplicates.
   if charge.standing.status is :disputed | :absorbed {
-    review(edit tx, charges().where("duplicate_of = {charge.id}"))
+    changed += review(edit tx, charges().where("duplicate_of = {charge.id}"))
   }
+
+  mark_duplicates(edit tx, changed)
 }
 
 // The office may keep a refund only if it's for no charge that anyone here still bears.
 pub fn absorb(edit tx: Tx, line: Line) {
   if line.is_refund() and is_owed(edit tx, line) { fail follows_its_charge() }
   move(edit tx, line, ledger.absorbed())
+  mark_duplicates(edit tx, [line.id])
 }
 
 pub data Absorbed is sql.Row { id: Id<Lines>, amount: Amount }
@@ -226,16 +282,19 @@ pub data Absorbed is sql.Row { id: Id<Lines>, amount: Amount }
 // so one statement moves them all. A refund that has no charge yet may be a driver's, so it's left.
 pub fn write_off(edit tx: Tx, among: sql.Rows<Lines>) -> List<Absorbed> {
   ids = tx.all<Int>("select id from {among} where status = 'pending' and amount >= 0")
-  tx.execute_all<Absorbed>("""
+  absorbed = tx.execute_all<Absorbed>("""
     update {access.every_line_to_move()}
     set status = 'absorbed', hold = null, duplicate_of = null, needs_clerk = false
     where id = any({ids}) or charge_id = any({ids})
     returning id, amount
     """)
+  mark_duplicates(edit tx, absorbed.map(line => line.id))
+  absorbed
 }
 
 pub fn dispute(edit tx: Tx, charge: Line) {
   move(edit tx, charge, Standing { ..charge.standing, status: :disputed })
+  mark_duplicates(edit tx, [charge.id])
 }
 
 // ## Refunds
@@ -265,11 +324,13 @@ fn is_owed(edit tx: Tx, refund: Line) -> Bool {
     is not none
 }
 
-fn save_refund(edit tx: Tx, before: Line, after: Line) {
+// Returns the charges that were matched again.
+fn save_refund(edit tx: Tx, before: Line, after: Line) -> List<Id<Lines>> {
   save(edit tx, before, after)
 
   // If that was the last of the charge, a line that seemed to repeat it is the one to pass on.
-  if after.charge_id is some(id) { review(edit tx, charges().where("duplicate_of = {id}")) }
+  id = after.charge_id else return []
+  review(edit tx, charges().where("duplicate_of = {id}"))
 }
 
 // A clerk says which charge a refund is for. It's final.
@@ -292,7 +353,8 @@ pub fn link(edit tx: Tx, refund: Line, charge: Line) {
   original = row.required(
     tx.one<Refundable>("select * from {refundable_charges()} chosen where id = {charge.id}")
   )
-  save_refund(edit tx, refund, refunds.linked(refund, original))
+  matched = save_refund(edit tx, refund, refunds.linked(refund, original))
+  mark_duplicates(edit tx, matched)
 }
 
 // ## When the facts change
@@ -328,19 +390,26 @@ fn stays(edit tx: Tx, passed_on: PassedOn) -> Bool {
   fitting is some(fitted) and sharing.may_share(charge, fitted, rental, later)
 }
 
-fn review(edit tx: Tx, affected: sql.Rows<Lines>) {
+// Returns the charges that were matched again.
+fn review(edit tx: Tx, affected: sql.Rows<Lines>) -> List<Id<Lines>> {
+  var matched = List<Id<Lines>>()
   for passed_on in passed_on_among(edit tx, affected) {
-    if not stays(edit tx, passed_on) { match_charge(edit tx, passed_on.charge) }
+    if stays(edit tx, passed_on) { continue }
+    match_charge(edit tx, passed_on.charge)
+    matched.push(passed_on.charge.id)
   }
 
   for charge in tx.all<Line>("select * from {affected} where status = 'pending' order by id") {
     match_charge(edit tx, charge)
+    matched.push(charge.id)
   }
+
+  matched
 }
 
 // A line that was held as a repeat of one of these may be free now, however far it is from the
 // change.
-fn review_repeats_of(edit tx: Tx, originals: sql.Rows<Lines>) {
+fn review_repeats_of(edit tx: Tx, originals: sql.Rows<Lines>) -> List<Id<Lines>> {
   review(edit tx, charges().where("duplicate_of in (select original.id from {originals} original)"))
 }
 
@@ -400,18 +469,25 @@ pub fn removal_moved(edit tx: Tx, fitting: Fitting, end: Moment) {
 
 pub fn rental_changed(edit tx: Tx, rental: Rental, period: Period) {
   access.record_settings(edit tx)
-  review(edit tx, charges().where(under(rental)))
+  var matched = review(edit tx, charges().where(under(rental)))
   waiting = pending_for_car(rental.car_id, period)
-  review(edit tx, waiting)
-  review_repeats_of(edit tx, waiting)
+  matched += review(edit tx, waiting)
+  matched += review_repeats_of(edit tx, waiting)
+  mark_duplicates(edit tx, matched)
 }
 
 pub fn fitting_changed(edit tx: Tx, fitting: Fitting, period: Period) {
   access.record_settings(edit tx)
   its_lines = charges_near(period).where("identifier = {fitting.identifier}")
-  review(edit tx, its_lines)
-  review(edit tx, pending_for_car(fitting.car_id, period))  // They may seem to repeat those now.
-  review_repeats_of(edit tx, its_lines)
+  var changed = review(edit tx, its_lines)
+  changed += review(edit tx, pending_for_car(fitting.car_id, period))  // They may repeat those now.
+  changed += review_repeats_of(edit tx, its_lines)
+
+  // These haven't moved, but they may be new to the car.
+  changed += tx.all<Id<Lines>>(
+    "select id from {its_lines} where status in ('disputed', 'absorbed')"
+  )
+  mark_duplicates(edit tx, changed)
 }
 
 // Matches an issuer's new lines. Refunds come first, with any that were waiting for these charges,
@@ -424,10 +500,12 @@ pub fn lines_loaded(edit tx: Tx, issuer: Str, references: [Text]) {
       and (reference = any({references}) or refund_of = any({references}))
     order by id
     """)
+  var matched = List<Id<Lines>>()
   for refund in unlinked {
     named = named_charge(edit tx, refund)
-    save_refund(edit tx, refund, refunds.automatically(refund, named))
+    matched += save_refund(edit tx, refund, refunds.automatically(refund, named))
   }
 
-  review(edit tx, charges().where("issuer = {issuer} and reference = any({references})"))
+  matched += review(edit tx, charges().where("issuer = {issuer} and reference = any({references})"))
+  mark_duplicates(edit tx, matched)
 }

@@ -39,8 +39,8 @@ fn list_shareable(
   Page { items: items.first_items(page.items.size), next: page.next }
 }
 
-// Returns one more than a page of them, if there are that many. A line's hold doesn't show that it
-// repeats one that was loaded or shared later, so each is checked against the facts.
+// Returns one more than a page of them, if there are that many. A hold from an older build or a
+// narrower window may not show that a line repeats another, so each is checked against the facts.
 fn first_shareable(edit tx: Tx, likely: sql.Rows<Lines>, wanted: PageRequest) -> List<Item> {
   var items = List<Item>(), after = wanted.after
   loop {

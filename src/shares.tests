@@ -5,7 +5,7 @@ import server/scenarios
 import ./lines { Money }
 import ./scenes {
   Fleet, Person, SentLine, add_person, at, feb, fleet_with, rule_broken_by, session, session_refund,
-  small_fleet, with_server,
+  small_fleet, unmark_duplicates, with_server,
 }
 
 with scenarios, Keys, keys.KeyChecks = scenes.test_keys()
@@ -235,7 +235,9 @@ test "only one line of a crossing is listed, even if the other was held before i
     fleet = small_fleet()
     _ = fleet.cy.load([plates_session()])
     _ = fleet.cy.load([session("c")])
-    expect fleet.standing("plate") == "pending near_handover" and fleet.listed() == ["c"]
+    expect fleet.standing("plate") == "pending duplicate"
+    if each(false, true) { unmark_duplicates() }
+    expect fleet.listed() == ["c"]
     expect fleet.share(each("c", "plate")).status() == 200 and fleet.listed().is_empty()
   })
 }
@@ -254,6 +256,7 @@ test "the list is filtered, and its pages are full however many lines it leaves 
     _ = cy.load([SentLine { ..plates_session(), kind: "parking" }], "Lots")
     _ = cy.load([SentLine { ..parking(), reference: "3" }], "Car Parks")
     _ = cy.load([SentLine { ..plates_session(), kind: "parking" }], "Garages")
+    unmark_duplicates()
     expect fleet.listed() == ["0", "1", "2", "3"]
     expect fleet.listed("issuer=car-parks&statement=February") == ["3"]
     expect fleet.listed("statement=March").is_empty()
@@ -527,8 +530,8 @@ test "the database refuses a share that no clerk made, or that repeats a crossin
     expect rule_broken_by("""
       with shared as (
         update line
-        set status = 'passed_on', hold = null, rental_id = {fleet.anns}, driver_id = {ann},
-          later_rental_id = {fleet.bos}, later_driver_id = {bo}, later_amount = 5,
+        set status = 'passed_on', hold = null, duplicate_of = null, rental_id = {fleet.anns},
+          driver_id = {ann}, later_rental_id = {fleet.bos}, later_driver_id = {bo}, later_amount = 5,
           handover_at = '2027-02-10 18:00Z'
         where id = 1),
       decided as (
