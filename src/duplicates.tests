@@ -231,6 +231,25 @@ test "a pair that's already on a bill stays there, and can be disputed and refun
   })
 }
 
+fn free_toll() -> SentLine { SentLine { ..tag_toll("tag", "10T12:00"), amount: 0 } }
+
+fn plate_toll() -> SentLine {
+  SentLine { reference: "plate", starts_at: "{feb_moment("10T12:00") + 4s}" }
+}
+
+test "a free crossing isn't charged at the plate's price" {
+  with_server(() => {
+    fleet = small_fleet()
+    if each(true, false) { _ = fleet.cy.load([free_toll()]) }
+    _ = fleet.cy.load([free_toll(), plate_toll()])
+    expect fleet.standing("tag") == "passed_on to ann" and fleet.ann.owes() == 0
+    expect fleet.line("plate").standing.duplicate_of == fleet.line("tag").id
+    refusal = fleet.pass_on("plate", fleet.anns)
+    expect refusal.status() == 409 and refusal.text_at("code") == "duplicate"
+    expect fleet.pass_on("plate", fleet.anns, true).status() == 200 and fleet.ann.owes() == 4.50
+  })
+}
+
 // Pairs of lines, four hours from the next pair, whose starts are at each edge that a rule has.
 fn pairs_at_the_edges(second: SentLine, window: Duration) -> List<(SentLine, SentLine)> {
   var pairs = List<(SentLine, SentLine)>()
