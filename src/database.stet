@@ -713,6 +713,19 @@ pub Migrations is db.Schema {
           execute function unknown_end_goes_to_a_clerk()
         """,
     ),
+    // For charged_once, a charge for 0.00 counts as refunded only if it has a refund. It also asks
+    // this of refunds, which hold up nothing.
+    db.step(
+      "refunded_needs_a_refund",
+      """
+        create or replace function is_refunded(charge bigint, billed numeric) returns boolean
+        language plpgsql as $$
+        begin
+          return billed < 0
+            or coalesce(billed + (select sum(amount) from line where charge_id = charge) <= 0, false);
+        end $$
+        """,
+    ),
   ]
 }
 

@@ -250,6 +250,27 @@ test "a free crossing isn't charged at the plate's price" {
   })
 }
 
+test "a charge of any amount holds up its duplicate until refunds have left nothing of it" {
+  amounts: List<Money> = [0, 0.01, 3]
+  (amount, refunded) = (amounts[each(0..3)], amounts[each(0..3)])
+  with_server(() => {
+    fleet = small_fleet()
+    _ = fleet.cy.load([SentLine { ..free_toll(), amount }, plate_toll()])
+    if refunded > 0 {
+      _ = fleet.cy.load([SentLine { ..free_toll(), reference: "r", amount: -refunded }])
+      expect fleet.link("r", "tag").status() == 200
+    }
+
+    if refunded > 0 and refunded >= amount {
+      expect fleet.standing("plate") == "passed_on to ann"
+    } else {
+      expect fleet.standing("plate") == "pending duplicate"
+      expect fleet.pass_on("plate", fleet.anns).text_at("code") == "duplicate"
+      expect rule_broken_by_charging("plate", fleet.anns) == "charged_once"
+    }
+  })
+}
+
 // Pairs of lines, four hours from the next pair, whose starts are at each edge that a rule has.
 fn pairs_at_the_edges(second: SentLine, window: Duration) -> List<(SentLine, SentLine)> {
   var pairs = List<(SentLine, SentLine)>()

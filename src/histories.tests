@@ -211,7 +211,7 @@ fn some_charge(reference: Int, starts_at: Moment, is_session: Bool) -> SentLine 
     place: one_of(["North Bridge", "north-bridge", "South Tunnel"]),
     starts_at: "{starts_at}",
     ends_at: if is_session and Sim.below(3) > 0 { "{starts_at + one_of([1h, 3h])}" } else { none },
-    amount: if is_heads() { 4 } else { 6 },
+    amount: one_of([0, 4, 4, 6, 6]),
   }
 }
 
@@ -220,7 +220,7 @@ fn History.load_charges(edit self, count: Int) {
   @load(one_of(issuers), batch)
 }
 
-fn History.charges(self) -> List<Line> { @lines.filter(line => line.details.amount > 0) }
+fn History.charges(self) -> List<Line> { @lines.filter(line => not is_refund(line)) }
 
 // A line that may well be for the same crossing as an earlier one.
 fn History.load_twin(edit self, earlier: Line) {
@@ -239,7 +239,7 @@ fn some_refund(reference: Int, charge: SentLine) -> SentLine {
     identifier: if Sim.below(5) == 0 { one_of(identifiers) } else { charge.identifier },
     starts_at: if is_heads() { charge.starts_at } else { "{handover(1) + 3h}" },
     ends_at: none,
-    amount: -one_of([2, charge.amount]),
+    amount: -one_of([2, max(charge.amount, 2)]),
     refund_of: if Sim.below(5) == 0 { none } else { charge.reference },
   }
 }
@@ -373,12 +373,12 @@ fn History.share_and_mend(edit self) {
 
 // Says whether a line is a refund that the office mustn't keep.
 fn History.is_owed(self, line: Line) -> Bool {
-  if named_charge(line, @lines) is some(charge) { return not is_refunded(charge, @lines) }
+  if named_charge(line, @lines) is some(charge) { return amount_left(charge, @lines) > 0 }
   is_refund(line) and @lines.any(charge => {
     (a, b) = (line.details, charge.details)
     (a.issuer, a.identifier, a.starts_at) == (b.issuer, b.identifier, b.starts_at)
       and is_on_a_driver(charge)
-      and not is_refunded(charge, @lines)
+      and amount_left(charge, @lines) > 0
   })
 }
 
@@ -529,7 +529,7 @@ fn History.dispute_and_refund(edit self) {
       reference: "{@sent.size}",
       identifier: "{identifier}",
       starts_at: "{starts_at}",
-      amount: -amount,
+      amount: -max(amount, 2),
       refund_of: reference,
     },
   ])
@@ -613,7 +613,7 @@ fn History.perform(edit self, step: Step) {
       @check()
       @fit(one_of(@cars), fit.identifier, fit.span.since)
     }
-    :refund => if pick(@sent.filter(each => each.line.amount > 0)) is some(charge) {
+    :refund => if pick(@sent.filter(each => each.line.amount >= 0)) is some(charge) {
       issuer = if Sim.below(5) == 0 { one_of(issuers) } else { charge.issuer }
       @load(issuer, [some_refund(@sent.size, charge.line)])
     }
@@ -788,7 +788,7 @@ fn History.check_refund(self, before: Line?, refund: Line, all: [Line]) {
     }
   } else if refund.standing.status == :absorbed {
     expect is_by_hand or before?.standing.status == :absorbed
-    if named is some(charge) { expect is_refunded(charge, all) }
+    if named is some(charge) { expect amount_left(charge, all) <= 0 }
   } else if named is some(charge) and charge.details.identifier == refund.details.identifier {
     expect refund.standing.hold == :exceeds_charge
     expect amount_left(charge, all) < -refund.details.amount

@@ -111,8 +111,10 @@ pub fn amount_left(charge: Line, all: [Line]) -> Money {
     + all.filter(line => line.charge_id == charge.id).sum(line => line.details.amount)
 }
 
-// This is true of a refund too, as its amount is negative.
-pub fn is_refunded(charge: Line, all: [Line]) -> Bool { amount_left(charge, all) <= 0 }
+// It has a refund, and nothing left.
+pub fn is_refunded(charge: Line, all: [Line]) -> Bool {
+  all.any(line => line.charge_id == charge.id) and amount_left(charge, all) <= 0
+}
 
 // Its driver is disputing it, or was let off.
 fn Papers.is_contested(self, line: Line) -> Bool {
