@@ -2,6 +2,7 @@
 
 ## Open questions
 1. **Which hold does a session with no end show once a clerk's approval of it has ended?** `approval_ended`, since `unknown_end` is for a line that nothing else holds. Either way it waits for a clerk.
+2. **May a clerk still absorb a refund that names a charge for 0.00, or link it to another charge?** Yes, since that charge has nothing left to refund, though it no longer counts as refunded in full. The alternative is to allow only a link to that charge, which would credit its driver for what they never paid.
 
 ## Rules that must always hold
 1. A driver is charged only for what happened within their own signed rental of that car. Of a shared line, they pay only for their own time.
@@ -46,7 +47,7 @@
 - A disputed or let-off line holds up its duplicates on the disputed rental's car, whatever becomes of its fitting. If its plate or tag turns out to have been on another car, it holds up that car's too.
 - `GET /shareable` leaves out a line that repeats another now, even if its hold is too old to say so.
 - A linked refund's own date plays no part in who gets it. A clerk's link from a refund to a charge is final, and may be for more than the charge. It can't be to another charge while the one that the refund names has anything left to refund.
-- The office may absorb a refund only if the charge that it names has been refunded in full, or it names no loaded charge and no driver bears one just like it (README.md, Refunds). If the charge that it names is loaded later, it's matched to that after all.
+- The office may absorb a refund only if the charge that it names has nothing left to refund, or it names no loaded charge and no driver bears one just like it (README.md, Refunds). If the charge that it names is loaded later, it's matched to that after all.
 - A driver can dispute a charge once for each rental, with no deadline. An upheld dispute absorbs the line. If a clerk then passes it on again, it can be disputed again, though not under a rental whose own dispute was rejected.
 - Either driver's dispute of a shared line is about all of it, and the other can't dispute it until that has been ruled on. A driver who has both shares disputes it once, under the earlier rental.
 - Each share is an entry of its own on a bill, even if it's 0.00 or one driver has both.

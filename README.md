@@ -109,7 +109,7 @@ Two charges of one kind, for one car, are one crossing if any of these is true:
 
 One of the two is held as a `duplicate`, whatever held it before, and whichever was loaded or decided first. So if a clerk passes on, shares or absorbs the duplicate while the other is pending, that one becomes the duplicate. A hold that an older build gave may stay until one of the two next moves, or its paperwork changes.
 
-A duplicate is freed if the other is refunded in full, unless that's disputed or was absorbed by an upheld dispute. Such a line also goes on holding up its duplicates on the disputed rental's car if its plate or tag is taken off that car.
+A duplicate is freed if the other is refunded in full, unless that's disputed or was absorbed by an upheld dispute. Such a line also goes on holding up its duplicates on the disputed rental's car if its plate or tag is taken off that car. A charge for 0.00 holds up its duplicates like any other, and counts as refunded in full only if it has a refund.
 
 These still get through, and the driver pays both lines unless they dispute one:
 - One issuer bills one plate or tag twice, with a different start, amount or place.
@@ -152,7 +152,7 @@ Double billings:
 - If a crossing's two lines are both pending when they're matched, exactly one is held as the duplicate. A line is never held as the duplicate of a separate crossing.
 
 The rules on double billings have two gaps:
-- Which lines count is only tested. One that's refunded in full is left out, unless it's disputed or was let off, and then a clerk needn't call its duplicate separate. One for 0.00 is treated as if it were refunded, which is a bug (REVIEWS.md).
+- Which lines count is only tested. One that's refunded in full is left out, unless it's disputed or was let off, and then a clerk needn't call its duplicate separate.
 - Finding the held lines that become duplicates when another line is loaded or moves is only tested.
 
 Money:
@@ -171,7 +171,7 @@ Money:
 **Checked by the database at every commit:**
 - A charge that's passed on is within a signed rental, or if it's shared, two that meet. The bills hold all of it, and each driver has just their own part.
 - A line is shared only if a clerk has shared it between those two rentals. After its refunds, each driver bears their time's part of it, and no refund raises either one's.
-- A line isn't passed on while another for the same crossing is, unless one has been refunded in full or is for 0.00, or a clerk has called it separate. This check only sees through the spelling of places that are in plain ASCII.
+- A line for more than 0.00 isn't passed on while another for the same crossing is, unless one has been refunded in full or a clerk has called it separate. This check only sees through the spelling of places that are in plain ASCII.
 - Unless a clerk has approved it, a charge isn't passed on with an unsigned return or within the margin, and isn't left so when a removal is recorded. Approved or not, it doesn't stay passed on when its return or removal is moved to within the margin. This check and the one above go by the settings of the copy that writes.
 - A session whose end is unknown isn't passed on unless a clerk has passed it on under that rental.
 - A linked refund stands where its charge does, and stays linked.

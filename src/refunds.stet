@@ -10,6 +10,11 @@ import ./sharing
 pub data Refundable { charge: Line, amount_left: Money }
 pub Refundable is Row
 
+// A charge for 0.00 has nothing left from the start, so that alone doesn't make it refunded.
+pub fn Refundable.is_refunded_in_full(self) -> Bool {
+  @amount_left <= 0 and @amount_left < @charge.details.amount
+}
+
 // If the charge is shared, the refund is divided so that each driver is left with their share of
 // what's left of it. `original.amount_left` doesn't count this refund yet.
 pub fn linked(refund: Line, original: Refundable) -> Line {

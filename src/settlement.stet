@@ -74,11 +74,13 @@ fn rentals_near(edit tx: Tx, fitting: Fitting, event: Event) -> List<Rental> {
     """)
 }
 
+// It's contested if its driver is disputing it or was let off.
+data Neighbor is sql.Row { refundable: Refundable, is_contested: Bool }
+
 // Returns the car's other charges that began within the duplicate window of this one, or that
-// overlap it under another identifier. One that has been refunded in full is left out, since nobody
-// is paying for it, unless its driver is disputing it or was let off. Such a line is also the
-// disputed rental's car's, whatever has become of its fitting.
-fn neighbors_of(edit tx: Tx, fitting: Fitting, charge: Line) -> List<Refundable> {
+// overlap it under another identifier. A contested line is also the disputed rental's car's,
+// whatever has become of its fitting.
+fn neighbors_of(edit tx: Tx, fitting: Fitting, charge: Line) -> List<Neighbor> {
   Event { identifier, starts_at, ends_at } = charge.event()
   window = policy.current().duplicate_window
   (since, until) = (starts_at - window, starts_at + window)
@@ -86,8 +88,12 @@ fn neighbors_of(edit tx: Tx, fitting: Fitting, charge: Line) -> List<Refundable>
   // Each part of the unions has an index: those that began near or during it, earlier sessions, and
   // those that are disputed or absorbed. Refunds are left until last, which makes it quicker to
   // plan.
-  tx.all<Refundable>("""
-    select * from {refundable_charges()} neighbor
+  tx.all<Neighbor>("""
+    select neighbor.*,
+      status = 'disputed' or (status = 'absorbed' and 'upheld' is not distinct from (
+        select dispute.status from {access.every_dispute()} where dispute.line_id = neighbor.id
+        order by dispute.id desc limit 1)) as is_contested
+    from {refundable_charges()} neighbor
     where id = any(array(
         select id from (
           select fitted.* from {access.every_fitting()}
@@ -115,22 +121,23 @@ fn neighbors_of(edit tx: Tx, fitting: Fitting, charge: Line) -> List<Refundable>
           and (candidate.starts_at between {since} and {until}
             or (candidate.identifier <> {identifier}
               and candidate.starts_at < {ends_at} and {starts_at} < candidate.ends_at))))
-      and (amount_left > 0 or status = 'disputed'
-        or (status = 'absorbed' and 'upheld' = (
-          select dispute.status from {access.every_dispute()} where dispute.line_id = neighbor.id
-          order by dispute.id desc limit 1)))
     order by id
     """)
 }
 
+// Nobody is paying for a line that has been refunded in full, so it usually holds up no other.
+fn Neighbor.stands(self) -> Bool { not @refundable.is_refunded_in_full() or @is_contested }
+
 pub fn facts_about(edit tx: Tx, charge: Line) -> Facts {
   fitting = fitting_at(edit tx, charge.event()) else return Facts {}
   neighbors = neighbors_of(edit tx, fitting, charge)
+    .filter(other => other.stands())
+    .map(other => other.refundable)
   Facts {
     fitting,
     rentals: rentals_near(edit tx, fitting, charge.event()),
     neighbors: neighbors.map(other => other.charge),
-    refunded: neighbors.filter(other => other.amount_left <= 0).map(other => other.charge.id),
+    refunded: neighbors.filter(other => other.is_refunded_in_full()).map(other => other.charge.id),
   }
 }
 
