@@ -22,6 +22,7 @@ type Step =
   | load_charges
   | load_twin
   | load_again
+  | copy_and_refund
   | sign
   | mend_return
   | replace_rental
@@ -254,6 +255,24 @@ fn History.refund_before_its_charge(edit self) {
   }
 
   @load(issuer, [refund, charge])
+}
+
+// A charge is loaded again from the other issuer, and one of the two is refunded, before or after.
+fn History.copy_and_refund(edit self) {
+  Sent { issuer, line } = pick(@sent.filter(each => each.line.amount > 0)) else return
+  other = if issuer == issuers[0] { issuers[1] } else { issuers[0] }
+  if is_heads() { @load(other, [line]) }
+  @check()
+  refund = SentLine {
+    ..line,
+    reference: "{@sent.size}",
+    amount: -line.amount,
+    refund_of: line.reference,
+  }
+
+  @load(one_of([issuer, issuer, other]), [refund])
+  @check()
+  @load(other, [line])
 }
 
 fn named_charge(refund: Line, all: [Line]) -> Line? {
@@ -587,6 +606,7 @@ fn History.perform(edit self, step: Step) {
     :load_charges => @load_charges(2)
     :load_twin => if pick(@charges()) is some(earlier) { @load_twin(earlier) }
     :load_again => if pick(@sent) is some(sent) { @load(sent.issuer, [sent.line]) }
+    :copy_and_refund => @copy_and_refund()
     :sign => if pick(@papers.hires.filter(hire => hire.signatures < 2)) is some(hire) {
       @sign(hire.id)
     }

@@ -130,6 +130,14 @@ fn run_together(a: Details, b: Details) -> Bool {
   a.identifier != b.identifier and a.starts_at < b.ends_at and b.starts_at < a.ends_at
 }
 
+fn is_copy(line: Line, of: Line) -> Bool {
+  (a, b) = (line.details, of.details)
+  of.id.value < line.id.value
+    and a.issuer != b.issuer
+    and (a.reference, a.kind, a.identifier, a.starts_at, a.amount)
+      == (b.reference, b.kind, b.identifier, b.starts_at, b.amount)
+}
+
 // Returns the same car's other charges that are close enough to compare, if they still stand.
 pub fn Papers.neighbors(self, line: Line, all: [Line]) -> List<Line> {
   car = @fit_of(line)?.car else return []
@@ -138,7 +146,7 @@ pub fn Papers.neighbors(self, line: Line, all: [Line]) -> List<Line> {
     is_contested_here = @is_contested(other) and @disputed_on.get(other.id.value) == car
     other.id != line.id
       and not is_refund(other)
-      and (not is_refunded(other, all) or @is_contested(other))
+      and (not is_refunded(other, all) or @is_contested(other) or is_copy(line, other))
       and (@fit_of(other)?.car == car or is_contested_here)
       and (start_within(a, b, @window) or run_together(a, b))
   })
