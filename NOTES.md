@@ -3,6 +3,7 @@
 ## Open questions
 1. **Which hold does a session with no end show once a clerk's approval of it has ended?** `approval_ended`, since `unknown_end` is for a line that nothing else holds. Either way it waits for a clerk.
 2. **May a clerk still absorb a refund that names a charge for 0.00, or link it to another charge?** Yes, since that charge has nothing left to refund, though it no longer counts as refunded in full. The alternative is to allow only a link to that charge, which would credit its driver for what they never paid.
+3. **When a refunded line has a copy and another duplicate, is the other one freed?** Only if it doesn't give way to the copy, which is still pending. So a plate's line waits behind the copy of a tag's, and the driver pays nothing until a clerk decides. The alternative is for a held copy to hold up no other line.
 
 ## Rules that must always hold
 1. A driver is charged only for what happened within their own signed rental of that car. Of a shared line, they pay only for their own time.
@@ -42,7 +43,7 @@
 - Of two lines for one crossing, the one that's already settled keeps its place. That includes a duplicate that was absorbed while its original was pending. If both are new, the tag's is passed on.
 - Two lines that were both on bills before they counted as one crossing stay there, and can be disputed and refunded. To reject such a dispute is to charge the line again, so the clerk has to say that it's a separate crossing.
 - A clerk who rejects a dispute and says that it's a separate crossing is listed among the line's decisions.
-- A charge that has been refunded in full holds up no other line, so its duplicate is then passed on. If it's the duplicate itself, it stays pending with its refund until a clerk absorbs it.
+- A charge that has been refunded in full holds up no other line but its copies (README.md, Double billings), so any other duplicate is then matched again. If it's the duplicate itself, it stays pending with its refund until a clerk absorbs it.
 - But a line that's disputed, or that's absorbed and whose last dispute was upheld, holds up its duplicates even when it has been refunded in full. A clerk may pass those on without calling them separate. That extra hold ends when a clerk rejects the dispute or passes the line on again. A line that's absorbed with no dispute doesn't have it.
 - A disputed or let-off line holds up its duplicates on the disputed rental's car, whatever becomes of its fitting. If its plate or tag turns out to have been on another car, it holds up that car's too.
 - `GET /shareable` leaves out a line that repeats another now, even if its hold is too old to say so.

@@ -111,6 +111,8 @@ One of the two is held as a `duplicate`, whatever held it before, and whichever 
 
 A duplicate is freed if the other is refunded in full, unless that's disputed or was absorbed by an upheld dispute. Such a line also goes on holding up its duplicates on the disputed rental's car if its plate or tag is taken off that car. A charge for 0.00 holds up its duplicates like any other, and counts as refunded in full only if it has a refund.
 
+A charge is a *copy* if one that was loaded earlier, from another issuer, has the same reference, kind, identifier, start and amount. Refunding the earlier one in full doesn't free its copy, whenever that's loaded. It stays held as a `duplicate`, and a clerk may then pass it on without `separate_crossing`. **That only covers copies.** If a statement is loaded again with other references, or a line differs in its identifier, start or amount, the second line is freed by the refund, and the driver pays it.
+
 These still get through, and the driver pays both lines unless they dispute one:
 - One issuer bills one plate or tag twice, with a different start, amount or place.
 - Two issuers bill one plate or tag with starts over 60 seconds apart, even for sessions that overlap.
@@ -152,7 +154,7 @@ Double billings:
 - If a crossing's two lines are both pending when they're matched, exactly one is held as the duplicate. A line is never held as the duplicate of a separate crossing.
 
 The rules on double billings have two gaps:
-- Which lines count is only tested. One that's refunded in full is left out, unless it's disputed or was let off, and then a clerk needn't call its duplicate separate.
+- Which lines count is only tested. One that's refunded in full is left out, unless it's disputed or was let off or the other is its copy, and then a clerk needn't call its duplicate separate.
 - Finding the held lines that become duplicates when another line is loaded or moves is only tested.
 
 Money:

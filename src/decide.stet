@@ -15,7 +15,8 @@ pub data Facts {
   fitting: Fitting? = none,    // Which car had the plate or the tag.
   rentals: List<Rental> = [],  // That car's rentals, within the handover margin.
   neighbors: List<Line> = [],  // That car's other charges that stand, and are close in time.
-  // Those neighbors that have been refunded in full, and stand only because they were disputed.
+  // Those neighbors that have been refunded in full, and stand only because they were disputed or
+  // this is their copy.
   refunded: List<Id<Lines>> = [],
 }
 

@@ -27,6 +27,18 @@ pub fn is_same_crossing(a: Details, b: Details, window: Duration) -> Bool {
   start_within(a, b, window) or (a.starts_at < b.ends_at and b.starts_at < a.ends_at)
 }
 
+// Says whether a line is an earlier one that was loaded again under another issuer's name.
+pub fn is_copy(line: Line, earlier: Line) -> Bool {
+  (a, b) = (line.details, earlier.details)
+  earlier.id.value < line.id.value
+    and a.issuer != b.issuer
+    and a.reference == b.reference
+    and a.kind == b.kind
+    and a.identifier == b.identifier
+    and a.starts_at == b.starts_at
+    and a.amount == b.amount
+}
+
 // A line that has been settled keeps its place. Of two that are pending, the tag's comes first, as
 // it's usually the cheaper, and then the one that was loaded first.
 fn comes_before(other: Line, line: Line) -> Bool {
@@ -96,6 +108,11 @@ pub proof fn two_issuers_are_spotted(a: Details, b: Details, window: Duration) {
 // So is a line that's loaded again under another reference or another issuer's name.
 pub proof fn a_repeat_is_spotted(line: Details, issuer: Text, reference: Text, window: Duration) {
   claim is_same_crossing(line, Details { ..line, issuer, reference }, window)
+}
+
+// A copy gives way to the line that it copies, wherever that stands and whatever the window is.
+pub proof fn a_copy_gives_way(line: Line, earlier: Line, window: Duration) {
+  claim if is_copy(line, earlier) { repeats(line, earlier, window) }
 }
 
 // A car is in one place at a time. So however a second line for the same instant is worded and

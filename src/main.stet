@@ -16,6 +16,8 @@
 //   charged_once, and the unique key loaded_once.
 // - A driver is charged for a crossing that they're disputing or were let off. See the claims of
 //   decide.automatically, and disputes.tests.
+// - A refund is undone by passing on a copy of its charge. See duplicates.a_copy_gives_way, and
+//   copies.tests.
 // - A pending line gives way to another and doesn't say so. See settlement.mark_duplicates,
 //   giving_way.tests and histories.tests.
 // - The bills hold a part of a line, or a driver more than their share. See ledger.postings, and

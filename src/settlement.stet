@@ -125,13 +125,18 @@ fn neighbors_of(edit tx: Tx, fitting: Fitting, charge: Line) -> List<Neighbor> {
     """)
 }
 
-// Nobody is paying for a line that has been refunded in full, so it usually holds up no other.
-fn Neighbor.stands(self) -> Bool { not @refundable.is_refunded_in_full() or @is_contested }
+// Nobody is paying for a line that has been refunded in full, so it usually holds up no other. But
+// to pass its copy on would undo the refund.
+fn Neighbor.stands_against(self, charge: Line) -> Bool {
+  not @refundable.is_refunded_in_full()
+    or @is_contested
+    or duplicates.is_copy(charge, @refundable.charge)
+}
 
 pub fn facts_about(edit tx: Tx, charge: Line) -> Facts {
   fitting = fitting_at(edit tx, charge.event()) else return Facts {}
   neighbors = neighbors_of(edit tx, fitting, charge)
-    .filter(other => other.stands())
+    .filter(other => other.stands_against(charge))
     .map(other => other.refundable)
   Facts {
     fitting,
