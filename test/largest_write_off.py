@@ -11,6 +11,7 @@ from decimal import Decimal
 
 MAX_LINES = 2000
 YEAR = 20_000
+KNOWN_CARS = 6
 ADMIN = "a token that is only for this test"
 START = datetime(2024, 1, 1, tzinfo=timezone.utc)
 NOTE = "Closing".ljust(1000, "\U0001F697")
@@ -41,12 +42,12 @@ def timed(what):
     print(f"{what} in {time.monotonic() - began:.1f} s")
 
 
-# No car has had these tags, so every line is held.
+# No car has been rented, so every line is held.
 def line(reference, n, amount, **more):
     return {
         "reference": f"{reference} {n}",
         "kind": "toll",
-        "identifier": f"tag:{n % 60}",
+        "identifier": f"plate:{n % 60}",
         "place": "Bridge",
         "starts_at": (START + timedelta(minutes=25 * n)).isoformat(),
         "amount": amount,
@@ -54,29 +55,45 @@ def line(reference, n, amount, **more):
     }
 
 
-def load(lines):
+def load(lines, issuer="Bridges"):
     for at in range(0, len(lines), MAX_LINES):
-        call("/statements", {"issuer": "Bridges", "statement": "2024", "lines": lines[at : at + MAX_LINES]})
+        call("/statements", {"issuer": issuer, "statement": "2024", "lines": lines[at : at + MAX_LINES]})
 
 
 def write_off():
-    return call("/write-offs", {"before": "2025-01-01T00:00:00Z", "up_to": 1_000_000, "note": NOTE})
+    limits = {"before": "2025-01-01T00:00:00Z", "up_to": 1_000_000, "issuer": "Bridges"}
+    return call("/write-offs", {**limits, "note": NOTE})
+
+
+def holds(issuer):
+    return [(group.get("hold"), group["lines"]) for group in call(f"/unrecovered?issuer={issuer}")["groups"]]
 
 
 def check():
+    for number in range(KNOWN_CARS):
+        car = call("/cars", {"name": f"car {number}"})["id"]
+        for kind in ["plate", "tag"]:
+            call("/fittings", {"car_id": car, "identifier": f"{kind}:{number}", "fitted_at": "2020-01-01T00:00:00Z"})
+
     refunds = YEAR // 10
     charges = YEAR - refunds
     load([line("charge", n, 1_000_000) for n in range(charges)])
     load([line("refund", n, -1, refund_of=f"charge {n}") for n in range(refunds)])
     load([line("stray", n, -2, refund_of=f"mistyped {n}") for n in range(refunds)])
+    # These keep their places until the plates' lines are written off.
+    tags = [line("charge", n, 3, identifier=f"tag:{n % 60}") for n in range(charges) if n % 60 < KNOWN_CARS]
+    load(tags, "Tags")
+    assert holds("Tags") == [("no_rental", len(tags))]
+
     amount = 1_000_000 * charges - refunds
     with timed("wrote off"):
         assert write_off() == {"lines": YEAR, "amount": amount}
+    assert holds("Tags") == [("duplicate", len(tags))]
 
     for line_id in [1, charges + 1, YEAR]:
         decisions = call(f"/lines/{line_id}/evidence")["decisions"]
         assert [(each["action"], each["note"]) for each in decisions] == [("absorb", NOTE)]
-    totals = call("/unrecovered")["totals"]
+    totals = call("/unrecovered?issuer=Bridges")["totals"]
     strays = -2 * refunds
     assert (totals["paid"], totals["absorbed"], totals["pending"]) == (amount + strays, amount, strays), totals
     assert write_off() == {"lines": 0, "amount": 0}
