@@ -66,7 +66,9 @@ test "settling a line costs no more for the held lines that can't be its duplica
     _ = fleet.absorb("c")  // A statement costs more the first time that it's sent.
     quiet = cost_of(() => fleet.absorb("c"))
     _ = fleet.cy.load([
-      toll("later", "10T17:56"),
+      toll("back again", "10T17:51"),
+      SentLine { ..toll("parked", "10T17:50"), kind: "parking", identifier: "tag:T1" },
+      SentLine { ..toll("later", "10T17:56"), identifier: "tag:T1", place: "South Tunnel" },
       SentLine { ..toll("another car", "10T17:50"), identifier: "tag:T2" },
     ])
 

@@ -146,8 +146,9 @@ pub fn facts_about(edit tx: Tx, charge: Line) -> Facts {
   }
 }
 
-// Returns the charges with some other hold than `duplicate` that may have one of these as a
-// neighbor. It's `neighbors_of` from the other side, and may find too many.
+// Returns the charges with some other hold than `duplicate` that may repeat one of these. It's
+// `neighbors_of` from the other side, and may find too many. It leaves out those that are plainly
+// another crossing, so that their facts needn't be found.
 fn held_near(edit tx: Tx, changed: [Id<Lines>]) -> List<Line> {
   (ids, window) = (changed.map(id => id.value), policy.current().duplicate_window)
 
@@ -167,15 +168,17 @@ fn held_near(edit tx: Tx, changed: [Id<Lines>]) -> List<Line> {
         select distinct fitting.identifier from {access.every_fitting()}
         where fitting.car_id = its.car_id) known
       cross join lateral (
-        select near.id from {access.every_line()} near
+        select near.* from {access.every_line()} near
         where near.identifier = known.identifier
           and near.starts_at between original.starts_at - {window}::interval
             and greatest(original.starts_at + {window}::interval, original.ends_at)
         union all
-        select running.id from {access.every_line()} running
+        select running.* from {access.every_line()} running
         where running.identifier = known.identifier and running.ends_at > running.starts_at
           and tstzrange(running.starts_at, running.ends_at) @> original.starts_at) other
-      where original.id = any({ids})
+      where original.id = any({ids}) and other.kind = original.kind
+        and ((other.issuer, other.identifier) <> (original.issuer, original.identifier)
+          or (other.starts_at, other.amount) = (original.starts_at, original.amount))
         and (original.status <> 'pending' or other.id not in (select unnest({ids}::bigint[])))))
     order by id
     """)
