@@ -3,7 +3,7 @@
 A fleet's HTTP service, on Postgres, that matches late toll, parking and charging statements to drivers' rentals, and passes each line to the right weekly bill. It holds doubtful times and double billings for a clerk, who may share a session between two drivers, or write off the small lines in one go. It lets drivers dispute their lines, and shows the office what it has paid and not recovered. NOTES.md has the rules, and the questions that the spec left open.
 
 ## Running it
-Build it with `stet build`. It needs Postgres 14 or later with the standard `btree_gist` extension, and creates its own tables. Any number of copies can share a database.
+Build it with `stet build`. It needs Postgres 14 or later with the standard `btree_gist` extension, and creates its own tables. Any number of copies can share a database, but a build from before the hold `unknown_end` can't read a line that has it, so stop those when you upgrade.
 
     export ADMIN_TOKEN=$(openssl rand -hex 16)
     kit/bin/with-database tmp/main &    # on a development database, unless DATABASE_URL is set
@@ -131,7 +131,7 @@ Other refunds that name no loaded charge are left to the clerk's judgment. They 
 An admin may withdraw a refund that isn't linked, whether it's pending or absorbed. Any other line gets 409 `not_withdrawable`. A withdrawn line is in no list of lines or total, its id gets 404, and its reference can be loaded again.
 
 ## Write-offs
-A write-off absorbs the pending charges that ended earlier than `before` and are for at most `up_to` (0.00 to 1,000,000.00), whatever their holds. With `issuer`, it takes only that issuer's. The reply says how many `lines` became absorbed, and their `amount`, with their signs. Each has an `absorb` in its evidence, and a clerk can still pass a charge on or share it. Lines that are loaded afterwards are matched as usual.
+A write-off absorbs the pending charges that ended earlier than `before` and are for at most `up_to` (0.00 to 1,000,000.00), whatever their holds. With `issuer`, it takes only that issuer's. The reply says how many `lines` became absorbed, and their `amount`, with their signs. Each has an `absorb` in its evidence, and a clerk can still pass a charge on or share it. A line that's left pending becomes a `duplicate` if its crossing's other line was written off. Lines that are loaded afterwards are matched as usual.
 
 Refunds still go to whoever bears their charge:
 - A linked refund is written off just when its charge is, whatever its own time and amount, and counts in the reply.
@@ -142,7 +142,7 @@ Refunds still go to whoever bears their charge:
 
 Who pays:
 - A charge is passed on to one driver, even by a clerk, only if all of it is within their signed rental of the car that had the plate or the tag. Two rentals that don't overlap can't both qualify.
-- Without a clerk, a charge is passed on just when it's beyond doubt, repeats no other line, hasn't lost a clerk's approval or sharing, and isn't recorded as having an unknown end. Recording that as it's loaded is only tested. So an issuer's clock that's wrong by up to the margin can't get the wrong driver charged, unless a clerk passes the line on.
+- Without a clerk, a charge is passed on just when it's beyond doubt, repeats no other line, hasn't lost a clerk's approval or sharing, and isn't recorded as having an unknown end. So an issuer's clock that's wrong by up to the margin can't get the wrong driver charged, unless a clerk passes the line on. Recording an unknown end as a line is loaded is only tested.
 - When its paperwork changes, a charge stays with its one driver just when it's still within their signed rental, and is either approved by a clerk or still beyond doubt. When an approval begins and ends, and whether a shared line stays shared, aren't proved.
 - A line is shared only by a clerk, and just when Sharing, above, allows it and it isn't refused as a duplicate. Each moment of it is then within the signed rental that pays for it, and the shares go by time. A disputed one goes back only to the same two rentals.
 - Of the lines that `GET /shareable` tries, it offers just those that can be shared and repeat no other, with those same shares.
@@ -184,14 +184,14 @@ Money:
 **Only tested:**
 - That matching finds all of the facts, up to the last microsecond of the margin and the window, and that a change to the paperwork matches the right lines again, and does no work for those at other times.
 - Which refunds a clerk may link or absorb, and which pending lines `GET /shareable` tries and how it pages them.
-- Which lines a write-off takes, that it changes no others, and that its reply agrees with the report.
+- Which lines a write-off takes, that it changes no others except to mark them as duplicates, and that its reply agrees with the report.
 - Which week a line is billed in, disputes, which role may call which route, and races, crashes and lost replies.
 - That no reply to a driver depends on another's lines, rentals or disputes, on pending lines or on clerks' notes. Of a shared line, they do see its whole amount and whether it's disputed. Ids are serial numbers, so a driver can still tell roughly how many lines, rentals and disputes the fleet has.
 
-Random histories, with two cars and two issuers, move plates and tags, mend and sign sheets late, share sessions, link and withdraw refunds, rule on disputes, write lines off and issue weeks. After each step, every line and bill is checked against the test's own copy of the paperwork.
+Random histories, with two cars and two issuers, move plates and tags, mend and sign sheets late, share sessions, load copies, charges for 0.00 and sessions with no end, link and withdraw refunds, rule on disputes, write lines off and issue weeks. After each step, every line and bill is checked against the test's own copy of the paperwork.
 
-test/largest_statement.py sends the largest statements through two copies of the built server. One of 2,000 charges takes about 3 s, and one of 2,000 refunds that each free a duplicate about 8 s, during which other writes wait. Lines that are all at one instant, or all overlap, are each compared with the rest, so 2,000 of those on one car take about 30 s. A change to a fitting or a rental takes 1 to 3 ms for each line that it moves, and has 10 minutes. Meanwhile other such changes and write-offs wait, as many as there are database connections for. A statement gets a 503 after 2 minutes and any other write after 30 s, and can be sent again.
+test/largest_statement.py sends the largest statements through two copies of the built server. One of 2,000 charges takes about 3 s, and one of 2,000 refunds that each free a duplicate about 8 s, during which other writes wait. Lines that are all at one instant, or all overlap, are each compared with the rest, so 2,000 of those on one car take about 30 s. Any write takes about 1 ms more for each held line that it marks as a duplicate, or 8 ms if there are 2,000 at one instant. A change to a fitting or a rental takes 1 to 3 ms for each line that it moves, and has 10 minutes. Meanwhile other such changes and write-offs wait, as many as there are database connections for. A statement gets a 503 after 2 minutes and any other write after 30 s, and can be sent again.
 
 test/largest_sharing.py lists, shares and refunds 2,000 sessions. `GET /shareable` takes 1 to 2 ms for each line that it checks, which is those that it lists and any on the way that turn out to be duplicates. It holds up no write, and has 2 minutes.
 
-test/largest_write_off.py writes off 20,000 lines in one call. That takes 6 to 12 s, mostly in the database's own checks, and other writes wait meanwhile. It has 10 minutes.
+test/largest_write_off.py writes off 20,000 lines in one call, which leaves 1,800 others as their duplicates. That takes 6 to 12 s, mostly in the database's own checks, and other writes wait meanwhile. It has 10 minutes.

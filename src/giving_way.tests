@@ -126,7 +126,8 @@ test "a held line and its refunds say that it's a duplicate, however it lost its
 }
 
 test "a held line is marked when its original comes to the car, however far apart they start" {
-  // Each of these is held, and is beyond the margin of the hour for which the tag is on the car.
+  // Both are held. One is running when the tag's begins, and one begins long after the tag has
+  // gone.
   (since, until) = each(("10T05:00", "10T11:30"), ("10T15:00", "10T19:00"))
   (is_fitted_first, is_absorbed) = (each(true, false), each(true, false))
   with_server(() => {
