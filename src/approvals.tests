@@ -43,7 +43,12 @@ table End       | hold: Str {
 }
 
 fn End.set(self, fleet: Fleet, rental: Int, time: Str) {
-  path = if self == :rental_return { "/rentals/{rental}/return" } else { "/fittings/1/removal" }
+  path = if self == :rental_return {
+    "/rentals/{rental}/return"
+  } else {
+    "/fittings/{fleet.plate}/removal"
+  }
+
   expect fleet.cy.client.put(path, at(time)).status() == 200
 }
 
@@ -115,7 +120,7 @@ test "the database refuses to leave an approved line charged when an end is move
       (end, rule) = (feb_moment("12T12:00") + time, "doubt_goes_to_a_clerk")
       for broken in [
         rule_broken_by("update rental set returned_at = {end} where id = {id}"),
-        rule_broken_by("update fitting set removed_at = {end} where id = 1"),
+        rule_broken_by("update fitting set removed_at = {end} where id = {fleet.plate}"),
       ] {
         expect broken == if time == 15m { some(rule) } else { none }
       }

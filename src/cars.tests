@@ -11,12 +11,12 @@ test "a tag is on one car at a time, however it's spelled" {
     first = cy.fit(red, "tag:t-1").int_at("id")
     expect cy.fit(blue, "tag:T 1", feb("10T12:00")).text_at("code") == "overlap"
 
-    expect cy.client.put("/fittings/{first}/removal", at(feb("10T12:00"))).status() == 200
+    expect cy.record_removal(first, feb("10T12:00")).status() == 200
     expect cy.fit(blue, "tag:T 1", feb("10T12:00")).text_at("identifier") == "tag:T1"
-    expect cy.client.put("/fittings/{first}/removal", at(feb("10T12:01"))).status() == 409
+    expect cy.record_removal(first, feb("10T12:01")).status() == 409
     expect cy.client.get("/fittings?identifier=tag:t1").int_at("items.size") == 2
 
-    expect cy.client.delete("/fittings/{first}").status() == 204
+    expect cy.delete_fitting(first).status() == 204
     expect cy.client.get("/fittings?car_id={red}").int_at("items.size") == 0
   })
 }
@@ -31,7 +31,7 @@ test "a car or a fitting that makes no sense is refused" {
     expect add_person("ann", "driver").fit(red, "plate:AB123").status() == 403
 
     id = cy.fit(red, "plate:AB123", feb("10T12:00")).int_at("id")
-    expect cy.client.put("/fittings/{id}/removal", at(feb("10T12:00"))).status() == 400
+    expect cy.record_removal(id, feb("10T12:00")).status() == 400
   })
 }
 

@@ -131,12 +131,12 @@ fn Car.perform(self, fleet: Fleet, write: Write) -> Reply {
     :sign_return => ann.sign(@rental, "return", feb("12T18:00"))
     :cancel => cy.client.post("/rentals/{@rental}/cancel", "")
     :add_fitting => fit_for_the_day(fleet, @id, "tag:new{@name}")
-    :mend_removal => cy.client.put("/fittings/{@tag}/removal", at(feb("12T20:00")))
-    :delete_fitting => cy.client.delete("/fittings/{@tag}")
+    :mend_removal => cy.record_removal(@tag, feb("12T20:00"))
+    :delete_fitting => cy.delete_fitting(@tag)
     :load => @load(fleet, ["12T09:00"])
     :sign_again => ann.sign(@rental, "pickup", feb("12T06:00"))
     :same_return => cy.client.put("/rentals/{@rental}/return", at(feb("12T18:00")))
-    :same_removal => cy.client.put("/fittings/{@tag}/removal", at(feb("13T00:00")))
+    :same_removal => cy.record_removal(@tag, feb("13T00:00"))
   }
 }
 

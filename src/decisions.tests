@@ -50,7 +50,7 @@ test "absorbing a line credits its driver, and matching then leaves it alone" {
     fleet = small_fleet()
     _ = fleet.cy.load([toll("1", "10T12:00")])
     expect fleet.absorb("1").status() == 200
-    expect fleet.cy.client.delete("/fittings/1").status() == 204
+    expect fleet.cy.delete_fitting(fleet.plate).status() == 204
     expect fleet.cy.fit(fleet.car, "plate:AB123").status() == 201
     expect fleet.standing("1") == "absorbed" and fleet.ann.owes() == 0
     expect fleet.pass_on("1", fleet.anns).status() == 200 and fleet.ann.owes() == 4.50

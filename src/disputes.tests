@@ -185,9 +185,9 @@ test "a disputed or let-off line holds up its duplicate, whatever becomes of its
     if stage == :upheld_and_refunded { _ = cy.load([tag_refund()]) }
 
     if is_deleted {
-      expect cy.client.delete("/fittings/2").status() == 204
+      expect cy.delete_fitting(fleet.tag).status() == 204
     } else {
-      expect cy.client.put("/fittings/2/removal", at(feb("10T08:00"))).status() == 200
+      expect cy.record_removal(fleet.tag, feb("10T08:00")).status() == 200
     }
 
     _ = cy.load([toll("late", "10T11:55")], "Tags")
@@ -211,7 +211,7 @@ test "a let-off line holds up no other car's, and frees its own once it's passed
     bos = cy.rent_out(blue, fleet.bo, feb("10T06:00"), feb("10T18:00"))
     _ = cy.load([tag_toll("tag", "10T12:00"), plate_toll()])
     _ = cy.rule_on(fleet.dispute(fleet.ann, "tag").int_at("id"), "uphold")
-    _ = cy.client.delete("/fittings/2")
+    _ = cy.delete_fitting(fleet.tag)
     _ = cy.load([SentLine { ..toll("blue", "10T12:00"), identifier: "plate:B" }])
     expect fleet.standing("blue") == "passed_on to bo"
 
@@ -228,7 +228,7 @@ test "a line whose dispute was rejected, and that was then absorbed, goes by its
     _ = fleet.cy.load([tag_toll("tag", "10T12:00"), plate_toll()])
     _ = fleet.cy.rule_on(fleet.dispute(fleet.ann, "tag").int_at("id"), "reject")
     _ = fleet.absorb("tag")
-    _ = fleet.cy.client.delete("/fittings/2")
+    _ = fleet.cy.delete_fitting(fleet.tag)
     expect fleet.standing("plate") == "passed_on to ann"
   })
 }

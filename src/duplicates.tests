@@ -69,7 +69,7 @@ test "a duplicate is spotted when its tag is only recorded later, and freed if t
       toll("second plate", "10T14:00"),
       SentLine { ..tag_toll("second tag", "10T14:00"), identifier: "tag:T2" },
     ])
-    _ = fleet.cy.client.delete("/fittings/{id}")
+    _ = fleet.cy.delete_fitting(id)
     expect fleet.standing("second plate") == "passed_on to ann" and fleet.ann.owes() == 9
   })
 }
@@ -92,7 +92,7 @@ test "a duplicate is freed when its original leaves the car, even if the window 
     id = fleet.cy.fit(fleet.car, "tag:T2").int_at("id")
     tag = SentLine { ..tag_toll("tag", "10T12:04"), identifier: "tag:T2" }
     _ = fleet.cy.load([toll("plate", "10T12:00"), tag])
-    _ = fleet.cy.client.put("/fittings/{id}/removal", at(feb("10T12:03")))
+    _ = fleet.cy.record_removal(id, feb("10T12:03"))
     expect fleet.standing("plate") == "passed_on to ann"
   })
 }
@@ -106,7 +106,7 @@ test "two lines don't hold each other up when the one that was charged is credit
     _ = fleet.cy.load([
       SentLine { ..parked, reference: "tag", identifier: "tag:T1", ends_at: feb("10T10:00") },
     ])
-    _ = fleet.cy.client.put("/fittings/{id}/removal", at(feb("10T12:00")))
+    _ = fleet.cy.record_removal(id, feb("10T12:00"))
     expect fleet.standing("plate") == "pending duplicate"
     expect fleet.standing("tag") == "passed_on to ann"
   })
@@ -222,7 +222,7 @@ test "a pair that's already on a bill stays there, and can be disputed and refun
     _ = cy.load([toll("next", "10T12:01")], "Tags")
     kill()
     start(["DUPLICATE_WINDOW=5m"])
-    expect cy.client.put("/fittings/1/removal", at(feb("10T13:00"))).status() == 200
+    expect cy.record_removal(fleet.plate, feb("10T13:00")).status() == 200
     expect cy.load([refund("r", "first", 1)]).status() == 201 and ann.owes() == 8
 
     id = fleet.dispute(ann, "next").int_at("id")

@@ -50,7 +50,7 @@ test "a line is held up to the very edge of a fitting's margin, and no further" 
     fleet = small_fleet()
     (cy, blue, noon) = (fleet.cy, fleet.cy.add_car("blue"), feb("10T12:00"))
     _ = cy.rent_out(blue, fleet.bo, feb("10T06:00"), feb("10T18:00"))
-    _ = cy.client.put("/fittings/{cy.fit(fleet.car, "tag:T2").int_at("id")}/removal", at(noon))
+    _ = cy.record_removal(cy.fit(fleet.car, "tag:T2").int_at("id"), noon)
     _ = cy.fit(blue, "tag:T2", noon)
     sent = around(feb_moment("10T12:00"), margin, length)
     _ = cy.load(sent.map(line => SentLine { ..line, identifier: "tag:T2" }))
@@ -91,7 +91,7 @@ test "a tag's line counts against a car's plate only while the tag is on that ca
   with_settings([], () => {
     fleet = small_fleet()
     (cy, noon) = (fleet.cy, feb_moment("10T12:00"))
-    _ = cy.client.put("/fittings/{cy.fit(fleet.car, "tag:T2").int_at("id")}/removal", at("{noon}"))
+    _ = cy.record_removal(cy.fit(fleet.car, "tag:T2").int_at("id"), "{noon}")
     is_on_the_car = each(true, false)
     starts_at = "{if is_on_the_car { noon - tick } else { noon }}"
     _ = cy.load([

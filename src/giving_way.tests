@@ -89,7 +89,7 @@ fn Fleet.make(self, change: Change) {
       _ = @pass_on("plate", @anns)
     }
 
-    if change == :let_off_on_this_car { _ = cy.client.delete("/fittings/1") }
+    if change == :let_off_on_this_car { _ = cy.delete_fitting(@plate) }
   }
 
   _ = cy.load([tags, refund_of(tags, 1), plates])
@@ -174,9 +174,7 @@ test "a line whose approval has ended still waits for a clerk after it has been 
     tags = tag_toll("tag", "10T12:00")
     _ = fleet.cy.load([SentLine { ..plate(), starts_at: tags.starts_at }])
     _ = fleet.pass_on("plate", fleet.anns)
-    for end in ["10T12:05", "10T16:00"] {
-      _ = fleet.cy.client.put("/fittings/1/removal", at(feb(end)))
-    }
+    for end in ["10T12:05", "10T16:00"] { _ = fleet.cy.record_removal(fleet.plate, feb(end)) }
 
     _ = fleet.cy.load([tags])
     expect fleet.is_duplicate("plate", "tag")

@@ -131,7 +131,7 @@ fn History.remove(edit self, fit: Fit, until: Moment) {
     other.id != fit.id and other.identifier == fit.identifier and other.span.overlaps(span)
   })
 
-  status = @clerk.client.put("/fittings/{fit.id}/removal", at("{until}")).status()
+  status = @clerk.record_removal(fit.id, "{until}").status()
   expect status == if until <= span.since { 400 } else if is_taken { 409 } else { 200 }
   if status == 200 and span != fit.span {
     @end_approvals(@lines.filter(line => @papers.fit_of(line) == fit), until)
@@ -628,7 +628,7 @@ fn History.perform(edit self, step: Step) {
     }
     :mend_removal => if pick(@papers.fits) is some(fit) { @remove(fit, @some_time() + 3h) }
     :replace_fitting => if pick(@papers.fits) is some(fit) {
-      expect @clerk.client.delete("/fittings/{fit.id}").status() == 204
+      expect @clerk.delete_fitting(fit.id).status() == 204
       @papers.fits.retain(each => each.id != fit.id)
       @check()
       @fit(one_of(@cars), fit.identifier, fit.span.since)

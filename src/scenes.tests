@@ -63,6 +63,12 @@ pub fn Person.fit(self, car: Int, identifier: Str, since: Str = "2027-01-01T00:0
   @client.post("/fittings", body.finish())
 }
 
+pub fn Person.record_removal(self, fitting: Int, time: Str) -> Reply {
+  @client.put("/fittings/{fitting}/removal", at(time))
+}
+
+pub fn Person.delete_fitting(self, fitting: Int) -> Reply { @client.delete("/fittings/{fitting}") }
+
 pub fn Person.write_rental(
   self,
   car: Int,
@@ -116,17 +122,27 @@ pub fn Person.load(self, sent: [SentLine], issuer: Str = "Bridges") -> Reply {
 
 // One car, with the plate AB123 and the tag T1. On 10 February Ann had it from 06:00 to 18:00, and
 // then Bo had it until 06:00 the next day. Both signed. Cy is a clerk.
-pub data Fleet { cy: Person, ann: Person, bo: Person, car: Int, anns: Int, bos: Int }
+pub data Fleet {
+  cy: Person,
+  ann: Person,
+  bo: Person,
+  car: Int,
+  plate: Int,  // The ids of the car's two fittings.
+  tag: Int,
+  anns: Int,  // The ids of its two rentals.
+  bos: Int,
+}
 
 pub fn small_fleet() -> Fleet { fleet_with(signs_returns: true) }
 
 pub fn fleet_with(signs_returns: Bool) -> Fleet {
   cy = add_person("cy", "clerk")
   (ann, bo, car) = (add_person("ann", "driver"), add_person("bo", "driver"), cy.add_car("red"))
-  expect cy.fit(car, "plate:AB123").status() == 201 and cy.fit(car, "tag:T1").status() == 201
+  (plate, tag) = (cy.fit(car, "plate:AB123"), cy.fit(car, "tag:T1"))
+  expect plate.status() == 201 and tag.status() == 201
   anns = cy.rent_out(car, ann, feb("10T06:00"), feb("10T18:00"), signs_returns)
   bos = cy.rent_out(car, bo, feb("10T18:00"), feb("11T06:00"), signs_returns)
-  Fleet { cy, ann, bo, car, anns, bos }
+  Fleet { cy, ann, bo, car, plate: plate.int_at("id"), tag: tag.int_at("id"), anns, bos }
 }
 
 pub fn Fleet.line(self, reference: Str) -> Line {

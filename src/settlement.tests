@@ -45,7 +45,7 @@ test "a tag's line goes to the car that had the tag then" {
     (cy, blue) = (fleet.cy, fleet.cy.add_car("blue"))
     _ = cy.rent_out(blue, fleet.bo, feb("10T06:00"), feb("10T18:00"))
     first = cy.fit(fleet.car, "tag:T2").int_at("id")
-    _ = cy.client.put("/fittings/{first}/removal", at(feb("10T12:00")))
+    _ = cy.record_removal(first, feb("10T12:00"))
     _ = cy.fit(blue, "tag:T2", feb("10T12:00"))
 
     times = ["10T11:00", "10T12:05", "10T13:00"]
@@ -104,11 +104,11 @@ test "a driver is credited when it turns out that the tag wasn't on their car" {
     times = ["10T08:00", "10T12:00"]
     _ = fleet.cy.load(times.map(time => SentLine { ..toll(time, time), identifier: "tag:T2" }))
 
-    _ = fleet.cy.client.put("/fittings/{id}/removal", at(feb("10T12:00")))
+    _ = fleet.cy.record_removal(id, feb("10T12:00"))
     expect fleet.standing("10T12:00") == "pending unknown_identifier" and fleet.ann.owes() == 4.50
-    _ = fleet.cy.client.put("/fittings/{id}/removal", at(feb("10T16:00")))
+    _ = fleet.cy.record_removal(id, feb("10T16:00"))
     expect fleet.ann.owes() == 9
-    expect fleet.cy.client.delete("/fittings/{id}").status() == 204
+    expect fleet.cy.delete_fitting(id).status() == 204
     expect fleet.ann.owes() == 0
   })
 }
@@ -185,18 +185,18 @@ test "odd times and amounts are matched like any others" {
 test "a charge goes to a clerk when a tag's removal is recorded close to it afterward" {
   with_server(() => {
     fleet = small_fleet()
-    removal = "/fittings/{fleet.cy.fit(fleet.car, "tag:T2").int_at("id")}/removal"
+    id = fleet.cy.fit(fleet.car, "tag:T2").int_at("id")
     times = ["10T11:44", "10T11:45", "10T11:50", "10T11:55"]
     _ = fleet.cy.load(times.map(time => SentLine { ..toll(time, time), identifier: "tag:T2" }))
     _ = fleet.pass_on("10T11:50", fleet.anns)
     _ = fleet.cy.rule_on(fleet.dispute(fleet.ann, "10T11:55").int_at("id"), "reject")
 
-    _ = fleet.cy.client.put(removal, at(feb("10T12:00")))
+    _ = fleet.cy.record_removal(id, feb("10T12:00"))
     for near in times[1..] { expect fleet.standing(near) == "pending near_fitting_change" }
     expect fleet.ann.owes() == 4.50
 
     // The last two had a clerk's approval, so they wait for another.
-    _ = fleet.cy.client.put(removal, at(feb("10T16:00")))
+    _ = fleet.cy.record_removal(id, feb("10T16:00"))
     expect fleet.ann.owes() == 9
     for approved in times[2..] { expect fleet.pass_on(approved, fleet.anns).status() == 200 }
     expect fleet.ann.owes() == 18
@@ -209,7 +209,7 @@ test "the database refuses to charge a doubtful time that no clerk has approved"
     (cy, since) = (fleet.cy, feb("12T06:00"))
     unsigned = cy.write_rental(fleet.car, fleet.ann, since, feb("12T18:00")).int_at("id")
     _ = fleet.ann.sign(unsigned, "pickup", since)
-    _ = cy.fit(fleet.car, "tag:T2", feb("10T09:00"))
+    second_tag = cy.fit(fleet.car, "tag:T2", feb("10T09:00")).int_at("id")
     _ = cy.load([
       toll("after pickup", "10T06:20"),
       SentLine { ..toll("before return", "10T15:00"), ends_at: feb("10T17:40") },
@@ -224,9 +224,11 @@ test "the database refuses to charge a doubtful time that no clerk has approved"
     }
 
     expect rule_broken_by_charging("unsigned", unsigned) == rule
-    expect rule_broken_by("update fitting set removed_at = '2027-02-10 12:20Z' where id = 3")
-      == rule
-    expect rule_broken_by("update fitting set removed_at = '2027-02-10 12:21Z' where id = 3")
-      is none
+    expect rule_broken_by(
+      "update fitting set removed_at = '2027-02-10 12:20Z' where id = {second_tag}"
+    ) == rule
+    expect rule_broken_by(
+      "update fitting set removed_at = '2027-02-10 12:21Z' where id = {second_tag}"
+    ) is none
   })
 }

@@ -113,7 +113,7 @@ fn Fleet.load_with(self, flaw: Flaw) {
       id = @cy.write_rental(@car, @bo, feb("10T18:00")).int_at("id")
       _ = @bo.sign(id, "pickup", feb("10T18:00"))
     }
-    :tag_removed => _ = @cy.client.put("/fittings/2/removal", at(feb("10T18:05")))
+    :tag_removed => _ = @cy.record_removal(@tag, feb("10T18:05"))
     else => {}
   }
 
@@ -133,7 +133,7 @@ test "only a session that's wholly within two signed rentals that meet can be sh
 test "a session may fill both rentals and its fitting, with neither return signed" {
   with_server(() => {
     fleet = fleet_with(signs_returns: false)
-    _ = fleet.cy.client.put("/fittings/2/removal", at(feb("11T06:00")))
+    _ = fleet.cy.record_removal(fleet.tag, feb("11T06:00"))
     whole = SentLine { ..session("c"), starts_at: feb("10T06:00"), ends_at: feb("11T06:00") }
     _ = fleet.cy.load([whole])
     expect fleet.listed() == ["c"]
@@ -329,11 +329,11 @@ fn Fleet.make_and_undo(self, change: Change) {
     :earlier_return_close => ("/rentals/{@anns}/return", "10T17:59", "10T18:00")
     :earlier_return_far => ("/rentals/{@anns}/return", "10T12:00", "10T18:00")
     :later_return_within => ("/rentals/{@bos}/return", "10T18:05", "11T06:00")
-    :removal_close => ("/fittings/2/removal", "10T18:25", "20T00:00")
-    :removal_within => ("/fittings/2/removal", "10T18:05", "20T00:00")
-    :removal_far_before => ("/fittings/2/removal", "10T12:00", "20T00:00")
+    :removal_close => ("/fittings/{@tag}/removal", "10T18:25", "20T00:00")
+    :removal_within => ("/fittings/{@tag}/removal", "10T18:05", "20T00:00")
+    :removal_far_before => ("/fittings/{@tag}/removal", "10T12:00", "20T00:00")
     :fitting_deleted => {
-      expect @cy.client.delete("/fittings/2").status() == 204 and @owed() == (0, 0)
+      expect @cy.delete_fitting(@tag).status() == 204 and @owed() == (0, 0)
       expect @cy.fit(@car, "tag:T1").status() == 201
       return
     }
@@ -367,8 +367,8 @@ test "a share outlasts signatures, and ends that are clear of it" {
     fleet.mend_return(fleet.anns, feb("10T18:00"))
     _ = fleet.ann.sign(fleet.anns, "return", feb("10T18:00"))
     _ = fleet.bo.sign(fleet.bos, "return", feb("11T06:00"))
-    _ = fleet.cy.client.put("/fittings/2/removal", at("2027-02-10T18:25:00.000001Z"))
-    _ = fleet.cy.client.delete("/fittings/1")
+    _ = fleet.cy.record_removal(fleet.tag, "2027-02-10T18:25:00.000001Z")
+    _ = fleet.cy.delete_fitting(fleet.plate)
     bill = fleet.bo.client.get("/drivers/{fleet.bo.id}/bills/2027-03-01")
     expect fleet.owed() == (15, 5) and bill.int_at("entries.size") == 1
   })

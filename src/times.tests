@@ -29,7 +29,7 @@ fn Field.send(self, fleet: Fleet, sent: Str) -> Reply {
       span = body.put("fitted_at", feb("10T08:00")).put("removed_at", sent)
       cy.client.post("/fittings", span.finish())
     }
-    :removal => cy.client.put("/fittings/1/removal", at(sent))
+    :removal => cy.record_removal(fleet.plate, sent)
     :picked_up_at => cy.write_rental(fleet.car, fleet.ann, sent, feb("01T00:00"))
   }
 }

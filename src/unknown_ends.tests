@@ -67,7 +67,7 @@ test "a clerk's word for a session with no end lasts as long as any other approv
     cy = fleet.cy
     _ = cy.load([parking("10T12:00")])
     _ = fleet.pass_on("c", fleet.anns)
-    _ = cy.client.put("/fittings/2/removal", at(feb("10T16:00")))
+    _ = cy.record_removal(fleet.tag, feb("10T16:00"))
     expect cy.rule_on(fleet.dispute(fleet.ann, "c").int_at("id"), "reject").status() == 200
     expect fleet.ann.owes() == 40
 
@@ -76,7 +76,7 @@ test "a clerk's word for a session with no end lasts as long as any other approv
     expect fleet.standing("c") == "pending unknown_end" and fleet.ann.owes() == 0
 
     _ = fleet.pass_on("c", again)
-    for end in ["10T12:05", "10T16:00"] { _ = cy.client.put("/fittings/2/removal", at(feb(end))) }
+    for end in ["10T12:05", "10T16:00"] { _ = cy.record_removal(fleet.tag, feb(end)) }
     expect fleet.standing("c") == "pending approval_ended" and fleet.ann.owes() == 0
   })
 }
