@@ -2,7 +2,7 @@
 import keys
 import server/scenarios
 import ./scenes {
-  Fleet, SentLine, at, feb, feb_moment, refund, rule_broken_by, small_fleet, tick, tag_toll, toll,
+  Fleet, SentLine, at, feb, feb_moment, refund, rule_broken_by, small_fleet, tag_toll, tick, toll,
   with_server,
 }
 

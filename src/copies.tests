@@ -10,19 +10,15 @@ with scenarios, Keys, keys.KeyChecks = scenes.test_keys()
 
 fn original() -> SentLine { tag_toll("A1", "10T12:00") }
 
-fn its_refund() -> SentLine {
-  SentLine { ..original(), reference: "R1", amount: -3, refund_of: "A1" }
-}
-
 test "refunding a line doesn't free its copy, until a clerk passes that on" {
   is_refunded_first = each(false, true)
   with_server(() => {
     fleet = small_fleet()
     cy = fleet.cy
     _ = cy.load([original()])
-    if is_refunded_first { _ = cy.load([its_refund()]) }
+    if is_refunded_first { _ = cy.load([original().refund("R1", 3)]) }
     _ = cy.load([original()], "Bridges Inc")
-    _ = cy.load([its_refund()])
+    _ = cy.load([original().refund("R1", 3)])
     second = fleet.lines().first_where(line => line.details.issuer == "BRIDGESINC")
       else panic("it was loaded")
     expect second.standing.duplicate_of == fleet.line("A1").id and fleet.ann.owes() == 0
@@ -38,7 +34,7 @@ test "a duplicate under another reference is freed by a refund" {
     fleet = small_fleet()
     _ = fleet.cy.load([original()])
     _ = fleet.cy.load([SentLine { ..original(), reference: "B1" }], "Bridges Inc")
-    _ = fleet.cy.load([its_refund()])
+    _ = fleet.cy.load([original().refund("R1", 3)])
     expect fleet.standing("B1") == "passed_on to ann" and fleet.ann.owes() == 3
   })
 }
@@ -76,9 +72,9 @@ test "a refunded line holds up just its copies, wherever it stands and however t
     (cy, second) = (fleet.cy, difference.line())
     _ = cy.load([original()])
     if is_absorbed { _ = fleet.absorb("A1") }
-    if is_refunded_first { _ = cy.load([its_refund()]) }
+    if is_refunded_first { _ = cy.load([original().refund("R1", 3)]) }
     _ = cy.load([second], "Bridges Inc")
-    _ = cy.load([its_refund()])
+    _ = cy.load([original().refund("R1", 3)])
     _ = fleet.ann.sign(fleet.anns, "return", feb("10T18:00"))
     expect fleet.ann.owes() == if difference.is_copy { 0 } else { second.amount }
   })
@@ -91,7 +87,7 @@ test "refunding the copy leaves the first line to be passed on, even if the copy
     _ = fleet.cy.client.post("/lines/2/absorb", `{"note":"It was loaded twice"}`)
     _ = fleet.ann.sign(fleet.anns, "return", feb("10T18:00"))
     expect fleet.standing("A1") == "pending duplicate"
-    _ = fleet.cy.load([its_refund()], "Bridges Inc")
+    _ = fleet.cy.load([original().refund("R1", 3)], "Bridges Inc")
     expect fleet.standing("A1") == "passed_on to ann" and fleet.ann.owes() == 3
   })
 }
@@ -101,7 +97,7 @@ test "a copy that's held still keeps its place against the plate's line" {
     fleet = small_fleet()
     _ = fleet.cy.load([original(), toll("plate", "10T12:00")])
     _ = fleet.cy.load([original()], "Bridges Inc")
-    _ = fleet.cy.load([its_refund()])
+    _ = fleet.cy.load([original().refund("R1", 3)])
     expect fleet.line("plate").standing.duplicate_of?.value == 3 and fleet.ann.owes() == 0
   })
 }

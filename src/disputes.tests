@@ -2,7 +2,7 @@ import keys
 import tasks
 import server/scenarios
 import ./scenes {
-  SentLine, at, feb, feb_moment, refund, rule_broken_by, small_fleet, tag_toll, toll, with_server,
+  SentLine, at, feb, plate_toll, refund, rule_broken_by, small_fleet, tag_toll, toll, with_server,
 }
 
 with scenarios, Keys, keys.KeyChecks = scenes.test_keys()
@@ -90,18 +90,12 @@ test "rejecting a dispute charges a crossing again only if the clerk says that i
 
 // ## A disputed line that's refunded in full
 
-fn plate_toll() -> SentLine {
-  SentLine { reference: "plate", starts_at: "{feb_moment("10T12:00") + 4s}" }
-}
-
-fn tag_refund() -> SentLine { SentLine { ..refund("r", "tag", 3), identifier: "tag:T1" } }
-
 test "a driver who wins a dispute isn't charged its duplicate when the issuer refunds it" {
   with_server(() => {
     fleet = small_fleet()
-    _ = fleet.cy.load([tag_toll("tag", "10T12:00"), plate_toll()])
+    _ = fleet.cy.load([tag_toll("tag", "10T12:00"), plate_toll("plate", "10T12:00")])
     _ = fleet.cy.rule_on(fleet.dispute(fleet.ann, "tag").int_at("id"), "uphold")
-    _ = fleet.cy.load([tag_refund()])
+    _ = fleet.cy.load([tag_toll("tag", "10T23:00").refund("r", 3)])
     expect fleet.standing("plate") == "pending duplicate" and fleet.ann.owes() == 0
     expect fleet.pass_on("plate", fleet.anns).status() == 200 and fleet.ann.owes() == 4.50
   })
@@ -122,8 +116,8 @@ test "a disputed crossing is charged only once a clerk says so, whatever happens
     id = fleet.dispute(ann, "tag").int_at("id")
     for i, event in events {
       reply = match event {
-        :load_duplicate => cy.load([plate_toll()])
-        :refund => cy.load([tag_refund()])
+        :load_duplicate => cy.load([plate_toll("plate", "10T12:00")])
+        :refund => cy.load([tag_toll("tag", "10T23:00").refund("r", 3)])
         :uphold | :reject => cy.rule_on(id, event.name)
       }
 
@@ -144,10 +138,10 @@ test "a disputed crossing is charged only once a clerk says so, whatever happens
 test "a clerk may pass on the duplicate of an open dispute once that line has been refunded" {
   with_server(() => {
     fleet = small_fleet()
-    _ = fleet.cy.load([tag_toll("tag", "10T12:00"), plate_toll()])
+    _ = fleet.cy.load([tag_toll("tag", "10T12:00"), plate_toll("plate", "10T12:00")])
     _ = fleet.dispute(fleet.ann, "tag")
     expect fleet.pass_on("plate", fleet.anns).text_at("code") == "duplicate"
-    _ = fleet.cy.load([tag_refund()])
+    _ = fleet.cy.load([tag_toll("tag", "10T23:00").refund("r", 3)])
     expect fleet.standing("plate") == "pending duplicate"
     expect fleet.pass_on("plate", fleet.anns).status() == 200 and fleet.ann.owes() == 4.50
   })
@@ -156,13 +150,13 @@ test "a clerk may pass on the duplicate of an open dispute once that line has be
 test "a refunded line that a clerk absorbs or passes on holds up no other" {
   with_server(() => {
     fleet = small_fleet()
-    _ = fleet.cy.load([tag_toll("tag", "10T12:00"), plate_toll()])
+    _ = fleet.cy.load([tag_toll("tag", "10T12:00"), plate_toll("plate", "10T12:00")])
     if each(true, false) {
       _ = fleet.absorb("tag")
-      _ = fleet.cy.load([tag_refund()])
+      _ = fleet.cy.load([tag_toll("tag", "10T23:00").refund("r", 3)])
     } else {
       _ = fleet.cy.rule_on(fleet.dispute(fleet.ann, "tag").int_at("id"), "uphold")
-      _ = fleet.cy.load([tag_refund()])
+      _ = fleet.cy.load([tag_toll("tag", "10T23:00").refund("r", 3)])
       _ = fleet.pass_on("tag", fleet.anns)
     }
 
@@ -179,10 +173,10 @@ test "a disputed or let-off line holds up its duplicate, whatever becomes of its
   with_server(() => {
     fleet = small_fleet()
     (cy, ann) = (fleet.cy, fleet.ann)
-    _ = cy.load([tag_toll("tag", "10T12:00"), plate_toll()])
+    _ = cy.load([tag_toll("tag", "10T12:00"), plate_toll("plate", "10T12:00")])
     id = fleet.dispute(ann, "tag").int_at("id")
     if stage != :disputed { _ = cy.rule_on(id, "uphold") }
-    if stage == :upheld_and_refunded { _ = cy.load([tag_refund()]) }
+    if stage == :upheld_and_refunded { _ = cy.load([tag_toll("tag", "10T23:00").refund("r", 3)]) }
 
     if is_deleted {
       expect cy.delete_fitting(fleet.tag).status() == 204
@@ -209,7 +203,7 @@ test "a let-off line holds up no other car's, and frees its own once it's passed
     (cy, blue) = (fleet.cy, fleet.cy.add_car("blue"))
     _ = cy.fit(blue, "plate:B")
     bos = cy.rent_out(blue, fleet.bo, feb("10T06:00"), feb("10T18:00"))
-    _ = cy.load([tag_toll("tag", "10T12:00"), plate_toll()])
+    _ = cy.load([tag_toll("tag", "10T12:00"), plate_toll("plate", "10T12:00")])
     _ = cy.rule_on(fleet.dispute(fleet.ann, "tag").int_at("id"), "uphold")
     _ = cy.delete_fitting(fleet.tag)
     _ = cy.load([SentLine { ..toll("blue", "10T12:00"), identifier: "plate:B" }])
@@ -225,7 +219,7 @@ test "a let-off line holds up no other car's, and frees its own once it's passed
 test "a line whose dispute was rejected, and that was then absorbed, goes by its fitting" {
   with_server(() => {
     fleet = small_fleet()
-    _ = fleet.cy.load([tag_toll("tag", "10T12:00"), plate_toll()])
+    _ = fleet.cy.load([tag_toll("tag", "10T12:00"), plate_toll("plate", "10T12:00")])
     _ = fleet.cy.rule_on(fleet.dispute(fleet.ann, "tag").int_at("id"), "reject")
     _ = fleet.absorb("tag")
     _ = fleet.cy.delete_fitting(fleet.tag)

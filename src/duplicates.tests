@@ -6,8 +6,8 @@ import ./lines { Money }
 import ./shown { Line }
 import ./papers { Papers }
 import ./scenes {
-  refund, rule_broken_by_charging, SentLine, at, feb, feb_moment, small_fleet, tag_toll, tick, toll,
-  with_server, with_settings,
+  SentLine, at, feb, feb_moment, parking, plate_toll, refund, rule_broken_by_charging, small_fleet,
+  tag_toll, tick, toll, with_server, with_settings,
 }
 
 with scenarios, Keys, keys.KeyChecks = scenes.test_keys()
@@ -189,24 +189,13 @@ test "two issuers' lines for one plate are one crossing for a minute" {
   })
 }
 
-fn parked(reference: Str, identifier: Str, since: Str, until: Str, amount: Money) -> SentLine {
-  SentLine {
-    ..toll(reference, since),
-    kind: "parking",
-    identifier,
-    place: "Airport",
-    ends_at: feb(until),
-    amount,
-  }
-}
-
 test "a plate's session and a tag's are one if they overlap" {
   (since, is_held) = each(("10T10:06", true), ("10T12:00", false))
   with_server(() => {
     fleet = small_fleet()
     _ = fleet.cy.load([
-      parked("tag", "tag:T1", "10T10:00", "10T12:00", 8),
-      parked("plate", "plate:AB123", since, "10T13:00", 9),
+      parking("tag", "10T10:00", "10T12:00", 8),
+      SentLine { ..parking("plate", since, "10T13:00", 9), identifier: "plate:AB123" },
     ])
     expect fleet.standing("plate") == if is_held { "pending duplicate" } else { "passed_on to ann" }
     expect fleet.ann.owes() == if is_held { 8 } else { 17 }
@@ -233,15 +222,11 @@ test "a pair that's already on a bill stays there, and can be disputed and refun
 
 fn free_toll() -> SentLine { SentLine { ..tag_toll("tag", "10T12:00"), amount: 0 } }
 
-fn plate_toll() -> SentLine {
-  SentLine { reference: "plate", starts_at: "{feb_moment("10T12:00") + 4s}" }
-}
-
 test "a free crossing isn't charged at the plate's price" {
   with_server(() => {
     fleet = small_fleet()
     if each(true, false) { _ = fleet.cy.load([free_toll()]) }
-    _ = fleet.cy.load([free_toll(), plate_toll()])
+    _ = fleet.cy.load([free_toll(), plate_toll("plate", "10T12:00")])
     expect fleet.standing("tag") == "passed_on to ann" and fleet.ann.owes() == 0
     expect fleet.line("plate").standing.duplicate_of == fleet.line("tag").id
     refusal = fleet.pass_on("plate", fleet.anns)
@@ -255,7 +240,7 @@ test "a charge of any amount holds up its duplicate until refunds have left noth
   (amount, refunded) = (amounts[each(0..3)], amounts[each(0..3)])
   with_server(() => {
     fleet = small_fleet()
-    _ = fleet.cy.load([SentLine { ..free_toll(), amount }, plate_toll()])
+    _ = fleet.cy.load([SentLine { ..free_toll(), amount }, plate_toll("plate", "10T12:00")])
     if refunded > 0 {
       _ = fleet.cy.load([SentLine { ..free_toll(), reference: "r", amount: -refunded }])
       expect fleet.link("r", "tag").status() == 200

@@ -3,20 +3,12 @@ import json
 import keys
 import tasks
 import server/scenarios
-import ./lines { Money }
 import ./scenes {
-  Fleet, SentLine, at, feb, feb_moment, fleet_with, session, small_fleet, tag_toll, tick,
-  unmark_duplicates, with_server,
+  Fleet, SentLine, at, feb, feb_moment, fleet_with, plate_toll, session, small_fleet, tag_toll,
+  tick, toll, unmark_duplicates, with_server,
 }
 
 with scenarios, Keys, keys.KeyChecks = scenes.test_keys()
-
-// Both of these are close to Ann's handover to Bo.
-fn tag() -> SentLine { tag_toll("tag", "10T17:50") }
-
-fn plate() -> SentLine {
-  SentLine { reference: "plate", starts_at: "{feb_moment("10T17:50") + 4s}" }
-}
 
 fn Fleet.is_duplicate(self, reference: Str, of: Str) -> Bool {
   @standing(reference) == "pending duplicate"
@@ -26,8 +18,8 @@ fn Fleet.is_duplicate(self, reference: Str, of: Str) -> Bool {
 test "a plate's line that was already held becomes the duplicate of the tag's, and stays so" {
   with_server(() => {
     fleet = small_fleet()
-    _ = fleet.cy.load([plate()])
-    _ = fleet.cy.load([tag()])
+    _ = fleet.cy.load([plate_toll("plate", "10T17:50")])
+    _ = fleet.cy.load([tag_toll("tag", "10T17:50")])
     expect fleet.standing("tag") == "pending near_handover" and fleet.is_duplicate("plate", "tag")
     expect fleet.pass_on("tag", fleet.anns).status() == 200 and fleet.is_duplicate("plate", "tag")
     id = fleet.dispute(fleet.ann, "tag").int_at("id")
@@ -39,9 +31,9 @@ test "a plate's line that was already held becomes the duplicate of the tag's, a
 
 test "a tag's line becomes the duplicate when a clerk passes the plate's on" {
   statements: List<List<SentLine>> = if each(true, false) {
-    [[plate()], [tag()]]
+    [[plate_toll("plate", "10T17:50")], [tag_toll("tag", "10T17:50")]]
   } else {
-    [[plate(), tag()]]
+    [[plate_toll("plate", "10T17:50"), tag_toll("tag", "10T17:50")]]
   }
 
   with_server(() => {
@@ -53,15 +45,6 @@ test "a tag's line becomes the duplicate when a clerk passes the plate's on" {
 }
 
 // ## Every way to lose its place
-
-fn refund_of(charge: SentLine, amount: Money) -> SentLine {
-  SentLine {
-    ..charge,
-    reference: "{amount} of {charge.reference}",
-    amount: -amount,
-    refund_of: charge.reference,
-  }
-}
 
 // What happens to the plate's line, which the tag's then gives way to.
 type Change =
@@ -83,7 +66,7 @@ fn Fleet.make(self, change: Change) {
   if change is :disputed_once_refunded | :let_off_and_absorbed_again | :let_off_on_this_car {
     _ = cy.load([plates])
     _ = @pass_on("plate", @anns)
-    if change != :let_off_on_this_car { _ = cy.load([refund_of(plates, 4)]) }
+    if change != :let_off_on_this_car { _ = cy.load([plates.refund("all of plate", 4)]) }
     if change != :disputed_once_refunded {
       _ = cy.rule_on(@dispute(ann, "plate").int_at("id"), "uphold")
       _ = @pass_on("plate", @anns)
@@ -92,14 +75,14 @@ fn Fleet.make(self, change: Change) {
     if change == :let_off_on_this_car { _ = cy.delete_fitting(@plate) }
   }
 
-  _ = cy.load([tags, refund_of(tags, 1), plates])
-  if change == :signed_for { _ = cy.load([refund_of(tags, 19)]) }
+  _ = cy.load([tags, tags.refund("part of tag", 1), plates])
+  if change == :signed_for { _ = cy.load([tags.refund("rest of tag", 19)]) }
   if change is :freed_by_a_refund | :freed_by_a_link {
     _ = ann.sign(@anns, "return", feb("10T18:00"))
   }
 
   if change == :freed_by_a_link {
-    _ = cy.load([SentLine { ..refund_of(tags, 19), refund_of: none }])
+    _ = cy.load([SentLine { ..tags.refund("rest of tag", 19), refund_of: none }])
   }
 
   expect @standing("tag") == "pending near_handover"
@@ -107,8 +90,8 @@ fn Fleet.make(self, change: Change) {
     :absorbed | :let_off_and_absorbed_again | :let_off_on_this_car => @absorb("plate")
     :written_off => cy.write_off()
     :shared => @share("plate")
-    :freed_by_a_refund => cy.load([refund_of(tags, 19)])
-    :freed_by_a_link => @link("19.00 of tag", "tag")
+    :freed_by_a_refund => cy.load([tags.refund("rest of tag", 19)])
+    :freed_by_a_link => @link("rest of tag", "tag")
     :signed_for => ann.sign(@anns, "return", feb("10T18:00"))
     :disputed_once_refunded => @dispute(ann, "plate")
   }
@@ -121,7 +104,7 @@ test "a held line and its refunds say that it's a duplicate, however it lost its
   with_server(() => {
     fleet = fleet_with(signs_returns: false)
     fleet.make(change)
-    expect fleet.is_duplicate("tag", "plate") and fleet.is_duplicate("1.00 of tag", "plate")
+    expect fleet.is_duplicate("tag", "plate") and fleet.is_duplicate("part of tag", "plate")
   })
 }
 
@@ -161,7 +144,9 @@ test "a held line is marked up to the very edge of the window, and no further" {
   (offset, is_one) = each((-5m, true), (5m, true), (-5m - tick, false), (5m + tick, false))
   with_server(() => {
     fleet = small_fleet()
-    _ = fleet.cy.load([SentLine { ..plate(), starts_at: "{feb_moment("10T18:00") + offset}" }])
+    _ = fleet.cy.load([
+      SentLine { reference: "plate", starts_at: "{feb_moment("10T18:00") + offset}" },
+    ])
     _ = fleet.cy.load([tag_toll("tag", "10T18:00")])
     expect fleet.standing("plate")
       == if is_one { "pending duplicate" } else { "pending near_handover" }
@@ -172,13 +157,13 @@ test "a line whose approval has ended still waits for a clerk after it has been 
   with_server(() => {
     fleet = small_fleet()
     tags = tag_toll("tag", "10T12:00")
-    _ = fleet.cy.load([SentLine { ..plate(), starts_at: tags.starts_at }])
+    _ = fleet.cy.load([toll("plate", "10T12:00")])
     _ = fleet.pass_on("plate", fleet.anns)
     for end in ["10T12:05", "10T16:00"] { _ = fleet.cy.record_removal(fleet.plate, feb(end)) }
 
     _ = fleet.cy.load([tags])
     expect fleet.is_duplicate("plate", "tag")
-    _ = fleet.cy.load([refund_of(tags, 3)])
+    _ = fleet.cy.load([tags.refund("r", 3)])
     expect fleet.standing("plate") == "pending approval_ended" and fleet.ann.owes() == 0
   })
 }
@@ -186,7 +171,7 @@ test "a line whose approval has ended still waits for a clerk after it has been 
 test "a hold from an older build is mended when the other line next changes" {
   with_server(() => {
     fleet = small_fleet()
-    _ = fleet.cy.load([plate(), tag()])
+    _ = fleet.cy.load([plate_toll("plate", "10T17:50"), tag_toll("tag", "10T17:50")])
     unmark_duplicates()
     reply = if each(true, false) {
       fleet.pass_on("tag", fleet.anns)
@@ -201,9 +186,13 @@ test "a hold from an older build is mended when the other line next changes" {
 test "when a line is absorbed as its twin is loaded, the twin ends up as its duplicate" {
   with_server(() => {
     fleet = small_fleet()
-    _ = fleet.cy.load([plate()])
+    _ = fleet.cy.load([plate_toll("plate", "10T17:50")])
     statuses = simulate(only: [], () => tasks.map_index(2, i => {
-      if i == 0 { fleet.absorb("plate").status() } else { fleet.cy.load([tag()]).status() }
+      if i == 0 {
+        fleet.absorb("plate").status()
+      } else {
+        fleet.cy.load([tag_toll("tag", "10T17:50")]).status()
+      }
     }))
 
     expect statuses == [200, 201] and fleet.is_duplicate("tag", "plate")

@@ -263,13 +263,7 @@ fn History.copy_and_refund(edit self) {
   other = if issuer == issuers[0] { issuers[1] } else { issuers[0] }
   if is_heads() { @load(other, [line]) }
   @check()
-  refund = SentLine {
-    ..line,
-    reference: "{@sent.size}",
-    amount: -line.amount,
-    refund_of: line.reference,
-  }
-
+  refund = line.refund("{@sent.size}", line.amount)
   @load(one_of([issuer, issuer, other]), [refund])
   @check()
   @load(other, [line])

@@ -60,15 +60,8 @@ fn History.load(edit self, fleet: Fleet, line: SentLine) {
 fn History.perform(edit self, fleet: Fleet, action: Action) {
   match action {
     :load(charge) => @load(fleet, charge.sent())
-    :refund(charge, half) => {
-      reference = "{charge.reference()}-{half.name}"
-      @load(fleet, SentLine {
-        ..charge.sent(),
-        reference,
-        amount: -2,
-        refund_of: charge.reference(),
-      })
-    }
+    :refund(charge, half) =>
+      @load(fleet, charge.sent().refund("{charge.reference()}-{half.name}", 2))
     :pass_on(charge, is_to_day_driver) => {
       @load(fleet, charge.sent())
       reply =

@@ -4,9 +4,7 @@ import json
 import keys
 import server/scenarios
 import server/two_worlds
-import ./scenes {
-  Fleet, Person, add_person, feb, refund, session, session_refund, small_fleet, toll, with_server,
-}
+import ./scenes { Fleet, Person, add_person, feb, refund, session, small_fleet, toll, with_server }
 
 with scenarios, Keys, keys.KeyChecks = scenes.test_keys()
 
@@ -108,7 +106,7 @@ test "a driver can't tell who has the other share of their line, or under which 
     fleet = small_fleet()
     (cy, di) = (fleet.cy, add_person("di", "driver"))
     _ = cy.client.post("/rentals/{fleet.bos}/cancel", "")
-    _ = cy.load([session("c"), session_refund("r", 1)])
+    _ = cy.load([session("c"), session("c").refund("r", 1)])
     _ = worlds.secretly_either(
       owner: cy.client,
       outsiders: [fleet.ann.client],
@@ -137,7 +135,7 @@ test "a driver can't tell what the other has said in disputing their shared line
   set_time_limit(5m)
   two_worlds.run(with_server, worlds => {
     fleet = small_fleet()
-    _ = fleet.cy.load([session("c"), session_refund("r", 1)])
+    _ = fleet.cy.load([session("c"), session("c").refund("r", 1)])
     _ = fleet.share("c")
     _ = worlds.secretly_either(
       owner: fleet.bo.client,

@@ -52,7 +52,7 @@ test "a refund that looks like a slip waits for a clerk to link it" {
     _ = fleet.cy.load([
       toll("c", "10T12:00"),
       refund("too much", "c", 4.51),
-      SentLine { ..refund("by tag", "c", 1), identifier: "tag:T1" },
+      tag_toll("c", "10T23:00").refund("by tag", 1),
       SentLine { ..refund("unnamed", "", 1), refund_of: none },
     ])
     expect fleet.standing("too much") == "pending exceeds_charge"
@@ -73,7 +73,7 @@ test "the driver pays for a crossing once, whichever of its two lines is refunde
     _ = fleet.cy.load([toll("plate", "10T12:00")])
     _ = fleet.cy.load([tag_toll("tag", "10T12:00")])
     if each(true, false) {
-      _ = fleet.cy.load([SentLine { ..refund("r", "tag", 3), identifier: "tag:T1" }])
+      _ = fleet.cy.load([tag_toll("tag", "10T23:00").refund("r", 3)])
       expect fleet.standing("r") == "pending duplicate" and fleet.ann.owes() == 4.50
     } else {
       _ = fleet.cy.load([refund("part", "plate", 4)])
@@ -163,7 +163,7 @@ test "a refund goes to another charge only if the one that it names has nothing 
     _ = fleet.cy.load([
       toll("bo's", "10T23:00"),
       refund("too much", "c", 5),
-      SentLine { ..refund("by tag", "c", 1), identifier: "tag:T1" },
+      tag_toll("c", "10T23:00").refund("by tag", 1),
       refund("mistyped", "see", 1),
     ])
 

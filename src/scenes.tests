@@ -115,6 +115,43 @@ pub data SentLine is Json {
 // A toll of 4.50 on the plate AB123, at a time such as "10T08:00".
 pub fn toll(reference: Str, time: Str) -> SentLine { SentLine { reference, starts_at: feb(time) } }
 
+// A toll of 3.00 on the tag T1.
+pub fn tag_toll(reference: Str, time: Str) -> SentLine {
+  SentLine { ..toll(reference, time), identifier: "tag:T1", amount: 3 }
+}
+
+// The plate's line for the crossing of a tag's toll at that time. It's stamped 4 s later.
+pub fn plate_toll(reference: Str, time: Str) -> SentLine {
+  SentLine { reference, starts_at: "{feb_moment(time) + 4s}" }
+}
+
+// Parking on the tag T1. `until` is none if the issuer gives no end.
+pub fn parking(reference: Str, since: Str, until: Str?, amount: Money) -> SentLine {
+  SentLine { ..tag_toll(reference, since), kind: "parking", ends_at: until.map(feb), amount }
+}
+
+// Charging from 17:30 to 18:10, across Ann's handover to Bo, for 20.00 on the tag T1.
+pub fn session(reference: Str) -> SentLine {
+  SentLine {
+    ..tag_toll(reference, "10T17:30"),
+    ends_at: feb("10T18:10"),
+    kind: "charging",
+    place: "Depot",
+    amount: 20,
+  }
+}
+
+// A refund that names this charge, and has its other details.
+pub fn SentLine.refund(self, reference: Str, amount: Money) -> SentLine {
+  SentLine { ..self, reference, amount: -amount, refund_of: @reference }
+}
+
+// The same, for a plate's toll that's known only by its reference. It's dated while Bo had the car,
+// which has nothing to do with who gets it.
+pub fn refund(reference: Str, of: Str, amount: Money = 4.50) -> SentLine {
+  toll(of, "10T23:00").refund(reference, amount)
+}
+
 pub fn Person.load(self, sent: [SentLine], issuer: Str = "Bridges") -> Reply {
   body = json.object().put("issuer", issuer).put("statement", "February").put("lines", sent)
   @client.post("/statements", body.finish())
@@ -207,30 +244,9 @@ pub fn unmark_duplicates() {
   ) is none
 }
 
-// A toll of 3.00 on the tag T1.
-pub fn tag_toll(reference: Str, time: Str) -> SentLine {
-  SentLine { ..toll(reference, time), identifier: "tag:T1", amount: 3 }
-}
-
 pub fn Fleet.pass_on(self, reference: Str, rental: Int, is_separate: Bool = false) -> Reply {
   body = json.object().put("rental_id", rental).put("separate_crossing", is_separate)
   @cy.client.post("/lines/{@line(reference).id}/pass-on", body.put("note", "I checked").finish())
-}
-
-// Charging from 17:30 to 18:10, across Ann's handover to Bo, for 20.00 on the tag T1.
-pub fn session(reference: Str) -> SentLine {
-  SentLine {
-    ..tag_toll(reference, "10T17:30"),
-    ends_at: feb("10T18:10"),
-    kind: "charging",
-    place: "Depot",
-    amount: 20,
-  }
-}
-
-// A refund of the session "c".
-pub fn session_refund(reference: Str, amount: Money) -> SentLine {
-  SentLine { ..session(reference), amount: -amount, refund_of: "c" }
 }
 
 pub fn Fleet.share(self, reference: Str, is_separate: Bool = false) -> Reply {
@@ -248,6 +264,11 @@ pub fn Person.shareable(self, query: Str = "") -> List<Offer> {
 // What Ann and Bo owe.
 pub fn Fleet.owed(self) -> (Money, Money) { (@ann.owes(), @bo.owes()) }
 
+// One of the report's totals, such as "paid".
+pub fn Fleet.reported(self, name: Str) -> Money {
+  json.decode<Money>(@cy.client.get("/unrecovered").json_at("totals.{name}"))
+}
+
 pub fn Fleet.absorb(self, reference: Str) -> Reply {
   @cy.client.post("/lines/{@line(reference).id}/absorb", `{"note":"Not worth chasing"}`)
 }
@@ -261,11 +282,6 @@ pub fn Person.write_off(
   var body = json.object().put("before", before).put("up_to", up_to).put("note", "Closing February")
   if issuer is some(name) { body = body.put("issuer", name) }
   @client.post("/write-offs", body.finish())
-}
-
-// It's dated while Bo had the car, which has nothing to do with who gets it.
-pub fn refund(reference: Str, of: Str, amount: Money = 4.50) -> SentLine {
-  SentLine { ..toll(reference, "10T23:00"), amount: -amount, refund_of: of }
 }
 
 pub fn Fleet.link(self, reference: Str, charge: Str) -> Reply {

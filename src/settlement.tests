@@ -2,7 +2,7 @@ import keys
 import tasks
 import server/scenarios
 import ./scenes {
-  rule_broken_by_charging, SentLine, at, feb, rule_broken_by, small_fleet, toll, with_server,
+  SentLine, at, feb, rule_broken_by, rule_broken_by_charging, small_fleet, toll, with_server,
   with_settings,
 }
 

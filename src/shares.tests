@@ -4,7 +4,7 @@ import tasks
 import server/scenarios
 import ./lines { Money }
 import ./scenes {
-  Fleet, Person, SentLine, add_person, at, feb, fleet_with, rule_broken_by, session, session_refund,
+  Fleet, Person, SentLine, add_person, at, feb, fleet_with, parking, rule_broken_by, session,
   small_fleet, unmark_duplicates, with_server,
 }
 
@@ -158,28 +158,24 @@ test "one driver may have both shares" {
 
 // ## Refunds
 
-fn parking() -> SentLine {
-  SentLine { ..session("c"), kind: "parking", starts_at: feb("10T17:40"), amount: 10 }
-}
-
 test "each driver bears their share of what's left, whether it's refunded before or after" {
   is_refunded_first = each(false, true)
   with_server(() => {
     fleet = small_fleet()
-    _ = fleet.cy.load([parking()])
+    _ = fleet.cy.load([parking("c", "10T17:40", "10T18:10", 10)])
     if not is_refunded_first {
       expect fleet.share("c").status() == 200 and fleet.owed() == (6.67, 3.33)
     }
 
-    _ = fleet.cy.load([session_refund("r1", 5)])
+    _ = fleet.cy.load([session("c").refund("r1", 5)])
     if is_refunded_first { _ = fleet.share("c") }
     expect fleet.owed() == (3.34, 1.66)
     expect fleet.bo.client.get("/lines/2").json_at("standing")
       == passed_on_in([share(fleet.bos, fleet.bo, -1.67)])
 
-    _ = fleet.cy.load([session_refund("r2", 4.99)])
+    _ = fleet.cy.load([session("c").refund("r2", 4.99)])
     expect fleet.owed() == (0.01, 0)
-    _ = fleet.cy.load([session_refund("r3", 0.01)])
+    _ = fleet.cy.load([session("c").refund("r3", 0.01)])
     expect fleet.owed() == (0, 0)
     expect fleet.amounts("r3") == [-0.01, 0]
   })
@@ -188,8 +184,8 @@ test "each driver bears their share of what's left, whether it's refunded before
 test "a clerk's link is divided in the same way, even if it's for more than is left" {
   with_server(() => {
     fleet = small_fleet()
-    _ = fleet.cy.load([session_refund("large", 10), parking()])
-    _ = fleet.cy.load([SentLine { ..session_refund("stray", 5), refund_of: none }])
+    _ = fleet.cy.load([session("c").refund("large", 10), parking("c", "10T17:40", "10T18:10", 10)])
+    _ = fleet.cy.load([SentLine { ..session("c").refund("stray", 5), refund_of: none }])
     _ = fleet.share("c")
     expect fleet.link("stray", "c").status() == 200 and fleet.owed() == (-3.34, -1.66)
     _ = fleet.absorb("c")
@@ -223,7 +219,7 @@ test "a shared line's duplicate is listed once that line has been refunded in fu
     fleet = small_fleet()
     fleet.share_session()
     _ = fleet.cy.load([plates_session()])
-    _ = fleet.cy.load([session_refund("r", 20)])
+    _ = fleet.cy.load([session("c").refund("r", 20)])
     expect fleet.standing("plate") == "pending near_handover"
     expect fleet.cy.shareable().map(offer => offer.shares.map(each => each.amount))
       == [[15.62, 5.38]]
@@ -254,7 +250,7 @@ test "the list is filtered, and its pages are full however many lines it leaves 
 
     _ = cy.load(List.filled_by(3, i => SentLine { ..session("{i}"), amount: 20 + Money.units(i) }))
     _ = cy.load([SentLine { ..plates_session(), kind: "parking" }], "Lots")
-    _ = cy.load([SentLine { ..parking(), reference: "3" }], "Car Parks")
+    _ = cy.load([parking("3", "10T17:40", "10T18:10", 10)], "Car Parks")
     _ = cy.load([SentLine { ..plates_session(), kind: "parking" }], "Garages")
     unmark_duplicates()
     expect fleet.listed() == ["0", "1", "2", "3"]
@@ -347,7 +343,7 @@ test "however a share ends, the line isn't charged to anyone until a clerk decid
   change = each(Change.all)
   with_server(() => {
     fleet = fleet_with(signs_returns: false)
-    _ = fleet.cy.load([session("c"), session_refund("r", 4)])
+    _ = fleet.cy.load([session("c"), session("c").refund("r", 4)])
     _ = fleet.share("c")
     fleet.make_and_undo(change)
     expect fleet.standing("c") == "pending near_handover" and fleet.owed() == (0, 0)
@@ -453,8 +449,8 @@ test "rejecting a dispute shares a crossing again only if the clerk says that it
 test "a dispute and its rejection leave refunds divided as they were, whatever their order" {
   with_server(() => {
     fleet = small_fleet()
-    stray = SentLine { ..session_refund("stray", 0.01), refund_of: none }
-    _ = fleet.cy.load([session("c"), stray, session_refund("r", 0.01)])
+    stray = SentLine { ..session("c").refund("stray", 0.01), refund_of: none }
+    _ = fleet.cy.load([session("c"), stray, session("c").refund("r", 0.01)])
     _ = fleet.share("c")
     _ = fleet.link("stray", "c")
     before = fleet.cy.client.get("/lines").body
@@ -470,7 +466,7 @@ test "when both drivers dispute at once, as a refund is loaded, one dispute is o
     statuses = simulate(only: [], () => tasks.map_index(3, i => match i {
       0 => fleet.dispute(fleet.ann, "c").status()
       1 => fleet.dispute(fleet.bo, "c").status()
-      else => fleet.cy.load([session_refund("r", 4)]).status()
+      else => fleet.cy.load([session("c").refund("r", 4)]).status()
     }))
 
     expect statuses.sorted() == [201, 201, 409] and fleet.owed() == (0, 0)
@@ -493,7 +489,11 @@ fn Fleet.rule_broken_by_shifting(self, line: Int) -> Text? {
 test "the database refuses shares that aren't by time, on the bills and within signed rentals" {
   with_server(() => {
     fleet = fleet_with(signs_returns: false)
-    _ = fleet.cy.load([session("c"), session_refund("r1", 0.01), session_refund("r2", 0.01)])
+    _ = fleet.cy.load([
+      session("c"),
+      session("c").refund("r1", 0.01),
+      session("c").refund("r2", 0.01),
+    ])
     _ = fleet.share("c")
     expect fleet.amounts("r1") == [0, -0.01] and fleet.amounts("r2") == [-0.01, 0]
     for line in [1, 2] {

@@ -2,23 +2,19 @@
 import keys
 import server/scenarios
 import ./scenes {
-  SentLine, at, feb, fleet_with, rule_broken_by, rule_broken_by_charging, small_fleet, tag_toll,
-  with_server,
+  SentLine, at, feb, fleet_with, parking, rule_broken_by, rule_broken_by_charging, small_fleet,
+  tag_toll, with_server,
 }
 
 with scenarios, Keys, keys.KeyChecks = scenes.test_keys()
 
-fn parking(since: Str) -> SentLine {
-  SentLine { ..tag_toll("c", since), kind: "parking", amount: 40 }
-}
-
 test "parking with no end waits for a clerk, who may pass it on by its start" {
   with_server(() => {
     fleet = small_fleet()
-    _ = fleet.cy.load([parking("10T17:00")])
+    _ = fleet.cy.load([parking("c", "10T17:00", none, 40)])
     expect fleet.standing("c") == "pending unknown_end" and fleet.owed() == (0, 0)
     expect fleet.cy.client.get("/lines?hold=unknown_end").int_at("items.size") == 1
-    expect fleet.cy.load([parking("10T17:00")]).int_at("loaded") == 0
+    expect fleet.cy.load([parking("c", "10T17:00", none, 40)]).int_at("loaded") == 0
     refusal = fleet.pass_on("c", fleet.bos)
     expect refusal.status() == 409 and refusal.text_at("code") == "outside_rental"
     expect fleet.pass_on("c", fleet.anns).status() == 200 and fleet.owed() == (40, 0)
@@ -27,9 +23,9 @@ test "parking with no end waits for a clerk, who may pass it on by its start" {
 
 test "a session that gives its end, or a toll that doesn't, is passed on by itself" {
   line = each(
-    SentLine { ..parking("10T17:00"), ends_at: feb("10T17:00") },
-    SentLine { ..parking("10T17:00"), ends_at: feb("10T17:30") },
-    SentLine { ..parking("10T17:00"), kind: "toll" },
+    parking("c", "10T17:00", "10T17:00", 40),
+    parking("c", "10T17:00", "10T17:30", 40),
+    SentLine { ..parking("c", "10T17:00", none, 40), kind: "toll" },
   )
   with_server(() => {
     fleet = small_fleet()
@@ -41,13 +37,13 @@ test "any other hold comes before an unknown end, and a refund waits with its ch
   with_server(() => {
     fleet = fleet_with(signs_returns: false)
     charging = SentLine { ..tag_toll("c", "10T12:00"), kind: "charging", amount: 20 }
-    _ = fleet.cy.load([charging, SentLine { ..parking("10T17:50"), reference: "close" }])
+    _ = fleet.cy.load([charging, parking("close", "10T17:50", none, 40)])
     expect fleet.standing("c") == "pending unsigned_return"
     _ = fleet.ann.sign(fleet.anns, "return", feb("10T18:00"))
     expect fleet.standing("c") == "pending unknown_end"
     expect fleet.standing("close") == "pending near_handover"
 
-    _ = fleet.cy.load([SentLine { ..charging, reference: "r", amount: -5, refund_of: "c" }])
+    _ = fleet.cy.load([charging.refund("r", 5)])
     expect fleet.standing("r") == "pending unknown_end" and fleet.ann.owes() == 0
     expect fleet.pass_on("c", fleet.anns).status() == 200 and fleet.ann.owes() == 15
   })
@@ -56,7 +52,7 @@ test "any other hold comes before an unknown end, and a refund waits with its ch
 test "the database refuses to charge a session with no end that no clerk has passed on" {
   with_server(() => {
     fleet = small_fleet()
-    expect fleet.cy.load([parking("10T12:00")]).status() == 201
+    expect fleet.cy.load([parking("c", "10T12:00", none, 40)]).status() == 201
     expect rule_broken_by_charging("c", fleet.anns) == "doubt_goes_to_a_clerk"
   })
 }
@@ -65,7 +61,7 @@ test "a clerk's word for a session with no end lasts as long as any other approv
   with_server(() => {
     fleet = small_fleet()
     cy = fleet.cy
-    _ = cy.load([parking("10T12:00")])
+    _ = cy.load([parking("c", "10T12:00", none, 40)])
     _ = fleet.pass_on("c", fleet.anns)
     _ = cy.record_removal(fleet.tag, feb("10T16:00"))
     expect cy.rule_on(fleet.dispute(fleet.ann, "c").int_at("id"), "reject").status() == 200
@@ -91,7 +87,7 @@ test "a session that an older build loaded is matched as before, and skipped if 
         '2027-02-10 12:00Z', 40, 'pending', 'unsigned_return')
       """)
       is none
-    expect fleet.cy.load([parking("10T12:00")]).int_at("already_loaded") == 1
+    expect fleet.cy.load([parking("c", "10T12:00", none, 40)]).int_at("already_loaded") == 1
     _ = fleet.ann.sign(fleet.anns, "return", feb("10T18:00"))
     expect fleet.ann.owes() == 40
   })
@@ -100,7 +96,7 @@ test "a session that an older build loaded is matched as before, and skipped if 
 test "sending a session again with its end doesn't change it" {
   with_server(() => {
     fleet = small_fleet()
-    line = parking("10T12:00")
+    line = parking("c", "10T12:00", none, 40)
     _ = fleet.cy.load([line])
     expect fleet.cy.load([SentLine { ..line, ends_at: feb("10T12:00") }]).int_at("loaded") == 0
     expect fleet.cy.load([SentLine { ..line, ends_at: feb("10T13:00") }]).status() == 409

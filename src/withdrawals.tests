@@ -3,28 +3,25 @@ import tasks
 import server/scenarios
 import server/test_db
 import ./scenes {
-  Fleet, SentLine, admin, refund, rule_broken_by, small_fleet, tag_toll, toll, with_server,
-  withdraw_as,
+  SentLine, admin, refund, rule_broken_by, small_fleet, tag_toll, toll, with_server, withdraw_as,
 }
 
 with scenarios, Keys, keys.KeyChecks = scenes.test_keys()
-
-fn Fleet.total(self, name: Str) -> Text { @cy.client.get("/unrecovered").json_at("totals.{name}") }
 
 test "an admin withdraws a mistyped refund, and the right one is loaded under its reference" {
   with_server(() => {
     fleet = small_fleet()
     cy = fleet.cy
-    mistyped = SentLine { ..refund("R1", "c", 300), identifier: "tag:T1" }
+    mistyped = tag_toll("c", "10T23:00").refund("R1", 300)
     _ = cy.load([tag_toll("c", "10T12:00"), mistyped])
-    expect fleet.total("paid") == "-297.00"
+    expect fleet.reported("paid") == -297
 
     line = fleet.line("R1")
     for other in [cy, fleet.ann] { expect withdraw_as(other.client, line.id).status() == 403 }
     refusal = withdraw_as(admin(), fleet.line("c").id)
     expect refusal.status() == 409 and refusal.text_at("code") == "not_withdrawable"
     expect withdraw_as(admin(), line.id).status() == 200
-    expect fleet.total("paid") == "3.00" and fleet.total("unrecovered") == "0.00"
+    expect fleet.reported("paid") == 3 and fleet.reported("unrecovered") == 0
     expect fleet.ann.owes() == 3
 
     listed = json.decode<List<Withdrawal>>(cy.client.get("/withdrawals").json_at("items"))

@@ -5,7 +5,9 @@ import keys
 import tasks
 import server/scenarios { Reply }
 import ./lines { Money }
-import ./scenes { Fleet, SentLine, feb, fleet_with, small_fleet, tag_toll, toll, with_server }
+import ./scenes {
+  Fleet, SentLine, feb, fleet_with, parking, plate_toll, small_fleet, tag_toll, toll, with_server,
+}
 
 with scenarios, Keys, keys.KeyChecks = scenes.test_keys()
 
@@ -14,21 +16,12 @@ fn total(reply: Reply) -> (Int, Money) {
   (reply.int_at("lines"), json.decode<Money>(reply.json_at("amount")))
 }
 
-fn Fleet.reported(self, name: Str) -> Money {
-  json.decode<Money>(@cy.client.get("/unrecovered").json_at("totals.{name}"))
-}
-
 fn Fleet.evidence(self, reference: Str) -> Reply {
   @cy.client.get("/lines/{@line(reference).id}/evidence")
 }
 
 fn costing(amount: Money, reference: Str, time: Str) -> SentLine {
   SentLine { ..tag_toll(reference, time), amount }
-}
-
-// It runs across Ann's handover to Bo.
-fn parking() -> SentLine {
-  SentLine { ..costing(4, "parking", "10T17:40"), kind: "parking", ends_at: feb("10T18:10") }
 }
 
 test "a write-off absorbs the small pending lines, says who did, and leaves no setting behind" {
@@ -62,7 +55,7 @@ test "a write-off absorbs the small pending lines, says who did, and leaves no s
 test "a line is written off only if it ended before the time, and can still be shared" {
   with_server(() => {
     fleet = small_fleet()
-    _ = fleet.cy.load([tag_toll("toll", "10T18:05"), parking()])
+    _ = fleet.cy.load([tag_toll("toll", "10T18:05"), parking("parking", "10T17:40", "10T18:10", 4)])
     expect total(fleet.cy.write_off(feb("10T18:05"))) == (0, 0)
     expect total(fleet.cy.write_off(feb("10T18:10"))) == (1, 3)
     expect total(fleet.cy.write_off("2027-02-10T18:10:01Z")) == (1, 4)
@@ -73,9 +66,9 @@ test "a line is written off only if it ended before the time, and can still be s
 test "a duplicate is written off with its refund" {
   with_server(() => {
     fleet = small_fleet()
-    plate = SentLine { ..toll("plate", "10T12:00"), starts_at: "2027-02-10T12:00:04Z" }
+    plate = plate_toll("plate", "10T12:00")
     _ = fleet.cy.load([tag_toll("tag", "10T12:00"), plate])
-    _ = fleet.cy.load([SentLine { ..plate, reference: "r", amount: -4.50, refund_of: "plate" }])
+    _ = fleet.cy.load([plate.refund("r", 4.50)])
     expect total(fleet.cy.write_off()) == (2, 0)
     expect fleet.cy.client.get("/lines?status=pending").int_at("items.size") == 0
     expect fleet.owed() == (3, 0)
@@ -122,7 +115,7 @@ test "a line whose approval has ended is written off, and isn't credited again" 
 test "a write-off leaves disputed and shared lines alone" {
   with_server(() => {
     fleet = small_fleet()
-    _ = fleet.cy.load([tag_toll("c", "10T12:00"), parking()])
+    _ = fleet.cy.load([tag_toll("c", "10T12:00"), parking("parking", "10T17:40", "10T18:10", 4)])
     _ = fleet.dispute(fleet.ann, "c")
     _ = fleet.share("parking")
     expect total(fleet.cy.write_off()) == (0, 0)
@@ -177,11 +170,11 @@ test "a linked refund goes with its charge, whatever its own time and amount" {
     fleet = small_fleet()
     _ = fleet.cy.load([
       costing(5.01, "large", "10T17:50"),
-      SentLine { ..costing(-1, "of large", "10T17:50"), refund_of: "large" },
+      tag_toll("large", "10T17:50").refund("of large", 1),
       tag_toll("late", "11T05:55"),
-      SentLine { ..costing(-1, "of late", "10T12:00"), refund_of: "late" },
+      tag_toll("late", "10T12:00").refund("of late", 1),
       tag_toll("c", "10T18:05"),
-      SentLine { ..costing(-1, "later", "20T12:00"), refund_of: "c" },
+      tag_toll("c", "20T12:00").refund("later", 1),
       costing(-6, "larger", "10T13:00"),
     ])
     expect fleet.link("larger", "c").status() == 200
@@ -218,7 +211,7 @@ test "a write-off takes a linked refund and leaves a stray one, which a clerk ma
     fleet = small_fleet()
     _ = fleet.cy.load([
       costing(4, "c", "10T17:50"),
-      SentLine { ..costing(-1, "linked", "10T17:50"), refund_of: "c" },
+      tag_toll("c", "10T17:50").refund("linked", 1),
       SentLine { ..costing(-2, "stray", "10T13:00"), identifier: "tag:T9" },
     ])
     expect total(fleet.cy.write_off()) == (2, 3)
@@ -235,7 +228,7 @@ test "a write-off passes over the refunds that a clerk couldn't absorb by hand" 
       costing(-3, "alike", "10T12:00"),
       scenes.refund("by plate", "ann's", 1),
       tag_toll("held", "10T17:50"),
-      SentLine { ..costing(-4, "too much", "10T17:50"), refund_of: "held" },
+      tag_toll("held", "10T17:50").refund("too much", 4),
       scenes.refund("early", "to come", 2),
     ])
     expect total(fleet.cy.write_off()) == (1, 3)
