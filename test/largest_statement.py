@@ -4,58 +4,14 @@
 One has the plates' lines and the other has the tags' lines for the same crossings.
 """
 import itertools
-import json
-import os
-import subprocess
-import time
-import urllib.error
-import urllib.request
 from concurrent.futures import ThreadPoolExecutor
 from datetime import datetime, timedelta, timezone
 
-MAX_LINES = 2000
+from harness import MAX_LINES, add_car, add_driver, call, rent_out, servers, timed
+
 CARS = 20
-ADMIN = "a token that is only for this test"
-PORTS = [int(os.environ["PORT"]), int(os.environ["PORT"]) + 1]
 PICKUP = datetime(2024, 1, 1, tzinfo=timezone.utc)
 RETURN = PICKUP + timedelta(days=30)
-
-
-def call(method, path, body=None, token=ADMIN, copy=0, expect=(200, 201)):
-    request = urllib.request.Request(
-        f"http://127.0.0.1:{PORTS[copy]}{path}",
-        method=method,
-        data=None if body is None else json.dumps(body).encode(),
-        headers={"Authorization": f"Bearer {token}", "Content-Type": "application/json"},
-    )
-    try:
-        reply = urllib.request.urlopen(request, timeout=150)
-    except urllib.error.HTTPError as refusal:
-        reply = refusal
-    text = reply.read()
-    assert reply.status in expect, (method, path, reply.status, text[:500])
-    return json.loads(text)
-
-
-def wait_for(copy):
-    for _ in range(300):
-        try:
-            return call("GET", "/accounts", copy=copy)
-        except OSError:
-            time.sleep(0.1)
-    raise AssertionError("the server didn't start")
-
-
-def rent_out(number, driver, token):
-    car = call("POST", "/cars", {"name": f"car {number}"})["id"]
-    for kind in ["plate", "tag"]:
-        fitting = {"car_id": car, "identifier": f"{kind}:{number}", "fitted_at": "2020-01-01T00:00:00Z"}
-        call("POST", "/fittings", fitting)
-    times = {"picked_up_at": PICKUP.isoformat(), "returned_at": RETURN.isoformat()}
-    rental = call("POST", "/rentals", {"car_id": car, "driver_id": driver, **times})["id"]
-    for sheet, at in [("pickup", PICKUP), ("return", RETURN)]:
-        call("POST", f"/rentals/{rental}/{sheet}/signature", {"at": at.isoformat()}, token)
-    return rental
 
 
 def line(kind, n, amount):
@@ -71,17 +27,14 @@ def line(kind, n, amount):
 
 
 def load(lines, copy=0, expect=(201,)):
-    began = time.monotonic()
     body = {"issuer": "Bridges", "statement": "January", "lines": lines}
-    reply = call("POST", "/statements", body, copy=copy, expect=expect)
-    print(f"{len(lines)} lines in {time.monotonic() - began:.1f} s: {reply}")
-    return reply
+    with timed(f"{len(lines)} lines"):
+        return call("POST", "/statements", body, copy=copy, expect=expect)
 
 
 def check():
-    driver = call("POST", "/accounts", {"name": "Ann", "role": "driver"})["id"]
-    token = call("POST", f"/accounts/{driver}/token")["token"]
-    rentals = [rent_out(number, driver, token) for number in range(CARS)]
+    driver, token = add_driver("Ann")
+    rentals = [rent_out(add_car(number), driver, token, PICKUP, RETURN) for number in range(CARS)]
 
     def billed():
         bills = call("GET", "/bills", token=token)["items"]
@@ -94,7 +47,7 @@ def check():
         loads = [pool.submit(load, lines, copy) for copy, lines in enumerate(statements)]
         # Handovers go on meanwhile, and neither they nor the statements may be turned away.
         for number in itertools.count(CARS):
-            rent_out(number, driver, token)
+            rent_out(add_car(number), driver, token, PICKUP, RETURN)
             if all(each.done() for each in loads):
                 break
     replies = [each.result() for each in loads]
@@ -112,15 +65,5 @@ def check():
     assert billed() == 4 * (MAX_LINES - MAX_LINES // CARS)
 
 
-servers = [
-    subprocess.Popen([os.environ["PROGRAM"]], env={**os.environ, "PORT": str(port), "ADMIN_TOKEN": ADMIN})
-    for port in PORTS
-]
-try:
-    wait_for(0)
-    wait_for(1)
+with servers(copies=2):
     check()
-finally:
-    for server in servers:
-        server.terminate()
-        server.wait()

@@ -1,45 +1,13 @@
 #!/usr/bin/env python3
 """Writes off a year's worth of pending lines in one call, with the largest amounts and note."""
-import json
-import os
-import subprocess
-import time
-import urllib.request
-from contextlib import contextmanager
 from datetime import datetime, timedelta, timezone
-from decimal import Decimal
 
-MAX_LINES = 2000
+from harness import MAX_LINES, add_car, call, servers, timed
+
 YEAR = 20_000
 KNOWN_CARS = 6
-ADMIN = "a token that is only for this test"
 START = datetime(2024, 1, 1, tzinfo=timezone.utc)
 NOTE = "Closing".ljust(1000, "\U0001F697")
-
-
-def call(path, body=None, token=ADMIN):
-    request = urllib.request.Request(
-        f"http://127.0.0.1:{os.environ['PORT']}{path}",
-        data=None if body is None else json.dumps(body).encode(),
-        headers={"Authorization": f"Bearer {token}", "Content-Type": "application/json"},
-    )
-    return json.load(urllib.request.urlopen(request, timeout=150), parse_float=Decimal)
-
-
-def wait_for_server():
-    for _ in range(300):
-        try:
-            return call("/accounts")
-        except OSError:
-            time.sleep(0.1)
-    raise AssertionError("the server didn't start")
-
-
-@contextmanager
-def timed(what):
-    began = time.monotonic()
-    yield
-    print(f"{what} in {time.monotonic() - began:.1f} s")
 
 
 # No car has been rented, so every line is held.
@@ -57,23 +25,21 @@ def line(reference, n, amount, **more):
 
 def load(lines, issuer="Bridges"):
     for at in range(0, len(lines), MAX_LINES):
-        call("/statements", {"issuer": issuer, "statement": "2024", "lines": lines[at : at + MAX_LINES]})
+        call("POST", "/statements", {"issuer": issuer, "statement": "2024", "lines": lines[at : at + MAX_LINES]})
 
 
 def write_off():
     limits = {"before": "2025-01-01T00:00:00Z", "up_to": 1_000_000, "issuer": "Bridges"}
-    return call("/write-offs", {**limits, "note": NOTE})
+    return call("POST", "/write-offs", {**limits, "note": NOTE})
 
 
 def holds(issuer):
-    return [(group.get("hold"), group["lines"]) for group in call(f"/unrecovered?issuer={issuer}")["groups"]]
+    return [(group.get("hold"), group["lines"]) for group in call("GET", f"/unrecovered?issuer={issuer}")["groups"]]
 
 
 def check():
     for number in range(KNOWN_CARS):
-        car = call("/cars", {"name": f"car {number}"})["id"]
-        for kind in ["plate", "tag"]:
-            call("/fittings", {"car_id": car, "identifier": f"{kind}:{number}", "fitted_at": "2020-01-01T00:00:00Z"})
+        add_car(number)
 
     refunds = YEAR // 10
     charges = YEAR - refunds
@@ -91,18 +57,13 @@ def check():
     assert holds("Tags") == [("duplicate", len(tags))]
 
     for line_id in [1, charges + 1, YEAR]:
-        decisions = call(f"/lines/{line_id}/evidence")["decisions"]
+        decisions = call("GET", f"/lines/{line_id}/evidence")["decisions"]
         assert [(each["action"], each["note"]) for each in decisions] == [("absorb", NOTE)]
-    totals = call("/unrecovered?issuer=Bridges")["totals"]
+    totals = call("GET", "/unrecovered?issuer=Bridges")["totals"]
     strays = -2 * refunds
     assert (totals["paid"], totals["absorbed"], totals["pending"]) == (amount + strays, amount, strays), totals
     assert write_off() == {"lines": 0, "amount": 0}
 
 
-server = subprocess.Popen([os.environ["PROGRAM"]], env={**os.environ, "ADMIN_TOKEN": ADMIN})
-try:
-    wait_for_server()
+with servers():
     check()
-finally:
-    server.terminate()
-    server.wait()
