@@ -1,6 +1,6 @@
 import keys
 import server/scenarios
-import ./scenes { add_person, at, feb, with_server }
+import ./scenes { add_person, feb, with_server }
 
 with scenarios, Keys, keys.KeyChecks = scenes.test_keys()
 

@@ -1,7 +1,7 @@
 import keys
 import tasks
 import server/scenarios
-import ./scenes { SentLine, at, feb, small_fleet, tag_toll, toll, with_server }
+import ./scenes { SentLine, at, feb, small_fleet, toll, with_server }
 
 with scenarios, Keys, keys.KeyChecks = scenes.test_keys()
 
@@ -54,27 +54,5 @@ test "absorbing a line credits its driver, and matching then leaves it alone" {
     expect fleet.cy.fit(fleet.car, "plate:AB123").status() == 201
     expect fleet.standing("1") == "absorbed" and fleet.ann.owes() == 0
     expect fleet.pass_on("1", fleet.anns).status() == 200 and fleet.ann.owes() == 4.50
-  })
-}
-
-test "a clerk can swap a pair of duplicates, and has to say so to charge both" {
-  with_server(() => {
-    fleet = small_fleet()
-    _ = fleet.cy.load([toll("plate", "10T12:00")])
-    _ = fleet.cy.load([tag_toll("tag", "10T12:00")])
-    expect fleet.pass_on("tag", fleet.anns).text_at("code") == "duplicate"
-    _ = fleet.absorb("plate")
-    expect fleet.pass_on("tag", fleet.anns).status() == 200 and fleet.ann.owes() == 3
-    expect fleet.pass_on("plate", fleet.anns, true).status() == 200 and fleet.ann.owes() == 7.50
-  })
-}
-
-test "when both lines for one crossing are passed on at once, only one is" {
-  with_server(() => {
-    fleet = small_fleet()
-    _ = fleet.cy.load([toll("0", "10T17:55"), tag_toll("1", "10T17:55")])
-    statuses =
-      simulate(only: [], () => tasks.map_index(2, i => fleet.pass_on("{i}", fleet.anns).status()))
-    expect statuses.sorted() == [200, 409]
   })
 }

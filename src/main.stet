@@ -15,11 +15,11 @@
 // - A crossing is charged twice. See the claims in decide.stet and duplicates.stet, the rule
 //   charged_once, and the unique key loaded_once.
 // - A driver is charged for a crossing that they're disputing or were let off. See the claims of
-//   decide.automatically, and disputes.tests.
+//   decide.automatically, and duplicates.tests.
 // - A refund is undone by passing on a copy of its charge. See duplicates.a_copy_gives_way, and
-//   copies.tests.
+//   duplicates.tests.
 // - A pending line gives way to another and doesn't say so. See settlement.mark_duplicates,
-//   giving_way.tests and histories.tests.
+//   duplicates.tests and histories.tests.
 // - The bills hold a part of a line, or a driver more than their share. See ledger.postings, and
 //   billed_in_full_by_share.
 // - A refund goes to someone who didn't bear the charge. See refund_follows_shares and

@@ -67,23 +67,6 @@ test "a refund that looks like a slip waits for a clerk to link it" {
   })
 }
 
-test "the driver pays for a crossing once, whichever of its two lines is refunded" {
-  with_server(() => {
-    fleet = small_fleet()
-    _ = fleet.cy.load([toll("plate", "10T12:00")])
-    _ = fleet.cy.load([tag_toll("tag", "10T12:00")])
-    if each(true, false) {
-      _ = fleet.cy.load([tag_toll("tag", "10T23:00").refund("r", 3)])
-      expect fleet.standing("r") == "pending duplicate" and fleet.ann.owes() == 4.50
-    } else {
-      _ = fleet.cy.load([refund("part", "plate", 4)])
-      expect fleet.standing("tag") == "pending duplicate"
-      _ = fleet.cy.load([refund("rest", "plate", 0.50)])
-      expect fleet.standing("tag") == "passed_on to ann" and fleet.ann.owes() == 3
-    }
-  })
-}
-
 test "a refund that's loaded while its charge is absorbed goes to the office" {
   with_server(() => {
     fleet = small_fleet()

@@ -1,7 +1,7 @@
 import keys
 import tasks
 import server/scenarios
-import ./scenes { add_person, admin, at, feb, with_server }
+import ./scenes { add_person, at, feb, with_server }
 
 with scenarios, Keys, keys.KeyChecks = scenes.test_keys()
 

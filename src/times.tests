@@ -2,7 +2,7 @@ import json
 import keys
 import time
 import server/scenarios { Reply }
-import ./scenes { Fleet, SentLine, at, feb, small_fleet, toll, with_server }
+import ./scenes { Fleet, SentLine, feb, small_fleet, toll, with_server }
 
 with scenarios, Keys, keys.KeyChecks = scenes.test_keys()
 

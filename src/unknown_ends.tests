@@ -2,7 +2,7 @@
 import keys
 import server/scenarios
 import ./scenes {
-  SentLine, at, feb, fleet_with, parking, rule_broken_by, rule_broken_by_charging, small_fleet,
+  SentLine, feb, fleet_with, parking, rule_broken_by, rule_broken_by_charging, small_fleet,
   tag_toll, with_server,
 }
 
