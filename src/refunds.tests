@@ -1,6 +1,9 @@
 import keys
 import tasks
+import server/row_ids { Id }
 import server/scenarios
+import ./identifier { Identifier }
+import ./lines { Amount, Details }
 import ./scenes {
   Fleet, SentLine, feb_moment, refund, rule_broken_by, small_fleet, tag_toll, tick, toll,
   with_server,
@@ -204,4 +207,62 @@ test "a write-off takes a refund only with its charge, however it's worded and w
     absorbed = fleet.lines().filter(line => line.standing.status == :absorbed)
     expect absorbed.all(line => line.details.amount >= 0 or line.charge_id is not none)
   })
+}
+
+// ## Dividing a shared line's refunds
+
+// It's for 3.00. Driver 1 had the car for the first 20 minutes of it, and driver 2 for the last 10.
+fn shared_charge() -> Line {
+  handover = Moment.epoch()
+  details = Details {
+    issuer: "DEPOT",
+    reference: "c",
+    kind: :parking,
+    identifier: Identifier.read("tag:T1") else panic("that's a tag"),
+    place: "Depot",
+    starts_at: handover - 20m,
+    ends_at: handover + 10m,
+    amount: 3,
+    refund_of: none,
+  }
+
+  standing = Standing {
+    status: :passed_on,
+    rental_id: Id(1),
+    driver_id: Id(1),
+    later_rental_id: Id(2),
+    later_driver_id: Id(2),
+    later_amount: 1,
+    handover_at: handover,
+  }
+
+  Line {
+    id: Id(1),
+    statement: "February",
+    details,
+    standing,
+    charge_id: none,
+    is_end_unknown: false,
+  }
+}
+
+fn amounts(line: Line) -> List<Money> {
+  line.standing.shares(line.details.amount).map(share => share.amount)
+}
+
+test "refunds leave each driver with their share of what's left, even below zero" (
+  sizes: List<u8>,
+) {
+  charge = shared_charge()
+  var rest = Refundable { charge, amount_left: 3 }, borne = amounts(charge)
+  for size in sizes {
+    amount: Amount = Money.units(-1 - Int(size))
+    details = Details { ..charge.details, amount }
+    parts = amounts(linked(Line { ..charge, details, standing: ledger.absorbed() }, rest))
+    expect parts.all(part => part <= 0)
+    borne = [borne[0] + parts[0], borne[1] + parts[1]]
+    rest.amount_left += amount
+    third = Money.units(rest.amount_left.units / 3)
+    expect borne == [rest.amount_left - third, third]
+  }
 }

@@ -1,8 +1,11 @@
-// A clerk shares a session that runs across a handover. sharing.tests has the arithmetic.
+// A clerk shares a session that runs across a handover.
 import keys
 import tasks
 import server/scenarios
+import ./identifier { Identifier }
 import ./lines { Money }
+import ./matching { Event }
+import ./sharing { later_share }
 import ./scenes {
   Fleet, Person, SentLine, add_person, at, feb, fleet_with, parking, rule_broken_by, session,
   small_fleet, unmark_duplicates, with_server,
@@ -68,6 +71,30 @@ test "a clerk shares a session, and each driver is billed and shown their own ti
     expect fleet.owed() == (0, 0) and fleet.listed().is_empty()
     expect fleet.share("c").status() == 200 and fleet.owed() == (15, 5)
   })
+}
+
+// ## The arithmetic
+
+// The session runs for `before` up to the handover, and for `after` from then on.
+fn share_of(amount: Money, before: Duration, after: Duration) -> Money {
+  (identifier, handover) = (Identifier.read("tag:T1") else panic("that's a tag"), Moment.epoch())
+  session = Event { identifier, starts_at: handover - before, ends_at: handover + after }
+  later_share(amount, session, handover)
+}
+
+test "the later share goes by time, and is rounded toward zero" {
+  expect share_of(20, 30m, 10m) == 5
+  expect share_of(10, 20m, 10m) == 3.33
+  expect share_of(5, 20m, 10m) == 1.66
+  expect share_of(-5, 20m, 10m) == -1.66
+  expect share_of(0.01, 1h, 1h) == 0
+  expect share_of(0, 1h, 1h) == 0
+}
+
+test "the largest amount can be shared over the longest time, to the microsecond" {
+  ages = 24h * 365 * 10_000
+  expect share_of(1_000_000, 1us, ages) == 999_999.99
+  expect share_of(1_000_000, ages, 1us) == 0
 }
 
 // ## What can be shared
