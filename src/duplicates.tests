@@ -1,5 +1,5 @@
 // Double billings: one crossing that's billed twice is charged once. facts.tests has the edges of
-// the search for a line's neighbors, and shares.tests has what's special to a shared line.
+// the search for a line's neighbors, and sharing.tests has what's special to a shared line.
 import json
 import keys
 import tasks

@@ -3,9 +3,6 @@ import keys
 import tasks
 import server/scenarios
 import ./identifier { Identifier }
-import ./lines { Money }
-import ./matching { Event }
-import ./sharing { later_share }
 import ./scenes {
   Fleet, Person, SentLine, add_person, at, feb, fleet_with, parking, rule_broken_by, session,
   small_fleet, unmark_duplicates, with_server,
