@@ -220,7 +220,7 @@ test "a write-off takes a linked refund and leaves a stray one, which a clerk ma
   })
 }
 
-test "a write-off passes over the refunds that a clerk couldn't absorb by hand" {
+test "a write-off leaves every unlinked refund, so each can still go to its driver" {
   with_server(() => {
     fleet = small_fleet()
     _ = fleet.cy.load([
