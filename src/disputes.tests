@@ -71,3 +71,15 @@ test "when a dispute is upheld and rejected at once, one ruling stands" {
     expect fleet.ann.owes() == if statuses[0] == 200 { 0 } else { 4.50 }
   })
 }
+
+test "a rejection is final, and isn't listed among the line's decisions" {
+  with_server(() => {
+    fleet = small_fleet()
+    _ = fleet.cy.load([tag_toll("c", "10T12:00")])
+    id = fleet.dispute(fleet.ann, "c").int_at("id")
+    expect fleet.cy.rule_on(id, "reject").status() == 200
+    expect fleet.ann.owes() == 3 and fleet.decisions("c").is_empty()
+    late = fleet.cy.rule_on(id, "uphold")
+    expect late.status() == 409 and late.text_at("code") == "already_ruled"
+  })
+}

@@ -565,6 +565,34 @@ test "a charge of any amount holds up its duplicate until refunds have left noth
   })
 }
 
+test "a clerk may absorb a refund of a free crossing, which still holds up its duplicate" {
+  with_server(() => {
+    fleet = small_fleet()
+    _ = fleet.cy.load([free_toll(), plate_toll("plate", "10T12:00")])
+    _ = fleet.cy.load([free_toll().refund("r", 1)])
+    expect fleet.standing("r") == "pending exceeds_charge"
+    expect fleet.absorb("r").status() == 200
+    expect fleet.is_duplicate("plate", "tag") and fleet.ann.owes() == 0
+  })
+}
+
+test "a mistyped toll's right line keeps its place only if it comes with the refund" {
+  with_server(() => {
+    fleet = small_fleet()
+    right = tag_toll("right", "10T12:00")
+    mistyped = SentLine { ..right, reference: "mistyped", amount: 30 }
+    _ = fleet.cy.load([mistyped, plate_toll("plate", "10T12:00")])
+    expect fleet.is_duplicate("plate", "mistyped")
+    if each(true, false) {
+      _ = fleet.cy.load([mistyped.refund("r", 30), right])
+      expect fleet.ann.owes() == 3 and fleet.is_duplicate("plate", "right")
+    } else {
+      for line in [mistyped.refund("r", 30), right] { _ = fleet.cy.load([line]) }
+      expect fleet.ann.owes() == 4.50 and fleet.is_duplicate("right", "plate")
+    }
+  })
+}
+
 // ## Copies
 // A statement that's loaded again under another name for its issuer mustn't undo a refund.
 
@@ -586,6 +614,23 @@ test "refunding a line doesn't free its copy, until a clerk passes that on" {
     body = json.object().put("rental_id", fleet.anns).put("note", "It's still due").finish()
     expect cy.client.post("/lines/{second.id}/pass-on", body).status() == 200
     expect fleet.ann.owes() == 3
+  })
+}
+
+test "every copy is held as the duplicate of the first line, when that's refunded" {
+  with_server(() => {
+    fleet = small_fleet()
+    for issuer in ["Bridges", "Bridges Inc", "Bridges Ltd"] {
+      _ = fleet.cy.load([original()], issuer)
+    }
+
+    _ = fleet.cy.load([original().refund("R1", 3)])
+    all = fleet.lines()
+    for held in all[1..3] {
+      expect held.standing.hold == :duplicate and held.standing.duplicate_of == all[0].id
+    }
+
+    expect fleet.ann.owes() == 0
   })
 }
 

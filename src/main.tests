@@ -5,9 +5,30 @@ import server/access_test { Customer }
 import server/request_search
 import server/scenarios
 import server/test_db
-import ./scenes { Person, SentLine, add_person, admin, feb, small_fleet, toll, with_server }
+import ./scenes {
+  Person, SentLine, add_person, admin, feb, small_fleet, tag_toll, toll, with_server,
+}
 
 with scenarios, Keys, keys.KeyChecks = scenes.test_keys()
+
+// ## Errors
+
+test "an error has a code or a field only where there's one to give" {
+  with_server(() => {
+    fleet = small_fleet()
+    _ = fleet.cy.load([tag_toll("c", "10T12:00")])
+    id = fleet.line("c").id
+    replies = [
+      fleet.ann.client.get("/unrecovered"),
+      fleet.bo.client.get("/lines/{id}"),
+      fleet.cy.client.post("/lines/{id}/absorb", "\{}"),
+      fleet.pass_on("c", fleet.bos),
+    ]
+    expect replies.map(reply => reply.status()) == [403, 404, 400, 409]
+    expect replies.map(reply => json.decode<Map<Text, Text>>(reply.body).keys().join(" "))
+      == ["error", "error", "error field", "error code"]
+  })
+}
 
 // ## Faults
 

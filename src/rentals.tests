@@ -73,3 +73,13 @@ test "a rental is for a driver, runs forward and has already happened" {
     expect cy.write_rental(red, ann, tomorrow).text_at("code") == "bad_time"
   })
 }
+
+test "a pick-up may be up to five minutes ahead of the server's clock" {
+  with_server(() => {
+    (cy, ann) = (add_person("cy", "clerk"), add_person("ann", "driver"))
+    red = cy.add_car("red")
+    refusal = cy.write_rental(red, ann, "{Clock.now() + 6m}")
+    expect refusal.status() == 400 and refusal.text_at("code") == "bad_time"
+    expect cy.write_rental(red, ann, "{Clock.now() + 4m}").status() == 201
+  })
+}

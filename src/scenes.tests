@@ -192,6 +192,16 @@ pub fn Fleet.lines(self) -> List<Line> {
   json.decode<List<Line>>(@cy.client.get("/lines?limit=200").json_at("items"))
 }
 
+pub fn Fleet.evidence(self, reference: Str) -> Reply {
+  @cy.client.get("/lines/{@line(reference).id}/evidence")
+}
+
+// The actions of the clerks' decisions about a line, oldest first.
+pub fn Fleet.decisions(self, reference: Str) -> List<Text> {
+  evidence = @evidence(reference)
+  List.filled_by(evidence.int_at("decisions.size"), i => evidence.text_at("decisions.{i}.action"))
+}
+
 // Says where a line stands, as in "passed_on to ann" or "pending near_handover".
 pub fn Fleet.standing(self, reference: Str) -> Text {
   standing = @line(reference).standing

@@ -218,6 +218,17 @@ test "a clerk's link is divided in the same way, even if it's for more than is l
   })
 }
 
+test "a session's refund can't be passed on or shared by itself" {
+  with_server(() => {
+    fleet = small_fleet()
+    _ = fleet.cy.load([session("c"), session("c").refund("r", 1)])
+    (passing_on, sharing) = (fleet.pass_on("r", fleet.anns), fleet.share("r"))
+    expect passing_on.status() == 409 and passing_on.text_at("code") == "follows_charge"
+    expect sharing.status() == 409 and sharing.text_at("code") == "not_shareable"
+    expect fleet.owed() == (0, 0)
+  })
+}
+
 // ## Duplicates
 
 fn plates_session() -> SentLine {
@@ -467,6 +478,18 @@ test "rejecting a dispute shares a crossing again only if the clerk says that it
     id = fleet.dispute(fleet.bo, "c").int_at("id")
     expect fleet.cy.rule_on(id, "reject").text_at("code") == "duplicate"
     expect fleet.cy.rule_on(id, "reject", true).status() == 200 and fleet.owed() == (30.62, 10.38)
+  })
+}
+
+test "a rejection is listed among a shared line's decisions only if it says that it's separate" {
+  is_separate = each(false, true)
+  with_server(() => {
+    fleet = small_fleet()
+    fleet.share_session()
+    id = fleet.dispute(fleet.bo, "c").int_at("id")
+    expect fleet.cy.rule_on(id, "reject", is_separate).status() == 200 and fleet.owed() == (15, 5)
+    expect fleet.decisions("c").join(" ")
+      == if is_separate { "share share_as_separate" } else { "share" }
   })
 }
 

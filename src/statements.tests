@@ -1,7 +1,7 @@
 import keys
 import tasks
 import server/scenarios
-import ./scenes { SentLine, add_person, feb, small_fleet, toll, with_server }
+import ./scenes { SentLine, add_person, feb, session, small_fleet, toll, with_server }
 
 with scenarios, Keys, keys.KeyChecks = scenes.test_keys()
 
@@ -61,5 +61,21 @@ test "a plate whose letters join up once its spaces are dropped is matched like 
     sent = [SentLine { ..toll("1", "10T12:00"), identifier }]
     expect fleet.cy.load(sent).int_at("passed_on") == 1
     expect fleet.cy.load(sent).int_at("already_loaded") == 1
+  })
+}
+
+test "the lists and the report find an issuer however it's spelled, and a statement exactly" {
+  with_server(() => {
+    fleet = small_fleet()
+    _ = fleet.cy.load([session("c")])
+    for (query, count, paid) in [
+      ("issuer=bridges-&statement=February", 1, "20.00"),
+      ("issuer=Bridges&statement=february", 0, "0.00"),
+      ("issuer=--", 0, "0.00"),
+    ] {
+      expect fleet.cy.client.get("/lines?{query}").int_at("items.size") == count
+      expect fleet.cy.shareable(query).size == count
+      expect fleet.cy.client.get("/unrecovered?{query}").json_at("totals.paid") == paid
+    }
   })
 }

@@ -6,7 +6,7 @@ import tasks
 import server/scenarios { Reply }
 import ./lines { Money }
 import ./scenes {
-  Fleet, SentLine, feb, fleet_with, parking, plate_toll, small_fleet, tag_toll, toll, with_server,
+  SentLine, feb, fleet_with, parking, plate_toll, small_fleet, tag_toll, toll, with_server,
 }
 
 with scenarios, Keys, keys.KeyChecks = scenes.test_keys()
@@ -14,10 +14,6 @@ with scenarios, Keys, keys.KeyChecks = scenes.test_keys()
 fn total(reply: Reply) -> (Int, Money) {
   expect reply.status() == 200
   (reply.int_at("lines"), json.decode<Money>(reply.json_at("amount")))
-}
-
-fn Fleet.evidence(self, reference: Str) -> Reply {
-  @cy.client.get("/lines/{@line(reference).id}/evidence")
 }
 
 fn costing(amount: Money, reference: Str, time: Str) -> SentLine {
