@@ -30,7 +30,7 @@ pub fn automatically(charge: Line, facts: Facts, fleet: Policy) -> Standing {
 
   // A shared line is only matched again once it can't stay shared, which ends its approval.
   spec has_lost_approval =
-    charge.standing.needs_clerk or charge.standing.later_rental_id is not none
+    charge.standing.has_approval_ended or charge.standing.later_rental_id is not none
 
   spec is_beyond_doubt = is_clear
     and not is_a_repeat(charge, facts, fleet)
@@ -52,7 +52,7 @@ pub fn automatically(charge: Line, facts: Facts, fleet: Policy) -> Standing {
   claim (result.hold == :approval_ended) == (is_beyond_doubt and has_lost_approval)
   claim (result.hold == :unknown_end)
     == (is_beyond_doubt and not has_lost_approval and charge.is_end_unknown)
-  claim result.needs_clerk == has_lost_approval
+  claim result.has_approval_ended == has_lost_approval
 
   // Nobody is charged for a session that may have run on into another driver's time.
   claim if charge.is_end_unknown { result.status == :pending }
@@ -83,16 +83,21 @@ pub fn automatically(charge: Line, facts: Facts, fleet: Policy) -> Standing {
     matching.is_true_reason(reason, event, facts.fitting, facts.rentals, margin)
   }
 
-  needs_clerk = charge.standing.needs_clerk or charge.standing.is_shared()
+  has_approval_ended = charge.standing.has_approval_ended or charge.standing.is_shared()
   if duplicates.original_of(charge, facts.neighbors, fleet.duplicate_window) is some(original) {
-    return Standing { status: :pending, hold: :duplicate, duplicate_of: original.id, needs_clerk }
+    return Standing {
+      status: :pending,
+      hold: :duplicate,
+      duplicate_of: original.id,
+      has_approval_ended,
+    }
   }
 
   match matching.judge(charge.event(), facts.fitting, facts.rentals, fleet.handover_margin) {
-    :charge(_) if needs_clerk => ledger.approval_ended()
+    :charge(_) if has_approval_ended => ledger.approval_ended()
     :charge(_) if charge.is_end_unknown => ledger.pending(:unknown_end)
     :charge(rental) => ledger.passed_on(rental)
-    :hold(reason) => Standing { ..ledger.pending(reason), needs_clerk }
+    :hold(reason) => Standing { ..ledger.pending(reason), has_approval_ended }
   }
 }
 

@@ -61,7 +61,8 @@ pub fn original_of(line: Line, neighbors: [Line], window: Duration) -> Line? {
 }
 
 // ## What the claims mean
-// These are written from NOTES.md. All that they share with the code above is `spelling.key`.
+// README.md says what one crossing is, and NOTES.md says which of its lines keeps its place. These
+// are written from those, and all that they share with the code above is `spelling.key`.
 
 pub spec fn is_one_crossing(a: Details, b: Details, window: Duration) -> Bool {
   apart = max(a.starts_at, b.starts_at) - min(a.starts_at, b.starts_at)

@@ -69,7 +69,7 @@ data History {
   lines: List<Line> = [],         // As they stood after the last step.
   moved_by_hand: List<Int> = [],  // The lines that a clerk or a driver has moved since.
   approved: Set<Under> = Set(),
-  needs_clerk: Set<Int> = Set(),  // The lines whose approval has ended.
+  approval_ended: Set<Int> = Set(),
   separate: Set<Under> = Set(),
   disputed: Set<Under> = Set(),  // Those that were upheld are removed.
   open: List<OpenDispute> = [],
@@ -120,7 +120,7 @@ fn History.end_approvals(edit self, its_lines: [Line], end: Moment) {
     is_near =
       line.details.starts_at - @papers.margin <= end <= line.details.ends_at + @papers.margin
     if is_near and line.standing.status == :passed_on and @approved.has(under_of(line)) {
-      _ = @needs_clerk.add(line.id.value)
+      _ = @approval_ended.add(line.id.value)
     }
   }
 }
@@ -315,7 +315,7 @@ fn History.outcome_if_it_fits(self, line: Line, is_separate: Bool) -> Text {
 fn History.check_approved(edit self, id: Int, rentals: [Int], is_separate: Bool) {
   under = (id, rentals[0])
   _ = @approved.add(under)
-  _ = @needs_clerk.swap_remove(under.0)
+  _ = @approval_ended.swap_remove(under.0)
   if is_separate { _ = @separate.add(under) }
   @check_moved(id, :passed_on, rentals)
 }
@@ -657,7 +657,7 @@ fn lines_seen_by(person: Person) -> List<Line> {
 fn History.check(edit self) {
   for was in @lines.filter(line => is_shared(line) and line.standing.status == :passed_on) {
     if not is_refund(was) and @sharers(was) != rentals_of(was) {
-      _ = @needs_clerk.add(was.id.value)
+      _ = @approval_ended.add(was.id.value)
     }
   }
 
@@ -693,14 +693,14 @@ fn History.is_rightly_charged(self, line: Line) -> Bool {
   if is_shared(line) {
     return shares_of(line) == @fair_shares(line)
       and @approved.has(under_of(line))
-      and not @needs_clerk.has(line.id.value)
+      and not @approval_ended.has(line.id.value)
   }
 
   hire = @papers.answerable(line) else return false
   line.standing.rental_id?.value == hire.id
     and line.standing.driver_id?.value == hire.driver
     and (@papers.doubt(line) is none or @approved.has(under_of(line)))
-    and not @needs_clerk.has(line.id.value)
+    and not @approval_ended.has(line.id.value)
 }
 
 fn History.fair_shares(self, line: Line) -> List<Share> {
@@ -748,7 +748,7 @@ fn History.check_charge(self, line: Line, all: [Line]) {
       twin.id == line.standing.duplicate_of and twin.standing.duplicate_of != line.id
     })
     some(reason) => if @papers.doubt(line) is none | some(:unknown_end)
-        and @needs_clerk.has(line.id.value) {
+        and @approval_ended.has(line.id.value) {
       expect reason == :approval_ended
     } else {
       expect reason == @papers.doubt(line)

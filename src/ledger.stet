@@ -3,8 +3,8 @@ import json { Json }
 import sql { Row }
 import server/row_ids { Id }
 import ./access { Accounts, Lines, Rentals }
+import ./holds { Hold }
 import ./lines { Amount, Money }
-import ./matching { Hold }
 import ./rentals { Rental }
 
 pub type Status = pending | passed_on | disputed | absorbed
@@ -19,7 +19,8 @@ pub data Standing {
   rental_id: Id<Rentals>? = none,
   driver_id: Id<Accounts>? = none,
   duplicate_of: Id<Lines>? = none,
-  needs_clerk: Bool = false,  // Its approval has ended, so only a clerk may pass it on again.
+  // A clerk's approval of it has ended, so it waits for another, whatever else holds it.
+  has_approval_ended: Bool = false,
 
   // These are for a shared line.
   later_rental_id: Id<Rentals>? = none,
@@ -30,18 +31,18 @@ pub data Standing {
   where (hold is not none) == (status == :pending)
     and (driver_id is not none) == (status is :passed_on | :disputed)
     and (rental_id is not none) == (driver_id is not none)
-    and (status == :pending or not needs_clerk)
+    and (status == :pending or not has_approval_ended)
     and (later_rental_id is none or rental_id is not none)
     and (later_driver_id is none) == (later_rental_id is none)
     and (later_amount is none) == (later_rental_id is none)
     and (handover_at is none) == (later_rental_id is none)
 
-pub Standing is Row
+pub Standing is Row { has_approval_ended as "needs_clerk" }
 
 pub fn pending(hold: Hold) -> Standing { Standing { status: :pending, hold } }
 
 pub fn approval_ended() -> Standing {
-  Standing { status: :pending, hold: :approval_ended, needs_clerk: true }
+  Standing { status: :pending, hold: :approval_ended, has_approval_ended: true }
 }
 
 pub fn absorbed() -> Standing { Standing { status: :absorbed } }

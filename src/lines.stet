@@ -8,9 +8,10 @@ import server/owned
 import server/row_ids { Id }
 import server/verbs { Verbs }
 import ./access { Lines, User }
+import ./holds { Hold }
 import ./identifier { Identifier }
 import ./ledger { Standing, Status }
-import ./matching { Event, Hold }
+import ./matching { Event }
 import ./shown
 import ./spelling
 

@@ -1,32 +1,12 @@
 // Whose toll was it? These rules take the facts and give an answer, and use no database.
-import json { Json }
-import sql { Row }
 import ./cars { Fitting }
+import ./holds { Hold }
 import ./identifier { Identifier }
 import ./rentals { Rental }
 
-// What a line is for. A toll starts and ends at the same moment.
+// What a line is for. One that came with no end, as a toll usually does, ends as it starts.
 pub data Event { identifier: Identifier, starts_at: Moment, ends_at: Moment }
   where starts_at <= ends_at
-
-// Why a line is waiting for a clerk.
-pub type Hold =
-  | unknown_identifier   // No car had the plate or the tag then.
-  | near_fitting_change  // The plate or the tag was put on or taken off at about that time.
-  | near_handover
-  | no_rental
-  | unsigned_pickup
-  | not_returned  // The return sheet may just not have been entered yet.
-  | unsigned_return
-  | duplicate
-  | approval_ended  // Its paperwork leaves no doubt.
-  | unknown_end     // It's a session that came with no end, and nothing else holds it.
-  | unknown_charge  // The rest are for a refund that isn't linked to a charge.
-  | other_identifier
-  | exceeds_charge
-
-pub Hold is Json
-pub Hold is Row
 
 pub type Verdict = charge(Rental) | hold(Hold)
 

@@ -1,7 +1,7 @@
-// A test's own copy of the fleet's paperwork, and what NOTES.md says follows from it. It's slow and
-// plain, and calls none of the server's rules or queries.
+// A test's own copy of the fleet's paperwork, and what README.md and NOTES.md say follows from it.
+// It's slow and plain, and calls none of the server's rules or queries.
+import ./holds { Hold }
 import ./lines { Details, Money }
-import ./matching { Hold }
 import ./shown { Line }
 
 pub data Span { since: Moment, until: Moment? }

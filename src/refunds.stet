@@ -1,9 +1,9 @@
 // An issuer's refund is a line with a negative amount. Once it's linked to its charge, it stands
 // wherever that does, so it goes to whoever bears the charge.
 import sql { Row }
+import ./holds { Hold }
 import ./ledger { Standing }
 import ./lines { Line, Money }
-import ./matching { Hold }
 import ./sharing
 
 // A charge, and how much of it hasn't been refunded.

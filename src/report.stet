@@ -5,9 +5,9 @@ import server/db { Tx }
 import server/http
 import server/verbs { Verbs }
 import ./access { Clerk }
+import ./holds { Hold }
 import ./ledger { Status }
 import ./lines { Money }
-import ./matching { Hold }
 import ./spelling
 
 pub fn add_routes(edit router: http.Router<Text>) { router.query("GET /unrecovered", show_report) }

@@ -5,9 +5,9 @@ import server/row_ids { Id }
 import ./access { Accounts, Lines, Rentals, User }
 import ./cars { Fitting }
 import ./decide
+import ./holds { Hold }
 import ./ledger { Share, Status }
 import ./lines { Details }
-import ./matching { Hold }
 import ./rentals { Rental }
 
 pub data Standing is Json {

@@ -36,7 +36,8 @@ data NewLine is Json {
   refund_of: Label? = none,
 }
 
-// A toll takes no time, and a refund's own time plays no part in who gets it.
+// A toll that gives no end is taken to end as it starts, and a refund's own time plays no part in
+// who gets it.
 fn NewLine.is_end_unknown(self) -> Bool { @ends_at is none and @kind != :toll and @amount >= 0 }
 
 type NewLines = List<NewLine> where 1 <= it.size <= max_lines
