@@ -1,8 +1,8 @@
 // Puts the rules together, to say where a charge should stand. Nothing here uses the database.
 import server/row_ids { Id }
-import ./access { Lines, Rentals }
+import ./access { Rentals }
 import ./cars { Fitting }
-import ./duplicates
+import ./duplicates { Neighbor }
 import ./ledger { Standing }
 import ./lines { Line }
 import ./matching
@@ -14,10 +14,7 @@ import ./sharing
 pub data Facts {
   fitting: Fitting? = none,    // Which car had the plate or the tag.
   rentals: List<Rental> = [],  // That car's rentals, within the handover margin.
-  neighbors: List<Line> = [],  // That car's other charges that stand, and are close in time.
-  // Those neighbors that have been refunded in full, and stand only because they were disputed or
-  // this is their copy.
-  refunded: List<Id<Lines>> = [],
+  neighbors: List<Neighbor> = [],
 }
 
 // Where a charge stands if no clerk has a say.
@@ -59,8 +56,8 @@ pub fn automatically(charge: Line, facts: Facts, fleet: Policy) -> Standing {
 
   // Nobody is charged for a crossing that they're paying for, disputing or were let off.
   claim every other in facts.neighbors {
-    if other.standing.status is :passed_on | :disputed | :absorbed
-        and duplicates.is_one_crossing(other.details, charge.details, fleet.duplicate_window) {
+    if other.line.standing.status is :passed_on | :disputed | :absorbed
+        and duplicates.is_one_crossing(other.line.details, charge.details, fleet.duplicate_window) {
       result.status == :pending
     }
   }
@@ -69,7 +66,8 @@ pub fn automatically(charge: Line, facts: Facts, fleet: Policy) -> Standing {
   claim (result.hold == :duplicate) == is_a_repeat(charge, facts, fleet)
   claim if result.hold == :duplicate {
     any other in facts.neighbors {
-      result.duplicate_of == other.id and duplicates.repeats(charge, other, fleet.duplicate_window)
+      result.duplicate_of == other.line.id
+        and duplicates.repeats(charge, other.line, fleet.duplicate_window)
     }
   } else {
     result.duplicate_of is none
@@ -88,7 +86,7 @@ pub fn automatically(charge: Line, facts: Facts, fleet: Policy) -> Standing {
     return Standing {
       status: :pending,
       hold: :duplicate,
-      duplicate_of: original.id,
+      duplicate_of: original.line.id,
       has_approval_ended,
     }
   }
@@ -140,9 +138,9 @@ fn is_charged_already(charge: Line, facts: Facts, fleet: Policy) -> Bool {
   claim result == is_on_a_driver_already(charge, facts, fleet)
 
   facts.neighbors.any(other => {
-    other.standing.driver_id is not none
-      and not facts.refunded.has(other.id)
-      and duplicates.is_same_crossing(other.details, charge.details, fleet.duplicate_window)
+    other.line.standing.driver_id is not none
+      and not other.is_refunded_in_full
+      and duplicates.is_same_crossing(other.line.details, charge.details, fleet.duplicate_window)
   })
 }
 
@@ -275,12 +273,14 @@ spec fn is_shared_fairly(standing: Standing, line: Line, facts: Facts) -> Bool {
 // and some of that hasn't been refunded.
 spec fn is_on_a_driver_already(charge: Line, facts: Facts, fleet: Policy) -> Bool {
   any other in facts.neighbors {
-    other.standing.status is :passed_on | :disputed
-      and not facts.refunded.has(other.id)
-      and duplicates.is_one_crossing(other.details, charge.details, fleet.duplicate_window)
+    other.line.standing.status is :passed_on | :disputed
+      and not other.is_refunded_in_full
+      and duplicates.is_one_crossing(other.line.details, charge.details, fleet.duplicate_window)
   }
 }
 
 spec fn is_a_repeat(charge: Line, facts: Facts, fleet: Policy) -> Bool {
-  any other in facts.neighbors { duplicates.repeats(charge, other, fleet.duplicate_window) }
+  any other in facts.neighbors {
+    duplicates.repeats(charge, other.line, fleet.duplicate_window)
+  }
 }

@@ -50,13 +50,20 @@ fn comes_before(other: Line, line: Line) -> Bool {
   other.details.identifier.kind == :tag
 }
 
-// Returns the line that this one seems to repeat.
-pub fn original_of(line: Line, neighbors: [Line], window: Duration) -> Line? {
-  claim if result is some(original) { neighbors.has(original) and repeats(line, original, window) }
-  claim (result is not none) == any other in neighbors { repeats(line, other, window) }
+// Another of the car's charges, which is close in time and still stands. One that has been refunded
+// in full only stands if it's disputed or was let off, or against its own copy.
+pub data Neighbor { line: Line, is_refunded_in_full: Bool }
+
+// Returns the neighbor that this line seems to repeat.
+pub fn original_of(line: Line, neighbors: [Neighbor], window: Duration) -> Neighbor? {
+  claim if result is some(original) {
+    neighbors.has(original) and repeats(line, original.line, window)
+  }
+
+  claim (result is not none) == any other in neighbors { repeats(line, other.line, window) }
 
   neighbors.first_where(other => {
-    is_same_crossing(other.details, line.details, window) and comes_before(other, line)
+    is_same_crossing(other.line.details, line.details, window) and comes_before(other.line, line)
   })
 }
 
@@ -131,8 +138,8 @@ pub proof fn one_stay_is_one_crossing(a: Details, b: Details, moment: Moment, wi
 }
 
 // A crossing is never held for one that's plainly another, such as the drive back.
-pub proof fn separate_crossings_are_not_held(line: Line, other: Line, window: Duration) {
-  spec (a, b) = (line.details, other.details)
+pub proof fn separate_crossings_are_not_held(line: Line, other: Neighbor, window: Duration) {
+  spec (a, b) = (line.details, other.line.details)
   spec apart = max(a.starts_at - b.starts_at, b.starts_at - a.starts_at)
 
   require window >= 0s
@@ -149,10 +156,13 @@ pub proof fn separate_crossings_are_not_held(line: Line, other: Line, window: Du
 }
 
 // Two new lines for one crossing aren't both let through, and don't hold each other up.
-pub proof fn one_of_a_pair_is_held(a: Line, b: Line, window: Duration) {
+pub proof fn one_of_a_pair_is_held(first: Neighbor, second: Neighbor, window: Duration) {
+  spec (a, b) = (first.line, second.line)
+
   require a.id != b.id and a.standing.status == :pending and b.standing.status == :pending
+
   claim if is_same_crossing(a.details, b.details, window) {
-    (original_of(a, [b], window) is none) != (original_of(b, [a], window) is none)
+    (original_of(a, [second], window) is none) != (original_of(b, [first], window) is none)
   }
 }
 

@@ -137,13 +137,12 @@ pub fn facts_about(edit tx: Tx, charge: Line) -> Facts {
   fitting = fitting_at(edit tx, charge.event()) else return Facts {}
   neighbors = neighbors_of(edit tx, fitting, charge)
     .filter(other => other.stands_against(charge))
-    .map(other => other.refundable)
-  Facts {
-    fitting,
-    rentals: rentals_near(edit tx, fitting, charge.event()),
-    neighbors: neighbors.map(other => other.charge),
-    refunded: neighbors.filter(other => other.is_refunded_in_full()).map(other => other.charge.id),
-  }
+    .map(other => duplicates.Neighbor {
+      line: other.refundable.charge,
+      is_refunded_in_full: other.refundable.is_refunded_in_full(),
+    })
+
+  Facts { fitting, rentals: rentals_near(edit tx, fitting, charge.event()), neighbors }
 }
 
 // Returns the charges with some other hold than `duplicate` that may repeat one of these. It's
@@ -193,7 +192,7 @@ fn mark_duplicates(edit tx: Tx, changed: [Id<Lines>]) {
     original =
       duplicates.original_of(held, neighbors, policy.current().duplicate_window) else continue
     tx.execute("""
-      update {access.every_line_to_move()} set hold = 'duplicate', duplicate_of = {original.id}
+      update {access.every_line_to_move()} set hold = 'duplicate', duplicate_of = {original.line.id}
       where id = {held.id} or charge_id = {held.id}
       """)
   }

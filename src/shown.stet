@@ -70,5 +70,6 @@ pub spec fn may_see(user: User, line: Line) -> Bool {
 pub data Facts is Json { fitting: Fitting?, rentals: List<Rental>, neighbors: List<Line> }
 
 pub fn facts(found: decide.Facts) -> Facts {
-  Facts { fitting: found.fitting, rentals: found.rentals, neighbors: found.neighbors.map(in_full) }
+  neighbors = found.neighbors.map(other => in_full(other.line))
+  Facts { fitting: found.fitting, rentals: found.rentals, neighbors }
 }
