@@ -9,7 +9,7 @@ import server/row_ids { Id }
 import server/verbs { Verbs }
 import ./access { Clerk, ClerkInTurn, Lines, Rentals }
 import ./lines { Line }
-import ./settlement
+import ./settlement { Approval }
 import ./shown
 
 pub fn add_routes(edit router: http.Router<Text>) {
@@ -85,23 +85,43 @@ pub fn record_absorbed(turn: ClerkInTurn, edit tx: Tx, ids: [Id<Lines>], note: N
     """)
 }
 
-// `separate_crossing` says that the line only looks like one that a driver has been charged for.
+pub fn action_of(approval: Approval) -> Action {
+  match (approval.payer, approval.is_separate_crossing) {
+    (:rental(_), false) => :pass_on
+    (:rental(_), true) => :pass_on_as_separate
+    (:both_rentals, false) => :share
+    (:both_rentals, true) => :share_as_separate
+  }
+}
+
+fn approve(
+  turn: ClerkInTurn,
+  edit tx: Tx,
+  id: Id<Lines>,
+  approval: Approval,
+  note: Note,
+) -> shown.Line {
+  line = find_undisputed(turn, edit tx, id)
+  settlement.approve(edit tx, line, approval)
+  record(turn, edit tx, id, action_of(approval), note)
+}
+
 data PassOn is Json { rental_id: Id<Rentals>, note: Note, separate_crossing: Bool = false }
 
 fn pass_on(turn: ClerkInTurn, edit tx: Tx, id: Id<Lines>, sent: PassOn) -> shown.Line {
-  line = find_undisputed(turn, edit tx, id)
-  settlement.pass_on(edit tx, line, sent.rental_id, sent.separate_crossing)
-  action: Action = if sent.separate_crossing { :pass_on_as_separate } else { :pass_on }
-  record(turn, edit tx, id, action, sent.note)
+  approval = Approval {
+    payer: :rental(sent.rental_id),
+    is_separate_crossing: sent.separate_crossing,
+  }
+
+  approve(turn, edit tx, id, approval, sent.note)
 }
 
 data Share is Json { note: Note, separate_crossing: Bool = false }
 
 fn share(turn: ClerkInTurn, edit tx: Tx, id: Id<Lines>, sent: Share) -> shown.Line {
-  line = find_undisputed(turn, edit tx, id)
-  settlement.share(edit tx, line, sent.separate_crossing)
-  action: Action = if sent.separate_crossing { :share_as_separate } else { :share }
-  record(turn, edit tx, id, action, sent.note)
+  approval = Approval { payer: :both_rentals, is_separate_crossing: sent.separate_crossing }
+  approve(turn, edit tx, id, approval, sent.note)
 }
 
 data Absorb is Json { note: Note }

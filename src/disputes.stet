@@ -10,9 +10,9 @@ import server/row
 import server/row_ids { Id }
 import server/verbs { Verbs }
 import ./access { Accounts, ClerkInTurn, Disputes, Lines, Rentals, User, UserInTurn }
-import ./decisions { Action, Note }
+import ./decisions { Note }
 import ./lines { Line }
-import ./settlement
+import ./settlement { Approval }
 
 pub fn add_routes(edit router: http.Router<Text>) {
   router.change("POST /lines/:id/dispute", open)
@@ -126,20 +126,17 @@ data Rejection is Json { answer: Note, separate_crossing: Bool = false }
 // The facts may have changed while the dispute was open, so the line is checked as any other is.
 fn reject(turn: ClerkInTurn, edit tx: Tx, id: Id<Disputes>, ruling: Rejection) -> Dispute {
   (dispute, line) = close(turn, edit tx, id, :rejected, ruling.answer)
-  if line.standing.is_shared() {
-    settlement.share(edit tx, line, ruling.separate_crossing)
-  } else {
-    settlement.pass_on(edit tx, line, dispute.rental_id, ruling.separate_crossing)
+  approval = Approval {
+    payer: if line.standing.is_shared() { :both_rentals } else { :rental(dispute.rental_id) },
+    is_separate_crossing: ruling.separate_crossing,
   }
 
-  if ruling.separate_crossing {
-    action: Action = if line.standing.is_shared() {
-      :share_as_separate
-    } else {
-      :pass_on_as_separate
-    }
+  settlement.approve(edit tx, line, approval)
 
-    _ = decisions.record(turn, edit tx, line.id, action, ruling.answer)
+  // The dispute is the record of a plain rejection. The database's rule charged_once looks for a
+  // decision that says that the crossing is separate.
+  if approval.is_separate_crossing {
+    _ = decisions.record(turn, edit tx, line.id, decisions.action_of(approval), ruling.answer)
   }
 
   dispute

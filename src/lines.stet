@@ -65,6 +65,18 @@ pub fn Line.event(self) -> Event {
   Event { identifier, starts_at, ends_at }
 }
 
+// Keeps the lines of an issuer, however that's spelled, and of a statement, where those are given.
+pub fn loaded_from(
+  take among: sql.Rows<Lines>,
+  issuer: Str?,
+  statement: Str? = none,
+) -> sql.Rows<Lines> {
+  var rows = among
+  if issuer is some(name) { rows = rows.where("issuer = {spelling.key(name)}") }
+  if statement is some(name) { rows = rows.where("statement = {name}") }
+  rows
+}
+
 data Filter is http.Query {
   status: Status? = none,
   hold: Hold? = none,
@@ -87,8 +99,7 @@ fn list_lines(user: User, filter: Filter, paging: owned.Wanted<200>) -> Page<sho
 
   if filter.status is some(status) { rows = rows.where("status = {status}") }
   if filter.hold is some(hold) { rows = rows.where("hold = {hold}") }
-  if filter.issuer is some(issuer) { rows = rows.where("issuer = {spelling.key(issuer)}") }
-  if filter.statement is some(statement) { rows = rows.where("statement = {statement}") }
+  rows = loaded_from(rows, filter.issuer, filter.statement)
   if filter.reference is some(reference) { rows = rows.where("reference = {reference}") }
   if filter.identifier is some(wanted) { rows = rows.where("identifier = {wanted}") }
   page = db.page<Line>(rows, "id", paging.page())

@@ -8,7 +8,6 @@ import ./access { Clerk }
 import ./holds { Hold }
 import ./ledger { Status }
 import ./lines { Money }
-import ./spelling
 
 pub fn add_routes(edit router: http.Router<Text>) { router.query("GET /unrecovered", show_report) }
 
@@ -58,9 +57,7 @@ data Filter is http.Query { issuer: Text? = none, statement: Text? = none }
 data Report is Json { totals: Totals, groups: List<Group> }
 
 fn show_report(clerk: Clerk, edit tx: Tx, filter: Filter) -> Report {
-  var rows = access.lines_to_read(clerk)
-  if filter.issuer is some(issuer) { rows = rows.where("issuer = {spelling.key(issuer)}") }
-  if filter.statement is some(statement) { rows = rows.where("statement = {statement}") }
+  rows = lines.loaded_from(access.lines_to_read(clerk), filter.issuer, filter.statement)
   groups = tx.all<Group>("""
     select issuer, status, hold, count(*) as lines, sum(amount) as amount
     from {rows} group by issuer, status, hold order by issuer, status, hold

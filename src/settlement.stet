@@ -204,38 +204,6 @@ fn match_charge(edit tx: Tx, charge: Line) {
   move(edit tx, charge, standing)
 }
 
-pub fn pass_on(edit tx: Tx, charge: Line, rental_id: Id<Rentals>, is_separate_crossing: Bool) {
-  if charge.is_refund() { fail follows_its_charge() }
-  access.record_settings(edit tx)
-  facts = facts_about(edit tx, charge)
-  standing = decide.by_clerk(
-    charge,
-    facts,
-    policy.current(),
-    rental_id,
-    is_separate_crossing,
-  ) catch refusal {
-    fail explain(refusal)
-  }
-
-  approve(edit tx, charge, standing)
-}
-
-pub fn share(edit tx: Tx, line: Line, is_separate_crossing: Bool) {
-  access.record_settings(edit tx)
-  facts = facts_about(edit tx, line)
-  standing = decide.shared_by_clerk(
-    line,
-    facts,
-    policy.current(),
-    is_separate_crossing,
-  ) catch refusal {
-    fail explain(refusal)
-  }
-
-  approve(edit tx, line, standing)
-}
-
 pub fn offer_to_share(edit tx: Tx, line: Line) -> Standing? {
   decide.offer_to_share(line, facts_about(edit tx, line), policy.current())
 }
@@ -271,7 +239,25 @@ fn explain(refusal: decide.Refusal) -> error.Error {
   }
 }
 
-fn approve(edit tx: Tx, charge: Line, standing: Standing) {
+// A line is passed on under one rental, or shared between the two that it runs across.
+pub type Payer = rental(Id<Rentals>) | both_rentals
+
+// A clerk's word that a line is to be charged. `is_separate_crossing` says that it only looks like
+// one that a driver has been charged for.
+pub data Approval { payer: Payer, is_separate_crossing: Bool }
+
+pub fn approve(edit tx: Tx, charge: Line, approval: Approval) {
+  Approval { payer, is_separate_crossing } = approval
+  if charge.is_refund() and payer is :rental(_) { fail follows_its_charge() }
+  access.record_settings(edit tx)
+  (facts, fleet) = (facts_about(edit tx, charge), policy.current())
+  standing = match payer {
+    :rental(id) => decide.by_clerk(charge, facts, fleet, id, is_separate_crossing)
+    :both_rentals => decide.shared_by_clerk(charge, facts, fleet, is_separate_crossing)
+  } catch refusal {
+    fail explain(refusal)
+  }
+
   move(edit tx, charge, standing)
   var changed: List<Id<Lines>> = [charge.id]
 

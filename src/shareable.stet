@@ -10,7 +10,6 @@ import ./ledger { Share }
 import ./lines { Line }
 import ./settlement
 import ./shown
-import ./spelling
 
 pub fn add_routes(edit router: http.Router<Text>) {
   // It may have to check as many lines as loading a statement does.
@@ -28,9 +27,8 @@ fn list_shareable(
   filter: Filter,
   paging: owned.Wanted<200>,
 ) -> Page<Item> {
-  var rows = access.lines_to_read(clerk).where("status = 'pending' and hold <> 'duplicate'")
-  if filter.issuer is some(issuer) { rows = rows.where("issuer = {spelling.key(issuer)}") }
-  if filter.statement is some(statement) { rows = rows.where("statement = {statement}") }
+  held = access.lines_to_read(clerk).where("status = 'pending' and hold <> 'duplicate'")
+  rows = lines.loaded_from(held, filter.issuer, filter.statement)
   items = first_shareable(edit tx, settlement.across_a_handover(rows), paging.page())
 
   // Paging just those lines gives a `next` only if there's another.

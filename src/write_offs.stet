@@ -7,7 +7,6 @@ import ./access { ClerkInTurn }
 import ./decisions { Note }
 import ./lines { Money }
 import ./settlement
-import ./spelling
 import ./times { Time }
 
 pub fn add_routes(edit router: http.Router<Text>) {
@@ -25,10 +24,9 @@ data Total is Json { lines: Int, amount: Money }
 fn write_off(turn: ClerkInTurn, edit tx: Tx, sent: WriteOff) -> Total {
   claim access.every_entry never called  // It has no way to reach a bill.
 
-  var small =
+  small =
     access.lines_to_read(turn.clerk).where("ends_at < {sent.before} and amount <= {sent.up_to}")
-  if sent.issuer is some(issuer) { small = small.where("issuer = {spelling.key(issuer)}") }
-  absorbed = settlement.write_off(edit tx, small)
+  absorbed = settlement.write_off(edit tx, lines.loaded_from(small, sent.issuer))
   decisions.record_absorbed(turn, edit tx, absorbed.map(line => line.id), sent.note)
   Total { lines: absorbed.size, amount: absorbed.sum(line => line.amount) }
 }
