@@ -7,11 +7,16 @@ limits src/main.stet
 
   // One file says which rows a statement can reach.
   only src/access may use server/tables
-  only src/settlement may use src/access.every_fitting, src/access.every_rental, src/access.every_line
-  only src/settlement may use src/access.every_decision, src/access.every_dispute
-  only src/settlement may use src/access.every_line_to_move
   only src/rentals may use src/access.rentals, src/access.rentals_to_sign
-  only src/decisions may use src/settlement.facts_about
-  only src/bills may use src/access.every_entry
-  only src/settlement may use src/bills.post
   nobody may use db.unchecked
+
+  // Settlement reads everyone's rows, and each part of it gets just the tables that it searches.
+  only src/settlement/charges, src/settlement/linking, src/settlement/nearby may use src/access.every_line
+  only src/settlement/facts, src/settlement/nearby, src/settlement/rematching may use src/access.every_fitting
+  only src/settlement/facts, src/settlement/nearby may use src/access.every_rental, src/access.every_dispute
+  only src/settlement/facts may use src/access.every_decision
+  only src/decisions, src/settlement/by_hand, src/settlement/moves, src/settlement/rematching may use src/settlement/facts.about
+
+  // One file moves lines and posts to bills.
+  only src/settlement/moves may use src/access.every_line_to_move, src/bills.post
+  only src/bills may use src/access.every_entry

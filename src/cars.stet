@@ -10,14 +10,15 @@ import server/row_ids { Id }
 import server/verbs { Verbs }
 import ./access { Cars, Clerk, ClerkInTurn, Fittings }
 import ./identifier { Identifier }
-import ./settlement { Period }
+import ./paperwork { Period }
+import ./settlement/rematching
 import ./times { Time }
 
 pub fn add_routes(edit router: http.Router<Text>) {
   router.change("POST /cars", add_car)
   router.read("GET /cars", list_cars)
   router.read("GET /fittings", list_fittings)
-  router.with(settlement.paperwork_limits, group => {
+  router.with(paperwork.limits, group => {
     group.change("POST /fittings", add_fitting)
     group.change("PUT /fittings/:id/removal", record_removal)
     group.change("DELETE /fittings/:id", delete_fitting)
@@ -67,7 +68,7 @@ fn add_fitting(turn: ClerkInTurn, edit tx: Tx, new: NewFitting) -> Created<Fitti
     values ({car.id}, {new.identifier}, {new.fitted_at}, {new.removed_at}) returning *
     """))
 
-  settlement.fitting_changed(edit tx, fitting, fitting.period())
+  rematching.fitting_changed(edit tx, fitting, fitting.period())
   Created(fitting)
 }
 
@@ -93,10 +94,10 @@ fn record_removal(turn: ClerkInTurn, edit tx: Tx, id: Id<Fittings>, removal: Rem
   if after == before { return after }
 
   tx.save(access.fittings(turn), before, after)
-  settlement.removal_moved(edit tx, before, removal.at)
-  settlement.fitting_changed(edit tx, after, Period {
+  rematching.removal_moved(edit tx, before, removal.at)
+  rematching.fitting_changed(edit tx, after, Period {
     since: min(removal.at, before.removed_at else removal.at),
-    until: settlement.later_end(before.removed_at, removal.at),
+    until: paperwork.later_end(before.removed_at, removal.at),
   })
 
   after
@@ -106,5 +107,5 @@ fn record_removal(turn: ClerkInTurn, edit tx: Tx, id: Id<Fittings>, removal: Rem
 fn delete_fitting(turn: ClerkInTurn, edit tx: Tx, id: Id<Fittings>) {
   fitting = error.found(tx.find<Fitting>(access.fittings(turn), id))
   tx.delete(access.fittings(turn), fitting)
-  settlement.fitting_changed(edit tx, fitting, fitting.period())
+  rematching.fitting_changed(edit tx, fitting, fitting.period())
 }

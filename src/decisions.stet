@@ -9,7 +9,9 @@ import server/row_ids { Id }
 import server/verbs { Verbs }
 import ./access { Clerk, ClerkInTurn, Lines, Rentals }
 import ./lines { Line }
-import ./settlement { Approval }
+import ./settlement/by_hand { Approval }
+import ./settlement/facts
+import ./settlement/linking
 import ./shown
 
 pub fn add_routes(edit router: http.Router<Text>) {
@@ -55,8 +57,7 @@ fn show_evidence(clerk: Clerk, edit tx: Tx, id: Id<Lines>) -> Evidence {
   decisions = tx.all<Decision>(
     "select * from {access.decisions_to_read(clerk)} where line_id = {id} order by id"
   )
-  facts = shown.facts(settlement.facts_about(edit tx, line))
-  Evidence { line: shown.in_full(line), facts, decisions }
+  Evidence { line: shown.in_full(line), facts: shown.facts(facts.about(edit tx, line)), decisions }
 }
 
 // Records who decided, and returns the line as it now stands.
@@ -102,7 +103,7 @@ fn approve(
   note: Note,
 ) -> shown.Line {
   line = find_undisputed(turn, edit tx, id)
-  settlement.approve(edit tx, line, approval)
+  by_hand.approve(edit tx, line, approval)
   record(turn, edit tx, id, action_of(approval), note)
 }
 
@@ -128,7 +129,7 @@ data Absorb is Json { note: Note }
 
 fn absorb(turn: ClerkInTurn, edit tx: Tx, id: Id<Lines>, sent: Absorb) -> shown.Line {
   line = find_undisputed(turn, edit tx, id)
-  settlement.absorb(edit tx, line)
+  by_hand.absorb(edit tx, line)
   record(turn, edit tx, id, :absorb, sent.note)
 }
 
@@ -137,6 +138,6 @@ data Link is Json { charge_id: Id<Lines>, note: Note }
 fn link(turn: ClerkInTurn, edit tx: Tx, id: Id<Lines>, sent: Link) -> shown.Line {
   refund = find_line(turn, edit tx, id)
   charge = find_line(turn, edit tx, sent.charge_id)
-  settlement.link(edit tx, refund, charge)
+  linking.link(edit tx, refund, charge)
   record(turn, edit tx, id, :link, sent.note)
 }

@@ -12,7 +12,7 @@ import server/verbs { Verbs }
 import ./access { Accounts, ClerkInTurn, Disputes, Lines, Rentals, User, UserInTurn }
 import ./decisions { Note }
 import ./lines { Line }
-import ./settlement { Approval }
+import ./settlement/by_hand { Approval }
 
 pub fn add_routes(edit router: http.Router<Text>) {
   router.change("POST /lines/:id/dispute", open)
@@ -41,7 +41,7 @@ data Dispute is Json, Row {
 data NewDispute is Json { reason: Note }
 
 fn open(turn: UserInTurn, edit tx: Tx, id: Id<Lines>, new: NewDispute) -> Created<Dispute> {
-  claim before settlement.dispute(_, charge) {
+  claim before by_hand.dispute(_, charge) {
     access.may_see(turn.user, charge.standing.driver_id)
       or access.may_see(turn.user, charge.standing.later_driver_id)
   }
@@ -70,7 +70,7 @@ fn open(turn: UserInTurn, edit tx: Tx, id: Id<Lines>, new: NewDispute) -> Create
     values ({id}, {rental_id}, {driver_id}, {new.reason}) returning *
     """))
 
-  settlement.dispute(edit tx, line)
+  by_hand.dispute(edit tx, line)
   Created(dispute)
 }
 
@@ -117,7 +117,7 @@ data Upholding is Json { answer: Note }
 
 fn uphold(turn: ClerkInTurn, edit tx: Tx, id: Id<Disputes>, ruling: Upholding) -> Dispute {
   (dispute, line) = close(turn, edit tx, id, :upheld, ruling.answer)
-  settlement.absorb(edit tx, line)
+  by_hand.absorb(edit tx, line)
   dispute
 }
 
@@ -131,7 +131,7 @@ fn reject(turn: ClerkInTurn, edit tx: Tx, id: Id<Disputes>, ruling: Rejection) -
     is_separate_crossing: ruling.separate_crossing,
   }
 
-  settlement.approve(edit tx, line, approval)
+  by_hand.approve(edit tx, line, approval)
 
   // The dispute is the record of a plain rejection. The database's rule charged_once looks for a
   // decision that says that the crossing is separate.

@@ -1,5 +1,5 @@
-// The proofs hold for the facts that they're given. These tests check that settlement.stet finds
-// all of those, up to the last microsecond of the margin and the window.
+// The proofs hold for the facts that they're given. These tests check that settlement/ finds all
+// of those, up to the last microsecond of the margin and the window.
 import keys
 import server/scenarios
 import ./scenes { SentLine, at, feb, feb_moment, small_fleet, tag_toll, tick, toll, with_settings }

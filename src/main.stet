@@ -2,7 +2,7 @@
 // Any number of copies can share the database.
 //
 // The rules are pure functions, in matching.stet, duplicates.stet, sharing.stet, refunds.stet,
-// ledger.stet and decide.stet. settlement.stet finds the facts for them, and saves what they say.
+// ledger.stet and decide.stet. settlement/ finds the facts for them, and saves what they say.
 //
 // What must never happen, and what stops it:
 // - A driver is charged outside their own signed rental. See the claims in decide.stet, and the
@@ -18,12 +18,12 @@
 //   decide.automatically, and duplicates.tests.
 // - A refund is undone by passing on a copy of its charge. See duplicates.a_copy_gives_way, and
 //   duplicates.tests.
-// - A pending line gives way to another and doesn't say so. See settlement.mark_duplicates,
+// - A pending line gives way to another and doesn't say so. See moves.mark_duplicates,
 //   duplicates.tests and histories.tests.
 // - The bills hold a part of a line, or a driver more than their share. See ledger.postings, and
 //   billed_in_full_by_share.
 // - A refund goes to someone who didn't bear the charge. See refund_follows_shares and
-//   link_is_final, and for what a clerk may do, settlement.link, absorb and write_off.
+//   link_is_final, and for what a clerk may do, linking.link and by_hand.absorb.
 // - A refund leaves a driver with more than their share of what's left. See refunds.linked,
 //   shared_by_time and share_within_amount.
 // - An issued bill changes. See issued_bill_is_final, entry_is_final, entry_is_kept,
@@ -31,7 +31,7 @@
 // - Withdrawing a line changes a bill. See line_is_kept, and the entries' foreign key.
 // - A write-off changes a bill or a line that wasn't pending, or misreports its total. See the
 //   claim of write_offs.write_off, billed_in_full_by_share, and histories.tests.
-// - A write-off takes a refund without its charge. See settlement.write_off, and refunds.tests.
+// - A write-off takes a refund without its charge. See moves.write_off, and refunds.tests.
 // - A driver reaches another's rows. A statement can only name a table through access.stet, each
 //   read calls check_may_see, and main.tests and privacy.tests try each route.
 // - A driver sees the other's side of a shared line. See shown.to, and privacy.tests.

@@ -13,13 +13,14 @@ import server/verbs { Verbs }
 import ./access { Accounts, Cars, ClerkInTurn, Rentals, User, UserInTurn }
 import ./accounts { Account }
 import ./cars { Car }
-import ./settlement { Period }
+import ./paperwork { Period }
+import ./settlement/rematching
 import ./times { Time }
 
 pub fn add_routes(edit router: http.Router<Text>) {
   router.read("GET /rentals", list_rentals)
   router.query("GET /rentals/:id", show_rental)
-  router.with(settlement.paperwork_limits, group => {
+  router.with(paperwork.limits, group => {
     group.change("POST /rentals", add_rental)
     group.change("PUT /rentals/:id/return", record_return)
     group.change("POST /rentals/:id/pickup/signature", sign_pickup)
@@ -73,7 +74,7 @@ fn add_rental(turn: ClerkInTurn, edit tx: Tx, new: NewRental) -> Created<Rental>
     """))
 
   period = Period { since: rental.picked_up_at, until: rental.returned_at }
-  settlement.rental_changed(edit tx, rental, period)
+  rematching.rental_changed(edit tx, rental, period)
   Created(rental)
 }
 
@@ -149,11 +150,11 @@ fn change_rental(
 
   tx.save(rows, before, after)
   if after.returned_at != before.returned_at and after.returned_at is some(end) {
-    settlement.return_moved(edit tx, before, end)
+    rematching.return_moved(edit tx, before, end)
   }
 
-  until = settlement.later_end(before.returned_at, after.returned_at)
-  settlement.rental_changed(edit tx, after, Period { since: after.picked_up_at, until })
+  until = paperwork.later_end(before.returned_at, after.returned_at)
+  rematching.rental_changed(edit tx, after, Period { since: after.picked_up_at, until })
   after
 }
 

@@ -8,7 +8,7 @@ import server/verbs { Verbs }
 import ./access { Clerk, Lines }
 import ./ledger { Share }
 import ./lines { Line }
-import ./settlement
+import ./settlement/facts
 import ./shown
 
 pub fn add_routes(edit router: http.Router<Text>) {
@@ -29,7 +29,7 @@ fn list_shareable(
 ) -> Page<Item> {
   held = access.lines_to_read(clerk).where("status = 'pending' and hold <> 'duplicate'")
   rows = lines.loaded_from(held, filter.issuer, filter.statement)
-  items = first_shareable(edit tx, settlement.across_a_handover(rows), paging.page())
+  items = first_shareable(edit tx, facts.across_a_handover(rows), paging.page())
 
   // Paging just those lines gives a `next` only if there's another.
   found = access.lines_to_read(clerk).where("id = any({items.map(item => item.line.id.value)})")
@@ -44,7 +44,7 @@ fn first_shareable(edit tx: Tx, likely: sql.Rows<Lines>, wanted: PageRequest) ->
   loop {
     page = tx.page<Line>(likely, "id", PageRequest { after, limit: 200 })
     for line in page.items {
-      standing = settlement.offer_to_share(edit tx, line) else continue
+      standing = facts.offer_to_share(edit tx, line) else continue
       items.push(Item { line: shown.in_full(line), shares: standing.shares(line.details.amount) })
       if items.size > wanted.limit { return items }
     }

@@ -9,7 +9,7 @@ import ./access { ClerkInTurn }
 import ./identifier { Identifier }
 import ./ledger { Standing, Status }
 import ./lines { Amount, Details, Kind }
-import ./settlement
+import ./settlement/rematching
 import ./spelling
 import ./times { Time }
 
@@ -128,7 +128,7 @@ fn load(turn: ClerkInTurn, edit tx: Tx, statement: Statement) -> Created<Loaded>
   loaded = tx.insert_all(access.lines(turn), unseen)
   (issuer, references) =
     (spelling.key(statement.issuer), unseen.map(line => line.details.reference))
-  settlement.lines_loaded(edit tx, issuer, references)
+  rematching.lines_loaded(edit tx, issuer, references)
 
   statuses = tx.all<Status>("""
     select status from {access.lines(turn)} where issuer = {issuer} and reference = any({references})
