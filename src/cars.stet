@@ -94,12 +94,12 @@ fn record_removal(turn: ClerkInTurn, edit tx: Tx, id: Id<Fittings>, removal: Rem
   if after == before { return after }
 
   tx.save(access.fittings(turn), before, after)
-  rematching.removal_moved(edit tx, before, removal.at)
-  rematching.fitting_changed(edit tx, after, Period {
+  period = Period {
     since: min(removal.at, before.removed_at else removal.at),
     until: paperwork.later_end(before.removed_at, removal.at),
-  })
+  }
 
+  rematching.fitting_changed(edit tx, before, period, new_removal: removal.at)
   after
 }
 

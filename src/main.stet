@@ -18,7 +18,7 @@
 //   decide.automatically, and duplicates.tests.
 // - A refund is undone by passing on a copy of its charge. See duplicates.a_copy_gives_way, and
 //   duplicates.tests.
-// - A pending line gives way to another and doesn't say so. See moves.mark_duplicates,
+// - A pending line gives way to another and doesn't say so. See moves.in_batch,
 //   duplicates.tests and histories.tests.
 // - The bills hold a part of a line, or a driver more than their share. See ledger.postings, and
 //   billed_in_full_by_share.
@@ -31,7 +31,7 @@
 // - Withdrawing a line changes a bill. See line_is_kept, and the entries' foreign key.
 // - A write-off changes a bill or a line that wasn't pending, or misreports its total. See the
 //   claim of write_offs.write_off, billed_in_full_by_share, and histories.tests.
-// - A write-off takes a refund without its charge. See moves.write_off, and refunds.tests.
+// - A write-off takes a refund without its charge. See moves.Batch.write_off, and refunds.tests.
 // - A driver reaches another's rows. A statement can only name a table through access.stet, each
 //   read calls check_may_see, and main.tests and privacy.tests try each route.
 // - A driver sees the other's side of a shared line. See shown.to, and privacy.tests.

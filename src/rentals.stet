@@ -149,12 +149,9 @@ fn change_rental(
   if after == before { return after }
 
   tx.save(rows, before, after)
-  if after.returned_at != before.returned_at and after.returned_at is some(end) {
-    rematching.return_moved(edit tx, before, end)
-  }
-
+  new_return = if after.returned_at == before.returned_at { none } else { after.returned_at }
   until = paperwork.later_end(before.returned_at, after.returned_at)
-  rematching.rental_changed(edit tx, after, Period { since: after.picked_up_at, until })
+  rematching.rental_changed(edit tx, after, Period { since: after.picked_up_at, until }, new_return)
   after
 }
 

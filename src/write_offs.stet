@@ -6,7 +6,7 @@ import server/verbs { Verbs }
 import ./access { ClerkInTurn }
 import ./decisions { Note }
 import ./lines { Money }
-import ./settlement/moves
+import ./settlement/by_hand
 import ./times { Time }
 
 pub fn add_routes(edit router: http.Router<Text>) {
@@ -26,7 +26,7 @@ fn write_off(turn: ClerkInTurn, edit tx: Tx, sent: WriteOff) -> Total {
 
   small =
     access.lines_to_read(turn.clerk).where("ends_at < {sent.before} and amount <= {sent.up_to}")
-  absorbed = moves.write_off(edit tx, lines.loaded_from(small, sent.issuer))
+  absorbed = by_hand.write_off(edit tx, lines.loaded_from(small, sent.issuer))
   decisions.record_absorbed(turn, edit tx, absorbed.map(line => line.id), sent.note)
   Total { lines: absorbed.size, amount: absorbed.sum(line => line.amount) }
 }

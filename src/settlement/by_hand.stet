@@ -1,5 +1,6 @@
 // What happens to a line when a clerk decides about it, or its driver disputes it.
 import error
+import sql
 import server/db { Tx }
 import server/row_ids { Id }
 import ../access { Lines, Rentals }
@@ -20,26 +21,25 @@ pub type Payer = rental(Id<Rentals>) | both_rentals
 pub data Approval { payer: Payer, is_separate_crossing: Bool }
 
 pub fn approve(edit tx: Tx, charge: Line, approval: Approval) {
-  Approval { payer, is_separate_crossing } = approval
-  if charge.is_refund() and payer is :rental(_) { fail linking.follows_its_charge() }
-  access.record_settings(edit tx)
-  (found, fleet) = (facts.about(edit tx, charge), policy.current())
-  standing = match payer {
-    :rental(id) => decide.by_clerk(charge, found, fleet, id, is_separate_crossing)
-    :both_rentals => decide.shared_by_clerk(charge, found, fleet, is_separate_crossing)
+  if charge.is_refund() and approval.payer is :rental(_) { fail linking.follows_its_charge() }
+  moves.in_batch(edit tx, batch => {
+    standing = approval.standing_for(charge, facts.about(edit batch.tx, charge))
+    batch.move(charge, standing)
+
+    // If it has been refunded in full, it was only its dispute that held up its duplicates.
+    if charge.standing.status is :disputed | :absorbed {
+      rematching.review_duplicates_of(edit batch, charge.id)
+    }
+  })
+}
+
+fn Approval.standing_for(self, charge: Line, found: decide.Facts) -> Standing {
+  match @payer {
+    :rental(id) => decide.by_clerk(charge, found, policy.current(), id, @is_separate_crossing)
+    :both_rentals => decide.shared_by_clerk(charge, found, policy.current(), @is_separate_crossing)
   } catch refusal {
     fail explain(refusal)
   }
-
-  moves.move(edit tx, charge, standing)
-  var changed: List<Id<Lines>> = [charge.id]
-
-  // If it has been refunded in full, it was only its dispute that held up its duplicates.
-  if charge.standing.status is :disputed | :absorbed {
-    changed += rematching.review_duplicates_of(edit tx, charge.id)
-  }
-
-  moves.mark_duplicates(edit tx, changed)
 }
 
 fn explain(refusal: decide.Refusal) -> error.Error {
@@ -59,11 +59,18 @@ fn explain(refusal: decide.Refusal) -> error.Error {
 // The office may keep a refund only if it's for no charge that anyone here still bears.
 pub fn absorb(edit tx: Tx, line: Line) {
   if line.is_refund() and linking.is_owed(edit tx, line) { fail linking.follows_its_charge() }
-  moves.move(edit tx, line, ledger.absorbed())
-  moves.mark_duplicates(edit tx, [line.id])
+  moves.in_batch(edit tx, batch => batch.move(line, ledger.absorbed()))
+}
+
+pub fn write_off(edit tx: Tx, among: sql.Rows<Lines>) -> List<moves.Absorbed> {
+  var absorbed = List<moves.Absorbed>()
+  moves.in_batch(edit tx, batch => absorbed = batch.write_off(among))
+  absorbed
 }
 
 pub fn dispute(edit tx: Tx, charge: Line) {
-  moves.move(edit tx, charge, Standing { ..charge.standing, status: :disputed })
-  moves.mark_duplicates(edit tx, [charge.id])
+  moves.in_batch(edit tx, batch => batch.move(charge, Standing {
+    ..charge.standing,
+    status: :disputed,
+  }))
 }

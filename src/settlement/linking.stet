@@ -2,12 +2,11 @@
 import error
 import server/db { Tx }
 import server/row
-import server/row_ids { Id }
-import ../access { Lines }
+import ../access
 import ../lines { Details, Line }
 import ../refunds { Refundable }
 import ./charges
-import ./moves
+import ./moves { Batch }
 import ./rematching
 
 internal fn follows_its_charge() -> error.Error {
@@ -35,13 +34,11 @@ internal fn is_owed(edit tx: Tx, refund: Line) -> Bool {
     is not none
 }
 
-// Returns the charges that were matched again.
-fn save_refund(edit tx: Tx, before: Line, after: Line) -> List<Id<Lines>> {
-  moves.save(edit tx, before, after)
+fn save_refund(edit batch: Batch, before: Line, after: Line) {
+  batch.save_refund(before, after)
 
   // If that was the last of the charge, a line that seemed to repeat it is the one to pass on.
-  id = after.charge_id else return []
-  rematching.review_duplicates_of(edit tx, id)
+  if after.charge_id is some(id) { rematching.review_duplicates_of(edit batch, id) }
 }
 
 // A clerk says which charge a refund is for. It's final.
@@ -60,28 +57,25 @@ pub fn link(edit tx: Tx, refund: Line, charge: Line) {
     fail follows_its_charge()
   }
 
-  access.record_settings(edit tx)
   original = row.required(
     tx.one<Refundable>("select * from {charges.refundable()} chosen where id = {charge.id}")
   )
-  matched = save_refund(edit tx, refund, refunds.linked(refund, original))
-  moves.mark_duplicates(edit tx, matched)
+  moves.in_batch(
+    edit tx,
+    batch => save_refund(edit batch, refund, refunds.linked(refund, original)),
+  )
 }
 
 // Matches the refunds among an issuer's new lines, and any that were waiting for those lines.
-// Returns the charges that were matched again.
-internal fn match_refunds(edit tx: Tx, issuer: Str, references: [Text]) -> List<Id<Lines>> {
-  unlinked = tx.all<Line>("""
+internal fn match_refunds(edit batch: Batch, issuer: Str, references: [Text]) {
+  unlinked = batch.tx.all<Line>("""
     select * from {access.every_line()}
     where issuer = {issuer} and amount < 0 and charge_id is null
       and (reference = any({references}) or refund_of = any({references}))
     order by id
     """)
-  var matched = List<Id<Lines>>()
   for refund in unlinked {
-    named = named_charge(edit tx, refund)
-    matched += save_refund(edit tx, refund, refunds.automatically(refund, named))
+    named = named_charge(edit batch.tx, refund)
+    save_refund(edit batch, refund, refunds.automatically(refund, named))
   }
-
-  matched
 }
