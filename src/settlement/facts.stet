@@ -37,7 +37,7 @@ fn rentals_near(edit tx: Tx, fitting: Fitting, event: Event) -> List<Rental> {
 
 pub fn about(edit tx: Tx, charge: Line) -> Facts {
   fitting = fitting_at(edit tx, charge.event()) else return Facts {}
-  neighbors = nearby.neighbors_of(edit tx, fitting, charge)
+  neighbors = nearby.neighbors_of(edit tx, fitting.car_id, charge)
   Facts { fitting, rentals: rentals_near(edit tx, fitting, charge.event()), neighbors }
 }
 

@@ -1,17 +1,66 @@
-// Finds the lines that may be for the same crossing as another.
+// Finds the lines that may be for the same crossing as a given one. It's one search, made from each
+// side: `neighbors_of` finds those that a charge may give way to, and `held_near` those that may
+// give way to it.
 import sql
 import server/db { Tx }
 import server/row_ids { Id }
-import ../access { Lines }
-import ../cars { Fitting }
+import ../access { Cars, Lines }
 import ../duplicates { Neighbor }
 import ../lines { Line }
-import ../matching { Event }
 import ../policy
 import ../refunds { Refundable }
 import ./charges
 
-// It's contested if its driver is disputing it or was let off.
+// ## What both sides search for
+// `given` is the line to search around, `known` has a plate or a tag of its car's, and `other` is
+// the line that's found. These are two conditions, so that each can use its own index.
+
+type Begins {}
+type Running {}
+
+// It begins within the window of the given line's start, or before that line ends.
+fn begins_close_by(window: Duration) -> sql.Fragment<Begins> {
+  """
+    other.identifier = known.identifier
+    and other.starts_at between given.starts_at - {window}::interval
+      and greatest(given.starts_at + {window}::interval, given.ends_at)
+    """
+}
+
+// It began before that, and is still running when the given line starts.
+fn is_still_running(window: Duration) -> sql.Fragment<Running> {
+  """
+    other.identifier = known.identifier and other.ends_at > other.starts_at
+    and tstzrange(other.starts_at, other.ends_at)
+      @> tstzrange(given.starts_at - {window}::interval, given.starts_at, '[]')
+    """
+}
+
+// ## The lines that a charge may give way to
+
+data Contested is sql.Row {
+  id: Int,
+  identifier: Text,
+  starts_at: Moment,
+  ends_at: Moment,
+  car_id: Int?,
+}
+
+// A charge is contested if its driver is disputing it or was let off. It then counts as the
+// disputed rental's car's, whatever has become of its fitting.
+fn contested_between(since: Moment, until: Moment) -> sql.Rows<Contested> {
+  """
+    select line.id, line.identifier, line.starts_at, line.ends_at,
+      (select rental.car_id from {access.every_rental()} where rental.id = latest.rental_id) as car_id
+    from {access.every_line()}
+    cross join lateral (
+      select dispute.status, dispute.rental_id from {access.every_dispute()}
+      where dispute.line_id = line.id order by dispute.id desc limit 1) latest
+    where line.status in ('disputed', 'absorbed') and latest.status <> 'rejected'
+      and tstzrange(line.starts_at, line.ends_at, '[]') && tstzrange({since}, {until}, '[]')
+    """
+}
+
 data Candidate is sql.Row { refundable: Refundable, is_contested: Bool }
 
 // Nobody is paying for a line that has been refunded in full, so it usually holds up no other. But
@@ -23,45 +72,29 @@ fn Candidate.stands_against(self, charge: Line) -> Bool {
 }
 
 // Returns the car's other charges that began within the duplicate window of this one, or that
-// overlap it under another identifier. A contested line is also the disputed rental's car's,
-// whatever has become of its fitting.
-internal fn neighbors_of(edit tx: Tx, fitting: Fitting, charge: Line) -> List<Neighbor> {
-  Event { identifier, starts_at, ends_at } = charge.event()
+// overlap it under another identifier.
+internal fn neighbors_of(edit tx: Tx, car_id: Id<Cars>, charge: Line) -> List<Neighbor> {
+  lines.Details { identifier, starts_at, ends_at, .. } = charge.details
   window = policy.current().duplicate_window
   (since, until) = (starts_at - window, starts_at + window)
 
-  // Each part of the unions has an index: those that began near or during it, earlier sessions, and
-  // those that are disputed or absorbed. Refunds are left until last, which makes it quicker to
-  // plan.
+  // Refunds are left until last, which makes it quicker to plan.
   found = tx.all<Candidate>("""
-    select neighbor.*,
-      status = 'disputed' or (status = 'absorbed' and 'upheld' is not distinct from (
-        select dispute.status from {access.every_dispute()} where dispute.line_id = neighbor.id
-        order by dispute.id desc limit 1)) as is_contested
+    with contested as (select * from {contested_between(since, max(until, ends_at))} found)
+    select neighbor.*, id in (select contested.id from contested) as is_contested
     from {charges.refundable()} neighbor
     where id = any(array(
         select id from (
-          select fitted.* from {access.every_fitting()}
+          select other.id, other.identifier, other.starts_at, other.ends_at
+          from (select {starts_at}::timestamptz as starts_at, {ends_at}::timestamptz as ends_at) given
+          join {access.every_fitting()} known on known.car_id = {car_id}
           cross join lateral (
-            select id, identifier, starts_at, ends_at from {access.every_line()} near
-            where near.identifier = fitting.identifier
-              and near.starts_at between {since} and {max(until, ends_at)}
+            select other.* from {access.every_line()} other where {begins_close_by(window)}
             union all
-            select id, identifier, starts_at, ends_at from {access.every_line()} running
-            where running.identifier = fitting.identifier and running.ends_at > running.starts_at
-              and tstzrange(running.starts_at, running.ends_at) @> {since}::timestamptz) fitted
-          where fitting.car_id = {fitting.car_id}
-            and tstzrange(fitting.fitted_at, fitting.removed_at) @> fitted.starts_at
+            select other.* from {access.every_line()} other where {is_still_running(window)}) other
+          where tstzrange(known.fitted_at, known.removed_at) @> other.starts_at
           union all
-          select id, identifier, starts_at, ends_at from {access.every_line()} contested
-          where contested.status in ('disputed', 'absorbed')
-            and tstzrange(contested.starts_at, contested.ends_at, '[]')
-              && tstzrange({since}, {max(until, ends_at)}, '[]')
-            and (
-              select dispute.status <> 'rejected' and {fitting.car_id} = (
-                select rental.car_id from {access.every_rental()} where rental.id = dispute.rental_id)
-              from {access.every_dispute()} where dispute.line_id = contested.id
-              order by dispute.id desc limit 1)) candidate
+          select id, identifier, starts_at, ends_at from contested where car_id = {car_id}) candidate
         where candidate.id <> {charge.id}
           and (candidate.starts_at between {since} and {until}
             or (candidate.identifier <> {identifier}
@@ -74,9 +107,11 @@ internal fn neighbors_of(edit tx: Tx, fitting: Fitting, charge: Line) -> List<Ne
   })
 }
 
-// Returns the charges with some other hold than `duplicate` that may repeat one of these. It's
-// `neighbors_of` from the other side, and may find too many. It leaves out those that are plainly
-// another crossing, so that their facts needn't be found.
+// ## The held lines that may give way to a charge
+
+// Returns the charges with some other hold than `duplicate` that may have one of these as a
+// neighbor. It may find too many, but leaves out those that are plainly another crossing, so that
+// their facts needn't be found.
 internal fn held_near(edit tx: Tx, changed: [Id<Lines>]) -> List<Line> {
   (ids, window) = (changed.map(id => id.value), policy.current().duplicate_window)
 
@@ -84,30 +119,25 @@ internal fn held_near(edit tx: Tx, changed: [Id<Lines>]) -> List<Line> {
   tx.all<Line>("""
     select * from {charges.all()}
     where status = 'pending' and hold <> 'duplicate' and id = any(array(
-      select distinct other.id from {charges.all()} original
+      select distinct other.id from {charges.all()} given
       cross join lateral (
         select own.car_id from {access.every_fitting()} own
-        where own.identifier = original.identifier
-          and tstzrange(own.fitted_at, own.removed_at) @> original.starts_at
+        where own.identifier = given.identifier
+          and tstzrange(own.fitted_at, own.removed_at) @> given.starts_at
         union
         select (select rental.car_id from {access.every_rental()} where rental.id = dispute.rental_id)
-        from {access.every_dispute()} where dispute.line_id = original.id) its
+        from {access.every_dispute()} where dispute.line_id = given.id) its
       cross join lateral (
         select distinct fitting.identifier from {access.every_fitting()}
         where fitting.car_id = its.car_id) known
       cross join lateral (
-        select near.* from {access.every_line()} near
-        where near.identifier = known.identifier
-          and near.starts_at between original.starts_at - {window}::interval
-            and greatest(original.starts_at + {window}::interval, original.ends_at)
+        select other.* from {access.every_line()} other where {begins_close_by(window)}
         union all
-        select running.* from {access.every_line()} running
-        where running.identifier = known.identifier and running.ends_at > running.starts_at
-          and tstzrange(running.starts_at, running.ends_at) @> original.starts_at) other
-      where original.id = any({ids}) and other.kind = original.kind
-        and ((other.issuer, other.identifier) <> (original.issuer, original.identifier)
-          or (other.starts_at, other.amount) = (original.starts_at, original.amount))
-        and (original.status <> 'pending' or other.id not in (select unnest({ids}::bigint[])))))
+        select other.* from {access.every_line()} other where {is_still_running(window)}) other
+      where given.id = any({ids}) and other.kind = given.kind
+        and ((other.issuer, other.identifier) <> (given.issuer, given.identifier)
+          or (other.starts_at, other.amount) = (given.starts_at, given.amount))
+        and (given.status <> 'pending' or other.id not in (select unnest({ids}::bigint[])))))
     order by id
     """)
 }
