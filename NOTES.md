@@ -46,7 +46,7 @@ These are the ones that neither SPEC.md nor README.md gives.
 ### Disputes
 - A driver can dispute a charge once for each rental, with no deadline. One who has both shares of a line disputes it once, under the earlier rental.
 - A disputed line is credited at once, and absorbed if the dispute is upheld. If a clerk then passes it on again, it can be disputed again, though not under a rental whose own dispute was rejected.
-- Rejecting a dispute charges the line again. So if a driver is paying for the same crossing on another line, the clerk has to say that it's separate. A rejection is listed among the line's decisions only if it says that.
+- Rejecting a dispute charges the line again. So if a driver is paying for or disputing the same crossing on another line, the clerk has to say that it's separate. A rejection is listed among the line's decisions only if it says that.
 
 ### Bills and the report
 - A line goes on its driver's bill for the week in which it's passed on, and that bill shows when the event happened.
