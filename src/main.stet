@@ -3,6 +3,7 @@
 //
 // The rules are pure functions, in matching.stet, duplicates.stet, sharing.stet, refunds.stet,
 // ledger.stet and decide.stet. settlement/ finds the facts for them, and saves what they say.
+// database/rules.stet has the database's own rules, which the list below also names.
 //
 // What must never happen, and what stops it:
 // - A driver is charged outside their own signed rental. See the claims in decide.stet, and the
@@ -18,8 +19,8 @@
 //   decide.automatically, and duplicates.tests.
 // - A refund is undone by passing on a copy of its charge. See duplicates.a_copy_gives_way, and
 //   duplicates.tests.
-// - A pending line gives way to another and doesn't say so. See moves.in_batch,
-//   duplicates.tests and histories.tests.
+// - A pending line gives way to another and doesn't say so. See moves.in_batch, duplicates.tests
+//   and histories.tests.
 // - The bills hold a part of a line, or a driver more than their share. See ledger.postings, and
 //   billed_in_full_by_share.
 // - A refund goes to someone who didn't bear the charge. See refund_follows_shares and
